@@ -1,0 +1,56 @@
+// What can be bought, from whom and on what terms. Purchasing keeps this in catalog.json.
+import json { Json }
+import ./units { Days, Money, Name, PositiveQuantity, Quantity }
+
+pub data Supplier { free_shipping: Money }
+
+// One supplier's terms for one part.
+pub data Source {
+  supplier: Name,
+  pack: PositiveQuantity = 1,
+  minimum: Quantity = 0,
+  pack_price: Money,
+  lead_days: Days,
+}
+
+// The sources are in order of preference.
+pub data Part { safety_stock: Quantity = 0, sources: List<Source> = [] }
+
+pub data Catalog { suppliers: Map<Name, Supplier>, parts: Map<Name, Part> }
+pub Catalog is Json
+
+pub data InvalidCatalog { why: Text }
+
+pub fn parse(contents: [u8]) -> Catalog {
+  catalog = json.decode_strict<Catalog>(contents) catch e { fail InvalidCatalog { why: "{e}" } }
+  for name, part in catalog.parts {
+    var listed = Set<Text>()
+    for source in part.sources {
+      if not catalog.suppliers.has(source.supplier) {
+        fail InvalidCatalog { why: "{name} comes from {source.supplier}, which isn't a supplier" }
+      }
+
+      if not listed.add(source.supplier) {
+        fail InvalidCatalog { why: "{name} lists {source.supplier} twice" }
+      }
+    }
+  }
+
+  catalog
+}
+
+// Returns how many pieces to order, to get at least `missing` of them.
+pub fn Source.order_quantity(self, missing: Int) -> Int {
+  require missing > 0
+  claim result % @pack == 0
+  claim result >= missing and result >= @minimum
+
+  // One pack fewer wouldn't do.
+  claim result - @pack < max(missing, @minimum)
+
+  max(missing, @minimum).ceil_div(@pack) * @pack
+}
+
+pub fn Source.cost_in_cents(self, quantity: Int) -> i128 {
+  i128(quantity / @pack) * i128(@pack_price.units)
+}

@@ -1,0 +1,28 @@
+// The names and numbers that the catalog and the events are made of.
+
+// Names are printed in reports and saved one to a line, so they have no control characters.
+pub type Name = Text
+  where is_name(it), "must not be empty, have spaces around it or have control characters"
+
+fn is_name(text: Str) -> Bool {
+  not text.is_empty() and text == text.trim() and text.bytes.all(byte => byte >= 32 and byte != 127)
+}
+
+// Quantities count pieces, never packs. The bound keeps a part's totals far from overflowing.
+pub type Quantity = Int where 0 <= it <= 1_000_000_000
+pub type PositiveQuantity = Int where 1 <= it <= 1_000_000_000
+
+pub type Days = Int where 0 <= it <= 3650
+
+pub type Hundredths = Decimal(2)
+pub type Money = Hundredths where 0 <= it <= 1_000_000_000
+
+// Formats a total, which is kept in cents because it may be too large for Money.
+pub fn format_cents(cents: i128) -> Text {
+  require cents >= 0
+
+  "{cents / 100}.{Int(cents % 100).zero_pad(2)}"
+}
+
+expect format_cents(5) == "0.05"
+expect format_cents(123_450) == "1234.50"
