@@ -1,4 +1,5 @@
 // The names and numbers that the catalog and the events are made of.
+import time
 
 // Names are printed in reports and saved one to a line, so they have no control characters.
 pub type Name = Text
@@ -26,3 +27,8 @@ pub fn format_cents(cents: i128) -> Text {
 
 expect format_cents(5) == "0.05"
 expect format_cents(123_450) == "1234.50"
+
+// A date as a count of days, so that lead times can be added to it.
+pub type Day = time.DayNumber
+
+pub fn format_day(day: Day) -> Text { "{time.Date.from_day_number(day)}" }

@@ -1,0 +1,26 @@
+// All that's known about one part: what's on the shelf, and what jobs are going to take.
+import ./units { Day, Name, PositiveQuantity, Quantity }
+
+pub data Demand { day: Day, quantity: PositiveQuantity }
+
+pub data Stock {
+  // This may be negative, as when a withdrawal is heard of before the delivery that it came from.
+  on_hand: Int = 0,
+  demands: Map<Name, Demand> = Map(),  // by job
+}
+
+// What a job takes is no longer ahead of it, so its demand shrinks too.
+pub fn Stock.withdraw(edit self, quantity: PositiveQuantity, job: Name?) {
+  @on_hand -= quantity
+  if job is some(name) and @demands.get(name) is some(demand) {
+    @plan(name, demand.day, max(demand.quantity - quantity, 0))
+  }
+}
+
+pub fn Stock.shelve(edit self, quantity: PositiveQuantity) { @on_hand += quantity }
+
+pub fn Stock.recount(edit self, quantity: Quantity) { @on_hand = quantity }
+
+pub fn Stock.plan(edit self, job: Name, day: Day, quantity: Quantity) {
+  if quantity == 0 { @demands.swap_remove(job) } else { @demands[job] = Demand { day, quantity } }
+}
