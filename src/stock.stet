@@ -1,12 +1,19 @@
-// All that's known about one part: what's on the shelf, and what jobs are going to take.
+// All that's known about one part: what's on the shelf, what jobs will take and what's on order.
 import ./units { Day, Name, PositiveQuantity, Quantity }
 
 pub data Demand { day: Day, quantity: PositiveQuantity }
+
+// A line of an order, for as long as some of it is still to come.
+pub data Line { order: Name, supplier: Name, quantity: Int, received: Int = 0, due: Day }
+  where 0 <= received < quantity
+
+pub fn Line.outstanding(self) -> Int { @quantity - @received }
 
 pub data Stock {
   // This may be negative, as when a withdrawal is heard of before the delivery that it came from.
   on_hand: Int = 0,
   demands: Map<Name, Demand> = Map(),  // by job
+  lines: List<Line> = [],
 }
 
 // What a job takes is no longer ahead of it, so its demand shrinks too.

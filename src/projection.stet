@@ -1,0 +1,71 @@
+// Projects a part's stock by day.
+import ./stock { Stock }
+import ./units { Day }
+
+// What a projection means: the pieces left at the end of a day, if every open line comes when it's
+// due and every job takes what it planned to. Whatever is overdue counts as if it had happened.
+pub spec fn level_on(part: Stock, day: Int) -> Int {
+  part.on_hand
+    + part.lines.sum(line => if line.due <= day { line.quantity - line.received } else { 0 })
+    - part.demands.values().sum(demand => if demand.day <= day { demand.quantity } else { 0 })
+}
+
+pub data Change { day: Day, amount: Int }
+
+spec fn total_by(changes: [Change], day: Int) -> Int {
+  changes.sum(change => if change.day <= day { change.amount } else { 0 })
+}
+
+// Returns the arrivals and the demands that are expected, earliest first.
+pub fn expected_changes(part: Stock) -> List<Change> {
+  claim every day: Int { part.on_hand + total_by(result, day) == level_on(part, day) }
+  claim every i in 0..result.size, j in i..result.size { result[i].day <= result[j].day }
+
+  arrivals = part.lines.map(line => Change { day: line.due, amount: line.outstanding() })
+  uses = part.demands.values().map(demand => Change { day: demand.day, amount: -demand.quantity })
+  var changes = arrivals + uses
+  changes.sort_by_int(change => change.day)
+  changes
+}
+
+// Returns the first day, from `start` on, that ends with fewer than `floor` pieces.
+pub fn first_day_below(part: Stock, floor: Int, start: Day) -> Day? {
+  claim if result is some(found) { found >= start and level_on(part, found) < floor }
+  claim every day: Int {
+    if day >= start and level_on(part, day) < floor { result is some(found) and found <= day }
+  }
+
+  changes = expected_changes(part)
+  var level = part.on_hand, current = start
+  for at, change in changes {
+    invariant current >= start and level == part.on_hand + changes[..at].sum(each => each.amount)
+    invariant every i in 0..at { changes[i].day <= current }
+    invariant every day in start..current { level_on(part, day) >= floor }
+
+    // A day is only judged once all of its changes are in.
+    if change.day > current {
+      prove every day in current..change.day { level_on(part, day) == level } by {
+        total_of_earlier(changes, at, day)
+      }
+
+      if level < floor { return current }
+      current = change.day
+    }
+
+    level += change.amount
+  }
+
+  prove every day: Int {
+    if day >= current { level_on(part, day) == level }
+  } by {
+    if day >= current { total_of_earlier(changes, changes.size, day) }
+  }
+
+  if level < floor { current } else { none }
+}
+
+proof fn total_of_earlier(changes: [Change], count: Int, day: Int) {
+  require 0 <= count <= changes.size
+  require every i in 0..changes.size { (changes[i].day <= day) == (i < count) }
+  claim total_by(changes, day) == changes[..count].sum(each => each.amount)
+}
