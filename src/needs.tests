@@ -1,0 +1,49 @@
+import ./stock { Line }
+
+const acme = Source { supplier: "acme", pack: 10, minimum: 20, pack_price: 1, lead_days: 5 }
+
+fn wanting(quantity: Quantity, day: Day) -> Stock {
+  var part = Stock {}
+  part.plan("J1", day, quantity)
+  part
+}
+
+fn Stock.with_line(take self, quantity: Int, due: Day) -> Stock {
+  @lines.push(Line { order: "RO-1", supplier: "acme", quantity, due })
+  self
+}
+
+test "a need can wait until its lead time before the shortage" {
+  expect find(wanting(33, 120), 0, acme, each(100, 115))
+    == Need { quantity: 40, short_on: 120, send_by: 115 }
+}
+
+test "a need that's already late can't wait at all" {
+  expect find(wanting(3, each(50, 100, 104)), 0, acme, 100)
+    == Need { quantity: 20, short_on: 105, send_by: 100 }
+}
+
+test "the safety stock is topped up, and being exactly at it is enough" {
+  expect find(Stock { on_hand: 30 }, 30, acme, 100) is none
+  expect find(Stock { on_hand: 29 }, 30, acme, 100)?.send_by == 100
+}
+
+test "an open line isn't ordered again, even if it's overdue or comes too late" {
+  expect find(wanting(30, 120).with_line(30, each(90, 120, 500)), 0, acme, 100) is none
+}
+
+test "a line that comes too late makes the rest of the need urgent" {
+  var part = wanting(30, 110).with_line(30, 150)
+  part.plan("J2", 200, 25)
+  expect find(part, 0, acme, 100) == Need { quantity: 30, short_on: 110, send_by: 105 }
+}
+
+test "a gap that no order can reach doesn't hurry a later need" {
+  var part = wanting(30, 101).with_line(30, 105)
+  part.plan("J2", 200, 25)
+  expect find(part, 0, acme, 100) == Need { quantity: 30, short_on: 200, send_by: 195 }
+}
+
+test "demand on the calendar's last day" {
+  expect find(wanting(1, 2_932_896), 0, acme, 100)?.send_by == 2_932_891
+}
