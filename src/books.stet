@@ -4,7 +4,12 @@ import ./stock { Stock }
 import ./units { Name }
 
 // A part is in the books from its first event on, whether or not the catalog has it.
-pub data Books { stocks: Map<Name, Stock> = Map() }
+pub data Books { stocks: Map<Name, Stock> = Map(), orders_placed: Size = 0 }
+
+pub fn Books.next_order_number(edit self) -> Name {
+  @orders_placed += 1
+  "RO-{@orders_placed.zero_pad(6)}"
+}
 
 pub fn Books.apply(edit self, event: Event) {
   edit part = @stocks.get_or_insert(event.part, Stock {})

@@ -31,3 +31,5 @@ pub fn Stock.recount(edit self, quantity: Quantity) { @on_hand = quantity }
 pub fn Stock.plan(edit self, job: Name, day: Day, quantity: Quantity) {
   if quantity == 0 { @demands.swap_remove(job) } else { @demands[job] = Demand { day, quantity } }
 }
+
+pub fn Stock.add_line(edit self, take line: Line) { @lines.push(line) }

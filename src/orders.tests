@@ -1,0 +1,62 @@
+import ./factory { hear, terms, want }
+
+// Places the day's orders, and describes each in a line.
+fn sent(edit state: Books, today: Day) -> List<Text> {
+  place_ready(edit state, terms(), today).map(order => {
+    lines = order.lines.map(line => "{line.quantity} {line.part}").join(", ")
+    "{order.supplier} {order.reason.name} {order.total}: {lines}"
+  })
+}
+
+test "a basket leaves when it reaches free shipping, and not a cent before" {
+  var state = Books {}
+  want(edit state, "bolt", 190, 50)
+  want(edit state, "nut", 499, 50)
+  expect sent(edit state, 1) == []
+  want(edit state, "nut", 1, 60)
+  expect sent(edit state, 1) == ["acme free_shipping 100.00: 190 bolt, 500 nut"]
+}
+
+test "the whole basket leaves on the last day of its most urgent part" {
+  var state = Books {}
+  want(edit state, "bolt", 5, 28)
+  want(edit state, "nut", 7, 30)  // It's needed later, but takes longer to come.
+  want(edit state, "belt", 1, 30)
+  hear(edit state, "belt", `"type":"recount","quantity":2`)
+  for day in 1..20 { expect sent(edit state, day) == [] }
+  expect sent(edit state, 20) == ["acme urgent 10.07: 20 bolt, 7 nut"]
+  for day in 20..27 { expect sent(edit state, day) == [] }
+  expect sent(edit state, 27) == ["brix urgent 40.00: 1 belt"]
+  expect sent(edit state, 99) == []
+}
+
+test "a need that goes away leaves its basket" {
+  var state = Books {}
+  want(edit state, "bolt", 5, 28)
+  expect sent(edit state, 1) == []
+  hear(edit state, "bolt", `"type":"recount","quantity":5`)
+  expect sent(edit state, 28) == []
+}
+
+test "a part that no event has named isn't bought" {
+  var state = Books {}
+  expect sent(edit state, 1) == []
+  hear(edit state, "belt", `"type":"recount","quantity":0`)
+  expect sent(edit state, 1) == ["brix urgent 80.00: 2 belt"]
+}
+
+test "an order says what's wanted, and when" {
+  var state = Books {}
+  want(edit state, "bolt", 21, 5)
+  expect json.encode(place_ready(edit state, terms(), 0))
+    == `[{"order":"RO-000001","supplier":"acme","date":"1970-01-01","reason":"urgent",`
+      + `"total":"15.00","lines":[{"part":"bolt","quantity":30,"packs":3,"cost":"15.00",`
+      + `"due":"1970-01-06"}]}]`
+}
+
+test "the largest quantities at the highest price add up exactly" {
+  var state = Books {}
+  for day in 20..30 { want(edit state, "nut", 1_000_000_000, day) }
+  dear = catalog.parse(factory.catalog_json.replace("0.01", "1000000000"))
+  expect place_ready(edit state, dear, 1)[0].total == "10000000000000000000.00"
+}
