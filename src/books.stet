@@ -1,22 +1,72 @@
 // The worker's state, and how each event changes it.
+import time
 import ./events { Event }
+import ./notices { Notice }
 import ./stock { Stock }
-import ./units { Name }
+import ./units { Name, Quantity }
 
 // A part is in the books from its first event on, whether or not the catalog has it.
 pub data Books { stocks: Map<Name, Stock> = Map(), orders_placed: Size = 0 }
 
 pub fn Books.next_order_number(edit self) -> Name {
   @orders_placed += 1
+
+  // allow(slow-guard): the number is only a few bytes long.
   "RO-{@orders_placed.zero_pad(6)}"
 }
 
-pub fn Books.apply(edit self, event: Event) {
-  edit part = @stocks.get_or_insert(event.part, Stock {})
+// Applies an event, and returns what purchasing should hear about it. An event that's refused
+// changes nothing.
+pub fn Books.apply(edit self, event: Event) -> Notice? {
+  part = event.part
   match event.action.value {
-    :withdrawal(withdrawal) => part.withdraw(withdrawal.quantity, withdrawal.job)
-    :delivery(delivery) => part.shelve(delivery.quantity)
-    :recount(recount) => part.recount(recount.quantity)
-    :demand(demand) => part.plan(demand.job, demand.date.day_number(), demand.quantity)
+    :withdrawal(withdrawal) => @stock_of(part).withdraw(withdrawal.quantity, withdrawal.job)
+    :delivery(delivery) => return @deliver(part, delivery)
+    :recount(recount) => @stock_of(part).recount(recount.quantity)
+    :demand(demand) => @stock_of(part).plan(demand.job, demand.date.day_number(), demand.quantity)
+    :confirm(reply) => return @answer(part, reply.order, none, reply.date)
+    :reduce(reply) => return @answer(part, reply.order, reply.quantity, reply.date)
+    :refuse(reply) => return @answer(part, reply.order, 0, none)
   }
+
+  none
+}
+
+fn Books.stock_of(edit self, part: Name) -> edit Stock { @stocks.get_or_insert(part, Stock {}) }
+
+// The pieces have come whatever the paperwork says, so a delivery is never refused.
+fn Books.deliver(edit self, name: Name, delivery: events.Delivery) -> Notice? {
+  edit part = @stock_of(name)
+  if delivery.order is some(order) and part.find_line(order) is some(at) {
+    part.receive(at, delivery.quantity)
+    return none
+  }
+
+  part.shelve(delivery.quantity)
+  :unexpected_delivery(part: name, order: try delivery.order, quantity: delivery.quantity)
+}
+
+pub table Refusal | message: Str {
+  no_open_line    | "that order has no open line for that part"
+  more_than_line  | "that's more than the line is for"
+}
+
+// Takes a supplier's word for a line. With no `quantity`, it will deliver all of it.
+fn Books.answer(
+  edit self,
+  name: Name,
+  order: Name,
+  quantity: Quantity?,
+  due: time.Date?,
+) -> Notice? {
+  edit part = @stocks.get(name) else fail Refusal.no_open_line
+  at = part.find_line(order) else fail Refusal.no_open_line
+  line = copy part.lines[at]
+  promised: Int = if quantity is some(reduced) { reduced } else { line.quantity }
+  if promised > line.quantity { fail Refusal.more_than_line }
+
+  part.confirm(at, due.map(date => date.day_number()) else line.due)
+  if promised == line.quantity { return none }
+  remainder = part.reduce(at, promised)
+  :declined(part: name, order: order, supplier: line.supplier, remainder: remainder)
 }

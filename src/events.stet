@@ -13,15 +13,23 @@ pub type Action =
   | delivery(Delivery)
   | recount(Recount)
   | demand(PlannedDemand)
+  | confirm(Confirm)
+  | reduce(Reduce)
+  | refuse(Refuse)
 
 pub Action is Json { tag = :member("type") }
 
 pub data Withdrawal { quantity: PositiveQuantity, job: Name? = none }
-pub data Delivery { quantity: PositiveQuantity }
+pub data Delivery { quantity: PositiveQuantity, order: Name? = none }
 pub data Recount { quantity: Quantity }
 
 // What a job has yet to take. It replaces the job's earlier demand for the part.
 pub data PlannedDemand { job: Name, quantity: Quantity, date: time.Date }
+
+// A supplier's replies to a line. `date` is a new due date, and `quantity` is the line's new total.
+pub data Confirm { order: Name, date: time.Date? = none }
+pub data Reduce { order: Name, quantity: Quantity, date: time.Date? = none }
+pub data Refuse { order: Name }
 
 // Unknown fields are refused, since a misspelled "job" would count the same pieces twice.
 pub fn parse(line: [u8]) -> Event { json.decode_strict<Event>(line) }

@@ -24,7 +24,7 @@ pub fn terms() -> Catalog { catalog.parse(catalog_json) }
 
 // Applies an event, given its fields other than the id and the part.
 pub fn hear(edit state: Books, part: Str, fields: Str) {
-  state.apply(events.parse("\{\"id\":\"e\",\"part\":\"{part}\",{fields}}"))
+  _ = state.apply(events.parse("\{\"id\":\"e\",\"part\":\"{part}\",{fields}}"))
 }
 
 // Plans a job of its own for each day.

@@ -10,9 +10,7 @@ pub data Need { quantity: Int, short_on: Day, send_by: Day }
 
 // The pieces that would be left once every open line has come and every job has taken its share.
 pub spec fn final_level(part: Stock) -> Int {
-  part.on_hand
-    + part.lines.sum(line => line.quantity - line.received)
-    - part.demands.values().sum(demand => demand.quantity)
+  part.on_hand + part.on_order() - part.demands.values().sum(demand => demand.quantity)
 }
 
 // Returns how many pieces are wanted and haven't been ordered. An open line counts in full, however

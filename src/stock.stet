@@ -4,8 +4,14 @@ import ./units { Day, Name, PositiveQuantity, Quantity }
 pub data Demand { day: Day, quantity: PositiveQuantity }
 
 // A line of an order, for as long as some of it is still to come.
-pub data Line { order: Name, supplier: Name, quantity: Int, received: Int = 0, due: Day }
-  where 0 <= received < quantity
+pub data Line {
+  order: Name,
+  supplier: Name,
+  quantity: Int,
+  received: Int = 0,
+  due: Day,
+  is_confirmed: Bool = false,
+} where 0 <= received < quantity
 
 pub fn Line.outstanding(self) -> Int { @quantity - @received }
 
@@ -32,4 +38,52 @@ pub fn Stock.plan(edit self, job: Name, day: Day, quantity: Quantity) {
   if quantity == 0 { @demands.swap_remove(job) } else { @demands[job] = Demand { day, quantity } }
 }
 
-pub fn Stock.add_line(edit self, take line: Line) { @lines.push(line) }
+pub spec fn Stock.on_order(self) -> Int { @lines.sum(line => line.quantity - line.received) }
+
+pub fn Stock.add_line(edit self, take line: Line) {
+  // It counts as ordered at once, before any reply.
+  claim @on_order() == old @on_order() + old line.quantity - old line.received
+
+  @lines.push(line)
+}
+
+pub fn Stock.find_line(self, order: Str) -> Size? {
+  claim if result is some(at) { at < @lines.size }
+
+  @lines.find_where(line => line.order == order)
+}
+
+// Shelves a delivery for a line, and closes the line once all of it has come.
+pub fn Stock.receive(edit self, at: Size, quantity: PositiveQuantity) {
+  require at < @lines.size
+  claim @on_hand == old @on_hand + quantity
+  claim @on_order() == old @on_order() - min(quantity, (old @lines)[at].outstanding())
+
+  @shelve(quantity)
+  if quantity < @lines[at].outstanding() {
+    @lines[at].received += quantity
+  } else {
+    _ = @lines.remove(at)
+  }
+}
+
+pub fn Stock.confirm(edit self, at: Size, due: Day) {
+  require at < @lines.size
+  claim @on_order() == old @on_order()
+
+  @lines[at].is_confirmed = true
+  @lines[at].due = due
+}
+
+// Cuts a line down to `quantity`, or to what has already come if that's more. Returns how many
+// pieces are no longer coming.
+pub fn Stock.reduce(edit self, at: Size, quantity: Int) -> Int {
+  require at < @lines.size and quantity < @lines[at].quantity
+  claim result == (old @lines)[at].quantity - max(quantity, (old @lines)[at].received)
+  claim @on_order() == old @on_order() - result and @on_hand == old @on_hand
+
+  if quantity <= @lines[at].received { return @lines.remove(at).outstanding() }
+  remainder = @lines[at].quantity - quantity
+  @lines[at].quantity = quantity
+  remainder
+}
