@@ -3,6 +3,7 @@
 import ./books { Books }
 import ./catalog { Catalog, Source }
 import ./needs { Need }
+import ./sourcing
 import ./units { Day, Money, Name }
 
 pub data Item { part: Name, source: Source, need: Need }
@@ -38,7 +39,7 @@ pub fn collect(state: Books, terms: Catalog, today: Day) -> List<Basket> {
   var by_supplier = Map<Name, List<Item>>()
   for name, part in terms.parts {
     stock = state.stocks.get(name) else continue
-    source = part.sources.first() else continue
+    source = sourcing.next_source(stock, part) else continue
     need = needs.find(stock, part.safety_stock, source, today) else continue
     by_supplier.get_or_insert(source.supplier, []).push(Item { part: name, source, need })
   }

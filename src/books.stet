@@ -27,6 +27,7 @@ pub fn Books.apply(edit self, event: Event) -> Notice? {
     :confirm(reply) => return @answer(part, reply.order, none, reply.date)
     :reduce(reply) => return @answer(part, reply.order, reply.quantity, reply.date)
     :refuse(reply) => return @answer(part, reply.order, 0, none)
+    :retry => if edit @stocks.get(part) is some(known) { known.forget_declines() }
   }
 
   none

@@ -16,6 +16,7 @@ pub type Action =
   | confirm(Confirm)
   | reduce(Reduce)
   | refuse(Refuse)
+  | retry  // Purchasing wants the suppliers that declined the part to be asked again.
 
 pub Action is Json { tag = :member("type") }
 

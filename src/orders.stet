@@ -4,6 +4,7 @@ import time
 import ./baskets { Basket, Reason }
 import ./books { Books }
 import ./catalog { Catalog }
+import ./sourcing
 import ./stock { Line }
 import ./units { Day, Name }
 
@@ -23,6 +24,10 @@ pub Order is Json
 
 // Places an order for each basket that leaves today, and enters its lines in the books.
 pub fn place_ready(edit state: Books, terms: Catalog, today: Day) -> List<Order> {
+  for name, part in terms.parts {
+    if edit state.stocks.get(name) is some(stock) { sourcing.review(edit stock, part) }
+  }
+
   var placed = List<Order>()
   for basket in baskets.collect(state, terms, today) {
     reason = basket.reason_to_leave(today) else continue
@@ -39,7 +44,17 @@ fn place(edit state: Books, basket: Basket, reason: Reason, today: Day) -> Order
     quantity = item.need.quantity
     due = today + item.source.lead_days
     edit part = state.stocks.get(item.part) else panic("only a part in the books has a need")
-    part.add_line(Line { order, supplier: basket.supplier, quantity, due })
+
+    // A remainder takes its history along, so the part's next need starts at its first source.
+    part.add_line(Line {
+      order,
+      supplier: basket.supplier,
+      quantity,
+      due,
+      declined_by: part.declined_by,
+    })
+
+    part.forget_declines()
     lines.push(OrderLine {
       part: item.part,
       quantity,

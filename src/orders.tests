@@ -60,3 +60,58 @@ test "the largest quantities at the highest price add up exactly" {
   dear = catalog.parse(factory.catalog_json.replace("0.01", "1000000000"))
   expect place_ready(edit state, dear, 1)[0].total == "10000000000000000000.00"
 }
+
+// Returns books in which acme has been sent RO-000001, for 200 bolts that are needed on day 50.
+fn with_bolts_ordered() -> Books {
+  var state = Books {}
+  want(edit state, "bolt", 200, 50)
+  expect sent(edit state, 1) == ["acme free_shipping 100.00: 200 bolt"]
+  state
+}
+
+fn refuse(edit state: Books, number: Int) {
+  hear(edit state, "bolt", `"type":"refuse","order":"RO-00000` + "{number}\"")
+}
+
+test "a remainder goes to the second source, in its packs and by its lead time" {
+  var state = with_bolts_ordered()
+  hear(edit state, "bolt", `"type":"reduce","order":"RO-000001","quantity":170`)
+  expect sent(edit state, 41) == []
+  expect sent(edit state, 42) == ["brix urgent 30.00: 50 bolt"]
+
+  // The next need goes to the first source again.
+  want(edit state, "bolt", 40, 60)
+  expect sent(edit state, 55) == ["acme urgent 10.00: 20 bolt"]
+}
+
+test "a remainder that isn't needed isn't moved" {
+  var state = with_bolts_ordered()
+  want(edit state, "bolt", 170, 50)
+  hear(edit state, "bolt", `"type":"reduce","order":"RO-000001","quantity":170`)
+  expect sent(edit state, 45) == []
+  want(edit state, "bolt", 171, 50)
+  expect sent(edit state, 45) == ["acme urgent 10.00: 20 bolt"]
+}
+
+fn with_bolts_refused_twice() -> Books {
+  var state = with_bolts_ordered()
+  refuse(edit state, 1)
+  expect sent(edit state, 45) == ["brix urgent 120.00: 200 bolt"]
+  refuse(edit state, 2)
+  for day in 45..60 { expect sent(edit state, day) == [] }
+  state
+}
+
+test "what every source has refused is only offered again when purchasing says so" {
+  var state = with_bolts_refused_twice()
+  hear(edit state, "bolt", `"type":"retry"`)
+  expect sent(edit state, 60) == ["acme free_shipping 100.00: 200 bolt"]
+}
+
+test "old refusals don't stop a new need from being ordered" {
+  var state = with_bolts_refused_twice()
+  hear(edit state, "bolt", `"type":"delivery","quantity":150`)
+  expect sent(edit state, 60) == []
+  hear(edit state, "bolt", `"type":"withdrawal","quantity":10`)
+  expect sent(edit state, 60) == ["acme urgent 30.00: 60 bolt"]
+}

@@ -11,6 +11,7 @@ pub data Line {
   received: Int = 0,
   due: Day,
   is_confirmed: Bool = false,
+  declined_by: Set<Name> = Set(),  // the suppliers that were asked for these pieces before
 } where 0 <= received < quantity
 
 pub fn Line.outstanding(self) -> Int { @quantity - @received }
@@ -20,6 +21,10 @@ pub data Stock {
   on_hand: Int = 0,
   demands: Map<Name, Demand> = Map(),  // by job
   lines: List<Line> = [],
+  // The suppliers that declined pieces that haven't been ordered elsewhere yet.
+  declined_by: Set<Name> = Set(),
+  // How many pieces are missing, if every source has declined them.
+  unsourced: Int? = none,
 }
 
 // What a job takes is no longer ahead of it, so its demand shrinks too.
@@ -82,8 +87,21 @@ pub fn Stock.reduce(edit self, at: Size, quantity: Int) -> Int {
   claim result == (old @lines)[at].quantity - max(quantity, (old @lines)[at].received)
   claim @on_order() == old @on_order() - result and @on_hand == old @on_hand
 
+  // The remainder won't go back to this supplier, or to one that it was moved from.
+  claim @declined_by.has((old @lines)[at].supplier)
+  claim every earlier in (old @lines)[at].declined_by { @declined_by.has(earlier) }
+
+  @declined_by.add_all(@lines[at].declined_by)
+  @declined_by.add(@lines[at].supplier)
+  @unsourced = none
+
   if quantity <= @lines[at].received { return @lines.remove(at).outstanding() }
   remainder = @lines[at].quantity - quantity
   @lines[at].quantity = quantity
   remainder
+}
+
+pub fn Stock.forget_declines(edit self) {
+  @declined_by.clear()
+  @unsourced = none
 }
