@@ -3,10 +3,16 @@ import time
 import ./events { Event }
 import ./notices { Notice }
 import ./stock { Stock }
-import ./units { Name, Quantity }
+import ./units { Day, Name, Quantity }
 
 // A part is in the books from its first event on, whether or not the catalog has it.
-pub data Books { stocks: Map<Name, Stock> = Map(), orders_placed: Size = 0 }
+pub data Books {
+  stocks: Map<Name, Stock> = Map(),
+  orders_placed: Size = 0,
+  // The problems that purchasing has already been told of on the day `reported_on`.
+  reported: Set<Text> = Set(),
+  reported_on: Day? = none,
+}
 
 pub fn Books.next_order_number(edit self) -> Name {
   @orders_placed += 1

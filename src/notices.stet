@@ -1,9 +1,12 @@
 // What purchasing is told.
-import ./units { Name }
+import ./units { Day, Name, format_day }
 
 pub type Notice =
   | declined(part: Name, order: Name, supplier: Name, remainder: Int)
   | unexpected_delivery(part: Name, order: Name, quantity: Int)
+  | unsourced(part: Name, quantity: Int, short_on: Day, asked: List<Name>)
+  | runs_out(part: Name, day: Day)
+  | overdue(part: Name, order: Name, quantity: Int, due: Day)
 
 pub fn Notice.message(self) -> Text {
   match self {
@@ -11,5 +14,17 @@ pub fn Notice.message(self) -> Text {
       "declined: {supplier} won't deliver {remainder} of {part} on {order}"
     :unexpected_delivery(part, order, quantity) =>
       "unexpected: {quantity} of {part} were shelved, but {order} has no open line for them"
+    :unsourced(part, quantity, short_on, asked) => {
+      why = if asked.is_empty() {
+        "and the catalog has no supplier for it"
+      } else {
+        "declined by {asked.join(", ")}"
+      }
+
+      "no source: {quantity} of {part} needed by {format_day(short_on)}, {why}"
+    }
+    :runs_out(part, day) => "runs out: {part} on {format_day(day)}, before what's ordered can come"
+    :overdue(part, order, quantity, due) =>
+      "overdue: {quantity} of {part} on {order}, due {format_day(due)}"
   }
 }

@@ -1,0 +1,59 @@
+import ./factory { hear, terms, want }
+import ./orders
+
+// Places the day's orders, and returns what's reported after that.
+fn reported(edit state: Books, today: Day) -> List<Text> {
+  _ = orders.place_ready(edit state, terms(), today)
+  take_unreported(edit state, terms(), today).map(problem => problem.message())
+}
+
+test "a need that's safely held, or that only dips into the safety stock, is no problem" {
+  var state = Books {}
+  want(edit state, "bolt", 5, 20)
+  hear(edit state, "belt", `"type":"recount","quantity":0`)
+  expect reported(edit state, 0) == []
+}
+
+test "a remainder that nobody will supply is reported once a day, until it's gone" {
+  var state = Books {}
+  want(edit state, "nut", 30, 10)
+  expect reported(edit state, 0) == []
+  hear(edit state, "nut", `"type":"reduce","order":"RO-000001","quantity":18`)
+  for day in 0..2 {
+    expect reported(edit state, day)
+      == ["no source: 12 of nut needed by 1970-01-11, declined by acme"]
+    expect reported(edit state, day) == []
+  }
+
+  hear(edit state, "nut", `"type":"delivery","quantity":12`)
+  expect reported(edit state, 2) == []
+}
+
+test "a shortage of a part that isn't in the catalog" {
+  var state = Books {}
+  want(edit state, "gear", 3, 10)
+  expect reported(edit state, 0)
+    == ["no source: 3 of gear needed by 1970-01-11, and the catalog has no supplier for it"]
+}
+
+test "demand inside the lead time is ordered, and reported too" {
+  var state = Books {}
+  want(edit state, "bolt", 20, 4)
+  expect reported(edit state, 0) == ["runs out: bolt on 1970-01-05, before what's ordered can come"]
+}
+
+test "a gap that a held basket won't fill is reported at once" {
+  var state = Books {}
+  want(edit state, "bolt", 200, 30)
+  expect reported(edit state, 0) == []
+  want(edit state, "bolt", 10, 90)
+  hear(edit state, "bolt", `"type":"confirm","order":"RO-000001","date":"1970-03-01"`)
+  expect reported(edit state, 0) == ["runs out: bolt on 1970-01-31, before what's ordered can come"]
+}
+
+test "a line is overdue from the day after it was due" {
+  var state = Books {}
+  want(edit state, "bolt", 200, 30)
+  expect reported(edit state, 0) == [] and reported(edit state, 5) == []
+  expect reported(edit state, 6) == ["overdue: 200 of bolt on RO-000001, due 1970-01-06"]
+}
