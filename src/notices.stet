@@ -1,7 +1,9 @@
 // What purchasing is told.
+import printf
 import ./units { Day, Name, format_day }
 
 pub type Notice =
+  | rejected(origin: Text, why: Text, line: Text)
   | declined(part: Name, order: Name, supplier: Name, remainder: Int)
   | unexpected_delivery(part: Name, order: Name, quantity: Int)
   | unsourced(part: Name, quantity: Int, short_on: Day, asked: List<Name>)
@@ -10,6 +12,8 @@ pub type Notice =
 
 pub fn Notice.message(self) -> Text {
   match self {
+    :rejected(origin, why, line) =>
+      printf.replace_control_chars("rejected: {origin}: {why}: {line}")
     :declined(part, order, supplier, remainder) =>
       "declined: {supplier} won't deliver {remainder} of {part} on {order}"
     :unexpected_delivery(part, order, quantity) =>
