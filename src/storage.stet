@@ -1,0 +1,92 @@
+// Keeps the books on disk, and hands out each order and report once, whenever the worker dies.
+//
+// Saving state/books is the one step that makes a change count. Before it, the ids of new events go
+// at the end of state/seen and outgoing files go in state/staged, and the books say how much of
+// each belongs to them. After it, the staged files are renamed into their trays.
+import bytes { Bytes }
+import io
+import ./books { Books }
+import ./intake { Seen }
+
+pub table Tray | folder_name: Str {
+  outbox       | "outbox"
+  reports      | "reports"
+}
+
+// A name must never be used twice.
+pub data Outgoing { tray: Tray, name: Text, contents: Text }
+
+data Saved { books: Books = Books {}, seen_size: Size = 0, staged: List<(Tray, Text)> = [] }
+
+Saved is Bytes { is_saved = true }
+
+pub data Damaged { file: Text }
+
+// After a commit fails, the store has to be opened again.
+pub type Store { top: Path, saved: Saved }
+
+pub fn Store.books(self) -> edit Books { @saved.books }
+
+fn books_path(top: Path) -> Path { "{top}/state/books" }
+fn seen_path(top: Path) -> Path { "{top}/state/seen" }
+fn staging_path(top: Path) -> Path { "{top}/state/staged" }
+fn tray_path(top: Path, tray: Tray) -> Path { "{top}/{tray.folder_name}" }
+
+fn load(top: Path) -> Saved {
+  contents = io.read(books_path(top)) catch io.Error { reason: :missing, .. } {
+    // Starting afresh would order everything again, under numbers that have been used.
+    if io.exists(seen_path(top)) { fail Damaged { file: "state/books" } }
+    return Saved {}
+  }
+
+  bytes.try_decode<Saved>(contents) else fail Damaged { file: "state/books" }
+}
+
+// Finishes or discards what an earlier run left half done. The caller has to hold the lock.
+pub fn open(top: Path) -> (Store, Seen) {
+  store = Store { top, saved: load(top) }
+  io.make_folders(staging_path(top))
+  for tray in Tray.all {
+    io.make_folders(tray_path(top, tray))
+    io.sync(tray_path(top, tray))
+  }
+
+  // The earlier run may have died before its last save was safe from a power cut.
+  store.save()
+  store.publish()
+  for name in io.list_names(staging_path(top)) { io.remove("{staging_path(top)}/{name}") }
+  io.sync(staging_path(top))
+
+  records = io.open_to_write(seen_path(top)).read_exact(0, store.saved.seen_size)
+    else fail Damaged { file: "state/seen" }
+  (store, Seen.from_records(records) else fail Damaged { file: "state/seen" })
+}
+
+// Saves the books and the records of the events that changed them, and sends the files, all or
+// nothing.
+pub fn Store.commit(edit self, seen_records: Str, files: [Outgoing]) {
+  // Nothing is sent until the books that know of it have been saved.
+  claim before Store.publish(_) { Store.save returned _ }
+
+  if not seen_records.is_empty() {
+    seen = io.open_to_write(seen_path(@top), create: false)
+    seen.write_at(@saved.seen_size, seen_records)
+    seen.sync()
+    @saved.seen_size += seen_records.size
+  }
+
+  for file in files { io.save("{staging_path(@top)}/{file.name}", file.contents) }
+  @saved.staged = files.map(file => (file.tray, file.name))
+  @save()
+  @publish()
+}
+
+fn Store.save(self) { io.save(books_path(@top), bytes.encode(@saved)) }
+
+// A file that's no longer staged has been sent, even if its reader has taken it since.
+fn Store.publish(self) {
+  for (tray, name) in @saved.staged {
+    staged: Path = "{staging_path(@top)}/{name}"
+    if io.exists(staged) { io.rename(staged, "{tray_path(@top, tray)}/{name}") }
+  }
+}

@@ -1,0 +1,49 @@
+import sim
+import system { FakeDisk }
+
+with Fs, Disk, FileInfo, FileControl = FakeDisk.new()
+
+// Places the next order, unless there have been two.
+fn order_up_to_two() {
+  (opened, _) = open("works")
+  var store = opened
+  while store.books().orders_placed < 2 {
+    name = store.books().next_order_number()
+    store.commit("1 {name}\n", [Outgoing { tray: :outbox, name, contents: name }])
+  }
+}
+
+test "after any crash, the outbox has just the orders that the books have" {
+  simulate(() => sim.with_crashes(() => {
+    order_up_to_two() catch _ {}
+  }))
+
+  Disk.restart(Sim.below(9))
+
+  (store, _) = open("works")
+  placed = List.filled_by(store.books().orders_placed, at => "RO-00000{at + 1}")
+  expect io.list_names("works/outbox") == placed
+  expect io.list_names("works/state/staged") == []
+
+  order_up_to_two()
+  expect io.read_text("works/state/seen") == "1 RO-000001\n1 RO-000002\n"
+}
+
+test "an order that has been collected isn't sent again" {
+  order_up_to_two()
+  io.remove("works/outbox/RO-000002")
+  order_up_to_two()
+  expect io.list_names("works/outbox") == ["RO-000001"]
+}
+
+test "lost or damaged state is refused, and not replaced" {
+  order_up_to_two()
+  name: Text = each("books", "seen")
+  if each(true, false) {
+    io.remove("works/state/{name}")
+  } else {
+    io.save("works/state/{name}", "?")
+  }
+
+  expect open("works") fails Damaged { file: "state/{name}" }
+}
