@@ -9,6 +9,7 @@ import ./units { Day, Name, Quantity }
 pub data Books {
   stocks: Map<Name, Stock> = Map(),
   orders_placed: Size = 0,
+  reports_made: Size = 0,
   // The problems that purchasing has already been told of on the day `reported_on`.
   reported: Set<Text> = Set(),
   reported_on: Day? = none,
@@ -19,6 +20,11 @@ pub fn Books.next_order_number(edit self) -> Name {
 
   // allow(slow-guard): the number is only a few bytes long.
   "RO-{@orders_placed.zero_pad(6)}"
+}
+
+pub fn Books.next_report_number(edit self) -> Int {
+  @reports_made += 1
+  @reports_made
 }
 
 // Applies an event, and returns what purchasing should hear about it. An event that's refused

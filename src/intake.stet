@@ -33,6 +33,11 @@ pub data Batch {
 
 pub fn Batch.line_count(self) -> Int { @applied + @repeated + @rejected }
 
+pub fn Batch.summary(self) -> Text {
+  counts = "saved: {@applied} new, {@repeated} repeated, {@rejected} rejected"
+  if @last_id is some(id) { "{counts}, up to {id}" } else { counts }
+}
+
 data Rejection { why: Text }
 
 // `origin` and `number` say where the line is from, in case it's rejected.

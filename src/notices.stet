@@ -4,6 +4,7 @@ import ./units { Day, Name, format_day }
 
 pub type Notice =
   | rejected(origin: Text, why: Text, line: Text)
+  | unreadable(file: Text)
   | declined(part: Name, order: Name, supplier: Name, remainder: Int)
   | unexpected_delivery(part: Name, order: Name, quantity: Int)
   | unsourced(part: Name, quantity: Int, short_on: Day, asked: List<Name>)
@@ -14,6 +15,8 @@ pub fn Notice.message(self) -> Text {
   match self {
     :rejected(origin, why, line) =>
       printf.replace_control_chars("rejected: {origin}: {why}: {line}")
+    :unreadable(file) =>
+      printf.replace_control_chars("unreadable: {file} was skipped, since permission was denied")
     :declined(part, order, supplier, remainder) =>
       "declined: {supplier} won't deliver {remainder} of {part} on {order}"
     :unexpected_delivery(part, order, quantity) =>

@@ -22,6 +22,11 @@ pub data OrderLine { part: Name, quantity: Int, packs: Int, cost: Text, due: tim
 
 pub Order is Json
 
+pub fn Order.summary(self) -> Text {
+  lines = @lines.size.with_noun("line", "lines")
+  "ordered: {@order} from {@supplier}, {lines} for {@total} ({@reason.name})"
+}
+
 // Places an order for each basket that leaves today, and enters its lines in the books.
 pub fn place_ready(edit state: Books, terms: Catalog, today: Day) -> List<Order> {
   for name, part in terms.parts {

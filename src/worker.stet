@@ -1,0 +1,88 @@
+// Owns the state, and takes it through rounds: read what has come, order, report and save.
+import io
+import json
+import ./catalog { Catalog }
+import ./inbox
+import ./intake { Batch, Seen }
+import ./notices { Notice }
+import ./orders { Order }
+import ./problems
+import ./storage { Outgoing, Store }
+import ./units { Day }
+
+pub type Worker { top: Path, terms: Catalog, store: Store, seen: Seen, batch: Batch = Batch {} }
+
+pub data AlreadyRunning {}
+
+pub fn read_catalog(top: Path) -> Catalog { catalog.parse(io.read("{top}/catalog.json")) }
+
+// Calls `work` with the folder's only worker.
+pub fn with_worker<E>(top: Path, work: fn(edit Worker) fails E) {
+  terms = read_catalog(top)
+  _lock = io.lock("{top}/", 0s) catch io.Error { reason: :busy, .. } { fail AlreadyRunning {} }
+  (store, seen) = storage.open(top)
+  inbox.create(top)
+  var worker = Worker { top, terms, store, seen }
+  work(edit worker)
+}
+
+// Reads all that's in the inbox before it orders, so a backlog is judged as a whole.
+pub fn Worker.run_round(edit self, today: Day) {
+  // A file is only put away once its events have been saved.
+  claim before inbox.finish(_, _) { last Worker.settle returned _ }
+
+  loop {
+    taken = inbox.take_files(@top)
+    for name in taken.names { @read_file(name) }
+    @settle(today)
+    for name in taken.names { inbox.finish(@top, name) }
+    if not taken.has_more { return }
+  }
+}
+
+fn Worker.read_file(edit self, name: Str) {
+  // One sender's mistake mustn't stop everyone's orders.
+  file = io.reader(inbox.taken_path(@top, name)) catch io.Error { reason: :denied, .. } {
+    return @batch.notices.push(:unreadable(file: name))
+  }
+
+  var number = 0
+  file.each_line(line => {
+    number += 1
+    @batch.take_line(edit @store.books(), edit @seen, line, name, number)
+  })
+}
+
+fn Worker.settle(edit self, today: Day) {
+  claim if succeeds { Store.commit returned _ }
+
+  batch = replace(edit @batch, Batch {})
+  edit books = @store.books()
+  placed = orders.place_ready(edit books, @terms, today)
+  news = batch.notices + problems.take_unreported(edit books, @terms, today)
+
+  var files = placed.map(order => order_file(order))
+  if not news.is_empty() {
+    files.push(report_file(books.next_report_number(), news, today))
+  }
+
+  @store.commit(batch.records, files)
+
+  if batch.line_count() > 0 { Console.print(batch.summary()) }
+  for order in placed { Console.print(order.summary()) }
+  for notice in news { Console.print(notice.message()) }
+}
+
+fn order_file(order: Order) -> Outgoing {
+  Outgoing {
+    tray: :outbox,
+    name: "{order.order}.json",
+    contents: json.pretty(json.encode(order)) + "\n",
+  }
+}
+
+fn report_file(number: Int, news: [Notice], today: Day) -> Outgoing {
+  date = units.format_day(today)
+  contents = news.map(notice => "{date} {notice.message()}\n").join("")
+  Outgoing { tray: :reports, name: "{number.zero_pad(6)}.txt", contents }
+}
