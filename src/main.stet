@@ -4,19 +4,28 @@
 // in the command line, the catalog or the time zone.
 import cli
 import io
+import sockets
 import system
 import time
 import zone
 import ./catalog
+import ./service
 import ./storage
 import ./units { Day }
 import ./worker
 
 // Turns stock movements into supplier orders.
 type Command =
+  | run(folder: cli.File, Run)    // keep handling events, until it is stopped
   | once(folder: cli.File, AsOf)  // handle what's in the inbox, and exit
 
 Command is cli.Cli
+
+data Run {
+  stdin: Bool,  // read events from standard input too
+}
+
+Run is cli.Cli
 
 data AsOf {
   today: Today?,  // act as if it were this date
@@ -28,11 +37,26 @@ AsOf is cli.Cli { today as "--today DATE" }
 type Today = time.Date where it.year <= 9980, "is too far in the future"
 
 fn AsOf.day(self) -> Day {
-  (@today else zone.local(system.time_zone()).to_local(Clock.now()).date).day_number()
+  if @today is some(date) { date.day_number() } else { service.today_in(local_zone()) }
 }
+
+fn local_zone() -> zone.Zone { zone.local(system.time_zone()) }
+
+// How long the last round may take after a signal. Cutting it short is as safe as any crash.
+const shutdown_grace = 30s
 
 fn perform(command: Command) {
   match command {
+    :run(folder, options) => {
+      local = local_zone()
+      worker.with_worker(folder.path(), (edit each) => {
+        _ = sockets.until_signal(
+          [:int, :term, :hup],
+          shutdown_grace,
+          () => service.run(edit each, local, options.stdin),
+        )
+      })
+    }
     :once(folder, as_of) => {
       today = as_of.day()
       worker.with_worker(folder.path(), (edit each) => each.run_round(today))

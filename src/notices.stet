@@ -5,6 +5,7 @@ import ./units { Day, Name, format_day }
 pub type Notice =
   | rejected(origin: Text, why: Text, line: Text)
   | unreadable(file: Text)
+  | bad_catalog(why: Text)
   | declined(part: Name, order: Name, supplier: Name, remainder: Int)
   | unexpected_delivery(part: Name, order: Name, quantity: Int)
   | unsourced(part: Name, quantity: Int, short_on: Day, asked: List<Name>)
@@ -17,6 +18,8 @@ pub fn Notice.message(self) -> Text {
       printf.replace_control_chars("rejected: {origin}: {why}: {line}")
     :unreadable(file) =>
       printf.replace_control_chars("unreadable: {file} was skipped, since permission was denied")
+    :bad_catalog(why) =>
+      printf.replace_control_chars("catalog: the earlier one is still in use: {why}")
     :declined(part, order, supplier, remainder) =>
       "declined: {supplier} won't deliver {remainder} of {part} on {order}"
     :unexpected_delivery(part, order, quantity) =>

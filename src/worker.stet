@@ -10,20 +10,51 @@ import ./problems
 import ./storage { Outgoing, Store }
 import ./units { Day }
 
-pub type Worker { top: Path, terms: Catalog, store: Store, seen: Seen, batch: Batch = Batch {} }
+pub type Worker {
+  top: Path,
+  terms: Catalog,
+  catalog_stat: io.Stat?,
+  store: Store,
+  seen: Seen,
+  batch: Batch = Batch {},
+  // The day that orders were last worked out for, if that was with this catalog.
+  settled_on: Day? = none,
+}
 
 pub data AlreadyRunning {}
 
-pub fn read_catalog(top: Path) -> Catalog { catalog.parse(io.read("{top}/catalog.json")) }
+fn catalog_path(top: Path) -> Path { "{top}/catalog.json" }
+
+pub fn read_catalog(top: Path) -> Catalog { catalog.parse(io.read(catalog_path(top))) }
 
 // Calls `work` with the folder's only worker.
 pub fn with_worker<E>(top: Path, work: fn(edit Worker) fails E) {
+  catalog_stat = io.stat(catalog_path(top))
   terms = read_catalog(top)
   _lock = io.lock("{top}/", 0s) catch io.Error { reason: :busy, .. } { fail AlreadyRunning {} }
   (store, seen) = storage.open(top)
   inbox.create(top)
-  var worker = Worker { top, terms, store, seen }
+  var worker = Worker { top, terms, catalog_stat, store, seen }
   work(edit worker)
+}
+
+// A mistake in a new catalog mustn't hold up the baskets, so the old one then stays in use.
+pub fn Worker.reload_catalog(edit self) {
+  stat = io.stat(catalog_path(@top))
+  if stat == @catalog_stat { return }
+  @catalog_stat = stat
+  @settled_on = none
+  @terms = read_catalog(@top) catch e {
+    return @batch.notices.push(match e {
+      catalog.InvalidCatalog(invalid) => :bad_catalog(why: invalid.why)
+      io.Error(failure) => :bad_catalog(why: "{failure}")
+    })
+  }
+}
+
+// The line is saved by the next round.
+pub fn Worker.take_line(edit self, line: [u8], origin: Str, number: Int) {
+  @batch.take_line(edit @store.books(), edit @seen, line, origin, number)
 }
 
 // Reads all that's in the inbox before it orders, so a backlog is judged as a whole.
@@ -33,6 +64,7 @@ pub fn Worker.run_round(edit self, today: Day) {
 
   loop {
     taken = inbox.take_files(@top)
+    if taken.names.is_empty() and @batch.line_count() == 0 and @settled_on == today { return }
     for name in taken.names { @read_file(name) }
     @settle(today)
     for name in taken.names { inbox.finish(@top, name) }
@@ -49,7 +81,7 @@ fn Worker.read_file(edit self, name: Str) {
   var number = 0
   file.each_line(line => {
     number += 1
-    @batch.take_line(edit @store.books(), edit @seen, line, name, number)
+    @take_line(line, name, number)
   })
 }
 
@@ -67,6 +99,7 @@ fn Worker.settle(edit self, today: Day) {
   }
 
   @store.commit(batch.records, files)
+  @settled_on = today
 
   if batch.line_count() > 0 { Console.print(batch.summary()) }
   for order in placed { Console.print(order.summary()) }

@@ -1,0 +1,113 @@
+// These tests run the real main as a long-running worker, on a simulated machine.
+import tasks
+import time
+import server/scenarios { HostProcess, read_file, run_command, start_command, wait, write_file }
+import ./factory
+import ./main
+
+fn with_tool(scene: fn()) {
+  scenarios.run(
+    main.main,
+    autostart: false,
+    files: [("w/catalog.json", factory.catalog_json)],
+    scene,
+  )
+}
+
+fn today() -> Day { time.date(Clock.now()).day_number() }
+
+fn demand(id: Str, part: Str, quantity: Int, day: Day) -> Text {
+  fields = `"type":"demand","date":"` + "{units.format_day(day)}\",\"quantity\":{quantity}"
+  "\{\"id\":\"{id}\",\"job\":\"{id}\",\"part\":\"{part}\",{fields}}\n"
+}
+
+fn order(number: Int) -> Text? { read_file("w/outbox/RO-{number.zero_pad(6)}.json") }
+
+fn stop(process: HostProcess) {
+  process.signal(:term)
+  expect process.wait_for_exit(1m) == 0
+}
+
+test "a basket leaves as its last day begins, with no event to prompt it" with scenarios {
+  with_tool(() => {
+    last_day = today() + 2
+    process = start_command("run w --stdin")
+    process.type_text(demand("a", "bolt", 5, last_day + 5).trim())
+    process.close_input()
+    wait(2s)
+
+    scenarios.move_clock(time.Date.from_day_number(last_day).start_of_day() - Clock.now() - 10s)
+    wait(8s)
+    expect order(1) is none
+    wait(4s)
+    expect order(1) is not none
+    stop(process)
+  })
+}
+
+test "senders that act at the same time fill one basket" with scenarios {
+  with_tool(() => {
+    process = start_command("run w --stdin")
+    day = today() + 30
+    _ = tasks.map_index(4, sender => {
+      for at in 0..5 {
+        line = demand("{sender}-{at}", "bolt", 10, day)
+        if sender == 0 {
+          process.type_text(line)
+        } else {
+          write_file("w/inbox/{sender}-{at}.jsonl", line + line)
+        }
+
+        _ = tasks.sleep(300ms * (sender + 1))
+      }
+    })
+
+    wait(2s)
+    expect order(1) is some(text) and text.contains(`"quantity": 200,`)
+    expect order(2) is none
+    expect run_command("once w").stderr == "reorder: another worker is using that folder\n"
+    stop(process)
+  })
+}
+
+test "a new catalog is used at once, and a broken one is reported and ignored" with scenarios {
+  with_tool(() => {
+    process = start_command("run w")
+    write_file("w/inbox/a.jsonl", demand("a", "bolt", 20, today() + 30))
+    wait(2s)
+    write_file("w/catalog.json", "\{")
+    wait(5s)
+    expect process.stdout().count("catalog: the earlier one is still in use") == 1
+    expect order(1) is none
+
+    write_file("w/catalog.json", factory.catalog_json.replace("100", "10"))
+    wait(2s)
+    expect order(1) is not none
+    stop(process)
+  })
+}
+
+test "a shutdown saves the whole lines that were read, even on a slow disk" with scenarios {
+  with_tool(() => {
+    process = start_command("run w --stdin")
+    wait(2s)
+    scenarios.set_disk_fault(:slow(200ms))
+    process.type_text(demand("a", "bolt", 100, today() + 30))
+    wait(50ms)
+    process.type_text(demand("b", "bolt", 100, today() + 30) + `{"id":`)
+    wait(50ms)
+    stop(process)
+    expect order(1) is not none and not process.stdout().contains("rejected:")
+  })
+}
+
+test "a worker that can't save stops, and sends nothing" with scenarios {
+  with_tool(() => {
+    process = start_command("run w --stdin")
+    wait(2s)
+    scenarios.set_disk_fault(:full)
+    process.type_text(demand("a", "bolt", 200, today() + 30))
+    expect process.wait_for_exit(1m) == 1
+    expect order(1) is none and process.stdout() == ""
+  })
+}
