@@ -12,12 +12,15 @@ import ./catalog
 import ./service
 import ./storage
 import ./units { Day }
+import ./views
 import ./worker
 
 // Turns stock movements into supplier orders.
 type Command =
-  | run(folder: cli.File, Run)    // keep handling events, until it is stopped
+  | run(folder: cli.File, Run)  // keep handling events, until it is stopped
   | once(folder: cli.File, AsOf)  // handle what's in the inbox, and exit
+  | status(folder: cli.File, AsOf)  // show the baskets, the open orders and the problems
+  | project(folder: cli.File, part: Text, AsOf)  // show a part's stock by day
 
 Command is cli.Cli
 
@@ -45,6 +48,8 @@ fn local_zone() -> zone.Zone { zone.local(system.time_zone()) }
 // How long the last round may take after a signal. Cutting it short is as safe as any crash.
 const shutdown_grace = 30s
 
+data UnknownPart { name: Text }
+
 fn perform(command: Command) {
   match command {
     :run(folder, options) => {
@@ -61,6 +66,17 @@ fn perform(command: Command) {
       today = as_of.day()
       worker.with_worker(folder.path(), (edit each) => each.run_round(today))
     }
+    :status(folder, as_of) => {
+      terms = worker.read_catalog(folder.path())
+      io.write_stdout(views.status(storage.read_books(folder.path()), terms, as_of.day()))
+    }
+    :project(folder, name, as_of) => {
+      terms = worker.read_catalog(folder.path())
+      books = storage.read_books(folder.path())
+      part = books.stocks.get(name) else fail UnknownPart { name }
+      safety_stock = terms.parts.get(name)?.safety_stock else 0
+      io.write_stdout(views.stock_by_day(part, safety_stock, as_of.day()))
+    }
   }
 }
 
@@ -70,6 +86,7 @@ fn main() -> u8 {
     return match e {
       catalog.InvalidCatalog(invalid) => report(2, "catalog.json: {invalid.why}")
       zone.UnknownZone(unknown) => report(2, "{unknown}")
+      UnknownPart(unknown) => report(2, "no event has named the part {unknown.name}")
       worker.AlreadyRunning(_) => report(1, "another worker is using that folder")
       storage.Damaged(damaged) => report(1, "{damaged.file} is missing or damaged")
       io.Error(failure) => report(1, "{failure}")

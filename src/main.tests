@@ -79,3 +79,25 @@ test "two workers at once order the same as one" with scenarios {
     check_concurrent(once, once, busy: ["another worker"])
   })
 }
+
+test "status and project read the saved books, even beside a worker" with scenarios {
+  with_tool(() => {
+    write_file("w/inbox/a.jsonl", no_belts)
+    check_concurrent("status w --today 2027-03-01", once)
+  })
+}
+
+test "project shows a part that's in the books, and refuses any other" with scenarios {
+  with_tool(() => {
+    write_file("w/inbox/a.jsonl", no_belts)
+    expect run_command(once).exit_code == 0
+    expect run_command("project w belt --today 2027-03-01") == printed([
+      "0 on the shelf, safety stock 2",
+      "date        in  out  stock",
+      "2027-03-01   0    0      0  short",
+      "2027-03-04   2    0      2",
+    ])
+    expect run_command("project w gear")
+      == CommandResult { exit_code: 2, stderr: "reorder: no event has named the part gear\n" }
+  })
+}

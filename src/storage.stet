@@ -33,14 +33,20 @@ fn staging_path(top: Path) -> Path { "{top}/state/staged" }
 fn tray_path(top: Path, tray: Tray) -> Path { "{top}/{tray.folder_name}" }
 
 fn load(top: Path) -> Saved {
+  // state/seen is made after the books, so looking at it first is right even if a worker is
+  // starting.
+  has_been_used = io.exists(seen_path(top))
   contents = io.read(books_path(top)) catch io.Error { reason: :missing, .. } {
     // Starting afresh would order everything again, under numbers that have been used.
-    if io.exists(seen_path(top)) { fail Damaged { file: "state/books" } }
+    if has_been_used { fail Damaged { file: "state/books" } }
     return Saved {}
   }
 
   bytes.try_decode<Saved>(contents) else fail Damaged { file: "state/books" }
 }
+
+// Returns the books as they were last saved. It needs no lock, so it works beside a worker.
+pub fn read_books(top: Path) -> Books { load(top).books }
 
 // Finishes or discards what an earlier run left half done. The caller has to hold the lock.
 pub fn open(top: Path) -> (Store, Seen) {

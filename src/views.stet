@@ -1,0 +1,90 @@
+// The tables that purchasing reads.
+import unicode
+import ./baskets { Basket }
+import ./books { Books }
+import ./catalog { Catalog }
+import ./problems
+import ./projection
+import ./stock { Stock }
+import ./units { Day, format_cents, format_day }
+
+pub fn status(state: Books, terms: Catalog, today: Day) -> Text {
+  sections = baskets.collect(state, terms, today).map(basket => basket_table(basket, today))
+    + [open_lines_table(state), problem_list(state, terms, today)]
+  shown = sections.filter(section => not section.is_empty())
+  if shown.is_empty() { "Nothing is needed or on order.\n" } else { shown.join("\n") }
+}
+
+fn basket_table(basket: Basket, today: Day) -> Text {
+  leaves = if basket.reason_to_leave(today) is none {
+    last_day = basket.items.map(item => item.need.send_by).min() else panic("a basket has an item")
+    "leaves by {format_day(last_day)}"
+  } else {
+    "ready to leave"
+  }
+
+  var rows: List<List<Text>> = [["part", "quantity", "cost", "needed on", "order by"]]
+  for item in basket.items {
+    need = item.need
+    cost = format_cents(item.cost_in_cents())
+    rows.push([
+      item.part,
+      "{need.quantity}",
+      cost,
+      format_day(need.short_on),
+      format_day(need.send_by),
+    ])
+  }
+
+  total = format_cents(basket.total_in_cents())
+  "Basket for {basket.supplier}: {total} of {basket.free_shipping}, {leaves}\n"
+    + unicode.format_table(rows, [:left, :right, :right])
+}
+
+fn open_lines_table(state: Books) -> Text {
+  var rows: List<List<Text>> = [["order", "supplier", "part", "to come", "due", "confirmed"]]
+  for name, part in state.stocks {
+    for line in part.lines {
+      confirmed = if line.is_confirmed { "yes" } else { "no" }
+      rows.push([
+        line.order,
+        line.supplier,
+        name,
+        "{line.outstanding()}",
+        format_day(line.due),
+        confirmed,
+      ])
+    }
+  }
+
+  if rows.size == 1 { return "" }
+  rows[1..].sort_by(row => row[0][..])
+  "On order\n" + unicode.format_table(rows, [:left, :left, :left, :right])
+}
+
+fn problem_list(state: Books, terms: Catalog, today: Day) -> Text {
+  lines = problems.find(state, terms, today).map(problem => "{problem.message()}\n")
+  if lines.is_empty() { "" } else { "Problems\n" + lines.join("") }
+}
+
+// Has a row for today, which takes in whatever is overdue, and for each later day with a change.
+pub fn stock_by_day(part: Stock, safety_stock: Int, today: Day) -> Text {
+  var rows: List<List<Text>> = [["date", "in", "out", "stock"]], level = part.on_hand
+  changes = [projection.Change { day: today, amount: 0 }] + projection.expected_changes(part)
+  for same_day in changes.chunks_by(change => max(change.day, today)) {
+    arriving = same_day.sum(change => max(change.amount, 0))
+    leaving = same_day.sum(change => max(-change.amount, 0))
+    level += arriving - leaving
+    var row: List<Text> = [
+      format_day(max(same_day[0].day, today)),
+      "{arriving}",
+      "{leaving}",
+      "{level}",
+    ]
+    if level < safety_stock { row.push("short") }
+    rows.push(row)
+  }
+
+  "{part.on_hand} on the shelf, safety stock {safety_stock}\n"
+    + unicode.format_table(rows, [:left, :right, :right, :right])
+}

@@ -1,0 +1,41 @@
+import ./factory { hear, terms, want }
+import ./orders
+
+test "the status has baskets, open lines and problems" {
+  var state = Books {}
+  expect status(state, terms(), 0) == "Nothing is needed or on order.\n"
+
+  hear(edit state, "belt", `"type":"recount","quantity":0`)
+  expect status(state, terms(), 0).starts_with("Basket for brix: 80.00 of 500.00, ready to leave\n")
+  _ = orders.place_ready(edit state, terms(), 0)
+  want(edit state, "bolt", 5, 28)
+  want(edit state, "nut", 700, 30)
+  expect status(state, terms(), 4) == """
+    Basket for acme: 17.00 of 100.00, leaves by 1970-01-21
+    part  quantity   cost  needed on   order by
+    bolt        20  10.00  1970-01-29  1970-01-24
+    nut        700   7.00  1970-01-31  1970-01-21
+
+    On order
+    order      supplier  part  to come  due         confirmed
+    RO-000001  brix      belt        2  1970-01-04  no
+
+    Problems
+    overdue: 2 of belt on RO-000001, due 1970-01-04
+
+    """
+}
+
+test "a projection starts today, with whatever is overdue" {
+  var part = Stock { on_hand: 10 }
+  part.add_line(stock.Line { order: "RO-1", supplier: "acme", quantity: 20, due: 9 })
+  for (job, day) in [("a", 9), ("b", 1), ("c", 2), ("d", 7)] { part.plan(job, day, 3) }
+  expect stock_by_day(part, 4, 4) == """
+    10 on the shelf, safety stock 4
+    date        in  out  stock
+    1970-01-05   0    6      4
+    1970-01-08   0    3      1  short
+    1970-01-10  20    3     18
+
+    """
+}
