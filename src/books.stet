@@ -2,7 +2,7 @@
 import time
 import ./events { Event }
 import ./notices { Notice }
-import ./stock { Stock }
+import ./stock { Line, Stock }
 import ./units { Day, Name, Quantity }
 
 // A part is in the books from its first event on, whether or not the catalog has it.
@@ -15,11 +15,13 @@ pub data Books {
   reported_on: Day? = none,
 }
 
+const order_prefix = "RO-"
+
 pub fn Books.next_order_number(edit self) -> Name {
   @orders_placed += 1
 
   // allow(slow-guard): the number is only a few bytes long.
-  "RO-{@orders_placed.zero_pad(6)}"
+  "{order_prefix}{@orders_placed.zero_pad(6)}"
 }
 
 pub fn Books.next_report_number(edit self) -> Int {
@@ -36,6 +38,7 @@ pub fn Books.apply(edit self, event: Event) -> Notice? {
     :delivery(delivery) => return @deliver(part, delivery)
     :recount(recount) => @stock_of(part).recount(recount.quantity)
     :demand(demand) => @stock_of(part).plan(demand.job, demand.date.day_number(), demand.quantity)
+    :ordered(outside) => @enter_outside_order(part, outside)
     :confirm(reply) => return @answer(part, reply.order, none, reply.date)
     :reduce(reply) => return @answer(part, reply.order, reply.quantity, reply.date)
     :refuse(reply) => return @answer(part, reply.order, 0, none)
@@ -62,6 +65,20 @@ fn Books.deliver(edit self, name: Name, delivery: events.Delivery) -> Notice? {
 pub table Refusal | message: Str {
   no_open_line    | "that order has no open line for that part"
   more_than_line  | "that's more than the line is for"
+  own_number      | "numbers that begin with RO- are the worker's own"
+  already_open    | "that order already has an open line for that part"
+}
+
+fn Books.enter_outside_order(edit self, name: Name, outside: events.OutsideOrder) {
+  if outside.order.starts_with(order_prefix) { fail Refusal.own_number }
+  edit part = @stock_of(name)
+  if part.find_line(outside.order) is not none { fail Refusal.already_open }
+  part.add_line(Line {
+    order: outside.order,
+    supplier: outside.supplier,
+    quantity: outside.quantity,
+    due: outside.date.day_number(),
+  })
 }
 
 // Takes a supplier's word for a line. With no `quantity`, it will deliver all of it.

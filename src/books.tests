@@ -71,3 +71,12 @@ test "a reply that doesn't fit a line changes nothing" {
   expect books.hear(`"type":"reduce","order":"RO-1","quantity":101`) fails :more_than_line
   expect books == with_open_line()
 }
+
+test "an outside order can't take a number that is or will be in use" {
+  var books = Books {}
+  fields = `"type":"ordered","supplier":"zed","quantity":7,"date":"1970-01-11","order":`
+  expect books.hear(fields + `"RO-000009"`) fails :own_number
+  expect books.hear(fields + `"P7"`) is none
+  expect books.hear(fields + `"P7"`) fails :already_open
+  expect books.outstanding() == [7]
+}

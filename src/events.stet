@@ -13,6 +13,7 @@ pub type Action =
   | delivery(Delivery)
   | recount(Recount)
   | demand(PlannedDemand)
+  | ordered(OutsideOrder)
   | confirm(Confirm)
   | reduce(Reduce)
   | refuse(Refuse)
@@ -26,6 +27,9 @@ pub data Recount { quantity: Quantity }
 
 // What a job has yet to take. It replaces the job's earlier demand for the part.
 pub data PlannedDemand { job: Name, quantity: Quantity, date: time.Date }
+
+// A line that was ordered by hand, or before the worker was set up.
+pub data OutsideOrder { order: Name, supplier: Name, quantity: PositiveQuantity, date: time.Date }
 
 // A supplier's replies to a line. `date` is a new due date, and `quantity` is the line's new total.
 pub data Confirm { order: Name, date: time.Date? = none }

@@ -115,3 +115,14 @@ test "old refusals don't stop a new need from being ordered" {
   hear(edit state, "bolt", `"type":"withdrawal","quantity":10`)
   expect sent(edit state, 60) == ["acme urgent 30.00: 60 bolt"]
 }
+
+test "what was ordered by hand isn't ordered again" {
+  var state = Books {}
+  want(edit state, "nut", 30, 5)
+  hear(
+    edit state,
+    "nut",
+    `"type":"ordered","order":"P7","supplier":"zed","quantity":26,"date":"1970-01-05"`,
+  )
+  expect sent(edit state, 1) == ["acme urgent 0.04: 4 nut"]
+}
