@@ -2,8 +2,11 @@
 // that a crash leaves in between is read again, which is safe because events have ids.
 import io
 
-pub fn create(top: Path) {
-  for folder in [inbox_path(top), working_path(top), done_path(top)] { io.make_folders(folder) }
+pub fn prepare(top: Path) {
+  for folder in [done_path(top), working_path(top), inbox_path(top)] {
+    io.make_folders(folder)
+    io.sync(folder)  // An earlier run may have died before its last move was safe from a power cut.
+  }
 }
 
 fn inbox_path(top: Path) -> Path { "{top}/inbox" }

@@ -101,3 +101,31 @@ test "project shows a part that's in the books, and refuses any other" with scen
       == CommandResult { exit_code: 2, stderr: "reorder: no event has named the part gear\n" }
   })
 }
+
+// Takes an order out of the outbox, as the program that mails them would.
+fn collect_order(number: Int) -> Text? {
+  path = "w/outbox/RO-00000{number}.json"
+  contents = try read_file(path)
+  scenarios.remove_file(path)
+  contents
+}
+
+test "whatever fails, each event counts once and each order is sent once" with scenarios {
+  with_tool(() => {
+    expect run_command(once).exit_code == 0
+    write_file("w/inbox/a.jsonl", `{"id":"out","type":"withdrawal","part":"belt","quantity":3}`)
+    simulate(() => { _ = run_command(once) })
+
+    first = collect_order(1)
+    expect run_command(once).exit_code == 0
+    second = collect_order(1)
+    expect (first is none) != (second is none)
+    expect (first else second else "").contains(`"quantity": 5,`)
+
+    scenarios.power_loss()
+    expect run_command(once) == printed([])
+    expect collect_order(2) is none and read_file("w/reports/000002.txt") is none
+    expect read_file("w/reports/000001.txt") is not none
+    expect run_command("project w belt").stdout.starts_with("-3 on the shelf")
+  })
+}

@@ -1,8 +1,8 @@
 // Keeps the books on disk, and hands out each order and report once, whenever the worker dies.
 //
 // Saving state/books is the one step that makes a change count. Before it, the ids of new events go
-// at the end of state/seen and outgoing files go in state/staged, and the books say how much of
-// each belongs to them. After it, the staged files are renamed into their trays.
+// at the end of state/seen and outgoing files are staged under hidden names, and the books say how
+// much of each belongs to them. After it, the staged files get their real names.
 import bytes { Bytes }
 import io
 import ./books { Books }
@@ -29,8 +29,20 @@ pub fn Store.books(self) -> edit Books { @saved.books }
 
 fn books_path(top: Path) -> Path { "{top}/state/books" }
 fn seen_path(top: Path) -> Path { "{top}/state/seen" }
-fn staging_path(top: Path) -> Path { "{top}/state/staged" }
 fn tray_path(top: Path, tray: Tray) -> Path { "{top}/{tray.folder_name}" }
+
+// A file is staged in its own tray. A power cut during a move between folders could leave it in
+// both, and it would be sent again.
+fn staged_path(top: Path, tray: Tray, name: Str) -> Path { "{tray_path(top, tray)}/.{name}.staged" }
+
+// Removes staged files, and the temporary files of saves that were cut short.
+fn remove_leftovers(folder: Path) {
+  for name in io.list_names(folder) {
+    if name.starts_with(".") and (name.ends_with(".staged") or name.ends_with(".saving~")) {
+      io.remove("{folder}/{name}")
+    }
+  }
+}
 
 fn load(top: Path) -> Saved {
   // state/seen is made after the books, so looking at it first is right even if a worker is
@@ -51,7 +63,7 @@ pub fn read_books(top: Path) -> Books { load(top).books }
 // Finishes or discards what an earlier run left half done. The caller has to hold the lock.
 pub fn open(top: Path) -> (Store, Seen) {
   store = Store { top, saved: load(top) }
-  io.make_folders(staging_path(top))
+  io.make_folders("{top}/state")
   for tray in Tray.all {
     io.make_folders(tray_path(top, tray))
     io.sync(tray_path(top, tray))
@@ -60,8 +72,8 @@ pub fn open(top: Path) -> (Store, Seen) {
   // The earlier run may have died before its last save was safe from a power cut.
   store.save()
   store.publish()
-  for name in io.list_names(staging_path(top)) { io.remove("{staging_path(top)}/{name}") }
-  io.sync(staging_path(top))
+  for tray in Tray.all { remove_leftovers(tray_path(top, tray)) }
+  remove_leftovers("{top}/state")
 
   records = io.open_to_write(seen_path(top)).read_exact(0, store.saved.seen_size)
     else fail Damaged { file: "state/seen" }
@@ -75,13 +87,20 @@ pub fn Store.commit(edit self, seen_records: Str, files: [Outgoing]) {
   claim before Store.publish(_) { Store.save returned _ }
 
   if not seen_records.is_empty() {
-    seen = io.open_to_write(seen_path(@top), create: false)
-    seen.write_at(@saved.seen_size, seen_records)
+    var seen = io.open_appender(seen_path(@top))
+    if seen.size < @saved.seen_size { fail Damaged { file: "state/seen" } }
+
+    // What a failed commit left is cut off. If its sync failed, writing over it wouldn't last.
+    seen.cut_to(@saved.seen_size)
+    seen.add(seen_records)
     seen.sync()
     @saved.seen_size += seen_records.size
   }
 
-  for file in files { io.save("{staging_path(@top)}/{file.name}", file.contents) }
+  for file in files {
+    io.save(staged_path(@top, file.tray, file.name), file.contents)
+  }
+
   @saved.staged = files.map(file => (file.tray, file.name))
   @save()
   @publish()
@@ -92,7 +111,7 @@ fn Store.save(self) { io.save(books_path(@top), bytes.encode(@saved)) }
 // A file that's no longer staged has been sent, even if its reader has taken it since.
 fn Store.publish(self) {
   for (tray, name) in @saved.staged {
-    staged: Path = "{staging_path(@top)}/{name}"
+    staged = staged_path(@top, tray, name)
     if io.exists(staged) { io.rename(staged, "{tray_path(@top, tray)}/{name}") }
   }
 }

@@ -23,7 +23,6 @@ test "after any crash, the outbox has just the orders that the books have" {
   (store, _) = open("works")
   placed = List.filled_by(store.books().orders_placed, at => "RO-00000{at + 1}")
   expect io.list_names("works/outbox") == placed
-  expect io.list_names("works/state/staged") == []
 
   order_up_to_two()
   expect io.read_text("works/state/seen") == "1 RO-000001\n1 RO-000002\n"

@@ -33,7 +33,7 @@ pub fn with_worker<E>(top: Path, work: fn(edit Worker) fails E) {
   terms = read_catalog(top)
   _lock = io.lock("{top}/", 0s) catch io.Error { reason: :busy, .. } { fail AlreadyRunning {} }
   (store, seen) = storage.open(top)
-  inbox.create(top)
+  inbox.prepare(top)
   var worker = Worker { top, terms, catalog_stat, store, seen }
   work(edit worker)
 }
