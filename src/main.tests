@@ -1,4 +1,5 @@
 // These tests run the real main on a simulated machine.
+import file_details
 import server/scenarios { CommandResult, check_concurrent, read_file, run_command, write_file }
 import ./factory
 
@@ -57,6 +58,25 @@ test "a file that a crash left is read before a new one of its name" with scenar
     expect run_command(once) == printed([
       "saved: 1 new, 0 repeated, 0 rejected, up to plan",
       "saved: 1 new, 0 repeated, 0 rejected, up to count",
+    ])
+  })
+}
+
+test "a file that can't be read is reported, and doesn't hold up the others" with scenarios {
+  with_tool(() => {
+    for name in ["a", "b"] {
+      write_file("w/inbox/{name}.jsonl", bolts_needed("2027-03-20"))
+    }
+
+    scenarios.main_host().run_function(() => {
+      file_details.set_metadata(io.Folder.open_to_edit("w/inbox"), "a.jsonl", mode: 0o200) catch e {
+        panic("{e}")
+      }
+    })
+
+    expect run_command(once) == printed([
+      "saved: 1 new, 0 repeated, 0 rejected, up to plan",
+      "unreadable: a.jsonl was skipped, since permission was denied",
     ])
   })
 }
