@@ -10,6 +10,11 @@
   from planned demand can be held.
 - **Are lead times in working days?** They're taken as calendar days. What arrives on a day can be
   used on that day.
+- **How far ahead should it buy?** The spec gives no horizon, so all planned demand counts. A large
+  job next year can fill a basket today. Send only the demand that you're willing to buy for.
+- **How long does a refusal last?** It applies to the remainder, and to needs that join it before
+  it's ordered elsewhere. After that, the part goes to its first source again. If every source has
+  declined, they're asked again only after a `retry`, or once more of the part is missing.
 
 ## Rules that must always hold
 1. We only order whole packs, at least the supplier's minimum, and no more packs than that takes.
@@ -19,3 +24,28 @@
 5. What a supplier won't deliver goes to the next source, or we're told. It's never just dropped.
 6. A crash or a resent event never counts a movement twice, loses one that was saved, or sends an
    order twice.
+
+## Other rules
+- A part is planned from its first event on, starting from an empty shelf. So begin with a recount.
+- Events count in the order that they arrive. Waiting files are read in the order of their names, and
+  all of them before anything is ordered. Standard input is ordered for as it comes.
+- Stock may go below zero in the books, and the difference is bought.
+- Demand whose date has passed stays until it's withdrawn or canceled. An overdue line stays on order
+  until it's delivered, reduced or refused.
+- A need that's already too late is ordered at once from its usual source, even if another is faster.
+- Only as much of a declined remainder is moved as is still needed.
+- A delivery for no open line is shelved and reported. A reply for no open line is rejected.
+- A part that isn't in the catalog is tracked, and reported if it's short.
+- A problem is reported when it appears or changes, and again each day. Dipping into the safety stock
+  isn't one, if the part has a source.
+- A line with an unknown field, or with the id of a different event, is rejected and reported. A
+  rejected line uses up no id. After a crash, it may be reported twice.
+- Ids are remembered forever, and are shared by all senders.
+- Only regular files in the inbox are read. One that can't be read for lack of permission is reported
+  and moved to done/, where a file replaces any earlier one of its name.
+- A broken catalog stops the worker from starting. One that breaks later is reported, and the old one
+  stays in use.
+- If the worker can't save, it exits. `run` carries on after standard input ends, and at a shutdown it
+  drops an unfinished line.
+- A quantity or a price is at most a billion, and a lead time at most 3,650 days. Prices are in one
+  currency, with two decimal places.
