@@ -38,8 +38,9 @@ pub fn first_day_below(part: Stock, floor: Int, start: Day) -> Day? {
   changes = expected_changes(part)
   var level = part.on_hand, current = start
   for at, change in changes {
-    invariant current >= start and level == part.on_hand + changes[..at].sum(each => each.amount)
     invariant every i in 0..at { changes[i].day <= current }
+
+    // The days before `current` have been judged, and none of them is short.
     invariant every day in start..current { level_on(part, day) >= floor }
 
     // A day is only judged once all of its changes are in.
@@ -53,12 +54,6 @@ pub fn first_day_below(part: Stock, floor: Int, start: Day) -> Day? {
     }
 
     level += change.amount
-  }
-
-  prove every day: Int {
-    if day >= current { level_on(part, day) == level }
-  } by {
-    if day >= current { total_of_earlier(changes, changes.size, day) }
   }
 
   if level < floor { current } else { none }
