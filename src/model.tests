@@ -1,11 +1,13 @@
-// Runs generated histories, and checks every round's orders against a slow model of the spec. The
-// model keeps its own books, and works out every day's stock from nothing.
+// Runs generated histories, and checks every round's orders and problems against a slow model of
+// the spec. The model keeps its own books, and works out every day's stock from nothing.
+import time
 import ./books { Books }
-import ./catalog { Catalog, Source }
+import ./catalog { Catalog, Part, Source }
 import ./factory
-import ./orders
+import ./notices { Notice }
+import ./orders { Order, OrderLine }
 import ./problems
-import ./units
+import ./units { Name }
 
 table Item | pieces: Int {
   bolt     | 7
@@ -33,11 +35,11 @@ data Job { part: Text, number: Int, day: Int, left: Int }
 data Open {
   order: Text,
   part: Text,
-  supplier: Text,
+  supplier: Name,
   total: Int,
   got: Int = 0,
   due: Int,
-  tried: List<Text>,
+  tried: List<Name>,
 }
 
 type World {
@@ -47,8 +49,9 @@ type World {
   shelf: Map<Text, Int> = Map(),
   jobs: List<Job> = [],
   open: List<Open> = [],
-  tried: Map<Text, List<Text>> = Map(),
+  tried: Map<Text, List<Name>> = Map(),
   stranded: Map<Text, Int> = Map(),
+  orders_sent: Int = 0,
 }
 
 fn World.stock_on(self, part: Str, day: Int) -> Int {
@@ -145,70 +148,130 @@ fn World.apply_to_line(edit self, at: Int, step: Step) {
 
 const end_of_time = 1_000_000
 
-fn World.check_round(edit self) {
-  var wanted = List<(Open, Int, Bool)>(), unsourced = Set<Text>()
-  for name, part in @terms.parts {
-    if not @shelf.has(name) { continue }
-    missing = part.safety_stock - @stock_on(name, end_of_time)
-    if missing <= 0 or missing > (@stranded.get(name) else missing) {
-      @tried.swap_remove(name)
-      @stranded.swap_remove(name)
-    }
+// A line that would be ordered, if its basket left today.
+data Wish { part: Text, source: Source, packs: Int, is_urgent: Bool }
 
-    if missing <= 0 { continue }
-    source = copy (@untried(name, part.sources).first() else {
-      @stranded[name] = missing
-      unsourced.add(name)
-      continue
+fn Wish.cents(self) -> Int { @packs * @source.pack_price.units }
+
+fn World.wish_for(edit self, name: Str, part: Part) -> Wish? {
+  if not @shelf.has(name) { return none }
+  missing = part.safety_stock - @stock_on(name, end_of_time)
+  if missing <= 0 or missing > (@stranded.get(name) else missing) { @forget_refusals(name) }
+  if missing <= 0 { return none }
+  source = copy (@untried(name, part.sources).first() else {
+    @stranded[name] = missing
+    return none
+  })
+
+  var packs = 1
+  while packs * source.pack < missing or packs * source.pack < source.minimum { packs += 1 }
+
+  // It can't wait if an order sent tomorrow would miss a short day that today's would reach.
+  is_urgent = @stock_on(name, @today + source.lead_days) < part.safety_stock
+  Wish { part: name, source, packs, is_urgent }
+}
+
+fn World.forget_refusals(edit self, part: Str) {
+  @tried.swap_remove(part)
+  @stranded.swap_remove(part)
+}
+
+fn amount(cents: Int) -> Text {
+  digits = cents.zero_pad(3)
+  "{digits[..digits.size - 2]}.{digits.last_bytes(2)}"
+}
+
+fn World.send(edit self, supplier: Str, basket: [Wish], ships_free: Bool) -> Order {
+  @orders_sent += 1
+  order = "RO-{@orders_sent.zero_pad(6)}"
+  var lines = List<OrderLine>()
+  for wish in basket {
+    part = wish.part
+    total = wish.packs * wish.source.pack
+    due = @today + wish.source.lead_days
+    @open.push(Open { order, part, supplier, total, due, tried: @tried.get(part) else [] })
+    @forget_refusals(part)
+    lines.push(OrderLine {
+      part,
+      quantity: total,
+      packs: wish.packs,
+      cost: amount(wish.cents()),
+      due: time.Date.from_day_number(due),
     })
-
-    var packs = 1
-    while packs * source.pack < missing or packs * source.pack < source.minimum { packs += 1 }
-
-    // It can't wait if an order sent tomorrow would miss a short day that today's would reach.
-    due = @today + source.lead_days
-    line = Open {
-      order: "",
-      part: name,
-      supplier: source.supplier,
-      total: packs * source.pack,
-      due,
-      tried: @tried.get(name) else [],
-    }
-
-    wanted.push((line, packs * source.pack_price.units, @stock_on(name, due) < part.safety_stock))
   }
 
-  placed = orders.place_ready(edit @real, @terms, @today)
-  var expected = List<Text>()
-  for name, supplier in @terms.suppliers {
-    basket = wanted.filter(each => each.0.supplier == name)
-    if basket.sum(each => each.1) < supplier.free_shipping.units
-        and not basket.any(each => each.2) {
-      continue
-    }
-
-    order = placed.first_where(each => each.supplier == name)?.order else "missing"
-    for (line, _, _) in basket {
-      expected.push("{name} {line.part} {line.total}")
-      @open.push(Open { ..line, order })
-      @tried.swap_remove(line.part)
-    }
-  }
-
-  expect placed.flat_map(
-    order => order.lines.map(line => "{order.supplier} {line.part} {line.quantity}")
-  ) == expected
-  expect orders.place_ready(edit @real, @terms, @today).is_empty()
-
-  reported = problems.find(@real, @terms, @today)
-  for item in Item.all {
-    expect unsourced.has(item.name)
-      == reported.any(each => each is :unsourced(part, _, _, _) and part == item.name)
+  Order {
+    order,
+    supplier,
+    date: time.Date.from_day_number(@today),
+    reason: if ships_free { :free_shipping } else { :urgent },
+    total: amount(basket.sum(wish => wish.cents())),
+    lines,
   }
 }
 
-test "orders match the model" (steps: List<(Step, Bool)>) {
+// Returns the days from `start` on that end under `floor`, of those on which the stock can fall.
+fn World.days_below(self, part: Str, floor: Int, start: Int) -> List<Int> {
+  days = [start] + @jobs.map(job => max(job.day, start))
+  days.filter(day => @stock_on(part, day) < floor).sorted()
+}
+
+// `held` is the part's line in a basket that stayed.
+fn World.shortage(self, name: Str, held: Wish?) -> Notice? {
+  floor = @terms.parts.get(name)?.safety_stock else 0
+  missing = floor - @stock_on(name, end_of_time)
+  var empty_days = @days_below(name, 0, @today)
+  if held is some(wish) {
+    arrival = @days_below(name, floor, @today + wish.source.lead_days)[0]
+    coming = wish.packs * wish.source.pack
+    empty_days.retain(day => day < arrival or @stock_on(name, day) + coming < 0)
+  } else if missing > 0 {
+    return :unsourced(
+      part: name,
+      quantity: missing,
+      short_on: @days_below(name, floor, @today)[0],
+      asked: Set.of(@tried.get(name) else []).keys(),
+    )
+  }
+
+  :runs_out(part: name, day: try empty_days.first())
+}
+
+fn World.check_problems(self, held: [Wish]) {
+  var expected =
+    @shelf.keys().filter_map(name => @shortage(name, held.first_where(wish => wish.part == name)))
+  for line in @open.filter(each => each.due < @today) {
+    left = line.total - line.got
+    expected.push(:overdue(part: line.part, order: line.order, quantity: left, due: line.due))
+  }
+
+  expect problems.find(@real, @terms, @today).map(each => each.message()).sorted()
+    == expected.map(each => each.message()).sorted()
+}
+
+fn World.check_round(edit self) {
+  var wishes = List<Wish>(), expected = List<Order>(), held = List<Wish>()
+  for name, part in copy @terms.parts {
+    if @wish_for(name, part) is some(wish) { wishes.push(wish) }
+  }
+
+  for name, supplier in copy @terms.suppliers {
+    basket = wishes.filter(wish => wish.source.supplier == name)
+    if basket.is_empty() { continue }
+    ships_free = basket.sum(wish => wish.cents()) >= supplier.free_shipping.units
+    if ships_free or basket.any(wish => wish.is_urgent) {
+      expected.push(@send(name, basket, ships_free))
+    } else {
+      held.append(basket)
+    }
+  }
+
+  expect orders.place_ready(edit @real, @terms, @today) == expected
+  expect orders.place_ready(edit @real, @terms, @today).is_empty()
+  @check_problems(held)
+}
+
+test "orders and problems match the model" (steps: List<(Step, Bool)>) {
   var world = World {}
   for (step, ends_batch) in steps {
     world.apply(step)
