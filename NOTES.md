@@ -27,6 +27,7 @@
 
 ## Other rules
 - A part is planned from its first event on, starting from an empty shelf. So begin with a recount.
+  A `retry` or a rejected event doesn't count as its first.
 - Events count in the order that they arrive. Waiting files are read in the order of their names, and
   all of them before anything is ordered. Standard input is ordered for as it comes.
 - Stock may go below zero in the books, and the difference is bought.

@@ -1,5 +1,5 @@
-// Runs generated histories, and checks every round's orders and problems against a slow model of
-// the spec. The model keeps its own books, and works out every day's stock from nothing.
+// Runs generated histories, and checks every round's orders, books and problems against a slow
+// model of the spec. The model keeps its own books, and works out every day's stock from nothing.
 import time
 import ./books { Books }
 import ./catalog { Catalog, Part, Source }
@@ -15,6 +15,8 @@ table Item | pieces: Int {
   belt     | 1
 }
 
+type Vendor = acme | brix | corvo
+
 type Few = Int where 1 <= it <= 30
 type Which = Int where 0 <= it <= 3
 
@@ -22,9 +24,17 @@ type Step =
   | withdraw(Item, Few, job: Which?)
   | recount(Item, Few)
   | plan(Item, Few, job: Which, in_days: Few)
+  | cancel(Item, job: Which)
+  | deliver_unordered(Item, Few)
+  | order_by_hand(Item, Few, Vendor, number: Which, in_days: Few)
+  | retry(Item)
+  // These two name an order, whether or not it has the part.
+  | deliver_for(Item, Few, order: Which)
+  | refuse_for(Item, order: Which)
   | deliver(line: Which, percent: Percent)
+  | confirm(line: Which)
   | delay(line: Which, days: Few)
-  | reduce(line: Which, percent: Percent)
+  | reduce(line: Which, percent: Percent, in_days: Few?)
   | refuse(line: Which)
   | pass_days(Which)
 
@@ -33,12 +43,13 @@ type Percent = Int where 1 <= it <= 120
 data Job { part: Text, number: Int, day: Int, left: Int }
 
 data Open {
-  order: Text,
+  order: Name,
   part: Text,
   supplier: Name,
   total: Int,
   got: Int = 0,
   due: Int,
+  is_confirmed: Bool = false,
   tried: List<Name>,
 }
 
@@ -72,9 +83,43 @@ fn World.tell(edit self, part: Str, kind: Str, fields: [(Str, Text)]) {
 
 fn quoted(text: Str) -> Text { "\"{text}\"" }
 
+fn quoted_day(day: Int) -> Text { quoted(units.format_day(day)) }
+
+fn own_number(count: Int) -> Text { "RO-{count.zero_pad(6)}" }
+
+fn World.find_open(self, order: Str, item: Item) -> Int? {
+  @open.find_where(line => line.order == order and line.part == item.name)
+}
+
+fn World.plan(edit self, job: Job) {
+  @tell(job.part, "demand", [
+    ("job", quoted("{job.number}")),
+    ("quantity", "{job.left}"),
+    ("date", quoted_day(job.day)),
+  ])
+  @jobs.retain(each => each.part != job.part or each.number != job.number)
+  @jobs.push(job)
+}
+
+fn World.order_by_hand(edit self, line: Open) {
+  fields: List<(Str, Text)> = [
+    ("order", quoted(line.order)),
+    ("supplier", quoted(line.supplier)),
+    ("quantity", "{line.total}"),
+    ("date", quoted_day(line.due)),
+  ]
+  if @open.any(each => each.order == line.order and each.part == line.part) {
+    expect @tell(line.part, "ordered", fields) fails :already_open
+  } else {
+    @tell(line.part, "ordered", fields)
+    @open.push(line)
+  }
+}
+
 fn World.cut(edit self, at: Int, total: Int) {
   line = copy @open[at]
   @open[at].total = total
+  @open[at].is_confirmed = true
   @tried.get_or_insert(line.part, []).append(line.tried + [line.supplier])
   @stranded.swap_remove(line.part)
 }
@@ -96,24 +141,48 @@ fn World.apply(edit self, step: Step) {
       @tell(item.name, "recount", [("quantity", "{few * item.pieces}")])
       @shelf[item.name] = few * item.pieces
     }
-    :plan(item, few, number, in_days) => {
-      job = Job { part: item.name, number, day: @today + in_days - 2, left: few * item.pieces }
-      date = quoted(units.format_day(job.day))
-      @tell(job.part, "demand", [
-        ("job", quoted("{number}")),
-        ("quantity", "{job.left}"),
-        ("date", date),
-      ])
-      @jobs.retain(each => each.part != job.part or each.number != number)
-      @jobs.push(job)
+    :plan(item, few, number, in_days) =>
+      @plan(Job { part: item.name, number, day: @today + in_days - 2, left: few * item.pieces })
+    :cancel(item, number) => @plan(Job { part: item.name, number, day: @today, left: 0 })
+    :deliver_unordered(item, few) => {
+      @tell(item.name, "delivery", [("quantity", "{few * item.pieces}")])
+      @shelf[item.name] += few * item.pieces
+    }
+    :order_by_hand(item, few, vendor, number, in_days) => @order_by_hand(Open {
+      order: "P{number}",
+      part: item.name,
+      supplier: vendor.name,
+      total: few * item.pieces,
+      due: @today + in_days - 2,
+      tried: [],
+    })
+    :retry(item) => {
+      // It doesn't go through `tell`, since a retry doesn't put a part in the books.
+      factory.hear(edit @real, item.name, `"type":"retry"`)
+      @forget_refusals(item.name)
+    }
+    :deliver_for(item, few, which) => {
+      order = own_number(which + 1)
+      @tell(item.name, "delivery", [("order", quoted(order)), ("quantity", "{few * item.pieces}")])
+      @shelf[item.name] += few * item.pieces
+      if @find_open(order, item) is some(at) { @open[at].got += few * item.pieces }
+    }
+    :refuse_for(item, which) => {
+      order = own_number(which + 1)
+      if @find_open(order, item) is some(at) {
+        @apply_to_line(at, step)
+      } else {
+        expect @tell(item.name, "refuse", [("order", quoted(order))]) fails :no_open_line
+      }
     }
     :pass_days(days) => for _ in 0..days {
       @today += 1
       @check_round()
     }
     :deliver(which, _)
+      | :confirm(which)
       | :delay(which, _)
-      | :reduce(which, _)
+      | :reduce(which, _, _)
       | :refuse(which) => if not @open.is_empty() { @apply_to_line(which % @open.size, step) }
   }
 
@@ -130,13 +199,20 @@ fn World.apply_to_line(edit self, at: Int, step: Step) {
       @shelf.get_or_insert(line.part, 0) += quantity
       @open[at].got += quantity
     }
-    :delay(_, days) => {
-      @tell(line.part, "confirm", [order, ("date", quoted(units.format_day(line.due + days)))])
-      @open[at].due += days
+    :confirm(_) => {
+      @tell(line.part, "confirm", [order])
+      @open[at].is_confirmed = true
     }
-    :reduce(_, percent) => {
+    :delay(_, days) => {
+      @tell(line.part, "confirm", [order, ("date", quoted_day(line.due + days))])
+      @open[at].due += days
+      @open[at].is_confirmed = true
+    }
+    :reduce(_, percent, in_days) => {
       total = line.total * percent / 121
-      @tell(line.part, "reduce", [order, ("quantity", "{total}")])
+      date = if in_days is some(days) { quoted_day(@today + days) } else { "null" }
+      @tell(line.part, "reduce", [order, ("quantity", "{total}"), ("date", date)])
+      if in_days is some(days) { @open[at].due = @today + days }
       @cut(at, total)
     }
     else => {
@@ -183,7 +259,7 @@ fn amount(cents: Int) -> Text {
 
 fn World.send(edit self, supplier: Str, basket: [Wish], ships_free: Bool) -> Order {
   @orders_sent += 1
-  order = "RO-{@orders_sent.zero_pad(6)}"
+  order = own_number(@orders_sent)
   var lines = List<OrderLine>()
   for wish in basket {
     part = wish.part
@@ -249,6 +325,31 @@ fn World.check_problems(self, held: [Wish]) {
     == expected.map(each => each.message()).sorted()
 }
 
+fn World.check_books(self) {
+  expect @real.stocks.keys() == @shelf.keys()
+  for name, part in @real.stocks {
+    expect part.on_hand == @shelf[name]
+    expect part.demands.map((job, demand) => "{job} {demand.day} {demand.quantity}").sorted()
+      == @jobs
+        .filter(job => job.part == name and job.left > 0)
+        .map(job => "{job.number} {job.day} {job.left}")
+        .sorted()
+    expect part.lines.map(
+      line => (
+        line.order,
+        line.supplier,
+        line.quantity,
+        line.received,
+        Int(line.due),
+        line.is_confirmed,
+      )
+    )
+      == @open
+        .filter(line => line.part == name)
+        .map(line => (line.order, line.supplier, line.total, line.got, line.due, line.is_confirmed))
+  }
+}
+
 fn World.check_round(edit self) {
   var wishes = List<Wish>(), expected = List<Order>(), held = List<Wish>()
   for name, part in copy @terms.parts {
@@ -268,10 +369,11 @@ fn World.check_round(edit self) {
 
   expect orders.place_ready(edit @real, @terms, @today) == expected
   expect orders.place_ready(edit @real, @terms, @today).is_empty()
+  @check_books()
   @check_problems(held)
 }
 
-test "orders and problems match the model" (steps: List<(Step, Bool)>) {
+test "orders, books and problems match the model" (steps: List<(Step, Bool)>) {
   var world = World {}
   for (step, ends_batch) in steps {
     world.apply(step)
@@ -291,13 +393,7 @@ test "with enough notice and reliable suppliers, no job goes short and no stock 
     for number, (item, few, planned_on, notice) in jobs {
       if planned_on != world.today { continue }
       day = planned_on + 9 + notice
-      job = Job { part: item.name, number, day, left: few * item.pieces }
-      world.tell(job.part, "demand", [
-        ("job", quoted("{number}")),
-        ("quantity", "{job.left}"),
-        ("date", quoted(units.format_day(day))),
-      ])
-      world.jobs.push(job)
+      world.plan(Job { part: item.name, number, day, left: few * item.pieces })
     }
 
     world.check_round()
