@@ -2,12 +2,12 @@
 // model of the spec. The model keeps its own books, and works out every day's stock from nothing.
 import time
 import ./books { Books }
-import ./catalog { Catalog, Part, Source }
+import ./catalog { Catalog, Part, Source, Supplier }
 import ./factory
 import ./notices { Notice }
 import ./orders { Order, OrderLine }
 import ./problems
-import ./units { Name }
+import ./units { Hundredths, Name }
 
 table Item | pieces: Int {
   bolt     | 7
@@ -37,6 +37,17 @@ type Step =
   | reduce(line: Which, percent: Percent, in_days: Few?)
   | refuse(line: Which)
   | pass_days(Which)
+  | change_catalog(CatalogChange)
+
+type CatalogChange = list(Item, Listing) | unlist(Item) | set_free_shipping(Vendor, Threshold)
+
+data Listing { safety_stock: Which, offers: Offers }
+type Offers = List<Offer> where it.size <= 4
+data Offer { vendor: Vendor, pack: Few, minimum: Which, cents: Cents, lead_days: Lead }
+
+type Cents = Int where 0 <= it <= 150
+type Threshold = Int where 0 <= it <= 50_000
+type Lead = Int where 0 <= it <= 10
 
 type Percent = Int where 1 <= it <= 120
 
@@ -124,6 +135,32 @@ fn World.cut(edit self, at: Int, total: Int) {
   @stranded.swap_remove(line.part)
 }
 
+fn World.change_catalog(edit self, change: CatalogChange) {
+  match change {
+    :list(item, listing) => {
+      var sources = List<Source>()
+      for offer in listing.offers {
+        supplier = offer.vendor.name
+        if sources.any(source => source.supplier == supplier) { continue }
+        _ = @terms.suppliers.get_or_insert(supplier, Supplier { free_shipping: 50 })
+        sources.push(Source {
+          supplier,
+          pack: offer.pack * item.pieces.ceil_div(3),
+          minimum: offer.minimum * 5 * item.pieces,
+          pack_price: Hundredths.units(offer.cents),
+          lead_days: offer.lead_days,
+        })
+      }
+
+      @terms.parts[item.name] = Part { safety_stock: listing.safety_stock * item.pieces, sources }
+    }
+    :unlist(item) => { @terms.parts.swap_remove(item.name) }
+    :set_free_shipping(vendor, cents) => @terms.suppliers[vendor.name] = Supplier {
+      free_shipping: Hundredths.units(cents),
+    }
+  }
+}
+
 fn World.apply(edit self, step: Step) {
   match step {
     :withdraw(item, few, job) => {
@@ -175,6 +212,7 @@ fn World.apply(edit self, step: Step) {
         expect @tell(item.name, "refuse", [("order", quoted(order))]) fails :no_open_line
       }
     }
+    :change_catalog(change) => @change_catalog(change)
     :pass_days(days) => for _ in 0..days {
       @today += 1
       @check_round()
@@ -232,7 +270,11 @@ fn Wish.cents(self) -> Int { @packs * @source.pack_price.units }
 fn World.wish_for(edit self, name: Str, part: Part) -> Wish? {
   if not @shelf.has(name) { return none }
   missing = part.safety_stock - @stock_on(name, end_of_time)
-  if missing <= 0 or missing > (@stranded.get(name) else missing) { @forget_refusals(name) }
+  has_grown = missing > (@stranded.get(name) else missing)
+  if missing <= 0 or (has_grown and @untried(name, part.sources).is_empty()) {
+    @forget_refusals(name)
+  }
+
   if missing <= 0 { return none }
   source = copy (@untried(name, part.sources).first() else {
     @stranded[name] = missing
@@ -373,14 +415,39 @@ fn World.check_round(edit self) {
   @check_problems(held)
 }
 
-test "orders, books and problems match the model" (steps: List<(Step, Bool)>) {
-  var world = World {}
+// The Bool says whether a round follows the step.
+fn World.play(edit self, steps: [(Step, Bool)]) {
   for (step, ends_batch) in steps {
-    world.apply(step)
-    if ends_batch { world.check_round() }
+    @apply(step)
+    if ends_batch { @check_round() }
   }
 
-  for _ in 0..12 { world.apply(:pass_days(3)) }
+  for _ in 0..12 { @apply(:pass_days(3)) }
+}
+
+fn with_catalog(listings: [Listing; 3], thresholds: [Threshold; 3]) -> World {
+  var world = World {}
+  for item in Item.all { world.change_catalog(:list(item, listings[Int(item)])) }
+  for vendor in Vendor.all {
+    world.change_catalog(:set_free_shipping(vendor, thresholds[Int(vendor)]))
+  }
+
+  world
+}
+
+test "orders, books and problems match the model" (steps: List<(Step, Bool)>) {
+  var world = World {}
+  world.play(steps)
+}
+
+// It takes a long history for every source to decline a part, and then be asked again.
+test "a long history with any catalog matches the model" (
+  listings: [Listing; 3],
+  thresholds: [Threshold; 3],
+  steps: [(Step, Bool); 150],
+) {
+  var world = with_catalog(listings, thresholds)
+  world.play(steps)
 }
 
 // This looks only at the harm, and not at when orders leave.

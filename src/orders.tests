@@ -126,3 +126,18 @@ test "what was ordered by hand isn't ordered again" {
   )
   expect sent(edit state, 1) == ["acme urgent 0.04: 4 nut"]
 }
+
+test "a source that's added to the catalog gets what the others refused, and what joined it" {
+  var state = with_bolts_refused_twice()
+  hear(edit state, "bolt", `"type":"withdrawal","quantity":10`)
+  var wider = terms()
+  wider.suppliers["corvo"] = catalog.Supplier { free_shipping: 0 }
+  wider.parts["bolt"].sources.push(catalog.Source {
+    supplier: "corvo",
+    pack_price: 1,
+    lead_days: 0,
+  })
+
+  expect place_ready(edit state, wider, 60).map(order => order.summary())
+    == ["ordered: RO-000003 from corvo, 1 line for 210.00 (free_shipping)"]
+}
