@@ -22,6 +22,13 @@ pub Catalog is Json
 pub data InvalidCatalog { why: Text }
 
 pub fn parse(contents: [u8]) -> Catalog {
+  // No need can be left without a basket to go in.
+  claim if succeeds {
+    every _, part in result.parts {
+      every source in part.sources { result.suppliers.has(source.supplier) }
+    }
+  }
+
   catalog = json.decode_strict<Catalog>(contents) catch e { fail InvalidCatalog { why: "{e}" } }
   for name, part in catalog.parts {
     var listed = Set<Text>()
@@ -52,5 +59,12 @@ pub fn Source.order_quantity(self, missing: Int) -> Int {
 }
 
 pub fn Source.cost_in_cents(self, quantity: Int) -> i128 {
+  // Each pack costs the pack price, with no rounding.
+  claim every packs: Int {
+    if quantity == packs * @pack { result == packs * @pack_price.units }
+  }
+
+  claim never panics
+
   i128(quantity / @pack) * i128(@pack_price.units)
 }

@@ -47,6 +47,9 @@ pub fn find(part: Stock, safety_stock: Quantity, source: Source, today: Day) -> 
     need.send_by >= today and level_on(part, need.send_by + source.lead_days) < safety_stock
   }
 
+  // Sent on its last day, it comes on the day that it's needed.
+  claim if result is some(need) { need.short_on == need.send_by + source.lead_days }
+
   missing = unordered(part, safety_stock)
   if missing == 0 { return none }
 

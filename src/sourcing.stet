@@ -10,12 +10,39 @@ pub fn next_source(part: Stock, terms: Part) -> Source? {
     terms.sources.has(chosen) and not part.declined_by.has(chosen.supplier)
   }
 
+  // A source is only passed over if it has declined.
+  claim if result is some(chosen) {
+    any rank, source in terms.sources {
+      source == chosen
+        and every better in 0..rank { part.declined_by.has(terms.sources[better].supplier) }
+    }
+  }
+
   terms.sources.first_where(source => not part.declined_by.has(source.supplier))
 }
 
-// Gives the suppliers that declined a part another chance, once their answer is out of date. That's
-// when the remainder is no longer needed, or when nobody had it and now even more is needed.
+// An answer is out of date when the remainder is no longer needed, or when nobody had it and now
+// even more is needed.
+spec fn are_declines_stale(part: Stock, terms: Part) -> Bool {
+  missing = terms.safety_stock - needs.final_level(part)
+  missing <= 0
+    or (next_source(part, terms) is none and part.unsourced is some(earlier) and missing > earlier)
+}
+
+// Gives the suppliers that declined a part another chance, once their answer is out of date.
 pub fn review(edit part: Stock, terms: Part) {
+  claim identical(part, Stock {
+    ..old part,
+    declined_by: part.declined_by,
+    unsourced: part.unsourced,
+  })
+
+  claim if are_declines_stale(old part, terms) {
+    part.declined_by.is_empty()
+  } else {
+    identical(part.declined_by, old part.declined_by)
+  }
+
   if part.declined_by.is_empty() { return }
   missing = needs.unordered(part, terms.safety_stock)
   if missing == 0 { return part.forget_declines() }
