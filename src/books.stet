@@ -2,6 +2,7 @@
 import time
 import ./events { Event }
 import ./notices { Notice }
+import ./outcomes
 import ./stock { Line, Stock }
 import ./units { Day, Name, Quantity }
 
@@ -29,9 +30,40 @@ pub fn Books.next_report_number(edit self) -> Int {
   @reports_made
 }
 
-// Applies an event, and returns what purchasing should hear about it. An event that's refused
-// changes nothing.
+// A part that no event has named starts from an empty shelf.
+spec fn Books.stock_for(self, event: Event) -> Stock { @stocks.get(event.part) else Stock {} }
+
+// Applies an event, and returns what purchasing should hear about it.
 pub fn Books.apply(edit self, event: Event) -> Notice? {
+  spec action = event.action.value
+  spec earlier = (old self).stock_for(event)
+
+  // An event is refused only if it doesn't fit the open lines, and then it changes nothing.
+  claim succeeds == outcomes.is_acceptable(action, earlier)
+  claim if fails { identical(self, old self) }
+
+  // Only the event's own part changes.
+  claim identical(self, Books { ..old self, stocks: @stocks })
+  claim every other: Name {
+    other == event.part or identical(@stocks.get(other), (old @stocks).get(other))
+  }
+
+  claim @stock_for(event).on_hand == outcomes.shelf_after(action, earlier.on_hand)
+  claim every job: Name {
+    outcomes.is_demand_right(job, action, earlier, @stock_for(event))
+  }
+
+  claim if succeeds { outcomes.are_lines_right(action, earlier, @stock_for(event)) }
+
+  // Purchasing hears of every piece that's declined, and its supplier is marked.
+  claim if outcomes.cut_by(action, earlier) is some((line, pieces)) {
+    succeeds
+      and result is some(:declined(name, order, supplier, remainder))
+      and (name, order, supplier) == (event.part, line.order, line.supplier)
+      and remainder == pieces
+      and @stock_for(event).declined_by.has(supplier)
+  }
+
   part = event.part
   match event.action.value {
     :withdrawal(withdrawal) => @stock_of(part).withdraw(withdrawal.quantity, withdrawal.job)

@@ -53,7 +53,8 @@ pub fn Stock.add_line(edit self, take line: Line) {
 }
 
 pub fn Stock.find_line(self, order: Str) -> Size? {
-  claim if result is some(at) { at < @lines.size }
+  claim if result is some(at) { at < @lines.size and @lines[at].order == order }
+  claim (result is none) == every line in @lines { line.order != order }
 
   @lines.find_where(line => line.order == order)
 }

@@ -1,0 +1,104 @@
+// What each event has to do to its part. Nothing here runs. Books.apply is proved against it.
+import time
+import ./events { Action }
+import ./stock { Line, Stock }
+import ./units { Name }
+
+pub spec fn is_acceptable(action: Action, before: Stock) -> Bool {
+  match action {
+    :ordered(outside) => not outside.order.starts_with("RO-")
+      and not before.lines.any(line => line.order == outside.order)
+    :confirm(reply) => before.lines.any(line => line.order == reply.order)
+    :refuse(reply) => before.lines.any(line => line.order == reply.order)
+    :reduce(reply) =>
+      before.find_line(reply.order) is some(at) and reply.quantity <= before.lines[at].quantity
+    :withdrawal(_) | :delivery(_) | :recount(_) | :demand(_) | :retry => true
+  }
+}
+
+pub spec fn shelf_after(action: Action, on_hand: Int) -> Int {
+  match action {
+    :withdrawal(withdrawal) => on_hand - withdrawal.quantity
+    :delivery(delivery) => on_hand + delivery.quantity
+    :recount(recount) => recount.quantity
+    else => on_hand
+  }
+}
+
+pub spec fn is_demand_right(job: Name, action: Action, before: Stock, after: Stock) -> Bool {
+  earlier = before.demands.get(job)
+  now = after.demands.get(job)
+  match action {
+    :demand(plan) if plan.job == job => is_demand_for(now, plan.quantity, plan.date.day_number())
+    :withdrawal(taken) if taken.job == job and earlier is some(planned) =>
+      is_demand_for(now, planned.quantity - taken.quantity, planned.day)
+    else => now == earlier
+  }
+}
+
+spec fn is_demand_for(demand: stock.Demand?, quantity: Int, day: Int) -> Bool {
+  if demand is some(left) { left.quantity == quantity and left.day == day } else { quantity <= 0 }
+}
+
+// What a delivery or a reply says about the line of one order.
+pub spec data News {
+  order: Name,
+  is_reply: Bool,
+  delivered: Int = 0,
+  total: Int? = none,
+  due: time.Date? = none,
+}
+
+spec fn news_in(action: Action) -> News? {
+  match action {
+    :delivery(delivery) => News {
+      order: try delivery.order,
+      is_reply: false,
+      delivered: delivery.quantity,
+    }
+    :confirm(reply) => News { order: reply.order, is_reply: true, due: reply.date }
+    :reduce(reply) => News {
+      order: reply.order,
+      is_reply: true,
+      total: reply.quantity,
+      due: reply.date,
+    }
+    :refuse(reply) => News { order: reply.order, is_reply: true, total: 0 }
+    else => none
+  }
+}
+
+// Only the line of the order that's named changes, and it closes once no more of it is coming.
+pub spec fn are_lines_right(action: Action, before: Stock, after: Stock) -> Bool {
+  if action is :ordered(outside) {
+    return after.lines.last() is some(line)
+      and identical(after.lines, before.lines + [line])
+      and (line.order, line.supplier) == (outside.order, outside.supplier)
+      and line.quantity == outside.quantity
+      and line.received == 0
+      and line.due == outside.date.day_number()
+  }
+
+  news = news_in(action) else return identical(after.lines, before.lines)
+  at = before.find_line(news.order) else return identical(after.lines, before.lines)
+  earlier = before.lines[at]
+  total = news.total else earlier.quantity
+  received = earlier.received + news.delivered
+  if received >= total { return identical(after.lines, before.lines.without(at)) }
+
+  after.lines.get(at) is some(line)
+    and identical(after.lines, before.lines.with_item_at(at, line))
+    and (line.order, line.supplier) == (earlier.order, earlier.supplier)
+    and line.quantity == total
+    and line.received == received
+    and line.due == (news.due?.day_number() else earlier.due)
+    and line.is_confirmed == (earlier.is_confirmed or news.is_reply)
+}
+
+// Returns the line that the action cuts, and how many of its pieces are no longer coming.
+pub spec fn cut_by(action: Action, before: Stock) -> (Line, Int)? {
+  news = try news_in(action)
+  line = before.lines[try before.find_line(news.order)]
+  total = try news.total
+  if total < line.quantity { (line, line.quantity - max(total, line.received)) } else { none }
+}
