@@ -58,6 +58,27 @@ pub fn Batch.take_line(
 
 // A rejected event's id isn't used up, so it can be corrected and sent again.
 fn Batch.take_event(edit self, edit state: Books, edit seen: Seen, line: [u8]) {
+  claim if fails {
+    identical(state, old state) and identical(seen, old seen) and identical(self, old self)
+  }
+
+  // No id is forgotten, and an event whose id is known changes nothing.
+  claim every id, hash in old seen.hashes { seen.hashes.get(id) == hash }
+  claim if events.parse(line) returns sent {
+    if (old seen.hashes).has(sent.id) {
+      identical(state, old state) and @records == old @records
+    } else {
+      Books.apply.calls.size == 1 and succeeds == (Books.apply(event: sent) returned _)
+    }
+  }
+
+  claim if succeeds { events.parse(line) returns sent and seen.hashes.has(sent.id) }
+
+  // What the books have to say about it is kept for the report.
+  claim every Books.apply(_, _) returned said {
+    if said is some(news) { @notices.has(news) }
+  }
+
   event = events.parse(line) catch e { fail Rejection { why: "{e}" } }
   hash = fnv.hash_64(json.encode(event))
   if seen.hashes.get(event.id) is some(earlier) {
