@@ -22,6 +22,16 @@ pub fn unordered(part: Stock, safety_stock: Quantity) -> Int {
   max(wanted - part.on_hand - part.lines.sum(line => line.outstanding()), 0)
 }
 
+// The fewest packs that cover what's missing and meet the minimum.
+pub spec fn packs_for(part: Stock, safety_stock: Int, source: Source) -> Int {
+  max(safety_stock - final_level(part), source.minimum).ceil_div(source.pack)
+}
+
+// An order sent tomorrow would miss a short day that one sent today reaches.
+pub spec fn is_last_day(part: Stock, safety_stock: Int, source: Source, today: Int) -> Bool {
+  level_on(part, today + source.lead_days) < safety_stock
+}
+
 pub fn find(part: Stock, safety_stock: Quantity, source: Source, today: Day) -> Need? {
   // Nothing is bought if what's been ordered is enough, and otherwise something always is.
   claim (result is none) == (final_level(part) >= safety_stock)
@@ -49,6 +59,12 @@ pub fn find(part: Stock, safety_stock: Quantity, source: Source, today: Day) -> 
 
   // Sent on its last day, it comes on the day that it's needed.
   claim if result is some(need) { need.short_on == need.send_by + source.lead_days }
+
+  // These say the same in the terms that the claims about a whole round use.
+  claim if result is some(need) {
+    need.quantity == packs_for(part, safety_stock, source) * source.pack
+      and (need.send_by <= today) == is_last_day(part, safety_stock, source, today)
+  }
 
   missing = unordered(part, safety_stock)
   if missing == 0 { return none }
