@@ -1,9 +1,12 @@
 // Turns the baskets that are ready into orders.
 import json { Json }
 import time
-import ./baskets { Basket, Reason }
+import ./baskets { Basket, Item, Reason }
 import ./books { Books }
 import ./catalog { Catalog }
+import ./order_rules {
+  has_same_lines, has_same_shelf_and_demand, is_booked, is_line_right, is_ordered,
+}
 import ./sourcing
 import ./stock { Line }
 import ./units { Day, Name }
@@ -29,23 +32,120 @@ pub fn Order.summary(self) -> Text {
 
 // Places an order for each basket that leaves today, and enters its lines in the books.
 pub fn place_ready(edit state: Books, terms: Catalog, today: Day) -> List<Order> {
-  for name, part in terms.parts {
-    if edit state.stocks.get(name) is some(stock) { sourcing.review(edit stock, part) }
+  claim every order in result, line in order.lines {
+    is_line_right(line, order.supplier, old state, terms, today)
   }
 
+  // No part is on two lines.
+  claim every order in result { order_rules.has_no_part_twice(order) }
+  claim every i in 0..result.size, j in 0..i {
+    every line in result[i].lines, other in result[j].lines { line.part != other.part }
+  }
+
+  // The books gain the lines that are sent, and no others.
+  claim every order in result, line in order.lines {
+    is_booked(line, order.order, order.supplier, old state, state)
+  }
+
+  claim every name: Name {
+    is_ordered(name, result) or has_same_lines(name, old state, state)
+  }
+
+  claim every name: Name { has_same_shelf_and_demand(name, old state, state) }
+
+  review_declines(edit state, terms)
+  spec reviewed = state
+  collected = baskets.collect(state, terms, today)
   var placed = List<Order>()
-  for basket in baskets.collect(state, terms, today) {
+  for at, basket in collected {
+    invariant every order in placed { order_rules.has_no_part_twice(order) }
+    invariant every i in 0..placed.size, j in 0..i { placed[i].supplier != placed[j].supplier }
+    invariant every order in placed, line in order.lines {
+      is_line_right(line, order.supplier, old state, terms, today)
+    }
+
+    invariant every order in placed, line in order.lines {
+      is_booked(line, order.order, order.supplier, old state, state)
+    }
+
+    invariant every name: Name {
+      is_ordered(name, placed) or identical(state.stocks.get(name), reviewed.stocks.get(name))
+    }
+
+    invariant every name: Name { has_same_shelf_and_demand(name, old state, state) }
+    invariant every order in placed, later in at..collected.size {
+      order.supplier != collected[later].supplier
+    }
+
     reason = basket.reason_to_leave(today) else continue
+    prove every item in basket.items { not is_ordered(item.part, placed) }
     placed.push(place(edit state, basket, reason, today))
   }
 
   placed
 }
 
+fn review_declines(edit state: Books, terms: Catalog) {
+  claim identical(state, Books { ..old state, stocks: state.stocks })
+  claim every name: Name { is_reviewed(name, old state, state, terms) }
+
+  for name, part in terms.parts {
+    invariant every each: Name {
+      if _rest.has(each) {
+        identical(state.stocks.get(each), (old state.stocks).get(each))
+      } else {
+        is_reviewed(each, old state, state, terms)
+      }
+    }
+
+    if edit state.stocks.get(name) is some(stock) { sourcing.review(edit stock, part) }
+  }
+}
+
+spec fn is_reviewed(name: Name, before: Books, after: Books, terms: Catalog) -> Bool {
+  has_same_shelf_and_demand(name, before, after)
+    and has_same_lines(name, before, after)
+    and if after.stocks.get(name) is some(stock) and terms.parts.get(name) is some(part) {
+      sourcing.next_source(stock, part) == order_rules.source_of(name, before, terms)
+    }
+}
+
+spec fn OrderLine.is_for(self, item: Item, today: Day) -> Bool {
+  @part == item.part
+    and @quantity == item.need.quantity
+    and @packs == item.need.quantity / item.source.pack
+    and @due.day_number() == today + item.source.lead_days
+}
+
 fn place(edit state: Books, basket: Basket, reason: Reason, today: Day) -> Order {
+  proved require baskets.has_no_part_twice(basket.items)
+  claim result.supplier == basket.supplier and result.reason == reason
+  claim result.lines.size == basket.items.size
+  claim every i, line in result.lines { line.is_for(basket.items[i], today) }
+  claim every line in result.lines {
+    is_booked(line, result.order, result.supplier, old state, state)
+  }
+
+  claim every name: Name {
+    baskets.has_part(basket.items, name)
+      or identical(state.stocks.get(name), (old state.stocks).get(name))
+  }
+
+  claim every name: Name { has_same_shelf_and_demand(name, old state, state) }
+
   order = state.next_order_number()
   var lines = List<OrderLine>()
-  for item in basket.items {
+  for at, item in basket.items {
+    invariant lines.size == at
+    invariant every i, line in lines { line.is_for(basket.items[i], today) }
+    invariant every line in lines { is_booked(line, order, basket.supplier, old state, state) }
+    invariant every name: Name {
+      (any i in 0..at { basket.items[i].part == name })
+        or identical(state.stocks.get(name), (old state.stocks).get(name))
+    }
+
+    invariant every name: Name { has_same_shelf_and_demand(name, old state, state) }
+
     quantity = item.need.quantity
     due = today + item.source.lead_days
     edit part = state.stocks.get(item.part) else panic("only a part in the books has a need")

@@ -29,6 +29,11 @@ spec fn are_declines_stale(part: Stock, terms: Part) -> Bool {
     or (next_source(part, terms) is none and part.unsourced is some(earlier) and missing > earlier)
 }
 
+// The source that a round buys from, which is the next one after `review`.
+pub spec fn source_to_ask(part: Stock, terms: Part) -> Source? {
+  if are_declines_stale(part, terms) { terms.sources.first() } else { next_source(part, terms) }
+}
+
 // Gives the suppliers that declined a part another chance, once their answer is out of date.
 pub fn review(edit part: Stock, terms: Part) {
   claim identical(part, Stock {
@@ -42,6 +47,8 @@ pub fn review(edit part: Stock, terms: Part) {
   } else {
     identical(part.declined_by, old part.declined_by)
   }
+
+  claim next_source(part, terms) == source_to_ask(old part, terms)
 
   if part.declined_by.is_empty() { return }
   missing = needs.unordered(part, terms.safety_stock)

@@ -1,0 +1,70 @@
+// What a round's orders have to be, in terms of the books before and after it. Nothing here runs.
+// orders.place_ready is proved against it.
+import ./books { Books }
+import ./catalog { Catalog, Source }
+import ./needs
+import ./orders { Order, OrderLine }
+import ./sourcing
+import ./units { Day, Name }
+
+pub spec fn source_of(name: Name, before: Books, terms: Catalog) -> Source? {
+  sourcing.source_to_ask(try before.stocks.get(name), try terms.parts.get(name))
+}
+
+// What's missing is worked out with every open line counted, confirmed or not.
+pub spec fn is_line_right(
+  line: OrderLine,
+  supplier: Name,
+  before: Books,
+  terms: Catalog,
+  today: Day,
+) -> Bool {
+  source = source_of(line.part, before, terms) else return false
+  missing = terms.parts[line.part].safety_stock - needs.final_level(before.stocks[line.part])
+  source.supplier == supplier
+    and line.quantity == line.packs * source.pack
+    and line.quantity >= source.minimum
+    and line.quantity >= missing > 0
+    and line.quantity - source.pack < max(missing, source.minimum)
+    and line.due.day_number() == today + source.lead_days
+}
+
+// The part has gained one open line, which says what the supplier was sent.
+pub spec fn is_booked(
+  line: OrderLine,
+  order: Name,
+  supplier: Name,
+  before: Books,
+  after: Books,
+) -> Bool {
+  earlier = before.stocks.get(line.part) else return false
+  now = after.stocks.get(line.part) else return false
+  booked = now.lines.last() else return false
+  identical(now.lines, earlier.lines + [booked])
+    and booked.order == order
+    and booked.supplier == supplier
+    and booked.quantity == line.quantity
+    and booked.received == 0
+    and booked.due == line.due.day_number()
+}
+
+pub spec fn has_same_shelf_and_demand(name: Name, before: Books, after: Books) -> Bool {
+  earlier = before.stocks.get(name) else return not after.stocks.has(name)
+  after.stocks.get(name) is some(now)
+    and now.on_hand == earlier.on_hand
+    and identical(now.demands, earlier.demands)
+}
+
+pub spec fn has_same_lines(name: Name, before: Books, after: Books) -> Bool {
+  identical(after.stocks.get(name)?.lines, before.stocks.get(name)?.lines)
+}
+
+pub spec fn is_ordered(name: Name, placed: [Order]) -> Bool {
+  any order in placed {
+    any line in order.lines { line.part == name }
+  }
+}
+
+pub spec fn has_no_part_twice(order: Order) -> Bool {
+  every i in 0..order.lines.size, j in 0..i { order.lines[i].part != order.lines[j].part }
+}
