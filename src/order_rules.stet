@@ -1,5 +1,6 @@
 // What a round's orders have to be, in terms of the books before and after it. Nothing here runs.
 // orders.place_ready is proved against it.
+import ./baskets
 import ./books { Books }
 import ./catalog { Catalog, Source }
 import ./needs
@@ -67,4 +68,19 @@ pub spec fn is_ordered(name: Name, placed: [Order]) -> Bool {
 
 pub spec fn has_no_part_twice(order: Order) -> Bool {
   every i in 0..order.lines.size, j in 0..i { order.lines[i].part != order.lines[j].part }
+}
+
+// A part that isn't in the catalog has no safety stock.
+pub spec fn is_short(name: Name, state: Books, terms: Catalog) -> Bool {
+  state.stocks.get(name) is some(stock)
+    and needs.final_level(stock) < (terms.parts.get(name)?.safety_stock else 0)
+}
+
+// If the part is waiting for a supplier, an order tomorrow would do as well as one today, and all
+// that's waiting for that supplier wouldn't ship free.
+pub spec fn is_rightly_held(name: Name, state: Books, terms: Catalog, today: Day) -> Bool {
+  source = baskets.waiting_for(state, terms, name) else return true
+  not needs.is_last_day(state.stocks[name], terms.parts[name].safety_stock, source, today)
+    and terms.suppliers.get(source.supplier) is some(supplier)
+    and baskets.total_waiting(state, terms, source.supplier) < supplier.free_shipping.units
 }

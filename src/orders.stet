@@ -53,6 +53,13 @@ pub fn place_ready(edit state: Books, terms: Catalog, today: Day) -> List<Order>
 
   claim every name: Name { has_same_shelf_and_demand(name, old state, state) }
 
+  // What's ordered is no longer needed, and what's left is right to hold.
+  claim every order in result, line in order.lines {
+    not order_rules.is_short(line.part, state, terms)
+  }
+
+  claim every name: Name { order_rules.is_rightly_held(name, state, terms, today) }
+
   review_declines(edit state, terms)
   spec reviewed = state
   collected = baskets.collect(state, terms, today)
@@ -77,12 +84,49 @@ pub fn place_ready(edit state: Books, terms: Catalog, today: Day) -> List<Order>
       order.supplier != collected[later].supplier
     }
 
+    invariant every i in 0..at, item in collected[i].items {
+      is_ordered(item.part, placed)
+        or order_rules.is_rightly_held(item.part, reviewed, terms, today)
+    }
+
     reason = basket.reason_to_leave(today) else continue
     prove every item in basket.items { not is_ordered(item.part, placed) }
     placed.push(place(edit state, basket, reason, today))
   }
 
+  prove every order in placed, line in order.lines {
+    baskets.waiting_for(state, terms, line.part) is none
+  }
+
+  prove every name: Name {
+    baskets.waiting_for(state, terms, name) is none
+      or identical(state.stocks.get(name), reviewed.stocks.get(name))
+  }
+
+  prove every supplier: Name {
+    baskets.total_waiting(state, terms, supplier)
+      <= baskets.total_waiting(reviewed, terms, supplier)
+  } by {
+    less_is_waiting(reviewed, state, terms, supplier)
+  }
+
   placed
+}
+
+proof fn less_is_waiting(before: Books, after: Books, terms: Catalog, supplier: Name) {
+  require every name: Name {
+    baskets.waiting_for(after, terms, name) is none
+      or identical(after.stocks.get(name), before.stocks.get(name))
+  }
+
+  claim baskets.total_waiting(after, terms, supplier)
+    <= baskets.total_waiting(before, terms, supplier)
+
+  sum_le(
+    terms.parts.keys(),
+    name => baskets.cents_waiting(after, terms, name, supplier),
+    name => baskets.cents_waiting(before, terms, name, supplier),
+  )
 }
 
 fn review_declines(edit state: Books, terms: Catalog) {
