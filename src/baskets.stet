@@ -85,7 +85,7 @@ pub spec fn are_needed_from(
   }
 }
 
-spec fn price_of(items: [Item]) -> Int { items.sum(item => item.cost_in_cents()) }
+pub spec fn price_of(items: [Item]) -> Int { items.sum(item => item.cost_in_cents()) }
 
 fn items_by_supplier(state: Books, terms: Catalog, today: Day) -> Map<Name, List<Item>> {
   claim every supplier, items in result { are_needed_from(items, supplier, state, terms, today) }

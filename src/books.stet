@@ -18,7 +18,14 @@ pub data Books {
 
 const order_prefix = "RO-"
 
+// The count can be read back from an order's number, so no two counts have the same one.
+pub spec fn is_order_number(order: Name, count: Int) -> Bool {
+  order.starts_with("RO-") and parsed_int(order.bytes[3..]) == count
+}
+
 pub fn Books.next_order_number(edit self) -> Name {
+  claim @orders_placed == old @orders_placed + 1 and is_order_number(result, @orders_placed)
+
   @orders_placed += 1
 
   // allow(slow-guard): the number is only a few bytes long.

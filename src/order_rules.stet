@@ -28,6 +28,33 @@ pub spec fn is_line_right(
     and line.quantity >= missing > 0
     and line.quantity - source.pack < max(missing, source.minimum)
     and line.due.day_number() == today + source.lead_days
+    and units.shows_cents(line.cost, cents_for(line, before, terms))
+}
+
+pub spec fn cents_for(line: OrderLine, before: Books, terms: Catalog) -> Int {
+  source = source_of(line.part, before, terms) else return 0
+  line.packs * source.pack_price.units
+}
+
+pub spec fn is_urgent(name: Name, before: Books, terms: Catalog, today: Day) -> Bool {
+  source = source_of(name, before, terms) else return false
+  needs.is_last_day(before.stocks[name], terms.parts[name].safety_stock, source, today)
+}
+
+// An order's total is the sum of its lines. It only leaves if that ships free or a line can't wait,
+// and it says which.
+pub spec fn is_rightly_sent(order: Order, before: Books, terms: Catalog, today: Day) -> Bool {
+  supplier = terms.suppliers.get(order.supplier) else return false
+  cents = order.lines.sum(line => cents_for(line, before, terms))
+  not order.lines.is_empty()
+    and order.date.day_number() == today
+    and units.shows_cents(order.total, cents)
+    and if cents >= supplier.free_shipping.units {
+      order.reason == :free_shipping
+    } else {
+      order.reason == :urgent
+        and any line in order.lines { is_urgent(line.part, before, terms, today) }
+    }
 }
 
 // The part has gained one open line, which says what the supplier was sent.

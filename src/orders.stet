@@ -36,6 +36,14 @@ pub fn place_ready(edit state: Books, terms: Catalog, today: Day) -> List<Order>
     is_line_right(line, order.supplier, old state, terms, today)
   }
 
+  claim every order in result { order_rules.is_rightly_sent(order, old state, terms, today) }
+
+  // Orders are numbered on from the last.
+  claim state.orders_placed == old state.orders_placed + result.size
+  claim every i, order in result {
+    books.is_order_number(order.order, old state.orders_placed + i + 1)
+  }
+
   // No part is on two lines.
   claim every order in result { order_rules.has_no_part_twice(order) }
   claim every i in 0..result.size, j in 0..i {
@@ -65,6 +73,12 @@ pub fn place_ready(edit state: Books, terms: Catalog, today: Day) -> List<Order>
   collected = baskets.collect(state, terms, today)
   var placed = List<Order>()
   for at, basket in collected {
+    invariant every order in placed { order_rules.is_rightly_sent(order, old state, terms, today) }
+    invariant state.orders_placed == old state.orders_placed + placed.size
+    invariant every i, order in placed {
+      books.is_order_number(order.order, old state.orders_placed + i + 1)
+    }
+
     invariant every order in placed { order_rules.has_no_part_twice(order) }
     invariant every i in 0..placed.size, j in 0..i { placed[i].supplier != placed[j].supplier }
     invariant every order in placed, line in order.lines {
@@ -91,7 +105,9 @@ pub fn place_ready(edit state: Books, terms: Catalog, today: Day) -> List<Order>
 
     reason = basket.reason_to_leave(today) else continue
     prove every item in basket.items { not is_ordered(item.part, placed) }
-    placed.push(place(edit state, basket, reason, today))
+    sent = place(edit state, basket, reason, today)
+    proof order_is_right(sent, basket, old state, reviewed, terms, today)
+    placed.push(sent)
   }
 
   prove every order in placed, line in order.lines {
@@ -159,13 +175,50 @@ spec fn OrderLine.is_for(self, item: Item, today: Day) -> Bool {
     and @quantity == item.need.quantity
     and @packs == item.need.quantity / item.source.pack
     and @due.day_number() == today + item.source.lead_days
+    and units.shows_cents(@cost, item.cost_in_cents())
+}
+
+spec fn Order.is_for(self, basket: Basket, today: Day) -> Bool {
+  @supplier == basket.supplier
+    and @date.day_number() == today
+    and units.shows_cents(@total, baskets.price_of(basket.items))
+    and @lines.size == basket.items.size
+    and every i, line in @lines { line.is_for(basket.items[i], today) }
+}
+
+proof fn order_is_right(
+  order: Order,
+  basket: Basket,
+  before: Books,
+  reviewed: Books,
+  terms: Catalog,
+  today: Day,
+) {
+  require every name: Name { is_reviewed(name, before, reviewed, terms) }
+  require baskets.are_needed_from(basket.items, basket.supplier, reviewed, terms, today)
+  require terms.suppliers.get(basket.supplier)?.free_shipping == basket.free_shipping
+  require order.is_for(basket, today) and basket.reason_to_leave(today) == order.reason
+  claim every line in order.lines { is_line_right(line, order.supplier, before, terms, today) }
+  claim order_rules.is_rightly_sent(order, before, terms, today)
+
+  prove every i, line in order.lines {
+    order_rules.cents_for(line, before, terms) == basket.items[i].cost_in_cents()
+  }
+
+  prove order.lines.map(line => order_rules.cents_for(line, before, terms))
+    == basket.items.map(item => item.cost_in_cents() + 0)
+  prove order.lines.sum(line => order_rules.cents_for(line, before, terms))
+    == baskets.price_of(basket.items)
+  prove every i, item in basket.items {
+    (item.need.send_by <= today) == order_rules.is_urgent(order.lines[i].part, before, terms, today)
+  }
 }
 
 fn place(edit state: Books, basket: Basket, reason: Reason, today: Day) -> Order {
   proved require baskets.has_no_part_twice(basket.items)
-  claim result.supplier == basket.supplier and result.reason == reason
-  claim result.lines.size == basket.items.size
-  claim every i, line in result.lines { line.is_for(basket.items[i], today) }
+  claim result.is_for(basket, today) and result.reason == reason
+  claim state.orders_placed == old state.orders_placed + 1
+  claim books.is_order_number(result.order, state.orders_placed)
   claim every line in result.lines {
     is_booked(line, result.order, result.supplier, old state, state)
   }

@@ -18,9 +18,19 @@ pub type Days = Int where 0 <= it <= 3650
 pub type Hundredths = Decimal(2)
 pub type Money = Hundredths where 0 <= it <= 1_000_000_000
 
+pub spec fn shows_cents(text: Str, cents: Int) -> Bool {
+  cents >= 0
+    and text.bytes
+      == signed_decimal(cents / 100)
+        + "."
+        + signed_decimal(cents % 100 / 10)
+        + signed_decimal(cents % 10)
+}
+
 // Formats a total, which is kept in cents because it may be too large for Money.
 pub fn format_cents(cents: i128) -> Text {
   require cents >= 0
+  claim shows_cents(result, cents)
 
   "{cents / 100}.{Int(cents % 100).zero_pad(2)}"
 }
