@@ -1,14 +1,67 @@
 // Finds what ordering can't put right, so that a person has to.
+import ./baskets
 import ./books { Books }
 import ./catalog { Catalog, Part }
 import ./needs
 import ./notices { Notice }
-import ./projection
+import ./projection { level_on }
 import ./sourcing
 import ./stock { Line, Stock }
 import ./units { Day, Name }
 
+// A part that isn't in the catalog has no safety stock.
+spec fn missing_from(name: Name, part: Stock, terms: Catalog) -> Int {
+  (terms.parts.get(name)?.safety_stock else 0) - needs.final_level(part)
+}
+
+spec fn says_unsourced(notice: Notice, name: Name, missing: Int) -> Bool {
+  notice is :unsourced(named, quantity, _, _) and named == name and quantity == missing
+}
+
+spec fn warns_by(notice: Notice, name: Name, day: Int) -> Bool {
+  notice is :unsourced(named, _, from, _) | :runs_out(named, from) and named == name and from <= day
+}
+
+// What's waiting to be ordered would be in time for `day`, if it were sent today.
+spec fn is_in_reach(day: Int, name: Name, state: Books, terms: Catalog, today: Day) -> Bool {
+  source = baskets.waiting_for(state, terms, name) else return false
+  part = state.stocks[name]
+  day >= today + source.lead_days
+    and level_on(part, day)
+        + needs.packs_for(part, terms.parts[name].safety_stock, source) * source.pack
+      >= 0
+}
+
+// Whatever has happened to a part, if it's short then it's in a basket or among the problems.
+pub proof fn no_shortage_is_dropped(state: Books, terms: Catalog, today: Day, name: Name) {
+  require state.stocks.get(name) is some(part) and missing_from(name, part, terms) > 0
+  claim if baskets.collect(state, terms, today) returns collected
+      and find(state, terms, today) returns found {
+    collected.any(basket => baskets.has_part(basket.items, name))
+      or found.any(
+        notice => says_unsourced(notice, name, missing_from(name, state.stocks[name], terms))
+      )
+  }
+}
+
 pub fn find(state: Books, terms: Catalog, today: Day) -> List<Notice> {
+  claim every name, part in state.stocks {
+    if missing_from(name, part, terms) > 0 and baskets.waiting_for(state, terms, name) is none {
+      any notice in result {
+        says_unsourced(notice, name, missing_from(name, part, terms))
+      }
+    }
+  }
+
+  // No job finds the shelf empty without a warning, unless a basket can still prevent that.
+  claim every name, part in state.stocks, day: Int {
+    if day >= today
+        and level_on(part, day) < 0
+        and not is_in_reach(day, name, state, terms, today) {
+      any notice in result { warns_by(notice, name, day) }
+    }
+  }
+
   var found = List<Notice>()
   for name, part in state.stocks {
     if shortage(name, part, terms.parts.get(name) else Part {}, today) is some(notice) {
@@ -58,8 +111,25 @@ fn shortage(name: Name, part: Stock, terms: Part, today: Day) -> Notice? {
 // Returns the problems that haven't been reported today. So each is reported when it appears or
 // changes, and then once a day for as long as it lasts.
 pub fn take_unreported(edit state: Books, terms: Catalog, today: Day) -> List<Notice> {
-  if state.reported_on != today { state.reported.clear() }
+  claim identical(state, Books {
+    ..old state,
+    reported: state.reported,
+    reported_on: state.reported_on,
+  })
+
+  // A problem is only left out if it has been reported today, in the same words.
+  claim every problem in find(old state, terms, today) {
+    result.has(problem)
+      or (old state.reported_on == today and (old state.reported).has(problem.message()))
+  }
+
+  claim state.reported_on == today
+  claim every message in state.reported {
+    any problem in find(old state, terms, today) { problem.message() == message }
+  }
+
   current = find(state, terms, today)
+  if state.reported_on != today { state.reported.clear() }
   unreported = current.filter(problem => not state.reported.has(problem.message()))
   state.reported = Set.of(current.map(problem => problem.message()))
   state.reported_on = today
