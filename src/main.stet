@@ -9,11 +9,19 @@ import system
 import time
 import zone
 import ./catalog
+import ./books
+import ./intake
+import ./orders
 import ./service
 import ./storage
 import ./units { Day }
 import ./views
 import ./worker
+
+// Events and orders have one way each into the books, so the claims there cover the whole program.
+claim never uses books.Books.apply except [intake.Batch.take_event]
+claim never uses orders.place_ready except [worker.Worker.settle]
+claim never uses storage.Store.commit except [worker.Worker.settle]
 
 // Turns stock movements into supplier orders.
 type Command =

@@ -62,6 +62,11 @@ pub fn Worker.run_round(edit self, today: Day) {
   // A file is only put away once its events have been saved.
   claim before inbox.finish(_, _) { last Worker.settle returned _ }
 
+  // A round is only skipped if the day has had one, and no line is waiting.
+  claim if succeeds and (old @settled_on != today or old @batch.line_count() > 0) {
+    Worker.settle(today: today) returned _
+  }
+
   loop {
     taken = inbox.take_files(@top)
     if taken.names.is_empty() and @batch.line_count() == 0 and @settled_on == today { return }
@@ -86,7 +91,32 @@ fn Worker.read_file(edit self, name: Str) {
 }
 
 fn Worker.settle(edit self, today: Day) {
-  claim if succeeds { Store.commit returned _ }
+  claim if succeeds { Store.commit returned _ and @settled_on == today }
+
+  // The outbox gets a file for each order that went in the books, and no other.
+  claim orders.place_ready.calls.size <= 1 and Store.commit.calls.size <= 1
+  claim before orders.place_ready(_, used, day) { identical(used, old @terms) and day == today }
+  claim before Store.commit(_, records, outgoing) {
+    records == old @batch.records
+      and last orders.place_ready returned sent
+      and outgoing.size >= sent.size
+      and every i, file in outgoing {
+        if i < sent.size { file == order_file(sent[i]) } else { file.tray == :reports }
+      }
+  }
+
+  // Problems are looked for once the orders are placed, and they're reported with the batch's news.
+  claim before problems.take_unreported(_, _, _) { orders.place_ready returned _ }
+  claim before Store.commit(_, _, outgoing) {
+    last problems.take_unreported returned found
+      and ((old @batch.notices + found).is_empty()
+        or (last report_file(_, told, _) returned report
+          and told == old @batch.notices + found
+          and outgoing.has(report)))
+  }
+
+  // A sender is only told "saved" once that's so.
+  claim before Console.print(_) { Store.commit returned _ }
 
   batch = replace(edit @batch, Batch {})
   edit books = @store.books()
