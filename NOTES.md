@@ -45,7 +45,7 @@
 - Only regular files in the inbox are read. One that can't be read for lack of permission is reported
   and moved to done/, where a file replaces any earlier one of its name.
 - A broken catalog stops the worker from starting. One that breaks later is reported, and the old one
-  stays in use.
+  stays in use. One that can't be read is reported once, and tried again every second.
 - If the worker can't save, it exits. `run` carries on after standard input ends, and at a shutdown it
   drops an unfinished line.
 - A quantity or a price is at most a billion, and a lead time at most 3,650 days. Prices are in one

@@ -1,4 +1,5 @@
 // These tests run the real main as a long-running worker, on a simulated machine.
+import file_details
 import tasks
 import time
 import server/scenarios { HostProcess, read_file, run_command, start_command, wait, write_file }
@@ -83,6 +84,34 @@ test "a new catalog is used at once, and a broken one is reported and ignored" w
     write_file("w/catalog.json", factory.catalog_json.replace("100", "10"))
     wait(2s)
     expect order(1) is not none
+    stop(process)
+  })
+}
+
+fn set_catalog_mode(mode: u16) {
+  scenarios.main_host().run_function(() => {
+    file_details.set_metadata(io.Folder.open_to_edit("w"), "catalog.json", mode: mode) catch e {
+      panic("{e}")
+    }
+  })
+}
+
+test "a catalog that can't be read is reported once, and used as soon as it can be" with scenarios {
+  with_tool(() => {
+    process = start_command("run w")
+    write_file("w/inbox/a.jsonl", demand("a", "bolt", 20, today() + 30))
+    wait(2500ms)
+
+    // With this lead time, today is the basket's last day.
+    write_file("w/catalog.json", factory.catalog_json.replace(`"lead_days": 5`, `"lead_days": 30`))
+    set_catalog_mode(0o200)
+    wait(5s)
+    expect order(1) is none
+
+    set_catalog_mode(0o644)
+    wait(2s)
+    expect order(1) is not none
+    expect process.stdout().count("catalog: the earlier one is still in use") == 1
     stop(process)
   })
 }

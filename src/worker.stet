@@ -14,6 +14,8 @@ pub type Worker {
   top: Path,
   terms: Catalog,
   catalog_stat: io.Stat?,
+  // A file can become readable while its Stat stays the same, so a failed read is tried again.
+  is_catalog_unread: Bool = false,
   store: Store,
   seen: Seen,
   batch: Batch = Batch {},
@@ -41,15 +43,28 @@ pub fn with_worker<E>(top: Path, work: fn(edit Worker) fails E) {
 // A mistake in a new catalog mustn't hold up the baskets, so the old one then stays in use.
 pub fn Worker.reload_catalog(edit self) {
   stat = io.stat(catalog_path(@top))
-  if stat == @catalog_stat { return }
+  has_changed = stat != @catalog_stat
+  if not has_changed and not @is_catalog_unread { return }
   @catalog_stat = stat
-  @settled_on = none
+  @is_catalog_unread = false
   @terms = read_catalog(@top) catch e {
-    return @batch.notices.push(match e {
-      catalog.InvalidCatalog(invalid) => :bad_catalog(why: invalid.why)
-      io.Error(failure) => :bad_catalog(why: "{failure}")
-    })
+    match e {
+      catalog.InvalidCatalog(invalid) => @report_catalog(invalid.why)
+      io.Error(failure) => {
+        @is_catalog_unread = true
+        if has_changed { @report_catalog("{failure}") }
+      }
+    }
+
+    return
   }
+
+  @settled_on = none
+}
+
+fn Worker.report_catalog(edit self, why: Str) {
+  @batch.notices.push(:bad_catalog(why: why))
+  @settled_on = none  // Otherwise the round that reports it could be skipped.
 }
 
 // The line is saved by the next round.
