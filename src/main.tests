@@ -149,3 +149,40 @@ test "whatever fails, each event counts once and each order is sent once" with s
     expect run_command("project w belt").stdout.starts_with("-3 on the shelf")
   })
 }
+
+test "whatever fails, a refusal is reported once and moved once" with scenarios {
+  with_tool(() => {
+    write_file("w/inbox/a.jsonl", bolts_needed("2027-03-06"))
+    expect run_command(once).exit_code == 0 and collect_order(1) is not none
+    write_file("w/inbox/b.jsonl", `{"id":"no","type":"refuse","order":"RO-000001","part":"bolt"}`)
+    simulate(() => { _ = run_command(once) })
+
+    expect run_command(once).exit_code == 0
+    expect collect_order(1) is none and collect_order(3) is none
+    expect collect_order(2) is some(moved)
+      and moved.contains(`"supplier": "brix"`)
+      and moved.contains(`"quantity": 50,`)
+    expect read_file("w/reports/000001.txt")
+      == "2027-03-01 declined: acme won't deliver 30 of bolt on RO-000001\n"
+        + "2027-03-01 runs out: bolt on 2027-03-06, before what's ordered can come\n"
+    expect read_file("w/reports/000002.txt") is none
+  })
+}
+
+test "a reply or a delivery for no open line reaches purchasing" with scenarios {
+  with_tool(() => {
+    reply = `{"id":"yes","type":"confirm","order":"P7","part":"bolt"}`
+    write_file("w/inbox/a.jsonl", reply)
+    expect run_command(once).stdout.starts_with("saved: 0 new, 0 repeated, 1 rejected\n")
+    expect read_file("w/reports/000001.txt")
+      == "2027-03-01 rejected: a.jsonl line 1: that order has no open line for that part: {reply}\n"
+
+    write_file(
+      "w/inbox/b.jsonl",
+      `{"id":"in","type":"delivery","order":"P7","part":"bolt","quantity":4}`,
+    )
+    expect run_command(once).exit_code == 0
+    expect read_file("w/reports/000002.txt")
+      == "2027-03-01 unexpected: 4 of bolt were shelved, but P7 has no open line for them\n"
+  })
+}

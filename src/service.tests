@@ -140,3 +140,31 @@ test "a worker that can't save stops, and sends nothing" with scenarios {
     expect order(1) is none and process.stdout() == ""
   })
 }
+
+// Gives a new worker time to save a line, kills it, and returns what it printed.
+fn send_and_kill(line: Str) -> Text {
+  process = start_command("run w --stdin")
+  process.type_text(line)
+  wait(500ms)
+  process.signal(:kill)
+  _ = process.wait_for_exit(1m)
+  process.stdout()
+}
+
+test "whatever fails, a line that was called saved is kept, and counts once" with scenarios {
+  with_tool(() => {
+    line = `{"id":"in","type":"delivery","part":"gear","quantity":7}` + "\n"
+    expect run_command("once w").exit_code == 0
+    var output = ""
+    simulate(() => { output = send_and_kill(line) })
+    scenarios.power_loss()
+
+    shelf = "7 on the shelf, safety stock 0"
+    if output.contains("up to in") {
+      expect run_command("project w gear").stdout.starts_with(shelf)
+    }
+
+    expect send_and_kill(line).contains("up to in")
+    expect run_command("project w gear").stdout.starts_with(shelf)
+  })
+}

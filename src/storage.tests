@@ -46,3 +46,22 @@ test "lost or damaged state is refused, and not replaced" {
 
   expect open("works") fails Damaged { file: "state/{name}" }
 }
+
+test "ids that are garbled are refused, since their events could count again" {
+  order_up_to_two()
+  io.save("works/state/seen", "1 RO-000001\n? RO-000002\n")
+  expect open("works") fails Damaged { file: "state/seen" }
+}
+
+test "nothing is saved or sent once the ids have been cut short under a running worker" {
+  order_up_to_two()
+  (opened, _) = open("works")
+  var store = opened
+  io.save("works/state/seen", "1 RO-000001\n")
+  name = store.books().next_order_number()
+  expect store.commit("1 {name}\n", [
+    Outgoing { tray: :outbox, name, contents: name },
+  ]) fails Damaged { file: "state/seen" }
+  expect read_books("works").orders_placed == 2
+  expect io.list_names("works/outbox") == ["RO-000001", "RO-000002"]
+}
