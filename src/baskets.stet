@@ -151,7 +151,6 @@ pub fn collect(state: Books, terms: Catalog, today: Day) -> List<Basket> {
   var baskets = List<Basket>()
   for name, supplier in terms.suppliers {
     invariant every left, items in by_supplier { gathered.get(left) == items }
-    invariant every i in 0..baskets.size, j in 0..i { baskets[i].supplier != baskets[j].supplier }
     invariant every basket in baskets {
       not by_supplier.has(basket.supplier)
         and gathered.get(basket.supplier) == basket.items

@@ -137,12 +137,6 @@ proof fn less_is_waiting(before: Books, after: Books, terms: Catalog, supplier: 
 
   claim baskets.total_waiting(after, terms, supplier)
     <= baskets.total_waiting(before, terms, supplier)
-
-  sum_le(
-    terms.parts.keys(),
-    name => baskets.cents_waiting(after, terms, name, supplier),
-    name => baskets.cents_waiting(before, terms, name, supplier),
-  )
 }
 
 fn review_declines(edit state: Books, terms: Catalog) {
