@@ -45,6 +45,7 @@ pub spec fn waiting_for(state: Books, terms: Catalog, name: Name) -> Source? {
   }
 }
 
+// What one part adds to a supplier's basket.
 pub spec fn cents_waiting(state: Books, terms: Catalog, name: Name, supplier: Name) -> Int {
   source = waiting_for(state, terms, name) else return 0
   if source.supplier != supplier { return 0 }
@@ -130,6 +131,7 @@ fn items_by_supplier(state: Books, terms: Catalog, today: Day) -> Map<Name, List
 
 // Returns a basket for each supplier that something is needed from, in the catalog's order.
 pub fn collect(state: Books, terms: Catalog, today: Day) -> List<Basket> {
+  // Each supplier has at most one basket, and it holds just what's waiting for that supplier.
   claim every i in 0..result.size, j in 0..i { result[i].supplier != result[j].supplier }
   claim every basket in result {
     terms.suppliers.get(basket.supplier)?.free_shipping == basket.free_shipping

@@ -1,4 +1,6 @@
 // Turns the baskets that are ready into orders.
+part proofs/orders
+
 import json { Json }
 import time
 import ./baskets { Basket, Item, Reason }
@@ -73,27 +75,11 @@ pub fn place_ready(edit state: Books, terms: Catalog, today: Day) -> List<Order>
   collected = baskets.collect(state, terms, today)
   var placed = List<Order>()
   for at, basket in collected {
-    invariant every order in placed { order_rules.is_rightly_sent(order, old state, terms, today) }
-    invariant state.orders_placed == old state.orders_placed + placed.size
-    invariant every i, order in placed {
-      books.is_order_number(order.order, old state.orders_placed + i + 1)
-    }
-
-    invariant every order in placed { order_rules.has_no_part_twice(order) }
-    invariant every i in 0..placed.size, j in 0..i { placed[i].supplier != placed[j].supplier }
-    invariant every order in placed, line in order.lines {
-      is_line_right(line, order.supplier, old state, terms, today)
-    }
-
-    invariant every order in placed, line in order.lines {
-      is_booked(line, order.order, order.supplier, old state, state)
-    }
-
+    invariant are_right_so_far(placed, old state, state, terms, today)
     invariant every name: Name {
       is_ordered(name, placed) or identical(state.stocks.get(name), reviewed.stocks.get(name))
     }
 
-    invariant every name: Name { has_same_shelf_and_demand(name, old state, state) }
     invariant every order in placed, later in at..collected.size {
       order.supplier != collected[later].supplier
     }
@@ -110,33 +96,8 @@ pub fn place_ready(edit state: Books, terms: Catalog, today: Day) -> List<Order>
     placed.push(sent)
   }
 
-  prove every order in placed, line in order.lines {
-    baskets.waiting_for(state, terms, line.part) is none
-  }
-
-  prove every name: Name {
-    baskets.waiting_for(state, terms, name) is none
-      or identical(state.stocks.get(name), reviewed.stocks.get(name))
-  }
-
-  prove every supplier: Name {
-    baskets.total_waiting(state, terms, supplier)
-      <= baskets.total_waiting(reviewed, terms, supplier)
-  } by {
-    less_is_waiting(reviewed, state, terms, supplier)
-  }
-
+  proof rest_is_still_held(placed, old state, reviewed, state, terms, today)
   placed
-}
-
-proof fn less_is_waiting(before: Books, after: Books, terms: Catalog, supplier: Name) {
-  require every name: Name {
-    baskets.waiting_for(after, terms, name) is none
-      or identical(after.stocks.get(name), before.stocks.get(name))
-  }
-
-  claim baskets.total_waiting(after, terms, supplier)
-    <= baskets.total_waiting(before, terms, supplier)
 }
 
 fn review_declines(edit state: Books, terms: Catalog) {
@@ -153,58 +114,6 @@ fn review_declines(edit state: Books, terms: Catalog) {
     }
 
     if edit state.stocks.get(name) is some(stock) { sourcing.review(edit stock, part) }
-  }
-}
-
-spec fn is_reviewed(name: Name, before: Books, after: Books, terms: Catalog) -> Bool {
-  has_same_shelf_and_demand(name, before, after)
-    and has_same_lines(name, before, after)
-    and if after.stocks.get(name) is some(stock) and terms.parts.get(name) is some(part) {
-      sourcing.next_source(stock, part) == order_rules.source_of(name, before, terms)
-    }
-}
-
-spec fn OrderLine.is_for(self, item: Item, today: Day) -> Bool {
-  @part == item.part
-    and @quantity == item.need.quantity
-    and @packs == item.need.quantity / item.source.pack
-    and @due.day_number() == today + item.source.lead_days
-    and units.shows_cents(@cost, item.cost_in_cents())
-}
-
-spec fn Order.is_for(self, basket: Basket, today: Day) -> Bool {
-  @supplier == basket.supplier
-    and @date.day_number() == today
-    and units.shows_cents(@total, baskets.price_of(basket.items))
-    and @lines.size == basket.items.size
-    and every i, line in @lines { line.is_for(basket.items[i], today) }
-}
-
-proof fn order_is_right(
-  order: Order,
-  basket: Basket,
-  before: Books,
-  reviewed: Books,
-  terms: Catalog,
-  today: Day,
-) {
-  require every name: Name { is_reviewed(name, before, reviewed, terms) }
-  require baskets.are_needed_from(basket.items, basket.supplier, reviewed, terms, today)
-  require terms.suppliers.get(basket.supplier)?.free_shipping == basket.free_shipping
-  require order.is_for(basket, today) and basket.reason_to_leave(today) == order.reason
-  claim every line in order.lines { is_line_right(line, order.supplier, before, terms, today) }
-  claim order_rules.is_rightly_sent(order, before, terms, today)
-
-  prove every i, line in order.lines {
-    order_rules.cents_for(line, before, terms) == basket.items[i].cost_in_cents()
-  }
-
-  prove order.lines.map(line => order_rules.cents_for(line, before, terms))
-    == basket.items.map(item => item.cost_in_cents() + 0)
-  prove order.lines.sum(line => order_rules.cents_for(line, before, terms))
-    == baskets.price_of(basket.items)
-  prove every i, item in basket.items {
-    (item.need.send_by <= today) == order_rules.is_urgent(order.lines[i].part, before, terms, today)
   }
 }
 
