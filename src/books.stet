@@ -71,6 +71,11 @@ pub fn Books.apply(edit self, event: Event) -> Notice? {
       and @stock_for(event).declined_by.has(supplier)
   }
 
+  claim every supplier: Name {
+    @stock_for(event).declined_by.has(supplier)
+      == outcomes.has_declined_after(supplier, action, earlier)
+  }
+
   part = event.part
   match event.action.value {
     :withdrawal(withdrawal) => @stock_of(part).withdraw(withdrawal.quantity, withdrawal.job)

@@ -70,6 +70,13 @@ pub fn place_ready(edit state: Books, terms: Catalog, today: Day) -> List<Order>
 
   claim every name: Name { order_rules.is_rightly_held(name, state, terms, today) }
 
+  // A round can't get rid of a need by passing over its source.
+  claim every name, part in terms.parts {
+    if state.stocks.get(name) is some(stock) and not is_ordered(name, result) {
+      sourcing.next_source(stock, part) == order_rules.source_of(name, old state, terms)
+    }
+  }
+
   review_declines(edit state, terms)
   spec reviewed = state
   collected = baskets.collect(state, terms, today)

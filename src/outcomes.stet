@@ -102,3 +102,12 @@ pub spec fn cut_by(action: Action, before: Stock) -> (Line, Int)? {
   total = try news.total
   if total < line.quantity { (line, line.quantity - max(total, line.received)) } else { none }
 }
+
+// A supplier counts as having declined from when a line that it was asked for is cut, until a
+// retry.
+pub spec fn has_declined_after(supplier: Name, action: Action, before: Stock) -> Bool {
+  if action is :retry { return false }
+  before.declined_by.has(supplier)
+    or (cut_by(action, before) is some((line, _))
+      and (line.supplier == supplier or line.declined_by.has(supplier)))
+}
