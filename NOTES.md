@@ -30,6 +30,8 @@
   A `retry` or a rejected event doesn't count as its first.
 - Events count in the order that they arrive. Waiting files are read in the order of their names, and
   all of them before anything is ordered. Standard input is ordered for as it comes.
+- Files that a crash left unfinished are read first. A new file with the name of one of them, and the
+  files after it, get a second round.
 - Stock may go below zero in the books, and the difference is bought.
 - Demand whose date has passed stays until it's withdrawn or canceled. An overdue line stays on order
   until it's delivered, reduced or refused.
@@ -40,7 +42,8 @@
 - A problem is reported when it appears or changes, and again each day. Dipping into the safety stock
   isn't one, if the part has a source.
 - A line with an unknown field, or with the id of a different event, is rejected and reported. A
-  rejected line uses up no id. After a crash, it may be reported twice.
+  rejected line uses up no id. After a crash it may be read again, and then it's reported twice, or
+  accepted if it fits by then.
 - Ids are remembered forever, and are shared by all senders.
 - Only regular files in the inbox are read. One that can't be read for lack of permission is reported
   and moved to done/, where a file replaces any earlier one of its name.

@@ -71,23 +71,53 @@ An event counts once for each id, so it's always safe to send it again. A line f
 is safe from a crash once the worker has printed `saved: …, up to ID` for it or a later one.
 
 ## What's proved, and what's tested
-Proved, for one part or one basket, with any stock and dates:
-- The quantity to buy is whole packs, meets the minimum and covers what's missing. One pack fewer
-  wouldn't do.
-- Every open line counts against a need, confirmed or not. Nothing is needed if those cover the
-  demand and the safety stock, and otherwise something is.
-- Waiting until a part's last day to order leaves no day short that ordering today would reach.
-  Waiting one more day would.
-- A basket is held exactly when its total is under the free shipping amount and no part is at its
-  last day. Pricing a line is only tested.
-- Deliveries and reductions take the right number of pieces off what's on order. A reduction marks
-  the supplier as having declined, and the source that's chosen never has that mark. When the marks
-  are cleared is only tested.
+The proofs cover any books, catalog and date, but only the calls that return. They don't rule out a
+panic, such as from a total that overflows.
+
+Proved of each event, once it has been parsed (`Books.apply`, against src/outcomes.stet):
+- It changes only its own part, whose shelf and demand change as the table of events says.
+- A delivery or a reply changes only the line of the order that it names, by the right number of
+  pieces. A line closes once no more of it is coming.
+- The books refuse an event exactly when it doesn't fit the open lines or takes an RO- number, and
+  then nothing changes.
+- A line that's cut gives a notice of the pieces that aren't coming, and marks the suppliers that were
+  asked for them as having declined. No other event marks one.
+- An event whose id the worker knows changes nothing, and one that's applied has its id remembered
+  (`Batch.take_event`). That ids outlast a restart is only tested.
+
+Proved of each round's orders (`orders.place_ready`, against src/order_rules.stet):
+- Every line is whole packs, meets the minimum and covers what's missing. One pack fewer wouldn't do.
+- A part is only ordered if it's short with every open line counted, confirmed or not. It's on one
+  line, and afterward it's no longer short.
+- The books gain exactly the lines of the orders, with the same number, supplier, quantity and date.
+- A line goes to the most preferred source that hasn't declined. Refusals lapse when nothing is
+  missing, or when no source is left and more is missing than was noted. Noting that amount, and
+  moving the refusals to the line that reorders a remainder, are only tested.
+- No part that has a source is left at its last day to order, and no basket is left that would ship
+  free. An order only leaves if it ships free or has a part at its last day, and it says which.
+- Due dates, costs and totals follow from the catalog, and orders are numbered on from the last.
+
+Proved of the problems (src/problems.stet):
+- A part that's short is in a basket, or among the problems with the quantity that's missing.
+- If a part's stock is projected to go below zero, a problem names that day or an earlier one, unless
+  its basket, sent today, would cover that day.
+- A problem is only left out of a report if the books have it as reported that day, in the same words.
+
+Proved of the worker (`Worker.settle`, which is the only code that places or commits orders):
+- It commits one outbox file for each order and no other, and a report if there's any news.
+- It says "saved" only after that commit, which saves the books before it hands out a file. A file of
+  events is only put away after that too.
 
 Only tested:
-- Reading events, gathering needs into baskets, writing orders and reporting problems. Generated
-  histories compare every round's orders with a plain model.
-- That no event counts twice and no order is sent twice, through simulated kills, power cuts and disk
-  errors.
-- The running worker: several senders at once, midnight, a new catalog and shutting down.
+- Reading events and the catalog, and the text of order files, reports, `status` and `project`.
+- Overdue lines, and that no problem is a false alarm.
+- Whole histories. Generated ones have every kind of event, and catalogs that change. After each round
+  they compare the whole orders, the books and the problems with a plain model.
+- Saving and loading. Through simulated kills, power cuts and disk errors, no event counts twice, none
+  that was called saved is lost, no order is sent twice, and a refusal is reported and moved once.
+- The running worker: that each day and each new catalog gets a round, several senders at once, and
+  shutting down.
 - Size. A script runs 500,000 events for 20,000 parts, which takes a few seconds.
+
+Checked at run time: the bounds on names, quantities, prices and dates as they're read, and that no
+sum overflows.
