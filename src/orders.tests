@@ -116,6 +116,23 @@ test "old refusals don't stop a new need from being ordered" {
   expect sent(edit state, 60) == ["acme urgent 30.00: 60 bolt"]
 }
 
+test "a cut by the only source doesn't strand a need that it was never asked for" {
+  var state = Books {}
+  want(edit state, "nut", 10_000, 50)
+  expect sent(edit state, 1) == ["acme free_shipping 100.00: 10000 nut"]
+
+  // The need is already in a basket, or it comes in the same round as the cut.
+  want(edit state, "nut", 500, 30)
+  if each(true, false) { expect sent(edit state, 2) == [] }
+  hear(edit state, "nut", `"type":"reduce","order":"RO-000001","quantity":9999`)
+  expect sent(edit state, 3) == []
+  expect sent(edit state, 20) == ["acme urgent 5.01: 501 nut"]
+
+  // Now it has declined them all.
+  hear(edit state, "nut", `"type":"refuse","order":"RO-000002"`)
+  for day in 20..23 { expect sent(edit state, day) == [] }
+}
+
 test "what was ordered by hand isn't ordered again" {
   var state = Books {}
   want(edit state, "nut", 30, 5)
