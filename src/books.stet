@@ -76,6 +76,8 @@ pub fn Books.apply(edit self, event: Event) -> Notice? {
       == outcomes.has_declined_after(supplier, action, earlier)
   }
 
+  claim (@stock_for(event).unsourced else 0) == outcomes.pieces_declined_after(action, earlier)
+
   part = event.part
   match event.action.value {
     :withdrawal(withdrawal) => @stock_of(part).withdraw(withdrawal.quantity, withdrawal.job)

@@ -73,6 +73,7 @@ type World {
   open: List<Open> = [],
   tried: Map<Text, List<Name>> = Map(),
   stranded: Map<Text, Int> = Map(),
+  cut_since_ordered: Map<Text, Int> = Map(),
   orders_sent: Int = 0,
 }
 
@@ -133,6 +134,7 @@ fn World.cut(edit self, at: Int, total: Int) {
   @open[at].is_confirmed = true
   @tried.get_or_insert(line.part, []).append(line.tried + [line.supplier])
   @stranded.swap_remove(line.part)
+  @cut_since_ordered.get_or_insert(line.part, 0) += line.total - max(total, line.got)
 }
 
 fn World.change_catalog(edit self, change: CatalogChange) {
@@ -309,6 +311,7 @@ fn World.send(edit self, supplier: Str, basket: [Wish], ships_free: Bool) -> Ord
     due = @today + wish.source.lead_days
     @open.push(Open { order, part, supplier, total, due, tried: @tried.get(part) else [] })
     @forget_refusals(part)
+    @cut_since_ordered.swap_remove(part)
     lines.push(OrderLine {
       part,
       quantity: total,
@@ -367,6 +370,16 @@ fn World.check_problems(self, held: [Wish]) {
     == expected.map(each => each.message()).sorted()
 }
 
+// This looks only at the harm: pieces that could be bought are given up on, though nobody said no.
+fn World.check_nothing_is_stranded(self) {
+  for problem in problems.find(@real, @terms, @today) {
+    :unsourced(name, quantity, _, _) = problem else continue
+    if @terms.parts.get(name) is some(part) and not part.sources.is_empty() {
+      expect quantity <= (@cut_since_ordered.get(name) else 0)
+    }
+  }
+}
+
 fn World.check_books(self) {
   expect @real.stocks.keys() == @shelf.keys()
   for name, part in @real.stocks {
@@ -413,6 +426,7 @@ fn World.check_round(edit self) {
   expect orders.place_ready(edit @real, @terms, @today).is_empty()
   @check_books()
   @check_problems(held)
+  @check_nothing_is_stranded()
 }
 
 // The Bool says whether a round follows the step.

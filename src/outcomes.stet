@@ -111,3 +111,9 @@ pub spec fn has_declined_after(supplier: Name, action: Action, before: Stock) ->
     or (cut_by(action, before) is some((line, _))
       and (line.supplier == supplier or line.declined_by.has(supplier)))
 }
+
+// Only the pieces that are cut from a line count as declined.
+pub spec fn pieces_declined_after(action: Action, before: Stock) -> Int {
+  if action is :retry { return 0 }
+  (before.unsourced else 0) + if cut_by(action, before) is some((_, pieces)) { pieces } else { 0 }
+}

@@ -50,6 +50,11 @@ pub fn review(edit part: Stock, terms: Part) {
 
   claim next_source(part, terms) == source_to_ask(old part, terms)
 
+  // A part that can be bought is only given up on if all that's missing has been declined.
+  claim if not terms.sources.is_empty() and next_source(part, terms) is none {
+    terms.safety_stock - needs.final_level(part) <= (old part.unsourced else 0)
+  }
+
   if part.declined_by.is_empty() { return }
   missing = needs.unordered(part, terms.safety_stock)
   if missing == 0 { return part.forget_declines() }
