@@ -72,7 +72,7 @@ type World {
   jobs: List<Job> = [],
   open: List<Open> = [],
   tried: Map<Text, List<Name>> = Map(),
-  stranded: Map<Text, Int> = Map(),
+  refused: Map<Text, Int> = Map(),  // the pieces that were cut, and are still missing
   cut_since_ordered: Map<Text, Int> = Map(),
   orders_sent: Int = 0,
 }
@@ -133,8 +133,9 @@ fn World.cut(edit self, at: Int, total: Int) {
   @open[at].total = total
   @open[at].is_confirmed = true
   @tried.get_or_insert(line.part, []).append(line.tried + [line.supplier])
-  @stranded.swap_remove(line.part)
-  @cut_since_ordered.get_or_insert(line.part, 0) += line.total - max(total, line.got)
+  pieces = line.total - max(total, line.got)
+  @refused.get_or_insert(line.part, 0) += pieces
+  @cut_since_ordered.get_or_insert(line.part, 0) += pieces
 }
 
 fn World.change_catalog(edit self, change: CatalogChange) {
@@ -272,16 +273,14 @@ fn Wish.cents(self) -> Int { @packs * @source.pack_price.units }
 fn World.wish_for(edit self, name: Str, part: Part) -> Wish? {
   if not @shelf.has(name) { return none }
   missing = part.safety_stock - @stock_on(name, end_of_time)
-  has_grown = missing > (@stranded.get(name) else missing)
+  has_grown = missing > (@refused.get(name) else 0)
+  if not has_grown { @refused[name] = missing }
   if missing <= 0 or (has_grown and @untried(name, part.sources).is_empty()) {
     @forget_refusals(name)
   }
 
   if missing <= 0 { return none }
-  source = copy (@untried(name, part.sources).first() else {
-    @stranded[name] = missing
-    return none
-  })
+  source = copy (@untried(name, part.sources).first() else return none)
 
   var packs = 1
   while packs * source.pack < missing or packs * source.pack < source.minimum { packs += 1 }
@@ -293,7 +292,7 @@ fn World.wish_for(edit self, name: Str, part: Part) -> Wish? {
 
 fn World.forget_refusals(edit self, part: Str) {
   @tried.swap_remove(part)
-  @stranded.swap_remove(part)
+  @refused.swap_remove(part)
 }
 
 fn amount(cents: Int) -> Text {

@@ -126,11 +126,11 @@ test "a cut by the only source doesn't strand a need that it was never asked for
   if each(true, false) { expect sent(edit state, 2) == [] }
   hear(edit state, "nut", `"type":"reduce","order":"RO-000001","quantity":9999`)
   expect sent(edit state, 3) == []
-  expect sent(edit state, 20) == ["acme urgent 5.01: 501 nut"]
+  expect sent(edit state, 40) == ["acme urgent 5.01: 501 nut"]
 
   // Now it has declined them all.
   hear(edit state, "nut", `"type":"refuse","order":"RO-000002"`)
-  for day in 20..23 { expect sent(edit state, day) == [] }
+  for day in 40..43 { expect sent(edit state, day) == [] }
 }
 
 test "what was ordered by hand isn't ordered again" {

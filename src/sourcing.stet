@@ -21,12 +21,11 @@ pub fn next_source(part: Stock, terms: Part) -> Source? {
   terms.sources.first_where(source => not part.declined_by.has(source.supplier))
 }
 
-// An answer is out of date when the remainder is no longer needed, or when nobody had it and now
-// even more is needed.
+// An answer is out of date when the remainder is no longer needed, or when nobody had it and more
+// is needed than they declined.
 spec fn are_declines_stale(part: Stock, terms: Part) -> Bool {
   missing = terms.safety_stock - needs.final_level(part)
-  missing <= 0
-    or (next_source(part, terms) is none and part.unsourced is some(earlier) and missing > earlier)
+  missing <= 0 or (next_source(part, terms) is none and missing > (part.unsourced else 0))
 }
 
 // The source that a round buys from, which is the next one after `review`.
@@ -55,14 +54,14 @@ pub fn review(edit part: Stock, terms: Part) {
     terms.safety_stock - needs.final_level(part) <= (old part.unsourced else 0)
   }
 
+  claim (part.unsourced else 0) <= max(old part.unsourced else 0, 0)
+
   if part.declined_by.is_empty() { return }
   missing = needs.unordered(part, terms.safety_stock)
-  if missing == 0 { return part.forget_declines() }
-  if next_source(part, terms) is not none { return }
-
-  if part.unsourced is some(earlier) and missing > earlier {
+  declined = part.unsourced else 0
+  if missing == 0 or (missing > declined and next_source(part, terms) is none) {
     part.forget_declines()
   } else {
-    part.unsourced = missing
+    part.unsourced = min(declined, missing)
   }
 }

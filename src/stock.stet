@@ -23,7 +23,7 @@ pub data Stock {
   lines: List<Line> = [],
   // The suppliers that declined pieces that haven't been ordered elsewhere yet.
   declined_by: Set<Name> = Set(),
-  // How many pieces are missing, if every source has declined them.
+  // How many pieces those are. Each round lowers it to what's still missing.
   unsourced: Int? = none,
 }
 
@@ -94,11 +94,15 @@ pub fn Stock.reduce(edit self, at: Size, quantity: Int) -> Int {
 
   @declined_by.add_all(@lines[at].declined_by)
   @declined_by.add(@lines[at].supplier)
-  @unsourced = none
+  remainder = @lines[at].quantity - max(quantity, @lines[at].received)
+  @unsourced = (@unsourced else 0) + remainder
 
-  if quantity <= @lines[at].received { return @lines.remove(at).outstanding() }
-  remainder = @lines[at].quantity - quantity
-  @lines[at].quantity = quantity
+  if quantity <= @lines[at].received {
+    _ = @lines.remove(at)
+  } else {
+    @lines[at].quantity = quantity
+  }
+
   remainder
 }
 
