@@ -15,7 +15,7 @@
 - **How long does a refusal last?** It applies to the remainder, and to needs that join it before
   it's ordered elsewhere. After that, the part goes to its first source again. If every source has
   declined, they're asked again only after a `retry`, or when more is missing than the declined
-  pieces that are still needed. Then they're asked for all of it.
+  pieces that are still needed. Then they're asked for all of it, and that's reported.
 
 ## Rules that must always hold
 1. We only order whole packs, at least the supplier's minimum, and no more packs than that takes.

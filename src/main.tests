@@ -186,3 +186,28 @@ test "a reply or a delivery for no open line reaches purchasing" with scenarios 
       == "2027-03-01 unexpected: 4 of bolt were shelved, but P7 has no open line for them\n"
   })
 }
+
+test "purchasing is told when a remainder goes back to the supplier that declined it"
+    with scenarios {
+  with_tool(() => {
+    write_file("w/inbox/a.jsonl", no_belts)
+    expect run_command(once).exit_code == 0
+    write_file(
+      "w/inbox/b.jsonl",
+      `{"id":"no","type":"refuse","order":"RO-000001","part":"belt"}`
+        + "\n"
+        + `{"id":"more","type":"demand","part":"belt","job":"J1","quantity":3,"date":"2027-04-01"}`,
+    )
+    expect run_command(once).stdout.contains("ordered: RO-000002 from brix, 1 line for 200.00")
+    expect read_file("w/reports/000001.txt")
+      == "2027-03-01 declined: brix won't deliver 2 of belt on RO-000001\n"
+        + "2027-03-01 no other source: 2 of belt will be asked for again, now that 5 are needed\n"
+
+    write_file("w/inbox/c.jsonl", `{"id":"no 2","type":"refuse","order":"RO-000002","part":"belt"}`)
+    expect run_command(once).stdout.lines()[1..] == [
+      "declined: brix won't deliver 5 of belt on RO-000002",
+      "no source: 5 of belt needed by 2027-03-01, declined by brix",
+    ]
+    expect run_command(once) == printed([])
+  })
+}

@@ -9,6 +9,7 @@ pub type Notice =
   | declined(part: Name, order: Name, supplier: Name, remainder: Int)
   | unexpected_delivery(part: Name, order: Name, quantity: Int)
   | unsourced(part: Name, quantity: Int, short_on: Day, asked: List<Name>)
+  | asked_again(part: Name, declined: Int, missing: Int)
   | runs_out(part: Name, day: Day)
   | overdue(part: Name, order: Name, quantity: Int, due: Day)
 
@@ -33,6 +34,8 @@ pub fn Notice.message(self) -> Text {
 
       "no source: {quantity} of {part} needed by {format_day(short_on)}, {why}"
     }
+    :asked_again(part, declined, missing) =>
+      "no other source: {declined} of {part} will be asked for again, now that {missing} are needed"
     :runs_out(part, day) => "runs out: {part} on {format_day(day)}, before what's ordered can come"
     :overdue(part, order, quantity, due) =>
       "overdue: {quantity} of {part} on {order}, due {format_day(due)}"

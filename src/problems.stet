@@ -108,6 +108,32 @@ fn shortage(name: Name, part: Stock, terms: Part, today: Day) -> Notice? {
   :runs_out(part: name, day: try projection.first_day_below(expected, 0, today))
 }
 
+// Returns the remainders that the next round will put back in the basket of a supplier that has
+// declined them. They're no longer among the problems after it.
+pub fn asked_again(state: Books, terms: Catalog) -> List<Notice> {
+  claim every name, part in terms.parts {
+    if state.stocks.get(name) is some(stock)
+        and needs.final_level(stock) < part.safety_stock
+        and sourcing.source_to_ask(stock, part) is some(source)
+        and stock.declined_by.has(source.supplier) {
+      any notice in result { notice is :asked_again(named, _, _) and named == name }
+    }
+  }
+
+  var found = List<Notice>()
+  for name, part in terms.parts {
+    stock = state.stocks.get(name) else continue
+    if part.sources.is_empty() or sourcing.next_source(stock, part) is not none { continue }
+    declined = stock.unsourced else 0
+    missing = needs.unordered(stock, part.safety_stock)
+    if missing > declined {
+      found.push(:asked_again(part: name, declined: declined, missing: missing))
+    }
+  }
+
+  found
+}
+
 // Returns the problems that haven't been reported today. So each is reported when it appears or
 // changes, and then once a day for as long as it lasts.
 pub fn take_unreported(edit state: Books, terms: Catalog, today: Day) -> List<Notice> {

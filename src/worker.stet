@@ -120,13 +120,16 @@ fn Worker.settle(edit self, today: Day) {
       }
   }
 
-  // Problems are looked for once the orders are placed, and they're reported with the batch's news.
+  // Refusals that lapse are looked for before the orders are placed, and problems afterward. Both
+  // are reported with the batch's news.
+  claim before orders.place_ready(_, _, _) { problems.asked_again returned _ }
   claim before problems.take_unreported(_, _, _) { orders.place_ready returned _ }
   claim before Store.commit(_, _, outgoing) {
-    last problems.take_unreported returned found
-      and ((old @batch.notices + found).is_empty()
+    last problems.asked_again returned lapsing
+      and last problems.take_unreported returned found
+      and ((old @batch.notices + lapsing + found).is_empty()
         or (last report_file(_, told, _) returned report
-          and told == old @batch.notices + found
+          and told == old @batch.notices + lapsing + found
           and outgoing.has(report)))
   }
 
@@ -135,8 +138,9 @@ fn Worker.settle(edit self, today: Day) {
 
   batch = replace(edit @batch, Batch {})
   edit books = @store.books()
+  asked_again = problems.asked_again(books, @terms)
   placed = orders.place_ready(edit books, @terms, today)
-  news = batch.notices + problems.take_unreported(edit books, @terms, today)
+  news = batch.notices + asked_again + problems.take_unreported(edit books, @terms, today)
 
   var files = placed.map(order => order_file(order))
   if not news.is_empty() {
