@@ -36,6 +36,23 @@ test "a shortage of a part that isn't in the catalog" {
     == ["no source: 3 of gear needed by 1970-01-11, and the catalog has no supplier for it"]
 }
 
+test "a refusal lapses while its part is out of the catalog too" {
+  var state = Books {}
+  hear(
+    edit state,
+    "gear",
+    `"type":"ordered","order":"P7","supplier":"acme","quantity":5,"date":"1970-01-05"`,
+  )
+  hear(edit state, "gear", `"type":"refuse","order":"P7"`)
+  expect reported(edit state, 0) == []
+
+  want(edit state, "gear", 3, 400)
+  var wider = terms()
+  wider.parts["gear"] = terms().parts["nut"]
+  expect orders.place_ready(edit state, wider, 390).map(order => order.summary())
+    == ["ordered: RO-000001 from acme, 1 line for 0.03 (urgent)"]
+}
+
 test "demand inside the lead time is ordered, and reported too" {
   var state = Books {}
   want(edit state, "bolt", 20, 4)
