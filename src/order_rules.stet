@@ -103,6 +103,11 @@ pub spec fn is_short(name: Name, state: Books, terms: Catalog) -> Bool {
     and needs.final_level(stock) < (terms.parts.get(name)?.safety_stock else 0)
 }
 
+pub spec fn has_no_refusals(name: Name, state: Books) -> Bool {
+  stock = state.stocks.get(name) else return true
+  stock.declined_by.is_empty()
+}
+
 // If the part is waiting for a supplier, an order tomorrow would do as well as one today, and all
 // that's waiting for that supplier wouldn't ship free.
 pub spec fn is_rightly_held(name: Name, state: Books, terms: Catalog, today: Day) -> Bool {

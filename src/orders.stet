@@ -77,6 +77,11 @@ pub fn place_ready(edit state: Books, terms: Catalog, today: Day) -> List<Order>
     }
   }
 
+  // No refusal outlives its need, whether or not the catalog has the part.
+  claim every name: Name {
+    order_rules.is_short(name, old state, terms) or order_rules.has_no_refusals(name, state)
+  }
+
   review_declines(edit state, terms)
   spec reviewed = state
   collected = baskets.collect(state, terms, today)
