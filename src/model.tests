@@ -410,6 +410,10 @@ fn World.check_round(edit self) {
     if @wish_for(name, part) is some(wish) { wishes.push(wish) }
   }
 
+  for name in @shelf.keys() {
+    if not @terms.parts.has(name) { expect @wish_for(name, Part {}) is none }
+  }
+
   for name, supplier in copy @terms.suppliers {
     basket = wishes.filter(wish => wish.source.supplier == name)
     if basket.is_empty() { continue }

@@ -5,7 +5,7 @@ import json { Json }
 import time
 import ./baskets { Basket, Item, Reason }
 import ./books { Books }
-import ./catalog { Catalog }
+import ./catalog { Catalog, Part }
 import ./order_rules {
   has_same_lines, has_same_shelf_and_demand, is_booked, is_line_right, is_ordered,
 }
@@ -116,7 +116,7 @@ fn review_declines(edit state: Books, terms: Catalog) {
   claim identical(state, Books { ..old state, stocks: state.stocks })
   claim every name: Name { is_reviewed(name, old state, state, terms) }
 
-  for name, part in terms.parts {
+  for name, edit stock in state.stocks {
     invariant every each: Name {
       if _rest.has(each) {
         identical(state.stocks.get(each), (old state.stocks).get(each))
@@ -125,7 +125,7 @@ fn review_declines(edit state: Books, terms: Catalog) {
       }
     }
 
-    if edit state.stocks.get(name) is some(stock) { sourcing.review(edit stock, part) }
+    sourcing.review(edit stock, terms.parts.get(name) else Part {})
   }
 }
 

@@ -5,6 +5,7 @@ part of orders
 spec fn is_reviewed(name: Name, before: Books, after: Books, terms: Catalog) -> Bool {
   has_same_shelf_and_demand(name, before, after)
     and has_same_lines(name, before, after)
+    and (order_rules.is_short(name, before, terms) or order_rules.has_no_refusals(name, after))
     and if after.stocks.get(name) is some(stock) and terms.parts.get(name) is some(part) {
       sourcing.next_source(stock, part) == order_rules.source_of(name, before, terms)
     }
