@@ -26,6 +26,16 @@ test "the status has baskets, open lines and problems" {
     """
 }
 
+test "the status doesn't go by a refusal that the next round will drop" {
+  var state = Books {}, raised = terms()
+  hear(edit state, "belt", `"type":"recount","quantity":0`)
+  _ = orders.place_ready(edit state, terms(), 0)
+  hear(edit state, "belt", `"type":"refuse","order":"RO-000001"`)
+  _ = orders.place_ready(edit state, terms(), 0)
+  raised.parts["belt"].safety_stock = 3
+  expect status(state, raised, 0).starts_with("Basket for brix: 120.00 of 500.00, ready to leave\n")
+}
+
 test "a projection starts today, with whatever is overdue" {
   var part = Stock { on_hand: 10 }
   part.add_line(stock.Line { order: "RO-1", supplier: "acme", quantity: 20, due: 9 })
