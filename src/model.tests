@@ -8,6 +8,7 @@ import ./notices { Notice }
 import ./orders { Order, OrderLine }
 import ./problems
 import ./units { Hundredths, Name }
+import ./views
 
 table Item | pieces: Int {
   bolt     | 7
@@ -404,6 +405,15 @@ fn World.check_books(self) {
   }
 }
 
+// The baskets that the status calls ready are the ones that then leave.
+fn World.check_status(self, leaving: [Order]) {
+  ready = views.status(@real, @terms, @today)
+    .lines()
+    .filter(line => line.ends_with("ready to leave"))
+    .map(line => "{line.cut_text(" of ").0}")
+  expect ready == leaving.map(order => "Basket for {order.supplier}: {order.total}")
+}
+
 fn World.check_round(edit self) {
   var wishes = List<Wish>(), expected = List<Order>(), held = List<Wish>()
   for name, part in copy @terms.parts {
@@ -425,6 +435,7 @@ fn World.check_round(edit self) {
     }
   }
 
+  @check_status(expected)
   expect orders.place_ready(edit @real, @terms, @today) == expected
   expect orders.place_ready(edit @real, @terms, @today).is_empty()
   @check_books()
