@@ -112,7 +112,8 @@ pub fn place_ready(edit state: Books, terms: Catalog, today: Day) -> List<Order>
   placed
 }
 
-fn review_declines(edit state: Books, terms: Catalog) {
+// Drops the refusals that are out of date.
+pub fn review_declines(edit state: Books, terms: Catalog) {
   claim identical(state, Books { ..old state, stocks: state.stocks })
   claim every name: Name { is_reviewed(name, old state, state, terms) }
 

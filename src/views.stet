@@ -3,12 +3,15 @@ import unicode
 import ./baskets { Basket }
 import ./books { Books }
 import ./catalog { Catalog }
+import ./orders
 import ./problems
 import ./projection
 import ./stock { Stock }
 import ./units { Day, format_cents, format_day }
 
-pub fn status(state: Books, terms: Catalog, today: Day) -> Text {
+// Shows the books as the next round will see them, since the catalog may be newer than they are.
+pub fn status(take state: Books, terms: Catalog, today: Day) -> Text {
+  orders.review_declines(edit state, terms)
   sections = baskets.collect(state, terms, today).map(basket => basket_table(basket, today))
     + [open_lines_table(state), problem_list(state, terms, today)]
   shown = sections.filter(section => not section.is_empty())

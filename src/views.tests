@@ -1,5 +1,4 @@
 import ./factory { hear, terms, want }
-import ./orders
 
 test "the status has baskets, open lines and problems" {
   var state = Books {}
