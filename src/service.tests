@@ -71,6 +71,26 @@ test "senders that act at the same time fill one basket" with scenarios {
   })
 }
 
+fn gears(id: Str, kind: Str, quantity: Int) -> Text {
+  "\{\"id\":\"{id}\",\"type\":\"{kind}\",\"part\":\"gear\",\"quantity\":{quantity}}\n"
+}
+
+fn gears_on_shelf() -> Int? { run_command("project w gear").stdout.cut(' ').0.to_int() }
+
+test "a line doesn't overtake a file that was already waiting" with scenarios {
+  with_tool(() => {
+    process = start_command("run w --stdin")
+    wait(2200ms)
+    write_file("w/inbox/a.jsonl", gears("count", "recount", 100))
+    wait(200ms)
+    process.type_text(gears("out", "withdrawal", 30))
+    wait(2s)
+    expect gears_on_shelf() == 70
+    expect process.stdout() == "saved: 2 new, 0 repeated, 0 rejected, up to out\n"
+    stop(process)
+  })
+}
+
 test "a new catalog is used at once, and a broken one is reported and ignored" with scenarios {
   with_tool(() => {
     process = start_command("run w")
