@@ -91,6 +91,36 @@ test "a line doesn't overtake a file that was already waiting" with scenarios {
   })
 }
 
+type Pause = Int where 0 <= it <= 1500
+data Sending { is_file: Bool, is_recount: Bool, quantity: u8, pause_ms: Pause }
+
+test "events count in the order they're sent, by either input" (sendings: [Sending; 6])
+    with scenarios {
+  with_tool(() => {
+    write_file("w/{each("inbox", "state/working")}/0.jsonl", gears("first", "recount", 9))
+    process = start_command("run w --stdin")
+    var shelf = 9
+    for at, sending in sendings {
+      quantity = Int(sending.quantity) + 1
+      shelf = if sending.is_recount { quantity } else { shelf + quantity }
+      line = gears("e{at}", if sending.is_recount { "recount" } else { "delivery" }, quantity)
+      if sending.is_file {
+        write_file("w/inbox/{at + 1}.jsonl", line)
+      } else {
+        process.type_text(line)
+        expect scenarios.becomes_true(2s, () => process.stdout().contains("up to e{at}\n"))
+        expect gears_on_shelf() == shelf
+      }
+
+      wait(Duration.from_ms(sending.pause_ms))
+    }
+
+    wait(2s)
+    expect gears_on_shelf() == shelf
+    stop(process)
+  })
+}
+
 test "a new catalog is used at once, and a broken one is reported and ignored" with scenarios {
   with_tool(() => {
     process = start_command("run w")
