@@ -30,7 +30,8 @@
 - A part is planned from its first event on, starting from an empty shelf. So begin with a recount.
   A `retry` or a rejected event doesn't count as its first.
 - Events count in the order that they arrive. Waiting files are read in the order of their names, and
-  all of them before anything is ordered. Standard input is ordered for as it comes.
+  all of them before anything is ordered. Standard input is ordered for as it comes, after any files
+  that are waiting. So if a file has to count after a line, wait for that line's `saved`.
 - Files that a crash left unfinished are read first. A new file with the name of one of them, and the
   files after it, get a second round.
 - Stock may go below zero in the books, and the difference is bought.

@@ -7,7 +7,7 @@ import system
 import tasks
 import zone { Zone }
 import ./units { Day }
-import ./worker { Worker }
+import ./worker { InputLine, Worker }
 
 type Message = input(List<u8>) | end_of_input | tick
 
@@ -70,26 +70,27 @@ fn read_input() {
 fn work(edit owner: Worker, local: Zone) {
   var lines = streams.LineReader.new(system.no_limit)
   while queue.pop_many(messages, queue_size) is :ok(waiting) {
+    var input = List<InputLine>()
     for message in take waiting {
       match take message {
-        :input(chunk) => take_lines(edit owner, edit lines, chunk, false)
-        :end_of_input => take_lines(edit owner, edit lines, [], true)
+        :input(chunk) => add_lines(edit input, edit lines, chunk, false)
+        :end_of_input => add_lines(edit input, edit lines, [], true)
         :tick => {}
       }
     }
 
     owner.reload_catalog()
-    owner.run_round(today_in(local))
+    owner.run_round(today_in(local), input)
   }
 }
 
-fn take_lines(
-  edit owner: Worker,
+fn add_lines(
+  edit input: List<InputLine>,
   edit lines: streams.LineReader,
   take chunk: List<u8>,
   is_last: Bool,
 ) {
   while lines.next_from_buffer(edit chunk, is_last) catch _ { panic("lines have no limit") } {
-    owner.take_line(lines.line(), "standard input", lines.number)
+    input.push(InputLine { number: lines.number, contents: lines.line() })
   }
 }

@@ -67,25 +67,31 @@ fn Worker.report_catalog(edit self, why: Str) {
   @settled_on = none  // Otherwise the round that reports it could be skipped.
 }
 
-// The line is saved by the next round.
-pub fn Worker.take_line(edit self, line: [u8], origin: Str, number: Int) {
+fn Worker.take_line(edit self, line: [u8], origin: Str, number: Int) {
   @batch.take_line(edit @store.books(), edit @seen, line, origin, number)
 }
 
-// Reads all that's in the inbox before it orders, so a backlog is judged as a whole.
-pub fn Worker.run_round(edit self, today: Day) {
+pub data InputLine { number: Int, contents: List<u8> }
+
+// Reads all that's in the inbox before it orders, so a backlog is judged as a whole. `input` comes
+// last, since a line starts a round at once, while a file waits for one.
+pub fn Worker.run_round(edit self, today: Day, input: [InputLine] = []) {
   // A file is only put away once its events have been saved.
   claim before inbox.finish(_, _) { last Worker.settle returned _ }
 
   // A round is only skipped if the day has had one, and no line is waiting.
-  claim if succeeds and (old @settled_on != today or old @batch.line_count() > 0) {
+  claim if succeeds and (old @settled_on != today or not input.is_empty()) {
     Worker.settle(today: today) returned _
   }
 
   loop {
     taken = inbox.take_files(@top)
-    if taken.names.is_empty() and @batch.line_count() == 0 and @settled_on == today { return }
+    if taken.names.is_empty() and input.is_empty() and @settled_on == today { return }
     for name in taken.names { @read_file(name) }
+    if not taken.has_more {
+      for line in input { @take_line(line.contents, "standard input", line.number) }
+    }
+
     @settle(today)
     for name in taken.names { inbox.finish(@top, name) }
     if not taken.has_more { return }
