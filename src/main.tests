@@ -62,22 +62,29 @@ test "a file that a crash left is read before a new one of its name" with scenar
   })
 }
 
-test "a file that can't be read is reported, and doesn't hold up the others" with scenarios {
+fn set_inbox_mode(name: Str, mode: u16) {
+  scenarios.main_host().run_function(() => {
+    file_details.set_metadata(io.Folder.open_to_edit("w/inbox"), name, mode: mode) catch e {
+      panic("{e}")
+    }
+  })
+}
+
+test "a file that can't be read is reported and kept, and doesn't hold up others" with scenarios {
   with_tool(() => {
     for name in ["a", "b"] {
       write_file("w/inbox/{name}.jsonl", bolts_needed("2027-03-20"))
     }
 
-    scenarios.main_host().run_function(() => {
-      file_details.set_metadata(io.Folder.open_to_edit("w/inbox"), "a.jsonl", mode: 0o200) catch e {
-        panic("{e}")
-      }
-    })
-
+    set_inbox_mode("a.jsonl", 0o200)
     expect run_command(once) == printed([
       "saved: 1 new, 0 repeated, 0 rejected, up to plan",
       "unreadable: a.jsonl was skipped, since permission was denied",
     ])
+
+    expect read_file("w/done/a.jsonl") is none
+    set_inbox_mode("a.jsonl", 0o644)
+    expect run_command(once) == printed(["saved: 0 new, 1 repeated, 0 rejected, up to plan"])
   })
 }
 
