@@ -76,7 +76,8 @@ pub data InputLine { number: Int, contents: List<u8> }
 // Reads all that's in the inbox before it orders, so a backlog is judged as a whole. `input` comes
 // last, since a line starts a round at once, while a file waits for one.
 pub fn Worker.run_round(edit self, today: Day, input: [InputLine] = []) {
-  // A file is only put away once its events have been saved.
+  // A file is only put away once it has been read, and its events have been saved.
+  claim before inbox.finish(_, finished) { Worker.read_file(name: finished) returned _ }
   claim before inbox.finish(_, _) { last Worker.settle returned _ }
 
   // A round is only skipped if the day has had one, and no line is waiting.
@@ -99,6 +100,8 @@ pub fn Worker.run_round(edit self, today: Day, input: [InputLine] = []) {
 }
 
 fn Worker.read_file(edit self, name: Str) {
+  claim if succeeds { io.Reader.each_line returned _ }
+
   // One sender's mistake mustn't stop everyone's orders.
   file = io.reader(inbox.taken_path(@top, name)) catch io.Error { reason: :denied, .. } {
     return @batch.notices.push(:unreadable(file: name))
