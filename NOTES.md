@@ -47,8 +47,9 @@
   rejected line uses up no id. After a crash it may be read again, and then it's reported twice, or
   accepted if it fits by then.
 - Ids are remembered forever, and are shared by all senders.
-- Only regular files in the inbox are read. One that can't be read for lack of permission is reported
-  and moved to done/, where a file replaces any earlier one of its name.
+- Only regular files in the inbox are read. One that can't be read for lack of permission stays there,
+  is reported at least daily, and is read as soon as it can be. In done/, a file replaces any earlier
+  one of its name.
 - A broken catalog stops the worker from starting. One that breaks later is reported, and the old one
   stays in use. One that can't be read is reported once, and tried again every second.
 - If the worker can't save, it exits. `run` carries on after standard input ends, and at a shutdown it

@@ -13,32 +13,40 @@ fn inbox_path(top: Path) -> Path { "{top}/inbox" }
 fn working_path(top: Path) -> Path { "{top}/state/working" }
 fn done_path(top: Path) -> Path { "{top}/done" }
 
-// `has_more` says that some files have to wait until these are finished.
-pub data Taken { names: List<Text>, has_more: Bool = false }
+pub data Taken {
+  names: List<Text>,
+  unreadable: List<Text> = [],  // These stay in the inbox, until someone lets the worker read them.
+  has_more: Bool = false,       // Some files have to wait until these are finished.
+}
 
 // Moves the waiting files out of their senders' reach, so that none is replaced while it's read.
 // Returns them in the order to read them in, with those that an earlier run left first.
 pub fn take_files(top: Path) -> Taken {
-  var names = io.list_names(working_path(top))
-  left_over = Set.of(names)
+  var taken = Taken { names: io.list_names(working_path(top)) }
+  left_over = Set.of(taken.names)
   for entry in io.list(inbox_path(top)) {
     name = entry.name
     if entry.stat.kind != :file or name.starts_with(".") or not name.ends_with(".jsonl") {
       continue
     }
 
-    if left_over.has(name) { return Taken { names, has_more: true } }
-    io.rename(
-      "{inbox_path(top)}/{name}",
-      taken_path(top, name),
-    ) catch io.Error { reason: :missing, .. } {
+    if left_over.has(name) { return Taken { ..taken, has_more: true } }
+    is_taken = take_if_readable(top, name) catch io.Error { reason: :missing, .. } {
       continue  // Its sender took it back.
     }
 
-    names.push(name)
+    if is_taken { taken.names.push(name) } else { taken.unreadable.push(name) }
   }
 
-  Taken { names }
+  taken
+}
+
+// Being denied isn't a failure, since one sender's mistake mustn't stop everyone's orders.
+fn take_if_readable(top: Path, name: Str) -> Bool {
+  waiting: Path = "{inbox_path(top)}/{name}"
+  _ = io.open(waiting) catch io.Error { reason: :denied, .. } { return false }
+  io.rename(waiting, taken_path(top, name))
+  true
 }
 
 pub fn taken_path(top: Path, name: Str) -> Path { "{working_path(top)}/{name}" }

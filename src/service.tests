@@ -138,9 +138,9 @@ test "a new catalog is used at once, and a broken one is reported and ignored" w
   })
 }
 
-fn set_catalog_mode(mode: u16) {
+fn set_mode(path: Str, mode: u16) {
   scenarios.main_host().run_function(() => {
-    file_details.set_metadata(io.Folder.open_to_edit("w"), "catalog.json", mode: mode) catch e {
+    file_details.set_metadata(io.Folder.open_to_edit("w"), path, mode: mode) catch e {
       panic("{e}")
     }
   })
@@ -154,14 +154,33 @@ test "a catalog that can't be read is reported once, and used as soon as it can 
 
     // With this lead time, today is the basket's last day.
     write_file("w/catalog.json", factory.catalog_json.replace(`"lead_days": 5`, `"lead_days": 30`))
-    set_catalog_mode(0o200)
+    set_mode("catalog.json", 0o200)
     wait(5s)
     expect order(1) is none
 
-    set_catalog_mode(0o644)
+    set_mode("catalog.json", 0o644)
     wait(2s)
     expect order(1) is not none
     expect process.stdout().count("catalog: the earlier one is still in use") == 1
+    stop(process)
+  })
+}
+
+test "a file that can't be read is reported each day, and read as soon as it can be"
+    with scenarios {
+  with_tool(() => {
+    process = start_command("run w")
+    wait(2500ms)
+    write_file("w/inbox/a.jsonl", gears("in", "delivery", 7))
+    set_mode("inbox/a.jsonl", 0o200)
+    wait(5s)
+    scenarios.move_clock(24h)
+    wait(5s)
+    expect process.stdout().count("unreadable: a.jsonl") == 2
+
+    set_mode("inbox/a.jsonl", 0o644)
+    wait(2s)
+    expect gears_on_shelf() == 7
     stop(process)
   })
 }

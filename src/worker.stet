@@ -19,6 +19,7 @@ pub type Worker {
   store: Store,
   seen: Seen,
   batch: Batch = Batch {},
+  unreadable: List<Text> = [],  // the files that the last round had to leave in the inbox
   // The day that orders were last worked out for, if that was with this catalog.
   settled_on: Day? = none,
 }
@@ -49,10 +50,10 @@ pub fn Worker.reload_catalog(edit self) {
   @is_catalog_unread = false
   @terms = read_catalog(@top) catch e {
     match e {
-      catalog.InvalidCatalog(invalid) => @report_catalog(invalid.why)
+      catalog.InvalidCatalog(invalid) => @report(:bad_catalog(why: invalid.why))
       io.Error(failure) => {
         @is_catalog_unread = true
-        if has_changed { @report_catalog("{failure}") }
+        if has_changed { @report(:bad_catalog(why: "{failure}")) }
       }
     }
 
@@ -62,8 +63,8 @@ pub fn Worker.reload_catalog(edit self) {
   @settled_on = none
 }
 
-fn Worker.report_catalog(edit self, why: Str) {
-  @batch.notices.push(:bad_catalog(why: why))
+fn Worker.report(edit self, take notice: Notice) {
+  @batch.notices.push(notice)
   @settled_on = none  // Otherwise the round that reports it could be skipped.
 }
 
@@ -86,7 +87,10 @@ pub fn Worker.run_round(edit self, today: Day, input: [InputLine] = []) {
   }
 
   loop {
+    invariant @settled_on == old @settled_on or Worker.settle(today: today) returned _
+
     taken = inbox.take_files(@top)
+    @report_unreadable(taken.unreadable, today)
     if taken.names.is_empty() and input.is_empty() and @settled_on == today { return }
     for name in taken.names { @read_file(name) }
     if not taken.has_more {
@@ -99,14 +103,17 @@ pub fn Worker.run_round(edit self, today: Day, input: [InputLine] = []) {
   }
 }
 
+// They're reported when they change, and again each day.
+fn Worker.report_unreadable(edit self, names: [Text], today: Day) {
+  if names == @unreadable and @settled_on == today { return }
+  @unreadable = names
+  for name in names { @report(:unreadable(file: name)) }
+}
+
 fn Worker.read_file(edit self, name: Str) {
   claim if succeeds { io.Reader.each_line returned _ }
 
-  // One sender's mistake mustn't stop everyone's orders.
-  file = io.reader(inbox.taken_path(@top, name)) catch io.Error { reason: :denied, .. } {
-    return @batch.notices.push(:unreadable(file: name))
-  }
-
+  file = io.reader(inbox.taken_path(@top, name))
   var number = 0
   file.each_line(line => {
     number += 1
