@@ -166,6 +166,53 @@ test "a catalog that can't be read is reported once, and used as soon as it can 
   })
 }
 
+// Writes over the catalog as `cp -p` does, from files that all have the same time.
+fn copy_over_catalog(contents: Str) {
+  scenarios.main_host().run_function(() => {
+    {
+      file = io.open_to_write("w/catalog.json")
+      file.resize(0)
+      file.write_at(0, contents)
+      file_details.set_metadata(file, modified: system.FileTime.of(Moment.from_ms(0)))
+    } catch e {
+      panic("{e}")
+    }
+  })
+}
+
+fn link_catalog_to_itself() {
+  scenarios.remove_file("w/catalog.json")
+  scenarios.main_host().run_function(() => {
+    file_details.make_symlink("catalog.json", "w/catalog.json") catch e { panic("{e}") }
+  })
+}
+
+test "a new catalog is used even if it has the size and the time of the old one" with scenarios {
+  with_tool(() => {
+    copy_over_catalog(factory.catalog_json)
+    process = start_command("run w")
+    write_file("w/inbox/a.jsonl", demand("a", "nut", 20, today() + 30))
+    wait(2500ms)
+    copy_over_catalog(factory.catalog_json.replace(`"lead_days": 10`, `"lead_days": 30`))
+    wait(2s)
+    expect order(1) is not none
+    stop(process)
+  })
+}
+
+test "a catalog that becomes a bad link is reported, and orders go on" with scenarios {
+  with_tool(() => {
+    process = start_command("run w")
+    wait(2500ms)
+    link_catalog_to_itself()
+    write_file("w/inbox/a.jsonl", demand("a", "nut", 20, today() + 10))
+    wait(5s)
+    expect order(1) is not none
+    expect process.stdout().count("catalog: the earlier one is still in use") == 1
+    stop(process)
+  })
+}
+
 test "a file that can't be read is reported each day, and read as soon as it can be"
     with scenarios {
   with_tool(() => {
