@@ -43,6 +43,12 @@ pub fn with_worker<E>(top: Path, work: fn(edit Worker) fails E) {
 
 // A mistake in a new catalog mustn't hold up the baskets, so the old one then stays in use.
 pub fn Worker.reload_catalog(edit self) {
+  // Nothing about the file stops the worker, and only what's in it can show that it's unchanged.
+  claim succeeds and io.read called
+
+  // A good catalog is used, and gets a round.
+  claim every catalog.parse(_) returned parsed { identical(@terms, parsed) and @settled_on is none }
+
   stat = io.stat(catalog_path(@top))
   has_changed = stat != @catalog_stat
   if not has_changed and not @is_catalog_unread { return }
