@@ -13,9 +13,7 @@ import ./units { Day }
 pub type Worker {
   top: Path,
   terms: Catalog,
-  catalog_stat: io.Stat?,
-  // A file can become readable while its Stat stays the same, so a failed read is tried again.
-  is_catalog_unread: Bool = false,
+  catalog_file: CatalogFile,
   store: Store,
   seen: Seen,
   batch: Batch = Batch {},
@@ -23,6 +21,9 @@ pub type Worker {
   // The day that orders were last worked out for, if that was with this catalog.
   settled_on: Day? = none,
 }
+
+// What the last read of the catalog gave. Its size and time can stay the same through a change.
+type CatalogFile = contents(List<u8>) | unreadable(why: Text)
 
 pub data AlreadyRunning {}
 
@@ -32,12 +33,12 @@ pub fn read_catalog(top: Path) -> Catalog { catalog.parse(io.read(catalog_path(t
 
 // Calls `work` with the folder's only worker.
 pub fn with_worker<E>(top: Path, work: fn(edit Worker) fails E) {
-  catalog_stat = io.stat(catalog_path(top))
-  terms = read_catalog(top)
+  contents = io.read(catalog_path(top))
+  terms = catalog.parse(contents)
   _lock = io.lock("{top}/", 0s) catch io.Error { reason: :busy, .. } { fail AlreadyRunning {} }
   (store, seen) = storage.open(top)
   inbox.prepare(top)
-  var worker = Worker { top, terms, catalog_stat, store, seen }
+  var worker = Worker { top, terms, catalog_file: :contents(contents), store, seen }
   work(edit worker)
 }
 
@@ -49,24 +50,16 @@ pub fn Worker.reload_catalog(edit self) {
   // A good catalog is used, and gets a round.
   claim every catalog.parse(_) returned parsed { identical(@terms, parsed) and @settled_on is none }
 
-  stat = io.stat(catalog_path(@top))
-  has_changed = stat != @catalog_stat
-  if not has_changed and not @is_catalog_unread { return }
-  @catalog_stat = stat
-  @is_catalog_unread = false
-  @terms = read_catalog(@top) catch e {
-    match e {
-      catalog.InvalidCatalog(invalid) => @report(:bad_catalog(why: invalid.why))
-      io.Error(failure) => {
-        @is_catalog_unread = true
-        if has_changed { @report(:bad_catalog(why: "{failure}")) }
-      }
+  file = CatalogFile.contents(io.read(catalog_path(@top))) catch e { :unreadable(why: "{e}") }
+  if file == @catalog_file { return }
+  @catalog_file = file
+  match file {
+    :unreadable(why) => @report(:bad_catalog(why: why))
+    :contents(contents) => {
+      @terms = catalog.parse(contents) catch e { return @report(:bad_catalog(why: e.why)) }
+      @settled_on = none
     }
-
-    return
   }
-
-  @settled_on = none
 }
 
 fn Worker.report(edit self, take notice: Notice) {
