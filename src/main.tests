@@ -218,3 +218,24 @@ test "purchasing is told when a remainder goes back to the supplier that decline
     expect run_command(once) == printed([])
   })
 }
+
+test "a name can't put control characters on a terminal or in a report" with scenarios {
+  with_tool(() => {
+    name = "a" + each(`\u009b`, `\u0085`, `\u202e`) + "b"
+    lines = `{"id":"1","type":"ordered","order":"NAME","supplier":"NAME","date":"2027-01-01",`
+      + `"part":"NAME","quantity":1}`
+      + "\n"
+      + `{"id":"NAME","type":"recount","part":"belt","quantity":0}`
+    write_file("w/inbox/a.jsonl", lines.replace("NAME", name))
+    write_file("w/catalog.json", factory.catalog_json.replace("brix", name))
+    shown: List<Text> = [
+      run_command(once).stdout,
+      run_command("status w --today 2027-03-01").stdout,
+      read_file("w/reports/000001.txt") else "",
+    ]
+    for text in shown {
+      expect text.contains("overdue: 1 of a")
+      expect text.char_list().all(char => char == '\n' or not char.is_unsafe_to_print())
+    }
+  })
+}
