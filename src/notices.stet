@@ -13,14 +13,13 @@ pub type Notice =
   | runs_out(part: Name, day: Day)
   | overdue(part: Name, order: Name, quantity: Int, due: Day)
 
-pub fn Notice.message(self) -> Text {
+pub fn Notice.message(self) -> Text { printf.replace_control_chars(@wording()) }
+
+fn Notice.wording(self) -> Text {
   match self {
-    :rejected(origin, why, line) =>
-      printf.replace_control_chars("rejected: {origin}: {why}: {line}")
-    :unreadable(file) =>
-      printf.replace_control_chars("unreadable: {file} was skipped, since permission was denied")
-    :bad_catalog(why) =>
-      printf.replace_control_chars("catalog: the earlier one is still in use: {why}")
+    :rejected(origin, why, line) => "rejected: {origin}: {why}: {line}"
+    :unreadable(file) => "unreadable: {file} was skipped, since permission was denied"
+    :bad_catalog(why) => "catalog: the earlier one is still in use: {why}"
     :declined(part, order, supplier, remainder) =>
       "declined: {supplier} won't deliver {remainder} of {part} on {order}"
     :unexpected_delivery(part, order, quantity) =>

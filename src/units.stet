@@ -1,7 +1,8 @@
 // The names and numbers that the catalog and the events are made of.
 import time
 
-// Names are printed in reports and saved one to a line, so they have no control characters.
+// Names are saved one to a line, so they have none of ASCII's control characters. Unicode has more,
+// which have to be replaced where a name is shown.
 pub type Name = Text
   where is_name(it), "must not be empty, have spaces around it or have control characters"
 

@@ -1,4 +1,5 @@
 // The tables that purchasing reads.
+import printf
 import unicode
 import ./baskets { Basket }
 import ./books { Books }
@@ -40,7 +41,8 @@ fn basket_table(basket: Basket, today: Day) -> Text {
   }
 
   total = format_cents(basket.total_in_cents())
-  "Basket for {basket.supplier}: {total} of {basket.free_shipping}, {leaves}\n"
+  supplier = printf.replace_control_chars(basket.supplier)
+  "Basket for {supplier}: {total} of {basket.free_shipping}, {leaves}\n"
     + unicode.format_table(rows, [:left, :right, :right])
 }
 

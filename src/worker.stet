@@ -1,6 +1,7 @@
 // Owns the state, and takes it through rounds: read what has come, order, report and save.
 import io
 import json
+import printf
 import ./catalog { Catalog }
 import ./inbox
 import ./intake { Batch, Seen }
@@ -165,8 +166,8 @@ fn Worker.settle(edit self, today: Day) {
   @store.commit(batch.records, files)
   @settled_on = today
 
-  if batch.line_count() > 0 { Console.print(batch.summary()) }
-  for order in placed { Console.print(order.summary()) }
+  if batch.line_count() > 0 { Console.print(printf.replace_control_chars(batch.summary())) }
+  for order in placed { Console.print(printf.replace_control_chars(order.summary())) }
   for notice in news { Console.print(notice.message()) }
 }
 
