@@ -74,6 +74,11 @@ fn Batch.take_event(edit self, edit state: Books, edit seen: Seen, line: [u8]) {
 
   claim if succeeds { events.parse(line) returns sent and seen.hashes.has(sent.id) }
 
+  // An id that's new is among the records to be saved, after those that were there.
+  claim if succeeds and events.parse(line) returns sent and not (old seen.hashes).has(sent.id) {
+    @records == old @records + "{seen.hashes[sent.id]} {sent.id}\n"
+  }
+
   // What the books have to say about it is kept for the report.
   claim every Books.apply(_, _) returned said {
     if said is some(news) { @notices.has(news) }

@@ -108,6 +108,16 @@ pub spec fn has_no_refusals(name: Name, state: Books) -> Bool {
   stock.declined_by.is_empty()
 }
 
+// The part's refusals are now those of its newest line, and don't apply to its next need.
+pub spec fn has_moved_refusals(name: Name, before: Books, after: Books) -> Bool {
+  earlier = before.stocks.get(name) else return false
+  now = after.stocks.get(name) else return false
+  now.lines.last() is some(booked)
+    and identical(booked.declined_by, earlier.declined_by)
+    and now.declined_by.is_empty()
+    and now.unsourced is none
+}
+
 // If the part is waiting for a supplier, an order tomorrow would do as well as one today, and all
 // that's waiting for that supplier wouldn't ship free.
 pub spec fn is_rightly_held(name: Name, state: Books, terms: Catalog, today: Day) -> Bool {

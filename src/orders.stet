@@ -139,6 +139,8 @@ fn place(edit state: Books, basket: Basket, reason: Reason, today: Day) -> Order
     is_booked(line, result.order, result.supplier, old state, state)
   }
 
+  claim every line in result.lines { order_rules.has_moved_refusals(line.part, old state, state) }
+
   claim every name: Name {
     baskets.has_part(basket.items, name)
       or identical(state.stocks.get(name), (old state.stocks).get(name))
@@ -152,6 +154,7 @@ fn place(edit state: Books, basket: Basket, reason: Reason, today: Day) -> Order
     invariant lines.size == at
     invariant every i, line in lines { line.is_for(basket.items[i], today) }
     invariant every line in lines { is_booked(line, order, basket.supplier, old state, state) }
+    invariant every line in lines { order_rules.has_moved_refusals(line.part, old state, state) }
     invariant every name: Name {
       (any i in 0..at { basket.items[i].part == name })
         or identical(state.stocks.get(name), (old state.stocks).get(name))

@@ -76,6 +76,7 @@ pub spec fn are_lines_right(action: Action, before: Stock, after: Stock) -> Bool
       and (line.order, line.supplier) == (outside.order, outside.supplier)
       and line.quantity == outside.quantity
       and line.received == 0
+      and line.declined_by.is_empty()
       and line.due == outside.date.day_number()
   }
 
@@ -93,6 +94,7 @@ pub spec fn are_lines_right(action: Action, before: Stock, after: Stock) -> Bool
     and line.received == received
     and line.due == (news.due?.day_number() else earlier.due)
     and line.is_confirmed == (earlier.is_confirmed or news.is_reply)
+    and identical(line.declined_by, earlier.declined_by)
 }
 
 // Returns the line that the action cuts, and how many of its pieces are no longer coming.

@@ -106,7 +106,12 @@ pub fn Store.commit(edit self, seen_records: Str, files: [Outgoing]) {
   @publish()
 }
 
-fn Store.save(self) { io.save(books_path(@top), bytes.encode(@saved)) }
+fn Store.save(self) {
+  // A failure isn't hidden, or commit would send orders that the books will forget.
+  claim if succeeds { io.save returned _ }
+
+  io.save(books_path(@top), bytes.encode(@saved))
+}
 
 // A file that's no longer staged has been sent, even if its reader has taken it since.
 fn Store.publish(self) {

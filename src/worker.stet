@@ -139,7 +139,10 @@ fn Worker.settle(edit self, today: Day) {
   // Refusals that lapse are looked for before the orders are placed, and problems afterward. Both
   // are reported with the batch's news.
   claim before orders.place_ready(_, _, _) { problems.asked_again returned _ }
-  claim before problems.take_unreported(_, _, _) { orders.place_ready returned _ }
+  claim before problems.take_unreported(_, used, day) {
+    orders.place_ready returned _ and identical(used, old @terms) and day == today
+  }
+
   claim before Store.commit(_, _, outgoing) {
     last problems.asked_again returned lapsing
       and last problems.take_unreported returned found
