@@ -16,6 +16,23 @@
   it's ordered elsewhere. After that, the part goes to its first source again. If every source has
   declined, they're asked again only after a `retry`, or when more is missing than the declined
   pieces that are still needed. Then they're asked for all of it, and that's reported.
+  So a cut of 1 piece can send another job's 100 to a slower source, too late, which is reported as
+  running out. The alternative is to move or hold back only the declined pieces.
+- **Should a delivery with no `order` close a line?** It doesn't. If it was for one, its pieces count
+  twice, and a later need of that size isn't bought. The only sign is the overdue line. The alternative
+  is to report such a delivery, or to book it to the oldest line.
+- **Should a rejected event stay rejected?** It's judged afresh if it's resent, or read again after a
+  crash. So a second `ordered` for an open line is rejected, but may reopen that line once it has been
+  delivered. The alternative is to remember rejections, and then an event that came too early would
+  need a new id.
+- **Should `once` go on with a broken catalog?** It exits with 2 and orders nothing, so a basket can
+  pass its last day. The alternative is to keep a copy of the last good one in state/.
+- **Should the worker wait for whoever reads its output?** It does, so a pipe that's never read stops
+  all orders. The alternative is to drop output, including the `saved` lines.
+- **How far should state/ be distrusted?** It has no checksums, so damage that keeps a file's format
+  can change the books, or let a resent event count again. If all of state/ is removed, numbers start
+  again at 1, and replace any order or report that's still there. The alternative is a new saved layout
+  that older builds can't read, and refusing to start afresh beside old orders.
 
 ## Rules that must always hold
 1. We only order whole packs, at least the supplier's minimum, and no more packs than that takes.
@@ -44,15 +61,16 @@
 - A problem is reported when it appears or changes, and again each day. Dipping into the safety stock
   isn't one, if the part has a source.
 - A line with an unknown field, or with the id of a different event, is rejected and reported. A
-  rejected line uses up no id. After a crash it may be read again, and then it's reported twice, or
-  accepted if it fits by then.
+  rejected line uses up no id. After a crash it may be reported twice.
+- Control characters and direction marks in a name or an id are shown as U+FFFD, except in order files.
 - Ids are remembered forever, and are shared by all senders.
 - Only regular files in the inbox are read. One that can't be read for lack of permission stays there,
   is reported at least daily, and is read as soon as it can be. In done/, a file replaces any earlier
   one of its name.
 - A broken catalog stops the worker from starting. One that breaks later is reported, and the old one
   stays in use. One that can't be read is reported once, and tried again every second.
-- If the worker can't save, it exits. `run` carries on after standard input ends, and at a shutdown it
-  drops an unfinished line.
+- A link that leads out of the folder isn't followed.
+- If the worker can't save, or its inbox is removed, it exits. `run` carries on after standard input
+  ends, and at a shutdown it drops an unfinished line.
 - A quantity or a price is at most a billion, and a lead time at most 3,650 days. Prices are in one
   currency, with two decimal places.

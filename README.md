@@ -40,13 +40,14 @@ On the 12th the nuts can't wait. Then acme cuts the bolts, and the rest goes to 
 
 The date is the machine's local one. The last three commands also take `--today DATE`. The exit code
 is 1 if a file can't be used or another worker has the folder, and 2 for a mistake in the command
-line, the catalog or the time zone.
+line, the catalog or the time zone. A worker whose output is lost exits with 101, or with 141 if
+that's a closed pipe.
 
 ## The folder
 | Name | What it has |
 |-|-|
 | catalog.json | The suppliers and parts, as in example/. Sources are in order of preference. `safety_stock` and `minimum` default to 0, and `pack` to 1 |
-| inbox/ | Files of events, named \*.jsonl. While `run` is going, write one under another name and then rename it |
+| inbox/ | Files of events, named \*.jsonl. Write one under another name and then rename it, or a worker may take it half written |
 | done/ | The files whose events have been saved. Clear it when you like |
 | outbox/ | A JSON file for each order, for your mailer to send and remove. Leave hidden files alone |
 | reports/ | Text files for purchasing: declined lines, parts with no source, parts that will run out, overdue lines and rejected input |
@@ -67,8 +68,9 @@ An event is a line of JSON with an `id`, a `type` and a `part`. Quantities are i
 | `ordered` | `order`, `supplier`, `quantity`, `date` | Ordered by hand, and due on that date |
 | `retry` | | Ask the suppliers that declined the part again |
 
-An event counts once for each id, so it's always safe to send it again. A line from standard input
-is safe from a crash once the worker has printed `saved: …, up to ID` for it or a later one.
+An event counts once for each id, so one that was accepted is always safe to send again. One that was
+rejected is judged afresh. A line from standard input is safe from a crash once the worker has printed
+`saved: …, up to ID` for it or a later one.
 
 ## What's proved, and what's tested
 The proofs cover any books, catalog and date, but only the calls that return. They don't rule out a
@@ -81,9 +83,9 @@ Proved of each event, once it has been parsed (`Books.apply`, against src/outcom
 - The books refuse an event exactly when it doesn't fit the open lines or takes an RO- number, and
   then nothing changes.
 - A line that's cut gives a notice of the pieces that aren't coming, and marks the suppliers that were
-  asked for them as having declined. No other event marks one.
+  asked for them as having declined that many. No other event marks one.
 - An event whose id the worker knows changes nothing, and one that's applied has its id remembered
-  (`Batch.take_event`). That ids outlast a restart is only tested.
+  and put among those to be saved (`Batch.take_event`). That ids outlast a restart is only tested.
 
 Proved of each round's orders (`orders.place_ready`, against src/order_rules.stet):
 - Every line is whole packs, meets the minimum and covers what's missing. One pack fewer wouldn't do.
@@ -91,8 +93,9 @@ Proved of each round's orders (`orders.place_ready`, against src/order_rules.ste
   line, and afterward it's no longer short.
 - The books gain exactly the lines of the orders, with the same number, supplier, quantity and date.
 - A line goes to the most preferred source that hasn't declined. Refusals lapse when nothing is
-  missing, or when no source is left and more is missing than was noted. Noting that amount, and
-  moving the refusals to the line that reorders a remainder, are only tested.
+  missing, or when no source is left and more is missing than was declined. So a part that has a
+  source is only given up on for as many pieces as were declined (`sourcing.review`).
+- A reordered remainder takes its refusals to its new line (`orders.place`).
 - No part that has a source is left at its last day to order, and no basket is left that would ship
   free. An order only leaves if it ships free or has a part at its last day, and it says which.
 - Due dates, costs and totals follow from the catalog, and orders are numbered on from the last.
@@ -101,22 +104,25 @@ Proved of the problems (src/problems.stet):
 - A part that's short is in a basket, or among the problems with the quantity that's missing.
 - If a part's stock is projected to go below zero, a problem names that day or an earlier one, unless
   its basket, sent today, would cover that day.
+- A remainder that goes back to a supplier that declined it gets a notice.
 - A problem is only left out of a report if the books have it as reported that day, in the same words.
 
 Proved of the worker (`Worker.settle`, which is the only code that places or commits orders):
 - It commits one outbox file for each order and no other, and a report if there's any news.
 - It says "saved" only after that commit, which saves the books before it hands out a file. A file of
-  events is only put away after that too.
+  events is only put away once it has been read to its end, and after a commit (`Worker.run_round`).
+- Reloading the catalog always reads the file, and never stops the worker (`Worker.reload_catalog`).
 
 Only tested:
 - Reading events and the catalog, and the text of order files, reports, `status` and `project`.
 - Overdue lines, and that no problem is a false alarm.
 - Whole histories. Generated ones have every kind of event, and catalogs that change. After each round
-  they compare the whole orders, the books and the problems with a plain model.
+  they compare the whole orders, the books and the problems with a plain model, and the baskets that
+  `status` called ready with those that left.
 - Saving and loading. Through simulated kills, power cuts and disk errors, no event counts twice, none
   that was called saved is lost, no order is sent twice, and a refusal is reported and moved once.
-- The running worker: that each day and each new catalog gets a round, several senders at once, and
-  shutting down.
+- The running worker: that each day and each new catalog gets a round, several senders at once, the
+  order of events between the inbox and standard input, and shutting down.
 - Size. A script runs 500,000 events for 20,000 parts, which takes a few seconds.
 
 Checked at run time: the bounds on names, quantities, prices and dates as they're read, and that no

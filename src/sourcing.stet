@@ -54,6 +54,7 @@ pub fn review(edit part: Stock, terms: Part) {
     terms.safety_stock - needs.final_level(part) <= (old part.unsourced else 0)
   }
 
+  // Only a supplier can add to what has been declined.
   claim (part.unsourced else 0) <= max(old part.unsourced else 0, 0)
 
   if part.declined_by.is_empty() { return }

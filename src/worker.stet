@@ -19,7 +19,7 @@ pub type Worker {
   seen: Seen,
   batch: Batch = Batch {},
   unreadable: List<Text> = [],  // the files that the last round had to leave in the inbox
-  // The day that orders were last worked out for, if that was with this catalog.
+  // The day that orders were last worked out for, unless the catalog is new or a notice is waiting.
   settled_on: Day? = none,
 }
 
