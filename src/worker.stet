@@ -92,7 +92,12 @@ pub fn Worker.run_round(edit self, today: Day, input: [InputLine] = []) {
     taken = inbox.take_files(@top)
     @report_unreadable(taken.unreadable, today)
     if taken.names.is_empty() and input.is_empty() and @settled_on == today { return }
-    for name in taken.names { @read_file(name) }
+    for at, name in taken.names {
+      invariant every earlier in taken.names[..at] { Worker.read_file(name: earlier) returned _ }
+
+      @read_file(name)
+    }
+
     if not taken.has_more {
       for line in input { @take_line(line.contents, "standard input", line.number) }
     }
