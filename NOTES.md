@@ -1,17 +1,6 @@
 # Notes
 
 ## Open questions about the spec
-- **What is "the supplier's minimum"?** It's taken as the fewest pieces of a part that a supplier
-  sells on one line, and not as a minimum value for a whole order.
-- **What if stock is already ordered, but comes too late?** Then "never ordered again" and "prevent
-  a shortage" disagree. The first wins: nothing more is bought, and running out is reported.
-- **What is a shortage?** A day that ends with less than the part's safety stock, which is 0 unless
-  the catalog gives one. So a withdrawal that goes below it orders at once, and only needs that come
-  from planned demand can be held.
-- **Are lead times in working days?** They're taken as calendar days. What arrives on a day can be
-  used on that day.
-- **How far ahead should it buy?** The spec gives no horizon, so all planned demand counts. A large
-  job next year can fill a basket today. Send only the demand that you're willing to buy for.
 - **How long does a refusal last?** It applies to the remainder, and to needs that join it before
   it's ordered elsewhere. After that, the part goes to its first source again. If every source has
   declined, they're asked again only after a `retry`, or when more is missing than the declined
@@ -21,18 +10,8 @@
 - **Should a delivery with no `order` close a line?** It doesn't. If it was for one, its pieces count
   twice, and a later need of that size isn't bought. The only sign is the overdue line. The alternative
   is to report such a delivery, or to book it to the oldest line.
-- **Should a rejected event stay rejected?** It's judged afresh if it's resent, or read again after a
-  crash. So a second `ordered` for an open line is rejected, but may reopen that line once it has been
-  delivered. The alternative is to remember rejections, and then an event that came too early would
-  need a new id.
-- **Should `once` go on with a broken catalog?** It exits with 2 and orders nothing, so a basket can
-  pass its last day. The alternative is to keep a copy of the last good one in state/.
-- **Should the worker wait for whoever reads its output?** It does, so a pipe that's never read stops
-  all orders. The alternative is to drop output, including the `saved` lines.
-- **How far should state/ be distrusted?** It has no checksums, so damage that keeps a file's format
-  can change the books, or let a resent event count again. If all of state/ is removed, numbers start
-  again at 1, and replace any order or report that's still there. The alternative is a new saved layout
-  that older builds can't read, and refusing to start afresh beside old orders.
+- **What if all of state/ is removed?** Numbers start again at 1, and replace any order or report
+  that's still there. The alternative is to refuse to start afresh beside old orders.
 
 ## Rules that must always hold
 1. We only order whole packs, at least the supplier's minimum, and no more packs than that takes.
@@ -44,6 +23,12 @@
    order twice.
 
 ## Other rules
+- A supplier's minimum is the fewest pieces of a part that it sells on one line.
+- A shortage is a day that ends with less than the part's safety stock. So a withdrawal that goes below
+  it orders at once, and only needs that come from planned demand can be held.
+- Stock that's ordered but comes too late isn't bought again. Running out is reported.
+- Lead times are calendar days. What arrives on a day can be used on that day.
+- All planned demand counts, however far ahead. So send only the demand that you're willing to buy for.
 - A part is planned from its first event on, starting from an empty shelf. So begin with a recount.
   A `retry` or a rejected event doesn't count as its first.
 - Events count in the order that they arrive. Waiting files are read in the order of their names, and
@@ -62,6 +47,8 @@
   isn't one, if the part has a source.
 - A line with an unknown field, or with the id of a different event, is rejected and reported. A
   rejected line uses up no id. After a crash it may be reported twice.
+- A rejected event is judged afresh if it's resent, or read again after a crash. So a second `ordered`
+  for an open line is rejected, but may reopen that line once it has been delivered.
 - Control characters and direction marks in a name or an id are shown as U+FFFD, except in order files.
 - Ids are remembered forever, and are shared by all senders.
 - Only regular files in the inbox are read. One that can't be read for lack of permission stays there,

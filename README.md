@@ -72,6 +72,13 @@ An event counts once for each id, so one that was accepted is always safe to sen
 rejected is judged afresh. A line from standard input is safe from a crash once the worker has printed
 `saved: …, up to ID` for it or a later one.
 
+## Limits
+- A broken catalog stops `once`, which exits with 2 and orders nothing. A basket can pass its last day
+  before the catalog is mended.
+- The worker waits for whoever reads its output, so a pipe that's never read stops all orders.
+- state/ has no checksums. Damage that keeps a file's format can change the books, or let a resent
+  event count again.
+
 ## What's proved, and what's tested
 The proofs cover any books, catalog and date, but only the calls that return. They don't rule out a
 panic, such as from a total that overflows.
