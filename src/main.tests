@@ -239,3 +239,49 @@ test "a name can't put control characters on a terminal or in a report" with sce
     }
   })
 }
+
+const two_sources = `
+  {
+    "suppliers": {"acme": {"free_shipping": 100}, "brix": {"free_shipping": 250}},
+    "parts": {"bolt": {"sources": [
+      {"supplier": "acme", "pack": 50, "minimum": 100, "pack_price": 12.5, "lead_days": 5},
+      {"supplier": "brix", "pack": 20, "pack_price": 6, "lead_days": 3}
+    ]}}
+  }
+  `
+
+// Runs `once` on a file of events for bolts, given the id and the other fields of each.
+fn once_with(date: Str, events: [(Str, Str)]) -> CommandResult {
+  lines = events.map(((id, fields)) => "\{\"id\":\"{id}\",\"part\":\"bolt\",{fields}}\n")
+  write_file("w/inbox/{date}.jsonl", lines.join(""))
+  run_command("once w --today {date}")
+}
+
+test "a delivery with no order is reported once, if its part has open lines" with scenarios {
+  with_tool(() => {
+    write_file("w/catalog.json", two_sources)
+    write_file("w/inbox/last.jsonl", `{"id":"e5","type":"delivery","part":"nut","quantity":5}`)
+    unmatched = "unmatched: 100 of bolt were shelved with no order, and may belong to H2, H1"
+    expect once_with("2027-03-01", [
+      ("e1", `"type":"delivery","quantity":7`),
+      ("e2", `"type":"ordered","order":"H2","supplier":"acme","quantity":100,"date":"2027-03-09"`),
+      ("e3", `"type":"ordered","order":"H1","supplier":"brix","quantity":40,"date":"2027-03-05"`),
+      ("e4", `"type":"delivery","quantity":100`),
+      ("e4", `"type":"delivery","quantity":100`),
+    ]) == printed(["saved: 5 new, 1 repeated, 0 rejected, up to e5", unmatched])
+    expect read_file("w/reports/000001.txt") == "2027-03-01 {unmatched}\n"
+    expect run_command("once w --today 2027-03-02") == printed([])
+
+    // This is how README.md says to put the books right.
+    expect once_with("2027-03-02", [
+      ("e6", `"type":"delivery","order":"H2","quantity":100`),
+      ("e7", `"type":"withdrawal","quantity":100`),
+    ]) == printed(["saved: 2 new, 0 repeated, 0 rejected, up to e7"])
+    expect run_command("project w bolt --today 2027-03-02") == printed([
+      "107 on the shelf, safety stock 0",
+      "date        in  out  stock",
+      "2027-03-02   0    0    107",
+      "2027-03-05  40    0    147",
+    ])
+  })
+}
