@@ -78,6 +78,11 @@ pub fn Books.apply(edit self, event: Event) -> Notice? {
 
   claim (@stock_for(event).unsourced else 0) == outcomes.pieces_declined_after(action, earlier)
 
+  // No delivery can count twice unnoticed: it comes off what's on order, or purchasing hears of it.
+  claim if action is :delivery(_) and not earlier.lines.is_empty() {
+    succeeds and (@stock_for(event).on_order() < earlier.on_order() or result is not none)
+  }
+
   part = event.part
   match event.action.value {
     :withdrawal(withdrawal) => @stock_of(part).withdraw(withdrawal.quantity, withdrawal.job)
