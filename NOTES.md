@@ -7,9 +7,6 @@
   pieces that are still needed. Then they're asked for all of it, and that's reported.
   So a cut of 1 piece can send another job's 100 to a slower source, too late, which is reported as
   running out. The alternative is to move or hold back only the declined pieces.
-- **Should a delivery with no `order` close a line?** It doesn't. If it was for one, its pieces count
-  twice, and a later need of that size isn't bought. The only sign is the overdue line. The alternative
-  is to report such a delivery, or to book it to the oldest line.
 - **What if all of state/ is removed?** Numbers start again at 1, and replace any order or report
   that's still there. The alternative is to refuse to start afresh beside old orders.
 

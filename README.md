@@ -50,7 +50,7 @@ that's a closed pipe.
 | inbox/ | Files of events, named \*.jsonl. Write one under another name and then rename it, or a worker may take it half written |
 | done/ | The files whose events have been saved. Clear it when you like |
 | outbox/ | A JSON file for each order, for your mailer to send and remove. Leave hidden files alone |
-| reports/ | Text files for purchasing: declined lines, parts with no source, parts that will run out, overdue lines and rejected input |
+| reports/ | Text files for purchasing: declined lines, parts with no source, parts that will run out, overdue lines, unmatched deliveries and rejected input |
 | state/ | The worker's own files |
 
 ## Events
@@ -59,7 +59,7 @@ An event is a line of JSON with an `id`, a `type` and a `part`. Quantities are i
 | `type` | Other fields (? is optional) | Meaning |
 |-|-|-|
 | `withdrawal` | `quantity`, `job`? | Taken from the shelf. It uses up that job's demand |
-| `delivery` | `quantity`, `order`? | Put on the shelf. Without `order`, no line counts as delivered |
+| `delivery` | `quantity`, `order`? | Put on the shelf. Without `order`, no line counts as delivered, and it's reported once if the part has an open line |
 | `recount` | `quantity` | What's on the shelf now |
 | `demand` | `job`, `quantity`, `date` | What the job has yet to take. It replaces the job's last, and 0 cancels it |
 | `confirm` | `order`, `date`? | The supplier will deliver the line, perhaps on a new date |
@@ -71,6 +71,18 @@ An event is a line of JSON with an `id`, a `type` and a `part`. Quantities are i
 An event counts once for each id, so one that was accepted is always safe to send again. One that was
 rejected is judged afresh. A line from standard input is safe from a crash once the worker has printed
 `saved: …, up to ID` for it or a later one.
+
+## An unmatched delivery
+    unmatched: 100 of bolt were shelved with no order, and may belong to H2, H1
+
+The orders are listed oldest line first. If the pieces belong to none of them, do nothing. If they came
+on H2, they now count twice, on the shelf and on order, so a later need won't be bought. Send the
+delivery again with its order, and take the double off the shelf, with new ids and no `job`:
+
+    {"id":"fix-1","type":"delivery","part":"bolt","order":"H2","quantity":100}
+    {"id":"fix-2","type":"withdrawal","part":"bolt","quantity":100}
+
+Don't close the line with `reduce` or `refuse`, which would mark its supplier as having declined.
 
 ## Limits
 - A broken catalog stops `once`, which exits with 2 and orders nothing. A basket can pass its last day
@@ -87,6 +99,8 @@ Proved of each event, once it has been parsed (`Books.apply`, against src/outcom
 - It changes only its own part, whose shelf and demand change as the table of events says.
 - A delivery or a reply changes only the line of the order that it names, by the right number of
   pieces. A line closes once no more of it is coming.
+- A delivery with no `order` gives a notice that names the orders of all the part's open lines, and no
+  notice if there are none.
 - The books refuse an event exactly when it doesn't fit the open lines or takes an RO- number, and
   then nothing changes.
 - A line that's cut gives a notice of the pieces that aren't coming, and marks the suppliers that were

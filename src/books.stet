@@ -83,6 +83,10 @@ pub fn Books.apply(edit self, event: Event) -> Notice? {
     succeeds and (@stock_for(event).on_order() < earlier.on_order() or result is not none)
   }
 
+  claim if action is :delivery(delivery) and delivery.order is none {
+    succeeds and outcomes.is_unmatched_right(result, event.part, delivery.quantity, earlier)
+  }
+
   part = event.part
   match event.action.value {
     :withdrawal(withdrawal) => @stock_of(part).withdraw(withdrawal.quantity, withdrawal.job)
@@ -110,7 +114,13 @@ fn Books.deliver(edit self, name: Name, delivery: events.Delivery) -> Notice? {
   }
 
   part.shelve(delivery.quantity)
-  :unexpected_delivery(part: name, order: try delivery.order, quantity: delivery.quantity)
+  if delivery.order is some(order) {
+    return :unexpected_delivery(part: name, order: order, quantity: delivery.quantity)
+  }
+
+  if part.lines.is_empty() { return none }
+  orders = part.lines.map(line => line.order)
+  :unmatched_delivery(part: name, quantity: delivery.quantity, orders: orders)
 }
 
 pub table Refusal | message: Str {

@@ -8,6 +8,7 @@ pub type Notice =
   | bad_catalog(why: Text)
   | declined(part: Name, order: Name, supplier: Name, remainder: Int)
   | unexpected_delivery(part: Name, order: Name, quantity: Int)
+  | unmatched_delivery(part: Name, quantity: Int, orders: List<Name>)
   | unsourced(part: Name, quantity: Int, short_on: Day, asked: List<Name>)
   | asked_again(part: Name, declined: Int, missing: Int)
   | runs_out(part: Name, day: Day)
@@ -24,6 +25,10 @@ fn Notice.wording(self) -> Text {
       "declined: {supplier} won't deliver {remainder} of {part} on {order}"
     :unexpected_delivery(part, order, quantity) =>
       "unexpected: {quantity} of {part} were shelved, but {order} has no open line for them"
+    :unmatched_delivery(part, quantity, orders) => {
+      open = orders.join(", ")
+      "unmatched: {quantity} of {part} were shelved with no order, and may belong to {open}"
+    }
     :unsourced(part, quantity, short_on, asked) => {
       why = if asked.is_empty() {
         "and the catalog has no supplier for it"

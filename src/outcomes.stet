@@ -1,6 +1,7 @@
 // What each event has to do to its part. Nothing here runs. Books.apply is proved against it.
 import time
 import ./events { Action }
+import ./notices { Notice }
 import ./stock { Line, Stock }
 import ./units { Name }
 
@@ -95,6 +96,15 @@ pub spec fn are_lines_right(action: Action, before: Stock, after: Stock) -> Bool
     and line.due == (news.due?.day_number() else earlier.due)
     and line.is_confirmed == (earlier.is_confirmed or news.is_reply)
     and identical(line.declined_by, earlier.declined_by)
+}
+
+// A delivery with no order gets a notice that names every open line's order, if there are any.
+pub spec fn is_unmatched_right(notice: Notice?, name: Name, pieces: Int, before: Stock) -> Bool {
+  if before.lines.is_empty() { return notice is none }
+  notice is some(:unmatched_delivery(part, quantity, orders))
+    and part == name
+    and quantity == pieces
+    and orders == before.lines.map(line => line.order)
 }
 
 // Returns the line that the action cuts, and how many of its pieces are no longer coming.
