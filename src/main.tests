@@ -285,3 +285,54 @@ test "a delivery with no order is reported once, if its part has open lines" wit
     ])
   })
 }
+
+fn remove_state() {
+  scenarios.main_host().run_function(() => {
+    io.remove_tree("w/state") catch e { panic("{e}") }
+  })
+}
+
+fn whole_disk() -> (Map<Text, List<u8>>, Map<Text, Bool>) {
+  scenarios.main_host().edit_disk(disk => (disk.files, disk.folders))
+}
+
+test "a worker that has lost state/ won't start beside an order or a report" with scenarios {
+  with_tool(() => {
+    write_file("w/inbox/a.jsonl", `{"id":"e1","type":"withdrawal","part":"bolt","quantity":5}`)
+    waiting = each("outbox/RO-000001.json", "outbox/RO-1000000.json", "reports/000007.txt")
+    write_file("w/{waiting}", `{"order":"RO-000001"}`)
+    before = whole_disk()
+    expect run_command(each(once, "run w")) == CommandResult {
+      exit_code: 1,
+      stderr: "reorder: state/ is missing, and starting afresh could replace {waiting}\n",
+    }
+
+    expect whole_disk() == before
+  })
+}
+
+test "a worker starts afresh beside files that aren't orders or reports" with scenarios {
+  with_tool(() => {
+    for name in ["RO-000001.json.sent", "RO-sample.json", "000001.txt", "sent/RO-000001.json"] {
+      write_file("w/outbox/{name}", "")
+    }
+
+    for name in ["readme.txt", "2027.txt", "RO-000001.json", ".000001.txt.staged"] {
+      write_file("w/reports/{name}", "")
+    }
+
+    write_file("w/inbox/a.jsonl", no_belts)
+    expect run_command(once).stdout.contains("ordered: RO-000001")
+  })
+}
+
+test "a running worker stops when state/ is removed, and can't be started again" with scenarios {
+  with_tool(() => {
+    write_file("w/inbox/a.jsonl", no_belts)
+    process = scenarios.start_command("run w")
+    scenarios.wait(2500ms)
+    remove_state()
+    expect process.wait_for_exit(1m) == 1
+    expect run_command(once).exit_code == 1
+  })
+}
