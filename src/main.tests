@@ -336,3 +336,54 @@ test "a running worker stops when state/ is removed, and can't be started again"
     expect run_command(once).exit_code == 1
   })
 }
+
+type Serial = Int where 1 <= it <= 3
+
+// A collector takes a file away, and may put it back, as a mailer does that couldn't send it.
+type Chore = work | remove_state | collect(storage.Tray, Serial) | put_back(storage.Tray, Serial)
+
+fn tray_file(tray: storage.Tray, number: Int) -> Text {
+  match tray {
+    :outbox => "w/outbox/RO-{number.zero_pad(6)}.json"
+    :reports => "w/reports/{number.zero_pad(6)}.txt"
+  }
+}
+
+test "whenever state/ is removed, no file that's waiting is replaced" (chores: [Chore; 12])
+    with scenarios {
+  with_tool(() => {
+    var waiting = Map<Text, Text>(), has_books = false, next = 1
+    for at, chore in chores {
+      match chore {
+        :work => {
+          // Each round has a new order and a new report.
+          event = `{"id":"ID","type":"withdrawal","part":"belt","quantity":1}`
+          write_file("w/inbox/{at}.jsonl", event.replace("ID", "{at}") + "\nnot an event")
+          new_files = storage.Tray.all.map(tray => tray_file(tray, next))
+          has_books = has_books or waiting.is_empty()
+          is_safe = has_books and not new_files.any(path => waiting.has(path))
+          expect run_command(once).exit_code == if is_safe { 0 } else { 1 }
+          if is_safe {
+            for path in new_files { waiting[path] = read_file(path) else panic("it wasn't sent") }
+            next += 1
+          }
+        }
+        :remove_state => {
+          remove_state()
+          has_books = false
+          next = 1
+        }
+        :collect(tray, number) => {
+          scenarios.remove_file(tray_file(tray, number))
+          waiting.swap_remove(tray_file(tray, number))
+        }
+        :put_back(tray, number) => {
+          path = tray_file(tray, number)
+          write_file(path, waiting.get_or_insert(path, "an earlier one"))
+        }
+      }
+
+      for path, contents in waiting { expect read_file(path) == contents }
+    }
+  })
+}
