@@ -7,8 +7,6 @@
   pieces that are still needed. Then they're asked for all of it, and that's reported.
   So a cut of 1 piece can send another job's 100 to a slower source, too late, which is reported as
   running out. The alternative is to move or hold back only the declined pieces.
-- **What if all of state/ is removed?** Numbers start again at 1, and replace any order or report
-  that's still there. The alternative is to refuse to start afresh beside old orders.
 
 ## Rules that must always hold
 1. We only order whole packs, at least the supplier's minimum, and no more packs than that takes.
@@ -18,6 +16,7 @@
 5. What a supplier won't deliver goes to the next source, or we're told. It's never just dropped.
 6. A crash or a resent event never counts a movement twice, loses one that was saved, or sends an
    order twice.
+7. No order or report that's waiting to be collected is ever replaced because state/ was removed.
 
 ## Other rules
 - A supplier's minimum is the fewest pieces of a part that it sells on one line.
@@ -53,6 +52,8 @@
   one of its name.
 - A broken catalog stops the worker from starting. One that breaks later is reported, and the old one
   stays in use. One that can't be read is reported once, and tried again every second.
+- A file is named like an order if it's RO-, six or more digits and .json, and like a report if it's
+  six or more digits and .txt. With no saved books, `status` and `project` show empty ones.
 - A link that leads out of the folder isn't followed.
 - If the worker can't save, or its inbox is removed, it exits. `run` carries on after standard input
   ends, and at a shutdown it drops an unfinished line.

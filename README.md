@@ -39,9 +39,9 @@ On the 12th the nuts can't wait. Then acme cuts the bolts, and the rest goes to 
 | `project FOLDER PART` | Shows a part's stock by day, without what's still in a basket |
 
 The date is the machine's local one. The last three commands also take `--today DATE`. The exit code
-is 1 if a file can't be used or another worker has the folder, and 2 for a mistake in the command
-line, the catalog or the time zone. A worker whose output is lost exits with 101, or with 141 if
-that's a closed pipe.
+is 1 if a file can't be used, state/ has been lost or another worker has the folder, and 2 for a
+mistake in the command line, the catalog or the time zone. A worker whose output is lost exits with
+101, or with 141 if that's a closed pipe.
 
 ## The folder
 | Name | What it has |
@@ -83,6 +83,19 @@ delivery again with its order, and take the double off the shelf, with new ids a
     {"id":"fix-2","type":"withdrawal","part":"bolt","quantity":100}
 
 Don't close the line with `reduce` or `refuse`, which would mark its supplier as having declined.
+
+## Starting afresh
+If there are no saved books, and outbox/ has an order or reports/ a report, `once` and `run` say that
+state/ is missing, change nothing and exit with 1. If it was lost by mistake, put it back.
+
+To start afresh on purpose, stop the worker, move every order and report out of outbox/ and reports/,
+and remove state/. The numbers then begin again, at RO-000001 and 000001.txt, so suppliers will see
+numbers that they've had before. The books are empty and no id is remembered, so send a recount for
+each part, the planned demand, and an `ordered` for each open line, under a number that doesn't begin
+with RO-.
+
+If an earlier file still has the name of the next order or report, the worker names it and exits with
+1, and that round isn't saved. Move the file away, and start the worker again.
 
 ## Limits
 - A broken catalog stops `once`, which exits with 2 and orders nothing. A basket can pass its last day
@@ -142,6 +155,7 @@ Only tested:
   `status` called ready with those that left.
 - Saving and loading. Through simulated kills, power cuts and disk errors, no event counts twice, none
   that was called saved is lost, no order is sent twice, and a refusal is reported and moved once.
+- That no waiting order or report is replaced after state/ has been removed.
 - The running worker: that each day and each new catalog gets a round, several senders at once, the
   order of events between the inbox and standard input, and shutting down.
 - Size. A script runs 500,000 events for 20,000 parts, which takes a few seconds.

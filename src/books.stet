@@ -16,7 +16,7 @@ pub data Books {
   reported_on: Day? = none,
 }
 
-const order_prefix = "RO-"
+pub const order_prefix = "RO-"
 
 // The count can be read back from an order's number, so no two counts have the same one.
 pub spec fn is_order_number(order: Name, count: Int) -> Bool {

@@ -1,7 +1,7 @@
 // reorder COMMAND FOLDER
 //
-// Exits with 1 if a file can't be used or another worker has the folder, and with 2 for a mistake
-// in the command line, the catalog or the time zone.
+// Exits with 1 if a file can't be used, state/ has been lost or another worker has the folder, and
+// with 2 for a mistake in the command line, the catalog or the time zone.
 import cli
 import io
 import sockets
@@ -97,6 +97,8 @@ fn main() -> u8 {
       UnknownPart(unknown) => report(2, "no event has named the part {unknown.name}")
       worker.AlreadyRunning(_) => report(1, "another worker is using that folder")
       storage.Damaged(damaged) => report(1, "{damaged.file} is missing or damaged")
+      storage.StateLost(lost) =>
+        report(1, "state/ is missing, and starting afresh could replace {lost.waiting}")
       io.Error(failure) => report(1, "{failure}")
     }
   }

@@ -22,6 +22,9 @@ Saved is Bytes { is_saved = true }
 
 pub data Damaged { file: Text }
 
+// There are no books, but `waiting` is an order or a report from earlier ones.
+pub data StateLost { waiting: Text }
+
 // After a commit fails, the store has to be opened again.
 pub type Store { top: Path, saved: Saved }
 
@@ -30,6 +33,7 @@ pub fn Store.books(self) -> edit Books { @saved.books }
 fn books_path(top: Path) -> Path { "{top}/state/books" }
 fn seen_path(top: Path) -> Path { "{top}/state/seen" }
 fn tray_path(top: Path, tray: Tray) -> Path { "{top}/{tray.folder_name}" }
+fn sent_path(top: Path, tray: Tray, name: Str) -> Path { "{tray_path(top, tray)}/{name}" }
 
 // A file is staged in its own tray. A power cut during a move between folders could leave it in
 // both, and it would be sent again.
@@ -40,6 +44,25 @@ fn remove_leftovers(folder: Path) {
   for name in io.list_names(folder) {
     if name.starts_with(".") and (name.ends_with(".staged") or name.ends_with(".saving~")) {
       io.remove("{folder}/{name}")
+    }
+  }
+}
+
+fn Tray.is_own_name(self, name: Str) -> Bool {
+  number = match self {
+    :outbox => name.strip_prefix(books.order_prefix)?.strip_suffix(".json")
+    :reports => name.strip_suffix(".txt")
+  }
+
+  number is some(digits) and digits.size >= 6 and digits.bytes.all(byte => byte.is_digit())
+}
+
+// New books number their orders and reports from 1.
+fn check_nothing_is_waiting(top: Path) {
+  for tray in Tray.all {
+    names = io.list_names(tray_path(top, tray)) catch io.Error { reason: :missing, .. } { continue }
+    if names.first_where(each => tray.is_own_name(each)) is some(name) {
+      fail StateLost { waiting: "{tray.folder_name}/{name}" }
     }
   }
 }
@@ -63,6 +86,7 @@ pub fn read_books(top: Path) -> Books { load(top).books }
 // Finishes or discards what an earlier run left half done. The caller has to hold the lock.
 pub fn open(top: Path) -> (Store, Seen) {
   store = Store { top, saved: load(top) }
+  if not io.exists(books_path(top)) { check_nothing_is_waiting(top) }
   io.make_folders("{top}/state")
   for tray in Tray.all {
     io.make_folders(tray_path(top, tray))
@@ -85,6 +109,12 @@ pub fn open(top: Path) -> (Store, Seen) {
 pub fn Store.commit(edit self, seen_records: Str, files: [Outgoing]) {
   // Nothing is sent until the books that know of it have been saved.
   claim before Store.publish(_) { Store.save returned _ }
+
+  // A file from before a fresh start may have been put back, or left by a build that didn't check.
+  for file in files {
+    path = sent_path(@top, file.tray, file.name)
+    if io.exists(path) { fail io.error(path, :exists) }
+  }
 
   if not seen_records.is_empty() {
     var seen = io.open_appender(seen_path(@top))
@@ -117,6 +147,6 @@ fn Store.save(self) {
 fn Store.publish(self) {
   for (tray, name) in @saved.staged {
     staged = staged_path(@top, tray, name)
-    if io.exists(staged) { io.rename(staged, "{tray_path(@top, tray)}/{name}") }
+    if io.exists(staged) { io.rename(staged, sent_path(@top, tray, name)) }
   }
 }
