@@ -286,6 +286,88 @@ test "a delivery with no order is reported once, if its part has open lines" wit
   })
 }
 
+test "a cut of one piece doesn't take another job's hundred with it" with scenarios {
+  with_tool(() => {
+    write_file(
+      "w/catalog.json",
+      `
+        {
+          "suppliers": {"acme": {"free_shipping": 100}, "brix": {"free_shipping": 250}},
+          "parts": {"bolt": {"sources": [
+            {"supplier": "acme", "pack_price": 0.1, "lead_days": 3},
+            {"supplier": "brix", "pack_price": 0.2, "lead_days": 20}
+          ]}}
+        }
+        `,
+    )
+    expect once_with("2027-03-02", [
+      ("e1", `"type":"demand","job":"J1","quantity":10,"date":"2027-03-04"`),
+      ("e2", `"type":"ordered","order":"H1","supplier":"acme","quantity":10,"date":"2027-03-04"`),
+      ("e3", `"type":"demand","job":"J2","quantity":100,"date":"2027-03-12"`),
+      ("e4", `"type":"reduce","order":"H1","quantity":9`),
+    ])
+      == printed([
+        "saved: 4 new, 0 repeated, 0 rejected, up to e4",
+        "ordered: RO-000001 from acme, 1 line for 10.00 (urgent)",
+        "ordered: RO-000002 from brix, 1 line for 0.20 (urgent)",
+        "declined: acme won't deliver 1 of bolt on H1",
+        "runs out: bolt on 2027-03-04, before what's ordered can come",
+      ])
+  })
+}
+
+test "a part is in two baskets, and its remainder stays when the other leaves" with scenarios {
+  with_tool(() => {
+    write_file("w/catalog.json", two_sources)
+    expect once_with("2027-03-01", [
+      ("e1", `"type":"demand","job":"J1","quantity":400,"date":"2027-03-22"`),
+    ])
+      == printed([
+        "saved: 1 new, 0 repeated, 0 rejected, up to e1",
+        "ordered: RO-000001 from acme, 1 line for 100.00 (free_shipping)",
+      ])
+
+    expect once_with("2027-03-02", [
+      ("e2", `"type":"demand","job":"J2","quantity":160,"date":"2027-03-30"`),
+      ("e3", `"type":"reduce","order":"RO-000001","quantity":370`),
+    ])
+      == printed([
+        "saved: 2 new, 0 repeated, 0 rejected, up to e3",
+        "declined: acme won't deliver 30 of bolt on RO-000001",
+      ])
+    expect run_command("status w --today 2027-03-02") == printed([
+      "Basket for acme: 37.50 of 100.00, leaves by 2027-03-25",
+      "part  quantity   cost  needed on   order by",
+      "bolt       150  37.50  2027-03-30  2027-03-25",
+      "",
+      "Basket for brix: 12.00 of 250.00, leaves by 2027-03-19",
+      "part  quantity   cost  needed on   order by",
+      "bolt        40  12.00  2027-03-22  2027-03-19",
+      "",
+      "On order",
+      "order      supplier  part  to come  due         confirmed",
+      "RO-000001  acme      bolt      370  2027-03-06  yes",
+    ])
+
+    expect once_with("2027-03-03", [
+      ("e4", `"type":"demand","job":"J3","quantity":250,"date":"2027-04-05"`),
+    ])
+      == printed([
+        "saved: 1 new, 0 repeated, 0 rejected, up to e4",
+        "ordered: RO-000002 from acme, 1 line for 100.00 (free_shipping)",
+      ])
+
+    expect once_with("2027-04-02", [
+      ("e5", `"type":"delivery","order":"RO-000001","quantity":370`),
+      ("e6", `"type":"delivery","order":"RO-000002","quantity":400`),
+    ])
+      == printed([
+        "saved: 2 new, 0 repeated, 0 rejected, up to e6",
+        "ordered: RO-000003 from brix, 1 line for 12.00 (urgent)",
+      ])
+  })
+}
+
 fn remove_state() {
   scenarios.main_host().run_function(() => {
     io.remove_tree("w/state") catch e { panic("{e}") }
