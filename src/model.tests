@@ -267,28 +267,54 @@ fn World.apply_to_line(edit self, at: Int, step: Step) {
 const end_of_time = 1_000_000
 
 // A line that would be ordered, if its basket left today.
-data Wish { part: Text, source: Source, packs: Int, is_urgent: Bool }
+data Wish { part: Text, source: Source, packs: Int, needed_on: Int, takes_refusals: Bool }
+
+fn Wish.pieces(self) -> Int { @packs * @source.pack }
 
 fn Wish.cents(self) -> Int { @packs * @source.pack_price.units }
 
-fn World.wish_for(edit self, name: Str, part: Part) -> Wish? {
-  if not @shelf.has(name) { return none }
-  missing = part.safety_stock - @stock_on(name, end_of_time)
-  has_grown = missing > (@refused.get(name) else 0)
-  if not has_grown { @refused[name] = missing }
-  if missing <= 0 or (has_grown and @untried(name, part.sources).is_empty()) {
-    @forget_refusals(name)
+fn fewest_packs(source: Source, pieces: Int) -> Int {
+  var packs = 1
+  while packs * source.pack < pieces or packs * source.pack < source.minimum { packs += 1 }
+  packs
+}
+
+fn World.review_refusals(edit self) {
+  for name in @shelf.keys() {
+    part = copy (@terms.parts.get(name) else Part {})
+    missing = part.safety_stock - @stock_on(name, end_of_time)
+    has_grown = missing > (@refused.get(name) else 0)
+    if not has_grown { @refused[name] = missing }
+    if missing <= 0 or (has_grown and @untried(name, part.sources).is_empty()) {
+      @forget_refusals(name)
+    }
+  }
+}
+
+fn World.wishes_for(self, name: Str, part: Part) -> List<Wish> {
+  floor = part.safety_stock
+  missing = floor - @stock_on(name, end_of_time)
+  if not @shelf.has(name) or missing <= 0 { return [] }
+  next = copy (@untried(name, part.sources).first() else return [])
+  first = part.sources[0]
+  remainder = Wish {
+    part: name,
+    source: next,
+    packs: fewest_packs(next, if next == first { missing } else { @refused[name] }),
+    needed_on: @days_below(name, floor, @today + next.lead_days)[0],
+    takes_refusals: true,
   }
 
-  if missing <= 0 { return none }
-  source = copy (@untried(name, part.sources).first() else return none)
+  if remainder.pieces() >= missing { return [remainder] }
+  other = Wish {
+    part: name,
+    source: first,
+    packs: fewest_packs(first, missing - remainder.pieces()),
+    needed_on: @days_below(name, floor, @today + first.lead_days, [remainder])[0],
+    takes_refusals: false,
+  }
 
-  var packs = 1
-  while packs * source.pack < missing or packs * source.pack < source.minimum { packs += 1 }
-
-  // It can't wait if an order sent tomorrow would miss a short day that today's would reach.
-  is_urgent = @stock_on(name, @today + source.lead_days) < part.safety_stock
-  Wish { part: name, source, packs, is_urgent }
+  [remainder, other]
 }
 
 fn World.forget_refusals(edit self, part: Str) {
@@ -307,11 +333,16 @@ fn World.send(edit self, supplier: Str, basket: [Wish], ships_free: Bool) -> Ord
   var lines = List<OrderLine>()
   for wish in basket {
     part = wish.part
-    total = wish.packs * wish.source.pack
+    total = wish.pieces()
     due = @today + wish.source.lead_days
-    @open.push(Open { order, part, supplier, total, due, tried: @tried.get(part) else [] })
-    @forget_refusals(part)
-    @cut_since_ordered.swap_remove(part)
+    var tried = List<Name>()
+    if wish.takes_refusals {
+      tried = @tried.get(part) else []
+      @forget_refusals(part)
+      @cut_since_ordered.swap_remove(part)
+    }
+
+    @open.push(Open { order, part, supplier, total, due, tried })
     lines.push(OrderLine {
       part,
       quantity: total,
@@ -332,21 +363,19 @@ fn World.send(edit self, supplier: Str, basket: [Wish], ships_free: Bool) -> Ord
 }
 
 // Returns the days from `start` on that end under `floor`, of those on which the stock can fall.
-fn World.days_below(self, part: Str, floor: Int, start: Int) -> List<Int> {
+fn World.days_below(self, part: Str, floor: Int, start: Int, coming: [Wish] = []) -> List<Int> {
   days = [start] + @jobs.map(job => max(job.day, start))
-  days.filter(day => @stock_on(part, day) < floor).sorted()
+  days.sorted().filter(day => {
+    arrived = coming.filter(wish => wish.needed_on <= day).sum(wish => wish.pieces())
+    @stock_on(part, day) + arrived < floor
+  })
 }
 
-// `held` is the part's line in a basket that stayed.
-fn World.shortage(self, name: Str, held: Wish?) -> Notice? {
+// `held` has the part's lines in the baskets that stayed.
+fn World.shortage(self, name: Str, held: [Wish]) -> Notice? {
   floor = @terms.parts.get(name)?.safety_stock else 0
   missing = floor - @stock_on(name, end_of_time)
-  var empty_days = @days_below(name, 0, @today)
-  if held is some(wish) {
-    arrival = @days_below(name, floor, @today + wish.source.lead_days)[0]
-    coming = wish.packs * wish.source.pack
-    empty_days.retain(day => day < arrival or @stock_on(name, day) + coming < 0)
-  } else if missing > 0 {
+  if held.is_empty() and missing > 0 {
     return :unsourced(
       part: name,
       quantity: missing,
@@ -355,12 +384,13 @@ fn World.shortage(self, name: Str, held: Wish?) -> Notice? {
     )
   }
 
-  :runs_out(part: name, day: try empty_days.first())
+  expect held.sum(wish => wish.pieces()) >= missing
+  :runs_out(part: name, day: try @days_below(name, 0, @today, held).first())
 }
 
 fn World.check_problems(self, held: [Wish]) {
   var expected =
-    @shelf.keys().filter_map(name => @shortage(name, held.first_where(wish => wish.part == name)))
+    @shelf.keys().filter_map(name => @shortage(name, held.filter(wish => wish.part == name)))
   for line in @open.filter(each => each.due < @today) {
     left = line.total - line.got
     expected.push(:overdue(part: line.part, order: line.order, quantity: left, due: line.due))
@@ -376,6 +406,19 @@ fn World.check_nothing_is_stranded(self) {
     :unsourced(name, quantity, _, _) = problem else continue
     if @terms.parts.get(name) is some(part) and not part.sources.is_empty() {
       expect quantity <= (@cut_since_ordered.get(name) else 0)
+    }
+  }
+}
+
+// So does this: a part's first source loses pieces that weren't cut.
+fn World.check_only_cuts_move(self, placed: [Order]) {
+  for order in placed {
+    for line in order.lines {
+      for source in @terms.parts[line.part].sources[1..] {
+        if source.supplier != order.supplier { continue }
+        expect @cut_since_ordered.get(line.part) is some(pieces)
+          and line.packs <= fewest_packs(source, pieces)
+      }
     }
   }
 }
@@ -406,37 +449,36 @@ fn World.check_books(self) {
 }
 
 // The baskets that the status calls ready are the ones that then leave.
-fn World.check_status(self, leaving: [Order]) {
-  ready = views.status(@real, @terms, @today)
-    .lines()
+fn check_status(status: Str, leaving: [Order]) {
+  ready = status.lines()
     .filter(line => line.ends_with("ready to leave"))
     .map(line => "{line.cut_text(" of ").0}")
   expect ready == leaving.map(order => "Basket for {order.supplier}: {order.total}")
 }
 
 fn World.check_round(edit self) {
+  status = views.status(@real, @terms, @today)
+  placed = orders.place_ready(edit @real, @terms, @today)
+  @check_only_cuts_move(placed)
+
+  @review_refusals()
   var wishes = List<Wish>(), expected = List<Order>(), held = List<Wish>()
-  for name, part in copy @terms.parts {
-    if @wish_for(name, part) is some(wish) { wishes.push(wish) }
-  }
-
-  for name in @shelf.keys() {
-    if not @terms.parts.has(name) { expect @wish_for(name, Part {}) is none }
-  }
-
+  for name, part in @terms.parts { wishes.append(@wishes_for(name, part)) }
   for name, supplier in copy @terms.suppliers {
     basket = wishes.filter(wish => wish.source.supplier == name)
     if basket.is_empty() { continue }
     ships_free = basket.sum(wish => wish.cents()) >= supplier.free_shipping.units
-    if ships_free or basket.any(wish => wish.is_urgent) {
+    if ships_free or basket.any(wish => wish.needed_on - wish.source.lead_days == @today) {
       expected.push(@send(name, basket, ships_free))
     } else {
       held.append(basket)
     }
   }
 
-  @check_status(expected)
-  expect orders.place_ready(edit @real, @terms, @today) == expected
+  @review_refusals()
+
+  check_status(status, expected)
+  expect placed == expected
   expect orders.place_ready(edit @real, @terms, @today).is_empty()
   @check_books()
   @check_problems(held)
@@ -478,6 +520,26 @@ test "a long history with any catalog matches the model" (
   world.play(steps)
 }
 
+// The histories above seldom cut a part that has another source, and another need waiting.
+test "a history with many cuts, and three sources, matches the model" (
+  safety_stock: Which,
+  offers: [Offer; 3],
+  thresholds: [Threshold; 3],
+  turns: [(Few, Few, Which, Percent, Step, Which); 20],
+) {
+  sources = Vendor.all.map(vendor => Offer { ..offers[Int(vendor)], vendor })
+  listing = Listing { safety_stock, offers: sources }
+  var world = with_catalog([listing, listing, listing], thresholds)
+  for number, (few, in_days, line, percent, step, days) in turns {
+    world.plan(Job { part: "bolt", number, day: world.today + in_days, left: few * 7 })
+    world.apply(:reduce(line: line, percent: percent, in_days: none))
+    world.apply(step)
+    world.apply(:pass_days(days))
+  }
+
+  world.play([])
+}
+
 // This looks only at the harm, and not at when orders leave.
 test "with enough notice and reliable suppliers, no job goes short and no stock is wasted" (
   jobs: List<(Item, Few, Few, Few)>,
@@ -501,4 +563,34 @@ test "with enough notice and reliable suppliers, no job goes short and no stock 
 
   expect world.stock_on("bolt", world.today) < 20
   expect world.stock_on("nut", world.today) == 0 and world.stock_on("belt", world.today) == 2
+}
+
+type Bolts = Int where 1 <= it <= 300
+
+// This looks only at the harm too, with the part in two baskets that can leave in either order.
+test "with enough notice of a cut, no job goes short" (
+  offers: [Offer; 2],
+  thresholds: [Threshold; 3],
+  cut_to: Percent,
+  jobs: [(Bolts, Few, Few); 5],
+) {
+  listing = Listing {
+    safety_stock: 0,
+    offers: [Offer { ..offers[0], vendor: :acme }, Offer { ..offers[1], vendor: :brix }],
+  }
+
+  var world = with_catalog([listing, listing, listing], thresholds)
+  world.apply(:plan(:bolt, 30, job: 0, in_days: 30))
+  world.apply(:order_by_hand(:bolt, 30, :acme, number: 0, in_days: 2))
+  world.apply(:reduce(line: 0, percent: cut_to, in_days: none))
+  for _ in 0..75 {
+    for at, (left, planned_on, notice) in jobs {
+      if planned_on != world.today { continue }
+      world.plan(Job { part: "bolt", number: at + 1, day: planned_on + 9 + notice, left })
+    }
+
+    world.check_round()
+    expect world.stock_on("bolt", world.today) >= 0
+    world.today += 1
+  }
 }
