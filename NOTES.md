@@ -1,12 +1,10 @@
 # Notes
 
 ## Open questions about the spec
-- **How long does a refusal last?** It applies to the remainder, and to needs that join it before
-  it's ordered elsewhere. After that, the part goes to its first source again. If every source has
-  declined, they're asked again only after a `retry`, or when more is missing than the declined
-  pieces that are still needed. Then they're asked for all of it, and that's reported.
-  So a cut of 1 piece can send another job's 100 to a slower source, too late, which is reported as
-  running out. The alternative is to move or hold back only the declined pieces.
+- **What if the other line's rounding covers the remainder?** If that line leaves first, the remainder
+  shrinks to what's still missing in the same round. If that's nothing, its refusals lapse, so a later
+  need isn't moved. If both leave in one round, both are bought, since they're worked out before either
+  leaves. The alternative is to drop the remainder's line then.
 
 ## Rules that must always hold
 1. We only order whole packs, at least the supplier's minimum, and no more packs than that takes.
@@ -17,6 +15,10 @@
 6. A crash or a resent event never counts a movement twice, loses one that was saved, or sends an
    order twice.
 7. No order or report that's waiting to be collected is ever replaced because state/ was removed.
+8. A cut never moves more to another source than the declined pieces, rounded up to that source's
+   packs and minimum.
+9. With a part in two baskets, every missing piece is still in a basket or reported, and rules 2 and 3
+   hold for both.
 
 ## Other rules
 - A supplier's minimum is the fewest pieces of a part that it sells on one line.
@@ -36,7 +38,15 @@
 - Demand whose date has passed stays until it's withdrawn or canceled. An overdue line stays on order
   until it's delivered, reduced or refused.
 - A need that's already too late is ordered at once from its usual source, even if another is faster.
-- Only as much of a declined remainder is moved as is still needed.
+- A remainder's last day goes by the part's first short day that its source can reach. The other line's
+  is found with the remainder's line counted as arriving on that day. Both are worked out before either
+  leaves, and "runs out" counts both.
+- Remainders that wait together are pooled, with their refusals. Refusals stay with the remainder, and
+  go on its line. The other line neither takes nor clears them. They lapse when nothing is missing.
+- If every source has declined, they're asked again only after a `retry`, or when more is missing than
+  the declined pieces that are still needed. Then the first is asked for all of it, and that's reported.
+- The earliest builds saved refusals with no count of the pieces. All that's missing then counts as
+  declined, until it's ordered or there's another cut or a `retry`.
 - A delivery for no open line is shelved and reported. A reply for no open line is rejected.
 - A part that isn't in the catalog is tracked, and reported if it's short.
 - A problem is reported when it appears or changes, and again each day. Dipping into the safety stock

@@ -72,6 +72,12 @@ An event counts once for each id, so one that was accepted is always safe to sen
 rejected is judged afresh. A line from standard input is safe from a crash once the worker has printed
 `saved: …, up to ID` for it or a later one.
 
+## When a supplier cuts a line
+The remainder is the declined pieces, or all that's missing if that's fewer. It goes to the most
+preferred source that hasn't declined it, in that source's packs and minimum. Whatever is missing beyond
+that rounded line stays with the part's first source. So a part can be in two baskets, and `status` shows
+both. If both go to one supplier, they're one line, rounded once.
+
 ## An unmatched delivery
     unmatched: 100 of bolt were shelved with no order, and may belong to H2, H1
 

@@ -1,14 +1,64 @@
 // Collects needs by supplier, and decides when a basket leaves. Baskets are never saved. They're
 // worked out from the books each time, so a need that goes away also leaves its basket.
 import ./books { Books }
-import ./catalog { Catalog, Source }
+import ./catalog { Catalog, Part, Source }
 import ./needs { Need }
+import ./shares { Share }
 import ./sourcing
+import ./stock { Line, Stock }
 import ./units { Day, Money, Name }
 
 pub data Item { part: Name, source: Source, need: Need }
 
 pub fn Item.cost_in_cents(self) -> i128 { @source.cost_in_cents(@need.quantity) }
+
+// A basket will leave in time, so its item can be counted on to come on the day that it's needed.
+pub fn Item.expected_line(self) -> Line {
+  Line {
+    order: "basket",
+    supplier: @source.supplier,
+    quantity: @need.quantity,
+    due: @need.short_on,
+  }
+}
+
+pub spec fn Item.is_share_of(self, stock: Stock, part: Part, today: Day) -> Bool {
+  shares.waiting_share(stock, part, @source.supplier) is some(share)
+    and @source == share.source
+    and @need.quantity == share.quantity()
+    and (@need.send_by <= today) == share.is_last_day(stock, part, today)
+}
+
+// Returns what one part puts in the baskets. That's one item for all that's missing, or after a cut
+// one for the remainder, and perhaps another that stays with the first source.
+pub fn items_for(name: Name, stock: Stock, part: Part, today: Day) -> List<Item> {
+  claim every item in result { item.part == name and item.is_share_of(stock, part, today) }
+  claim every i in 0..result.size, j in 0..i {
+    result[i].source.supplier != result[j].source.supplier
+  }
+
+  claim every supplier: Name {
+    shares.waiting_share(stock, part, supplier) is none
+      or any item in result { item.source.supplier == supplier }
+  }
+
+  source = sourcing.next_source(stock, part) else return []
+  need = needs.find(stock, part.safety_stock, source, today) else return []
+  first = part.sources[0]
+
+  // The earliest builds saved refusals with no count, and those apply to all that's missing.
+  declined = stock.unsourced else 0
+  is_split =
+    source.supplier != first.supplier and 0 < declined < needs.unordered(stock, part.safety_stock)
+  if not is_split { return [Item { part: name, source, need }] }
+
+  quantity = source.order_quantity(declined)
+  remainder = Item { part: name, source, need: Need { ..need, quantity } }
+  var expected = copy stock
+  expected.add_line(remainder.expected_line())
+  rest = needs.find(expected, part.safety_stock, first, today) else return [remainder]
+  [remainder, Item { part: name, source: first, need: rest }]
+}
 
 pub data Basket { supplier: Name, free_shipping: Money, items: List<Item> }
 
@@ -34,23 +84,15 @@ pub fn Basket.reason_to_leave(self, today: Day) -> Reason? {
   if @items.any(item => item.need.send_by <= today) { :urgent } else { none }
 }
 
-// Returns the source that a part is waiting to be ordered from, if it's short and has one left.
-pub spec fn waiting_for(state: Books, terms: Catalog, name: Name) -> Source? {
-  part = try terms.parts.get(name)
-  stock = try state.stocks.get(name)
-  if needs.final_level(stock) < part.safety_stock {
-    sourcing.next_source(stock, part)
-  } else {
-    none
-  }
+// Returns the share of a part that's waiting to be ordered from a supplier.
+pub spec fn waiting_for(state: Books, terms: Catalog, name: Name, supplier: Name) -> Share? {
+  shares.waiting_share(try state.stocks.get(name), try terms.parts.get(name), supplier)
 }
 
 // What one part adds to a supplier's basket.
 pub spec fn cents_waiting(state: Books, terms: Catalog, name: Name, supplier: Name) -> Int {
-  source = waiting_for(state, terms, name) else return 0
-  if source.supplier != supplier { return 0 }
-  needs.packs_for(state.stocks[name], terms.parts[name].safety_stock, source)
-    * source.pack_price.units
+  share = waiting_for(state, terms, name, supplier) else return 0
+  share.cents()
 }
 
 // What it would cost to order all that's waiting for a supplier.
@@ -61,9 +103,7 @@ pub spec fn total_waiting(state: Books, terms: Catalog, supplier: Name) -> Int {
 pub spec fn Item.is_needed(self, state: Books, terms: Catalog, today: Day) -> Bool {
   part = terms.parts.get(@part) else return false
   stock = state.stocks.get(@part) else return false
-  waiting_for(state, terms, @part) == @source
-    and @need.quantity == needs.packs_for(stock, part.safety_stock, @source) * @source.pack
-    and (@need.send_by <= today) == needs.is_last_day(stock, part.safety_stock, @source, today)
+  @is_share_of(stock, part, today)
 }
 
 pub spec fn has_part(items: [Item], name: Name) -> Bool {
@@ -90,9 +130,9 @@ pub spec fn price_of(items: [Item]) -> Int { items.sum(item => item.cost_in_cent
 
 fn items_by_supplier(state: Books, terms: Catalog, today: Day) -> Map<Name, List<Item>> {
   claim every supplier, items in result { are_needed_from(items, supplier, state, terms, today) }
-  claim every name: Name {
-    if waiting_for(state, terms, name) is some(source) {
-      result.get(source.supplier) is some(items) and has_part(items, name)
+  claim every name: Name, supplier: Name {
+    if waiting_for(state, terms, name, supplier) is not none {
+      result.get(supplier) is some(items) and has_part(items, name)
     }
   }
 
@@ -114,16 +154,16 @@ fn items_by_supplier(state: Books, terms: Catalog, today: Day) -> Map<Name, List
       every item in items { not _rest.has(item.part) }
     }
 
-    invariant every done: Name {
-      if not _rest.has(done) and waiting_for(state, terms, done) is some(next) {
-        by_supplier.get(next.supplier) is some(items) and has_part(items, done)
+    invariant every done: Name, supplier: Name {
+      if not _rest.has(done) and waiting_for(state, terms, done, supplier) is not none {
+        by_supplier.get(supplier) is some(items) and has_part(items, done)
       }
     }
 
     stock = state.stocks.get(name) else continue
-    source = sourcing.next_source(stock, part) else continue
-    need = needs.find(stock, part.safety_stock, source, today) else continue
-    by_supplier.get_or_insert(source.supplier, []).push(Item { part: name, source, need })
+    for item in take items_for(name, stock, part, today) {
+      by_supplier.get_or_insert(item.source.supplier, []).push(item)
+    }
   }
 
   by_supplier
@@ -140,11 +180,9 @@ pub fn collect(state: Books, terms: Catalog, today: Day) -> List<Basket> {
   }
 
   // No need is left out.
-  claim every name: Name {
-    if waiting_for(state, terms, name) is some(source) {
-      any basket in result {
-        basket.supplier == source.supplier and has_part(basket.items, name)
-      }
+  claim every name: Name, supplier: Name {
+    if waiting_for(state, terms, name, supplier) is not none {
+      any basket in result { basket.supplier == supplier and has_part(basket.items, name) }
     }
   }
 

@@ -5,11 +5,17 @@ import ./books { Books }
 import ./catalog { Catalog, Source }
 import ./needs
 import ./orders { Order, OrderLine }
+import ./shares { Share }
 import ./sourcing
+import ./stock { Line, Stock }
 import ./units { Day, Name }
 
 pub spec fn source_of(name: Name, before: Books, terms: Catalog) -> Source? {
   sourcing.source_to_ask(try before.stocks.get(name), try terms.parts.get(name))
+}
+
+pub spec fn share_of(name: Name, supplier: Name, before: Books, terms: Catalog) -> Share? {
+  shares.share_for(try before.stocks.get(name), try terms.parts.get(name), supplier)
 }
 
 // What's missing is worked out with every open line counted, confirmed or not.
@@ -20,32 +26,37 @@ pub spec fn is_line_right(
   terms: Catalog,
   today: Day,
 ) -> Bool {
-  source = source_of(line.part, before, terms) else return false
-  missing = terms.parts[line.part].safety_stock - needs.final_level(before.stocks[line.part])
-  source.supplier == supplier
-    and line.quantity == line.packs * source.pack
+  share = share_of(line.part, supplier, before, terms) else return false
+  source = share.source
+  line.quantity == line.packs * source.pack
     and line.quantity >= source.minimum
-    and line.quantity >= missing > 0
-    and line.quantity - source.pack < max(missing, source.minimum)
+    and line.quantity >= share.pieces > 0
+    and line.quantity - source.pack < max(share.pieces, source.minimum)
     and line.due.day_number() == today + source.lead_days
-    and units.shows_cents(line.cost, cents_for(line, before, terms))
+    and units.shows_cents(line.cost, cents_for(line, supplier, before, terms))
 }
 
-pub spec fn cents_for(line: OrderLine, before: Books, terms: Catalog) -> Int {
-  source = source_of(line.part, before, terms) else return 0
-  line.packs * source.pack_price.units
+pub spec fn cents_for(line: OrderLine, supplier: Name, before: Books, terms: Catalog) -> Int {
+  share = share_of(line.part, supplier, before, terms) else return 0
+  line.packs * share.source.pack_price.units
 }
 
-pub spec fn is_urgent(name: Name, before: Books, terms: Catalog, today: Day) -> Bool {
-  source = source_of(name, before, terms) else return false
-  needs.is_last_day(before.stocks[name], terms.parts[name].safety_stock, source, today)
+pub spec fn is_urgent(
+  name: Name,
+  supplier: Name,
+  before: Books,
+  terms: Catalog,
+  today: Day,
+) -> Bool {
+  share = share_of(name, supplier, before, terms) else return false
+  share.is_last_day(before.stocks[name], terms.parts[name], today)
 }
 
 // An order's total is the sum of its lines. It only leaves if that ships free or a line can't wait,
 // and it says which.
 pub spec fn is_rightly_sent(order: Order, before: Books, terms: Catalog, today: Day) -> Bool {
   supplier = terms.suppliers.get(order.supplier) else return false
-  cents = order.lines.sum(line => cents_for(line, before, terms))
+  cents = order.lines.sum(line => cents_for(line, order.supplier, before, terms))
   not order.lines.is_empty()
     and order.date.day_number() == today
     and units.shows_cents(order.total, cents)
@@ -53,27 +64,34 @@ pub spec fn is_rightly_sent(order: Order, before: Books, terms: Catalog, today: 
       order.reason == :free_shipping
     } else {
       order.reason == :urgent
-        and any line in order.lines { is_urgent(line.part, before, terms, today) }
+        and any line in order.lines { is_urgent(line.part, order.supplier, before, terms, today) }
     }
 }
 
-// The part has gained one open line, which says what the supplier was sent.
-pub spec fn is_booked(
-  line: OrderLine,
-  order: Name,
-  supplier: Name,
-  before: Books,
-  after: Books,
-) -> Bool {
-  earlier = before.stocks.get(line.part) else return false
-  now = after.stocks.get(line.part) else return false
-  booked = now.lines.last() else return false
-  identical(now.lines, earlier.lines + [booked])
-    and booked.order == order
+// The open line says what the supplier was sent.
+pub spec fn is_entry_for(booked: Line, line: OrderLine, order: Name, supplier: Name) -> Bool {
+  booked.order == order
     and booked.supplier == supplier
     and booked.quantity == line.quantity
     and booked.received == 0
     and booked.due == line.due.day_number()
+}
+
+// The part has gained such a line.
+pub spec fn is_booked(line: OrderLine, order: Order, before: Books, after: Books) -> Bool {
+  earlier = before.stocks.get(line.part) else return false
+  now = after.stocks.get(line.part) else return false
+  any at in earlier.lines.size..now.lines.size {
+    is_entry_for(now.lines[at], line, order.order, order.supplier)
+  }
+}
+
+// The part has kept its open lines, and has gained one for each order that it's on.
+pub spec fn has_line_for_each(name: Name, placed: [Order], before: Books, after: Books) -> Bool {
+  earlier = before.stocks.get(name) else return true
+  now = after.stocks.get(name) else return false
+  now.lines.size == earlier.lines.size + placed.count(order => is_on(name, order))
+    and every at, line in earlier.lines { identical(now.lines[at], line) }
 }
 
 pub spec fn has_same_shelf_and_demand(name: Name, before: Books, after: Books) -> Bool {
@@ -87,10 +105,12 @@ pub spec fn has_same_lines(name: Name, before: Books, after: Books) -> Bool {
   identical(after.stocks.get(name)?.lines, before.stocks.get(name)?.lines)
 }
 
-pub spec fn is_ordered(name: Name, placed: [Order]) -> Bool {
-  any order in placed {
-    any line in order.lines { line.part == name }
-  }
+pub spec fn is_on(name: Name, order: Order) -> Bool {
+  any line in order.lines { line.part == name }
+}
+
+pub spec fn has_order_for(supplier: Name, placed: [Order]) -> Bool {
+  any order in placed { order.supplier == supplier }
 }
 
 pub spec fn has_no_part_twice(order: Order) -> Bool {
@@ -108,21 +128,32 @@ pub spec fn has_no_refusals(name: Name, state: Books) -> Bool {
   stock.declined_by.is_empty()
 }
 
-// The part's refusals are now those of its newest line, and don't apply to its next need.
-pub spec fn has_moved_refusals(name: Name, before: Books, after: Books) -> Bool {
-  earlier = before.stocks.get(name) else return false
-  now = after.stocks.get(name) else return false
-  now.lines.last() is some(booked)
-    and identical(booked.declined_by, earlier.declined_by)
-    and now.declined_by.is_empty()
-    and now.unsourced is none
+// The newest line has taken the part's refusals, so that they don't apply to its next need. But a
+// line for a supplier that has declined isn't the remainder, and neither takes nor clears them.
+pub spec fn are_refusals_with_remainder(earlier: Stock, now: Stock) -> Bool {
+  booked = now.lines.last() else return false
+  if earlier.declined_by.has(booked.supplier) {
+    booked.declined_by.is_empty()
+      and identical(now.declined_by, earlier.declined_by)
+      and now.unsourced == earlier.unsourced
+  } else {
+    identical(booked.declined_by, earlier.declined_by)
+      and now.declined_by.is_empty()
+      and now.unsourced is none
+  }
 }
 
-// If the part is waiting for a supplier, an order tomorrow would do as well as one today, and all
+// If the part is waiting for the supplier, an order tomorrow would do as well as one today, and all
 // that's waiting for that supplier wouldn't ship free.
-pub spec fn is_rightly_held(name: Name, state: Books, terms: Catalog, today: Day) -> Bool {
-  source = baskets.waiting_for(state, terms, name) else return true
-  not needs.is_last_day(state.stocks[name], terms.parts[name].safety_stock, source, today)
-    and terms.suppliers.get(source.supplier) is some(supplier)
-    and baskets.total_waiting(state, terms, source.supplier) < supplier.free_shipping.units
+pub spec fn is_rightly_held(
+  name: Name,
+  supplier: Name,
+  state: Books,
+  terms: Catalog,
+  today: Day,
+) -> Bool {
+  share = baskets.waiting_for(state, terms, name, supplier) else return true
+  not share.is_last_day(state.stocks[name], terms.parts[name], today)
+    and terms.suppliers.get(supplier) is some(listed)
+    and baskets.total_waiting(state, terms, supplier) < listed.free_shipping.units
 }

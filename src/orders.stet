@@ -7,10 +7,11 @@ import ./baskets { Basket, Item, Reason }
 import ./books { Books }
 import ./catalog { Catalog, Part }
 import ./order_rules {
-  has_same_lines, has_same_shelf_and_demand, is_booked, is_line_right, is_ordered,
+  has_line_for_each, has_order_for, has_same_lines, has_same_shelf_and_demand, is_booked,
+  is_line_right, is_rightly_held, share_of,
 }
 import ./sourcing
-import ./stock { Line }
+import ./stock { Line, Stock }
 import ./units { Day, Name }
 
 // An order as the supplier gets it. Amounts are text, so that no reader rounds them.
@@ -46,69 +47,50 @@ pub fn place_ready(edit state: Books, terms: Catalog, today: Day) -> List<Order>
     books.is_order_number(order.order, old state.orders_placed + i + 1)
   }
 
-  // No part is on two lines.
+  // No supplier is sent two lines for a part.
   claim every order in result { order_rules.has_no_part_twice(order) }
-  claim every i in 0..result.size, j in 0..i {
-    every line in result[i].lines, other in result[j].lines { line.part != other.part }
-  }
+  claim every i in 0..result.size, j in 0..i { result[i].supplier != result[j].supplier }
 
   // The books gain the lines that are sent, and no others.
-  claim every order in result, line in order.lines {
-    is_booked(line, order.order, order.supplier, old state, state)
-  }
-
-  claim every name: Name {
-    is_ordered(name, result) or has_same_lines(name, old state, state)
-  }
-
+  claim every order in result, line in order.lines { is_booked(line, order, old state, state) }
+  claim every name: Name { has_line_for_each(name, result, old state, state) }
   claim every name: Name { has_same_shelf_and_demand(name, old state, state) }
 
-  // What's ordered is no longer needed, and what's left is right to hold.
-  claim every order in result, line in order.lines {
-    not order_rules.is_short(line.part, state, terms)
+  // What's ordered is no longer needed: a share is only left for a supplier that got no order, and
+  // it hasn't grown.
+  claim every name: Name, supplier: Name {
+    if baskets.waiting_for(state, terms, name, supplier) is some(left) {
+      not has_order_for(supplier, result)
+        and share_of(name, supplier, old state, terms) is some(share)
+        and left.source == share.source
+        and left.pieces <= share.pieces
+    }
   }
 
-  claim every name: Name { order_rules.is_rightly_held(name, state, terms, today) }
+  claim every name: Name, supplier: Name { is_rightly_held(name, supplier, state, terms, today) }
 
   // A round can't get rid of a need by passing over its source.
   claim every name, part in terms.parts {
-    if state.stocks.get(name) is some(stock) and not is_ordered(name, result) {
-      sourcing.next_source(stock, part) == order_rules.source_of(name, old state, terms)
+    if state.stocks.get(name) is some(stock) {
+      (sourcing.next_source(stock, part) is none)
+        == (order_rules.source_of(name, old state, terms) is none)
     }
   }
 
   // No refusal outlives its need, whether or not the catalog has the part.
   claim every name: Name {
-    order_rules.is_short(name, old state, terms) or order_rules.has_no_refusals(name, state)
+    order_rules.is_short(name, state, terms) or order_rules.has_no_refusals(name, state)
   }
 
   review_declines(edit state, terms)
-  spec reviewed = state
-  collected = baskets.collect(state, terms, today)
   var placed = List<Order>()
-  for at, basket in collected {
-    invariant are_right_so_far(placed, old state, state, terms, today)
-    invariant every name: Name {
-      is_ordered(name, placed) or identical(state.stocks.get(name), reviewed.stocks.get(name))
-    }
-
-    invariant every order in placed, later in at..collected.size {
-      order.supplier != collected[later].supplier
-    }
-
-    invariant every i in 0..at, item in collected[i].items {
-      is_ordered(item.part, placed)
-        or order_rules.is_rightly_held(item.part, reviewed, terms, today)
-    }
-
+  for basket in baskets.collect(state, terms, today) {
     reason = basket.reason_to_leave(today) else continue
-    prove every item in basket.items { not is_ordered(item.part, placed) }
-    sent = place(edit state, basket, reason, today)
-    proof order_is_right(sent, basket, old state, reviewed, terms, today)
-    placed.push(sent)
+    placed.push(place(edit state, basket, reason, today))
   }
 
-  proof rest_is_still_held(placed, old state, reviewed, state, terms, today)
+  // A line that was rounded up may cover some of a remainder that's still waiting.
+  review_declines(edit state, terms)
   placed
 }
 
@@ -136,10 +118,8 @@ fn place(edit state: Books, basket: Basket, reason: Reason, today: Day) -> Order
   claim state.orders_placed == old state.orders_placed + 1
   claim books.is_order_number(result.order, state.orders_placed)
   claim every line in result.lines {
-    is_booked(line, result.order, result.supplier, old state, state)
+    is_entered(line, result.order, result.supplier, old state, state)
   }
-
-  claim every line in result.lines { order_rules.has_moved_refusals(line.part, old state, state) }
 
   claim every name: Name {
     baskets.has_part(basket.items, name)
@@ -153,8 +133,7 @@ fn place(edit state: Books, basket: Basket, reason: Reason, today: Day) -> Order
   for at, item in basket.items {
     invariant lines.size == at
     invariant every i, line in lines { line.is_for(basket.items[i], today) }
-    invariant every line in lines { is_booked(line, order, basket.supplier, old state, state) }
-    invariant every line in lines { order_rules.has_moved_refusals(line.part, old state, state) }
+    invariant every line in lines { is_entered(line, order, basket.supplier, old state, state) }
     invariant every name: Name {
       (any i in 0..at { basket.items[i].part == name })
         or identical(state.stocks.get(name), (old state.stocks).get(name))
@@ -165,17 +144,7 @@ fn place(edit state: Books, basket: Basket, reason: Reason, today: Day) -> Order
     quantity = item.need.quantity
     due = today + item.source.lead_days
     edit part = state.stocks.get(item.part) else panic("only a part in the books has a need")
-
-    // A remainder takes its history along, so the part's next need starts at its first source.
-    part.add_line(Line {
-      order,
-      supplier: basket.supplier,
-      quantity,
-      due,
-      declined_by: part.declined_by,
-    })
-
-    part.forget_declines()
+    part.add_own_line(Line { order, supplier: basket.supplier, quantity, due })
     lines.push(OrderLine {
       part: item.part,
       quantity,

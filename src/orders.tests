@@ -144,7 +144,7 @@ test "what was ordered by hand isn't ordered again" {
   expect sent(edit state, 1) == ["acme urgent 0.04: 4 nut"]
 }
 
-test "a source that's added to the catalog gets what the others refused, and what joined it" {
+test "a source that's added to the catalog gets what the others refused, and no more" {
   var state = with_bolts_refused_twice()
   hear(edit state, "bolt", `"type":"withdrawal","quantity":10`)
   var wider = terms()
@@ -155,6 +155,57 @@ test "a source that's added to the catalog gets what the others refused, and wha
     lead_days: 0,
   })
 
-  expect place_ready(edit state, wider, 60).map(order => order.summary())
-    == ["ordered: RO-000003 from corvo, 1 line for 210.00 (free_shipping)"]
+  expect place_ready(edit state, wider, 60).map(order => order.summary()) == [
+    "ordered: RO-000003 from acme, 1 line for 10.00 (urgent)",
+    "ordered: RO-000004 from corvo, 1 line for 200.00 (free_shipping)",
+  ]
+}
+
+// Brix's basket gets the 30 bolts that were cut, which are two packs, and acme's gets any others.
+fn with_bolts_cut() -> Books {
+  var state = with_bolts_ordered()
+  hear(edit state, "bolt", `"type":"reduce","order":"RO-000001","quantity":170`)
+  state
+}
+
+test "a need that fits in the remainder's last pack gets no line of its own" {
+  var state = with_bolts_cut()
+  want(edit state, "bolt", 20, 60)
+  expect sent(edit state, 60) == ["brix urgent 30.00: 50 bolt"]
+}
+
+test "when both lines leave together, only the remainder's takes the refusals" {
+  var state = with_bolts_cut()
+  want(edit state, "bolt", 21, 60)
+  expect sent(edit state, 60) == ["acme urgent 10.00: 20 bolt", "brix urgent 30.00: 50 bolt"]
+  expect state.stocks["bolt"].lines.map(line => line.declined_by.keys().join(""))
+    == ["", "", "acme"]
+}
+
+test "a remainder that goes to the first source is rounded once, with the rest" {
+  var state = Books {}
+  want(edit state, "bolt", 30, 50)
+  hear(
+    edit state,
+    "bolt",
+    `"type":"ordered","order":"P7","supplier":"brix","quantity":5,"date":"1970-01-05"`,
+  )
+  hear(edit state, "bolt", `"type":"refuse","order":"P7"`)
+  expect sent(edit state, 45) == ["acme urgent 15.00: 30 bolt"]
+}
+
+test "a remainder that the other line has covered doesn't come back with the next need" {
+  var state = with_bolts_ordered(), bulk = terms()
+  bulk.parts["bolt"].sources[0].minimum = 200
+  hear(edit state, "bolt", `"type":"reduce","order":"RO-000001","quantity":199`)
+  want(edit state, "bolt", 100, 60)
+  expect place_ready(edit state, bulk, 2).map(order => order.supplier) == ["acme"]
+  want(edit state, "bolt", 149, 70)
+  expect sent(edit state, 65) == ["acme urgent 25.00: 50 bolt"]
+}
+
+test "a remainder that was saved with no count is still moved" {
+  var state = with_bolts_cut()
+  state.stocks["bolt"].unsourced = each(none, 0)
+  expect sent(edit state, 42) == ["brix urgent 30.00: 50 bolt"]
 }

@@ -5,8 +5,9 @@ import ./catalog { Catalog, Part }
 import ./needs
 import ./notices { Notice }
 import ./projection { level_on }
+import ./shares { Share }
 import ./sourcing
-import ./stock { Line, Stock }
+import ./stock { Stock }
 import ./units { Day, Name }
 
 // A part that isn't in the catalog has no safety stock.
@@ -23,14 +24,23 @@ spec fn warns_by(notice: Notice, name: Name, day: Int) -> Bool {
 }
 
 // What's waiting to be ordered would be in time for `day`, if it were sent today.
-spec fn is_in_reach(day: Int, name: Name, state: Books, terms: Catalog, today: Day) -> Bool {
-  source = baskets.waiting_for(state, terms, name) else return false
-  part = state.stocks[name]
-  day >= today + source.lead_days
+spec fn is_in_reach(day: Int, part: Stock, terms: Part, today: Day) -> Bool {
+  sourcing.next_source(part, terms) is not none
     and level_on(part, day)
-        + needs.packs_for(part, terms.parts[name].safety_stock, source) * source.pack
+        + pieces_by(day, shares.next_share(part, terms), today)
+        + pieces_by(day, shares.kept_share(part, terms), today)
       >= 0
 }
+
+spec fn pieces_by(day: Int, waiting: Share?, today: Day) -> Int {
+  if waiting is some(share) and today + share.source.lead_days <= day {
+    share.quantity()
+  } else {
+    0
+  }
+}
+
+spec fn terms_for(name: Name, terms: Catalog) -> Part { terms.parts.get(name) else Part {} }
 
 // Whatever has happened to a part, if it's short then it's in a basket or among the problems.
 pub proof fn no_shortage_is_dropped(state: Books, terms: Catalog, today: Day, name: Name) {
@@ -46,7 +56,8 @@ pub proof fn no_shortage_is_dropped(state: Books, terms: Catalog, today: Day, na
 
 pub fn find(state: Books, terms: Catalog, today: Day) -> List<Notice> {
   claim every name, part in state.stocks {
-    if missing_from(name, part, terms) > 0 and baskets.waiting_for(state, terms, name) is none {
+    if missing_from(name, part, terms) > 0
+        and sourcing.next_source(part, terms_for(name, terms)) is none {
       any notice in result {
         says_unsourced(notice, name, missing_from(name, part, terms))
       }
@@ -57,7 +68,7 @@ pub fn find(state: Books, terms: Catalog, today: Day) -> List<Notice> {
   claim every name, part in state.stocks, day: Int {
     if day >= today
         and level_on(part, day) < 0
-        and not is_in_reach(day, name, state, terms, today) {
+        and not is_in_reach(day, part, terms_for(name, terms), today) {
       any notice in result { warns_by(notice, name, day) }
     }
   }
@@ -80,9 +91,8 @@ pub fn find(state: Books, terms: Catalog, today: Day) -> List<Notice> {
 }
 
 fn shortage(name: Name, part: Stock, terms: Part, today: Day) -> Notice? {
-  source = sourcing.next_source(part, terms)
   missing = needs.unordered(part, terms.safety_stock)
-  if missing > 0 and source is none {
+  if missing > 0 and sourcing.next_source(part, terms) is none {
     short_on = projection.first_day_below(part, terms.safety_stock, today)
       else panic("a part that ends up short has a short day")
     return :unsourced(
@@ -96,13 +106,8 @@ fn shortage(name: Name, part: Stock, terms: Part, today: Day) -> Notice? {
   // What's in a basket will leave in time, so it's counted here as if it were on order. Dipping
   // into the safety stock meanwhile is what that's for, and isn't reported.
   var expected = copy part
-  if source is some(next) and needs.find(part, terms.safety_stock, next, today) is some(need) {
-    expected.add_line(Line {
-      order: "basket",
-      supplier: next.supplier,
-      quantity: need.quantity,
-      due: need.short_on,
-    })
+  for item in baskets.items_for(name, part, terms, today) {
+    expected.add_line(item.expected_line())
   }
 
   :runs_out(part: name, day: try projection.first_day_below(expected, 0, today))

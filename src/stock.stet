@@ -52,6 +52,17 @@ pub fn Stock.add_line(edit self, take line: Line) {
   @lines.push(line)
 }
 
+// Adds a line that the worker has ordered. A remainder takes its history along, so the part's next
+// need starts at its first source. A line for a supplier that has declined isn't the remainder.
+pub fn Stock.add_own_line(edit self, take line: Line) {
+  if not @declined_by.has(line.supplier) {
+    line.declined_by = @declined_by
+    @forget_declines()
+  }
+
+  @add_line(line)
+}
+
 pub fn Stock.find_line(self, order: Str) -> Size? {
   claim if result is some(at) { at < @lines.size and @lines[at].order == order }
   claim (result is none) == every line in @lines { line.order != order }

@@ -27,6 +27,22 @@ spec fn Order.is_for(self, basket: Basket, today: Day) -> Bool {
     and every i, line in @lines { line.is_for(basket.items[i], today) }
 }
 
+// The part has gained just this line.
+spec fn is_entered(
+  line: OrderLine,
+  order: Name,
+  supplier: Name,
+  before: Books,
+  after: Books,
+) -> Bool {
+  earlier = before.stocks.get(line.part) else return false
+  now = after.stocks.get(line.part) else return false
+  booked = now.lines.last() else return false
+  identical(now.lines, earlier.lines + [booked])
+    and order_rules.is_entry_for(booked, line, order, supplier)
+    and order_rules.are_refusals_with_remainder(earlier, now)
+}
+
 spec fn exact_cost(item: Item) -> Int { item.cost_in_cents() }
 
 // An order that copies a collected basket follows the rules.
@@ -46,82 +62,15 @@ proof fn order_is_right(
   claim order_rules.is_rightly_sent(order, before, terms, today)
 
   prove every i, line in order.lines {
-    order_rules.cents_for(line, before, terms) == basket.items[i].cost_in_cents()
+    order_rules.cents_for(line, order.supplier, before, terms) == basket.items[i].cost_in_cents()
   }
 
-  prove order.lines.map(line => order_rules.cents_for(line, before, terms))
+  prove order.lines.map(line => order_rules.cents_for(line, order.supplier, before, terms))
     == basket.items.map(item => exact_cost(item))
-  prove order.lines.sum(line => order_rules.cents_for(line, before, terms))
+  prove order.lines.sum(line => order_rules.cents_for(line, order.supplier, before, terms))
     == baskets.price_of(basket.items)
   prove every i, item in basket.items {
-    (item.need.send_by <= today) == order_rules.is_urgent(order.lines[i].part, before, terms, today)
-  }
-}
-
-spec fn are_right_so_far(
-  placed: [Order],
-  before: Books,
-  after: Books,
-  terms: Catalog,
-  today: Day,
-) -> Bool {
-  after.orders_placed == before.orders_placed + placed.size
-    and (every name: Name { has_same_shelf_and_demand(name, before, after) })
-    and (every i in 0..placed.size, j in 0..i { placed[i].supplier != placed[j].supplier })
-    and (every i, order in placed {
-      books.is_order_number(order.order, before.orders_placed + i + 1)
-        and order_rules.is_rightly_sent(order, before, terms, today)
-        and order_rules.has_no_part_twice(order)
-    })
-    and every order in placed, line in order.lines {
-      is_line_right(line, order.supplier, before, terms, today)
-        and is_booked(line, order.order, order.supplier, before, after)
-    }
-}
-
-proof fn less_is_waiting(before: Books, after: Books, terms: Catalog, supplier: Name) {
-  require every name: Name {
-    baskets.waiting_for(after, terms, name) is none
-      or identical(after.stocks.get(name), before.stocks.get(name))
-  }
-
-  claim baskets.total_waiting(after, terms, supplier)
-    <= baskets.total_waiting(before, terms, supplier)
-}
-
-// Ordering only takes parts out of the baskets, so it can't make another basket ship free.
-proof fn rest_is_still_held(
-  placed: [Order],
-  before: Books,
-  reviewed: Books,
-  after: Books,
-  terms: Catalog,
-  today: Day,
-) {
-  require are_right_so_far(placed, before, after, terms, today)
-  require every name: Name {
-    is_ordered(name, placed) or identical(after.stocks.get(name), reviewed.stocks.get(name))
-  }
-
-  require every name: Name {
-    is_ordered(name, placed) or order_rules.is_rightly_held(name, reviewed, terms, today)
-  }
-
-  claim every name: Name { order_rules.is_rightly_held(name, after, terms, today) }
-
-  prove every order in placed, line in order.lines {
-    baskets.waiting_for(after, terms, line.part) is none
-  }
-
-  prove every name: Name {
-    baskets.waiting_for(after, terms, name) is none
-      or identical(after.stocks.get(name), reviewed.stocks.get(name))
-  }
-
-  prove every supplier: Name {
-    baskets.total_waiting(after, terms, supplier)
-      <= baskets.total_waiting(reviewed, terms, supplier)
-  } by {
-    less_is_waiting(reviewed, after, terms, supplier)
+    (item.need.send_by <= today)
+      == order_rules.is_urgent(order.lines[i].part, order.supplier, before, terms, today)
   }
 }

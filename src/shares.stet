@@ -1,0 +1,56 @@
+// How what's missing of a part has to be shared between its sources. Nothing here runs.
+// baskets.items_for is proved against it.
+import ./catalog { Part, Source }
+import ./needs
+import ./projection { level_on }
+import ./sourcing
+import ./stock { Stock }
+import ./units { Day, Name }
+
+// `pieces` isn't rounded yet. `ahead` is how many the part's other line can bring as soon as these.
+pub spec data Share { source: Source, pieces: Int, ahead: Int = 0 }
+
+// The fewest packs that cover the share and meet the minimum.
+pub spec fn Share.packs(self) -> Int { max(@pieces, @source.minimum).ceil_div(@source.pack) }
+
+pub spec fn Share.quantity(self) -> Int { @packs() * @source.pack }
+
+pub spec fn Share.cents(self) -> Int { @packs() * @source.pack_price.units }
+
+// An order sent tomorrow would miss a short day that one sent today reaches.
+pub spec fn Share.is_last_day(self, part: Stock, terms: Part, today: Day) -> Bool {
+  level_on(part, today + @source.lead_days) + @ahead < terms.safety_stock
+}
+
+// The next source gets all that's missing if it's the first, and otherwise only the remainder.
+pub spec fn next_share(part: Stock, terms: Part) -> Share? {
+  first = try terms.sources.first()
+  source = try sourcing.source_to_ask(part, terms)
+  missing = terms.safety_stock - needs.final_level(part)
+  if missing <= 0 { return none }
+  declined = part.unsourced else 0
+  is_split = source.supplier != first.supplier and 0 < declined < missing
+  Share { source, pieces: if is_split { declined } else { missing } }
+}
+
+// Whatever is missing beyond that share's rounded line stays with the first source.
+pub spec fn kept_share(part: Stock, terms: Part) -> Share? {
+  first = try terms.sources.first()
+  moved = try next_share(part, terms)
+  pieces = terms.safety_stock - needs.final_level(part) - moved.quantity()
+  if pieces <= 0 { return none }
+  ahead = if moved.source.lead_days <= first.lead_days { moved.quantity() } else { 0 }
+  Share { source: first, pieces, ahead }
+}
+
+// What a round would buy from one supplier.
+pub spec fn share_for(part: Stock, terms: Part, supplier: Name) -> Share? {
+  if next_share(part, terms) is some(next) and next.source.supplier == supplier { return next }
+  kept = try kept_share(part, terms)
+  if kept.source.supplier == supplier { kept } else { none }
+}
+
+// A part that every source has declined is in no basket until its refusals have been reviewed.
+pub spec fn waiting_share(part: Stock, terms: Part, supplier: Name) -> Share? {
+  if sourcing.next_source(part, terms) is none { none } else { share_for(part, terms, supplier) }
+}
