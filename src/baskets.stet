@@ -1,5 +1,7 @@
 // Collects needs by supplier, and decides when a basket leaves. Baskets are never saved. They're
 // worked out from the books each time, so a need that goes away also leaves its basket.
+part proofs/baskets
+
 import ./books { Books }
 import ./catalog { Catalog, Part, Source }
 import ./needs { Need }
@@ -23,23 +25,32 @@ pub fn Item.expected_line(self) -> Line {
 }
 
 pub spec fn Item.is_share_of(self, stock: Stock, part: Part, today: Day) -> Bool {
+  opaque
+
   shares.waiting_share(stock, part, @source.supplier) is some(share)
     and @source == share.source
     and @need.quantity == share.quantity()
+    and @cost_in_cents() == share.cents()
     and (@need.send_by <= today) == share.is_last_day(stock, part, today)
+}
+
+// How many pieces will have come by `day`, if each item leaves on its last day.
+pub spec fn pieces_by(day: Int, items: [Item]) -> Int {
+  items.sum(item => if item.need.short_on <= day { item.need.quantity } else { 0 })
 }
 
 // Returns what one part puts in the baskets. That's one item for all that's missing, or after a cut
 // one for the remainder, and perhaps another that stays with the first source.
 pub fn items_for(name: Name, stock: Stock, part: Part, today: Day) -> List<Item> {
   claim every item in result { item.part == name and item.is_share_of(stock, part, today) }
-  claim every i in 0..result.size, j in 0..i {
-    result[i].source.supplier != result[j].source.supplier
-  }
-
+  claim has_no_supplier_twice(result)
   claim every supplier: Name {
     shares.waiting_share(stock, part, supplier) is none
       or any item in result { item.source.supplier == supplier }
+  }
+
+  claim every day: Int {
+    pieces_by(day, result) <= shares.pieces_in_reach(day, stock, part, today)
   }
 
   source = sourcing.next_source(stock, part) else return []
@@ -128,6 +139,21 @@ pub spec fn are_needed_from(
 
 pub spec fn price_of(items: [Item]) -> Int { items.sum(item => item.cost_in_cents()) }
 
+spec fn has_no_supplier_twice(items: [Item]) -> Bool {
+  every i in 0..items.size, j in 0..i { items[i].source.supplier != items[j].source.supplier }
+}
+
+fn add_items(edit by_supplier: Map<Name, List<Item>>, items: [Item]) {
+  proved require has_no_supplier_twice(items)
+  claim are_added(items, old by_supplier, by_supplier)
+
+  for at, item in items {
+    invariant are_added(items[..at], old by_supplier, by_supplier)
+
+    by_supplier.get_or_insert(item.source.supplier, []).push(item)
+  }
+}
+
 fn items_by_supplier(state: Books, terms: Catalog, today: Day) -> Map<Name, List<Item>> {
   claim every supplier, items in result { are_needed_from(items, supplier, state, terms, today) }
   claim every name: Name, supplier: Name {
@@ -161,8 +187,21 @@ fn items_by_supplier(state: Books, terms: Catalog, today: Day) -> Map<Name, List
     }
 
     stock = state.stocks.get(name) else continue
-    for item in take items_for(name, stock, part, today) {
-      by_supplier.get_or_insert(item.source.supplier, []).push(item)
+    added = items_for(name, stock, part, today)
+    spec earlier = by_supplier
+    add_items(edit by_supplier, added)
+    prove every supplier: Name {
+      has_joined(
+        name,
+        supplier,
+        earlier.get(supplier),
+        by_supplier.get(supplier),
+        state,
+        terms,
+        today,
+      )
+    } by {
+      part_joins(name, supplier, added, earlier, by_supplier, state, terms, today)
     }
   }
 

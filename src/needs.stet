@@ -60,7 +60,7 @@ pub fn find(part: Stock, safety_stock: Quantity, source: Source, today: Day) -> 
   // Sent on its last day, it comes on the day that it's needed.
   claim if result is some(need) { need.short_on == need.send_by + source.lead_days }
 
-  // These say the same in the terms that the claims about a whole round use.
+  // These say the same in the form that the claims about shares need.
   claim if result is some(need) {
     need.quantity == packs_for(part, safety_stock, source) * source.pack
       and (need.send_by <= today) == is_last_day(part, safety_stock, source, today)

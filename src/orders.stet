@@ -8,8 +8,9 @@ import ./books { Books }
 import ./catalog { Catalog, Part }
 import ./order_rules {
   has_line_for_each, has_order_for, has_same_lines, has_same_shelf_and_demand, is_booked,
-  is_line_right, is_rightly_held, share_of,
+  is_line_right, is_rightly_held, is_urgent, share_of,
 }
+import ./shares { Share }
 import ./sourcing
 import ./stock { Line, Stock }
 import ./units { Day, Name }
@@ -83,14 +84,60 @@ pub fn place_ready(edit state: Books, terms: Catalog, today: Day) -> List<Order>
   }
 
   review_declines(edit state, terms)
+  spec reviewed = state
+  collected = baskets.collect(state, terms, today)
+  prove every name: Name, supplier: Name {
+    share_of(name, supplier, reviewed, terms)
+      == baskets.waiting_for(reviewed, terms, name, supplier)
+  } by {
+    review_keeps_share(name, supplier, old state, reviewed, terms, today)
+  }
+
   var placed = List<Order>()
-  for basket in baskets.collect(state, terms, today) {
+  for at, basket in collected {
+    invariant state.orders_placed == old state.orders_placed + placed.size
+    invariant are_right_so_far(placed, old state, terms, today)
+    invariant are_booked(placed, old state, state)
+    invariant every name: Name { has_sent_shares(name, placed, reviewed, state, terms, today) }
+    invariant every order in placed, later in at..collected.size {
+      order.supplier != collected[later].supplier
+    }
+
+    invariant every i in 0..at, item in collected[i].items {
+      has_order_for(collected[i].supplier, placed)
+        or is_rightly_held(item.part, collected[i].supplier, reviewed, terms, today)
+    }
+
     reason = basket.reason_to_leave(today) else continue
-    placed.push(place(edit state, basket, reason, today))
+    spec so_far = state
+    sent = place(edit state, basket, reason, today)
+    proof order_is_right(sent, basket, old state, reviewed, terms, today)
+    proof one_more_is_booked(placed, sent, old state, so_far, state)
+    prove every name: Name {
+      has_sent_shares(name, placed + [sent], reviewed, state, terms, today)
+    } by {
+      one_more_is_sent(name, placed, sent, basket, reviewed, so_far, state, terms, today)
+    }
+
+    placed.push(sent)
   }
 
   // A line that was rounded up may cover some of a remainder that's still waiting.
+  spec entered = state
   review_declines(edit state, terms)
+  proof review_keeps_lines(placed, old state, entered, state, terms)
+  prove every name: Name, supplier: Name {
+    is_left_of_share(name, supplier, placed, old state, state, terms)
+  } by {
+    share_only_shrinks(name, supplier, placed, old state, reviewed, entered, state, terms, today)
+  }
+
+  prove every name: Name, supplier: Name {
+    is_rightly_held(name, supplier, state, terms, today)
+  } by {
+    rest_is_still_held(supplier, placed, old state, reviewed, entered, state, terms, today)
+  }
+
   placed
 }
 
@@ -117,16 +164,7 @@ fn place(edit state: Books, basket: Basket, reason: Reason, today: Day) -> Order
   claim result.is_for(basket, today) and result.reason == reason
   claim state.orders_placed == old state.orders_placed + 1
   claim books.is_order_number(result.order, state.orders_placed)
-  claim every line in result.lines {
-    is_entered(line, result.order, result.supplier, old state, state)
-  }
-
-  claim every name: Name {
-    baskets.has_part(basket.items, name)
-      or identical(state.stocks.get(name), (old state.stocks).get(name))
-  }
-
-  claim every name: Name { has_same_shelf_and_demand(name, old state, state) }
+  claim result.is_entered(old state, state)
 
   order = state.next_order_number()
   var lines = List<OrderLine>()

@@ -5,7 +5,7 @@ import ./catalog { Catalog, Part }
 import ./needs
 import ./notices { Notice }
 import ./projection { level_on }
-import ./shares { Share }
+import ./shares
 import ./sourcing
 import ./stock { Stock }
 import ./units { Day, Name }
@@ -23,21 +23,9 @@ spec fn warns_by(notice: Notice, name: Name, day: Int) -> Bool {
   notice is :unsourced(named, _, from, _) | :runs_out(named, from) and named == name and from <= day
 }
 
-// What's waiting to be ordered would be in time for `day`, if it were sent today.
-spec fn is_in_reach(day: Int, part: Stock, terms: Part, today: Day) -> Bool {
-  sourcing.next_source(part, terms) is not none
-    and level_on(part, day)
-        + pieces_by(day, shares.next_share(part, terms), today)
-        + pieces_by(day, shares.kept_share(part, terms), today)
-      >= 0
-}
-
-spec fn pieces_by(day: Int, waiting: Share?, today: Day) -> Int {
-  if waiting is some(share) and today + share.source.lead_days <= day {
-    share.quantity()
-  } else {
-    0
-  }
+// The shelf is empty on `day`, and would be even if the part's baskets were sent today.
+spec fn is_beyond_help(day: Int, part: Stock, terms: Part, today: Day) -> Bool {
+  day >= today and level_on(part, day) + shares.pieces_in_reach(day, part, terms, today) < 0
 }
 
 spec fn terms_for(name: Name, terms: Catalog) -> Part { terms.parts.get(name) else Part {} }
@@ -66,9 +54,7 @@ pub fn find(state: Books, terms: Catalog, today: Day) -> List<Notice> {
 
   // No job finds the shelf empty without a warning, unless a basket can still prevent that.
   claim every name, part in state.stocks, day: Int {
-    if day >= today
-        and level_on(part, day) < 0
-        and not is_in_reach(day, part, terms_for(name, terms), today) {
+    if is_beyond_help(day, part, terms_for(name, terms), today) {
       any notice in result { warns_by(notice, name, day) }
     }
   }
@@ -91,6 +77,12 @@ pub fn find(state: Books, terms: Catalog, today: Day) -> List<Notice> {
 }
 
 fn shortage(name: Name, part: Stock, terms: Part, today: Day) -> Notice? {
+  claim every day: Int {
+    if is_beyond_help(day, part, terms, today) {
+      result is some(notice) and warns_by(notice, name, day)
+    }
+  }
+
   missing = needs.unordered(part, terms.safety_stock)
   if missing > 0 and sourcing.next_source(part, terms) is none {
     short_on = projection.first_day_below(part, terms.safety_stock, today)
@@ -106,7 +98,12 @@ fn shortage(name: Name, part: Stock, terms: Part, today: Day) -> Notice? {
   // What's in a basket will leave in time, so it's counted here as if it were on order. Dipping
   // into the safety stock meanwhile is what that's for, and isn't reported.
   var expected = copy part
-  for item in baskets.items_for(name, part, terms, today) {
+  items = baskets.items_for(name, part, terms, today)
+  for at, item in items {
+    invariant every day: Int {
+      level_on(expected, day) == level_on(part, day) + baskets.pieces_by(day, items[..at])
+    }
+
     expected.add_line(item.expected_line())
   }
 

@@ -1,7 +1,10 @@
 // How what's missing of a part has to be shared between its sources. Nothing here runs.
 // baskets.items_for is proved against it.
+part proofs/shares
+
 import ./catalog { Part, Source }
 import ./needs
+import ./order_rules
 import ./projection { level_on }
 import ./sourcing
 import ./stock { Stock }
@@ -13,9 +16,18 @@ pub spec data Share { source: Source, pieces: Int, ahead: Int = 0 }
 // The fewest packs that cover the share and meet the minimum.
 pub spec fn Share.packs(self) -> Int { max(@pieces, @source.minimum).ceil_div(@source.pack) }
 
-pub spec fn Share.quantity(self) -> Int { @packs() * @source.pack }
+pub spec fn Share.quantity(self) -> Int {
+  claim result >= @pieces and result >= @source.minimum
+  claim result - @source.pack < max(@pieces, @source.minimum)
 
-pub spec fn Share.cents(self) -> Int { @packs() * @source.pack_price.units }
+  @packs() * @source.pack
+}
+
+pub spec fn Share.cents(self) -> Int {
+  claim result >= 0
+
+  @packs() * @source.pack_price.units
+}
 
 // An order sent tomorrow would miss a short day that one sent today reaches.
 pub spec fn Share.is_last_day(self, part: Stock, terms: Part, today: Day) -> Bool {
@@ -53,4 +65,15 @@ pub spec fn share_for(part: Stock, terms: Part, supplier: Name) -> Share? {
 // A part that every source has declined is in no basket until its refusals have been reviewed.
 pub spec fn waiting_share(part: Stock, terms: Part, supplier: Name) -> Share? {
   if sourcing.next_source(part, terms) is none { none } else { share_for(part, terms, supplier) }
+}
+
+// How many of the pieces that are waiting would be in time for `day`, if they were sent today.
+pub spec fn pieces_in_reach(day: Int, part: Stock, terms: Part, today: Day) -> Int {
+  if sourcing.next_source(part, terms) is none { return 0 }
+  pieces_within(day - today, next_share(part, terms))
+    + pieces_within(day - today, kept_share(part, terms))
+}
+
+spec fn pieces_within(days: Int, waiting: Share?) -> Int {
+  if waiting is some(share) and share.source.lead_days <= days { share.quantity() } else { 0 }
 }

@@ -57,6 +57,12 @@ pub fn review(edit part: Stock, terms: Part) {
   // Only a supplier can add to what has been declined.
   claim (part.unsourced else 0) <= max(old part.unsourced else 0, 0)
 
+  // The remainder is the declined pieces, or all that's missing if that's fewer.
+  claim if not part.declined_by.is_empty() {
+    (part.unsourced else 0)
+      == min(old part.unsourced else 0, terms.safety_stock - needs.final_level(part))
+  }
+
   if part.declined_by.is_empty() { return }
   missing = needs.unordered(part, terms.safety_stock)
   declined = part.unsourced else 0

@@ -1,5 +1,6 @@
-// The steps that prove place_ready's claims. A round has three states of the books: `before` it,
-// `reviewed` once stale refusals have lapsed, and `after` its orders have been entered.
+// The steps that prove place_ready's claims. A round has four states of the books: `before` it,
+// `reviewed` once stale refusals have lapsed, `entered` once its orders are in, and `after` the
+// second review.
 part of orders
 
 spec fn is_reviewed(name: Name, before: Books, after: Books, terms: Catalog) -> Bool {
@@ -8,7 +9,25 @@ spec fn is_reviewed(name: Name, before: Books, after: Books, terms: Catalog) -> 
     and (order_rules.is_short(name, before, terms) or order_rules.has_no_refusals(name, after))
     and if after.stocks.get(name) is some(stock) and terms.parts.get(name) is some(part) {
       sourcing.next_source(stock, part) == order_rules.source_of(name, before, terms)
+        and sourcing.source_to_ask(stock, part) == sourcing.next_source(stock, part)
+        and shares.next_share(stock, part) == shares.next_share(before.stocks[name], part)
     }
+}
+
+// A review leaves each supplier's share waiting for it.
+proof fn review_keeps_share(
+  name: Name,
+  supplier: Name,
+  before: Books,
+  after: Books,
+  terms: Catalog,
+  today: Day,
+) {
+  require is_reviewed(name, before, after, terms)
+  claim baskets.waiting_for(after, terms, name, supplier) == share_of(name, supplier, before, terms)
+  claim share_of(name, supplier, after, terms) == share_of(name, supplier, before, terms)
+  claim is_urgent(name, supplier, after, terms, today)
+    == is_urgent(name, supplier, before, terms, today)
 }
 
 spec fn OrderLine.is_for(self, item: Item, today: Day) -> Bool {
@@ -61,6 +80,15 @@ proof fn order_is_right(
   claim every line in order.lines { is_line_right(line, order.supplier, before, terms, today) }
   claim order_rules.is_rightly_sent(order, before, terms, today)
 
+  prove every item in basket.items {
+    share_of(item.part, order.supplier, before, terms) is some(share)
+      and item.source == share.source
+      and item.need.quantity == share.quantity()
+      and (item.need.send_by <= today) == is_urgent(item.part, order.supplier, before, terms, today)
+  } by {
+    review_keeps_share(item.part, order.supplier, before, reviewed, terms, today)
+  }
+
   prove every i, line in order.lines {
     order_rules.cents_for(line, order.supplier, before, terms) == basket.items[i].cost_in_cents()
   }
@@ -72,5 +100,213 @@ proof fn order_is_right(
   prove every i, item in basket.items {
     (item.need.send_by <= today)
       == order_rules.is_urgent(order.lines[i].part, order.supplier, before, terms, today)
+  }
+}
+
+spec fn are_right_so_far(placed: [Order], before: Books, terms: Catalog, today: Day) -> Bool {
+  (every i in 0..placed.size, j in 0..i { placed[i].supplier != placed[j].supplier })
+    and (every i, order in placed {
+      books.is_order_number(order.order, before.orders_placed + i + 1)
+        and order_rules.is_rightly_sent(order, before, terms, today)
+        and order_rules.has_no_part_twice(order)
+    })
+    and every order in placed, line in order.lines {
+      is_line_right(line, order.supplier, before, terms, today)
+    }
+}
+
+// The books have gained just this order.
+spec fn Order.is_entered(self, before: Books, after: Books) -> Bool {
+  (every line in @lines { is_entered(line, @order, @supplier, before, after) })
+    and (every name: Name { has_same_shelf_and_demand(name, before, after) })
+    and every name: Name {
+      order_rules.is_on(name, self) or identical(after.stocks.get(name), before.stocks.get(name))
+    }
+}
+
+spec fn are_booked(placed: [Order], before: Books, after: Books) -> Bool {
+  (every order in placed, line in order.lines { is_booked(line, order, before, after) })
+    and (every name: Name { has_line_for_each(name, placed, before, after) })
+    and every name: Name { has_same_shelf_and_demand(name, before, after) }
+}
+
+proof fn one_more_is_booked(
+  placed: [Order],
+  sent: Order,
+  before: Books,
+  so_far: Books,
+  entered: Books,
+) {
+  require are_booked(placed, before, so_far) and sent.is_entered(so_far, entered)
+  claim are_booked(placed + [sent], before, entered)
+
+  prove every name: Name { has_line_for_each(name, placed + [sent], before, entered) }
+  prove every order in placed, line in order.lines { is_booked(line, order, before, entered) }
+  prove every line in sent.lines { is_booked(line, sent, before, entered) }
+}
+
+proof fn review_keeps_lines(
+  placed: [Order],
+  before: Books,
+  entered: Books,
+  after: Books,
+  terms: Catalog,
+) {
+  require are_booked(placed, before, entered)
+  require every name: Name { is_reviewed(name, entered, after, terms) }
+  claim are_booked(placed, before, after)
+}
+
+spec fn is_sent(share: Share?, placed: [Order]) -> Bool {
+  share is some(sent) and has_order_for(sent.source.supplier, placed)
+}
+
+// The part has gained the lines for those of its shares whose suppliers have had an order.
+spec fn has_sent_shares(
+  name: Name,
+  placed: [Order],
+  reviewed: Books,
+  entered: Books,
+  terms: Catalog,
+  today: Day,
+) -> Bool {
+  earlier = reviewed.stocks.get(name) else return not entered.stocks.has(name)
+  now = entered.stocks.get(name) else return false
+  part = terms.parts.get(name) else return true
+  is_next_sent = is_sent(shares.next_share(earlier, part), placed)
+  is_kept_sent = is_sent(shares.kept_share(earlier, part), placed)
+  shares.has_gained(earlier, now, part, today, is_next_sent, is_kept_sent)
+}
+
+proof fn one_more_is_sent(
+  name: Name,
+  placed: [Order],
+  sent: Order,
+  basket: Basket,
+  reviewed: Books,
+  so_far: Books,
+  entered: Books,
+  terms: Catalog,
+  today: Day,
+) {
+  require has_sent_shares(name, placed, reviewed, so_far, terms, today)
+  require sent.is_entered(so_far, entered) and sent.is_for(basket, today)
+  require not has_order_for(sent.supplier, placed)
+  require baskets.are_needed_from(basket.items, basket.supplier, reviewed, terms, today)
+  require share_of(name, basket.supplier, reviewed, terms) is none
+    or baskets.has_part(basket.items, name)
+  claim has_sent_shares(name, placed + [sent], reviewed, entered, terms, today)
+
+  prove has_same_shelf_and_demand(name, so_far, entered)
+  prove has_order_for(sent.supplier, placed + [sent])
+  prove every supplier: Name {
+    has_order_for(supplier, placed + [sent])
+      == (has_order_for(supplier, placed) or supplier == sent.supplier)
+  }
+
+  if basket.items.find_where(item => item.part == name) is some(at) {
+    prove is_entered(sent.lines[at], sent.order, sent.supplier, so_far, entered)
+    prove basket.items[at].is_needed(reviewed, terms, today)
+    earlier = reviewed.stocks[name]
+    part = terms.parts[name]
+    shares.gains_one_more(
+      earlier,
+      so_far.stocks[name],
+      entered.stocks[name],
+      part,
+      today,
+      is_sent(shares.next_share(earlier, part), placed),
+      is_sent(shares.kept_share(earlier, part), placed),
+      sent.supplier,
+    )
+  } else {
+    prove not order_rules.is_on(name, sent)
+  }
+}
+
+spec fn is_left_of_share(
+  name: Name,
+  supplier: Name,
+  placed: [Order],
+  before: Books,
+  after: Books,
+  terms: Catalog,
+) -> Bool {
+  left = baskets.waiting_for(after, terms, name, supplier) else return true
+  not has_order_for(supplier, placed)
+    and share_of(name, supplier, before, terms) is some(share)
+    and left.source == share.source
+    and left.pieces <= share.pieces
+}
+
+proof fn share_only_shrinks(
+  name: Name,
+  supplier: Name,
+  placed: [Order],
+  before: Books,
+  reviewed: Books,
+  entered: Books,
+  after: Books,
+  terms: Catalog,
+  today: Day,
+) {
+  require is_reviewed(name, before, reviewed, terms) and is_reviewed(name, entered, after, terms)
+  require has_sent_shares(name, placed, reviewed, entered, terms, today)
+  claim is_left_of_share(name, supplier, placed, before, after, terms)
+  claim baskets.cents_waiting(after, terms, name, supplier)
+    <= baskets.cents_waiting(reviewed, terms, name, supplier)
+  claim if is_urgent(name, supplier, after, terms, today) {
+    is_urgent(name, supplier, reviewed, terms, today)
+  }
+
+  review_keeps_share(name, supplier, before, reviewed, terms, today)
+  review_keeps_share(name, supplier, entered, after, terms, today)
+  if reviewed.stocks.get(name) is some(earlier) and terms.parts.get(name) is some(part) {
+    shares.less_is_left(
+      earlier,
+      entered.stocks[name],
+      part,
+      today,
+      is_sent(shares.next_share(earlier, part), placed),
+      is_sent(shares.kept_share(earlier, part), placed),
+      supplier,
+    )
+  }
+}
+
+// Ordering only takes pieces out of the baskets, so it can't make another basket ship free.
+proof fn rest_is_still_held(
+  supplier: Name,
+  placed: [Order],
+  before: Books,
+  reviewed: Books,
+  entered: Books,
+  after: Books,
+  terms: Catalog,
+  today: Day,
+) {
+  require every name: Name { is_reviewed(name, before, reviewed, terms) }
+  require every name: Name { is_reviewed(name, entered, after, terms) }
+  require every name: Name {
+    has_sent_shares(name, placed, reviewed, entered, terms, today)
+  }
+
+  require has_order_for(supplier, placed)
+    or every name: Name { is_rightly_held(name, supplier, reviewed, terms, today) }
+  claim every name: Name { is_rightly_held(name, supplier, after, terms, today) }
+
+  prove every name: Name {
+    baskets.cents_waiting(after, terms, name, supplier)
+      <= baskets.cents_waiting(reviewed, terms, name, supplier)
+  } by {
+    share_only_shrinks(name, supplier, placed, before, reviewed, entered, after, terms, today)
+  }
+
+  prove baskets.total_waiting(after, terms, supplier)
+    <= baskets.total_waiting(reviewed, terms, supplier)
+  prove every name: Name { is_rightly_held(name, supplier, after, terms, today) } by {
+    share_only_shrinks(name, supplier, placed, before, reviewed, entered, after, terms, today)
+    review_keeps_share(name, supplier, before, reviewed, terms, today)
+    review_keeps_share(name, supplier, entered, after, terms, today)
   }
 }

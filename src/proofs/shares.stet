@@ -1,0 +1,118 @@
+// What ordering one of a part's shares does to the other.
+part of shares
+
+spec fn quantity_if(is_sent: Bool, share: Share?) -> Int {
+  if is_sent and share is some(sent) { sent.quantity() } else { 0 }
+}
+
+spec fn is_from(share: Share?, supplier: Name) -> Bool {
+  share is some(each) and each.source.supplier == supplier
+}
+
+// The stock has gained the lines for the shares that have been sent today.
+pub spec fn has_gained(
+  before: Stock,
+  after: Stock,
+  terms: Part,
+  today: Day,
+  is_next_sent: Bool,
+  is_kept_sent: Bool,
+) -> Bool {
+  next = next_share(before, terms) else return identical(after, before)
+  moved = quantity_if(is_next_sent, next)
+  kept = quantity_if(is_kept_sent, kept_share(before, terms))
+  needs.final_level(after) == needs.final_level(before) + moved + kept
+    and (every day: Int {
+      level_on(after, day)
+        >= level_on(before, day) + if day >= today + next.source.lead_days { moved } else { 0 }
+    })
+    and if is_next_sent {
+      after.declined_by.is_empty()
+    } else {
+      identical(after.declined_by, before.declined_by) and after.unsourced == before.unsourced
+    }
+}
+
+// Only a supplier that has declined is left with a share beside the next one.
+pub proof fn shares_differ(part: Stock, terms: Part) {
+  claim if kept_share(part, terms) is some(kept) {
+    part.declined_by.has(kept.source.supplier)
+      and next_share(part, terms) is some(next)
+      and not part.declined_by.has(next.source.supplier)
+      and next.pieces == (part.unsourced else 0)
+  }
+}
+
+pub proof fn gains_one_more(
+  before: Stock,
+  so_far: Stock,
+  after: Stock,
+  terms: Part,
+  today: Day,
+  is_next_sent: Bool,
+  is_kept_sent: Bool,
+  supplier: Name,
+) {
+  require has_gained(before, so_far, terms, today, is_next_sent, is_kept_sent)
+  require not (is_next_sent and is_from(next_share(before, terms), supplier))
+  require not (is_kept_sent and is_from(kept_share(before, terms), supplier))
+  require after.on_hand == so_far.on_hand and identical(after.demands, so_far.demands)
+  require order_rules.are_refusals_with_remainder(so_far, after)
+  require waiting_share(before, terms, supplier) is some(share)
+    and after.lines.last() is some(line)
+    and identical(after.lines, so_far.lines + [line])
+    and line.supplier == supplier
+    and line.quantity == share.quantity()
+    and line.received == 0
+    and line.due == today + share.source.lead_days
+  claim has_gained(
+    before,
+    after,
+    terms,
+    today,
+    is_next_sent or is_from(next_share(before, terms), supplier),
+    is_kept_sent or is_from(kept_share(before, terms), supplier),
+  )
+
+  shares_differ(before, terms)
+  line = after.lines[after.lines.size - 1]
+  prove needs.final_level(after) == needs.final_level(so_far) + line.quantity
+  prove every day: Int {
+    level_on(after, day) == level_on(so_far, day) + if line.due <= day { line.quantity } else { 0 }
+  }
+}
+
+proof fn fewer_cost_less(fewer: Share, more: Share) {
+  require fewer.source == more.source and fewer.pieces <= more.pieces
+  claim fewer.cents() <= more.cents()
+
+  prove fewer.packs() <= more.packs()
+}
+
+// A share that has been sent is gone, and the other is no larger and no more urgent.
+pub proof fn less_is_left(
+  before: Stock,
+  after: Stock,
+  terms: Part,
+  today: Day,
+  is_next_sent: Bool,
+  is_kept_sent: Bool,
+  supplier: Name,
+) {
+  require has_gained(before, after, terms, today, is_next_sent, is_kept_sent)
+  claim if share_for(after, terms, supplier) is some(left) {
+    not (is_next_sent and is_from(next_share(before, terms), supplier))
+      and not (is_kept_sent and is_from(kept_share(before, terms), supplier))
+      and share_for(before, terms, supplier) is some(share)
+      and left.source == share.source
+      and left.pieces <= share.pieces
+      and left.cents() <= share.cents()
+      and if left.is_last_day(after, terms, today) { share.is_last_day(before, terms, today) }
+  }
+
+  shares_differ(before, terms)
+  if share_for(after, terms, supplier) is some(left)
+      and share_for(before, terms, supplier) is some(share) {
+    fewer_cost_less(left, share)
+  }
+}
