@@ -127,23 +127,34 @@ Proved of each event, once it has been parsed (`Books.apply`, against src/outcom
 - An event whose id the worker knows changes nothing, and one that's applied has its id remembered
   and put among those to be saved (`Batch.take_event`). That ids outlast a restart is only tested.
 
+Proved of what a part puts in the baskets (`baskets.items_for`, against src/shares.stet):
+- What's missing is shared between its sources as "When a supplier cuts a line" says. If it has a source
+  left, its one or two lines cover every missing piece.
+- If each line leaves on its last day, no day is short that it could have reached by leaving sooner.
+
 Proved of each round's orders (`orders.place_ready`, against src/order_rules.stet):
-- Every line is whole packs, meets the minimum and covers what's missing. One pack fewer wouldn't do.
-- A part is only ordered if it's short with every open line counted, confirmed or not. It's on one
-  line, and afterward it's no longer short.
+- Every line is whole packs, meets the minimum and covers its supplier's share. One pack fewer wouldn't
+  do.
+- A line only goes to a later source if the first has declined, and it's no more than the declined
+  pieces, rounded up to that source's packs and minimum. That bound leaves out refusals that the earliest
+  builds saved with no count (NOTES.md).
+- A part is only ordered if it was short as the round began, with every open line counted, confirmed or
+  not. A supplier gets at most one line for it. Afterward nothing waits for that supplier, and no other
+  share has grown.
 - The books gain exactly the lines of the orders, with the same number, supplier, quantity and date.
-- A line goes to the most preferred source that hasn't declined. Refusals lapse when nothing is
-  missing, or when no source is left and more is missing than was declined. So a part that has a
-  source is only given up on for as many pieces as were declined (`sourcing.review`).
-- A reordered remainder takes its refusals to its new line (`orders.place`).
-- No part that has a source is left at its last day to order, and no basket is left that would ship
-  free. An order only leaves if it ships free or has a part at its last day, and it says which.
+- Refusals lapse when nothing is missing, or when no source is left and more is missing than was
+  declined. So a part that has a source is only given up on for as many pieces as were declined
+  (`sourcing.review`).
+- A reordered remainder takes its refusals to its new line, and the other line neither takes nor clears
+  them (`orders.place`). A remainder that's still missing keeps its source until it's ordered.
+- No line is left in a basket at its last day to order, and no basket is left that would ship free. An
+  order only leaves if it ships free or has a line at its last day, and it says which.
 - Due dates, costs and totals follow from the catalog, and orders are numbered on from the last.
 
 Proved of the problems (src/problems.stet):
 - A part that's short is in a basket, or among the problems with the quantity that's missing.
 - If a part's stock is projected to go below zero, a problem names that day or an earlier one, unless
-  its basket, sent today, would cover that day.
+  its baskets, sent today, would cover that day.
 - A remainder that goes back to a supplier that declined it gets a notice.
 - A problem is only left out of a report if the books have it as reported that day, in the same words.
 

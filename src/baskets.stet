@@ -5,6 +5,7 @@ part proofs/baskets
 import ./books { Books }
 import ./catalog { Catalog, Part, Source }
 import ./needs { Need }
+import ./projection { level_on }
 import ./shares { Share }
 import ./sourcing
 import ./stock { Line, Stock }
@@ -49,6 +50,22 @@ pub fn items_for(name: Name, stock: Stock, part: Part, today: Day) -> List<Item>
       or any item in result { item.source.supplier == supplier }
   }
 
+  // Every missing piece is in a basket, if the part has a source left.
+  claim if sourcing.next_source(stock, part) is not none {
+    needs.final_level(stock) + result.sum(item => item.need.quantity) >= part.safety_stock
+  }
+
+  // Waiting does no harm: if each item leaves on its last day, no day is short that one of them
+  // could have reached by leaving sooner.
+  claim every item in result {
+    item.need.short_on == item.need.send_by + item.source.lead_days
+  }
+
+  claim every item in result, day in today + item.source.lead_days..item.need.short_on {
+    level_on(stock, day) + pieces_by(day, result) >= part.safety_stock
+  }
+
+  // Nothing is counted on before it could come.
   claim every day: Int {
     pieces_by(day, result) <= shares.pieces_in_reach(day, stock, part, today)
   }
@@ -65,8 +82,16 @@ pub fn items_for(name: Name, stock: Stock, part: Part, today: Day) -> List<Item>
 
   quantity = source.order_quantity(declined)
   remainder = Item { part: name, source, need: Need { ..need, quantity } }
+  prove remainder.is_share_of(stock, part, today)
+
   var expected = copy stock
   expected.add_line(remainder.expected_line())
+  prove needs.final_level(expected) == needs.final_level(stock) + quantity
+  prove every day: Int {
+    level_on(expected, day)
+      == level_on(stock, day) + if need.short_on <= day { quantity } else { 0 }
+  }
+
   rest = needs.find(expected, part.safety_stock, first, today) else return [remainder]
   [remainder, Item { part: name, source: first, need: rest }]
 }

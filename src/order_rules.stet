@@ -36,6 +36,20 @@ pub spec fn is_line_right(
     and units.shows_cents(line.cost, cents_for(line, supplier, before, terms))
 }
 
+// This doesn't go by the shares. A line for any supplier but the first is no more than the declined
+// pieces, rounded up. Only refusals that the earliest builds saved have no count to go by.
+pub spec fn moves_only_cut(line: OrderLine, supplier: Name, before: Books, terms: Catalog) -> Bool {
+  stock = before.stocks.get(line.part) else return false
+  part = terms.parts.get(line.part) else return false
+  first = part.sources.first() else return false
+  if supplier == first.supplier { return true }
+  declined = stock.unsourced else 0
+  stock.declined_by.has(first.supplier) and any source in part.sources {
+    source.supplier == supplier
+      and (declined <= 0 or line.quantity - source.pack < max(declined, source.minimum))
+  }
+}
+
 pub spec fn cents_for(line: OrderLine, supplier: Name, before: Books, terms: Catalog) -> Int {
   share = share_of(line.part, supplier, before, terms) else return 0
   line.packs * share.source.pack_price.units
@@ -121,6 +135,26 @@ pub spec fn has_no_part_twice(order: Order) -> Bool {
 pub spec fn is_short(name: Name, state: Books, terms: Catalog) -> Bool {
   state.stocks.get(name) is some(stock)
     and needs.final_level(stock) < (terms.parts.get(name)?.safety_stock else 0)
+}
+
+// A part that's still short keeps its next source until that has had its order, so the other line's
+// leaving doesn't send a remainder back. After that, the part starts at its first source again.
+pub spec fn keeps_its_source(
+  name: Name,
+  placed: [Order],
+  before: Books,
+  after: Books,
+  terms: Catalog,
+) -> Bool {
+  stock = after.stocks.get(name) else return true
+  part = terms.parts.get(name) else return true
+  next = sourcing.next_source(stock, part)
+  source = source_of(name, before, terms) else return next is none
+  if is_short(name, after, terms) and not has_order_for(source.supplier, placed) {
+    next == source
+  } else {
+    next == part.sources.first()
+  }
 }
 
 pub spec fn has_no_refusals(name: Name, state: Books) -> Bool {

@@ -42,6 +42,12 @@ pub fn place_ready(edit state: Books, terms: Catalog, today: Day) -> List<Order>
 
   claim every order in result { order_rules.is_rightly_sent(order, old state, terms, today) }
 
+  claim every order in result, line in order.lines {
+    order_rules.moves_only_cut(line, order.supplier, old state, terms)
+  } by {
+    right_line_moves_only_cut(line, order.supplier, old state, terms, today)
+  }
+
   // Orders are numbered on from the last.
   claim state.orders_placed == old state.orders_placed + result.size
   claim every i, order in result {
@@ -71,11 +77,8 @@ pub fn place_ready(edit state: Books, terms: Catalog, today: Day) -> List<Order>
   claim every name: Name, supplier: Name { is_rightly_held(name, supplier, state, terms, today) }
 
   // A round can't get rid of a need by passing over its source.
-  claim every name, part in terms.parts {
-    if state.stocks.get(name) is some(stock) {
-      (sourcing.next_source(stock, part) is none)
-        == (order_rules.source_of(name, old state, terms) is none)
-    }
+  claim every name: Name {
+    order_rules.keeps_its_source(name, result, old state, state, terms)
   }
 
   // No refusal outlives its need, whether or not the catalog has the part.
@@ -136,6 +139,12 @@ pub fn place_ready(edit state: Books, terms: Catalog, today: Day) -> List<Order>
     is_rightly_held(name, supplier, state, terms, today)
   } by {
     rest_is_still_held(supplier, placed, old state, reviewed, entered, state, terms, today)
+  }
+
+  prove every name: Name {
+    order_rules.keeps_its_source(name, placed, old state, state, terms)
+  } by {
+    source_is_kept(name, placed, old state, reviewed, entered, state, terms, today)
   }
 
   placed

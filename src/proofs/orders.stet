@@ -103,6 +103,17 @@ proof fn order_is_right(
   }
 }
 
+proof fn right_line_moves_only_cut(
+  line: OrderLine,
+  supplier: Name,
+  before: Books,
+  terms: Catalog,
+  today: Day,
+) {
+  require is_line_right(line, supplier, before, terms, today)
+  claim order_rules.moves_only_cut(line, supplier, before, terms)
+}
+
 spec fn are_right_so_far(placed: [Order], before: Books, terms: Catalog, today: Day) -> Bool {
   (every i in 0..placed.size, j in 0..i { placed[i].supplier != placed[j].supplier })
     and (every i, order in placed {
@@ -272,6 +283,21 @@ proof fn share_only_shrinks(
       supplier,
     )
   }
+}
+
+proof fn source_is_kept(
+  name: Name,
+  placed: [Order],
+  before: Books,
+  reviewed: Books,
+  entered: Books,
+  after: Books,
+  terms: Catalog,
+  today: Day,
+) {
+  require is_reviewed(name, before, reviewed, terms) and is_reviewed(name, entered, after, terms)
+  require has_sent_shares(name, placed, reviewed, entered, terms, today)
+  claim order_rules.keeps_its_source(name, placed, before, after, terms)
 }
 
 // Ordering only takes pieces out of the baskets, so it can't make another basket ship free.
