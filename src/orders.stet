@@ -100,6 +100,8 @@ pub fn place_ready(edit state: Books, terms: Catalog, today: Day) -> List<Order>
   for at, basket in collected {
     invariant state.orders_placed == old state.orders_placed + placed.size
     invariant are_right_so_far(placed, old state, terms, today)
+
+    // The baskets were worked out beforehand, and the books have gained just those that have left.
     invariant are_booked(placed, old state, state)
     invariant every name: Name { has_sent_shares(name, placed, reviewed, state, terms, today) }
     invariant every order in placed, later in at..collected.size {

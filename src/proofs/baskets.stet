@@ -54,10 +54,4 @@ proof fn part_joins(
   }
 
   claim has_joined(name, supplier, before.get(supplier), after.get(supplier), state, terms, today)
-
-  if added.find_where(item => item.source.supplier == supplier) is some(at) {
-    prove added[at].is_needed(state, terms, today)
-    prove after.get(supplier) is some(items)
-      and items == (before.get(supplier) else []) + [added[at]]
-  }
 }

@@ -95,12 +95,6 @@ proof fn order_is_right(
 
   prove order.lines.map(line => order_rules.cents_for(line, order.supplier, before, terms))
     == basket.items.map(item => exact_cost(item))
-  prove order.lines.sum(line => order_rules.cents_for(line, order.supplier, before, terms))
-    == baskets.price_of(basket.items)
-  prove every i, item in basket.items {
-    (item.need.send_by <= today)
-      == order_rules.is_urgent(order.lines[i].part, order.supplier, before, terms, today)
-  }
 }
 
 proof fn right_line_moves_only_cut(
@@ -152,8 +146,6 @@ proof fn one_more_is_booked(
   claim are_booked(placed + [sent], before, entered)
 
   prove every name: Name { has_line_for_each(name, placed + [sent], before, entered) }
-  prove every order in placed, line in order.lines { is_booked(line, order, before, entered) }
-  prove every line in sent.lines { is_booked(line, sent, before, entered) }
 }
 
 proof fn review_keeps_lines(
@@ -209,11 +201,6 @@ proof fn one_more_is_sent(
   claim has_sent_shares(name, placed + [sent], reviewed, entered, terms, today)
 
   prove has_same_shelf_and_demand(name, so_far, entered)
-  prove has_order_for(sent.supplier, placed + [sent])
-  prove every supplier: Name {
-    has_order_for(supplier, placed + [sent])
-      == (has_order_for(supplier, placed) or supplier == sent.supplier)
-  }
 
   if basket.items.find_where(item => item.part == name) is some(at) {
     prove is_entered(sent.lines[at], sent.order, sent.supplier, so_far, entered)
@@ -331,8 +318,6 @@ proof fn rest_is_still_held(
   prove baskets.total_waiting(after, terms, supplier)
     <= baskets.total_waiting(reviewed, terms, supplier)
   prove every name: Name { is_rightly_held(name, supplier, after, terms, today) } by {
-    share_only_shrinks(name, supplier, placed, before, reviewed, entered, after, terms, today)
     review_keeps_share(name, supplier, before, reviewed, terms, today)
-    review_keeps_share(name, supplier, entered, after, terms, today)
   }
 }

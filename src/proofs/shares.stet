@@ -85,8 +85,6 @@ pub proof fn gains_one_more(
 proof fn fewer_cost_less(fewer: Share, more: Share) {
   require fewer.source == more.source and fewer.pieces <= more.pieces
   claim fewer.cents() <= more.cents()
-
-  prove fewer.packs() <= more.packs()
 }
 
 // A share that has been sent is gone, and the other is no larger and no more urgent.
