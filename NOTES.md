@@ -5,6 +5,9 @@
   shrinks to what's still missing in the same round. If that's nothing, its refusals lapse, so a later
   need isn't moved. If both leave in one round, both are bought, since they're worked out before either
   leaves. The alternative is to drop the remainder's line then.
+- **What of refusals that were saved with no count of the pieces?** The earliest builds saved them so,
+  and rule 8 then has nothing to go by. All that's missing goes to the next source, as it did in those
+  builds, until it's ordered or there's another cut. A `retry` sends it all to the first instead.
 
 ## Rules that must always hold
 1. We only order whole packs, at least the supplier's minimum, and no more packs than that takes.
@@ -45,8 +48,6 @@
   go on its line. The other line neither takes nor clears them. They lapse when nothing is missing.
 - If every source has declined, they're asked again only after a `retry`, or when more is missing than
   the declined pieces that are still needed. Then the first is asked for all of it, and that's reported.
-- The earliest builds saved refusals with no count of the pieces. All that's missing then counts as
-  declined, until it's ordered or there's another cut or a `retry`.
 - A delivery for no open line is shelved and reported. A reply for no open line is rejected.
 - A part that isn't in the catalog is tracked, and reported if it's short.
 - A problem is reported when it appears or changes, and again each day. Dipping into the safety stock
