@@ -1,10 +1,14 @@
 # Notes
 
 ## Open questions about the spec
-- **What if the other line's rounding covers the remainder?** If that line leaves first, the remainder
-  shrinks to what's still missing in the same round. If that's nothing, its refusals lapse, so a later
-  need isn't moved. If both leave in one round, both are bought, since they're worked out before either
-  leaves. The alternative is to drop the remainder's line then.
+- **Should the other line's spare pieces replace a remainder that would come sooner?** They do, since
+  only what's still missing is moved, and late stock isn't bought again. Say 30 cut bolts wait for a fast
+  source, and a job needs 1 more a day later. If the slow first source's minimum of 20 leaves first, only
+  11 are moved, and the first job is 19 short for a day. That's reported as running out. The alternative
+  is to send the remainder's basket in the same round, early and in full.
+- **What if the other line's rounding covers the whole remainder?** If that line leaves first, the
+  refusals lapse in the same round, since nothing is missing. If both leave in one round, both are
+  bought, since they're worked out before either leaves. The alternative is to drop the remainder's line.
 - **What of refusals that were saved with no count of the pieces?** The earliest builds saved them so,
   and rule 8 then has nothing to go by. All that's missing goes to the next source, as it did in those
   builds, until it's ordered or there's another cut. A `retry` sends it all to the first instead.

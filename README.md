@@ -78,6 +78,9 @@ preferred source that hasn't declined it, in that source's packs and minimum. Wh
 that rounded line stays with the part's first source. So a part can be in two baskets, and `status` shows
 both. If both go to one supplier, they're one line, rounded once.
 
+If the first source's line leaves first, only what's still missing is moved. Its spare pieces may come
+later than the remainder would have, and if that leaves a job short, it's reported as running out.
+
 ## An unmatched delivery
     unmatched: 100 of bolt were shelved with no order, and may belong to H2, H1
 
@@ -130,7 +133,8 @@ Proved of each event, once it has been parsed (`Books.apply`, against src/outcom
 Proved of what a part puts in the baskets (`baskets.items_for`, against src/shares.stet):
 - What's missing is shared between its sources as "When a supplier cuts a line" says. If it has a source
   left, its one or two lines cover every missing piece.
-- If each line leaves on its last day, no day is short that it could have reached by leaving sooner.
+- If each line leaves on its last day, at the size that it has now, no day is short that it could have
+  reached by leaving sooner.
 
 Proved of each round's orders (`orders.place_ready`, against src/order_rules.stet):
 - Every line is whole packs, meets the minimum and covers its supplier's share. One pack fewer wouldn't

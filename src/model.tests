@@ -317,6 +317,10 @@ fn World.wishes_for(self, name: Str, part: Part) -> List<Wish> {
   [remainder, other]
 }
 
+fn World.wishes(self) -> List<Wish> {
+  @terms.parts.keys().flat_map(name => @wishes_for(name, @terms.parts[name]))
+}
+
 fn World.forget_refusals(edit self, part: Str) {
   @tried.swap_remove(part)
   @refused.swap_remove(part)
@@ -462,16 +466,14 @@ fn World.check_round(edit self) {
   @check_only_cuts_move(placed)
 
   @review_refusals()
-  var wishes = List<Wish>(), expected = List<Order>(), held = List<Wish>()
-  for name, part in @terms.parts { wishes.append(@wishes_for(name, part)) }
+  wishes = @wishes()
+  var expected = List<Order>()
   for name, supplier in copy @terms.suppliers {
     basket = wishes.filter(wish => wish.source.supplier == name)
     if basket.is_empty() { continue }
     ships_free = basket.sum(wish => wish.cents()) >= supplier.free_shipping.units
     if ships_free or basket.any(wish => wish.needed_on - wish.source.lead_days == @today) {
       expected.push(@send(name, basket, ships_free))
-    } else {
-      held.append(basket)
     }
   }
 
@@ -481,7 +483,7 @@ fn World.check_round(edit self) {
   expect placed == expected
   expect orders.place_ready(edit @real, @terms, @today).is_empty()
   @check_books()
-  @check_problems(held)
+  @check_problems(@wishes())
   @check_nothing_is_stranded()
 }
 
@@ -565,10 +567,16 @@ test "with enough notice and reliable suppliers, no job goes short and no stock 
   expect world.stock_on("nut", world.today) == 0 and world.stock_on("belt", world.today) == 2
 }
 
+// Counts what's on order and what's in the basket.
+fn World.pieces_from(self, supplier: Str) -> Int {
+  @open.filter(line => line.supplier == supplier).sum(line => line.total)
+    + @wishes().filter(wish => wish.source.supplier == supplier).sum(wish => wish.pieces())
+}
+
 type Bolts = Int where 1 <= it <= 300
 
 // This looks only at the harm too, with the part in two baskets that can leave in either order.
-test "with enough notice of a cut, no job goes short" (
+test "with enough notice of a cut, a job only goes short of late stock" (
   offers: [Offer; 2],
   thresholds: [Threshold; 3],
   cut_to: Percent,
@@ -583,6 +591,7 @@ test "with enough notice of a cut, no job goes short" (
   world.apply(:plan(:bolt, 30, job: 0, in_days: 30))
   world.apply(:order_by_hand(:bolt, 30, :acme, number: 0, in_days: 2))
   world.apply(:reduce(line: 0, percent: cut_to, in_days: none))
+  remainder = world.pieces_from("brix")
   for _ in 0..75 {
     for at, (left, planned_on, notice) in jobs {
       if planned_on != world.today { continue }
@@ -590,7 +599,11 @@ test "with enough notice of a cut, no job goes short" (
     }
 
     world.check_round()
-    expect world.stock_on("bolt", world.today) >= 0
+
+    // Acme's spare pieces stand in for as many of the remainder's, even if acme is slower.
+    replaced = remainder - world.pieces_from("brix")
+    may_be_late = if offers[0].lead_days > offers[1].lead_days { replaced } else { 0 }
+    expect world.stock_on("bolt", world.today) + may_be_late >= 0
     world.today += 1
   }
 }
