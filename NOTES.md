@@ -6,12 +6,6 @@
   source, and a job needs 1 more a day later. If the slow first source's minimum of 20 leaves first, only
   11 are moved, and the first job is 19 short for a day. That's reported as running out. The alternative
   is to send the remainder's basket in the same round, early and in full.
-- **What if the other line's rounding covers the whole remainder?** If that line leaves first, the
-  refusals lapse in the same round, since nothing is missing. If both leave in one round, both are
-  bought, since they're worked out before either leaves. The alternative is to drop the remainder's line.
-- **What of refusals that were saved with no count of the pieces?** The earliest builds saved them so,
-  and rule 8 then has nothing to go by. All that's missing goes to the next source, as it did in those
-  builds, until it's ordered or there's another cut. A `retry` sends it all to the first instead.
 
 ## Rules that must always hold
 1. We only order whole packs, at least the supplier's minimum, and no more packs than that takes.
@@ -50,6 +44,11 @@
   leaves, and "runs out" counts both.
 - Remainders that wait together are pooled, with their refusals. Refusals stay with the remainder, and
   go on its line. The other line neither takes nor clears them. They lapse when nothing is missing.
+- A remainder that the other line's rounding wholly covers in time lapses in the round that line leaves.
+  But two lines that leave together are both bought.
+- Refusals that the earliest builds saved have no count, so rule 8 has nothing to go by. All that's
+  missing goes to the next source, until it's ordered or there's another cut. A `retry` sends it all to
+  the first instead.
 - If every source has declined, they're asked again only after a `retry`, or when more is missing than
   the declined pieces that are still needed. Then the first is asked for all of it, and that's reported.
 - A delivery for no open line is shelved and reported. A reply for no open line is rejected.
