@@ -368,6 +368,130 @@ test "a part is in two baskets, and its remainder stays when the other leaves" w
   })
 }
 
+const slow_and_fast = `
+  {
+    "suppliers": {SUPPLIERS},
+    "parts": {
+      "bolt": {"sources": [
+        {"supplier": "acme", "pack": 50, "pack_price": 10, "lead_days": 20},
+        {"supplier": "brix", "pack": 10, "pack_price": 3, "lead_days": 3}
+      ]},
+      "nut": {"sources": [
+        {"supplier": "brix", "pack": 50, "pack_price": 5, "lead_days": 20},
+        {"supplier": "cobb", "pack": 10, "pack_price": 2, "lead_days": 3}
+      ]}
+    }
+  }
+  `
+
+fn list_suppliers(names: [Str]) {
+  listed = names.map(name => {
+    amount = if name == "acme" { 100 } else { 250 }
+    "\"{name}\": \{\"free_shipping\": {amount}}"
+  })
+
+  write_file("w/catalog.json", slow_and_fast.replace("SUPPLIERS", listed.join(", ")))
+}
+
+// Puts a part's jobs in the inbox, and a line of 100 that's due for the first and is cut to 70.
+fn cut_by_30(part: Str, supplier: Str, order: Str, jobs: [(Int, Str)]) {
+  var events: List<Text> = [
+    `"type":"ordered","quantity":100,`
+      + "\"order\":\"{order}\",\"supplier\":\"{supplier}\",\"date\":\"{jobs[0].1}\"",
+    `"type":"reduce","quantity":70,` + "\"order\":\"{order}\"",
+  ]
+  for at, (quantity, date) in jobs {
+    events.push(
+      `"type":"demand",` + "\"job\":\"J{at}\",\"quantity\":{quantity},\"date\":\"{date}\""
+    )
+  }
+
+  var lines = ""
+  for at, fields in events {
+    lines.add("\{\"id\":\"{part}{at + 1}\",\"part\":\"{part}\",{fields}}\n")
+  }
+
+  write_file("w/inbox/{part}.jsonl", lines)
+}
+
+const bolts_declined = "declined: acme won't deliver 30 of bolt on H1"
+
+test "a remainder leaves with the other line, whose spare pieces would come too late"
+    with scenarios {
+  with_tool(() => {
+    list_suppliers(["acme", "brix", "cobb"])
+    cut_by_30("bolt", "acme", "H1", [(100, "2027-03-11"), (5, "2027-03-22")])
+    expect run_command(once)
+      == printed(["saved: 4 new, 0 repeated, 0 rejected, up to bolt4", bolts_declined])
+    expect run_command("status w --today 2027-03-01").stdout
+      .contains("Basket for brix: 9.00 of 250.00, leaves by 2027-03-08\n")
+    expect run_command("status w --today 2027-03-02") == printed([
+      "Basket for acme: 10.00 of 100.00, ready to leave",
+      "part  quantity   cost  needed on   order by",
+      "bolt        50  10.00  2027-03-22  2027-03-02",
+      "",
+      "Basket for brix: 9.00 of 250.00, ready to leave",
+      "part  quantity  cost  needed on   order by",
+      "bolt        30  9.00  2027-03-11  2027-03-08",
+      "",
+      "On order",
+      "order  supplier  part  to come  due         confirmed",
+      "H1     acme      bolt       70  2027-03-11  yes",
+    ])
+    expect run_command("once w --today 2027-03-02") == printed([
+      "ordered: RO-000001 from acme, 1 line for 10.00 (urgent)",
+      "ordered: RO-000002 from brix, 1 line for 9.00 (urgent)",
+    ])
+  })
+}
+
+test "a remainder that would shrink leaves whole, in the catalog's order" with scenarios {
+  with_tool(() => {
+    list_suppliers(["brix", "acme", "cobb"])
+    cut_by_30("bolt", "acme", "H1", [(100, "2027-03-11"), (490, "2027-04-10")])
+    expect run_command(once) == printed([
+      "saved: 4 new, 0 repeated, 0 rejected, up to bolt4",
+      "ordered: RO-000001 from brix, 1 line for 9.00 (urgent)",
+      "ordered: RO-000002 from acme, 1 line for 100.00 (free_shipping)",
+      bolts_declined,
+    ])
+  })
+}
+
+test "a remainder waits if the other line costs no day anything" with scenarios {
+  cases: List<List<(Int, Str)>> = [
+    [(100, "2027-03-11"), (491, "2027-04-10")],  // The 21 that are left still take three packs.
+    [(100, "2027-03-21"), (490, "2027-04-10")],  // The other line comes on the day.
+    [(90, "2027-03-11"), (10, "2027-03-26"), (490, "2027-04-10")],  // The 20 that are left will do.
+  ]
+  jobs = cases[each(0..3)]
+  with_tool(() => {
+    list_suppliers(["acme", "brix", "cobb"])
+    cut_by_30("bolt", "acme", "H1", jobs)
+    expect run_command(once) == printed([
+      "saved: {jobs.size + 2} new, 0 repeated, 0 rejected, up to bolt{jobs.size + 2}",
+      "ordered: RO-000001 from acme, 1 line for 100.00 (free_shipping)",
+      bolts_declined,
+    ])
+  })
+}
+
+test "a basket that leaves for one remainder takes another part's along" with scenarios {
+  with_tool(() => {
+    list_suppliers(["cobb", "brix", "acme"])
+    cut_by_30("bolt", "acme", "H1", [(100, "2027-03-11"), (5, "2027-03-21")])
+    cut_by_30("nut", "brix", "H2", [(100, "2027-03-11"), (5, "2027-04-10")])
+    expect run_command(once) == printed([
+      "saved: 8 new, 0 repeated, 0 rejected, up to nut4",
+      "ordered: RO-000001 from cobb, 1 line for 6.00 (urgent)",
+      "ordered: RO-000002 from brix, 2 lines for 14.00 (urgent)",
+      "ordered: RO-000003 from acme, 1 line for 10.00 (urgent)",
+      bolts_declined,
+      "declined: brix won't deliver 30 of nut on H2",
+    ])
+  })
+}
+
 fn remove_state() {
   scenarios.main_host().run_function(() => {
     io.remove_tree("w/state") catch e { panic("{e}") }
