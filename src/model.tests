@@ -460,6 +460,47 @@ fn check_status(status: Str, leaving: [Order]) {
   expect ready == leaving.map(order => "Basket for {order.supplier}: {order.total}")
 }
 
+// Tries sending the part's other line by itself, and looks at what that does to the remainder.
+fn World.is_let_down(self, remainder: Wish, other: Wish) -> Bool {
+  var trial = copy self
+  _ = trial.send(other.source.supplier, [other], false)
+  trial.review_refusals()
+  part = @terms.parts[other.part]
+  left = trial.wishes_for(other.part, part).sum(wish => wish.pieces())
+  if left >= remainder.pieces() { return false }
+  for day in @today + remainder.source.lead_days..@today + other.source.lead_days {
+    if @stock_on(other.part, day) + left < part.safety_stock { return true }
+  }
+
+  false
+}
+
+fn World.ships_free(self, supplier: Str, wishes: [Wish]) -> Bool {
+  wishes.filter(wish => wish.source.supplier == supplier).sum(wish => wish.cents())
+    >= @terms.suppliers[supplier].free_shipping.units
+}
+
+fn World.suppliers_to_order_from(self, wishes: [Wish]) -> Set<Name> {
+  var leaving = Set<Name>()
+  for _ in 0..@terms.suppliers.size {
+    for wish in wishes {
+      is_taken_along = wish.takes_refusals and wishes.any(other => {
+        other.part == wish.part
+          and not other.takes_refusals
+          and leaving.has(other.source.supplier)
+          and @is_let_down(wish, other)
+      })
+
+      is_last_day = wish.needed_on - wish.source.lead_days == @today
+      if is_last_day or is_taken_along or @ships_free(wish.source.supplier, wishes) {
+        leaving.add(wish.source.supplier)
+      }
+    }
+  }
+
+  leaving
+}
+
 fn World.check_round(edit self) {
   status = views.status(@real, @terms, @today)
   placed = orders.place_ready(edit @real, @terms, @today)
@@ -467,14 +508,11 @@ fn World.check_round(edit self) {
 
   @review_refusals()
   wishes = @wishes()
+  leaving = @suppliers_to_order_from(wishes)
   var expected = List<Order>()
-  for name, supplier in copy @terms.suppliers {
+  for name in @terms.suppliers.keys().filter(each => leaving.has(each)) {
     basket = wishes.filter(wish => wish.source.supplier == name)
-    if basket.is_empty() { continue }
-    ships_free = basket.sum(wish => wish.cents()) >= supplier.free_shipping.units
-    if ships_free or basket.any(wish => wish.needed_on - wish.source.lead_days == @today) {
-      expected.push(@send(name, basket, ships_free))
-    }
+    expected.push(@send(name, basket, @ships_free(name, wishes)))
   }
 
   @review_refusals()
@@ -567,16 +605,10 @@ test "with enough notice and reliable suppliers, no job goes short and no stock 
   expect world.stock_on("nut", world.today) == 0 and world.stock_on("belt", world.today) == 2
 }
 
-// Counts what's on order and what's in the basket.
-fn World.pieces_from(self, supplier: Str) -> Int {
-  @open.filter(line => line.supplier == supplier).sum(line => line.total)
-    + @wishes().filter(wish => wish.source.supplier == supplier).sum(wish => wish.pieces())
-}
-
 type Bolts = Int where 1 <= it <= 300
 
 // This looks only at the harm too, with the part in two baskets that can leave in either order.
-test "with enough notice of a cut, a job only goes short of late stock" (
+test "with enough notice of a cut, no job goes short" (
   offers: [Offer; 2],
   thresholds: [Threshold; 3],
   cut_to: Percent,
@@ -591,7 +623,6 @@ test "with enough notice of a cut, a job only goes short of late stock" (
   world.apply(:plan(:bolt, 30, job: 0, in_days: 30))
   world.apply(:order_by_hand(:bolt, 30, :acme, number: 0, in_days: 2))
   world.apply(:reduce(line: 0, percent: cut_to, in_days: none))
-  remainder = world.pieces_from("brix")
   for _ in 0..75 {
     for at, (left, planned_on, notice) in jobs {
       if planned_on != world.today { continue }
@@ -599,11 +630,43 @@ test "with enough notice of a cut, a job only goes short of late stock" (
     }
 
     world.check_round()
+    expect world.stock_on("bolt", world.today) >= 0
+    world.today += 1
+  }
+}
 
-    // Acme's spare pieces stand in for as many of the remainder's, even if acme is slower.
-    replaced = remainder - world.pieces_from("brix")
-    may_be_late = if offers[0].lead_days > offers[1].lead_days { replaced } else { 0 }
-    expect world.stock_on("bolt", world.today) + may_be_late >= 0
+// Each supplier is one part's slow first source and another's fast second, so a basket can take
+// others along, and they can wait for each other in a ring.
+test "with three parts cut, and their sources in a ring, no job goes short" (
+  offers: [(Offer, Offer); 3],
+  cuts: [(Percent, Which); 3],
+  jobs: [(Few, Which, Lead); 6],
+) {
+  var world = World {}
+  for at, item in Item.all {
+    (one, another) = offers[at]
+    (first, second) = (Vendor.all[at], Vendor.all[(at + 1) % 3])
+    slow = Offer { ..one, vendor: first, lead_days: 10 - one.lead_days / 3 }
+    fast = Offer { ..another, vendor: second, lead_days: another.lead_days / 3 }
+    world.change_catalog(:list(item, Listing { safety_stock: 0, offers: [slow, fast] }))
+    world.change_catalog(:set_free_shipping(first, 5_000))
+
+    (percent, later) = cuts[at]
+    world.apply(:plan(item, 30, job: 0, in_days: 12 + later))
+    world.apply(:order_by_hand(item, 30, first, number: 0, in_days: 2))
+    world.apply(:reduce(line: world.open.size - 1, percent: percent, in_days: none))
+  }
+
+  for _ in 0..25 {
+    for at, (few, planned_on, later) in jobs {
+      if planned_on != world.today { continue }
+      item = Item.all[at % 3]
+      day = planned_on + 10 + later
+      world.plan(Job { part: item.name, number: at + 1, day, left: few * item.pieces })
+    }
+
+    world.check_round()
+    for item in Item.all { expect world.stock_on(item.name, world.today) >= 0 }
     world.today += 1
   }
 }

@@ -5,6 +5,7 @@ import ./books { Books }
 import ./catalog { Catalog, Source }
 import ./needs
 import ./orders { Order, OrderLine }
+import ./projection { level_on }
 import ./shares { Share }
 import ./sourcing
 import ./stock { Line, Stock }
@@ -155,6 +156,24 @@ pub spec fn keeps_its_source(
   } else {
     next == part.sources.first()
   }
+}
+
+// This doesn't go by which baskets leave. What's on order after the round, with what can still be
+// sent in time, does as much to keep `day` from being short as the remainder could have done.
+pub spec fn is_still_covered(
+  name: Name,
+  day: Int,
+  before: Books,
+  after: Books,
+  terms: Catalog,
+  today: Day,
+) -> Bool {
+  earlier = before.stocks.get(name) else return true
+  part = terms.parts.get(name) else return true
+  now = after.stocks.get(name) else return false
+  remainder = shares.pieces_within(day - today, shares.next_share(earlier, part))
+  level_on(now, day) + shares.pieces_in_reach(day, now, part, today)
+    >= min(level_on(earlier, day) + remainder, part.safety_stock)
 }
 
 pub spec fn has_no_refusals(name: Name, state: Books) -> Bool {

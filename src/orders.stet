@@ -76,6 +76,11 @@ pub fn place_ready(edit state: Books, terms: Catalog, today: Day) -> List<Order>
 
   claim every name: Name, supplier: Name { is_rightly_held(name, supplier, state, terms, today) }
 
+  // A part's other line leaving first never costs a day that the remainder would have covered.
+  claim every name: Name, day: Int {
+    order_rules.is_still_covered(name, day, old state, state, terms, today)
+  }
+
   // A round can't get rid of a need by passing over its source.
   claim every name: Name {
     order_rules.keeps_its_source(name, result, old state, state, terms)

@@ -74,6 +74,6 @@ pub spec fn pieces_in_reach(day: Int, part: Stock, terms: Part, today: Day) -> I
     + pieces_within(day - today, kept_share(part, terms))
 }
 
-spec fn pieces_within(days: Int, waiting: Share?) -> Int {
+pub spec fn pieces_within(days: Int, waiting: Share?) -> Int {
   if waiting is some(share) and share.source.lead_days <= days { share.quantity() } else { 0 }
 }
