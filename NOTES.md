@@ -1,17 +1,19 @@
 # Notes
 
 ## Open questions about the spec
-- **Should the other line's spare pieces replace a remainder that would come sooner?** They do, since
-  only what's still missing is moved, and late stock isn't bought again. Say 30 cut bolts wait for a fast
-  source, and a job needs 1 more a day later. If the slow first source's minimum of 20 leaves first, only
-  11 are moved, and the first job is 19 short for a day. That's reported as running out. The alternative
-  is to send the remainder's basket in the same round, early and in full.
+- **Should a remainder also leave for a day on or after the one that the other line is due?** It doesn't.
+  Such a day can only be short if another open line comes too late for it, and late stock isn't bought
+  again. Say a job needs 75, 40 are on order for long after, and 30 that were cut are waiting. The other
+  line's pack of 50 leaves first and comes in time, so the remainder lapses. The job is 25 short, which is
+  reported, though both lines together would have covered it. So rule 10 goes by what the remainder
+  would have covered by itself. The alternative is to send it early here too.
 
 ## Rules that must always hold
 1. We only order whole packs, at least the supplier's minimum, and no more packs than that takes.
 2. What we've already ordered, confirmed or not, is never ordered again.
 3. A basket is never held past the last day on which ordering would prevent a shortage.
-4. A basket leaves once it ships free, and until then it waits for as long as it safely can.
+4. A basket leaves once it ships free, and until then it waits for as long as it safely can. It only
+   leaves before its last day to go with a part's other line, as README.md says.
 5. What a supplier won't deliver goes to the next source, or we're told. It's never just dropped.
 6. A crash or a resent event never counts a movement twice, loses one that was saved, or sends an
    order twice.
@@ -20,6 +22,8 @@
    packs and minimum.
 9. With a part in two baskets, every missing piece is still in a basket or reported, and rules 2 and 3
    hold for both.
+10. A part's other line leaving first never makes a day short that the waiting remainder would have
+    covered.
 
 ## Other rules
 - A supplier's minimum is the fewest pieces of a part that it sells on one line.
@@ -46,6 +50,7 @@
   go on its line. The other line neither takes nor clears them. They lapse when nothing is missing.
 - A remainder that the other line's rounding wholly covers in time lapses in the round that line leaves.
   But two lines that leave together are both bought.
+- Baskets that would only take each other along all wait, until one of them has a reason of its own.
 - Refusals that the earliest builds saved have no count, so rule 8 has nothing to go by. All that's
   missing goes to the next source, until it's ordered or there's another cut. A `retry` sends it all to
   the first instead.

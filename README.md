@@ -78,8 +78,15 @@ preferred source that hasn't declined it, in that source's packs and minimum. Wh
 that rounded line stays with the part's first source. So a part can be in two baskets, and `status` shows
 both. If both go to one supplier, they're one line, rounded once.
 
-If the first source's line leaves first, only what's still missing is moved. Its spare pieces may come
-later than the remainder would have, and if that leaves a job short, it's reported as running out.
+If that other line leaves first, its spare pieces count, and only what's still missing is moved. But they
+may come too late. So the remainder's basket leaves in the same round, whole and at its present size, if
+both of these hold:
+- The remainder's line would otherwise get smaller, after rounding, or go.
+- With only what would be left of it, a day that it could reach if sent today would end below the safety
+  stock, before the other line is due.
+
+That order is `urgent` unless it ships free, and `status` calls its basket "ready to leave". If the basket
+has another part's other line, the same holds for that part's remainder.
 
 ## An unmatched delivery
     unmatched: 100 of bolt were shelved with no order, and may belong to H2, H1

@@ -2,6 +2,7 @@
 // worked out from the books each time, so a need that goes away also leaves its basket.
 part proofs/baskets
 
+import graph
 import ./books { Books }
 import ./catalog { Catalog, Part, Source }
 import ./needs { Need }
@@ -9,9 +10,10 @@ import ./projection { level_on }
 import ./shares { Share }
 import ./sourcing
 import ./stock { Line, Stock }
-import ./units { Day, Money, Name }
+import ./units { Day, Money, Name, Quantity }
 
-pub data Item { part: Name, source: Source, need: Need }
+// `takes_along` is the supplier of the part's remainder, if this line mustn't leave before that.
+pub data Item { part: Name, source: Source, need: Need, takes_along: Name? = none }
 
 pub fn Item.cost_in_cents(self) -> i128 { @source.cost_in_cents(@need.quantity) }
 
@@ -33,6 +35,7 @@ pub spec fn Item.is_share_of(self, stock: Stock, part: Part, today: Day) -> Bool
     and @need.quantity == share.quantity()
     and @cost_in_cents() == share.cents()
     and (@need.send_by <= today) == share.is_last_day(stock, part, today)
+    and @takes_along == shares.taken_along(stock, part, @source.supplier, today)
 }
 
 // How many pieces will have come by `day`, if each item leaves on its last day.
@@ -93,7 +96,29 @@ pub fn items_for(name: Name, stock: Stock, part: Part, today: Day) -> List<Item>
   }
 
   rest = needs.find(expected, part.safety_stock, first, today) else return [remainder]
-  [remainder, Item { part: name, source: first, need: rest }]
+  other = Item { part: name, source: first, need: rest }
+  if not would_let_down(other, remainder, stock, part.safety_stock, today) {
+    return [remainder, other]
+  }
+
+  [remainder, Item { ..other, takes_along: source.supplier }]
+}
+
+// If the other line leaves first, its spare pieces stand in for some of the remainder's. Returns
+// whether they'd come too late for that.
+fn would_let_down(
+  other: Item,
+  remainder: Item,
+  stock: Stock,
+  safety_stock: Quantity,
+  today: Day,
+) -> Bool {
+  missing = needs.unordered(stock, safety_stock) - other.need.quantity
+  left = if missing > 0 { remainder.source.order_quantity(missing) } else { 0 }
+  if left >= remainder.need.quantity { return false }
+  earliest = today + remainder.source.lead_days
+  projection.first_day_below(stock, safety_stock - left, earliest) is some(day)
+    and day < today + other.source.lead_days
 }
 
 pub data Basket { supplier: Name, free_shipping: Money, items: List<Item> }
@@ -108,9 +133,10 @@ pub fn Basket.total_in_cents(self) -> i128 {
 
 pub type Reason = free_shipping | urgent
 
-// Returns why the basket leaves today, or none if it's held.
+// Returns why the basket leaves today, or none if it can wait as long as the others do.
 pub fn Basket.reason_to_leave(self, today: Day) -> Reason? {
-  // A basket is held exactly when it's under the amount, and all of its parts can wait.
+  // A basket has no reason of its own exactly when it's under the amount, and all of its parts can
+  // wait.
   claim (result is none)
     == (@total_in_cents() < @free_shipping.units
       and every item in @items { item.need.send_by > today })
@@ -118,6 +144,37 @@ pub fn Basket.reason_to_leave(self, today: Day) -> Reason? {
 
   if @total_in_cents() >= @free_shipping.units { return :free_shipping }
   if @items.any(item => item.need.send_by <= today) { :urgent } else { none }
+}
+
+// Returns the suppliers whose baskets leave today. Those are the ones with a reason of their own,
+// the ones that they take along, and so on.
+pub fn leaving(baskets: [Basket], today: Day) -> Set<Name> {
+  proved require every i in 0..baskets.size, j in 0..i {
+    baskets[i].supplier != baskets[j].supplier
+  }
+
+  claim every basket in baskets {
+    basket.reason_to_leave(today) is none or result.has(basket.supplier)
+  }
+
+  claim every basket in baskets, item in basket.items {
+    if result.has(basket.supplier) and item.takes_along is some(supplier) { result.has(supplier) }
+  }
+
+  // Each goes back to one with a reason of its own, so baskets that only wait for each other stay.
+  claim every at, supplier in result.keys() {
+    any basket in baskets {
+      (basket.supplier == supplier and basket.reason_to_leave(today) is not none)
+        or (result.keys()[..at].has(basket.supplier)
+          and any item in basket.items { item.takes_along == supplier })
+    }
+  }
+
+  ready = baskets.filter(basket => basket.reason_to_leave(today) is not none)
+  taken_along =
+    Map.of(baskets, basket => (basket.supplier, basket.items.filter_map(item => item.takes_along)))
+
+  graph.reachable(ready.map(basket => basket.supplier), supplier => taken_along[supplier])
 }
 
 // Returns the share of a part that's waiting to be ordered from a supplier.

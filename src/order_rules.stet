@@ -67,20 +67,41 @@ pub spec fn is_urgent(
   share.is_last_day(before.stocks[name], terms.parts[name], today)
 }
 
-// An order's total is the sum of its lines. It only leaves if that ships free or a line can't wait,
-// and it says which.
+pub spec fn taken_along(
+  name: Name,
+  supplier: Name,
+  before: Books,
+  terms: Catalog,
+  today: Day,
+) -> Name? {
+  shares.taken_along(try before.stocks.get(name), try terms.parts.get(name), supplier, today)
+}
+
+// An order's total is the sum of its lines, and its reason says whether that ships free.
 pub spec fn is_rightly_sent(order: Order, before: Books, terms: Catalog, today: Day) -> Bool {
   supplier = terms.suppliers.get(order.supplier) else return false
   cents = order.lines.sum(line => cents_for(line, order.supplier, before, terms))
   not order.lines.is_empty()
     and order.date.day_number() == today
     and units.shows_cents(order.total, cents)
-    and if cents >= supplier.free_shipping.units {
-      order.reason == :free_shipping
-    } else {
-      order.reason == :urgent
-        and any line in order.lines { is_urgent(line.part, order.supplier, before, terms, today) }
-    }
+    and order.reason == if cents >= supplier.free_shipping.units { :free_shipping } else { :urgent }
+}
+
+// The order ships free, or has a line at its last day.
+pub spec fn has_own_reason(order: Order, before: Books, terms: Catalog, today: Day) -> Bool {
+  order.reason == :free_shipping
+    or any line in order.lines { is_urgent(line.part, order.supplier, before, terms, today) }
+}
+
+// A remainder that's waiting for `supplier` has to leave if the basket for `other` does.
+pub spec fn is_taken_along_by(
+  supplier: Name,
+  other: Name,
+  before: Books,
+  terms: Catalog,
+  today: Day,
+) -> Bool {
+  any name: Name { taken_along(name, other, before, terms, today) == supplier }
 }
 
 // The open line says what the supplier was sent.

@@ -8,7 +8,7 @@ import ./books { Books }
 import ./catalog { Catalog, Part }
 import ./order_rules {
   has_line_for_each, has_order_for, has_same_lines, has_same_shelf_and_demand, is_booked,
-  is_line_right, is_rightly_held, is_urgent, share_of,
+  is_line_right, is_rightly_held, is_taken_along_by, is_urgent, share_of,
 }
 import ./shares { Share }
 import ./sourcing
@@ -41,6 +41,19 @@ pub fn place_ready(edit state: Books, terms: Catalog, today: Day) -> List<Order>
   }
 
   claim every order in result { order_rules.is_rightly_sent(order, old state, terms, today) }
+
+  // A basket only leaves for a reason of its own or to go with another, and then it always does.
+  claim every order in result {
+    order_rules.has_own_reason(order, old state, terms, today) or any other in result {
+      is_taken_along_by(order.supplier, other.supplier, old state, terms, today)
+    }
+  }
+
+  claim every order in result, supplier: Name {
+    if is_taken_along_by(supplier, order.supplier, old state, terms, today) {
+      has_order_for(supplier, result)
+    }
+  }
 
   claim every order in result, line in order.lines {
     order_rules.moves_only_cut(line, order.supplier, old state, terms)
@@ -101,6 +114,7 @@ pub fn place_ready(edit state: Books, terms: Catalog, today: Day) -> List<Order>
     review_keeps_share(name, supplier, old state, reviewed, terms, today)
   }
 
+  leaving = baskets.leaving(collected, today)
   var placed = List<Order>()
   for at, basket in collected {
     invariant state.orders_placed == old state.orders_placed + placed.size
@@ -118,7 +132,8 @@ pub fn place_ready(edit state: Books, terms: Catalog, today: Day) -> List<Order>
         or is_rightly_held(item.part, collected[i].supplier, reviewed, terms, today)
     }
 
-    reason = basket.reason_to_leave(today) else continue
+    if not leaving.has(basket.supplier) { continue }
+    reason = basket.reason_to_leave(today) else :urgent  // It's being taken along.
     spec so_far = state
     sent = place(edit state, basket, reason, today)
     proof order_is_right(sent, basket, old state, reviewed, terms, today)

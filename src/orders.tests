@@ -1,4 +1,5 @@
 import ./factory { hear, terms, want }
+import ./problems
 
 // Places the day's orders, and describes each in a line.
 fn sent(edit state: Books, today: Day) -> List<Text> {
@@ -208,4 +209,78 @@ test "a remainder that was saved with no count is still moved" {
   var state = with_bolts_cut()
   state.stocks["bolt"].unsourced = each(none, 0)
   expect sent(edit state, 42) == ["brix urgent 30.00: 50 bolt"]
+}
+
+// A part takes 20 days from its first source, in packs of 50, and 3 days from its second.
+fn slow_and_fast(first: Name, second: Name) -> Part {
+  Part {
+    sources: [
+      catalog.Source { supplier: first, pack: 50, pack_price: 10, lead_days: 20 },
+      catalog.Source { supplier: second, pack: 10, pack_price: 3, lead_days: 3 },
+    ],
+  }
+}
+
+fn order_by_hand(edit state: Books, part: Str, order: Str, supplier: Str, quantity: Int, due: Day) {
+  hear(
+    edit state,
+    part,
+    `"type":"ordered",`
+      + "\"order\":\"{order}\",\"supplier\":\"{supplier}\","
+      + "\"quantity\":{quantity},\"date\":\"{units.format_day(due)}\"",
+  )
+}
+
+fn refuse_30(edit state: Books, part: Str, supplier: Str) {
+  order_by_hand(edit state, part, "P1", supplier, 30, 0)
+  hear(edit state, part, `"type":"refuse","order":"P1"`)
+}
+
+fn suppliers_sent(edit state: Books, prices: Catalog, today: Day) -> List<Name> {
+  place_ready(edit state, prices, today).map(order => order.supplier)
+}
+
+test "two baskets that would take each other along wait until one has a reason to leave" {
+  var state = Books {}, ring = terms()
+  for (part, first, second) in [("bolt", "acme", "brix"), ("nut", "brix", "acme")] {
+    ring.parts[part] = slow_and_fast(first, second)
+    refuse_30(edit state, part, first)
+    want(edit state, part, 30, 10)
+    want(edit state, part, 5, 60)
+  }
+
+  for day in 0..7 { expect suppliers_sent(edit state, ring, day) == [] }
+  expect suppliers_sent(edit state, ring, 7) == ["acme", "brix"]
+}
+
+test "a remainder is taken along for a day that's only below the safety stock" {
+  var state = Books {}, prices = terms()
+  prices.parts["bolt"] = Part { ..slow_and_fast("acme", "brix"), safety_stock: 40 }
+  hear(edit state, "bolt", `"type":"recount","quantity":40`)
+  refuse_30(edit state, "bolt", "acme")
+  want(edit state, "bolt", 30, 19)
+  want(edit state, "bolt", 5, 20)
+  expect suppliers_sent(edit state, prices, 0) == ["acme", "brix"]
+}
+
+test "a remainder isn't taken along for a day that it can't reach" {
+  var state = Books {}, prices = terms()
+  prices.parts["bolt"] = slow_and_fast("acme", "brix")
+  refuse_30(edit state, "bolt", "acme")
+  order_by_hand(edit state, "bolt", "P2", "acme", 30, 3)
+  want(edit state, "bolt", 30, 2)
+  want(edit state, "bolt", 35, 20)
+  expect suppliers_sent(edit state, prices, 0) == ["acme"]
+  expect state.stocks["bolt"].declined_by.is_empty()
+}
+
+// This is NOTES.md's open question.
+test "a remainder isn't taken along for a day after the other line is due" {
+  var state = Books {}, prices = terms()
+  prices.parts["bolt"] = slow_and_fast("acme", "brix")
+  refuse_30(edit state, "bolt", "acme")
+  order_by_hand(edit state, "bolt", "P2", "acme", 40, 60)
+  want(edit state, "bolt", 75, 20)
+  expect suppliers_sent(edit state, prices, 0) == ["acme"]
+  expect problems.find(state, prices, 0) == [:runs_out(part: "bolt", day: 20)]
 }

@@ -75,7 +75,7 @@ test "a line is overdue from the day after it was due" {
   expect reported(edit state, 6) == ["overdue: 200 of bolt on RO-000001, due 1970-01-06"]
 }
 
-test "a job is warned if the other line's spare pieces replace its remainder, and come later" {
+test "a job doesn't run out for the other line's spare pieces, which would come later" {
   var state = Books {}, quick = terms()
   quick.parts["bolt"].sources[1] = catalog.Source { supplier: "brix", pack_price: 1, lead_days: 0 }
   want(edit state, "bolt", 200, 50)
@@ -84,8 +84,8 @@ test "a job is warned if the other line's spare pieces replace its remainder, an
   want(edit state, "bolt", 1, 51)
   expect find(state, quick, 46).is_empty()
 
-  // Acme's minimum is 20, which come on day 51, so only 11 of the 30 are still missing.
-  expect orders.place_ready(edit state, quick, 46)[0].lines[0].quantity == 20
-  expect find(state, quick, 46) == [:runs_out(part: "bolt", day: 50)]
-  expect orders.place_ready(edit state, quick, 50)[0].lines[0].quantity == 11
+  // Acme's minimum is 20, which come on day 51, and would leave only 11 of the 30 for day 50.
+  expect orders.place_ready(edit state, quick, 46).map(order => order.lines[0].quantity) == [20, 30]
+  expect find(state, quick, 46).is_empty()
+  expect orders.place_ready(edit state, quick, 50).is_empty()
 }

@@ -62,6 +62,26 @@ pub spec fn share_for(part: Stock, terms: Part, supplier: Name) -> Share? {
   if kept.source.supplier == supplier { kept } else { none }
 }
 
+// How large the remainder's line would be, once the other line had left without it.
+pub spec fn quantity_left(moved: Share, kept: Share) -> Int {
+  pieces = moved.quantity() + kept.pieces - kept.quantity()
+  if pieces <= 0 { 0 } else { Share { source: moved.source, pieces }.quantity() }
+}
+
+// The supplier whose basket has to leave with `supplier`'s, for this part. That's the remainder's,
+// if the other line would make it smaller, and come too late for a day that's then short.
+pub spec fn taken_along(part: Stock, terms: Part, supplier: Name, today: Day) -> Name? {
+  moved = try next_share(part, terms)
+  kept = try kept_share(part, terms)
+  left = quantity_left(moved, kept)
+  is_let_down = left < moved.quantity()
+    and any day in today + moved.source.lead_days..today + kept.source.lead_days {
+      level_on(part, day) + left < terms.safety_stock
+    }
+
+  if kept.source.supplier == supplier and is_let_down { moved.source.supplier } else { none }
+}
+
 // A part that every source has declined is in no basket until its refusals have been reviewed.
 pub spec fn waiting_share(part: Stock, terms: Part, supplier: Name) -> Share? {
   if sourcing.next_source(part, terms) is none { none } else { share_for(part, terms, supplier) }

@@ -13,14 +13,16 @@ import ./units { Day, format_cents, format_day }
 // Shows the books as the next round will see them, since the catalog may be newer than they are.
 pub fn status(take state: Books, terms: Catalog, today: Day) -> Text {
   orders.review_declines(edit state, terms)
-  sections = baskets.collect(state, terms, today).map(basket => basket_table(basket, today))
+  collected = baskets.collect(state, terms, today)
+  leaving = baskets.leaving(collected, today)
+  sections = collected.map(basket => basket_table(basket, leaving.has(basket.supplier)))
     + [open_lines_table(state), problem_list(state, terms, today)]
   shown = sections.filter(section => not section.is_empty())
   if shown.is_empty() { "Nothing is needed or on order.\n" } else { shown.join("\n") }
 }
 
-fn basket_table(basket: Basket, today: Day) -> Text {
-  leaves = if basket.reason_to_leave(today) is none {
+fn basket_table(basket: Basket, is_leaving: Bool) -> Text {
+  leaves = if not is_leaving {
     last_day = basket.items.map(item => item.need.send_by).min() else panic("a basket has an item")
     "leaves by {format_day(last_day)}"
   } else {
