@@ -2,7 +2,7 @@
 A worker that turns stock movements into supplier orders. It projects each part's stock by day, and
 collects what's short in a basket for each supplier. A basket leaves when it ships free, or on the
 last day that its most urgent part can be ordered. What a supplier won't deliver goes to the next
-source, or is reported.
+source, whose basket may then have to leave sooner, or is reported.
 
 ## Try it
 Build it with `stet release`, and put out/main on your path as `reorder`. Then, from this folder:
@@ -158,8 +158,14 @@ Proved of each round's orders (`orders.place_ready`, against src/order_rules.ste
   (`sourcing.review`).
 - A reordered remainder takes its refusals to its new line, and the other line neither takes nor clears
   them (`orders.place`). A remainder that's still missing keeps its source until it's ordered.
-- No line is left in a basket at its last day to order, and no basket is left that would ship free. An
-  order only leaves if it ships free or has a line at its last day, and it says which.
+- No line is left in a basket at its last day to order, and no basket is left that would ship free.
+- A remainder's basket leaves with the part's other line whenever "When a supplier cuts a line" says so.
+  Any other order ships free or has a line at its last day. Its reason says whether it ships free.
+  Baskets that would only take each other along all stay (`baskets.leaving`).
+- The other line leaving first costs no day what the remainder would have covered. With what's on order
+  and what can still be sent in time, each day reaches the safety stock, or has as much as the whole
+  remainder alone would have given it. That leaves out a day that needed the spare pieces of both lines,
+  because a third is late (NOTES.md).
 - Due dates, costs and totals follow from the catalog, and orders are numbered on from the last.
 
 Proved of the problems (src/problems.stet):
@@ -180,7 +186,8 @@ Only tested:
 - Overdue lines, and that no problem is a false alarm.
 - Whole histories. Generated ones have every kind of event, and catalogs that change. After each round
   they compare the whole orders, the books and the problems with a plain model, and the baskets that
-  `status` called ready with those that left.
+  `status` called ready with those that left. In those that give enough notice of a cut, no job goes
+  short.
 - Saving and loading. Through simulated kills, power cuts and disk errors, no event counts twice, none
   that was called saved is lost, no order is sent twice, and a refusal is reported and moved once.
 - That no waiting order or report is replaced after state/ has been removed.

@@ -113,8 +113,18 @@ fn would_let_down(
   safety_stock: Quantity,
   today: Day,
 ) -> Bool {
+  proved require other.need.quantity > 0
+  spec pieces = safety_stock - needs.final_level(stock) - other.need.quantity
+  spec quantity = shares.quantity_for(remainder.source, pieces)
+  claim result
+    == (quantity < remainder.need.quantity
+      and any day in today + remainder.source.lead_days..today + other.source.lead_days {
+        level_on(stock, day) + quantity < safety_stock
+      })
+
   missing = needs.unordered(stock, safety_stock) - other.need.quantity
   left = if missing > 0 { remainder.source.order_quantity(missing) } else { 0 }
+  prove left == quantity
   if left >= remainder.need.quantity { return false }
   earliest = today + remainder.source.lead_days
   projection.first_day_below(stock, safety_stock - left, earliest) is some(day)
@@ -133,48 +143,100 @@ pub fn Basket.total_in_cents(self) -> i128 {
 
 pub type Reason = free_shipping | urgent
 
+// The basket ships free, or one of its parts can't wait.
+pub spec fn Basket.has_own_reason(self, today: Day) -> Bool {
+  price_of(@items) >= @free_shipping.units or any item in @items { item.need.send_by <= today }
+}
+
 // Returns why the basket leaves today, or none if it can wait as long as the others do.
 pub fn Basket.reason_to_leave(self, today: Day) -> Reason? {
-  // A basket has no reason of its own exactly when it's under the amount, and all of its parts can
-  // wait.
-  claim (result is none)
-    == (@total_in_cents() < @free_shipping.units
-      and every item in @items { item.need.send_by > today })
+  claim (result is not none) == @has_own_reason(today)
   claim (result == :free_shipping) == (@total_in_cents() >= @free_shipping.units)
 
   if @total_in_cents() >= @free_shipping.units { return :free_shipping }
   if @items.any(item => item.need.send_by <= today) { :urgent } else { none }
 }
 
+pub spec fn Basket.takes_along(self, supplier: Name) -> Bool {
+  any item in @items { item.takes_along == supplier }
+}
+
+pub spec fn has_all_taken_along(suppliers: Set<Name>, baskets: [Basket]) -> Bool {
+  every basket in baskets, other: Name {
+    if suppliers.has(basket.supplier) and basket.takes_along(other) { suppliers.has(other) }
+  }
+}
+
+// Each supplier's basket has a reason of its own, or is taken along by an earlier one's. So baskets
+// that would only take each other along aren't among them.
+pub spec fn go_back_to_own_reasons(suppliers: [Name], baskets: [Basket], today: Day) -> Bool {
+  every at, supplier in suppliers {
+    (any basket in baskets { basket.supplier == supplier and basket.has_own_reason(today) })
+      or any earlier in 0..at, basket in baskets {
+        basket.supplier == suppliers[earlier] and basket.takes_along(supplier)
+      }
+  }
+}
+
 // Returns the suppliers whose baskets leave today. Those are the ones with a reason of their own,
 // the ones that they take along, and so on.
 pub fn leaving(baskets: [Basket], today: Day) -> Set<Name> {
-  proved require every i in 0..baskets.size, j in 0..i {
-    baskets[i].supplier != baskets[j].supplier
-  }
-
   claim every basket in baskets {
-    basket.reason_to_leave(today) is none or result.has(basket.supplier)
+    if basket.has_own_reason(today) { result.has(basket.supplier) }
   }
 
-  claim every basket in baskets, item in basket.items {
-    if result.has(basket.supplier) and item.takes_along is some(supplier) { result.has(supplier) }
+  claim has_all_taken_along(result, baskets)
+  claim go_back_to_own_reasons(result.keys(), baskets, today)
+
+  ready = baskets.filter(basket => basket.reason_to_leave(today) is not none)
+  starts = ready.map(basket => basket.supplier)
+  prove every basket in baskets {
+    if basket.has_own_reason(today) { starts.has(basket.supplier) }
   }
 
-  // Each goes back to one with a reason of its own, so baskets that only wait for each other stay.
-  claim every at, supplier in result.keys() {
-    any basket in baskets {
-      (basket.supplier == supplier and basket.reason_to_leave(today) is not none)
-        or (result.keys()[..at].has(basket.supplier)
-          and any item in basket.items { item.takes_along == supplier })
+  prove every supplier in starts {
+    any basket in baskets { basket.supplier == supplier and basket.has_own_reason(today) }
+  }
+
+  taken_along = taken_along_by_supplier(baskets)
+  found = graph.reachable(starts, supplier => taken_along.get(supplier) else [])
+  prove every supplier in found.keys(), next in taken_along.get(supplier) else [] {
+    found.has(next)
+  }
+
+  prove every basket in baskets {
+    if found.has(basket.supplier) { found.keys().has(basket.supplier) }
+  }
+
+  prove every at, supplier in found.keys() {
+    starts.has(supplier) or any earlier in 0..at {
+      (taken_along.get(found.keys()[earlier]) else []).has(supplier)
     }
   }
 
-  ready = baskets.filter(basket => basket.reason_to_leave(today) is not none)
-  taken_along =
-    Map.of(baskets, basket => (basket.supplier, basket.items.filter_map(item => item.takes_along)))
+  found
+}
 
-  graph.reachable(ready.map(basket => basket.supplier), supplier => taken_along[supplier])
+// A supplier whose basket takes no other along has no entry.
+fn taken_along_by_supplier(baskets: [Basket]) -> Map<Name, List<Name>> {
+  claim every supplier: Name, other: Name {
+    (result.get(supplier) else []).has(other)
+      == any basket in baskets { basket.supplier == supplier and basket.takes_along(other) }
+  }
+
+  var found = Map<Name, List<Name>>()
+  for at, basket in baskets {
+    invariant every supplier: Name, other: Name {
+      (found.get(supplier) else []).has(other)
+        == any each in baskets[..at] { each.supplier == supplier and each.takes_along(other) }
+    }
+
+    others = basket.items.filter_map(item => item.takes_along)
+    prove every other: Name { others.has(other) == basket.takes_along(other) }
+    if not others.is_empty() { found.get_or_insert(basket.supplier, []).append(others) }
+  }
+
+  found
 }
 
 // Returns the share of a part that's waiting to be ordered from a supplier.

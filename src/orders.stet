@@ -10,6 +10,7 @@ import ./order_rules {
   has_line_for_each, has_order_for, has_same_lines, has_same_shelf_and_demand, is_booked,
   is_line_right, is_rightly_held, is_taken_along_by, is_urgent, share_of,
 }
+import ./projection { level_on }
 import ./shares { Share }
 import ./sourcing
 import ./stock { Line, Stock }
@@ -132,6 +133,8 @@ pub fn place_ready(edit state: Books, terms: Catalog, today: Day) -> List<Order>
         or is_rightly_held(item.part, collected[i].supplier, reviewed, terms, today)
     }
 
+    invariant are_sent(placed, collected[..at], leaving, old state, terms, today)
+
     if not leaving.has(basket.supplier) { continue }
     reason = basket.reason_to_leave(today) else :urgent  // It's being taken along.
     spec so_far = state
@@ -145,6 +148,32 @@ pub fn place_ready(edit state: Books, terms: Catalog, today: Day) -> List<Order>
     }
 
     placed.push(sent)
+  }
+
+  prove are_collected(collected, reviewed, terms, today)
+  prove are_sent(placed, collected, leaving, old state, terms, today)
+  prove every name: Name, supplier: Name {
+    leaves_with_other_line(name, supplier, placed, old state, terms, today)
+  } by {
+    remainder_is_taken_along(
+      name,
+      supplier,
+      placed,
+      collected,
+      leaving,
+      old state,
+      reviewed,
+      terms,
+      today,
+    )
+  }
+
+  prove every order in placed {
+    order_rules.has_own_reason(order, old state, terms, today) or any other in placed {
+      is_taken_along_by(order.supplier, other.supplier, old state, terms, today)
+    }
+  } by {
+    order_has_a_reason(order, placed, collected, leaving, old state, reviewed, terms, today)
   }
 
   // A line that was rounded up may cover some of a remainder that's still waiting.
@@ -167,6 +196,12 @@ pub fn place_ready(edit state: Books, terms: Catalog, today: Day) -> List<Order>
     order_rules.keeps_its_source(name, placed, old state, state, terms)
   } by {
     source_is_kept(name, placed, old state, reviewed, entered, state, terms, today)
+  }
+
+  prove every name: Name, day: Int {
+    order_rules.is_still_covered(name, day, old state, state, terms, today)
+  } by {
+    day_stays_covered(name, day, placed, old state, reviewed, entered, state, terms, today)
   }
 
   placed

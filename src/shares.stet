@@ -62,10 +62,9 @@ pub spec fn share_for(part: Stock, terms: Part, supplier: Name) -> Share? {
   if kept.source.supplier == supplier { kept } else { none }
 }
 
-// How large the remainder's line would be, once the other line had left without it.
-pub spec fn quantity_left(moved: Share, kept: Share) -> Int {
-  pieces = moved.quantity() + kept.pieces - kept.quantity()
-  if pieces <= 0 { 0 } else { Share { source: moved.source, pieces }.quantity() }
+// The size of a line for so many pieces, or 0 if none is needed.
+pub spec fn quantity_for(source: Source, pieces: Int) -> Int {
+  if pieces <= 0 { 0 } else { Share { source, pieces }.quantity() }
 }
 
 // The supplier whose basket has to leave with `supplier`'s, for this part. That's the remainder's,
@@ -73,7 +72,7 @@ pub spec fn quantity_left(moved: Share, kept: Share) -> Int {
 pub spec fn taken_along(part: Stock, terms: Part, supplier: Name, today: Day) -> Name? {
   moved = try next_share(part, terms)
   kept = try kept_share(part, terms)
-  left = quantity_left(moved, kept)
+  left = quantity_for(moved.source, terms.safety_stock - needs.final_level(part) - kept.quantity())
   is_let_down = left < moved.quantity()
     and any day in today + moved.source.lead_days..today + kept.source.lead_days {
       level_on(part, day) + left < terms.safety_stock

@@ -30,6 +30,180 @@ proof fn review_keeps_share(
     == is_urgent(name, supplier, before, terms, today)
 }
 
+proof fn review_keeps_taken_along(
+  name: Name,
+  supplier: Name,
+  before: Books,
+  after: Books,
+  terms: Catalog,
+  today: Day,
+) {
+  require is_reviewed(name, before, after, terms)
+  claim order_rules.taken_along(name, supplier, after, terms, today)
+    == order_rules.taken_along(name, supplier, before, terms, today)
+  claim if order_rules.taken_along(name, supplier, before, terms, today) is some(other) {
+    baskets.waiting_for(after, terms, name, supplier) is not none
+      and baskets.waiting_for(after, terms, name, other) is not none
+  }
+
+  if before.stocks.get(name) is some(earlier) and terms.parts.get(name) is some(part) {
+    now = after.stocks[name]
+    prove every day: Int { level_on(now, day) == level_on(earlier, day) }
+    prove shares.kept_share(now, part) == shares.kept_share(earlier, part)
+    shares.shares_differ(now, part)
+  }
+}
+
+// The baskets have just what's waiting.
+spec fn are_collected(collected: [Basket], state: Books, terms: Catalog, today: Day) -> Bool {
+  (every i in 0..collected.size, j in 0..i { collected[i].supplier != collected[j].supplier })
+    and (every basket in collected {
+      baskets.are_needed_from(basket.items, basket.supplier, state, terms, today)
+    })
+    and every name: Name, supplier: Name {
+      if baskets.waiting_for(state, terms, name, supplier) is not none {
+        any basket in collected {
+          basket.supplier == supplier and baskets.has_part(basket.items, name)
+        }
+      }
+    }
+}
+
+proof fn item_takes_along(item: Item, before: Books, reviewed: Books, terms: Catalog, today: Day) {
+  require is_reviewed(item.part, before, reviewed, terms) and item.is_needed(reviewed, terms, today)
+  claim item.takes_along
+    == order_rules.taken_along(item.part, item.source.supplier, before, terms, today)
+
+  review_keeps_taken_along(item.part, item.source.supplier, before, reviewed, terms, today)
+}
+
+// The orders are for just the baskets that are leaving.
+spec fn are_sent(
+  placed: [Order],
+  collected: [Basket],
+  leaving: Set<Name>,
+  before: Books,
+  terms: Catalog,
+  today: Day,
+) -> Bool {
+  (every basket in collected {
+    if leaving.has(basket.supplier) { has_order_for(basket.supplier, placed) }
+  })
+    and every order in placed {
+      leaving.has(order.supplier) and any basket in collected {
+        basket.supplier == order.supplier
+          and if basket.has_own_reason(today) {
+            order_rules.has_own_reason(order, before, terms, today)
+          }
+      }
+    }
+}
+
+proof fn remainder_is_taken_along(
+  name: Name,
+  supplier: Name,
+  placed: [Order],
+  collected: [Basket],
+  leaving: Set<Name>,
+  before: Books,
+  reviewed: Books,
+  terms: Catalog,
+  today: Day,
+) {
+  require is_reviewed(name, before, reviewed, terms)
+    and are_collected(collected, reviewed, terms, today)
+  require are_sent(placed, collected, leaving, before, terms, today)
+  require baskets.has_all_taken_along(leaving, collected)
+  claim leaves_with_other_line(name, supplier, placed, before, terms, today)
+
+  review_keeps_taken_along(name, supplier, before, reviewed, terms, today)
+  prove every basket in collected, item in basket.items {
+    item.part != name
+      or item.takes_along == order_rules.taken_along(name, basket.supplier, before, terms, today)
+  } by {
+    if item.part == name { item_takes_along(item, before, reviewed, terms, today) }
+  }
+}
+
+spec fn leaves_with_other_line(
+  name: Name,
+  supplier: Name,
+  placed: [Order],
+  before: Books,
+  terms: Catalog,
+  today: Day,
+) -> Bool {
+  other = order_rules.taken_along(name, supplier, before, terms, today) else return true
+  not has_order_for(supplier, placed) or has_order_for(other, placed)
+}
+
+proof fn order_has_a_reason(
+  order: Order,
+  placed: [Order],
+  collected: [Basket],
+  leaving: Set<Name>,
+  before: Books,
+  reviewed: Books,
+  terms: Catalog,
+  today: Day,
+) {
+  require every name: Name { is_reviewed(name, before, reviewed, terms) }
+  require are_collected(collected, reviewed, terms, today)
+  require are_sent(placed, collected, leaving, before, terms, today)
+    and any each in placed { identical(each, order) }
+  require baskets.go_back_to_own_reasons(leaving.keys(), collected, today)
+  claim order_rules.has_own_reason(order, before, terms, today) or any other in placed {
+    is_taken_along_by(order.supplier, other.supplier, before, terms, today)
+  }
+
+  prove every basket in collected, item in basket.items {
+    item.takes_along == order_rules.taken_along(item.part, basket.supplier, before, terms, today)
+  } by {
+    item_takes_along(item, before, reviewed, terms, today)
+  }
+
+  prove leaving.keys().has(order.supplier)
+}
+
+proof fn day_stays_covered(
+  name: Name,
+  day: Int,
+  placed: [Order],
+  before: Books,
+  reviewed: Books,
+  entered: Books,
+  after: Books,
+  terms: Catalog,
+  today: Day,
+) {
+  require is_reviewed(name, before, reviewed, terms) and is_reviewed(name, entered, after, terms)
+  require has_sent_shares(name, placed, reviewed, entered, terms, today)
+  require every supplier: Name {
+    leaves_with_other_line(name, supplier, placed, before, terms, today)
+  }
+
+  claim order_rules.is_still_covered(name, day, before, after, terms, today)
+
+  if reviewed.stocks.get(name) is some(earlier) and terms.parts.get(name) is some(part) {
+    if shares.kept_share(earlier, part) is some(kept) {
+      review_keeps_taken_along(name, kept.source.supplier, before, reviewed, terms, today)
+      prove leaves_with_other_line(name, kept.source.supplier, placed, before, terms, today)
+    }
+
+    shares.day_stays_covered(
+      earlier,
+      entered.stocks[name],
+      part,
+      today,
+      is_sent(shares.next_share(earlier, part), placed),
+      is_sent(shares.kept_share(earlier, part), placed),
+      day,
+    )
+    prove level_on(earlier, day) == level_on(before.stocks[name], day)
+    prove level_on(after.stocks[name], day) == level_on(entered.stocks[name], day)
+  }
+}
+
 spec fn OrderLine.is_for(self, item: Item, today: Day) -> Bool {
   @part == item.part
     and @quantity == item.need.quantity
@@ -76,9 +250,12 @@ proof fn order_is_right(
   require every name: Name { is_reviewed(name, before, reviewed, terms) }
   require baskets.are_needed_from(basket.items, basket.supplier, reviewed, terms, today)
   require terms.suppliers.get(basket.supplier)?.free_shipping == basket.free_shipping
-  require order.is_for(basket, today) and basket.reason_to_leave(today) == order.reason
+  require order.is_for(basket, today)
+  require (order.reason == :free_shipping)
+    == (baskets.price_of(basket.items) >= basket.free_shipping.units)
   claim every line in order.lines { is_line_right(line, order.supplier, before, terms, today) }
   claim order_rules.is_rightly_sent(order, before, terms, today)
+  claim if basket.has_own_reason(today) { order_rules.has_own_reason(order, before, terms, today) }
 
   prove every item in basket.items {
     share_of(item.part, order.supplier, before, terms) is some(share)

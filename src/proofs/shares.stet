@@ -24,7 +24,9 @@ pub spec fn has_gained(
   needs.final_level(after) == needs.final_level(before) + moved + kept
     and (every day: Int {
       level_on(after, day)
-        >= level_on(before, day) + if day >= today + next.source.lead_days { moved } else { 0 }
+        >= level_on(before, day)
+          + pieces_within(day - today, if is_next_sent { next } else { none })
+          + pieces_within(day - today, if is_kept_sent { kept_share(before, terms) } else { none })
     })
     and if is_next_sent {
       after.declined_by.is_empty()
@@ -112,5 +114,45 @@ pub proof fn less_is_left(
   if share_for(after, terms, supplier) is some(left)
       and share_for(before, terms, supplier) is some(share) {
     fewer_cost_less(left, share)
+  }
+}
+
+proof fn rounding_twice_adds_nothing(share: Share, pieces: Int) {
+  require share.pieces > 0 and pieces <= share.quantity()
+  claim quantity_for(share.source, pieces) <= share.quantity()
+}
+
+// The other line may shrink the remainder, but no day is the worse for that.
+pub proof fn day_stays_covered(
+  before: Stock,
+  after: Stock,
+  terms: Part,
+  today: Day,
+  is_next_sent: Bool,
+  is_kept_sent: Bool,
+  day: Int,
+) {
+  require has_gained(before, after, terms, today, is_next_sent, is_kept_sent)
+  require if is_kept_sent and not is_next_sent and kept_share(before, terms) is some(kept) {
+    taken_along(before, terms, kept.source.supplier, today) is none
+  }
+
+  claim level_on(after, day) + pieces_within(day - today, next_share(after, terms)) >= min(
+    level_on(before, day) + pieces_within(day - today, next_share(before, terms)),
+    terms.safety_stock,
+  )
+
+  shares_differ(before, terms)
+  if is_kept_sent
+      and not is_next_sent
+      and kept_share(before, terms) is some(kept)
+      and next_share(before, terms) is some(moved) {
+    missing = terms.safety_stock - needs.final_level(after)
+    rounding_twice_adds_nothing(moved, missing)
+    prove if missing > 0 {
+      next_share(after, terms) is some(left)
+        and left.source == moved.source
+        and left.quantity() >= quantity_for(moved.source, missing)
+    }
   }
 }
