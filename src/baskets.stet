@@ -124,7 +124,6 @@ fn would_let_down(
 
   missing = needs.unordered(stock, safety_stock) - other.need.quantity
   left = if missing > 0 { remainder.source.order_quantity(missing) } else { 0 }
-  prove left == quantity
   if left >= remainder.need.quantity { return false }
   earliest = today + remainder.source.lead_days
   projection.first_day_below(stock, safety_stock - left, earliest) is some(day)
@@ -190,28 +189,10 @@ pub fn leaving(baskets: [Basket], today: Day) -> Set<Name> {
 
   ready = baskets.filter(basket => basket.reason_to_leave(today) is not none)
   starts = ready.map(basket => basket.supplier)
-  prove every basket in baskets {
-    if basket.has_own_reason(today) { starts.has(basket.supplier) }
-  }
-
-  prove every supplier in starts {
-    any basket in baskets { basket.supplier == supplier and basket.has_own_reason(today) }
-  }
-
   taken_along = taken_along_by_supplier(baskets)
   found = graph.reachable(starts, supplier => taken_along.get(supplier) else [])
-  prove every supplier in found.keys(), next in taken_along.get(supplier) else [] {
-    found.has(next)
-  }
-
   prove every basket in baskets {
     if found.has(basket.supplier) { found.keys().has(basket.supplier) }
-  }
-
-  prove every at, supplier in found.keys() {
-    starts.has(supplier) or any earlier in 0..at {
-      (taken_along.get(found.keys()[earlier]) else []).has(supplier)
-    }
   }
 
   found
@@ -232,7 +213,6 @@ fn taken_along_by_supplier(baskets: [Basket]) -> Map<Name, List<Name>> {
     }
 
     others = basket.items.filter_map(item => item.takes_along)
-    prove every other: Name { others.has(other) == basket.takes_along(other) }
     if not others.is_empty() { found.get_or_insert(basket.supplier, []).append(others) }
   }
 

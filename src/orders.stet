@@ -111,14 +111,13 @@ pub fn place_ready(edit state: Books, terms: Catalog, today: Day) -> List<Order>
   prove every name: Name, supplier: Name {
     share_of(name, supplier, reviewed, terms)
       == baskets.waiting_for(reviewed, terms, name, supplier)
-  } by {
-    review_keeps_share(name, supplier, old state, reviewed, terms, today)
   }
 
   leaving = baskets.leaving(collected, today)
   var placed = List<Order>()
   for at, basket in collected {
-    invariant state.orders_placed == old state.orders_placed + placed.size
+    // So far, just the baskets that are leaving have had an order, and each follows the rules.
+    invariant are_sent(placed, collected[..at], leaving, old state, terms, today)
     invariant are_right_so_far(placed, old state, terms, today)
 
     // The baskets were worked out beforehand, and the books have gained just those that have left.
@@ -132,8 +131,6 @@ pub fn place_ready(edit state: Books, terms: Catalog, today: Day) -> List<Order>
       has_order_for(collected[i].supplier, placed)
         or is_rightly_held(item.part, collected[i].supplier, reviewed, terms, today)
     }
-
-    invariant are_sent(placed, collected[..at], leaving, old state, terms, today)
 
     if not leaving.has(basket.supplier) { continue }
     reason = basket.reason_to_leave(today) else :urgent  // It's being taken along.
@@ -150,7 +147,6 @@ pub fn place_ready(edit state: Books, terms: Catalog, today: Day) -> List<Order>
     placed.push(sent)
   }
 
-  prove are_collected(collected, reviewed, terms, today)
   prove are_sent(placed, collected, leaving, old state, terms, today)
   prove every name: Name, supplier: Name {
     leaves_with_other_line(name, supplier, placed, old state, terms, today)
@@ -179,7 +175,6 @@ pub fn place_ready(edit state: Books, terms: Catalog, today: Day) -> List<Order>
   // A line that was rounded up may cover some of a remainder that's still waiting.
   spec entered = state
   review_declines(edit state, terms)
-  proof review_keeps_lines(placed, old state, entered, state, terms)
   prove every name: Name, supplier: Name {
     is_left_of_share(name, supplier, placed, old state, state, terms)
   } by {

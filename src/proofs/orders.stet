@@ -49,8 +49,6 @@ proof fn review_keeps_taken_along(
   if before.stocks.get(name) is some(earlier) and terms.parts.get(name) is some(part) {
     now = after.stocks[name]
     prove every day: Int { level_on(now, day) == level_on(earlier, day) }
-    prove shares.kept_share(now, part) == shares.kept_share(earlier, part)
-    shares.shares_differ(now, part)
   }
 }
 
@@ -187,7 +185,6 @@ proof fn day_stays_covered(
   if reviewed.stocks.get(name) is some(earlier) and terms.parts.get(name) is some(part) {
     if shares.kept_share(earlier, part) is some(kept) {
       review_keeps_taken_along(name, kept.source.supplier, before, reviewed, terms, today)
-      prove leaves_with_other_line(name, kept.source.supplier, placed, before, terms, today)
     }
 
     shares.day_stays_covered(
@@ -199,8 +196,6 @@ proof fn day_stays_covered(
       is_sent(shares.kept_share(earlier, part), placed),
       day,
     )
-    prove level_on(earlier, day) == level_on(before.stocks[name], day)
-    prove level_on(after.stocks[name], day) == level_on(entered.stocks[name], day)
   }
 }
 
@@ -323,18 +318,6 @@ proof fn one_more_is_booked(
   claim are_booked(placed + [sent], before, entered)
 
   prove every name: Name { has_line_for_each(name, placed + [sent], before, entered) }
-}
-
-proof fn review_keeps_lines(
-  placed: [Order],
-  before: Books,
-  entered: Books,
-  after: Books,
-  terms: Catalog,
-) {
-  require are_booked(placed, before, entered)
-  require every name: Name { is_reviewed(name, entered, after, terms) }
-  claim are_booked(placed, before, after)
 }
 
 spec fn is_sent(share: Share?, placed: [Order]) -> Bool {

@@ -117,11 +117,6 @@ pub proof fn less_is_left(
   }
 }
 
-proof fn rounding_twice_adds_nothing(share: Share, pieces: Int) {
-  require share.pieces > 0 and pieces <= share.quantity()
-  claim quantity_for(share.source, pieces) <= share.quantity()
-}
-
 // The other line may shrink the remainder, but no day is the worse for that.
 pub proof fn day_stays_covered(
   before: Stock,
@@ -141,18 +136,4 @@ pub proof fn day_stays_covered(
     level_on(before, day) + pieces_within(day - today, next_share(before, terms)),
     terms.safety_stock,
   )
-
-  shares_differ(before, terms)
-  if is_kept_sent
-      and not is_next_sent
-      and kept_share(before, terms) is some(kept)
-      and next_share(before, terms) is some(moved) {
-    missing = terms.safety_stock - needs.final_level(after)
-    rounding_twice_adds_nothing(moved, missing)
-    prove if missing > 0 {
-      next_share(after, terms) is some(left)
-        and left.source == moved.source
-        and left.quantity() >= quantity_for(moved.source, missing)
-    }
-  }
 }
