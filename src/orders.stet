@@ -119,6 +119,7 @@ pub fn place_ready(edit state: Books, terms: Catalog, today: Day) -> List<Order>
     // So far, just the baskets that are leaving have had an order, and each follows the rules.
     invariant are_sent(placed, collected[..at], leaving, old state, terms, today)
     invariant are_right_so_far(placed, old state, terms, today)
+    invariant state.orders_placed == old state.orders_placed + placed.size
 
     // The baskets were worked out beforehand, and the books have gained just those that have left.
     invariant are_booked(placed, old state, state)
