@@ -1,16 +1,20 @@
 # Notes
 
 ## Open questions about the spec
-- **Should a remainder also leave for a day on or after the one that the other line is due?** It doesn't.
-  Such a day can only be short if another open line comes too late for it, and late stock isn't bought
-  again. Say a job needs 75, 40 are on order for long after, and 30 that were cut are waiting. The other
-  line's pack of 50 leaves first and comes in time, so the remainder lapses. The job is 25 short, which is
-  reported, though both lines together would have covered it. So rule 10 goes by what the remainder
-  would have covered by itself. The alternative is to send it early here too.
+- **Should a refusal outlast the horizon?** It doesn't. If pieces are cut that aren't needed by the
+  horizon, nothing is missing, so the cut is reported and the refusal lapses. The first source is asked
+  again once the need comes within the horizon, and by then a slower second source may be too late.
+  To avoid that, set `cover_days` to at least the difference between their lead times.
+- **Should one of the worker's lines that's due late hide a nearer need?** It does, since it counts as
+  already here. Say 100 are due in 20 days for a job on that day, and the catalog's lead time then drops
+  to 5, with no days of cover. A new job for 40 in 5 days isn't bought for in time, and "runs out" says
+  so. The same goes for a line that's delayed, or that went to a slow second source. So rule 12 is for
+  lead times that stay the same.
 
 ## Rules that must always hold
 1. We only order whole packs, at least the supplier's minimum, and no more packs than that takes.
-2. What we've already ordered, confirmed or not, is never ordered again.
+2. What we've already ordered, confirmed or not, is never ordered again. A second round on the same day,
+   with nothing new, orders nothing, and delaying one of the worker's lines adds nothing to what's missing.
 3. A basket is never held past the last day on which ordering would prevent a shortage.
 4. A basket leaves once it ships free, and until then it waits for as long as it safely can. It only
    leaves before its last day to go with a part's other line, as README.md says.
@@ -23,15 +27,24 @@
 9. With a part in two baskets, every missing piece is still in a basket or reported, and rules 2 and 3
    hold for both.
 10. A part's other line leaving first never makes a day short that the waiting remainder would have
-    covered.
+    covered by itself.
+11. Nothing is bought for days after a part's horizon, except by rounding up to packs and minimums.
+12. A horizon only puts off buying. With a round every day, jobs known a lead time ahead, no other use,
+    and suppliers that deliver as ordered, no job goes short.
 
 ## Other rules
 - A supplier's minimum is the fewest pieces of a part that it sells on one line.
 - A shortage is a day that ends with less than the part's safety stock. So a withdrawal that goes below
-  it orders at once, and only needs that come from planned demand can be held.
+  it orders at once, and only needs that come from planned demand or steady use can be held.
 - Stock that's ordered but comes too late isn't bought again. Running out is reported.
 - Lead times are calendar days. What arrives on a day can be used on that day.
-- All planned demand counts, however far ahead. So send only the demand that you're willing to buy for.
+- A part's horizon is today, plus its first source's lead time, plus its `cover_days`. What's missing is
+  then no more than the most that a day ends short, from that lead time through the horizon, with the
+  worker's own lines counted as here. "Runs out" isn't reported for a later day.
+- Without a horizon, all planned demand counts, however far ahead.
+- Steady use counts wherever stock is projected, from today up to the horizon, and never changes the
+  shelf in the books. A part with steady use and no `cover_days` makes the catalog broken.
+- A horizon is never after 9999-12-31, where the calendar ends.
 - A part is planned from its first event on, starting from an empty shelf. So begin with a recount.
   A `retry` or a rejected event doesn't count as its first.
 - Events count in the order that they arrive. Waiting files are read in the order of their names, and
@@ -50,6 +63,8 @@
   go on its line. The other line neither takes nor clears them. They lapse when nothing is missing.
 - A remainder that the other line's rounding wholly covers in time lapses in the round that line leaves.
   But two lines that leave together are both bought.
+- A remainder doesn't leave early for a day on or after the other line's due date. If a third line is
+  too late for such a day, running out is reported.
 - Baskets that would only take each other along all wait, until one of them has a reason of its own.
 - Refusals that the earliest builds saved have no count, so rule 8 has nothing to go by. All that's
   missing goes to the next source, until it's ordered or there's another cut. A `retry` sends it all to

@@ -274,7 +274,6 @@ test "a remainder isn't taken along for a day that it can't reach" {
   expect state.stocks["bolt"].declined_by.is_empty()
 }
 
-// This is NOTES.md's open question.
 test "a remainder isn't taken along for a day after the other line is due" {
   var state = Books {}, prices = terms()
   prices.parts["bolt"] = slow_and_fast("acme", "brix")
