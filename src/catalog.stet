@@ -1,6 +1,6 @@
 // What can be bought, from whom and on what terms. Purchasing keeps this in catalog.json.
 import json { Json }
-import ./units { Days, Money, Name, PositiveQuantity, Quantity }
+import ./units { Day, Days, Money, Name, PositiveQuantity, Quantity }
 
 pub data Supplier { free_shipping: Money }
 
@@ -14,9 +14,20 @@ pub data Source {
 }
 
 // The sources are in order of preference.
-pub data Part { safety_stock: Quantity = 0, sources: List<Source> = [] }
+pub data Part {
+  safety_stock: Quantity = 0,
+  monthly_use: Quantity = 0,  // the pieces that are taken in 30 days, besides those for jobs
+  cover_days: Days? = none,
+  sources: List<Source> = [],
+}
 
-pub data Catalog { suppliers: Map<Name, Supplier>, parts: Map<Name, Part> }
+// `parse` gives `cover_days` to each part that has none of its own.
+pub data Catalog {
+  cover_days: Days? = none,
+  suppliers: Map<Name, Supplier>,
+  parts: Map<Name, Part>,
+}
+
 pub Catalog is Json
 
 pub data InvalidCatalog { why: Text }
@@ -29,8 +40,18 @@ pub fn parse(contents: [u8]) -> Catalog {
     }
   }
 
-  catalog = json.decode_strict<Catalog>(contents) catch e { fail InvalidCatalog { why: "{e}" } }
-  for name, part in catalog.parts {
+  // Steady use is never ignored for want of a horizon.
+  claim if succeeds {
+    every _, part in result.parts { part.monthly_use == 0 or part.cover_days is not none }
+  }
+
+  var catalog = json.decode_strict<Catalog>(contents) catch e { fail InvalidCatalog { why: "{e}" } }
+  for name, edit part in catalog.parts {
+    part.cover_days = part.cover_days else catalog.cover_days
+    if part.monthly_use > 0 and part.cover_days is none {
+      fail InvalidCatalog { why: "{name} has a monthly_use, so it needs cover_days" }
+    }
+
     var listed = Set<Text>()
     for source in part.sources {
       if not catalog.suppliers.has(source.supplier) {
@@ -44,6 +65,14 @@ pub fn parse(contents: [u8]) -> Catalog {
   }
 
   catalog
+}
+
+// Returns the day that an order sent to the first source today would come.
+pub fn Part.first_arrival(self, today: Day) -> Int { today + (@sources.first()?.lead_days else 0) }
+
+// Returns the last day that the part is bought for, or none if it's bought for every day.
+pub fn Part.horizon(self, today: Day) -> Day? {
+  min(@first_arrival(today) + try @cover_days, units.last_day)
 }
 
 // Returns how many pieces to order, to get at least `missing` of them.

@@ -33,3 +33,39 @@ test "an order is rounded up to the minimum, and then to whole packs" {
   expect source.order_quantity(151) == 200
   expect source.cost_in_cents(200) == 1800
 }
+
+// `top` and `own` are fields of the catalog and of its part, each with a comma after it.
+fn with_fields(top: Str, own: Str) -> Text {
+  with_sources(acme)
+    .replace(`"suppliers"`, top + `"suppliers"`)
+    .replace(`"sources"`, own + `"sources"`)
+}
+
+test "the catalog's cover serves a part that has none of its own" {
+  expect parse(with_fields("", "")).parts["bolt"].horizon(100) is none
+  expect parse(with_fields(`"cover_days":30,`, `"monthly_use":9,`)).parts["bolt"].horizon(100)
+    == 133
+  expect parse(with_fields(`"cover_days":30,`, `"cover_days":0,`)).parts["bolt"].horizon(100) == 103
+}
+
+test "a horizon has no lead time without a source, and ends with the calendar" {
+  expect Part { cover_days: 30 }.horizon(100) == 130
+  expect Part { cover_days: 30 }.horizon(units.last_day - 1) == units.last_day
+}
+
+test "steady use needs days of cover, and both are whole numbers in their ranges" {
+  expect complaint(with_fields("", `"monthly_use":1,`))
+    == "bolt has a monthly_use, so it needs cover_days"
+  expect complaint(with_fields("", `"monthly_use":0,`)) == "accepted"
+  expect complaint(with_fields("", `"monthly_use":1000000000,"cover_days":3650,`)) == "accepted"
+  for use in ["-1", "1.5", "1000000001"] {
+    expect complaint(with_fields(`"cover_days":0,`, "\"monthly_use\":{use},"))
+      .contains("monthly_use")
+  }
+
+  for days in ["-1", "1.5", "3651"] {
+    field = "\"cover_days\":{days},"
+    expect complaint(with_fields(field, "")).contains("cover_days")
+    expect complaint(with_fields("", field)).contains("cover_days")
+  }
+}
