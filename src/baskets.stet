@@ -10,7 +10,7 @@ import ./projection { level_on }
 import ./shares { Share }
 import ./sourcing
 import ./stock { Line, Stock }
-import ./units { Day, Money, Name, Quantity }
+import ./units { Day, Money, Name }
 
 // `takes_along` is the supplier of the part's remainder, if this line mustn't leave before that.
 pub data Item { part: Name, source: Source, need: Need, takes_along: Name? = none }
@@ -18,9 +18,10 @@ pub data Item { part: Name, source: Source, need: Need, takes_along: Name? = non
 pub fn Item.cost_in_cents(self) -> i128 { @source.cost_in_cents(@need.quantity) }
 
 // A basket will leave in time, so its item can be counted on to come on the day that it's needed.
+// It will be one of the worker's own lines, though it has no number yet.
 pub fn Item.expected_line(self) -> Line {
   Line {
-    order: "basket",
+    order: books.order_prefix,
     supplier: @source.supplier,
     quantity: @need.quantity,
     due: @need.short_on,
@@ -30,7 +31,7 @@ pub fn Item.expected_line(self) -> Line {
 pub spec fn Item.is_share_of(self, stock: Stock, part: Part, today: Day) -> Bool {
   opaque
 
-  shares.waiting_share(stock, part, @source.supplier) is some(share)
+  shares.waiting_share(stock, part, @source.supplier, today) is some(share)
     and @source == share.source
     and @need.quantity == share.quantity()
     and @cost_in_cents() == share.cents()
@@ -49,13 +50,13 @@ pub fn items_for(name: Name, stock: Stock, part: Part, today: Day) -> List<Item>
   claim every item in result { item.part == name and item.is_share_of(stock, part, today) }
   claim has_no_supplier_twice(result)
   claim every supplier: Name {
-    shares.waiting_share(stock, part, supplier) is none
+    shares.waiting_share(stock, part, supplier, today) is none
       or any item in result { item.source.supplier == supplier }
   }
 
   // Every missing piece is in a basket, if the part has a source left.
   claim if sourcing.next_source(stock, part) is not none {
-    needs.final_level(stock) + result.sum(item => item.need.quantity) >= part.safety_stock
+    result.sum(item => item.need.quantity) >= needs.missing(stock, part, today)
   }
 
   // Waiting does no harm: if each item leaves on its last day, no day is short that one of them
@@ -74,13 +75,13 @@ pub fn items_for(name: Name, stock: Stock, part: Part, today: Day) -> List<Item>
   }
 
   source = sourcing.next_source(stock, part) else return []
-  need = needs.find(stock, part.safety_stock, source, today) else return []
+  need = needs.find(stock, part, source, today) else return []
   first = part.sources[0]
 
   // The earliest builds saved refusals with no count, and those apply to all that's missing.
   declined = stock.unsourced else 0
   is_split =
-    source.supplier != first.supplier and 0 < declined < needs.unordered(stock, part.safety_stock)
+    source.supplier != first.supplier and 0 < declined < needs.unordered(stock, part, today)
   if not is_split { return [Item { part: name, source, need }] }
 
   quantity = source.order_quantity(declined)
@@ -89,44 +90,36 @@ pub fn items_for(name: Name, stock: Stock, part: Part, today: Day) -> List<Item>
 
   var expected = copy stock
   expected.add_line(remainder.expected_line())
-  prove needs.final_level(expected) == needs.final_level(stock) + quantity
+  prove needs.missing(expected, part, today) == needs.missing(stock, part, today) - quantity
   prove every day: Int {
     level_on(expected, day)
       == level_on(stock, day) + if need.short_on <= day { quantity } else { 0 }
   }
 
-  rest = needs.find(expected, part.safety_stock, first, today) else return [remainder]
+  rest = needs.find(expected, part, first, today) else return [remainder]
   other = Item { part: name, source: first, need: rest }
-  if not would_let_down(other, remainder, stock, part.safety_stock, today) {
-    return [remainder, other]
-  }
+  if not would_let_down(other, remainder, stock, part, today) { return [remainder, other] }
 
   [remainder, Item { ..other, takes_along: source.supplier }]
 }
 
 // If the other line leaves first, its spare pieces stand in for some of the remainder's. Returns
 // whether they'd come too late for that.
-fn would_let_down(
-  other: Item,
-  remainder: Item,
-  stock: Stock,
-  safety_stock: Quantity,
-  today: Day,
-) -> Bool {
+fn would_let_down(other: Item, remainder: Item, stock: Stock, part: Part, today: Day) -> Bool {
   proved require other.need.quantity > 0
-  spec pieces = safety_stock - needs.final_level(stock) - other.need.quantity
+  spec pieces = needs.missing(stock, part, today) - other.need.quantity
   spec quantity = shares.quantity_for(remainder.source, pieces)
   claim result
     == (quantity < remainder.need.quantity
       and any day in today + remainder.source.lead_days..today + other.source.lead_days {
-        level_on(stock, day) + quantity < safety_stock
+        level_on(stock, day) + quantity < part.safety_stock
       })
 
-  missing = needs.unordered(stock, safety_stock) - other.need.quantity
+  missing = needs.unordered(stock, part, today) - other.need.quantity
   left = if missing > 0 { remainder.source.order_quantity(missing) } else { 0 }
   if left >= remainder.need.quantity { return false }
   earliest = today + remainder.source.lead_days
-  projection.first_day_below(stock, safety_stock - left, earliest) is some(day)
+  projection.first_day_below(stock, part.safety_stock - left, earliest) is some(day)
     and day < today + other.source.lead_days
 }
 
@@ -220,19 +213,31 @@ fn taken_along_by_supplier(baskets: [Basket]) -> Map<Name, List<Name>> {
 }
 
 // Returns the share of a part that's waiting to be ordered from a supplier.
-pub spec fn waiting_for(state: Books, terms: Catalog, name: Name, supplier: Name) -> Share? {
-  shares.waiting_share(try state.stocks.get(name), try terms.parts.get(name), supplier)
+pub spec fn waiting_for(
+  state: Books,
+  terms: Catalog,
+  name: Name,
+  supplier: Name,
+  today: Day,
+) -> Share? {
+  shares.waiting_share(try state.stocks.get(name), try terms.parts.get(name), supplier, today)
 }
 
 // What one part adds to a supplier's basket.
-pub spec fn cents_waiting(state: Books, terms: Catalog, name: Name, supplier: Name) -> Int {
-  share = waiting_for(state, terms, name, supplier) else return 0
+pub spec fn cents_waiting(
+  state: Books,
+  terms: Catalog,
+  name: Name,
+  supplier: Name,
+  today: Day,
+) -> Int {
+  share = waiting_for(state, terms, name, supplier, today) else return 0
   share.cents()
 }
 
 // What it would cost to order all that's waiting for a supplier.
-pub spec fn total_waiting(state: Books, terms: Catalog, supplier: Name) -> Int {
-  terms.parts.keys().sum(name => cents_waiting(state, terms, name, supplier))
+pub spec fn total_waiting(state: Books, terms: Catalog, supplier: Name, today: Day) -> Int {
+  terms.parts.keys().sum(name => cents_waiting(state, terms, name, supplier, today))
 }
 
 pub spec fn Item.is_needed(self, state: Books, terms: Catalog, today: Day) -> Bool {
@@ -281,19 +286,21 @@ fn add_items(edit by_supplier: Map<Name, List<Item>>, items: [Item]) {
 fn items_by_supplier(state: Books, terms: Catalog, today: Day) -> Map<Name, List<Item>> {
   claim every supplier, items in result { are_needed_from(items, supplier, state, terms, today) }
   claim every name: Name, supplier: Name {
-    if waiting_for(state, terms, name, supplier) is not none {
+    if waiting_for(state, terms, name, supplier, today) is not none {
       result.get(supplier) is some(items) and has_part(items, name)
     }
   }
 
-  claim every supplier, items in result { price_of(items) == total_waiting(state, terms, supplier) }
+  claim every supplier, items in result {
+    price_of(items) == total_waiting(state, terms, supplier, today)
+  }
 
   var by_supplier = Map<Name, List<Item>>()
   for name, part in terms.parts {
     invariant every supplier: Name {
       price_of(by_supplier.get(supplier) else [])
-          + _rest.keys().sum(later => cents_waiting(state, terms, later, supplier))
-        == total_waiting(state, terms, supplier)
+          + _rest.keys().sum(later => cents_waiting(state, terms, later, supplier, today))
+        == total_waiting(state, terms, supplier, today)
     }
 
     invariant every supplier, items in by_supplier {
@@ -305,7 +312,7 @@ fn items_by_supplier(state: Books, terms: Catalog, today: Day) -> Map<Name, List
     }
 
     invariant every done: Name, supplier: Name {
-      if not _rest.has(done) and waiting_for(state, terms, done, supplier) is not none {
+      if not _rest.has(done) and waiting_for(state, terms, done, supplier, today) is not none {
         by_supplier.get(supplier) is some(items) and has_part(items, done)
       }
     }
@@ -339,12 +346,12 @@ pub fn collect(state: Books, terms: Catalog, today: Day) -> List<Basket> {
   claim every basket in result {
     terms.suppliers.get(basket.supplier)?.free_shipping == basket.free_shipping
       and are_needed_from(basket.items, basket.supplier, state, terms, today)
-      and price_of(basket.items) == total_waiting(state, terms, basket.supplier)
+      and price_of(basket.items) == total_waiting(state, terms, basket.supplier, today)
   }
 
   // No need is left out.
   claim every name: Name, supplier: Name {
-    if waiting_for(state, terms, name, supplier) is not none {
+    if waiting_for(state, terms, name, supplier, today) is not none {
       any basket in result { basket.supplier == supplier and has_part(basket.items, name) }
     }
   }

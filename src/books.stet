@@ -18,6 +18,9 @@ pub data Books {
 
 pub const order_prefix = "RO-"
 
+// The worker ordered the line itself, since no order by hand can have such a number.
+pub fn is_own(line: Line) -> Bool { line.order.starts_with(order_prefix) }
+
 // The count can be read back from an order's number, so no two counts have the same one.
 pub spec fn is_order_number(order: Name, count: Int) -> Bool {
   order.starts_with("RO-") and parsed_int(order.bytes[3..]) == count

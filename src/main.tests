@@ -252,7 +252,11 @@ const two_sources = `
 
 // Runs `once` on a file of events for bolts, given the id and the other fields of each.
 fn once_with(date: Str, events: [(Str, Str)]) -> CommandResult {
-  lines = events.map(((id, fields)) => "\{\"id\":\"{id}\",\"part\":\"bolt\",{fields}}\n")
+  once_with_parts(date, events.map(((id, fields)) => (id, "bolt", fields)))
+}
+
+fn once_with_parts(date: Str, events: [(Str, Str, Str)]) -> CommandResult {
+  lines = events.map(((id, part, fields)) => "\{\"id\":\"{id}\",\"part\":\"{part}\",{fields}}\n")
   write_file("w/inbox/{date}.jsonl", lines.join(""))
   run_command("once w --today {date}")
 }
@@ -489,6 +493,69 @@ test "a basket that leaves for one remainder takes another part's along" with sc
       bolts_declined,
       "declined: brix won't deliver 30 of nut on H2",
     ])
+  })
+}
+
+// Writes a catalog in which acme and brix are the suppliers, given its other fields.
+fn write_catalog(fields: Str) {
+  suppliers = `"suppliers": {"acme": {"free_shipping": 100}, "brix": {"free_shipping": 250}}`
+  write_file("w/catalog.json", "\{{suppliers}, {fields}}")
+}
+
+test "a line for a far job doesn't hide a near need, and only listed parts have a horizon"
+    with scenarios {
+  with_tool(() => {
+    write_catalog(`
+      "cover_days": 10,
+      "parts": {
+        "bolt": {"sources": [{"supplier": "acme", "pack": 1, "pack_price": 1, "lead_days": 5}]},
+        "nut": {"sources": [{"supplier": "acme", "pack": 1, "pack_price": 0.1, "lead_days": 5}]},
+        "washer": {}
+      }
+      `)
+    by_hand = `"type":"ordered","order":"H1","supplier":"acme","quantity":100,"date":"2027-03-14"`
+    expect once_with_parts("2027-03-01", [
+      ("e1", "bolt", `"type":"demand","job":"J1","quantity":40,"date":"2027-03-06"`),
+      ("e2", "bolt", by_hand),
+      ("e3", "bolt", `"type":"demand","job":"J2","quantity":300,"date":"2027-03-20"`),
+      ("e4", "nut", `"type":"demand","job":"J1","quantity":40,"date":"2027-03-06"`),
+      ("e5", "nut", by_hand),
+      ("e6", "nut", `"type":"demand","job":"J2","quantity":70,"date":"2027-03-20"`),
+      ("e7", "washer", `"type":"demand","job":"J3","quantity":5,"date":"2027-03-11"`),
+      ("e8", "washer", `"type":"demand","job":"J4","quantity":7,"date":"2027-03-12"`),
+      ("e9", "wire", `"type":"demand","job":"J5","quantity":9,"date":"2027-12-01"`),
+    ])
+      == printed([
+        "saved: 9 new, 0 repeated, 0 rejected, up to e9",
+        "ordered: RO-000001 from acme, 2 lines for 41.00 (urgent)",
+        "runs out: nut on 2027-03-06, before what's ordered can come",
+        "no source: 5 of washer needed by 2027-03-11, and the catalog has no supplier for it",
+        "no source: 9 of wire needed by 2027-12-01, and the catalog has no supplier for it",
+      ])
+  })
+}
+
+test "a remainder that can't come by the horizon is still moved, once" with scenarios {
+  with_tool(() => {
+    write_catalog(`
+      "parts": {"bolt": {"cover_days": 0, "sources": [
+        {"supplier": "acme", "pack": 50, "pack_price": 10, "lead_days": 5},
+        {"supplier": "brix", "pack": 10, "pack_price": 3, "lead_days": 20}
+      ]}}
+      `)
+    expect once_with("2027-03-01", [
+      ("e1", `"type":"demand","job":"J1","quantity":100,"date":"2027-03-06"`),
+      ("e2", `"type":"ordered","order":"H1","supplier":"acme","quantity":100,"date":"2027-03-06"`),
+      ("e3", `"type":"reduce","order":"H1","quantity":70`),
+      ("e4", `"type":"demand","job":"J2","quantity":5000,"date":"2027-03-07"`),
+    ])
+      == printed([
+        "saved: 4 new, 0 repeated, 0 rejected, up to e4",
+        "ordered: RO-000001 from brix, 1 line for 9.00 (urgent)",
+        bolts_declined,
+        "runs out: bolt on 2027-03-06, before what's ordered can come",
+      ])
+    expect run_command(once) == printed([])
   })
 }
 

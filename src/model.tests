@@ -4,10 +4,11 @@ import time
 import ./books { Books }
 import ./catalog { Catalog, Part, Source, Supplier }
 import ./factory
+import ./needs
 import ./notices { Notice }
 import ./orders { Order, OrderLine }
 import ./problems
-import ./units { Hundredths, Name }
+import ./units { Days, Hundredths, Name }
 import ./views
 
 table Item | pieces: Int {
@@ -42,7 +43,8 @@ type Step =
 
 type CatalogChange = list(Item, Listing) | unlist(Item) | set_free_shipping(Vendor, Threshold)
 
-data Listing { safety_stock: Which, offers: Offers }
+data Listing { safety_stock: Which, offers: Offers, cover: Cover? = none }
+data Cover { days: Lead }
 type Offers = List<Offer> where it.size <= 4
 data Offer { vendor: Vendor, pack: Few, minimum: Which, cents: Cents, lead_days: Lead }
 
@@ -82,6 +84,31 @@ fn World.stock_on(self, part: Str, day: Int) -> Int {
   (@shelf.get(part) else 0)
     + @open.filter(line => line.part == part and line.due <= day).sum(line => line.total - line.got)
     - @jobs.filter(job => job.part == part and job.day <= day).sum(job => job.left)
+}
+
+fn World.lead_time(self, name: Str) -> Int { @terms.parts[name].sources.first()?.lead_days else 0 }
+
+fn World.horizon(self, name: Str) -> Int? {
+  cover_days = try (try @terms.parts.get(name)).cover_days
+  @today + @lead_time(name) + cover_days
+}
+
+fn World.missing(self, name: Str) -> Int {
+  floor = @terms.parts.get(name)?.safety_stock else 0
+  in_all = floor - @stock_on(name, end_of_time)
+  horizon = @horizon(name) else return in_all
+  own = @open.filter(line => line.part == name and line.order.starts_with("RO-"))
+  var most = 0
+  for day in @today + @lead_time(name)..=horizon {
+    to_come = own.filter(line => line.due > day).sum(line => line.total - line.got)
+    most = max(most, floor - @stock_on(name, day) - to_come)
+  }
+
+  min(in_all, most)
+}
+
+fn World.really_missing(self, name: Str) -> Int {
+  needs.unordered(@real.stocks[name], @terms.parts.get(name) else Part {}, @today)
 }
 
 fn World.untried(self, part: Str, sources: [Source]) -> List<Source> {
@@ -156,7 +183,11 @@ fn World.change_catalog(edit self, change: CatalogChange) {
         })
       }
 
-      @terms.parts[item.name] = Part { safety_stock: listing.safety_stock * item.pieces, sources }
+      @terms.parts[item.name] = Part {
+        safety_stock: listing.safety_stock * item.pieces,
+        cover_days: listing.cover.map(cover => Days(cover.days)),
+        sources,
+      }
     }
     :unlist(item) => { @terms.parts.swap_remove(item.name) }
     :set_free_shipping(vendor, cents) => @terms.suppliers[vendor.name] = Supplier {
@@ -246,7 +277,9 @@ fn World.apply_to_line(edit self, at: Int, step: Step) {
       @open[at].is_confirmed = true
     }
     :delay(_, days) => {
+      missing = @really_missing(line.part)
       @tell(line.part, "confirm", [order, ("date", quoted_day(line.due + days))])
+      if line.order.starts_with("RO-") { expect @really_missing(line.part) == missing }
       @open[at].due += days
       @open[at].is_confirmed = true
     }
@@ -282,7 +315,7 @@ fn fewest_packs(source: Source, pieces: Int) -> Int {
 fn World.review_refusals(edit self) {
   for name in @shelf.keys() {
     part = copy (@terms.parts.get(name) else Part {})
-    missing = part.safety_stock - @stock_on(name, end_of_time)
+    missing = @missing(name)
     has_grown = missing > (@refused.get(name) else 0)
     if not has_grown { @refused[name] = missing }
     if missing <= 0 or (has_grown and @untried(name, part.sources).is_empty()) {
@@ -293,7 +326,7 @@ fn World.review_refusals(edit self) {
 
 fn World.wishes_for(self, name: Str, part: Part) -> List<Wish> {
   floor = part.safety_stock
-  missing = floor - @stock_on(name, end_of_time)
+  missing = @missing(name)
   if not @shelf.has(name) or missing <= 0 { return [] }
   next = copy (@untried(name, part.sources).first() else return [])
   first = part.sources[0]
@@ -378,7 +411,7 @@ fn World.days_below(self, part: Str, floor: Int, start: Int, coming: [Wish] = []
 // `held` has the part's lines in the baskets that stayed.
 fn World.shortage(self, name: Str, held: [Wish]) -> Notice? {
   floor = @terms.parts.get(name)?.safety_stock else 0
-  missing = floor - @stock_on(name, end_of_time)
+  missing = @missing(name)
   if held.is_empty() and missing > 0 {
     return :unsourced(
       part: name,
@@ -389,7 +422,8 @@ fn World.shortage(self, name: Str, held: [Wish]) -> Notice? {
   }
 
   expect held.sum(wish => wish.pieces()) >= missing
-  :runs_out(part: name, day: try @days_below(name, 0, @today, held).first())
+  day = try @days_below(name, 0, @today, held).first()
+  if day <= (@horizon(name) else end_of_time) { :runs_out(part: name, day: day) } else { none }
 }
 
 fn World.check_problems(self, held: [Wish]) {
@@ -423,6 +457,25 @@ fn World.check_only_cuts_move(self, placed: [Order]) {
         expect @cut_since_ordered.get(line.part) is some(pieces)
           and line.packs <= fewest_packs(source, pieces)
       }
+    }
+  }
+}
+
+// And this: a pack is bought that no day up to the horizon needs. The model's books don't have the
+// orders yet.
+fn World.check_nothing_is_early(self, placed: [Order]) {
+  for order in placed {
+    for line in order.lines {
+      horizon = @horizon(line.part) else continue
+      part = @terms.parts[line.part]
+      var most = 0
+      for day in @today..=horizon {
+        most = max(most, part.safety_stock - @stock_on(line.part, day))
+      }
+
+      expect most > 0 and part.sources.any(source => {
+        source.supplier == order.supplier and line.packs <= fewest_packs(source, most)
+      })
     }
   }
 }
@@ -505,6 +558,7 @@ fn World.check_round(edit self) {
   status = views.status(@real, @terms, @today)
   placed = orders.place_ready(edit @real, @terms, @today)
   @check_only_cuts_move(placed)
+  @check_nothing_is_early(placed)
 
   @review_refusals()
   wishes = @wishes()
@@ -563,12 +617,13 @@ test "a long history with any catalog matches the model" (
 // The histories above seldom cut a part that has another source, and another need waiting.
 test "a history with many cuts, and three sources, matches the model" (
   safety_stock: Which,
+  cover: Cover?,
   offers: [Offer; 3],
   thresholds: [Threshold; 3],
   turns: [(Few, Few, Which, Percent, Step, Which); 20],
 ) {
   sources = Vendor.all.map(vendor => Offer { ..offers[Int(vendor)], vendor })
-  listing = Listing { safety_stock, offers: sources }
+  listing = Listing { safety_stock, offers: sources, cover }
   var world = with_catalog([listing, listing, listing], thresholds)
   for number, (few, in_days, line, percent, step, days) in turns {
     world.plan(Job { part: "bolt", number, day: world.today + in_days, left: few * 7 })
@@ -603,6 +658,35 @@ test "with enough notice and reliable suppliers, no job goes short and no stock 
 
   expect world.stock_on("bolt", world.today) < 20
   expect world.stock_on("nut", world.today) == 0 and world.stock_on("belt", world.today) == 2
+}
+
+// Lines come on their due dates, and jobs take their pieces on theirs.
+test "with any horizon, no job that's known a lead time ahead finds the shelf empty" (
+  listing: Listing,
+  first: Offer,
+  cover: Cover,
+  thresholds: [Threshold; 3],
+  jobs: [(Few, Few, Lead); 8],
+) {
+  covered = Listing { ..listing, offers: [first] + listing.offers.first_items(2), cover }
+  var world = with_catalog([covered, covered, covered], thresholds)
+  for _ in 0..=60 {
+    for number, (few, planned_on, notice) in jobs {
+      if planned_on != world.today { continue }
+      day = planned_on + first.lead_days + notice * 2
+      world.plan(Job { part: "bolt", number, day, left: few * 7 })
+    }
+
+    world.check_round()
+    while world.open.first()?.due == world.today { world.apply(:deliver(line: 0, percent: 100)) }
+    for job in world.jobs.filter(each => each.day == world.today) {
+      world.apply(:withdraw(:bolt, job.left / 7, job: none))
+      world.plan(Job { ..job, left: 0 })
+      expect world.real.stocks["bolt"].on_hand >= 0
+    }
+
+    world.today += 1
+  }
 }
 
 type Bolts = Int where 1 <= it <= 300

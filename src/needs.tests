@@ -1,4 +1,5 @@
 import ./stock { Line }
+import ./units { Name, Quantity }
 
 const acme = Source { supplier: "acme", pack: 10, minimum: 20, pack_price: 1, lead_days: 5 }
 
@@ -8,42 +9,68 @@ fn wanting(quantity: Quantity, day: Day) -> Stock {
   part
 }
 
-fn Stock.with_line(take self, quantity: Int, due: Day) -> Stock {
-  @lines.push(Line { order: "RO-1", supplier: "acme", quantity, due })
+fn Stock.with_line(take self, quantity: Int, due: Day, order: Name = "RO-1") -> Stock {
+  @lines.push(Line { order, supplier: "acme", quantity, due })
   self
 }
 
 test "a need can wait until its lead time before the shortage" {
-  expect find(wanting(33, 120), 0, acme, each(100, 115))
+  expect find(wanting(33, 120), Part {}, acme, each(100, 115))
     == Need { quantity: 40, short_on: 120, send_by: 115 }
 }
 
 test "a need that's already late can't wait at all" {
-  expect find(wanting(3, each(50, 100, 104)), 0, acme, 100)
+  expect find(wanting(3, each(50, 100, 104)), Part {}, acme, 100)
     == Need { quantity: 20, short_on: 105, send_by: 100 }
 }
 
 test "the safety stock is topped up, and being exactly at it is enough" {
-  expect find(Stock { on_hand: 30 }, 30, acme, 100) is none
-  expect find(Stock { on_hand: 29 }, 30, acme, 100)?.send_by == 100
+  expect find(Stock { on_hand: 30 }, Part { safety_stock: 30 }, acme, 100) is none
+  expect find(Stock { on_hand: 29 }, Part { safety_stock: 30 }, acme, 100)?.send_by == 100
 }
 
 test "an open line isn't ordered again, even if it's overdue or comes too late" {
-  expect find(wanting(30, 120).with_line(30, each(90, 120, 500)), 0, acme, 100) is none
+  expect find(wanting(30, 120).with_line(30, each(90, 120, 500)), Part {}, acme, 100) is none
 }
 
 test "a line that comes too late makes the rest of the need urgent" {
   var part = wanting(30, 110).with_line(30, 150)
   part.plan("J2", 200, 25)
-  expect find(part, 0, acme, 100) == Need { quantity: 30, short_on: 110, send_by: 105 }
+  expect find(part, Part {}, acme, 100) == Need { quantity: 30, short_on: 110, send_by: 105 }
 }
 
 test "a gap that no order can reach doesn't hurry a later need" {
   var part = wanting(30, 101).with_line(30, 105)
   part.plan("J2", 200, 25)
-  expect find(part, 0, acme, 100) == Need { quantity: 30, short_on: 200, send_by: 195 }
+  expect find(part, Part {}, acme, 100) == Need { quantity: 30, short_on: 200, send_by: 195 }
 }
 
 test "demand on the calendar's last day" {
-  expect find(wanting(1, 2_932_896), 0, acme, 100)?.send_by == 2_932_891
+  expect find(wanting(1, 2_932_896), Part {}, acme, 100)?.send_by == 2_932_891
+}
+
+// On day 100, its horizon is day 115.
+fn covered() -> Part { Part { cover_days: 10, sources: [acme] } }
+
+test "a job is bought for once it's within the horizon" {
+  expect find(wanting(33, 116), covered(), acme, 100) is none
+  expect find(wanting(33, 116), covered(), acme, 101)
+    == Need { quantity: 40, short_on: 116, send_by: 111 }
+}
+
+test "the worker's own lines count as here, and those ordered by hand from their due dates" {
+  var part = wanting(30, 110)
+  part.plan("far", 300, 500)
+  expect unordered(part.with_line(30, each(111, 400)), covered(), 100) == 0
+  expect unordered(part.with_line(30, 110, "H1"), covered(), 100) == 0
+  expect unordered(part.with_line(30, 111, "H1"), covered(), 100) == 30
+
+  // No more is bought than all the jobs need.
+  expect unordered(part.with_line(520, 111, "H1"), covered(), 100) == 10
+}
+
+test "a gap that closes within the lead time isn't bought for" {
+  var part = wanting(30, 101).with_line(30, 105, "H1")
+  part.plan("far", 300, 500)
+  expect unordered(part, covered(), 100) == 0
 }

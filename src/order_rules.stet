@@ -2,7 +2,7 @@
 // orders.place_ready is proved against it.
 import ./baskets
 import ./books { Books }
-import ./catalog { Catalog, Source }
+import ./catalog { Catalog, Part, Source }
 import ./needs
 import ./orders { Order, OrderLine }
 import ./projection { level_on }
@@ -11,12 +11,18 @@ import ./sourcing
 import ./stock { Line, Stock }
 import ./units { Day, Name }
 
-pub spec fn source_of(name: Name, before: Books, terms: Catalog) -> Source? {
-  sourcing.source_to_ask(try before.stocks.get(name), try terms.parts.get(name))
+pub spec fn source_of(name: Name, before: Books, terms: Catalog, today: Day) -> Source? {
+  sourcing.source_to_ask(try before.stocks.get(name), try terms.parts.get(name), today)
 }
 
-pub spec fn share_of(name: Name, supplier: Name, before: Books, terms: Catalog) -> Share? {
-  shares.share_for(try before.stocks.get(name), try terms.parts.get(name), supplier)
+pub spec fn share_of(
+  name: Name,
+  supplier: Name,
+  before: Books,
+  terms: Catalog,
+  today: Day,
+) -> Share? {
+  shares.share_for(try before.stocks.get(name), try terms.parts.get(name), supplier, today)
 }
 
 // What's missing is worked out with every open line counted, confirmed or not.
@@ -27,14 +33,14 @@ pub spec fn is_line_right(
   terms: Catalog,
   today: Day,
 ) -> Bool {
-  share = share_of(line.part, supplier, before, terms) else return false
+  share = share_of(line.part, supplier, before, terms, today) else return false
   source = share.source
   line.quantity == line.packs * source.pack
     and line.quantity >= source.minimum
     and line.quantity >= share.pieces > 0
     and line.quantity - source.pack < max(share.pieces, source.minimum)
     and line.due.day_number() == today + source.lead_days
-    and units.shows_cents(line.cost, cents_for(line, supplier, before, terms))
+    and units.shows_cents(line.cost, cents_for(line, supplier, before, terms, today))
 }
 
 // This doesn't go by the shares. A line for any supplier but the first is no more than the declined
@@ -51,8 +57,14 @@ pub spec fn moves_only_cut(line: OrderLine, supplier: Name, before: Books, terms
   }
 }
 
-pub spec fn cents_for(line: OrderLine, supplier: Name, before: Books, terms: Catalog) -> Int {
-  share = share_of(line.part, supplier, before, terms) else return 0
+pub spec fn cents_for(
+  line: OrderLine,
+  supplier: Name,
+  before: Books,
+  terms: Catalog,
+  today: Day,
+) -> Int {
+  share = share_of(line.part, supplier, before, terms, today) else return 0
   line.packs * share.source.pack_price.units
 }
 
@@ -63,7 +75,7 @@ pub spec fn is_urgent(
   terms: Catalog,
   today: Day,
 ) -> Bool {
-  share = share_of(name, supplier, before, terms) else return false
+  share = share_of(name, supplier, before, terms, today) else return false
   share.is_last_day(before.stocks[name], terms.parts[name], today)
 }
 
@@ -80,7 +92,7 @@ pub spec fn taken_along(
 // An order's total is the sum of its lines, and its reason says whether that ships free.
 pub spec fn is_rightly_sent(order: Order, before: Books, terms: Catalog, today: Day) -> Bool {
   supplier = terms.suppliers.get(order.supplier) else return false
-  cents = order.lines.sum(line => cents_for(line, order.supplier, before, terms))
+  cents = order.lines.sum(line => cents_for(line, order.supplier, before, terms, today))
   not order.lines.is_empty()
     and order.date.day_number() == today
     and units.shows_cents(order.total, cents)
@@ -153,10 +165,10 @@ pub spec fn has_no_part_twice(order: Order) -> Bool {
   every i in 0..order.lines.size, j in 0..i { order.lines[i].part != order.lines[j].part }
 }
 
-// A part that isn't in the catalog has no safety stock.
-pub spec fn is_short(name: Name, state: Books, terms: Catalog) -> Bool {
+// A part that isn't in the catalog has no safety stock and no horizon.
+pub spec fn is_short(name: Name, state: Books, terms: Catalog, today: Day) -> Bool {
   state.stocks.get(name) is some(stock)
-    and needs.final_level(stock) < (terms.parts.get(name)?.safety_stock else 0)
+    and needs.missing(stock, terms.parts.get(name) else Part {}, today) > 0
 }
 
 // A part that's still short keeps its next source until that has had its order, so the other line's
@@ -167,12 +179,13 @@ pub spec fn keeps_its_source(
   before: Books,
   after: Books,
   terms: Catalog,
+  today: Day,
 ) -> Bool {
   stock = after.stocks.get(name) else return true
   part = terms.parts.get(name) else return true
   next = sourcing.next_source(stock, part)
-  source = source_of(name, before, terms) else return next is none
-  if is_short(name, after, terms) and not has_order_for(source.supplier, placed) {
+  source = source_of(name, before, terms, today) else return next is none
+  if is_short(name, after, terms, today) and not has_order_for(source.supplier, placed) {
     next == source
   } else {
     next == part.sources.first()
@@ -192,7 +205,7 @@ pub spec fn is_still_covered(
   earlier = before.stocks.get(name) else return true
   part = terms.parts.get(name) else return true
   now = after.stocks.get(name) else return false
-  remainder = shares.pieces_within(day - today, shares.next_share(earlier, part))
+  remainder = shares.pieces_within(day - today, shares.next_share(earlier, part, today))
   level_on(now, day) + shares.pieces_in_reach(day, now, part, today)
     >= min(level_on(earlier, day) + remainder, part.safety_stock)
 }
@@ -226,8 +239,8 @@ pub spec fn is_rightly_held(
   terms: Catalog,
   today: Day,
 ) -> Bool {
-  share = baskets.waiting_for(state, terms, name, supplier) else return true
+  share = baskets.waiting_for(state, terms, name, supplier, today) else return true
   not share.is_last_day(state.stocks[name], terms.parts[name], today)
     and terms.suppliers.get(supplier) is some(listed)
-    and baskets.total_waiting(state, terms, supplier) < listed.free_shipping.units
+    and baskets.total_waiting(state, terms, supplier, today) < listed.free_shipping.units
 }

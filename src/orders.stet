@@ -80,9 +80,9 @@ pub fn place_ready(edit state: Books, terms: Catalog, today: Day) -> List<Order>
   // What's ordered is no longer needed: a share is only left for a supplier that got no order, and
   // it hasn't grown.
   claim every name: Name, supplier: Name {
-    if baskets.waiting_for(state, terms, name, supplier) is some(left) {
+    if baskets.waiting_for(state, terms, name, supplier, today) is some(left) {
       not has_order_for(supplier, result)
-        and share_of(name, supplier, old state, terms) is some(share)
+        and share_of(name, supplier, old state, terms, today) is some(share)
         and left.source == share.source
         and left.pieces <= share.pieces
     }
@@ -97,20 +97,20 @@ pub fn place_ready(edit state: Books, terms: Catalog, today: Day) -> List<Order>
 
   // A round can't get rid of a need by passing over its source.
   claim every name: Name {
-    order_rules.keeps_its_source(name, result, old state, state, terms)
+    order_rules.keeps_its_source(name, result, old state, state, terms, today)
   }
 
   // No refusal outlives its need, whether or not the catalog has the part.
   claim every name: Name {
-    order_rules.is_short(name, state, terms) or order_rules.has_no_refusals(name, state)
+    order_rules.is_short(name, state, terms, today) or order_rules.has_no_refusals(name, state)
   }
 
-  review_declines(edit state, terms)
+  review_declines(edit state, terms, today)
   spec reviewed = state
   collected = baskets.collect(state, terms, today)
   prove every name: Name, supplier: Name {
-    share_of(name, supplier, reviewed, terms)
-      == baskets.waiting_for(reviewed, terms, name, supplier)
+    share_of(name, supplier, reviewed, terms, today)
+      == baskets.waiting_for(reviewed, terms, name, supplier, today)
   }
 
   leaving = baskets.leaving(collected, today)
@@ -175,9 +175,9 @@ pub fn place_ready(edit state: Books, terms: Catalog, today: Day) -> List<Order>
 
   // A line that was rounded up may cover some of a remainder that's still waiting.
   spec entered = state
-  review_declines(edit state, terms)
+  review_declines(edit state, terms, today)
   prove every name: Name, supplier: Name {
-    is_left_of_share(name, supplier, placed, old state, state, terms)
+    is_left_of_share(name, supplier, placed, old state, state, terms, today)
   } by {
     share_only_shrinks(name, supplier, placed, old state, reviewed, entered, state, terms, today)
   }
@@ -189,7 +189,7 @@ pub fn place_ready(edit state: Books, terms: Catalog, today: Day) -> List<Order>
   }
 
   prove every name: Name {
-    order_rules.keeps_its_source(name, placed, old state, state, terms)
+    order_rules.keeps_its_source(name, placed, old state, state, terms, today)
   } by {
     source_is_kept(name, placed, old state, reviewed, entered, state, terms, today)
   }
@@ -204,20 +204,20 @@ pub fn place_ready(edit state: Books, terms: Catalog, today: Day) -> List<Order>
 }
 
 // Drops the refusals that are out of date.
-pub fn review_declines(edit state: Books, terms: Catalog) {
+pub fn review_declines(edit state: Books, terms: Catalog, today: Day) {
   claim identical(state, Books { ..old state, stocks: state.stocks })
-  claim every name: Name { is_reviewed(name, old state, state, terms) }
+  claim every name: Name { is_reviewed(name, old state, state, terms, today) }
 
   for name, edit stock in state.stocks {
     invariant every each: Name {
       if _rest.has(each) {
         identical(state.stocks.get(each), (old state.stocks).get(each))
       } else {
-        is_reviewed(each, old state, state, terms)
+        is_reviewed(each, old state, state, terms, today)
       }
     }
 
-    sourcing.review(edit stock, terms.parts.get(name) else Part {})
+    sourcing.review(edit stock, terms.parts.get(name) else Part {}, today)
   }
 }
 

@@ -10,9 +10,9 @@ import ./sourcing
 import ./stock { Stock }
 import ./units { Day, Name }
 
-// A part that isn't in the catalog has no safety stock.
-spec fn missing_from(name: Name, part: Stock, terms: Catalog) -> Int {
-  (terms.parts.get(name)?.safety_stock else 0) - needs.final_level(part)
+// A part that isn't in the catalog has no safety stock and no horizon.
+spec fn missing_from(name: Name, part: Stock, terms: Catalog, today: Day) -> Int {
+  needs.missing(part, terms_for(name, terms), today)
 }
 
 spec fn says_unsourced(notice: Notice, name: Name, missing: Int) -> Bool {
@@ -23,31 +23,34 @@ spec fn warns_by(notice: Notice, name: Name, day: Int) -> Bool {
   notice is :unsourced(named, _, from, _) | :runs_out(named, from) and named == name and from <= day
 }
 
-// The shelf is empty on `day`, and would be even if the part's baskets were sent today.
+// The shelf is empty on a day that's bought for, and would be even if the part's baskets were sent
+// today.
 spec fn is_beyond_help(day: Int, part: Stock, terms: Part, today: Day) -> Bool {
-  day >= today and level_on(part, day) + shares.pieces_in_reach(day, part, terms, today) < 0
+  day >= today
+    and (if terms.horizon(today) is some(horizon) { day <= horizon })
+    and level_on(part, day) + shares.pieces_in_reach(day, part, terms, today) < 0
 }
 
 spec fn terms_for(name: Name, terms: Catalog) -> Part { terms.parts.get(name) else Part {} }
 
 // Whatever has happened to a part, if it's short then it's in a basket or among the problems.
 pub proof fn no_shortage_is_dropped(state: Books, terms: Catalog, today: Day, name: Name) {
-  require state.stocks.get(name) is some(part) and missing_from(name, part, terms) > 0
+  require state.stocks.get(name) is some(part) and missing_from(name, part, terms, today) > 0
   claim if baskets.collect(state, terms, today) returns collected
       and find(state, terms, today) returns found {
     collected.any(basket => baskets.has_part(basket.items, name))
       or found.any(
-        notice => says_unsourced(notice, name, missing_from(name, state.stocks[name], terms))
+        notice => says_unsourced(notice, name, missing_from(name, state.stocks[name], terms, today))
       )
   }
 }
 
 pub fn find(state: Books, terms: Catalog, today: Day) -> List<Notice> {
   claim every name, part in state.stocks {
-    if missing_from(name, part, terms) > 0
+    if missing_from(name, part, terms, today) > 0
         and sourcing.next_source(part, terms_for(name, terms)) is none {
       any notice in result {
-        says_unsourced(notice, name, missing_from(name, part, terms))
+        says_unsourced(notice, name, missing_from(name, part, terms, today))
       }
     }
   }
@@ -83,7 +86,7 @@ fn shortage(name: Name, part: Stock, terms: Part, today: Day) -> Notice? {
     }
   }
 
-  missing = needs.unordered(part, terms.safety_stock)
+  missing = needs.unordered(part, terms, today)
   if missing > 0 and sourcing.next_source(part, terms) is none {
     short_on = projection.first_day_below(part, terms.safety_stock, today)
       else panic("a part that ends up short has a short day")
@@ -107,16 +110,18 @@ fn shortage(name: Name, part: Stock, terms: Part, today: Day) -> Notice? {
     expected.add_line(item.expected_line())
   }
 
-  :runs_out(part: name, day: try projection.first_day_below(expected, 0, today))
+  empty_on = try projection.first_day_below(expected, 0, today)
+  if terms.horizon(today) is some(horizon) and empty_on > horizon { return none }
+  :runs_out(part: name, day: empty_on)
 }
 
 // Returns the remainders that the next round will put back in the basket of a supplier that has
 // declined them. They're no longer among the problems after it.
-pub fn asked_again(state: Books, terms: Catalog) -> List<Notice> {
+pub fn asked_again(state: Books, terms: Catalog, today: Day) -> List<Notice> {
   claim every name, part in terms.parts {
     if state.stocks.get(name) is some(stock)
-        and needs.final_level(stock) < part.safety_stock
-        and sourcing.source_to_ask(stock, part) is some(source)
+        and needs.missing(stock, part, today) > 0
+        and sourcing.source_to_ask(stock, part, today) is some(source)
         and stock.declined_by.has(source.supplier) {
       any notice in result { notice is :asked_again(named, _, _) and named == name }
     }
@@ -127,7 +132,7 @@ pub fn asked_again(state: Books, terms: Catalog) -> List<Notice> {
     stock = state.stocks.get(name) else continue
     if part.sources.is_empty() or sourcing.next_source(stock, part) is not none { continue }
     declined = stock.unsourced else 0
-    missing = needs.unordered(stock, part.safety_stock)
+    missing = needs.unordered(stock, part, today)
     if missing > declined {
       found.push(:asked_again(part: name, declined: declined, missing: missing))
     }

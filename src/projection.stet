@@ -1,4 +1,6 @@
 // Projects a part's stock by day.
+import ./books
+import ./catalog { Part }
 import ./stock { Stock }
 import ./units { Day }
 
@@ -8,6 +10,27 @@ pub spec fn level_on(part: Stock, day: Int) -> Int {
   part.on_hand
     + part.lines.sum(line => if line.due <= day { line.quantity - line.received } else { 0 })
     - part.demands.values().sum(demand => if demand.day <= day { demand.quantity } else { 0 })
+}
+
+// The level that says how much to buy. The worker's own lines count as already here, so that one
+// that's delayed isn't bought again.
+pub spec fn buying_level(part: Stock, day: Int) -> Int {
+  part.on_hand
+    + part.lines.sum(line => if books.is_own(line) or line.due <= day {
+      line.quantity - line.received
+    } else {
+      0
+    })
+    - part.demands.values().sum(demand => if demand.day <= day { demand.quantity } else { 0 })
+}
+
+// The lowest of those, from the first source's lead time through `last`.
+pub spec fn lowest_through(part: Stock, terms: Part, today: Day, last: Int) -> Int {
+  decreases last - terms.first_arrival(today)
+
+  level = buying_level(part, last)
+  if last <= terms.first_arrival(today) { return level }
+  min(level, lowest_through(part, terms, today, last - 1))
 }
 
 pub data Change { day: Day, amount: Int }
@@ -22,6 +45,10 @@ pub fn expected_changes(part: Stock) -> List<Change> {
   claim every i in 0..result.size, j in i..result.size { result[i].day <= result[j].day }
 
   arrivals = part.lines.map(line => Change { day: line.due, amount: line.outstanding() })
+  with_demands(arrivals, part)
+}
+
+fn with_demands(arrivals: [Change], part: Stock) -> List<Change> {
   uses = part.demands.values().map(demand => Change { day: demand.day, amount: -demand.quantity })
   var changes = arrivals + uses
   changes.sort_by_int(change => change.day)
@@ -57,6 +84,30 @@ pub fn first_day_below(part: Stock, floor: Int, start: Day) -> Day? {
   }
 
   if level < floor { current } else { none }
+}
+
+pub fn lowest_buying_level(part: Stock, terms: Part, today: Day, horizon: Day) -> Int {
+  require terms.first_arrival(today) <= horizon
+  claim result == lowest_through(part, terms, today, horizon)
+
+  arrivals = part.lines.map(line => Change {
+    day: if books.is_own(line) { today } else { line.due },
+    amount: line.outstanding(),
+  })
+
+  changes = with_demands(arrivals, part)
+  var level = part.on_hand, current = terms.first_arrival(today), lowest = Int.max_value()
+  for change in changes {
+    if change.day > horizon { break }
+    if change.day > current {
+      lowest = min(lowest, level)
+      current = change.day
+    }
+
+    level += change.amount
+  }
+
+  min(lowest, level)
 }
 
 proof fn total_of_earlier(changes: [Change], count: Int, day: Int) {

@@ -35,10 +35,10 @@ pub spec fn Share.is_last_day(self, part: Stock, terms: Part, today: Day) -> Boo
 }
 
 // The next source gets all that's missing if it's the first, and otherwise only the remainder.
-pub spec fn next_share(part: Stock, terms: Part) -> Share? {
+pub spec fn next_share(part: Stock, terms: Part, today: Day) -> Share? {
   first = try terms.sources.first()
-  source = try sourcing.source_to_ask(part, terms)
-  missing = terms.safety_stock - needs.final_level(part)
+  source = try sourcing.source_to_ask(part, terms, today)
+  missing = needs.missing(part, terms, today)
   if missing <= 0 { return none }
   declined = part.unsourced else 0
   is_split = source.supplier != first.supplier and 0 < declined < missing
@@ -46,19 +46,22 @@ pub spec fn next_share(part: Stock, terms: Part) -> Share? {
 }
 
 // Whatever is missing beyond that share's rounded line stays with the first source.
-pub spec fn kept_share(part: Stock, terms: Part) -> Share? {
+pub spec fn kept_share(part: Stock, terms: Part, today: Day) -> Share? {
   first = try terms.sources.first()
-  moved = try next_share(part, terms)
-  pieces = terms.safety_stock - needs.final_level(part) - moved.quantity()
+  moved = try next_share(part, terms, today)
+  pieces = needs.missing(part, terms, today) - moved.quantity()
   if pieces <= 0 { return none }
   ahead = if moved.source.lead_days <= first.lead_days { moved.quantity() } else { 0 }
   Share { source: first, pieces, ahead }
 }
 
 // What a round would buy from one supplier.
-pub spec fn share_for(part: Stock, terms: Part, supplier: Name) -> Share? {
-  if next_share(part, terms) is some(next) and next.source.supplier == supplier { return next }
-  kept = try kept_share(part, terms)
+pub spec fn share_for(part: Stock, terms: Part, supplier: Name, today: Day) -> Share? {
+  if next_share(part, terms, today) is some(next) and next.source.supplier == supplier {
+    return next
+  }
+
+  kept = try kept_share(part, terms, today)
   if kept.source.supplier == supplier { kept } else { none }
 }
 
@@ -70,9 +73,9 @@ pub spec fn quantity_for(source: Source, pieces: Int) -> Int {
 // The supplier whose basket has to leave with `supplier`'s, for this part. That's the remainder's,
 // if the other line would make it smaller, and come too late for a day that's then short.
 pub spec fn taken_along(part: Stock, terms: Part, supplier: Name, today: Day) -> Name? {
-  moved = try next_share(part, terms)
-  kept = try kept_share(part, terms)
-  left = quantity_for(moved.source, terms.safety_stock - needs.final_level(part) - kept.quantity())
+  moved = try next_share(part, terms, today)
+  kept = try kept_share(part, terms, today)
+  left = quantity_for(moved.source, needs.missing(part, terms, today) - kept.quantity())
   is_let_down = left < moved.quantity()
     and any day in today + moved.source.lead_days..today + kept.source.lead_days {
       level_on(part, day) + left < terms.safety_stock
@@ -82,15 +85,19 @@ pub spec fn taken_along(part: Stock, terms: Part, supplier: Name, today: Day) ->
 }
 
 // A part that every source has declined is in no basket until its refusals have been reviewed.
-pub spec fn waiting_share(part: Stock, terms: Part, supplier: Name) -> Share? {
-  if sourcing.next_source(part, terms) is none { none } else { share_for(part, terms, supplier) }
+pub spec fn waiting_share(part: Stock, terms: Part, supplier: Name, today: Day) -> Share? {
+  if sourcing.next_source(part, terms) is none {
+    none
+  } else {
+    share_for(part, terms, supplier, today)
+  }
 }
 
 // How many of the pieces that are waiting would be in time for `day`, if they were sent today.
 pub spec fn pieces_in_reach(day: Int, part: Stock, terms: Part, today: Day) -> Int {
   if sourcing.next_source(part, terms) is none { return 0 }
-  pieces_within(day - today, next_share(part, terms))
-    + pieces_within(day - today, kept_share(part, terms))
+  pieces_within(day - today, next_share(part, terms, today))
+    + pieces_within(day - today, kept_share(part, terms, today))
 }
 
 pub spec fn pieces_within(days: Int, waiting: Share?) -> Int {

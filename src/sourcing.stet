@@ -2,6 +2,7 @@
 import ./catalog { Part, Source }
 import ./needs
 import ./stock { Stock }
+import ./units { Day }
 
 // Returns the most preferred source that hasn't declined what's missing.
 pub fn next_source(part: Stock, terms: Part) -> Source? {
@@ -23,35 +24,39 @@ pub fn next_source(part: Stock, terms: Part) -> Source? {
 
 // An answer is out of date when the remainder is no longer needed, or when nobody had it and more
 // is needed than they declined.
-spec fn are_declines_stale(part: Stock, terms: Part) -> Bool {
-  missing = terms.safety_stock - needs.final_level(part)
+spec fn are_declines_stale(part: Stock, terms: Part, today: Day) -> Bool {
+  missing = needs.missing(part, terms, today)
   missing <= 0 or (next_source(part, terms) is none and missing > (part.unsourced else 0))
 }
 
 // The source that a round buys from, which is the next one after `review`.
-pub spec fn source_to_ask(part: Stock, terms: Part) -> Source? {
-  if are_declines_stale(part, terms) { terms.sources.first() } else { next_source(part, terms) }
+pub spec fn source_to_ask(part: Stock, terms: Part, today: Day) -> Source? {
+  if are_declines_stale(part, terms, today) {
+    terms.sources.first()
+  } else {
+    next_source(part, terms)
+  }
 }
 
 // Gives the suppliers that declined a part another chance, once their answer is out of date.
-pub fn review(edit part: Stock, terms: Part) {
+pub fn review(edit part: Stock, terms: Part, today: Day) {
   claim identical(part, Stock {
     ..old part,
     declined_by: part.declined_by,
     unsourced: part.unsourced,
   })
 
-  claim if are_declines_stale(old part, terms) {
+  claim if are_declines_stale(old part, terms, today) {
     part.declined_by.is_empty()
   } else {
     identical(part.declined_by, old part.declined_by)
   }
 
-  claim next_source(part, terms) == source_to_ask(old part, terms)
+  claim next_source(part, terms) == source_to_ask(old part, terms, today)
 
   // A part that can be bought is only given up on if all that's missing has been declined.
   claim if not terms.sources.is_empty() and next_source(part, terms) is none {
-    terms.safety_stock - needs.final_level(part) <= (old part.unsourced else 0)
+    needs.missing(part, terms, today) <= (old part.unsourced else 0)
   }
 
   // Only a supplier can add to what has been declined.
@@ -59,12 +64,11 @@ pub fn review(edit part: Stock, terms: Part) {
 
   // The remainder is the declined pieces, or all that's missing if that's fewer.
   claim if not part.declined_by.is_empty() {
-    (part.unsourced else 0)
-      == min(old part.unsourced else 0, terms.safety_stock - needs.final_level(part))
+    (part.unsourced else 0) == min(old part.unsourced else 0, needs.missing(part, terms, today))
   }
 
   if part.declined_by.is_empty() { return }
-  missing = needs.unordered(part, terms.safety_stock)
+  missing = needs.unordered(part, terms, today)
   declined = part.unsourced else 0
   if missing == 0 or (missing > declined and next_source(part, terms) is none) {
     part.forget_declines()

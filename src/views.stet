@@ -12,7 +12,7 @@ import ./units { Day, format_cents, format_day }
 
 // Shows the books as the next round will see them, since the catalog may be newer than they are.
 pub fn status(take state: Books, terms: Catalog, today: Day) -> Text {
-  orders.review_declines(edit state, terms)
+  orders.review_declines(edit state, terms, today)
   collected = baskets.collect(state, terms, today)
   leaving = baskets.leaving(collected, today)
   sections = collected.map(basket => basket_table(basket, leaving.has(basket.supplier)))

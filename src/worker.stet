@@ -143,7 +143,7 @@ fn Worker.settle(edit self, today: Day) {
 
   // Refusals that lapse are looked for before the orders are placed, and problems afterward. Both
   // are reported with the batch's news.
-  claim before orders.place_ready(_, _, _) { problems.asked_again returned _ }
+  claim before orders.place_ready(_, _, _) { problems.asked_again(today: today) returned _ }
   claim before problems.take_unreported(_, used, day) {
     orders.place_ready returned _ and identical(used, old @terms) and day == today
   }
@@ -162,7 +162,7 @@ fn Worker.settle(edit self, today: Day) {
 
   batch = replace(edit @batch, Batch {})
   edit books = @store.books()
-  asked_again = problems.asked_again(books, @terms)
+  asked_again = problems.asked_again(books, @terms, today)
   placed = orders.place_ready(edit books, @terms, today)
   news = batch.notices + asked_again + problems.take_unreported(edit books, @terms, today)
 

@@ -26,13 +26,14 @@ spec fn has_joined(
   terms: Catalog,
   today: Day,
 ) -> Bool {
-  if waiting_for(state, terms, name, supplier) is none { return after == before }
+  if waiting_for(state, terms, name, supplier, today) is none { return after == before }
   items = after else return false
   item = items.last() else return false
   items == (before else []) + [item]
     and item.part == name
     and are_needed_from(items, supplier, state, terms, today)
-    and price_of(items) == price_of(before else []) + cents_waiting(state, terms, name, supplier)
+    and price_of(items)
+      == price_of(before else []) + cents_waiting(state, terms, name, supplier, today)
 }
 
 proof fn part_joins(
@@ -47,7 +48,7 @@ proof fn part_joins(
 ) {
   require are_added(added, before, after)
   require every item in added { item.part == name and item.is_needed(state, terms, today) }
-  require waiting_for(state, terms, name, supplier) is none
+  require waiting_for(state, terms, name, supplier, today) is none
     or any item in added { item.source.supplier == supplier }
   require if before.get(supplier) is some(items) {
     are_needed_from(items, supplier, state, terms, today) and not has_part(items, name)

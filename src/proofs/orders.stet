@@ -3,14 +3,16 @@
 // second review.
 part of orders
 
-spec fn is_reviewed(name: Name, before: Books, after: Books, terms: Catalog) -> Bool {
+spec fn is_reviewed(name: Name, before: Books, after: Books, terms: Catalog, today: Day) -> Bool {
   has_same_shelf_and_demand(name, before, after)
     and has_same_lines(name, before, after)
-    and (order_rules.is_short(name, before, terms) or order_rules.has_no_refusals(name, after))
+    and (order_rules.is_short(name, before, terms, today)
+      or order_rules.has_no_refusals(name, after))
     and if after.stocks.get(name) is some(stock) and terms.parts.get(name) is some(part) {
-      sourcing.next_source(stock, part) == order_rules.source_of(name, before, terms)
-        and sourcing.source_to_ask(stock, part) == sourcing.next_source(stock, part)
-        and shares.next_share(stock, part) == shares.next_share(before.stocks[name], part)
+      sourcing.next_source(stock, part) == order_rules.source_of(name, before, terms, today)
+        and sourcing.source_to_ask(stock, part, today) == sourcing.next_source(stock, part)
+        and shares.next_share(stock, part, today)
+          == shares.next_share(before.stocks[name], part, today)
     }
 }
 
@@ -23,9 +25,11 @@ proof fn review_keeps_share(
   terms: Catalog,
   today: Day,
 ) {
-  require is_reviewed(name, before, after, terms)
-  claim baskets.waiting_for(after, terms, name, supplier) == share_of(name, supplier, before, terms)
-  claim share_of(name, supplier, after, terms) == share_of(name, supplier, before, terms)
+  require is_reviewed(name, before, after, terms, today)
+  claim baskets.waiting_for(after, terms, name, supplier, today)
+    == share_of(name, supplier, before, terms, today)
+  claim share_of(name, supplier, after, terms, today)
+    == share_of(name, supplier, before, terms, today)
   claim is_urgent(name, supplier, after, terms, today)
     == is_urgent(name, supplier, before, terms, today)
 }
@@ -38,12 +42,12 @@ proof fn review_keeps_taken_along(
   terms: Catalog,
   today: Day,
 ) {
-  require is_reviewed(name, before, after, terms)
+  require is_reviewed(name, before, after, terms, today)
   claim order_rules.taken_along(name, supplier, after, terms, today)
     == order_rules.taken_along(name, supplier, before, terms, today)
   claim if order_rules.taken_along(name, supplier, before, terms, today) is some(other) {
-    baskets.waiting_for(after, terms, name, supplier) is not none
-      and baskets.waiting_for(after, terms, name, other) is not none
+    baskets.waiting_for(after, terms, name, supplier, today) is not none
+      and baskets.waiting_for(after, terms, name, other, today) is not none
   }
 
   if before.stocks.get(name) is some(earlier) and terms.parts.get(name) is some(part) {
@@ -59,7 +63,7 @@ spec fn are_collected(collected: [Basket], state: Books, terms: Catalog, today: 
       baskets.are_needed_from(basket.items, basket.supplier, state, terms, today)
     })
     and every name: Name, supplier: Name {
-      if baskets.waiting_for(state, terms, name, supplier) is not none {
+      if baskets.waiting_for(state, terms, name, supplier, today) is not none {
         any basket in collected {
           basket.supplier == supplier and baskets.has_part(basket.items, name)
         }
@@ -68,7 +72,8 @@ spec fn are_collected(collected: [Basket], state: Books, terms: Catalog, today: 
 }
 
 proof fn item_takes_along(item: Item, before: Books, reviewed: Books, terms: Catalog, today: Day) {
-  require is_reviewed(item.part, before, reviewed, terms) and item.is_needed(reviewed, terms, today)
+  require is_reviewed(item.part, before, reviewed, terms, today)
+    and item.is_needed(reviewed, terms, today)
   claim item.takes_along
     == order_rules.taken_along(item.part, item.source.supplier, before, terms, today)
 
@@ -108,7 +113,7 @@ proof fn remainder_is_taken_along(
   terms: Catalog,
   today: Day,
 ) {
-  require is_reviewed(name, before, reviewed, terms)
+  require is_reviewed(name, before, reviewed, terms, today)
     and are_collected(collected, reviewed, terms, today)
   require are_sent(placed, collected, leaving, before, terms, today)
   require baskets.has_all_taken_along(leaving, collected)
@@ -145,7 +150,7 @@ proof fn order_has_a_reason(
   terms: Catalog,
   today: Day,
 ) {
-  require every name: Name { is_reviewed(name, before, reviewed, terms) }
+  require every name: Name { is_reviewed(name, before, reviewed, terms, today) }
   require are_collected(collected, reviewed, terms, today)
   require are_sent(placed, collected, leaving, before, terms, today)
     and any each in placed { identical(each, order) }
@@ -174,7 +179,8 @@ proof fn day_stays_covered(
   terms: Catalog,
   today: Day,
 ) {
-  require is_reviewed(name, before, reviewed, terms) and is_reviewed(name, entered, after, terms)
+  require is_reviewed(name, before, reviewed, terms, today)
+    and is_reviewed(name, entered, after, terms, today)
   require has_sent_shares(name, placed, reviewed, entered, terms, today)
   require every supplier: Name {
     leaves_with_other_line(name, supplier, placed, before, terms, today)
@@ -183,7 +189,7 @@ proof fn day_stays_covered(
   claim order_rules.is_still_covered(name, day, before, after, terms, today)
 
   if reviewed.stocks.get(name) is some(earlier) and terms.parts.get(name) is some(part) {
-    if shares.kept_share(earlier, part) is some(kept) {
+    if shares.kept_share(earlier, part, today) is some(kept) {
       review_keeps_taken_along(name, kept.source.supplier, before, reviewed, terms, today)
     }
 
@@ -192,8 +198,8 @@ proof fn day_stays_covered(
       entered.stocks[name],
       part,
       today,
-      is_sent(shares.next_share(earlier, part), placed),
-      is_sent(shares.kept_share(earlier, part), placed),
+      is_sent(shares.next_share(earlier, part, today), placed),
+      is_sent(shares.kept_share(earlier, part, today), placed),
       day,
     )
   }
@@ -242,7 +248,7 @@ proof fn order_is_right(
   terms: Catalog,
   today: Day,
 ) {
-  require every name: Name { is_reviewed(name, before, reviewed, terms) }
+  require every name: Name { is_reviewed(name, before, reviewed, terms, today) }
   require baskets.are_needed_from(basket.items, basket.supplier, reviewed, terms, today)
   require terms.suppliers.get(basket.supplier)?.free_shipping == basket.free_shipping
   require order.is_for(basket, today)
@@ -253,7 +259,7 @@ proof fn order_is_right(
   claim if basket.has_own_reason(today) { order_rules.has_own_reason(order, before, terms, today) }
 
   prove every item in basket.items {
-    share_of(item.part, order.supplier, before, terms) is some(share)
+    share_of(item.part, order.supplier, before, terms, today) is some(share)
       and item.source == share.source
       and item.need.quantity == share.quantity()
       and (item.need.send_by <= today) == is_urgent(item.part, order.supplier, before, terms, today)
@@ -262,10 +268,11 @@ proof fn order_is_right(
   }
 
   prove every i, line in order.lines {
-    order_rules.cents_for(line, order.supplier, before, terms) == basket.items[i].cost_in_cents()
+    order_rules.cents_for(line, order.supplier, before, terms, today)
+      == basket.items[i].cost_in_cents()
   }
 
-  prove order.lines.map(line => order_rules.cents_for(line, order.supplier, before, terms))
+  prove order.lines.map(line => order_rules.cents_for(line, order.supplier, before, terms, today))
     == basket.items.map(item => exact_cost(item))
 }
 
@@ -336,8 +343,8 @@ spec fn has_sent_shares(
   earlier = reviewed.stocks.get(name) else return not entered.stocks.has(name)
   now = entered.stocks.get(name) else return false
   part = terms.parts.get(name) else return true
-  is_next_sent = is_sent(shares.next_share(earlier, part), placed)
-  is_kept_sent = is_sent(shares.kept_share(earlier, part), placed)
+  is_next_sent = is_sent(shares.next_share(earlier, part, today), placed)
+  is_kept_sent = is_sent(shares.kept_share(earlier, part, today), placed)
   shares.has_gained(earlier, now, part, today, is_next_sent, is_kept_sent)
 }
 
@@ -356,7 +363,7 @@ proof fn one_more_is_sent(
   require sent.is_entered(so_far, entered) and sent.is_for(basket, today)
   require not has_order_for(sent.supplier, placed)
   require baskets.are_needed_from(basket.items, basket.supplier, reviewed, terms, today)
-  require share_of(name, basket.supplier, reviewed, terms) is none
+  require share_of(name, basket.supplier, reviewed, terms, today) is none
     or baskets.has_part(basket.items, name)
   claim has_sent_shares(name, placed + [sent], reviewed, entered, terms, today)
 
@@ -373,8 +380,8 @@ proof fn one_more_is_sent(
       entered.stocks[name],
       part,
       today,
-      is_sent(shares.next_share(earlier, part), placed),
-      is_sent(shares.kept_share(earlier, part), placed),
+      is_sent(shares.next_share(earlier, part, today), placed),
+      is_sent(shares.kept_share(earlier, part, today), placed),
       sent.supplier,
     )
   } else {
@@ -389,10 +396,11 @@ spec fn is_left_of_share(
   before: Books,
   after: Books,
   terms: Catalog,
+  today: Day,
 ) -> Bool {
-  left = baskets.waiting_for(after, terms, name, supplier) else return true
+  left = baskets.waiting_for(after, terms, name, supplier, today) else return true
   not has_order_for(supplier, placed)
-    and share_of(name, supplier, before, terms) is some(share)
+    and share_of(name, supplier, before, terms, today) is some(share)
     and left.source == share.source
     and left.pieces <= share.pieces
 }
@@ -408,11 +416,12 @@ proof fn share_only_shrinks(
   terms: Catalog,
   today: Day,
 ) {
-  require is_reviewed(name, before, reviewed, terms) and is_reviewed(name, entered, after, terms)
+  require is_reviewed(name, before, reviewed, terms, today)
+    and is_reviewed(name, entered, after, terms, today)
   require has_sent_shares(name, placed, reviewed, entered, terms, today)
-  claim is_left_of_share(name, supplier, placed, before, after, terms)
-  claim baskets.cents_waiting(after, terms, name, supplier)
-    <= baskets.cents_waiting(reviewed, terms, name, supplier)
+  claim is_left_of_share(name, supplier, placed, before, after, terms, today)
+  claim baskets.cents_waiting(after, terms, name, supplier, today)
+    <= baskets.cents_waiting(reviewed, terms, name, supplier, today)
   claim if is_urgent(name, supplier, after, terms, today) {
     is_urgent(name, supplier, reviewed, terms, today)
   }
@@ -425,8 +434,8 @@ proof fn share_only_shrinks(
       entered.stocks[name],
       part,
       today,
-      is_sent(shares.next_share(earlier, part), placed),
-      is_sent(shares.kept_share(earlier, part), placed),
+      is_sent(shares.next_share(earlier, part, today), placed),
+      is_sent(shares.kept_share(earlier, part, today), placed),
       supplier,
     )
   }
@@ -442,9 +451,10 @@ proof fn source_is_kept(
   terms: Catalog,
   today: Day,
 ) {
-  require is_reviewed(name, before, reviewed, terms) and is_reviewed(name, entered, after, terms)
+  require is_reviewed(name, before, reviewed, terms, today)
+    and is_reviewed(name, entered, after, terms, today)
   require has_sent_shares(name, placed, reviewed, entered, terms, today)
-  claim order_rules.keeps_its_source(name, placed, before, after, terms)
+  claim order_rules.keeps_its_source(name, placed, before, after, terms, today)
 }
 
 // Ordering only takes pieces out of the baskets, so it can't make another basket ship free.
@@ -458,8 +468,8 @@ proof fn rest_is_still_held(
   terms: Catalog,
   today: Day,
 ) {
-  require every name: Name { is_reviewed(name, before, reviewed, terms) }
-  require every name: Name { is_reviewed(name, entered, after, terms) }
+  require every name: Name { is_reviewed(name, before, reviewed, terms, today) }
+  require every name: Name { is_reviewed(name, entered, after, terms, today) }
   require every name: Name {
     has_sent_shares(name, placed, reviewed, entered, terms, today)
   }
@@ -469,14 +479,14 @@ proof fn rest_is_still_held(
   claim every name: Name { is_rightly_held(name, supplier, after, terms, today) }
 
   prove every name: Name {
-    baskets.cents_waiting(after, terms, name, supplier)
-      <= baskets.cents_waiting(reviewed, terms, name, supplier)
+    baskets.cents_waiting(after, terms, name, supplier, today)
+      <= baskets.cents_waiting(reviewed, terms, name, supplier, today)
   } by {
     share_only_shrinks(name, supplier, placed, before, reviewed, entered, after, terms, today)
   }
 
-  prove baskets.total_waiting(after, terms, supplier)
-    <= baskets.total_waiting(reviewed, terms, supplier)
+  prove baskets.total_waiting(after, terms, supplier, today)
+    <= baskets.total_waiting(reviewed, terms, supplier, today)
   prove every name: Name { is_rightly_held(name, supplier, after, terms, today) } by {
     review_keeps_share(name, supplier, before, reviewed, terms, today)
   }

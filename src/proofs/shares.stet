@@ -18,15 +18,18 @@ pub spec fn has_gained(
   is_next_sent: Bool,
   is_kept_sent: Bool,
 ) -> Bool {
-  next = next_share(before, terms) else return identical(after, before)
+  next = next_share(before, terms, today) else return identical(after, before)
   moved = quantity_if(is_next_sent, next)
-  kept = quantity_if(is_kept_sent, kept_share(before, terms))
-  needs.final_level(after) == needs.final_level(before) + moved + kept
+  kept = quantity_if(is_kept_sent, kept_share(before, terms, today))
+  needs.missing(after, terms, today) == needs.missing(before, terms, today) - moved - kept
     and (every day: Int {
       level_on(after, day)
         >= level_on(before, day)
           + pieces_within(day - today, if is_next_sent { next } else { none })
-          + pieces_within(day - today, if is_kept_sent { kept_share(before, terms) } else { none })
+          + pieces_within(
+            day - today,
+            if is_kept_sent { kept_share(before, terms, today) } else { none },
+          )
     })
     and if is_next_sent {
       after.declined_by.is_empty()
@@ -36,10 +39,10 @@ pub spec fn has_gained(
 }
 
 // Only a supplier that has declined is left with a share beside the next one.
-pub proof fn shares_differ(part: Stock, terms: Part) {
-  claim if kept_share(part, terms) is some(kept) {
+pub proof fn shares_differ(part: Stock, terms: Part, today: Day) {
+  claim if kept_share(part, terms, today) is some(kept) {
     part.declined_by.has(kept.source.supplier)
-      and next_share(part, terms) is some(next)
+      and next_share(part, terms, today) is some(next)
       and not part.declined_by.has(next.source.supplier)
       and next.pieces == (part.unsourced else 0)
   }
@@ -56,11 +59,11 @@ pub proof fn gains_one_more(
   supplier: Name,
 ) {
   require has_gained(before, so_far, terms, today, is_next_sent, is_kept_sent)
-  require not (is_next_sent and is_from(next_share(before, terms), supplier))
-  require not (is_kept_sent and is_from(kept_share(before, terms), supplier))
+  require not (is_next_sent and is_from(next_share(before, terms, today), supplier))
+  require not (is_kept_sent and is_from(kept_share(before, terms, today), supplier))
   require after.on_hand == so_far.on_hand and identical(after.demands, so_far.demands)
   require order_rules.are_refusals_with_remainder(so_far, after)
-  require waiting_share(before, terms, supplier) is some(share)
+  require waiting_share(before, terms, supplier, today) is some(share)
     and after.lines.last() is some(line)
     and identical(after.lines, so_far.lines + [line])
     and line.supplier == supplier
@@ -72,13 +75,13 @@ pub proof fn gains_one_more(
     after,
     terms,
     today,
-    is_next_sent or is_from(next_share(before, terms), supplier),
-    is_kept_sent or is_from(kept_share(before, terms), supplier),
+    is_next_sent or is_from(next_share(before, terms, today), supplier),
+    is_kept_sent or is_from(kept_share(before, terms, today), supplier),
   )
 
-  shares_differ(before, terms)
+  shares_differ(before, terms, today)
   line = after.lines[after.lines.size - 1]
-  prove needs.final_level(after) == needs.final_level(so_far) + line.quantity
+  prove needs.missing(after, terms, today) == needs.missing(so_far, terms, today) - line.quantity
   prove every day: Int {
     level_on(after, day) == level_on(so_far, day) + if line.due <= day { line.quantity } else { 0 }
   }
@@ -100,19 +103,19 @@ pub proof fn less_is_left(
   supplier: Name,
 ) {
   require has_gained(before, after, terms, today, is_next_sent, is_kept_sent)
-  claim if share_for(after, terms, supplier) is some(left) {
-    not (is_next_sent and is_from(next_share(before, terms), supplier))
-      and not (is_kept_sent and is_from(kept_share(before, terms), supplier))
-      and share_for(before, terms, supplier) is some(share)
+  claim if share_for(after, terms, supplier, today) is some(left) {
+    not (is_next_sent and is_from(next_share(before, terms, today), supplier))
+      and not (is_kept_sent and is_from(kept_share(before, terms, today), supplier))
+      and share_for(before, terms, supplier, today) is some(share)
       and left.source == share.source
       and left.pieces <= share.pieces
       and left.cents() <= share.cents()
       and if left.is_last_day(after, terms, today) { share.is_last_day(before, terms, today) }
   }
 
-  shares_differ(before, terms)
-  if share_for(after, terms, supplier) is some(left)
-      and share_for(before, terms, supplier) is some(share) {
+  shares_differ(before, terms, today)
+  if share_for(after, terms, supplier, today) is some(left)
+      and share_for(before, terms, supplier, today) is some(share) {
     fewer_cost_less(left, share)
   }
 }
@@ -128,12 +131,12 @@ pub proof fn day_stays_covered(
   day: Int,
 ) {
   require has_gained(before, after, terms, today, is_next_sent, is_kept_sent)
-  require if is_kept_sent and not is_next_sent and kept_share(before, terms) is some(kept) {
+  require if is_kept_sent and not is_next_sent and kept_share(before, terms, today) is some(kept) {
     taken_along(before, terms, kept.source.supplier, today) is none
   }
 
-  claim level_on(after, day) + pieces_within(day - today, next_share(after, terms)) >= min(
-    level_on(before, day) + pieces_within(day - today, next_share(before, terms)),
+  claim level_on(after, day) + pieces_within(day - today, next_share(after, terms, today)) >= min(
+    level_on(before, day) + pieces_within(day - today, next_share(before, terms, today)),
     terms.safety_stock,
   )
 }
