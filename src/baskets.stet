@@ -6,7 +6,7 @@ import graph
 import ./books { Books }
 import ./catalog { Catalog, Part, Source }
 import ./needs { Need }
-import ./projection { level_on }
+import ./projection { level_on, projected_level }
 import ./shares { Share }
 import ./sourcing
 import ./stock { Line, Stock }
@@ -66,7 +66,7 @@ pub fn items_for(name: Name, stock: Stock, part: Part, today: Day) -> List<Item>
   }
 
   claim every item in result, day in today + item.source.lead_days..item.need.short_on {
-    level_on(stock, day) + pieces_by(day, result) >= part.safety_stock
+    projected_level(stock, day, part, today) + pieces_by(day, result) >= part.safety_stock
   }
 
   // Nothing is counted on before it could come.
@@ -112,14 +112,14 @@ fn would_let_down(other: Item, remainder: Item, stock: Stock, part: Part, today:
   claim result
     == (quantity < remainder.need.quantity
       and any day in today + remainder.source.lead_days..today + other.source.lead_days {
-        level_on(stock, day) + quantity < part.safety_stock
+        projected_level(stock, day, part, today) + quantity < part.safety_stock
       })
 
   missing = needs.unordered(stock, part, today) - other.need.quantity
   left = if missing > 0 { remainder.source.order_quantity(missing) } else { 0 }
   if left >= remainder.need.quantity { return false }
   earliest = today + remainder.source.lead_days
-  projection.first_day_below(stock, part.safety_stock - left, earliest) is some(day)
+  projection.first_day_below(stock, part.safety_stock - left, earliest, part, today) is some(day)
     and day < today + other.source.lead_days
 }
 

@@ -44,7 +44,7 @@ type Step =
 type CatalogChange = list(Item, Listing) | unlist(Item) | set_free_shipping(Vendor, Threshold)
 
 data Listing { safety_stock: Which, offers: Offers, cover: Cover? = none }
-data Cover { days: Lead }
+data Cover { days: Lead, monthly_use: Few? }
 type Offers = List<Offer> where it.size <= 4
 data Offer { vendor: Vendor, pack: Few, minimum: Which, cents: Cents, lead_days: Lead }
 
@@ -80,10 +80,16 @@ type World {
   orders_sent: Int = 0,
 }
 
+fn World.use_by(self, part: Str, day: Int) -> Int {
+  horizon = @horizon(part) else return 0
+  (min(day, horizon) - @today) * @terms.parts[part].monthly_use / 30
+}
+
 fn World.stock_on(self, part: Str, day: Int) -> Int {
   (@shelf.get(part) else 0)
     + @open.filter(line => line.part == part and line.due <= day).sum(line => line.total - line.got)
     - @jobs.filter(job => job.part == part and job.day <= day).sum(job => job.left)
+    - @use_by(part, day)
 }
 
 fn World.lead_time(self, name: Str) -> Int { @terms.parts[name].sources.first()?.lead_days else 0 }
@@ -185,6 +191,7 @@ fn World.change_catalog(edit self, change: CatalogChange) {
 
       @terms.parts[item.name] = Part {
         safety_stock: listing.safety_stock * item.pieces,
+        monthly_use: (listing.cover?.monthly_use else 0) * item.pieces,
         cover_days: listing.cover.map(cover => Days(cover.days)),
         sources,
       }
@@ -401,7 +408,8 @@ fn World.send(edit self, supplier: Str, basket: [Wish], ships_free: Bool) -> Ord
 
 // Returns the days from `start` on that end under `floor`, of those on which the stock can fall.
 fn World.days_below(self, part: Str, floor: Int, start: Int, coming: [Wish] = []) -> List<Int> {
-  days = [start] + @jobs.map(job => max(job.day, start))
+  var days = [start] + @jobs.map(job => max(job.day, start))
+  for day in start..=(@horizon(part) else start) { days.push(day) }
   days.sorted().filter(day => {
     arrived = coming.filter(wish => wish.needed_on <= day).sum(wish => wish.pieces())
     @stock_on(part, day) + arrived < floor

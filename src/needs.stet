@@ -1,6 +1,7 @@
 // Decides how much of one part to buy, and how long that can wait.
 import ./catalog { Part, Source }
-import ./projection { level_on }
+import ./forecast
+import ./projection { projected_level }
 import ./stock { Stock }
 import ./units { Day }
 
@@ -16,7 +17,7 @@ pub spec fn final_level(part: Stock) -> Int {
 // How many pieces are missing, which is negative if there are some to spare. Every open line counts
 // in full, however late it's due, and a horizon can only make that fewer.
 pub spec fn missing(part: Stock, terms: Part, today: Day) -> Int {
-  in_all = terms.safety_stock - final_level(part)
+  in_all = terms.safety_stock + forecast.total_use(terms, today) - final_level(part)
   horizon = terms.horizon(today) else return in_all
   min(in_all, terms.safety_stock - projection.lowest_through(part, terms, today, horizon))
 }
@@ -25,7 +26,9 @@ pub spec fn missing(part: Stock, terms: Part, today: Day) -> Int {
 pub fn unordered(part: Stock, terms: Part, today: Day) -> Int {
   claim result == max(missing(part, terms, today), 0)
 
-  wanted = terms.safety_stock + part.demands.values().sum(demand => demand.quantity)
+  wanted = terms.safety_stock
+    + forecast.total_use(terms, today)
+    + part.demands.values().sum(demand => demand.quantity)
   in_all = wanted - part.on_hand - part.lines.sum(line => line.outstanding())
   if in_all <= 0 { return 0 }
   horizon = terms.horizon(today) else return in_all
@@ -40,7 +43,7 @@ pub spec fn packs_for(part: Stock, terms: Part, source: Source, today: Day) -> I
 
 // An order sent tomorrow would miss a short day that one sent today reaches.
 pub spec fn is_last_day(part: Stock, terms: Part, source: Source, today: Int) -> Bool {
-  level_on(part, today + source.lead_days) < terms.safety_stock
+  projected_level(part, today + source.lead_days, terms, today) < terms.safety_stock
 }
 
 pub fn find(part: Stock, terms: Part, source: Source, today: Day) -> Need? {
@@ -59,13 +62,14 @@ pub fn find(part: Stock, terms: Part, source: Source, today: Day) -> Need? {
   // `send_by` would miss.
   claim if result is some(need) {
     every day in today + source.lead_days..need.send_by + source.lead_days {
-      level_on(part, day) >= terms.safety_stock
+      projected_level(part, day, terms, today) >= terms.safety_stock
     }
   }
 
   // Waiting any longer would.
   claim if result is some(need) {
-    need.send_by >= today and level_on(part, need.send_by + source.lead_days) < terms.safety_stock
+    need.send_by >= today
+      and projected_level(part, need.send_by + source.lead_days, terms, today) < terms.safety_stock
   }
 
   // Sent on its last day, it comes on the day that it's needed.
@@ -82,7 +86,12 @@ pub fn find(part: Stock, terms: Part, source: Source, today: Day) -> Need? {
 
   // Days before the earliest arrival are left out. Hurrying can't help them, so they mustn't cost
   // a later need its chance of free shipping.
-  short_on = projection.first_day_below(part, terms.safety_stock, today + source.lead_days)
-    else panic("a part that ends up short has a short day")
+  short_on = projection.first_day_below(
+    part,
+    terms.safety_stock,
+    today + source.lead_days,
+    terms,
+    today,
+  ) else panic("a part that ends up short has a short day")
   Need { quantity: source.order_quantity(pieces), short_on, send_by: short_on - source.lead_days }
 }

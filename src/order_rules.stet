@@ -5,7 +5,7 @@ import ./books { Books }
 import ./catalog { Catalog, Part, Source }
 import ./needs
 import ./orders { Order, OrderLine }
-import ./projection { level_on }
+import ./projection { projected_level }
 import ./shares { Share }
 import ./sourcing
 import ./stock { Line, Stock }
@@ -206,8 +206,8 @@ pub spec fn is_still_covered(
   part = terms.parts.get(name) else return true
   now = after.stocks.get(name) else return false
   remainder = shares.pieces_within(day - today, shares.next_share(earlier, part, today))
-  level_on(now, day) + shares.pieces_in_reach(day, now, part, today)
-    >= min(level_on(earlier, day) + remainder, part.safety_stock)
+  projected_level(now, day, part, today) + shares.pieces_in_reach(day, now, part, today)
+    >= min(projected_level(earlier, day, part, today) + remainder, part.safety_stock)
 }
 
 pub spec fn has_no_refusals(name: Name, state: Books) -> Bool {

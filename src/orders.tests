@@ -283,3 +283,12 @@ test "a remainder isn't taken along for a day after the other line is due" {
   expect suppliers_sent(edit state, prices, 0) == ["acme"]
   expect problems.find(state, prices, 0) == [:runs_out(part: "bolt", day: 20)]
 }
+
+test "a remainder is taken along for a day that only steady use makes short" {
+  var state = Books {}, prices = terms()
+  prices.parts["bolt"] = Part { ..slow_and_fast("acme", "brix"), monthly_use: 30, cover_days: 30 }
+  prices.suppliers["acme"].free_shipping = 10
+  hear(edit state, "bolt", `"type":"recount","quantity":18`)
+  refuse_30(edit state, "bolt", "acme")
+  expect suppliers_sent(edit state, prices, 0) == ["acme", "brix"]
+}

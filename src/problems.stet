@@ -4,7 +4,7 @@ import ./books { Books }
 import ./catalog { Catalog, Part }
 import ./needs
 import ./notices { Notice }
-import ./projection { level_on }
+import ./projection { level_on, projected_level }
 import ./shares
 import ./sourcing
 import ./stock { Stock }
@@ -28,7 +28,8 @@ spec fn warns_by(notice: Notice, name: Name, day: Int) -> Bool {
 spec fn is_beyond_help(day: Int, part: Stock, terms: Part, today: Day) -> Bool {
   day >= today
     and (if terms.horizon(today) is some(horizon) { day <= horizon })
-    and level_on(part, day) + shares.pieces_in_reach(day, part, terms, today) < 0
+    and projected_level(part, day, terms, today) + shares.pieces_in_reach(day, part, terms, today)
+      < 0
 }
 
 spec fn terms_for(name: Name, terms: Catalog) -> Part { terms.parts.get(name) else Part {} }
@@ -88,7 +89,7 @@ fn shortage(name: Name, part: Stock, terms: Part, today: Day) -> Notice? {
 
   missing = needs.unordered(part, terms, today)
   if missing > 0 and sourcing.next_source(part, terms) is none {
-    short_on = projection.first_day_below(part, terms.safety_stock, today)
+    short_on = projection.first_day_below(part, terms.safety_stock, today, terms, today)
       else panic("a part that ends up short has a short day")
     return :unsourced(
       part: name,
@@ -110,7 +111,7 @@ fn shortage(name: Name, part: Stock, terms: Part, today: Day) -> Notice? {
     expected.add_line(item.expected_line())
   }
 
-  empty_on = try projection.first_day_below(expected, 0, today)
+  empty_on = try projection.first_day_below(expected, 0, today, terms, today)
   if terms.horizon(today) is some(horizon) and empty_on > horizon { return none }
   :runs_out(part: name, day: empty_on)
 }

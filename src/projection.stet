@@ -1,6 +1,7 @@
 // Projects a part's stock by day.
 import ./books
 import ./catalog { Part }
+import ./forecast { use_by }
 import ./stock { Stock }
 import ./units { Day }
 
@@ -12,9 +13,14 @@ pub spec fn level_on(part: Stock, day: Int) -> Int {
     - part.demands.values().sum(demand => if demand.day <= day { demand.quantity } else { 0 })
 }
 
+// That level, less the steady use. It's what makes a day short.
+pub spec fn projected_level(part: Stock, day: Int, terms: Part, today: Day) -> Int {
+  level_on(part, day) - use_by(day, terms, today)
+}
+
 // The level that says how much to buy. The worker's own lines count as already here, so that one
 // that's delayed isn't bought again.
-pub spec fn buying_level(part: Stock, day: Int) -> Int {
+pub spec fn buying_level(part: Stock, day: Int, terms: Part, today: Day) -> Int {
   part.on_hand
     + part.lines.sum(line => if books.is_own(line) or line.due <= day {
       line.quantity - line.received
@@ -22,13 +28,14 @@ pub spec fn buying_level(part: Stock, day: Int) -> Int {
       0
     })
     - part.demands.values().sum(demand => if demand.day <= day { demand.quantity } else { 0 })
+    - use_by(day, terms, today)
 }
 
 // The lowest of those, from the first source's lead time through `last`.
 pub spec fn lowest_through(part: Stock, terms: Part, today: Day, last: Int) -> Int {
   decreases last - terms.first_arrival(today)
 
-  level = buying_level(part, last)
+  level = buying_level(part, last, terms, today)
   if last <= terms.first_arrival(today) { return level }
   min(level, lowest_through(part, terms, today, last - 1))
 }
@@ -56,10 +63,15 @@ fn with_demands(arrivals: [Change], part: Stock) -> List<Change> {
 }
 
 // Returns the first day, from `start` on, that ends with fewer than `floor` pieces.
-pub fn first_day_below(part: Stock, floor: Int, start: Day) -> Day? {
-  claim if result is some(found) { found >= start and level_on(part, found) < floor }
+pub fn first_day_below(part: Stock, floor: Int, start: Day, terms: Part, today: Day) -> Day? {
+  claim if result is some(found) {
+    found >= start and projected_level(part, found, terms, today) < floor
+  }
+
   claim every day: Int {
-    if day >= start and level_on(part, day) < floor { result is some(found) and found <= day }
+    if day >= start and projected_level(part, day, terms, today) < floor {
+      result is some(found) and found <= day
+    }
   }
 
   changes = expected_changes(part)
@@ -68,7 +80,7 @@ pub fn first_day_below(part: Stock, floor: Int, start: Day) -> Day? {
     invariant every i in 0..at { changes[i].day <= current }
 
     // The days before `current` have been judged, and none of them is short.
-    invariant every day in start..current { level_on(part, day) >= floor }
+    invariant every day in start..current { projected_level(part, day, terms, today) >= floor }
 
     // A day is only judged once all of its changes are in.
     if change.day > current {
@@ -76,14 +88,15 @@ pub fn first_day_below(part: Stock, floor: Int, start: Day) -> Day? {
         total_of_earlier(changes, at, day)
       }
 
-      if level < floor { return current }
+      short_on = forecast.first_day_over(level - floor, current, terms, today)
+      if short_on is some(day) and day < change.day { return day }
       current = change.day
     }
 
     level += change.amount
   }
 
-  if level < floor { current } else { none }
+  forecast.first_day_over(level - floor, current, terms, today)
 }
 
 pub fn lowest_buying_level(part: Stock, terms: Part, today: Day, horizon: Day) -> Int {
@@ -100,14 +113,15 @@ pub fn lowest_buying_level(part: Stock, terms: Part, today: Day, horizon: Day) -
   for change in changes {
     if change.day > horizon { break }
     if change.day > current {
-      lowest = min(lowest, level)
+      // Between two changes the stock only falls, so the last of those days is the lowest.
+      lowest = min(lowest, level - use_by(change.day - 1, terms, today))
       current = change.day
     }
 
     level += change.amount
   }
 
-  min(lowest, level)
+  min(lowest, level - use_by(horizon, terms, today))
 }
 
 proof fn total_of_earlier(changes: [Change], count: Int, day: Int) {

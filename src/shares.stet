@@ -5,7 +5,7 @@ part proofs/shares
 import ./catalog { Part, Source }
 import ./needs
 import ./order_rules
-import ./projection { level_on }
+import ./projection { level_on, projected_level }
 import ./sourcing
 import ./stock { Stock }
 import ./units { Day, Name }
@@ -31,7 +31,7 @@ pub spec fn Share.cents(self) -> Int {
 
 // An order sent tomorrow would miss a short day that one sent today reaches.
 pub spec fn Share.is_last_day(self, part: Stock, terms: Part, today: Day) -> Bool {
-  level_on(part, today + @source.lead_days) + @ahead < terms.safety_stock
+  projected_level(part, today + @source.lead_days, terms, today) + @ahead < terms.safety_stock
 }
 
 // The next source gets all that's missing if it's the first, and otherwise only the remainder.
@@ -78,7 +78,7 @@ pub spec fn taken_along(part: Stock, terms: Part, supplier: Name, today: Day) ->
   left = quantity_for(moved.source, needs.missing(part, terms, today) - kept.quantity())
   is_let_down = left < moved.quantity()
     and any day in today + moved.source.lead_days..today + kept.source.lead_days {
-      level_on(part, day) + left < terms.safety_stock
+      projected_level(part, day, terms, today) + left < terms.safety_stock
     }
 
   if kept.source.supplier == supplier and is_let_down { moved.source.supplier } else { none }

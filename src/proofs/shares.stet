@@ -135,8 +135,11 @@ pub proof fn day_stays_covered(
     taken_along(before, terms, kept.source.supplier, today) is none
   }
 
-  claim level_on(after, day) + pieces_within(day - today, next_share(after, terms, today)) >= min(
-    level_on(before, day) + pieces_within(day - today, next_share(before, terms, today)),
-    terms.safety_stock,
-  )
+  claim projected_level(after, day, terms, today)
+      + pieces_within(day - today, next_share(after, terms, today))
+    >= min(
+      projected_level(before, day, terms, today)
+        + pieces_within(day - today, next_share(before, terms, today)),
+      terms.safety_stock,
+    )
 }
