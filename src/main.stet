@@ -82,8 +82,8 @@ fn perform(command: Command) {
       terms = worker.read_catalog(folder.path())
       books = storage.read_books(folder.path())
       part = books.stocks.get(name) else fail UnknownPart { name }
-      safety_stock = terms.parts.get(name)?.safety_stock else 0
-      io.write_stdout(views.stock_by_day(part, safety_stock, as_of.day()))
+      listed = terms.parts.get(name) else catalog.Part {}
+      io.write_stdout(views.stock_by_day(part, listed, as_of.day()))
     }
   }
 }

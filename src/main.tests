@@ -502,6 +502,86 @@ fn write_catalog(fields: Str) {
   write_file("w/catalog.json", "\{{suppliers}, {fields}}")
 }
 
+test "steady use is seen coming, ships free, and isn't bought again when it's late" with scenarios {
+  with_tool(() => {
+    write_catalog(`
+      "cover_days": 30,
+      "parts": {
+        "bolt": {"safety_stock": 20, "monthly_use": 90, "cover_days": 20, "sources": [
+          {"supplier": "acme", "pack": 50, "pack_price": 10, "lead_days": 5}
+        ]},
+        "nut": {"monthly_use": 45, "sources": [
+          {"supplier": "acme", "pack": 10, "pack_price": 1, "lead_days": 10}
+        ]}
+      }
+      `)
+    expect once_with_parts("2027-03-01", [
+      ("e1", "bolt", `"type":"recount","quantity":60`),
+      ("e2", "nut", `"type":"recount","quantity":31`),
+      ("e3", "bolt", `"type":"demand","job":"J1","quantity":10,"date":"2027-03-05"`),
+      ("e4", "bolt", `"type":"demand","job":"J2","quantity":500,"date":"2027-03-27"`),
+    ]) == printed(["saved: 4 new, 0 repeated, 0 rejected, up to e4"])
+    expect run_command("status w --today 2027-03-01") == printed([
+      "Basket for acme: 13.00 of 100.00, leaves by 2027-03-07",
+      "part  quantity   cost  needed on   order by",
+      "bolt        50  10.00  2027-03-12  2027-03-07",
+      "nut         30   3.00  2027-03-23  2027-03-13",
+    ])
+    expect run_command("project w bolt --today 2027-03-01") == printed([
+      "60 on the shelf, safety stock 20, monthly use 90, horizon 2027-03-26",
+      "date        in  out  stock",
+      "2027-03-01   0    0     60",
+      "2027-03-05   0   22     38",
+      "2027-03-12   0   21     17  short",
+      "2027-03-26   0   42    -25  short",
+      "2027-03-27   0  500   -525  short",
+    ])
+
+    expect run_command("once w --today 2027-03-02")
+      == printed(["ordered: RO-000001 from acme, 2 lines for 113.00 (free_shipping)"])
+    expect once_with_parts("2027-03-03", [
+      ("e5", "bolt", `"type":"confirm","order":"RO-000001","date":"2027-05-01"`),
+      ("e6", "bolt", `"type":"demand","job":"J3","quantity":1000,"date":"2027-09-01"`),
+      ("e7", "nut", `"type":"demand","job":"J3","quantity":1000,"date":"2027-09-01"`),
+      ("e8", "nut", `"type":"refuse","order":"RO-000001"`),
+    ])
+      == printed([
+        "saved: 4 new, 0 repeated, 0 rejected, up to e8",
+        "declined: acme won't deliver 30 of nut on RO-000001",
+        "runs out: bolt on 2027-03-20, before what's ordered can come",
+        "no source: 29 of nut needed by 2027-03-25, declined by acme",
+      ])
+  })
+}
+
+test "steady use with no days of cover stops the worker, which names the part" with scenarios {
+  with_tool(() => {
+    write_catalog(
+      `"parts": {"bolt": {"monthly_use": 90, "cover_days": 20}, "washer": {"monthly_use": 1}}`
+    )
+    expect once_with("2027-03-01", [("e1", `"type":"recount","quantity":0`)]) == CommandResult {
+      exit_code: 2,
+      stderr: "reorder: catalog.json: washer has a monthly_use, so it needs cover_days\n",
+    }
+  })
+}
+
+test "the most use, lead time and cover work on the last date that's allowed" with scenarios {
+  with_tool(() => {
+    write_catalog(`
+      "parts": {"bolt": {"monthly_use": 1000000000, "cover_days": 3650, "sources": [
+        {"supplier": "acme", "pack_price": 1000000000, "lead_days": 3650}
+      ]}}
+      `)
+    expect once_with("9980-12-31", [("e1", `"type":"recount","quantity":0`)]) == printed([
+      "saved: 1 new, 0 repeated, 0 rejected, up to e1",
+      "ordered: RO-000001 from acme, 1 line for 231300000000000000000.00 (free_shipping)",
+      "runs out: bolt on 9981-01-01, before what's ordered can come",
+    ])
+    expect run_command("project w bolt --today 9980-12-31").stdout.contains("horizon 9999-12-31\n")
+  })
+}
+
 test "a line for a far job doesn't hide a near need, and only listed parts have a horizon"
     with scenarios {
   with_tool(() => {

@@ -3,7 +3,8 @@ import printf
 import unicode
 import ./baskets { Basket }
 import ./books { Books }
-import ./catalog { Catalog }
+import ./catalog { Catalog, Part }
+import ./forecast
 import ./orders
 import ./problems
 import ./projection
@@ -74,24 +75,34 @@ fn problem_list(state: Books, terms: Catalog, today: Day) -> Text {
   if lines.is_empty() { "" } else { "Problems\n" + lines.join("") }
 }
 
-// Has a row for today, which takes in whatever is overdue, and for each later day with a change.
-pub fn stock_by_day(part: Stock, safety_stock: Int, today: Day) -> Text {
-  var rows: List<List<Text>> = [["date", "in", "out", "stock"]], level = part.on_hand
-  changes = [projection.Change { day: today, amount: 0 }] + projection.expected_changes(part)
+// Has a row for today, which takes in whatever is overdue, and for each later day with a change. A
+// part with a horizon also gets a row for that, and one for its first short day.
+pub fn stock_by_day(part: Stock, terms: Part, today: Day) -> Text {
+  var heading = "{part.on_hand} on the shelf, safety stock {terms.safety_stock}"
+  var marked: List<Day> = [today]
+  if terms.horizon(today) is some(horizon) {
+    heading.add(", monthly use {terms.monthly_use}, horizon {format_day(horizon)}")
+    marked.push(horizon)
+    short_on = projection.first_day_below(part, terms.safety_stock, today, terms, today)
+    if short_on is some(day) { marked.push(day) }
+  }
+
+  var changes = projection.expected_changes(part)
+  changes.append(marked.map(day => projection.Change { day, amount: 0 }))
+  changes.sort_by_int(change => change.day)
+
+  var rows: List<List<Text>> = [["date", "in", "out", "stock"]], level = part.on_hand, used = 0
   for same_day in changes.chunks_by(change => max(change.day, today)) {
+    day = max(same_day[0].day, today)
+    use = forecast.use_by(day, terms, today) - used
+    used += use
     arriving = same_day.sum(change => max(change.amount, 0))
-    leaving = same_day.sum(change => max(-change.amount, 0))
+    leaving = same_day.sum(change => max(-change.amount, 0)) + use
     level += arriving - leaving
-    var row: List<Text> = [
-      format_day(max(same_day[0].day, today)),
-      "{arriving}",
-      "{leaving}",
-      "{level}",
-    ]
-    if level < safety_stock { row.push("short") }
+    var row: List<Text> = [format_day(day), "{arriving}", "{leaving}", "{level}"]
+    if level < terms.safety_stock { row.push("short") }
     rows.push(row)
   }
 
-  "{part.on_hand} on the shelf, safety stock {safety_stock}\n"
-    + unicode.format_table(rows, [:left, :right, :right, :right])
+  "{heading}\n" + unicode.format_table(rows, [:left, :right, :right, :right])
 }

@@ -39,12 +39,24 @@ test "a projection starts today, with whatever is overdue" {
   var part = Stock { on_hand: 10 }
   part.add_line(stock.Line { order: "RO-1", supplier: "acme", quantity: 20, due: 9 })
   for (job, day) in [("a", 9), ("b", 1), ("c", 2), ("d", 7)] { part.plan(job, day, 3) }
-  expect stock_by_day(part, 4, 4) == """
+  expect stock_by_day(part, Part { safety_stock: 4 }, 4) == """
     10 on the shelf, safety stock 4
     date        in  out  stock
     1970-01-05   0    6      4
     1970-01-08   0    3      1  short
     1970-01-10  20    3     18
+
+    """
+}
+
+test "a horizon is shown even with no use, and no day gets two rows" {
+  var part = Stock { on_hand: 10 }
+  part.plan("a", 7, 11)
+  expect stock_by_day(part, Part { cover_days: 3 }, 4) == """
+    10 on the shelf, safety stock 0, monthly use 0, horizon 1970-01-08
+    date        in  out  stock
+    1970-01-05   0    0     10
+    1970-01-08   0   11     -1  short
 
     """
 }
