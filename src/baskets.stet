@@ -90,7 +90,7 @@ pub fn items_for(name: Name, stock: Stock, part: Part, today: Day) -> List<Item>
 
   var expected = copy stock
   expected.add_line(remainder.expected_line())
-  prove needs.missing(expected, part, today) == needs.missing(stock, part, today) - quantity
+  proof needs.own_line_counts(stock, expected, remainder.expected_line(), part, today)
   prove every day: Int {
     level_on(expected, day)
       == level_on(stock, day) + if need.short_on <= day { quantity } else { 0 }

@@ -72,6 +72,12 @@ pub fn Part.first_arrival(self, today: Day) -> Int { today + (@sources.first()?.
 
 // Returns the last day that the part is bought for, or none if it's bought for every day.
 pub fn Part.horizon(self, today: Day) -> Day? {
+  claim (result is none) == (@cover_days is none)
+  claim if @cover_days is some(cover_days) {
+    lead_days = if @sources.is_empty() { 0 } else { @sources[0].lead_days }
+    result is some(day) and day == min(today + lead_days + cover_days, units.last_day)
+  }
+
   min(@first_arrival(today) + try @cover_days, units.last_day)
 }
 

@@ -7,6 +7,12 @@ const days_in_month = 30
 
 // Returns how many pieces are expected to have gone by the end of `day`.
 pub fn use_by(day: Int, terms: Part, today: Day) -> Int {
+  claim if terms.horizon(today) is some(last) and day >= today {
+    0 <= (min(day, last) - today) * terms.monthly_use - result * 30 < 30
+  } else {
+    result == 0
+  }
+
   horizon = terms.horizon(today) else return 0
   (day.clamp(today, horizon) - today) * terms.monthly_use / days_in_month
 }

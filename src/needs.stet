@@ -1,8 +1,8 @@
 // Decides how much of one part to buy, and how long that can wait.
 import ./catalog { Part, Source }
 import ./forecast
-import ./projection { projected_level }
-import ./stock { Stock }
+import ./projection { buying_level, projected_level }
+import ./stock { Line, Stock }
 import ./units { Day }
 
 // `short_on` is the first short day that an order could still reach, and `send_by` is the last day
@@ -20,6 +20,62 @@ pub spec fn missing(part: Stock, terms: Part, today: Day) -> Int {
   in_all = terms.safety_stock + forecast.total_use(terms, today) - final_level(part)
   horizon = terms.horizon(today) else return in_all
   min(in_all, terms.safety_stock - projection.lowest_through(part, terms, today, horizon))
+}
+
+// Every piece that the worker orders comes off what's missing, whenever it's due.
+pub proof fn own_line_counts(before: Stock, after: Stock, line: Line, terms: Part, today: Day) {
+  require after.on_hand == before.on_hand and identical(after.demands, before.demands)
+  require identical(after.lines, before.lines + [line]) and line.order.starts_with("RO-")
+  claim missing(after, terms, today) == missing(before, terms, today) - line.outstanding()
+
+  prove every day: Int {
+    buying_level(after, day, terms, today)
+      == buying_level(before, day, terms, today) + line.outstanding()
+  }
+}
+
+pub proof fn delay_adds_nothing(
+  before: Stock,
+  after: Stock,
+  at: Size,
+  due: Day,
+  terms: Part,
+  today: Day,
+) {
+  require at < before.lines.size and before.lines[at].order.starts_with("RO-")
+  require after.on_hand == before.on_hand and identical(after.demands, before.demands)
+  require identical(after.lines, before.lines.with_item_at(at, Line {
+    ..before.lines[at],
+    due,
+    is_confirmed: true,
+  }))
+
+  claim missing(after, terms, today) == missing(before, terms, today)
+
+  prove every day: Int {
+    buying_level(after, day, terms, today) == buying_level(before, day, terms, today)
+  }
+}
+
+// Nothing is missing for the days after the horizon.
+pub proof fn is_needed_by_horizon(part: Stock, terms: Part, today: Day) {
+  claim if terms.horizon(today) is some(horizon) {
+    any day in today..=horizon {
+      missing(part, terms, today) <= terms.safety_stock - projected_level(part, day, terms, today)
+    }
+  }
+
+  prove every day: Int {
+    projected_level(part, day, terms, today) <= buying_level(part, day, terms, today)
+  }
+}
+
+// A horizon never hides a day whose last chance is today, unless a line is due after that day.
+pub proof fn horizon_only_puts_off(part: Stock, terms: Part, today: Day) {
+  spec day = terms.first_arrival(today)
+  claim if day <= units.last_day and every line in part.lines { line.due <= day } {
+    missing(part, terms, today) >= terms.safety_stock - projected_level(part, day, terms, today)
+  }
 }
 
 // Returns how many pieces are wanted and haven't been ordered.

@@ -33,6 +33,14 @@ pub spec fn buying_level(part: Stock, day: Int, terms: Part, today: Day) -> Int 
 
 // The lowest of those, from the first source's lead time through `last`.
 pub spec fn lowest_through(part: Stock, terms: Part, today: Day, last: Int) -> Int {
+  claim every day in terms.first_arrival(today)..=last {
+    result <= buying_level(part, day, terms, today)
+  }
+
+  claim any day in min(terms.first_arrival(today), last)..=last {
+    result == buying_level(part, day, terms, today)
+  }
+
   decreases last - terms.first_arrival(today)
 
   level = buying_level(part, last, terms, today)
@@ -109,8 +117,31 @@ pub fn lowest_buying_level(part: Stock, terms: Part, today: Day, horizon: Day) -
   })
 
   changes = with_demands(arrivals, part)
-  var level = part.on_hand, current = terms.first_arrival(today), lowest = Int.max_value()
-  for change in changes {
+  prove every day: Int {
+    if day >= today {
+      buying_level(part, day, terms, today)
+        == part.on_hand + total_by(changes, day) - use_by(day, terms, today)
+    }
+  }
+
+  start = terms.first_arrival(today)
+  var level = part.on_hand, current = start, lowest = Int.max_value()
+  for at, change in changes {
+    invariant start <= current <= horizon
+    invariant every i in 0..at { changes[i].day <= current }
+    invariant level == part.on_hand + changes[..at].sum(each => each.amount)
+
+    // The days before `current` have been judged, and `lowest` is the lowest of them.
+    invariant every day in start..current { lowest <= buying_level(part, day, terms, today) }
+    invariant lowest == Int.max_value()
+      or any day in start..current { lowest == buying_level(part, day, terms, today) }
+
+    prove every day in current..change.day {
+      buying_level(part, day, terms, today) == level - use_by(day, terms, today)
+    } by {
+      total_of_earlier(changes, at, day)
+    }
+
     if change.day > horizon { break }
     if change.day > current {
       // Between two changes the stock only falls, so the last of those days is the lowest.

@@ -361,7 +361,7 @@ proof fn one_more_is_sent(
 ) {
   require has_sent_shares(name, placed, reviewed, so_far, terms, today)
   require sent.is_entered(so_far, entered) and sent.is_for(basket, today)
-  require not has_order_for(sent.supplier, placed)
+  require not has_order_for(sent.supplier, placed) and sent.order.starts_with("RO-")
   require baskets.are_needed_from(basket.items, basket.supplier, reviewed, terms, today)
   require share_of(name, basket.supplier, reviewed, terms, today) is none
     or baskets.has_part(basket.items, name)

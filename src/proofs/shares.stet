@@ -66,6 +66,7 @@ pub proof fn gains_one_more(
   require waiting_share(before, terms, supplier, today) is some(share)
     and after.lines.last() is some(line)
     and identical(after.lines, so_far.lines + [line])
+    and line.order.starts_with("RO-")
     and line.supplier == supplier
     and line.quantity == share.quantity()
     and line.received == 0
@@ -81,7 +82,7 @@ pub proof fn gains_one_more(
 
   shares_differ(before, terms, today)
   line = after.lines[after.lines.size - 1]
-  prove needs.missing(after, terms, today) == needs.missing(so_far, terms, today) - line.quantity
+  needs.own_line_counts(so_far, after, line, terms, today)
   prove every day: Int {
     level_on(after, day) == level_on(so_far, day) + if line.due <= day { line.quantity } else { 0 }
   }
