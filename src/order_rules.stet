@@ -57,6 +57,26 @@ pub spec fn moves_only_cut(line: OrderLine, supplier: Name, before: Books, terms
   }
 }
 
+// This doesn't go by what's missing. A day up to the horizon is short, and would still be with one
+// pack fewer, unless the minimum takes that pack.
+pub spec fn is_within_horizon(
+  line: OrderLine,
+  supplier: Name,
+  before: Books,
+  terms: Catalog,
+  today: Day,
+) -> Bool {
+  stock = before.stocks.get(line.part) else return false
+  part = terms.parts.get(line.part) else return false
+  horizon = part.horizon(today) else return true
+  any source in part.sources, day in today..=horizon {
+    short = part.safety_stock - projected_level(stock, day, part, today)
+    source.supplier == supplier
+      and short > 0
+      and line.quantity - source.pack < max(short, source.minimum)
+  }
+}
+
 pub spec fn cents_for(
   line: OrderLine,
   supplier: Name,
@@ -208,6 +228,20 @@ pub spec fn is_still_covered(
   remainder = shares.pieces_within(day - today, shares.next_share(earlier, part, today))
   projected_level(now, day, part, today) + shares.pieces_in_reach(day, now, part, today)
     >= min(projected_level(earlier, day, part, today) + remainder, part.safety_stock)
+}
+
+// The day that's one lead time away isn't short, unless the part has been declined or has a line
+// that's due after it. With daily rounds, every day takes its turn at being that one.
+pub spec fn is_stocked_in_time(name: Name, after: Books, terms: Catalog, today: Day) -> Bool {
+  stock = after.stocks.get(name) else return true
+  part = terms.parts.get(name) else return true
+  first = part.sources.first() else return true
+  day = today + first.lead_days
+  if stock.declined_by.is_empty()
+      and day <= units.last_day
+      and (every line in stock.lines { line.due <= day }) {
+    projected_level(stock, day, part, today) >= part.safety_stock
+  }
 }
 
 pub spec fn has_no_refusals(name: Name, state: Books) -> Bool {

@@ -62,6 +62,17 @@ pub fn place_ready(edit state: Books, terms: Catalog, today: Day) -> List<Order>
     right_line_moves_only_cut(line, order.supplier, old state, terms, today)
   }
 
+  // Nothing is bought for the days after a horizon, and no day goes short because of one.
+  claim every order in result, line in order.lines {
+    order_rules.is_within_horizon(line, order.supplier, old state, terms, today)
+  } by {
+    right_line_is_within_horizon(line, order.supplier, old state, terms, today)
+  }
+
+  claim every name: Name { order_rules.is_stocked_in_time(name, state, terms, today) } by {
+    held_part_is_stocked(name, state, terms, today)
+  }
+
   // Orders are numbered on from the last.
   claim state.orders_placed == old state.orders_placed + result.size
   claim every i, order in result {

@@ -87,6 +87,8 @@ fn shortage(name: Name, part: Stock, terms: Part, today: Day) -> Notice? {
     }
   }
 
+  claim if result is some(:runs_out(_, day)) and terms.horizon(today) is some(last) { day <= last }
+
   missing = needs.unordered(part, terms, today)
   if missing > 0 and sourcing.next_source(part, terms) is none {
     short_on = projection.first_day_below(part, terms.safety_stock, today, terms, today)

@@ -13,7 +13,7 @@ pub spec fn level_on(part: Stock, day: Int) -> Int {
     - part.demands.values().sum(demand => if demand.day <= day { demand.quantity } else { 0 })
 }
 
-// That level, less the steady use. It's what makes a day short.
+// That level, less the steady use. A day is short if this is below the safety stock.
 pub spec fn projected_level(part: Stock, day: Int, terms: Part, today: Day) -> Int {
   level_on(part, day) - use_by(day, terms, today)
 }
@@ -22,7 +22,7 @@ pub spec fn projected_level(part: Stock, day: Int, terms: Part, today: Day) -> I
 // that's delayed isn't bought again.
 pub spec fn buying_level(part: Stock, day: Int, terms: Part, today: Day) -> Int {
   part.on_hand
-    + part.lines.sum(line => if books.is_own(line) or line.due <= day {
+    + part.lines.sum(line => if line.order.starts_with("RO-") or line.due <= day {
       line.quantity - line.received
     } else {
       0
@@ -107,6 +107,7 @@ pub fn first_day_below(part: Stock, floor: Int, start: Day, terms: Part, today: 
   forecast.first_day_over(level - floor, current, terms, today)
 }
 
+// Takes time for each line and job, and none for the days between them.
 pub fn lowest_buying_level(part: Stock, terms: Part, today: Day, horizon: Day) -> Int {
   require terms.first_arrival(today) <= horizon
   claim result == lowest_through(part, terms, today, horizon)

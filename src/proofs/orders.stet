@@ -3,6 +3,8 @@
 // second review.
 part of orders
 
+import ../needs
+
 spec fn is_reviewed(name: Name, before: Books, after: Books, terms: Catalog, today: Day) -> Bool {
   has_same_shelf_and_demand(name, before, after)
     and has_same_lines(name, before, after)
@@ -285,6 +287,31 @@ proof fn right_line_moves_only_cut(
 ) {
   require is_line_right(line, supplier, before, terms, today)
   claim order_rules.moves_only_cut(line, supplier, before, terms)
+}
+
+proof fn right_line_is_within_horizon(
+  line: OrderLine,
+  supplier: Name,
+  before: Books,
+  terms: Catalog,
+  today: Day,
+) {
+  require is_line_right(line, supplier, before, terms, today)
+  claim order_rules.is_within_horizon(line, supplier, before, terms, today)
+
+  needs.is_needed_by_horizon(before.stocks[line.part], terms.parts[line.part], today)
+}
+
+proof fn held_part_is_stocked(name: Name, after: Books, terms: Catalog, today: Day) {
+  require every supplier: Name { is_rightly_held(name, supplier, after, terms, today) }
+  claim order_rules.is_stocked_in_time(name, after, terms, today)
+
+  if after.stocks.get(name) is some(stock)
+      and terms.parts.get(name) is some(part)
+      and part.sources.first() is some(first) {
+    prove is_rightly_held(name, first.supplier, after, terms, today)
+    needs.horizon_only_puts_off(stock, part, today)
+  }
 }
 
 spec fn are_right_so_far(placed: [Order], before: Books, terms: Catalog, today: Day) -> Bool {
