@@ -127,9 +127,13 @@ pub fn place_ready(edit state: Books, terms: Catalog, today: Day) -> List<Order>
   leaving = baskets.leaving(collected, today)
   var placed = List<Order>()
   for at, basket in collected {
-    // So far, just the baskets that are leaving have had an order, and each follows the rules.
+    // So far, just the baskets that are leaving have had an order.
     invariant are_sent(placed, collected[..at], leaving, old state, terms, today)
+
+    // Each of those orders follows the rules.
     invariant are_right_so_far(placed, old state, terms, today)
+
+    // The prover can find this one too, but takes longer.
     invariant state.orders_placed == old state.orders_placed + placed.size
 
     // The baskets were worked out beforehand, and the books have gained just those that have left.
