@@ -36,7 +36,8 @@
 - A supplier's minimum is the fewest pieces of a part that it sells on one line.
 - A shortage is a day that ends with less than the part's safety stock. So a withdrawal that goes below
   it orders at once, and only needs that come from planned demand or steady use can be held.
-- Stock that's ordered but comes too late isn't bought again. Running out is reported.
+- Stock that's ordered but comes too late isn't bought again. Running out is reported. So if a line
+  ordered by hand is due after a job, rule 2 outranks rule 12: no more is bought than all jobs and use need.
 - Lead times are calendar days. What arrives on a day can be used on that day.
 - A part's horizon is today, plus its first source's lead time, plus its `cover_days`. What's missing is
   then no more than the most that a day ends short, from that lead time through the horizon, with the

@@ -46,7 +46,7 @@ mistake in the command line, the catalog or the time zone. A worker whose output
 ## The folder
 | Name | What it has |
 |-|-|
-| catalog.json | The suppliers and parts, as in example/. Sources are in order of preference. `safety_stock` and `minimum` default to 0, and `pack` to 1 |
+| catalog.json | The suppliers and parts, as in example/. Sources are in order of preference. `safety_stock`, `monthly_use` and `minimum` default to 0, and `pack` to 1 |
 | inbox/ | Files of events, named \*.jsonl. Write one under another name and then rename it, or a worker may take it half written |
 | done/ | The files whose events have been saved. Clear it when you like |
 | outbox/ | A JSON file for each order, for your mailer to send and remove. Leave hidden files alone |
@@ -71,6 +71,41 @@ An event is a line of JSON with an `id`, a `type` and a `part`. Quantities are i
 An event counts once for each id, so one that was accepted is always safe to send again. One that was
 rejected is judged afresh. A line from standard input is safe from a crash once the worker has printed
 `saved: …, up to ID` for it or a later one.
+
+## Steady use, and how far ahead to buy
+Set `monthly_use` to the pieces of a part that are taken in 30 days, besides those for its jobs. Set
+`cover_days` to how many days to buy for, beyond the first source's lead time. More days give a basket
+more chances to ship free, and put more stock on the shelf.
+
+    {
+      "cover_days": 30,
+      "suppliers": {"acme": {"free_shipping": 100}},
+      "parts": {
+        "bolt": {
+          "monthly_use": 90,
+          "cover_days": 20,
+          "sources": [{"supplier": "acme", "pack": 50, "pack_price": 10, "lead_days": 5}]
+        },
+        "nut": {"sources": [{"supplier": "acme", "pack": 10, "pack_price": 1, "lead_days": 10}]}
+      }
+    }
+
+Here 3 bolts go each day, and they're bought for up to 25 days from today, which is their *horizon*. The
+`cover_days` at the top serves the listed parts that have none, so nuts are bought for the jobs of the
+next 40 days. With neither, a part has no horizon, and all its jobs are bought for. A `monthly_use` above
+0 then makes the catalog broken. Both are whole numbers, up to a billion and 3,650.
+
+The use is a forecast, which is rounded down and stops at the horizon. It starts afresh each day, from a
+part's first event on, and never changes the shelf in the books. So keep sending withdrawals.
+
+With a horizon, what's missing is the smaller of:
+- What the safety stock, every job and the use up to the horizon need, less the shelf and every open line.
+- The most that a day ends below the safety stock, from the first source's lead time through the horizon.
+  Here the worker's own lines (RO-) count as already on the shelf, and those ordered by hand count from
+  their due dates.
+
+"Runs out" is only reported up to the horizon. `project` shows the use and the horizon, has rows for the
+horizon and the first short day, and includes in `out` the use since the row before.
 
 ## When a supplier cuts a line
 The remainder is the declined pieces, or all that's missing if that's fewer. It goes to the most
@@ -137,6 +172,11 @@ Proved of each event, once it has been parsed (`Books.apply`, against src/outcom
 - An event whose id the worker knows changes nothing, and one that's applied has its id remembered
   and put among those to be saved (`Batch.take_event`). That ids outlast a restart is only tested.
 
+Proved of what's missing (src/needs.stet), given each part's `monthly_use` and `cover_days`:
+- The horizon, the forecast and the amount are as "Steady use, and how far ahead to buy" says. Below,
+  "missing" means that amount, and a day's stock has the forecast taken off.
+- Each piece that the worker orders comes off it, and a new date for one of its lines doesn't change it.
+
 Proved of what a part puts in the baskets (`baskets.items_for`, against src/shares.stet):
 - What's missing is shared between its sources as "When a supplier cuts a line" says. If it has a source
   left, its one or two lines cover every missing piece.
@@ -149,6 +189,11 @@ Proved of each round's orders (`orders.place_ready`, against src/order_rules.ste
 - A line only goes to a later source if the first has declined, and it's no more than the declined
   pieces, rounded up to that source's packs and minimum. That bound leaves out refusals that the earliest
   builds saved with no count (NOTES.md).
+- For a part with a horizon, no line is more than some day up to the horizon is short, rounded up to
+  packs and the minimum.
+- Afterward, the day that's the first source's lead time away isn't short, with or without a horizon.
+  That leaves out a part with refusals, or with a line that's due after that day. That daily rounds then
+  leave no job short is only tested.
 - A part is only ordered if it was short as the round began, with every open line counted, confirmed or
   not. A supplier gets at most one line for it. Afterward nothing waits for that supplier, and no other
   share has grown.
@@ -171,7 +216,8 @@ Proved of each round's orders (`orders.place_ready`, against src/order_rules.ste
 Proved of the problems (src/problems.stet):
 - A part that's short is in a basket, or among the problems with the quantity that's missing.
 - If a part's stock is projected to go below zero, a problem names that day or an earlier one, unless
-  its baskets, sent today, would cover that day.
+  its baskets, sent today, would cover that day, or it's after the horizon. "Runs out" never names a day
+  after the horizon.
 - A remainder that goes back to a supplier that declined it gets a notice.
 - A problem is only left out of a report if the books have it as reported that day, in the same words.
 
@@ -182,7 +228,8 @@ Proved of the worker (`Worker.settle`, which is the only code that places or com
 - Reloading the catalog always reads the file, and never stops the worker (`Worker.reload_catalog`).
 
 Only tested:
-- Reading events and the catalog, and the text of order files, reports, `status` and `project`.
+- Reading events and the catalog, including which `cover_days` a part gets, and the text of order files,
+  reports, `status` and `project`.
 - Overdue lines, and that no problem is a false alarm.
 - Whole histories. Generated ones have every kind of event, and catalogs that change. After each round
   they compare the whole orders, the books and the problems with a plain model, and the baskets that
@@ -193,7 +240,8 @@ Only tested:
 - That no waiting order or report is replaced after state/ has been removed.
 - The running worker: that each day and each new catalog gets a round, several senders at once, the
   order of events between the inbox and standard input, and shutting down.
-- Size. A script runs 500,000 events for 20,000 parts, which takes a few seconds.
+- Size. A script runs 500,000 events for 20,000 parts, which takes a few seconds. Another has 20,000
+  parts with steady use and a year's cover, where a round takes under a second.
 
 Checked at run time: the bounds on names, quantities, prices and dates as they're read, and that no
 sum overflows.
