@@ -1,23 +1,21 @@
 # Notes
 
 ## Open questions about the spec
-- **Should a refusal outlast the horizon?** It doesn't. If pieces are cut that aren't needed by the
-  horizon, nothing is missing, so the cut is reported and the refusal lapses. The first source is asked
-  again once the need comes within the horizon, and by then a slower second source may be too late.
-  To avoid that, set `cover_days` to at least the difference between their lead times.
-- **Should one of the worker's lines that's due late hide a nearer need?** It does, since it counts as
-  already here. Say 100 are due in 20 days for a job on that day, and the catalog's lead time then drops
-  to 5, with no days of cover. A new job for 40 in 5 days isn't bought for in time, and "runs out" says
-  so. The same goes for a line that's delayed, or that went to a slow second source. So rule 12 is for
-  lead times that stay the same.
+- **May a basket leave on a day that isn't an order day?** The order days' ticket says that a ready
+  basket waits, but SPEC.md says that none is held past its last day (rule 3). So a basket that can't wait
+  still leaves that day, whole. So does a remainder's that has to go with its part's other line (rule 10).
+  Leaving on the order day before would make such orders rarer, but a sudden need would still cause one,
+  and the ticket says that an order day alone is no reason to leave.
 
 ## Rules that must always hold
 1. We only order whole packs, at least the supplier's minimum, and no more packs than that takes.
 2. What we've already ordered, confirmed or not, is never ordered again. A second round on the same day,
    with nothing new, orders nothing, and delaying one of the worker's lines adds nothing to what's missing.
-3. A basket is never held past the last day on which ordering would prevent a shortage.
-4. A basket leaves once it ships free, and until then it waits for as long as it safely can. It only
-   leaves before its last day to go with a part's other line, as README.md says.
+3. A basket is never held past the last day on which ordering would prevent a shortage, even to wait for
+   an order day.
+4. A basket leaves once it ships free on one of its supplier's order days, and until then it waits for as
+   long as it safely can. It only leaves before its last day to go with a part's other line, as README.md
+   says.
 5. What a supplier won't deliver goes to the next source, or we're told. It's never just dropped.
 6. A crash or a resent event never counts a movement twice, loses one that was saved, or sends an
    order twice.
@@ -30,7 +28,10 @@
     covered by itself.
 11. Nothing is bought for days after a part's horizon, except by rounding up to packs and minimums.
 12. A horizon only puts off buying. With a round every day, jobs known a lead time ahead, no other use,
-    and suppliers that deliver as ordered, no job goes short.
+    lead times that stay the same, and suppliers that deliver as ordered, no job goes short.
+13. Waiting for an order day loses no need, and orders nothing twice.
+14. A supplier only gets an order on another day than its order days if rule 3 or rule 10 calls for it.
+    One with no `order_days` has every day as an order day.
 
 ## Other rules
 - A supplier's minimum is the fewest pieces of a part that it sells on one line.
@@ -42,6 +43,10 @@
 - A part's horizon is today, plus its first source's lead time, plus its `cover_days`. What's missing is
   then no more than the most that a day ends short, from that lead time through the horizon, with the
   worker's own lines counted as here. "Runs out" isn't reported for a later day.
+- A refusal lapses when nothing is missing by the horizon. The cut is still reported, and the first source
+  is asked again once the need comes within the horizon.
+- One of the worker's lines counts as here, however late it's due. So it can hide a nearer need, which is
+  then reported as running out.
 - Without a horizon, all planned demand counts, however far ahead.
 - Steady use counts wherever stock is projected, from today up to the horizon, and never changes the
   shelf in the books. A part with steady use and no `cover_days` makes the catalog broken.
@@ -56,7 +61,12 @@
 - Stock may go below zero in the books, and the difference is bought.
 - Demand whose date has passed stays until it's withdrawn or canceled. An overdue line stays on order
   until it's delivered, reduced or refused.
-- A need that's already too late is ordered at once from its usual source, even if another is faster.
+- A need that's already too late is ordered at once from its usual source, even if another is faster, and
+  whatever the day of the week.
+- Nothing remembers that a basket was ready. Each round judges it afresh, so if no round runs on an order
+  day, it waits for the next.
+- A basket's "leaves by" goes by its own total and lines. Another basket may take it along sooner.
+- An `order_days` of null makes the catalog broken, as an empty list does.
 - A remainder's last day goes by the part's first short day that its source can reach. The other line's
   is found with the remainder's line counted as arriving on that day. Both are worked out before either
   leaves, and "runs out" counts both.
