@@ -66,7 +66,8 @@
 - Nothing remembers that a basket was ready. Each round judges it afresh, so if no round runs on an order
   day, it waits for the next.
 - A basket's "leaves by" goes by its own total and lines. Another basket may take it along sooner.
-- An `order_days` of null makes the catalog broken, as an empty list does.
+- An `order_days` of null makes the catalog broken, as an empty list does. The message has the first 100
+  bytes of the supplier's name.
 - A remainder's last day goes by the part's first short day that its source can reach. The other line's
   is found with the remainder's line counted as arriving on that day. Both are worked out before either
   leaves, and "runs out" counts both.

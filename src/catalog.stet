@@ -1,8 +1,18 @@
 // What can be bought, from whom and on what terms. Purchasing keeps this in catalog.json.
 import json { Json }
+import time
 import ./units { Day, Days, Money, Name, PositiveQuantity, Quantity }
 
-pub data Supplier { free_shipping: Money }
+pub type Weekday = mon | tue | wed | thu | fri | sat | sun
+
+pub type OrderDays = List<Weekday>
+  where not it.is_empty() and Weekday.all.all(day => it.count(each => each == day) <= 1),
+    "must have at least one day, and none twice"
+
+pub data Supplier {
+  free_shipping: Money,
+  order_days: OrderDays = [:mon, :tue, :wed, :thu, :fri, :sat, :sun],
+}
 
 // One supplier's terms for one part.
 pub data Source {
@@ -45,7 +55,10 @@ pub fn parse(contents: [u8]) -> Catalog {
     every _, part in result.parts { part.monthly_use == 0 or part.cover_days is not none }
   }
 
-  var catalog = json.decode_strict<Catalog>(contents) catch e { fail InvalidCatalog { why: "{e}" } }
+  var catalog = json.decode_strict<Catalog>(contents) catch e {
+    fail InvalidCatalog { why: explain(e) }
+  }
+
   for name, edit part in catalog.parts {
     part.cover_days = part.cover_days else catalog.cover_days
     if part.monthly_use > 0 and part.cover_days is none {
@@ -65,6 +78,16 @@ pub fn parse(contents: [u8]) -> Catalog {
   }
 
   catalog
+}
+
+// An error's own message has * in place of a supplier's name, which only its path gives.
+fn explain(error: json.Error) -> Text {
+  is_order_days = error.logged_path().starts_with("suppliers.*.order_days")
+  if is_order_days { "{error.path}: {error.reason}" } else { "{error}" }
+}
+
+pub fn Supplier.is_order_day(self, day: Day) -> Bool {
+  @order_days.has(Weekday.all[time.Date.from_day_number(day).weekday() - 1])
 }
 
 // Returns the day that an order sent to the first source today would come.

@@ -69,3 +69,31 @@ test "steady use needs days of cover, and both are whole numbers in their ranges
     expect complaint(with_fields("", field)).contains("cover_days")
   }
 }
+
+fn with_order_days(days: Str) -> Text {
+  with_sources(acme).replace("250", `250,"order_days":` + days)
+}
+
+// Returns acme's order days in a week, counted from the Monday that begins it.
+fn order_days_in_week(contents: Str, monday: Day) -> List<Int> {
+  supplier = parse(contents).suppliers["acme"]
+  [0, 1, 2, 3, 4, 5, 6].filter(later => supplier.is_order_day(monday + later))
+}
+
+test "a supplier's order days are those that it lists, or else every day" {
+  monday: Day = each(-3, 4, 20_878)  // 1969-12-29, 1970-01-05 and 2027-03-01
+  expect order_days_in_week(with_sources(acme), monday) == [0, 1, 2, 3, 4, 5, 6]
+  expect order_days_in_week(with_order_days(`["thu","mon"]`), monday) == [0, 3]
+  for at, name in ["mon", "tue", "wed", "thu", "fri", "sat", "sun"] {
+    expect order_days_in_week(with_order_days("[\"{name}\"]"), monday) == [at]
+  }
+}
+
+test "a mistake in the order days names the supplier" {
+  days = each(`[]`, `["Mon"]`, `["monday"]`, `["mon","thu","mon"]`, `[1]`, `"mon"`, `null`)
+  supplier = each("acme", "Müller & Söhne S.A.", "long".repeat(50))
+  why = complaint(with_order_days(days).replace("acme", supplier))
+
+  // The JSON reader cuts a longer name short.
+  expect why.contains(supplier.first_bytes(100)) and why.contains("order_days")
+}
