@@ -4,13 +4,13 @@ part proofs/baskets
 
 import graph
 import ./books { Books }
-import ./catalog { Catalog, Part, Source }
+import ./catalog { Catalog, Part, Source, Supplier }
 import ./needs { Need }
 import ./projection { level_on, projected_level }
 import ./shares { Share }
 import ./sourcing
 import ./stock { Line, Stock }
-import ./units { Day, Money, Name }
+import ./units { Day, Name }
 
 // `takes_along` is the supplier of the part's remainder, if this line mustn't leave before that.
 pub data Item { part: Name, source: Source, need: Need, takes_along: Name? = none }
@@ -123,7 +123,7 @@ fn would_let_down(other: Item, remainder: Item, stock: Stock, part: Part, today:
     and day < today + other.source.lead_days
 }
 
-pub data Basket { supplier: Name, free_shipping: Money, items: List<Item> }
+pub data Basket { supplier: Name, terms: Supplier, items: List<Item> }
 
 pub fn Basket.total_in_cents(self) -> i128 {
   claim result == @items.sum(item => item.cost_in_cents())
@@ -133,20 +133,23 @@ pub fn Basket.total_in_cents(self) -> i128 {
   total
 }
 
-pub type Reason = free_shipping | urgent
+pub fn Basket.ships_free(self) -> Bool {
+  claim result == (price_of(@items) >= @terms.free_shipping.units)
 
-// The basket ships free, or one of its parts can't wait.
-pub spec fn Basket.has_own_reason(self, today: Day) -> Bool {
-  price_of(@items) >= @free_shipping.units or any item in @items { item.need.send_by <= today }
+  @total_in_cents() >= @terms.free_shipping.units
 }
 
-// Returns why the basket leaves today, or none if it can wait as long as the others do.
-pub fn Basket.reason_to_leave(self, today: Day) -> Reason? {
-  claim (result is not none) == @has_own_reason(today)
-  claim (result == :free_shipping) == (@total_in_cents() >= @free_shipping.units)
+// The basket ships free on an order day, or one of its parts can't wait, whatever the day.
+pub spec fn Basket.has_own_reason(self, today: Day) -> Bool {
+  (price_of(@items) >= @terms.free_shipping.units and @terms.is_order_day(today))
+    or any item in @items { item.need.send_by <= today }
+}
 
-  if @total_in_cents() >= @free_shipping.units { return :free_shipping }
-  if @items.any(item => item.need.send_by <= today) { :urgent } else { none }
+// Returns false if the basket can wait as long as the others do.
+fn Basket.is_ready(self, today: Day) -> Bool {
+  claim result == @has_own_reason(today)
+
+  (@ships_free() and @terms.is_order_day(today)) or @items.any(item => item.need.send_by <= today)
 }
 
 pub spec fn Basket.takes_along(self, supplier: Name) -> Bool {
@@ -180,7 +183,7 @@ pub fn leaving(baskets: [Basket], today: Day) -> Set<Name> {
   claim has_all_taken_along(result, baskets)
   claim go_back_to_own_reasons(result.keys(), baskets, today)
 
-  ready = baskets.filter(basket => basket.reason_to_leave(today) is not none)
+  ready = baskets.filter(basket => basket.is_ready(today))
   starts = ready.map(basket => basket.supplier)
   taken_along = taken_along_by_supplier(baskets)
   found = graph.reachable(starts, supplier => taken_along.get(supplier) else [])
@@ -344,7 +347,7 @@ pub fn collect(state: Books, terms: Catalog, today: Day) -> List<Basket> {
   // Each supplier has at most one basket, and it holds just what's waiting for that supplier.
   claim every i in 0..result.size, j in 0..i { result[i].supplier != result[j].supplier }
   claim every basket in result {
-    terms.suppliers.get(basket.supplier)?.free_shipping == basket.free_shipping
+    terms.suppliers.get(basket.supplier) == basket.terms
       and are_needed_from(basket.items, basket.supplier, state, terms, today)
       and price_of(basket.items) == total_waiting(state, terms, basket.supplier, today)
   }
@@ -364,7 +367,7 @@ pub fn collect(state: Books, terms: Catalog, today: Day) -> List<Basket> {
     invariant every basket in baskets {
       not by_supplier.has(basket.supplier)
         and gathered.get(basket.supplier) == basket.items
-        and terms.suppliers.get(basket.supplier)?.free_shipping == basket.free_shipping
+        and terms.suppliers.get(basket.supplier) == basket.terms
     }
 
     invariant every wanted, _ in gathered {
@@ -372,7 +375,7 @@ pub fn collect(state: Books, terms: Catalog, today: Day) -> List<Basket> {
     }
 
     items = by_supplier.swap_remove(name) else continue
-    baskets.push(Basket { supplier: name, free_shipping: supplier.free_shipping, items })
+    baskets.push(Basket { supplier: name, terms: supplier, items })
   }
 
   if not by_supplier.is_empty() { panic("a catalog lists the supplier of every source") }

@@ -119,9 +119,10 @@ pub spec fn is_rightly_sent(order: Order, before: Books, terms: Catalog, today: 
     and order.reason == if cents >= supplier.free_shipping.units { :free_shipping } else { :urgent }
 }
 
-// The order ships free, or has a line at its last day.
+// The order ships free on one of its supplier's order days, or has a line at its last day.
 pub spec fn has_own_reason(order: Order, before: Books, terms: Catalog, today: Day) -> Bool {
-  order.reason == :free_shipping
+  supplier = terms.suppliers.get(order.supplier) else return false
+  (order.reason == :free_shipping and supplier.is_order_day(today))
     or any line in order.lines { is_urgent(line.part, order.supplier, before, terms, today) }
 }
 
@@ -264,8 +265,8 @@ pub spec fn are_refusals_with_remainder(earlier: Stock, now: Stock) -> Bool {
   }
 }
 
-// If the part is waiting for the supplier, an order tomorrow would do as well as one today, and all
-// that's waiting for that supplier wouldn't ship free.
+// If the part is waiting for the supplier, an order tomorrow would do as well as one today. And on
+// an order day, all that's waiting for that supplier wouldn't ship free.
 pub spec fn is_rightly_held(
   name: Name,
   supplier: Name,
@@ -276,5 +277,7 @@ pub spec fn is_rightly_held(
   share = baskets.waiting_for(state, terms, name, supplier, today) else return true
   not share.is_last_day(state.stocks[name], terms.parts[name], today)
     and terms.suppliers.get(supplier) is some(listed)
-    and baskets.total_waiting(state, terms, supplier, today) < listed.free_shipping.units
+    and if listed.is_order_day(today) {
+      baskets.total_waiting(state, terms, supplier, today) < listed.free_shipping.units
+    }
 }

@@ -3,7 +3,7 @@ part proofs/orders
 
 import json { Json }
 import time
-import ./baskets { Basket, Item, Reason }
+import ./baskets { Basket, Item }
 import ./books { Books }
 import ./catalog { Catalog, Part }
 import ./order_rules {
@@ -15,6 +15,8 @@ import ./shares { Share }
 import ./sourcing
 import ./stock { Line, Stock }
 import ./units { Day, Name }
+
+pub type Reason = free_shipping | urgent
 
 // An order as the supplier gets it. Amounts are text, so that no reader rounds them.
 pub data Order {
@@ -149,7 +151,7 @@ pub fn place_ready(edit state: Books, terms: Catalog, today: Day) -> List<Order>
     }
 
     if not leaving.has(basket.supplier) { continue }
-    reason = basket.reason_to_leave(today) else :urgent  // It's being taken along.
+    reason = if basket.ships_free() { Reason.free_shipping } else { Reason.urgent }
     spec so_far = state
     sent = place(edit state, basket, reason, today)
     proof order_is_right(sent, basket, old state, reviewed, terms, today)

@@ -292,3 +292,68 @@ test "a remainder is taken along for a day that only steady use makes short" {
   refuse_30(edit state, "bolt", "acme")
   expect suppliers_sent(edit state, prices, 0) == ["acme", "brix"]
 }
+
+// Day 0 is a Thursday, so the Mondays are days 4, 11 and so on.
+fn on_mondays(supplier: Str) -> Catalog {
+  var weekly = terms()
+  weekly.suppliers[supplier].order_days = [:mon]
+  weekly
+}
+
+fn summaries(edit state: Books, prices: Catalog, today: Day) -> List<Text> {
+  place_ready(edit state, prices, today).map(order => order.summary())
+}
+
+test "a basket that ships free waits for an order day, which may have several orders" {
+  var state = Books {}
+  want(edit state, "bolt", 200, 50)
+  for day in 0..4 { expect summaries(edit state, on_mondays("acme"), day) == [] }
+  expect summaries(edit state, on_mondays("acme"), 4)
+    == ["ordered: RO-000001 from acme, 1 line for 100.00 (free_shipping)"]
+  want(edit state, "bolt", 210, 51)
+  expect summaries(edit state, on_mondays("acme"), 4)
+    == ["ordered: RO-000002 from acme, 1 line for 105.00 (free_shipping)"]
+  expect state.stocks["bolt"].lines.all(line => line.due == 9)
+}
+
+test "a basket that can't wait for an order day leaves whole on its last day, and no sooner" {
+  (bolts, sent_as) = each((200, "100.07 (free_shipping)"), (20, "10.07 (urgent)"))
+  var state = Books {}
+  want(edit state, "bolt", bolts, 50)
+  want(edit state, "nut", 7, 19)
+  for day in 5..9 { expect summaries(edit state, on_mondays("acme"), day) == [] }
+
+  // If that day had no round, the next one sends it.
+  expect summaries(edit state, on_mondays("acme"), each(9, 10))
+    == ["ordered: RO-000001 from acme, 2 lines for {sent_as}"]
+  expect summaries(edit state, on_mondays("acme"), 11) == []
+}
+
+// Acme's basket ships free, and would take along the remainder in brix's, which costs 9.00.
+fn with_remainder_to_take_along(edit prices: Catalog) -> Books {
+  var state = Books {}
+  prices.parts["bolt"] = slow_and_fast("acme", "brix")
+  prices.suppliers["acme"].free_shipping = 10
+  refuse_30(edit state, "bolt", "acme")
+  want(edit state, "bolt", 30, 15)
+  want(edit state, "bolt", 5, 60)
+  state
+}
+
+test "a remainder is taken along on a day that isn't its supplier's order day" {
+  (threshold, reason) = each((9, "free_shipping"), (10, "urgent"))
+  var prices = on_mondays("brix")
+  prices.suppliers["brix"].free_shipping = units.Hundredths.units(threshold * 100)
+  var state = with_remainder_to_take_along(edit prices)
+  expect summaries(edit state, prices, 0) == [
+    "ordered: RO-000001 from acme, 1 line for 10.00 (free_shipping)",
+    "ordered: RO-000002 from brix, 1 line for 9.00 ({reason})",
+  ]
+}
+
+test "a basket that's waiting for an order day takes no remainder along until then" {
+  var prices = on_mondays("acme")
+  var state = with_remainder_to_take_along(edit prices)
+  for day in 0..4 { expect suppliers_sent(edit state, prices, day) == [] }
+  expect suppliers_sent(edit state, prices, 4) == ["acme", "brix"]
+}

@@ -45,7 +45,7 @@ fn basket_table(basket: Basket, is_leaving: Bool) -> Text {
 
   total = format_cents(basket.total_in_cents())
   supplier = printf.replace_control_chars(basket.supplier)
-  "Basket for {supplier}: {total} of {basket.free_shipping}, {leaves}\n"
+  "Basket for {supplier}: {total} of {basket.terms.free_shipping}, {leaves}\n"
     + unicode.format_table(rows, [:left, :right, :right])
 }
 

@@ -252,10 +252,10 @@ proof fn order_is_right(
 ) {
   require every name: Name { is_reviewed(name, before, reviewed, terms, today) }
   require baskets.are_needed_from(basket.items, basket.supplier, reviewed, terms, today)
-  require terms.suppliers.get(basket.supplier)?.free_shipping == basket.free_shipping
+  require terms.suppliers.get(basket.supplier) == basket.terms
   require order.is_for(basket, today)
   require (order.reason == :free_shipping)
-    == (baskets.price_of(basket.items) >= basket.free_shipping.units)
+    == (baskets.price_of(basket.items) >= basket.terms.free_shipping.units)
   claim every line in order.lines { is_line_right(line, order.supplier, before, terms, today) }
   claim order_rules.is_rightly_sent(order, before, terms, today)
   claim if basket.has_own_reason(today) { order_rules.has_own_reason(order, before, terms, today) }
