@@ -152,6 +152,15 @@ fn Basket.is_ready(self, today: Day) -> Bool {
   (@ships_free() and @terms.is_order_day(today)) or @items.any(item => item.need.send_by <= today)
 }
 
+// Returns the first day on which the basket will have a reason of its own, if it stays as it is.
+pub fn Basket.leaves_by(self, today: Day) -> Day {
+  claim @has_own_reason(result)
+  claim every day in today..result { not @has_own_reason(day) }
+
+  last_day = @items.map(item => item.need.send_by).min() else panic("a basket has an item")
+  if @ships_free() { min(last_day, @terms.next_order_day(today)) } else { last_day }
+}
+
 pub spec fn Basket.takes_along(self, supplier: Name) -> Bool {
   any item in @items { item.takes_along == supplier }
 }

@@ -90,6 +90,16 @@ pub fn Supplier.is_order_day(self, day: Day) -> Bool {
   @order_days.has(Weekday.all[time.Date.from_day_number(day).weekday() - 1])
 }
 
+// Returns the first order day from `today` on.
+pub fn Supplier.next_order_day(self, today: Day) -> Day {
+  claim result >= today and @is_order_day(result)
+  claim every day in today..result { not @is_order_day(day) }
+
+  var day = today
+  while not @is_order_day(day) { day += 1 }
+  day
+}
+
 // Returns the day that an order sent to the first source today would come.
 pub fn Part.first_arrival(self, today: Day) -> Int { today + (@sources.first()?.lead_days else 0) }
 

@@ -639,6 +639,92 @@ test "a remainder that can't come by the horizon is still moved, once" with scen
   })
 }
 
+// 2027-03-01 is a Monday.
+const with_order_days = `
+  {
+    "suppliers": {
+      "acme": {"free_shipping": 100, "order_days": ["thu", "mon"]},
+      "brix": {"free_shipping": 50}
+    },
+    "parts": {
+      "bolt": {"sources": [{"supplier": "acme", "pack": 50, "pack_price": 25, "lead_days": 5}]},
+      "nut": {"sources": [{"supplier": "acme", "pack": 100, "pack_price": 4, "lead_days": 10}]},
+      "washer": {"sources": [{"supplier": "brix", "pack": 10, "pack_price": 10, "lead_days": 3}]}
+    }
+  }
+  `
+
+test "a basket goes on collecting until an order day, and is judged afresh then" with scenarios {
+  with_tool(() => {
+    write_file("w/catalog.json", with_order_days)
+    expect once_with_parts("2027-03-02", [
+      ("e1", "bolt", `"type":"demand","job":"J1","quantity":200,"date":"2027-03-23"`),
+      ("e2", "washer", `"type":"demand","job":"J1","quantity":50,"date":"2027-03-23"`),
+    ])
+      == printed([
+        "saved: 2 new, 0 repeated, 0 rejected, up to e2",
+        "ordered: RO-000001 from brix, 1 line for 50.00 (free_shipping)",
+      ])
+    expect run_command("status w --today 2027-03-02") == printed([
+      "Basket for acme: 100.00 of 100.00, leaves by 2027-03-04",
+      "part  quantity    cost  needed on   order by",
+      "bolt       200  100.00  2027-03-23  2027-03-18",
+      "",
+      "On order",
+      "order      supplier  part    to come  due         confirmed",
+      "RO-000001  brix      washer       50  2027-03-05  no",
+    ])
+    expect once_with_parts("2027-03-04", [
+      ("e3", "nut", `"type":"demand","job":"J1","quantity":150,"date":"2027-03-25"`),
+    ])
+      == printed([
+        "saved: 1 new, 0 repeated, 0 rejected, up to e3",
+        "ordered: RO-000002 from acme, 2 lines for 108.00 (free_shipping)",
+      ])
+
+    // The next basket ships free on Saturday, but no longer does on Monday.
+    expect once_with_parts("2027-03-06", [
+      ("e4", "washer", `"type":"delivery","quantity":50,"order":"RO-000001"`),
+      ("e5", "bolt", `"type":"demand","job":"J2","quantity":200,"date":"2027-03-30"`),
+    ]) == printed(["saved: 2 new, 0 repeated, 0 rejected, up to e5"])
+    expect once_with("2027-03-08", [
+      ("e6", `"type":"demand","job":"J2","quantity":50,"date":"2027-03-30"`),
+    ]) == printed(["saved: 1 new, 0 repeated, 0 rejected, up to e6"])
+    expect run_command("status w --today 2027-03-08") == printed([
+      "Basket for acme: 25.00 of 100.00, leaves by 2027-03-25",
+      "part  quantity   cost  needed on   order by",
+      "bolt        50  25.00  2027-03-30  2027-03-25",
+      "",
+      "On order",
+      "order      supplier  part  to come  due         confirmed",
+      "RO-000002  acme      bolt      200  2027-03-09  no",
+      "RO-000002  acme      nut       200  2027-03-14  no",
+    ])
+    expect once_with_parts("2027-03-25", [
+      ("e7", "bolt", `"type":"delivery","quantity":200,"order":"RO-000002"`),
+      ("e8", "nut", `"type":"delivery","quantity":200,"order":"RO-000002"`),
+    ])
+      == printed([
+        "saved: 2 new, 0 repeated, 0 rejected, up to e8",
+        "ordered: RO-000003 from acme, 1 line for 25.00 (urgent)",
+      ])
+  })
+}
+
+test "a supplier with an empty list of order days breaks the catalog" with scenarios {
+  with_tool(() => {
+    write_file("w/catalog.json", with_order_days.replace("50}", `50, "order_days": []}`))
+    expect once_with("2027-03-01", [
+      ("e1", `"type":"demand","job":"J1","quantity":200,"date":"2027-03-23"`),
+    ])
+      == CommandResult {
+        exit_code: 2,
+        stderr: "reorder: catalog.json: suppliers.brix.order_days: "
+          + "must have at least one day, and none twice\n",
+      }
+  })
+}
+
 fn remove_state() {
   scenarios.main_host().run_function(() => {
     io.remove_tree("w/state") catch e { panic("{e}") }

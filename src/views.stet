@@ -16,18 +16,17 @@ pub fn status(take state: Books, terms: Catalog, today: Day) -> Text {
   orders.review_declines(edit state, terms, today)
   collected = baskets.collect(state, terms, today)
   leaving = baskets.leaving(collected, today)
-  sections = collected.map(basket => basket_table(basket, leaving.has(basket.supplier)))
+  sections = collected.map(basket => basket_table(basket, leaving.has(basket.supplier), today))
     + [open_lines_table(state), problem_list(state, terms, today)]
   shown = sections.filter(section => not section.is_empty())
   if shown.is_empty() { "Nothing is needed or on order.\n" } else { shown.join("\n") }
 }
 
-fn basket_table(basket: Basket, is_leaving: Bool) -> Text {
-  leaves = if not is_leaving {
-    last_day = basket.items.map(item => item.need.send_by).min() else panic("a basket has an item")
-    "leaves by {format_day(last_day)}"
-  } else {
+fn basket_table(basket: Basket, is_leaving: Bool, today: Day) -> Text {
+  leaves = if is_leaving {
     "ready to leave"
+  } else {
+    "leaves by {format_day(basket.leaves_by(today))}"
   }
 
   var rows: List<List<Text>> = [["part", "quantity", "cost", "needed on", "order by"]]

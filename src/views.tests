@@ -35,6 +35,22 @@ test "the status doesn't go by a refusal that the next round will drop" {
   expect status(state, raised, 0).starts_with("Basket for brix: 120.00 of 500.00, ready to leave\n")
 }
 
+test "a basket that ships free leaves by its next order day, or by its last day if that's sooner" {
+  // Day 5 is a Tuesday, and the next Monday is day 11. Bolts take 5 days to come.
+  (bolts, needed_on, today, heading) = each(
+    (200, 50, 5, "100.00 of 100.00, leaves by 1970-01-12"),
+    (200, 50, 11, "100.00 of 100.00, ready to leave"),
+    (200, 13, 5, "100.00 of 100.00, leaves by 1970-01-09"),
+    (200, 13, 8, "100.00 of 100.00, ready to leave"),
+    (190, 50, 5, "95.00 of 100.00, leaves by 1970-02-15"),
+    (190, 50, 11, "95.00 of 100.00, leaves by 1970-02-15"),
+  )
+  var state = Books {}, weekly = terms()
+  weekly.suppliers["acme"].order_days = [:mon]
+  want(edit state, "bolt", bolts, needed_on)
+  expect status(state, weekly, today).lines()[0] == "Basket for acme: {heading}"
+}
+
 test "a projection starts today, with whatever is overdue" {
   var part = Stock { on_hand: 10 }
   part.add_line(stock.Line { order: "RO-1", supplier: "acme", quantity: 20, due: 9 })
