@@ -2,7 +2,7 @@
 // model of the spec. The model keeps its own books, and works out every day's stock from nothing.
 import time
 import ./books { Books }
-import ./catalog { Catalog, Part, Source, Supplier }
+import ./catalog { Catalog, Part, Source, Supplier, Weekday }
 import ./factory
 import ./needs
 import ./notices { Notice }
@@ -41,7 +41,14 @@ type Step =
   | pass_days(Which)
   | change_catalog(CatalogChange)
 
-type CatalogChange = list(Item, Listing) | unlist(Item) | set_free_shipping(Vendor, Threshold)
+type CatalogChange =
+  | list(Item, Listing)
+  | unlist(Item)
+  | set_free_shipping(Vendor, Threshold)
+  | set_order_days(Vendor, Routine?)
+
+// The days of a routine may repeat, and then count once.
+data Routine { one: Weekday, others: [Weekday?; 3] }
 
 data Listing { safety_stock: Which, offers: Offers, cover: Cover? = none }
 data Cover { days: Lead, monthly_use: Few? }
@@ -197,9 +204,22 @@ fn World.change_catalog(edit self, change: CatalogChange) {
       }
     }
     :unlist(item) => { @terms.parts.swap_remove(item.name) }
-    :set_free_shipping(vendor, cents) => @terms.suppliers[vendor.name] = Supplier {
-      free_shipping: Hundredths.units(cents),
+    :set_free_shipping(vendor, cents) => {
+      edit supplier = @terms.suppliers.get_or_insert(vendor.name, Supplier { free_shipping: 0 })
+      supplier.free_shipping = Hundredths.units(cents)
     }
+    :set_order_days(vendor, routine) => {
+      edit supplier = @terms.suppliers.get_or_insert(vendor.name, Supplier { free_shipping: 50 })
+      supplier = Supplier { free_shipping: supplier.free_shipping }
+      days = routine else return
+      supplier.order_days = Set.of([days.one] + days.others.filter_map(day => day)).keys()
+    }
+  }
+}
+
+fn World.set_order_days(edit self, routines: [Routine?; 3]) {
+  for vendor in Vendor.all {
+    @change_catalog(:set_order_days(vendor, routines[Int(vendor)]))
   }
 }
 
@@ -521,6 +541,20 @@ fn check_status(status: Str, leaving: [Order]) {
   expect ready == leaving.map(order => "Basket for {order.supplier}: {order.total}")
 }
 
+// Each of the others has the first day on which it would leave, if nothing changed.
+fn World.check_waiting(self, status: Str, wishes: [Wish], leaving: Set<Name>) {
+  var expected = List<Text>()
+  for name in @terms.suppliers.keys() {
+    if leaving.has(name) or not wishes.any(wish => wish.source.supplier == name) { continue }
+    var day = @today
+    while not @is_ready_on(day, name, wishes) { day += 1 }
+    expected.push(units.format_day(day))
+  }
+
+  expect status.lines().filter_map(line => line.cut_text(", leaves by ").1.map(date => "{date}"))
+    == expected
+}
+
 // Tries sending the part's other line by itself, and looks at what that does to the remainder.
 fn World.is_let_down(self, remainder: Wish, other: Wish) -> Bool {
   var trial = copy self
@@ -541,6 +575,14 @@ fn World.ships_free(self, supplier: Str, wishes: [Wish]) -> Bool {
     >= @terms.suppliers[supplier].free_shipping.units
 }
 
+fn World.is_ready_on(self, day: Int, supplier: Str, wishes: [Wish]) -> Bool {
+  weekday = ["thu", "fri", "sat", "sun", "mon", "tue", "wed"][day % 7]
+  is_order_day = @terms.suppliers[supplier].order_days.any(each => each.name == weekday)
+  (is_order_day and @ships_free(supplier, wishes)) or wishes.any(wish => {
+    wish.source.supplier == supplier and wish.needed_on - wish.source.lead_days == day
+  })
+}
+
 fn World.suppliers_to_order_from(self, wishes: [Wish]) -> Set<Name> {
   var leaving = Set<Name>()
   for _ in 0..@terms.suppliers.size {
@@ -552,8 +594,7 @@ fn World.suppliers_to_order_from(self, wishes: [Wish]) -> Set<Name> {
           and @is_let_down(wish, other)
       })
 
-      is_last_day = wish.needed_on - wish.source.lead_days == @today
-      if is_last_day or is_taken_along or @ships_free(wish.source.supplier, wishes) {
+      if is_taken_along or @is_ready_on(@today, wish.source.supplier, wishes) {
         leaving.add(wish.source.supplier)
       }
     }
@@ -571,6 +612,7 @@ fn World.check_round(edit self) {
   @review_refusals()
   wishes = @wishes()
   leaving = @suppliers_to_order_from(wishes)
+  @check_waiting(status, wishes, leaving)
   var expected = List<Order>()
   for name in @terms.suppliers.keys().filter(each => leaving.has(each)) {
     basket = wishes.filter(wish => wish.source.supplier == name)
@@ -616,9 +658,11 @@ test "orders, books and problems match the model" (steps: List<(Step, Bool)>) {
 test "a long history with any catalog matches the model" (
   listings: [Listing; 3],
   thresholds: [Threshold; 3],
+  routines: [Routine?; 3],
   steps: [(Step, Bool); 150],
 ) {
   var world = with_catalog(listings, thresholds)
+  world.set_order_days(routines)
   world.play(steps)
 }
 
@@ -628,11 +672,13 @@ test "a history with many cuts, and three sources, matches the model" (
   cover: Cover?,
   offers: [Offer; 3],
   thresholds: [Threshold; 3],
+  routines: [Routine?; 3],
   turns: [(Few, Few, Which, Percent, Step, Which); 20],
 ) {
   sources = Vendor.all.map(vendor => Offer { ..offers[Int(vendor)], vendor })
   listing = Listing { safety_stock, offers: sources, cover }
   var world = with_catalog([listing, listing, listing], thresholds)
+  world.set_order_days(routines)
   for number, (few, in_days, line, percent, step, days) in turns {
     world.plan(Job { part: "bolt", number, day: world.today + in_days, left: few * 7 })
     world.apply(:reduce(line: line, percent: percent, in_days: none))
@@ -643,11 +689,14 @@ test "a history with many cuts, and three sources, matches the model" (
   world.play([])
 }
 
-// This looks only at the harm, and not at when orders leave.
+// This looks only at the harm, and not at when orders leave. So whatever the order days, waiting
+// for them loses no need and orders nothing twice.
 test "with enough notice and reliable suppliers, no job goes short and no stock is wasted" (
   jobs: List<(Item, Few, Few, Few)>,
+  routines: [Routine?; 3],
 ) {
   var world = World {}
+  world.set_order_days(routines)
   world.apply(:recount(:belt, 2))
   for _ in 0..75 {
     for number, (item, few, planned_on, notice) in jobs {
@@ -674,10 +723,12 @@ test "with any horizon, no job that's known a lead time ahead finds the shelf em
   first: Offer,
   cover: Cover,
   thresholds: [Threshold; 3],
+  routines: [Routine?; 3],
   jobs: [(Few, Few, Lead); 8],
 ) {
   covered = Listing { ..listing, offers: [first] + listing.offers.first_items(2), cover }
   var world = with_catalog([covered, covered, covered], thresholds)
+  world.set_order_days(routines)
   for _ in 0..=60 {
     for number, (few, planned_on, notice) in jobs {
       if planned_on != world.today { continue }
@@ -703,6 +754,7 @@ type Bolts = Int where 1 <= it <= 300
 test "with enough notice of a cut, no job goes short" (
   offers: [Offer; 2],
   thresholds: [Threshold; 3],
+  routines: [Routine?; 3],
   cut_to: Percent,
   jobs: [(Bolts, Few, Few); 5],
 ) {
@@ -712,6 +764,7 @@ test "with enough notice of a cut, no job goes short" (
   }
 
   var world = with_catalog([listing, listing, listing], thresholds)
+  world.set_order_days(routines)
   world.apply(:plan(:bolt, 30, job: 0, in_days: 30))
   world.apply(:order_by_hand(:bolt, 30, :acme, number: 0, in_days: 2))
   world.apply(:reduce(line: 0, percent: cut_to, in_days: none))
@@ -733,8 +786,10 @@ test "with three parts cut, and their sources in a ring, no job goes short" (
   offers: [(Offer, Offer); 3],
   cuts: [(Percent, Which); 3],
   jobs: [(Few, Which, Lead); 6],
+  routines: [Routine?; 3],
 ) {
   var world = World {}
+  world.set_order_days(routines)
   for at, item in Item.all {
     (one, another) = offers[at]
     (first, second) = (Vendor.all[at], Vendor.all[(at + 1) % 3])

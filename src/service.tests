@@ -46,6 +46,22 @@ test "a basket leaves as its last day begins, with no event to prompt it" with s
   })
 }
 
+test "a basket that ships free leaves as its order day begins" with scenarios {
+  with_tool(() => {
+    order_day = time.Date.from_day_number(today() + 8).monday()
+    weekly = factory.catalog_json.replace("100}", `100, "order_days": ["mon"]}`)
+    write_file("w/catalog.json", weekly)
+    scenarios.move_clock(order_day.start_of_day() - Clock.now() - 10s)
+    process = start_command("run w --stdin")
+    process.type_text(demand("a", "bolt", 200, today() + 30))
+    wait(8s)
+    expect order(1) is none
+    wait(4s)
+    expect order(1) is some(text) and text.contains("\"date\": \"{order_day}\"")
+    stop(process)
+  })
+}
+
 test "senders that act at the same time fill one basket" with scenarios {
   with_tool(() => {
     process = start_command("run w --stdin")
