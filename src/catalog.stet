@@ -87,7 +87,15 @@ fn explain(error: json.Error) -> Text {
 }
 
 pub fn Supplier.is_order_day(self, day: Day) -> Bool {
+  // Day 0 is a Thursday.
+  claim result == any listed in @order_days { Int(listed) == (day + 3).floor_mod(7) }
+
   @order_days.has(Weekday.all[time.Date.from_day_number(day).weekday() - 1])
+}
+
+// So the rules for a supplier with no `order_days` don't depend on the day of the week.
+pub proof fn every_day_by_default(free_shipping: Money, day: Day) {
+  claim Supplier { free_shipping }.is_order_day(day)
 }
 
 // Returns the first order day from `today` on.
