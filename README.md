@@ -1,8 +1,8 @@
 # reorder
 A worker that turns stock movements into supplier orders. It projects each part's stock by day, and
-collects what's short in a basket for each supplier. A basket leaves when it ships free, or on the
-last day that its most urgent part can be ordered. What a supplier won't deliver goes to the next
-source, whose basket may then have to leave sooner, or is reported.
+collects what's short in a basket for each supplier. A basket leaves when it ships free on one of its
+supplier's order days, or on the last day that its most urgent part can be ordered. What a supplier
+won't deliver goes to the next source, whose basket may then have to leave sooner, or is reported.
 
 ## Try it
 Build it with `stet release`, and put out/main on your path as `reorder`. Then, from this folder:
@@ -46,7 +46,7 @@ mistake in the command line, the catalog or the time zone. A worker whose output
 ## The folder
 | Name | What it has |
 |-|-|
-| catalog.json | The suppliers and parts, as in example/. Sources are in order of preference. `safety_stock`, `monthly_use` and `minimum` default to 0, and `pack` to 1 |
+| catalog.json | The suppliers and parts, as in example/. Sources are in order of preference. `safety_stock`, `monthly_use` and `minimum` default to 0, `pack` to 1, and `order_days` to every day |
 | inbox/ | Files of events, named \*.jsonl. Write one under another name and then rename it, or a worker may take it half written |
 | done/ | The files whose events have been saved. Clear it when you like |
 | outbox/ | A JSON file for each order, for your mailer to send and remove. Leave hidden files alone |
@@ -71,6 +71,33 @@ An event is a line of JSON with an `id`, a `type` and a `part`. Quantities are i
 An event counts once for each id, so one that was accepted is always safe to send again. One that was
 rejected is judged afresh. A line from standard input is safe from a crash once the worker has printed
 `saved: …, up to ID` for it or a later one.
+
+## Order days
+To order from a supplier on certain days of the week, give it `order_days` in catalog.json:
+
+    "suppliers": {
+      "acme": {"free_shipping": 100, "order_days": ["mon", "thu"]},
+      "brix": {"free_shipping": 250}
+    }
+
+The names are `mon`, `tue`, `wed`, `thu`, `fri`, `sat` and `sun`, in any order. An empty list, any other
+name or a repeated one makes the catalog broken. Brix has no `order_days`, so every day is one.
+
+If acme's basket reaches 100.00 on a Tuesday, it waits for Thursday and goes on collecting:
+
+    Basket for acme: 100.00 of 100.00, leaves by 2027-03-04
+
+It's judged afresh on Thursday, and is held again if it no longer ships free. An order day alone is no
+reason to leave, and a supplier may get several orders on one. Due dates count from the day that the
+order leaves.
+
+Preventing a shortage comes first, so there are two cases in which a basket leaves on another day:
+- One of its parts has reached its last day to order, or is past it. If that day comes before the next
+  order day, it's the one that `status` shows.
+- It has a remainder that must leave with the part's other line (see "When a supplier cuts a line").
+
+Either way the whole basket goes, and the order is `urgent` unless it ships free. So keep running the
+worker every day. `status` only says "ready to leave" if a round today would send the basket.
 
 ## Steady use, and how far ahead to buy
 Set `monthly_use` to the pieces of a part that are taken in 30 days, besides those for its jobs. Set
@@ -151,6 +178,12 @@ If an earlier file still has the name of the next order or report, the worker na
 ## Limits
 - A broken catalog stops `once`, which exits with 2 and orders nothing. A basket can pass its last day
   before the catalog is mended.
+- A refusal lapses when nothing is missing by the horizon. The first source is asked again once the need
+  comes within the horizon, and by then a slower second source may be too late. To avoid that, set
+  `cover_days` to at least the difference between their lead times.
+- One of the worker's lines counts as here, however late it's due. So a line that's delayed, went to a
+  slow second source or was ordered before a lead time was shortened can hide a nearer need. That need
+  isn't bought for in time, and "runs out" says so.
 - The worker waits for whoever reads its output, so a pipe that's never read stops all orders.
 - state/ has no checksums. Damage that keeps a file's format can change the books, or let a resent
   event count again.
@@ -203,15 +236,22 @@ Proved of each round's orders (`orders.place_ready`, against src/order_rules.ste
   (`sourcing.review`).
 - A reordered remainder takes its refusals to its new line, and the other line neither takes nor clears
   them (`orders.place`). A remainder that's still missing keeps its source until it's ordered.
-- No line is left in a basket at its last day to order, and no basket is left that would ship free.
+- No line is left in a basket at its last day to order, whatever the day of the week. On a supplier's
+  order day, no basket is left for it that would ship free.
 - A remainder's basket leaves with the part's other line whenever "When a supplier cuts a line" says so.
-  Any other order ships free or has a line at its last day. Its reason says whether it ships free.
-  Baskets that would only take each other along all stay (`baskets.leaving`).
+  Any other order ships free on one of its supplier's order days, or has a line at its last day. Its
+  reason says whether it ships free. Baskets that would only take each other along all stay
+  (`baskets.leaving`).
 - The other line leaving first costs no day what the remainder would have covered. With what's on order
   and what can still be sent in time, each day reaches the safety stock, or has as much as the whole
   remainder alone would have given it. That leaves out a day that needed the spare pieces of both lines,
   because a third is late (NOTES.md).
 - Due dates, costs and totals follow from the catalog, and orders are numbered on from the last.
+
+Proved of order days (src/catalog.stet and `Basket.leaves_by`), given each supplier's list:
+- A date is an order day exactly when its day of the week is listed, and the default list has them all.
+- The date for "leaves by" is the first, from today on, on which the basket as it stands would ship free
+  on an order day or have a line at its last day.
 
 Proved of the problems (src/problems.stet):
 - A part that's short is in a basket, or among the problems with the quantity that's missing.
@@ -228,20 +268,22 @@ Proved of the worker (`Worker.settle`, which is the only code that places or com
 - Reloading the catalog always reads the file, and never stops the worker (`Worker.reload_catalog`).
 
 Only tested:
-- Reading events and the catalog, including which `cover_days` a part gets, and the text of order files,
-  reports, `status` and `project`.
+- Reading events and the catalog, including a supplier's `order_days` and which `cover_days` a part gets,
+  and the text of order files, reports, `status` and `project`.
 - Overdue lines, and that no problem is a false alarm.
 - Whole histories. Generated ones have every kind of event, and catalogs that change. After each round
   they compare the whole orders, the books and the problems with a plain model, and the baskets that
   `status` called ready with those that left. In those that give enough notice of a cut, no job goes
-  short.
+  short. With enough notice and reliable suppliers, waiting for order days leaves no job short and buys
+  nothing twice.
 - Saving and loading. Through simulated kills, power cuts and disk errors, no event counts twice, none
   that was called saved is lost, no order is sent twice, and a refusal is reported and moved once.
 - That no waiting order or report is replaced after state/ has been removed.
 - The running worker: that each day and each new catalog gets a round, several senders at once, the
   order of events between the inbox and standard input, and shutting down.
 - Size. A script runs 500,000 events for 20,000 parts, which takes a few seconds. Another has 20,000
-  parts with steady use and a year's cover, where a round takes under a second.
+  parts with steady use and a year's cover, where a round takes under a second. A third takes 20,000
+  parts through a week of order days.
 
 Checked at run time: the bounds on names, quantities, prices and dates as they're read, and that no
 sum overflows.
