@@ -141,6 +141,8 @@ pub fn place_ready(edit state: Books, terms: Catalog, today: Day) -> List<Order>
     // The baskets were worked out beforehand, and the books have gained just those that have left.
     invariant are_booked(placed, old state, state)
     invariant every name: Name { has_sent_shares(name, placed, reviewed, state, terms, today) }
+
+    // No supplier whose basket is still to come has had an order.
     invariant every order in placed, later in at..collected.size {
       order.supplier != collected[later].supplier
     }
