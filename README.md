@@ -189,8 +189,14 @@ If an earlier file still has the name of the next order or report, the worker na
   event count again.
 
 ## What's proved, and what's tested
-The proofs cover any books, catalog and date, but only the calls that return. They don't rule out a
-panic, such as from a total that overflows.
+The *books* are the worker's record of each part's shelf, jobs, open lines and refusals. In a *round*, it
+reads the new events, orders, reports and saves. The proofs cover any books, catalog and date, with
+these gaps:
+- They don't show that a round ends. It could go on forever, or stop on a total that overflows.
+- A part only counts from its first event on. Until then it's neither bought nor reported.
+- A day's stock counts each open line from its due date, even one that's overdue.
+- A part's declined pieces are one count, whoever declined them. So a supplier that declined one piece
+  can count as having declined many more.
 
 Proved of each event, once it has been parsed (`Books.apply`, against src/outcomes.stet):
 - It changes only its own part, whose shelf and demand change as the table of events says.
@@ -198,23 +204,25 @@ Proved of each event, once it has been parsed (`Books.apply`, against src/outcom
   pieces. A line closes once no more of it is coming.
 - A delivery with no `order` gives a notice that names the orders of all the part's open lines, and no
   notice if there are none.
-- The books refuse an event exactly when it doesn't fit the open lines or takes an RO- number, and
-  then nothing changes.
-- A line that's cut gives a notice of the pieces that aren't coming, and marks the suppliers that were
-  asked for them as having declined that many. No other event marks one.
+- The books reject just these events, and then nothing changes: a reply for no open line, a `reduce` to
+  more than its line, and an `ordered` that repeats an open line or takes an RO- number.
+- A line that's cut gives a notice of the pieces that aren't coming, and they count as declined. Its
+  supplier is marked as having declined, and so is any whose refusal went on that line. No other event
+  marks one.
 - An event whose id the worker knows changes nothing, and one that's applied has its id remembered
   and put among those to be saved (`Batch.take_event`). That ids outlast a restart is only tested.
 
 Proved of what's missing (src/needs.stet), given each part's `monthly_use` and `cover_days`:
 - The horizon, the forecast and the amount are as "Steady use, and how far ahead to buy" says. Below,
   "missing" means that amount, and a day's stock has the forecast taken off.
-- Each piece that the worker orders comes off it, and a new date for one of its lines doesn't change it.
+- Each piece that the worker orders is one fewer missing. A new date for one of the worker's lines
+  doesn't change what's missing.
 
 Proved of what a part puts in the baskets (`baskets.items_for`, against src/shares.stet):
 - What's missing is shared between its sources as "When a supplier cuts a line" says. If it has a source
   left, its one or two lines cover every missing piece.
-- If each line leaves on its last day, at the size that it has now, no day is short that it could have
-  reached by leaving sooner.
+- If each line leaves on its last day, at the size that it has now, no day is short between when it
+  could have come and when it does.
 
 Proved of each round's orders (`orders.place_ready`, against src/order_rules.stet):
 - Every line is whole packs, meets the minimum and covers its supplier's share. One pack fewer wouldn't
@@ -227,13 +235,13 @@ Proved of each round's orders (`orders.place_ready`, against src/order_rules.ste
 - Afterward, the day that's the first source's lead time away isn't short, with or without a horizon.
   That leaves out a part with refusals, or with a line that's due after that day. That daily rounds then
   leave no job short is only tested.
-- A part is only ordered if it was short as the round began, with every open line counted, confirmed or
-  not. A supplier gets at most one line for it. Afterward nothing waits for that supplier, and no other
-  share has grown.
+- A part is only ordered if pieces were missing, with every open line counted, confirmed or not. A
+  supplier gets at most one line for it. Afterward nothing waits for that supplier, and no more waits for
+  any other than before.
 - The books gain exactly the lines of the orders, with the same number, supplier, quantity and date.
 - Refusals lapse when nothing is missing, or when no source is left and more is missing than was
-  declined. So a part that has a source is only given up on for as many pieces as were declined
-  (`sourcing.review`).
+  declined (`sourcing.review`). That doesn't mean that every source was asked for each piece that's
+  reported as having no source.
 - A reordered remainder takes its refusals to its new line, and the other line neither takes nor clears
   them (`orders.place`). A remainder that's still missing keeps its source until it's ordered.
 - No line is left in a basket at its last day to order, whatever the day of the week. On a supplier's
@@ -242,29 +250,32 @@ Proved of each round's orders (`orders.place_ready`, against src/order_rules.ste
   Any other order ships free on one of its supplier's order days, or has a line at its last day. Its
   reason says whether it ships free. Baskets that would only take each other along all stay
   (`baskets.leaving`).
-- The other line leaving first costs no day what the remainder would have covered. With what's on order
-  and what can still be sent in time, each day reaches the safety stock, or has as much as the whole
-  remainder alone would have given it. That leaves out a day that needed the spare pieces of both lines,
-  because a third is late (NOTES.md).
+- If a remainder alone would have covered a day, that day is still covered after the other line leaves
+  first, by what's on order or can still be sent in time. That leaves out a day that needed the spare
+  pieces of both lines, because a third is late (NOTES.md).
 - Due dates, costs and totals follow from the catalog, and orders are numbered on from the last.
 
 Proved of order days (src/catalog.stet and `Basket.leaves_by`), given each supplier's list:
 - A date is an order day exactly when its day of the week is listed, and the default list has them all.
-- The date for "leaves by" is the first, from today on, on which the basket as it stands would ship free
-  on an order day or have a line at its last day.
+- On its "leaves by" date, the basket as it stands would ship free on an order day or have a line at its
+  last day. It wouldn't on any day from today until then. That the date is never past is only tested.
 
 Proved of the problems (src/problems.stet):
-- A part that's short is in a basket, or among the problems with the quantity that's missing.
+- A part with pieces missing is in a basket, or among the problems with that quantity. But a day can be
+  short with nothing missing, as when a line is due late. If its stock isn't below zero, nobody is told.
 - If a part's stock is projected to go below zero, a problem names that day or an earlier one, unless
   its baskets, sent today, would cover that day, or it's after the horizon. "Runs out" never names a day
   after the horizon.
-- A remainder that goes back to a supplier that declined it gets a notice.
+- If every source has declined a part, and they're asked again because more is missing, there's a notice.
+  There's none after a `retry`, or after a refusal has lapsed because nothing was missing.
 - A problem is only left out of a report if the books have it as reported that day, in the same words.
 
-Proved of the worker (`Worker.settle`, which is the only code that places or commits orders):
-- It commits one outbox file for each order and no other, and a report if there's any news.
-- It says "saved" only after that commit, which saves the books before it hands out a file. A file of
-  events is only put away once it has been read to its end, and after a commit (`Worker.run_round`).
+Proved of the worker (`Worker.settle`, which is the only code that places or saves orders):
+- A round's save is given one outbox file for each order and no other, and a report if there's any news.
+- The worker only says "saved" after that save has succeeded. Orders and reports are only handed out
+  after the books have been written.
+- A file of events only goes to done/ after it has been read to its end, and after a save
+  (`Worker.run_round`). That all of its events are in that save is only tested.
 - Reloading the catalog always reads the file, and never stops the worker (`Worker.reload_catalog`).
 
 Only tested:
