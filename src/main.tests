@@ -62,6 +62,28 @@ test "a file that a crash left is read before a new one of its name" with scenar
   })
 }
 
+fn hard_link(from: Path, at: Path) {
+  scenarios.main_host().run_function(() => {
+    file_details.make_hard_link(from, at) catch e { panic("{e}") }
+  })
+}
+
+test "a file that's linked back from done/ doesn't hold up the next of its name" with scenarios {
+  with_tool(() => {
+    write_file("w/inbox/a.jsonl", bolts_needed("2027-03-20"))
+    expect run_command(once).exit_code == 0
+    hard_link("w/done/a.jsonl", "w/inbox/a.jsonl")
+    expect run_command(once) == printed(["saved: 0 new, 1 repeated, 0 rejected, up to plan"])
+    expect run_command(once) == printed([])
+
+    write_file("w/inbox/a.jsonl", no_belts)
+    expect run_command(once) == printed([
+      "saved: 1 new, 0 repeated, 0 rejected, up to count",
+      "ordered: RO-000001 from brix, 1 line for 80.00 (urgent)",
+    ])
+  })
+}
+
 fn set_inbox_mode(name: Str, mode: u16) {
   scenarios.main_host().run_function(() => {
     file_details.set_metadata(io.Folder.open_to_edit("w/inbox"), name, mode: mode) catch e {
