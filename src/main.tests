@@ -64,6 +64,7 @@ test "a file that a crash left is read before a new one of its name" with scenar
 
 fn hard_link(from: Path, at: Path) {
   scenarios.main_host().run_function(() => {
+    io.remove(at) catch e { panic("{e}") }
     file_details.make_hard_link(from, at) catch e { panic("{e}") }
   })
 }
@@ -81,6 +82,33 @@ test "a file that's linked back from done/ doesn't hold up the next of its name"
       "saved: 1 new, 0 repeated, 0 rejected, up to count",
       "ordered: RO-000001 from brix, 1 line for 80.00 (urgent)",
     ])
+  })
+}
+
+type FileName = a | b
+
+// A sender has its own files in mine/, and can also take one from done/.
+type Origin = mine | done
+data Resend { origin: Origin, from: FileName, to: FileName, ends_batch: Bool }
+
+test "sending hard links does just what sending copies does" (resends: [Resend; 8]) with scenarios {
+  with_tool(() => {
+    for top in ["links", "copies"] {
+      write_file("{top}/catalog.json", factory.catalog_json)
+      write_file("{top}/mine/a.jsonl", no_belts)
+      write_file("{top}/mine/b.jsonl", "not an event")
+      expect run_command("once {top}").exit_code == 0
+    }
+
+    for resend in resends {
+      (origin, from, to) = (resend.origin.name, resend.from.name, resend.to.name)
+      write_file("copies/inbox/{to}.jsonl", read_file("copies/{origin}/{from}.jsonl") else continue)
+      hard_link("links/{origin}/{from}.jsonl", "links/inbox/{to}.jsonl")
+      if resend.ends_batch {
+        expect run_command("once links") == run_command("once copies")
+        expect run_command("once links") == printed([])
+      }
+    }
   })
 }
 
