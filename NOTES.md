@@ -95,7 +95,7 @@
 - Ids are remembered forever, and are shared by all senders.
 - Only regular files in the inbox are read. One that can't be read for lack of permission stays there,
   is reported at least daily, and is read as soon as it can be. In done/, a file replaces any earlier
-  one of its name.
+  one of its name. A hard link acts as a copy does.
 - A broken catalog stops the worker from starting. One that breaks later is reported, and the old one
   stays in use. One that can't be read is reported once, and tried again every second.
 - A file is named like an order if it's RO-, six or more digits and .json, and like a report if it's

@@ -54,4 +54,7 @@ pub fn taken_path(top: Path, name: Str) -> Path { "{working_path(top)}/{name}" }
 pub fn finish(top: Path, name: Str) {
   io.make_folders(done_path(top))  // Someone may have removed it, to free space.
   io.rename(taken_path(top, name), "{done_path(top)}/{name}")
+
+  // A rename does nothing if both names are hard links to one file.
+  if io.exists(taken_path(top, name)) { io.remove(taken_path(top, name)) }
 }

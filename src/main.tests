@@ -85,6 +85,21 @@ test "a file that's linked back from done/ doesn't hold up the next of its name"
   })
 }
 
+test "a folder that has one file in both state/working/ and done/ recovers" with scenarios {
+  with_tool(() => {
+    write_file("w/inbox/a.jsonl", bolts_needed("2027-03-20"))
+    expect run_command(once).exit_code == 0
+    hard_link("w/done/a.jsonl", "w/state/working/a.jsonl")
+    write_file("w/inbox/a.jsonl", no_belts)
+    expect run_command(once) == printed([
+      "saved: 0 new, 1 repeated, 0 rejected, up to plan",
+      "saved: 1 new, 0 repeated, 0 rejected, up to count",
+      "ordered: RO-000001 from brix, 1 line for 80.00 (urgent)",
+    ])
+    expect read_file("w/done/a.jsonl") == no_belts
+  })
+}
+
 type FileName = a | b
 
 // A sender has its own files in mine/, and can also take one from done/.
