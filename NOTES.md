@@ -32,6 +32,7 @@
 13. Waiting for an order day loses no need, and orders nothing twice.
 14. A supplier only gets an order on another day than its order days if rule 3 or rule 10 calls for it.
     One with no `order_days` has every day as an order day.
+15. Files that arrive in the order of their names count in that order, however fast they come.
 
 ## Other rules
 - A supplier's minimum is the fewest pieces of a part that it sells on one line.

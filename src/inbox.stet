@@ -23,22 +23,41 @@ pub data Taken {
 // Returns them in the order to read them in, with those that an earlier run left first.
 pub fn take_files(top: Path) -> Taken {
   var taken = Taken { names: io.list_names(working_path(top)) }
-  left_over = Set.of(taken.names)
-  for entry in io.list(inbox_path(top)) {
-    name = entry.name
-    if entry.stat.kind != :file or name.starts_with(".") or not name.ends_with(".jsonl") {
-      continue
+  waiting = list_waiting(top)
+  last = waiting.last() else return taken
+  loop {
+    (names, is_all) = list_without_gaps(top, last)
+    in_use = Set.of(taken.names)
+    taken.unreadable.clear()  // They're in each listing.
+    for name in names {
+      if in_use.has(name) { return Taken { ..taken, has_more: true } }
+      is_taken = take_if_readable(top, name) catch io.Error { reason: :missing, .. } {
+        continue  // Its sender took it back.
+      }
+
+      if is_taken { taken.names.push(name) } else { taken.unreadable.push(name) }
     }
 
-    if left_over.has(name) { return Taken { ..taken, has_more: true } }
-    is_taken = take_if_readable(top, name) catch io.Error { reason: :missing, .. } {
-      continue  // Its sender took it back.
-    }
-
-    if is_taken { taken.names.push(name) } else { taken.unreadable.push(name) }
+    if is_all { return taken }
   }
+}
 
-  taken
+fn list_waiting(top: Path) -> List<Text> {
+  io.list(inbox_path(top))
+    .filter(entry => entry.stat.kind == :file)
+    .map(entry => entry.name)
+    .filter(name => not name.starts_with(".") and name.ends_with(".jsonl"))
+}
+
+// A listing can miss a file that comes meanwhile, and still have one that came after it. The next
+// listing has them both, so the two can be trusted for as far as they agree. Returns those names,
+// up to `last`, and whether they're all that are waiting up to there.
+fn list_without_gaps(top: Path, last: Str) -> (List<Text>, Bool) {
+  earlier = Set.of(list_waiting(top))
+  var names = list_waiting(top).filter(name => name <= last)
+  gap = names.find_where(name => not earlier.has(name))
+  if gap is some(at) { names.truncate(at) }
+  (names, gap is none)
 }
 
 // Being denied isn't a failure, since one sender's mistake mustn't stop everyone's orders.
