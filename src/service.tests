@@ -248,6 +248,70 @@ test "a file that can't be read is reported each day, and read as soon as it can
   })
 }
 
+fn copy_folder(from: Path, to: Path) {
+  (source, target) = (io.Folder.open_to_read(from), io.Folder.open_or_create(to))
+  for entry in source.walk("", _ => true) {
+    if entry.stat.kind == :folder {
+      target.make_folders(entry.name)
+    } else {
+      target.save(entry.name, source.read(entry.name))
+    }
+  }
+}
+
+// The worker is given the folder itself, or a link to it.
+table Way | path: Str {
+  direct  | "w"
+  linked  | "link"
+}
+
+fn start_by(way: Way) -> HostProcess {
+  scenarios.main_host().run_function(() => {
+    file_details.make_symlink("w", "link") catch e { panic("{e}") }
+  })
+
+  start_command("run {way.path} --stdin")
+}
+
+// Makes the worker's path lead to a copy of its folder.
+fn replace_folder(way: Way) {
+  scenarios.main_host().run_function(() => {
+    {
+      copy_folder("w", "copy")
+      match way {
+        :direct => {
+          io.rename("w", "old")
+          io.rename("copy", "w")
+        }
+        :linked => {
+          io.remove("link")
+          file_details.make_symlink("copy", "link")
+        }
+      }
+    } catch e {
+      panic("{e}")
+    }
+  })
+}
+
+test "a worker whose folder is replaced stops, and a second one's saves are kept" with scenarios {
+  way = each(Way.all)
+  with_tool(() => {
+    process = start_by(way)
+    wait(2100ms)
+    replace_folder(way)
+    inbox = if way == :direct { "w/inbox" } else { "copy/inbox" }
+    write_file("{inbox}/a.jsonl", gears("a", "delivery", 500))
+    expect run_command("once {way.path}").stdout.starts_with("saved: 1 new")
+    write_file("{inbox}/b.jsonl", gears("b", "withdrawal", 7))
+    wait(2s)
+    expect run_command("once {way.path}").exit_code == 0
+    expect run_command("project {way.path} gear").stdout.starts_with("493 on the shelf")
+    expect process.wait_for_exit(1m) == 1
+    expect process.stderr() == "reorder: the folder was moved or replaced while it was in use\n"
+  })
+}
+
 test "a shutdown saves the whole lines that were read, even on a slow disk" with scenarios {
   with_tool(() => {
     process = start_command("run w --stdin")
