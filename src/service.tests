@@ -1,5 +1,6 @@
 // These tests run the real main as a long-running worker, on a simulated machine.
 import file_details
+import sim
 import tasks
 import time
 import server/scenarios { HostProcess, read_file, run_command, start_command, wait, write_file }
@@ -260,9 +261,9 @@ fn copy_folder(from: Path, to: Path) {
 }
 
 // The worker is given the folder itself, or a link to it.
-table Way | path: Str {
-  direct  | "w"
-  linked  | "link"
+table Way | path: Str | replacement: Str {
+  direct  | "w"       | "w"
+  linked  | "link"    | "copy"
 }
 
 fn start_by(way: Way) -> HostProcess {
@@ -300,15 +301,67 @@ test "a worker whose folder is replaced stops, and a second one's saves are kept
     process = start_by(way)
     wait(2100ms)
     replace_folder(way)
-    inbox = if way == :direct { "w/inbox" } else { "copy/inbox" }
-    write_file("{inbox}/a.jsonl", gears("a", "delivery", 500))
+    write_file("{way.replacement}/inbox/a.jsonl", gears("a", "delivery", 500))
     expect run_command("once {way.path}").stdout.starts_with("saved: 1 new")
-    write_file("{inbox}/b.jsonl", gears("b", "withdrawal", 7))
+    write_file("{way.replacement}/inbox/b.jsonl", gears("b", "withdrawal", 7))
     wait(2s)
     expect run_command("once {way.path}").exit_code == 0
     expect run_command("project {way.path} gear").stdout.starts_with("493 on the shelf")
     expect process.wait_for_exit(1m) == 1
     expect process.stderr() == "reorder: the folder was moved or replaced while it was in use\n"
+  })
+}
+
+fn is_folder_locked() -> Bool {
+  scenarios.main_host().run_function(() => {
+    _ = io.lock("w/", 0s) catch e { return e.reason is :busy }
+    false
+  })
+}
+
+fn files_in(folder: Str) -> Map<Text, List<u8>> {
+  scenarios.main_host().edit_disk(disk => {
+    disk.files.filter((path, _) => path.starts_with("{folder}/"))
+  })
+}
+
+// Starting, and a round with a file, a line, an order and a report, take fewer than this.
+const most_file_operations = 400
+
+test "whenever its folder is replaced, a worker leaves the new one alone and loses nothing"
+    with scenarios {
+  (way, operation) = (each(Way.all), each(1..=most_file_operations))
+  with_tool(() => {
+    expect run_command("once w").exit_code == 0
+    write_file("w/inbox/a.jsonl", demand("a", "bolt", 20, today()))
+    process = start_by(way)
+    process.type_text(gears("in", "delivery", 7))
+    (_, paused) = sim.pause_at_file_operation(
+      operation,
+      1m,
+      () => wait(1m),
+      _ => {
+        has_lock = is_folder_locked()
+        replace_folder(way)
+        (has_lock, files_in(way.replacement), process.stdout())
+      },
+    )
+
+    (was_locked, copied, output) = paused else panic("it looks at its inbox every second")
+    if operation == most_file_operations {
+      expect copied.has("{way.replacement}/done/a.jsonl") and output.contains("up to in")
+    }
+
+    if not was_locked { return }
+    expect files_in(way.replacement) == copied
+    expect process.wait_for_exit(1m) == 1
+
+    expect run_command("once {way.path}").exit_code == 0
+    expect files_in("{way.replacement}/outbox").keys()
+      == ["{way.replacement}/outbox/RO-000001.json"]
+    if process.stdout().contains("up to in") {
+      expect run_command("project {way.path} gear").stdout.starts_with("7 on the shelf")
+    }
   })
 }
 
