@@ -33,6 +33,8 @@
 14. A supplier only gets an order on another day than its order days if rule 3 or rule 10 calls for it.
     One with no `order_days` has every day as an order day.
 15. Files that arrive in the order of their names count in that order, however fast they come.
+16. A worker only changes files in the folder that it locked. Once its path leads anywhere else, it calls
+    nothing more saved, and exits with 1.
 
 ## Other rules
 - A supplier's minimum is the fewest pieces of a part that it sells on one line.

@@ -39,9 +39,9 @@ On the 12th the nuts can't wait. Then acme cuts the bolts, and the rest goes to 
 | `project FOLDER PART` | Shows a part's stock by day, without what's still in a basket |
 
 The date is the machine's local one. The last three commands also take `--today DATE`. The exit code
-is 1 if a file can't be used, state/ has been lost or another worker has the folder, and 2 for a
-mistake in the command line, the catalog or the time zone. A worker whose output is lost exits with
-101, or with 141 if that's a closed pipe.
+is 1 if a file can't be used, state/ has been lost, another worker has the folder or it has been replaced,
+and 2 for a mistake in the command line, the catalog or the time zone. A worker whose output is lost exits
+with 101, or with 141 if that's a closed pipe.
 
 ## The folder
 | Name | What it has |
@@ -52,6 +52,10 @@ mistake in the command line, the catalog or the time zone. A worker whose output
 | outbox/ | A JSON file for each order, for your mailer to send and remove. Leave hidden files alone |
 | reports/ | Text files for purchasing: declined lines, parts with no source, parts that will run out, overdue lines, unmatched deliveries and rejected input |
 | state/ | The worker's own files |
+
+If the folder is moved or replaced under a worker, or a link to it is pointed elsewhere, that worker says so
+and exits, and leaves the new folder alone. Stop it before you make a copy to carry on from, since whatever
+it saves after the copy was made is only in the old folder.
 
 ## Events
 An event is a line of JSON with an `id`, a `type` and a `part`. Quantities are in pieces.

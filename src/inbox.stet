@@ -1,17 +1,25 @@
 // Files of events go from inbox to state/working, and to done once their events are saved. A file
 // that a crash leaves in between is read again, which is safe because events have ids.
 import io
+import ./locked { LockedFolder }
 
-pub fn prepare(top: Path) {
-  for folder in [done_path(top), working_path(top), inbox_path(top)] {
-    io.make_folders(folder)
-    io.sync(folder)  // An earlier run may have died before its last move was safe from a power cut.
-  }
+pub fn prepare(top: LockedFolder) {
+  top.make("done")
+  top.make("state/working")
+  top.make("inbox")
+
+  // An earlier run may have died before its last move was safe from a power cut.
+  for folder in [open_done(top), open_working(top), top.open("inbox")] { folder.sync() }
 }
 
-fn inbox_path(top: Path) -> Path { "{top}/inbox" }
-fn working_path(top: Path) -> Path { "{top}/state/working" }
-fn done_path(top: Path) -> Path { "{top}/done" }
+fn open_working(top: LockedFolder) -> io.Folder { top.open("state/working") }
+
+fn open_done(top: LockedFolder) -> io.Folder {
+  top.open("done") catch io.Error { reason: :missing, .. } {
+    top.make("done")  // Someone has removed it, to free space.
+    top.open("done")
+  }
+}
 
 pub data Taken {
   names: List<Text>,
@@ -21,17 +29,18 @@ pub data Taken {
 
 // Moves the waiting files out of their senders' reach, so that none is replaced while it's read.
 // Returns them in the order to read them in, with those that an earlier run left first.
-pub fn take_files(top: Path) -> Taken {
-  var taken = Taken { names: io.list_names(working_path(top)) }
-  waiting = list_waiting(top)
+pub fn take_files(top: LockedFolder) -> Taken {
+  (working, inbox) = (open_working(top), top.open("inbox"))
+  var taken = Taken { names: working.list_names() }
+  waiting = list_waiting(inbox)
   last = waiting.last() else return taken
   loop {
-    (names, is_all) = list_without_gaps(top, last)
+    (names, is_all) = list_without_gaps(inbox, last)
     in_use = Set.of(taken.names)
     taken.unreadable.clear()  // They're in each listing.
     for name in names {
       if in_use.has(name) { return Taken { ..taken, has_more: true } }
-      is_taken = take_if_readable(top, name) catch io.Error { reason: :missing, .. } {
+      is_taken = take_if_readable(inbox, working, name) catch io.Error { reason: :missing, .. } {
         continue  // Its sender took it back.
       }
 
@@ -42,8 +51,8 @@ pub fn take_files(top: Path) -> Taken {
   }
 }
 
-fn list_waiting(top: Path) -> List<Text> {
-  io.list(inbox_path(top))
+fn list_waiting(inbox: io.Folder) -> List<Text> {
+  inbox.list()
     .filter(entry => entry.stat.kind == :file)
     .map(entry => entry.name)
     .filter(name => not name.starts_with(".") and name.ends_with(".jsonl"))
@@ -52,28 +61,27 @@ fn list_waiting(top: Path) -> List<Text> {
 // A listing can miss a file that comes meanwhile, and still have one that came after it. The next
 // listing has them both, so the two can be trusted for as far as they agree. Returns those names,
 // up to `last`, and whether they're all that are waiting up to there.
-fn list_without_gaps(top: Path, last: Str) -> (List<Text>, Bool) {
-  earlier = Set.of(list_waiting(top))
-  var names = list_waiting(top).filter(name => name <= last)
+fn list_without_gaps(inbox: io.Folder, last: Str) -> (List<Text>, Bool) {
+  earlier = Set.of(list_waiting(inbox))
+  var names = list_waiting(inbox).filter(name => name <= last)
   gap = names.find_where(name => not earlier.has(name))
   if gap is some(at) { names.truncate(at) }
   (names, gap is none)
 }
 
 // Being denied isn't a failure, since one sender's mistake mustn't stop everyone's orders.
-fn take_if_readable(top: Path, name: Str) -> Bool {
-  waiting: Path = "{inbox_path(top)}/{name}"
-  _ = io.open(waiting) catch io.Error { reason: :denied, .. } { return false }
-  io.rename(waiting, taken_path(top, name))
+fn take_if_readable(inbox: io.Folder, working: io.Folder, name: Str) -> Bool {
+  _ = inbox.open(name) catch io.Error { reason: :denied, .. } { return false }
+  inbox.rename(name, name, into: working)
   true
 }
 
-pub fn taken_path(top: Path, name: Str) -> Path { "{working_path(top)}/{name}" }
+pub fn open_taken(top: LockedFolder, name: Str) -> io.File { open_working(top).open(name) }
 
-pub fn finish(top: Path, name: Str) {
-  io.make_folders(done_path(top))  // Someone may have removed it, to free space.
-  io.rename(taken_path(top, name), "{done_path(top)}/{name}")
+pub fn finish(top: LockedFolder, name: Str) {
+  (working, done) = (open_working(top), open_done(top))
+  working.rename(name, name, into: done)
 
   // A rename does nothing if both names are hard links to one file.
-  if io.exists(taken_path(top, name)) { io.remove(taken_path(top, name)) }
+  if working.exists(name) { working.remove(name) }
 }

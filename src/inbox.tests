@@ -44,14 +44,16 @@ BusyInbox is Fs {
 }
 
 test "each sender's files are taken in order, whichever a listing misses" (bursts: [Burst; 8]) {
-  prepare("w")
+  io.make_folders("w/state")
+  top = locked.lock("w")
+  prepare(top)
   for name in [marker, each("ann-00.jsonl", "bob-00.jsonl")] { io.save("w/inbox/{name}", "") }
   var counted = List<Text>()
   with Fs = BusyInbox { bursts } {
     for _ in 0..=bursts.size {
-      names = take_files("w").names
+      names = take_files(top).names
       counted.append(names)
-      for name in names { finish("w", name) }
+      for name in names { finish(top, name) }
 
       // No burst keeps a round from the file that was waiting for it.
       expect counted.any(name => name.ends_with("-00.jsonl"))

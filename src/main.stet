@@ -1,7 +1,7 @@
 // reorder COMMAND FOLDER
 //
-// Exits with 1 if a file can't be used, state/ has been lost or another worker has the folder, and
-// with 2 for a mistake in the command line, the catalog or the time zone.
+// Exits with 1 if a file can't be used, state/ has been lost, another worker has the folder or it
+// has been replaced, and with 2 for a mistake in the command line, the catalog or the time zone.
 import cli
 import io
 import sockets
@@ -11,6 +11,7 @@ import zone
 import ./catalog
 import ./books
 import ./intake
+import ./locked
 import ./orders
 import ./service
 import ./storage
@@ -95,7 +96,8 @@ fn main() -> u8 {
       catalog.InvalidCatalog(invalid) => report(2, "catalog.json: {invalid.why}")
       zone.UnknownZone(unknown) => report(2, "{unknown}")
       UnknownPart(unknown) => report(2, "no event has named the part {unknown.name}")
-      worker.AlreadyRunning(_) => report(1, "another worker is using that folder")
+      locked.AlreadyRunning(_) => report(1, "another worker is using that folder")
+      locked.Replaced(_) => report(1, "the folder was moved or replaced while it was in use")
       storage.Damaged(damaged) => report(1, "{damaged.file} is missing or damaged")
       storage.StateLost(lost) =>
         report(1, "state/ is missing, and starting afresh could replace {lost.waiting}")

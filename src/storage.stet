@@ -7,6 +7,7 @@ import bytes { Bytes }
 import io
 import ./books { Books }
 import ./intake { Seen }
+import ./locked { LockedFolder }
 
 pub table Tray | folder_name: Str {
   outbox       | "outbox"
@@ -26,24 +27,23 @@ pub data Damaged { file: Text }
 pub data StateLost { waiting: Text }
 
 // After a commit fails, the store has to be opened again.
-pub type Store { top: Path, saved: Saved }
+pub type Store { pub readonly top: LockedFolder, saved: Saved }
 
 pub fn Store.books(self) -> edit Books { @saved.books }
 
 fn books_path(top: Path) -> Path { "{top}/state/books" }
 fn seen_path(top: Path) -> Path { "{top}/state/seen" }
 fn tray_path(top: Path, tray: Tray) -> Path { "{top}/{tray.folder_name}" }
-fn sent_path(top: Path, tray: Tray, name: Str) -> Path { "{tray_path(top, tray)}/{name}" }
 
 // A file is staged in its own tray. A power cut during a move between folders could leave it in
 // both, and it would be sent again.
-fn staged_path(top: Path, tray: Tray, name: Str) -> Path { "{tray_path(top, tray)}/.{name}.staged" }
+fn staged_name(name: Str) -> Text { ".{name}.staged" }
 
 // Removes staged files, and the temporary files of saves that were cut short.
-fn remove_leftovers(folder: Path) {
-  for name in io.list_names(folder) {
+fn remove_leftovers(folder: io.Folder) {
+  for name in folder.list_names() {
     if name.starts_with(".") and (name.ends_with(".staged") or name.ends_with(".saving~")) {
-      io.remove("{folder}/{name}")
+      folder.remove(name)
     }
   }
 }
@@ -83,26 +83,31 @@ fn load(top: Path) -> Saved {
 // Returns the books as they were last saved. It needs no lock, so it works beside a worker.
 pub fn read_books(top: Path) -> Books { load(top).books }
 
-// Finishes or discards what an earlier run left half done. The caller has to hold the lock.
-pub fn open(top: Path) -> (Store, Seen) {
-  store = Store { top, saved: load(top) }
-  if not io.exists(books_path(top)) { check_nothing_is_waiting(top) }
-  io.make_folders("{top}/state")
+// Finishes or discards what an earlier run left half done.
+pub fn open(take top: LockedFolder) -> (Store, Seen) {
+  saved = load(top.path)
+  if not io.exists(books_path(top.path)) { check_nothing_is_waiting(top.path) }
+  top.make("state")
   for tray in Tray.all {
-    io.make_folders(tray_path(top, tray))
-    io.sync(tray_path(top, tray))
+    top.make(tray.folder_name)
+    top.open(tray.folder_name).sync()
   }
+
+  state = top.open("state")
+  store = Store { top, saved }
 
   // The earlier run may have died before its last save was safe from a power cut.
   store.save()
   store.publish()
-  for tray in Tray.all { remove_leftovers(tray_path(top, tray)) }
-  remove_leftovers("{top}/state")
+  for tray in Tray.all { remove_leftovers(store.open_tray(tray)) }
+  remove_leftovers(state)
 
-  records = io.open_to_write(seen_path(top)).read_exact(0, store.saved.seen_size)
+  records = state.open_to_write("seen").read_exact(0, store.saved.seen_size)
     else fail Damaged { file: "state/seen" }
   (store, Seen.from_records(records) else fail Damaged { file: "state/seen" })
 }
+
+fn Store.open_tray(self, tray: Tray) -> io.Folder { @top.open(tray.folder_name) }
 
 // Saves the books and the records of the events that changed them, and sends the files, all or
 // nothing.
@@ -112,12 +117,12 @@ pub fn Store.commit(edit self, seen_records: Str, files: [Outgoing]) {
 
   // A file from before a fresh start may have been put back, or left by a build that didn't check.
   for file in files {
-    path = sent_path(@top, file.tray, file.name)
-    if io.exists(path) { fail io.error(path, :exists) }
+    tray = @open_tray(file.tray)
+    if tray.exists(file.name) { fail tray.error(file.name, :exists) }
   }
 
   if not seen_records.is_empty() {
-    var seen = io.open_appender(seen_path(@top))
+    var seen = @top.open("state").open_appender("seen")
     if seen.size < @saved.seen_size { fail Damaged { file: "state/seen" } }
 
     // What a failed commit left is cut off. If its sync failed, writing over it wouldn't last.
@@ -128,25 +133,28 @@ pub fn Store.commit(edit self, seen_records: Str, files: [Outgoing]) {
   }
 
   for file in files {
-    io.save(staged_path(@top, file.tray, file.name), file.contents)
+    @open_tray(file.tray).save(staged_name(file.name), file.contents)
   }
 
   @saved.staged = files.map(file => (file.tray, file.name))
   @save()
   @publish()
+
+  // What went into a folder that has just been replaced mustn't be called saved.
+  @top.check_is_in_place()
 }
 
 fn Store.save(self) {
   // A failure isn't hidden, or commit would send orders that the books will forget.
-  claim if succeeds { io.save returned _ }
+  claim if succeeds { io.Folder.save returned _ }
 
-  io.save(books_path(@top), bytes.encode(@saved))
+  @top.open("state").save("books", bytes.encode(@saved))
 }
 
 // A file that's no longer staged has been sent, even if its reader has taken it since.
 fn Store.publish(self) {
   for (tray, name) in @saved.staged {
-    staged = staged_path(@top, tray, name)
-    if io.exists(staged) { io.rename(staged, sent_path(@top, tray, name)) }
+    folder = @open_tray(tray)
+    if folder.exists(staged_name(name)) { folder.rename(staged_name(name), name) }
   }
 }

@@ -3,9 +3,14 @@ import system { FakeDisk }
 
 with Fs, Disk, FileInfo, FileControl = FakeDisk.new()
 
+fn open_works() -> (Store, Seen) {
+  io.make_folders("works")
+  open(locked.lock("works"))
+}
+
 // Places the next order, unless there have been two.
 fn order_up_to_two() {
-  (opened, _) = open("works")
+  (opened, _) = open_works()
   var store = opened
   while store.books().orders_placed < 2 {
     name = store.books().next_order_number()
@@ -20,8 +25,8 @@ test "after any crash, the outbox has just the orders that the books have" {
 
   Disk.restart(Sim.below(9))
 
-  (store, _) = open("works")
-  placed = List.filled_by(store.books().orders_placed, at => "RO-00000{at + 1}")
+  _ = open_works()
+  placed = List.filled_by(read_books("works").orders_placed, at => "RO-00000{at + 1}")
   expect io.list_names("works/outbox") == placed
 
   order_up_to_two()
@@ -44,18 +49,18 @@ test "lost or damaged state is refused, and not replaced" {
     io.save("works/state/{name}", "?")
   }
 
-  expect open("works") fails Damaged { file: "state/{name}" }
+  expect open_works() fails Damaged { file: "state/{name}" }
 }
 
 test "ids that are garbled are refused, since their events could count again" {
   order_up_to_two()
   io.save("works/state/seen", "1 RO-000001\n? RO-000002\n")
-  expect open("works") fails Damaged { file: "state/seen" }
+  expect open_works() fails Damaged { file: "state/seen" }
 }
 
 test "nothing is saved or sent once the ids have been cut short under a running worker" {
   order_up_to_two()
-  (opened, _) = open("works")
+  (opened, _) = open_works()
   var store = opened
   io.save("works/state/seen", "1 RO-000001\n")
   name = store.books().next_order_number()

@@ -5,6 +5,7 @@ import printf
 import ./catalog { Catalog }
 import ./inbox
 import ./intake { Batch, Seen }
+import ./locked
 import ./notices { Notice }
 import ./orders { Order }
 import ./problems
@@ -12,7 +13,6 @@ import ./storage { Outgoing, Store }
 import ./units { Day }
 
 pub type Worker {
-  top: Path,
   terms: Catalog,
   catalog_file: CatalogFile,
   store: Store,
@@ -26,8 +26,6 @@ pub type Worker {
 // What the last read of the catalog gave. Its size and time can stay the same through a change.
 type CatalogFile = contents(List<u8>) | unreadable(why: Text)
 
-pub data AlreadyRunning {}
-
 fn catalog_path(top: Path) -> Path { "{top}/catalog.json" }
 
 pub fn read_catalog(top: Path) -> Catalog { catalog.parse(io.read(catalog_path(top))) }
@@ -36,10 +34,9 @@ pub fn read_catalog(top: Path) -> Catalog { catalog.parse(io.read(catalog_path(t
 pub fn with_worker<E>(top: Path, work: fn(edit Worker) fails E) {
   contents = io.read(catalog_path(top))
   terms = catalog.parse(contents)
-  _lock = io.lock("{top}/", 0s) catch io.Error { reason: :busy, .. } { fail AlreadyRunning {} }
-  (store, seen) = storage.open(top)
-  inbox.prepare(top)
-  var worker = Worker { top, terms, catalog_file: :contents(contents), store, seen }
+  (store, seen) = storage.open(locked.lock(top))
+  inbox.prepare(store.top)
+  var worker = Worker { terms, catalog_file: :contents(contents), store, seen }
   work(edit worker)
 }
 
@@ -51,7 +48,10 @@ pub fn Worker.reload_catalog(edit self) {
   // A good catalog is used, and gets a round.
   claim every catalog.parse(_) returned parsed { identical(@terms, parsed) and @settled_on is none }
 
-  file = CatalogFile.contents(io.read(catalog_path(@top))) catch e { :unreadable(why: "{e}") }
+  file = CatalogFile.contents(io.read(catalog_path(@store.top.path))) catch e {
+    :unreadable(why: "{e}")
+  }
+
   if file == @catalog_file { return }
   @catalog_file = file
   match file {
@@ -89,7 +89,7 @@ pub fn Worker.run_round(edit self, today: Day, input: [InputLine] = []) {
   loop {
     invariant @settled_on == old @settled_on or Worker.settle(today: today) returned _
 
-    taken = inbox.take_files(@top)
+    taken = inbox.take_files(@store.top)
     @report_unreadable(taken.unreadable, today)
     if taken.names.is_empty() and input.is_empty() and @settled_on == today { return }
     for at, name in taken.names {
@@ -103,7 +103,7 @@ pub fn Worker.run_round(edit self, today: Day, input: [InputLine] = []) {
     }
 
     @settle(today)
-    for name in taken.names { inbox.finish(@top, name) }
+    for name in taken.names { inbox.finish(@store.top, name) }
     if not taken.has_more { return }
   }
 }
@@ -118,7 +118,7 @@ fn Worker.report_unreadable(edit self, names: [Text], today: Day) {
 fn Worker.read_file(edit self, name: Str) {
   claim if succeeds { io.Reader.each_line returned _ }
 
-  file = io.reader(inbox.taken_path(@top, name))
+  file = inbox.open_taken(@store.top, name).into_reader()
   var number = 0
   file.each_line(line => {
     number += 1

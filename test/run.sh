@@ -43,3 +43,21 @@ wait_for 'no source: 1 of bolt'
 
 kill -TERM $worker
 wait $worker
+
+# A worker stops when its folder is replaced by a copy, or its link is pointed at one.
+ln -s works link
+for path in works link; do
+  echo '{"id":"'$path'","type":"delivery","part":"bolt","quantity":1}' > works/inbox/c.jsonl
+  timeout 60 "$PROGRAM" run $path > out 2>&1 &
+  worker=$!
+  wait_for "up to $path"
+  while [ -e works/state/working/c.jsonl ]; do sleep 0.1; kill -0 $worker; done
+
+  cp -R works copy
+  if [ $path = works ]; then mv works old; mv copy works; else ln -sfn copy link; fi
+  "$PROGRAM" once $path
+  code=0
+  wait $worker || code=$?
+  [ $code = 1 ]
+  grep -q 'the folder was moved or replaced' out
+done
