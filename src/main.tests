@@ -619,6 +619,52 @@ test "steady use is seen coming, ships free, and isn't bought again when it's la
   })
 }
 
+// No supplier's basket ships free.
+fn write_parts(parts: Str) {
+  listed = ["acme", "brix", "cobb"].map(name => "\"{name}\": \{\"free_shipping\": 1000}").join(", ")
+  write_file("w/catalog.json", "\{\"suppliers\": \{{listed}}, \"parts\": \{{parts}}}")
+}
+
+test "an empty shelf is refilled, however slow the use or quick the source" with scenarios {
+  with_tool(() => {
+    write_parts(`
+      "bolt": {"monthly_use": 5, "cover_days": 60, "sources": [
+        {"supplier": "acme", "pack_price": 1, "lead_days": 5}
+      ]},
+      "nut": {"monthly_use": 1, "cover_days": 0, "sources": [
+        {"supplier": "acme", "pack_price": 2, "lead_days": 10},
+        {"supplier": "brix", "pack_price": 3, "lead_days": 3}
+      ]},
+      "washer": {"monthly_use": 300, "cover_days": 2, "sources": [
+        {"supplier": "acme", "pack_price": 1, "lead_days": 0}
+      ]},
+      "wire": {"monthly_use": 5, "cover_days": 60, "sources": [
+        {"supplier": "cobb", "pack_price": 1, "lead_days": 5}
+      ]}
+      `)
+    expect once_with_parts("2027-03-01", [
+      ("e1", "bolt", `"type":"recount","quantity":0`),
+      ("e2", "nut", `"type":"recount","quantity":0`),
+      ("e3", "washer", `"type":"recount","quantity":0`),
+      ("e4", "wire", `"type":"recount","quantity":1`),
+    ])
+      == printed([
+        "saved: 4 new, 0 repeated, 0 rejected, up to e4",
+        "ordered: RO-000001 from acme, 3 lines for 32.00 (urgent)",
+        "runs out: nut on 2027-03-04, before what's ordered can come",
+      ])
+    expect once_with_parts("2027-03-02", [
+      ("e5", "washer", `"type":"delivery","order":"RO-000001","quantity":20`),
+      ("e6", "nut", `"type":"refuse","order":"RO-000001"`),
+    ])
+      == printed([
+        "saved: 2 new, 0 repeated, 0 rejected, up to e6",
+        "ordered: RO-000002 from brix, 1 line for 3.00 (urgent)",
+        "declined: acme won't deliver 1 of nut on RO-000001",
+      ])
+  })
+}
+
 test "steady use with no days of cover stops the worker, which names the part" with scenarios {
   with_tool(() => {
     write_catalog(
