@@ -245,6 +245,20 @@ pub spec fn is_stocked_in_time(name: Name, after: Books, terms: Catalog, today: 
   }
 }
 
+// This doesn't go by the forecast. A part with steady use and an empty shelf is on order, or else
+// has pieces missing and no source left, which `problems.find` reports.
+pub spec fn is_not_left_empty(name: Name, after: Books, terms: Catalog, today: Day) -> Bool {
+  stock = after.stocks.get(name) else return true
+  part = terms.parts.get(name) else return true
+  if part.monthly_use > 0
+      and part.cover_days is not none
+      and stock.on_hand <= 0
+      and part.first_arrival(today) <= units.last_day {
+    not stock.lines.is_empty()
+      or (is_short(name, after, terms, today) and sourcing.next_source(stock, part) is none)
+  }
+}
+
 pub spec fn has_no_refusals(name: Name, state: Books) -> Bool {
   stock = state.stocks.get(name) else return true
   stock.declined_by.is_empty()

@@ -75,6 +75,11 @@ pub fn place_ready(edit state: Books, terms: Catalog, today: Day) -> List<Order>
     held_part_is_stocked(name, state, terms, today)
   }
 
+  // Nobody can take a piece from an empty shelf, so its refill mustn't wait for a withdrawal.
+  claim every name: Name { order_rules.is_not_left_empty(name, state, terms, today) } by {
+    held_part_is_not_empty(name, state, terms, today)
+  }
+
   // Orders are numbered on from the last.
   claim state.orders_placed == old state.orders_placed + result.size
   claim every i, order in result {

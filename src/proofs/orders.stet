@@ -314,6 +314,17 @@ proof fn held_part_is_stocked(name: Name, after: Books, terms: Catalog, today: D
   }
 }
 
+proof fn held_part_is_not_empty(name: Name, after: Books, terms: Catalog, today: Day) {
+  require every supplier: Name { is_rightly_held(name, supplier, after, terms, today) }
+  claim order_rules.is_not_left_empty(name, after, terms, today)
+
+  if after.stocks.get(name) is some(stock)
+      and terms.parts.get(name) is some(part)
+      and sourcing.next_source(stock, part) is some(next) {
+    prove is_rightly_held(name, next.supplier, after, terms, today)
+  }
+}
+
 spec fn are_right_so_far(placed: [Order], before: Books, terms: Catalog, today: Day) -> Bool {
   (every i in 0..placed.size, j in 0..i { placed[i].supplier != placed[j].supplier })
     and (every i, order in placed {
