@@ -35,6 +35,8 @@
 15. Files that arrive in the order of their names count in that order, however fast they come.
 16. A worker only changes files in the folder that it locked. Once its path leads anywhere else, it calls
     nothing more saved, and exits with 1.
+17. After a round, a part with steady use and an empty shelf is on order or reported, once it has had an
+    event.
 
 ## Other rules
 - A supplier's minimum is the fewest pieces of a part that it sells on one line.

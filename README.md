@@ -126,8 +126,12 @@ Here 3 bolts go each day, and they're bought for up to 25 days from today, which
 next 40 days. With neither, a part has no horizon, and all its jobs are bought for. A `monthly_use` above
 0 then makes the catalog broken. Both are whole numbers, up to a billion and 3,650.
 
-The use is a forecast, which is rounded down and stops at the horizon. It starts afresh each day, from a
-part's first event on, and never changes the shelf in the books. So keep sending withdrawals.
+The use is a forecast, which stops at the horizon. It starts afresh each day, from a part's first event on,
+and never changes the shelf in the books. So keep sending withdrawals.
+
+It's rounded down, but is at least one piece from the day that the part's fastest source could deliver,
+even if that source has declined. With no source, that day is today. So an empty shelf is ordered for at
+once, however slow the use.
 
 With a horizon, what's missing is the smaller of:
 - What the safety stock, every job and the use up to the horizon need, less the shelf and every open line.

@@ -111,6 +111,18 @@ pub fn Supplier.next_order_day(self, today: Day) -> Day {
 // Returns the day that an order sent to the first source today would come.
 pub fn Part.first_arrival(self, today: Day) -> Int { today + (@sources.first()?.lead_days else 0) }
 
+// Returns the first day that any source could deliver, or today if there's none.
+pub fn Part.earliest_arrival(self, today: Day) -> Int {
+  claim every source in @sources { result <= today + source.lead_days }
+  claim if @sources.is_empty() {
+    result == today
+  } else {
+    any source in @sources { result == today + source.lead_days }
+  }
+
+  today + (@sources.min_by(source => source.lead_days)?.lead_days else 0)
+}
+
 // Returns the last day that the part is bought for, or none if it's bought for every day.
 pub fn Part.horizon(self, today: Day) -> Day? {
   claim (result is none) == (@cover_days is none)

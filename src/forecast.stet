@@ -5,16 +5,28 @@ import ./units { Day }
 
 const days_in_month = 30
 
-// Returns how many pieces are expected to have gone by the end of `day`.
+// Returns how many pieces are expected to have gone by the end of `day`. It's rounded down, but
+// is at least one once a source could have delivered, or an empty shelf could always wait a day
+// more.
 pub fn use_by(day: Int, terms: Part, today: Day) -> Int {
   claim if terms.horizon(today) is some(last) and day >= today {
-    0 <= (min(day, last) - today) * terms.monthly_use - result * 30 < 30
+    thirtieths = (min(day, last) - today) * terms.monthly_use
+    if terms.monthly_use > 0
+        and min(day, last) >= terms.earliest_arrival(today)
+        and thirtieths < 30 {
+      result == 1
+    } else {
+      0 <= thirtieths - result * 30 < 30
+    }
   } else {
     result == 0
   }
 
   horizon = terms.horizon(today) else return 0
-  (day.clamp(today, horizon) - today) * terms.monthly_use / days_in_month
+  if day < today or terms.monthly_use == 0 { return 0 }
+  until = min(day, horizon)
+  pieces = (until - today) * terms.monthly_use / days_in_month
+  if pieces == 0 and until >= terms.earliest_arrival(today) { 1 } else { pieces }
 }
 
 // Returns the use up to the horizon.
@@ -29,5 +41,6 @@ pub fn first_day_over(spare: Int, start: Day, terms: Part, today: Day) -> Day? {
 
   if total_use(terms, today) <= spare { return none }
   if use_by(start, terms, today) > spare { return start }
-  today + ((spare + 1) * days_in_month).ceil_div(terms.monthly_use)
+  at_its_rate = today + ((spare + 1) * days_in_month).ceil_div(terms.monthly_use)
+  if spare == 0 { min(at_its_rate, terms.earliest_arrival(today)) } else { at_its_rate }
 }

@@ -89,7 +89,10 @@ type World {
 
 fn World.use_by(self, part: Str, day: Int) -> Int {
   horizon = @horizon(part) else return 0
-  (min(day, horizon) - @today) * @terms.parts[part].monthly_use / 30
+  listed = @terms.parts[part]
+  fastest = listed.sources.map(source => source.lead_days).min() else 0
+  least = if listed.monthly_use > 0 and day >= @today + fastest { 1 } else { 0 }
+  max((min(day, horizon) - @today) * listed.monthly_use / 30, least)
 }
 
 fn World.stock_on(self, part: Str, day: Int) -> Int {
