@@ -665,6 +665,39 @@ test "an empty shelf is refilled, however slow the use or quick the source" with
   })
 }
 
+test "a source that declined one piece is still asked for hundreds" with scenarios {
+  with_tool(() => {
+    write_parts(`
+      "bolt": {"sources": [
+        {"supplier": "acme", "pack_price": 1, "lead_days": 5},
+        {"supplier": "brix", "pack_price": 1, "lead_days": 3}
+      ]}
+      `)
+    expect once_with("2027-03-26", [
+      ("e1", `"type":"demand","job":"J","quantity":500,"date":"2027-03-31"`),
+      ("e2", `"type":"ordered","order":"H1","supplier":"brix","quantity":10,"date":"2027-03-26"`),
+      ("e3", `"type":"reduce","order":"H1","quantity":9`),
+      ("e4", `"type":"delivery","order":"H1","quantity":9`),
+    ])
+      == printed([
+        "saved: 4 new, 0 repeated, 0 rejected, up to e4",
+        "ordered: RO-000001 from acme, 1 line for 491.00 (urgent)",
+        "declined: brix won't deliver 1 of bolt on H1",
+      ])
+    expect once_with("2027-03-27", [("e5", `"type":"refuse","order":"RO-000001"`)]) == printed([
+      "saved: 1 new, 0 repeated, 0 rejected, up to e5",
+      "declined: acme won't deliver 491 of bolt on RO-000001",
+    ])
+    expect run_command("once w --today 2027-03-28")
+      == printed(["ordered: RO-000002 from brix, 1 line for 491.00 (urgent)"])
+    expect once_with("2027-03-29", [("e6", `"type":"refuse","order":"RO-000002"`)]) == printed([
+      "saved: 1 new, 0 repeated, 0 rejected, up to e6",
+      "declined: brix won't deliver 491 of bolt on RO-000002",
+      "no source: 491 of bolt needed by 2027-03-31, declined by acme, brix",
+    ])
+  })
+}
+
 test "steady use with no days of cover stops the worker, which names the part" with scenarios {
   with_tool(() => {
     write_catalog(
