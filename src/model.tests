@@ -84,6 +84,7 @@ type World {
   tried: Map<Text, List<Name>> = Map(),
   refused: Map<Text, Int> = Map(),  // the pieces that were cut, and are still missing
   cut_since_ordered: Map<Text, Int> = Map(),
+  ever_declined: Map<(Text, Name), Int> = Map(),  // by part and supplier
   orders_sent: Int = 0,
 }
 
@@ -180,6 +181,7 @@ fn World.cut(edit self, at: Int, total: Int) {
   pieces = line.total - max(total, line.got)
   @refused.get_or_insert(line.part, 0) += pieces
   @cut_since_ordered.get_or_insert(line.part, 0) += pieces
+  @ever_declined.get_or_insert((line.part, line.supplier), 0) += pieces
 }
 
 fn World.change_catalog(edit self, change: CatalogChange) {
@@ -469,12 +471,15 @@ fn World.check_problems(self, held: [Wish]) {
     == expected.map(each => each.message()).sorted()
 }
 
-// This looks only at the harm: pieces that could be bought are given up on, though nobody said no.
+// This looks only at the harm: pieces are given up on, though a source never said no to so many.
 fn World.check_nothing_is_stranded(self) {
   for problem in problems.find(@real, @terms, @today) {
     :unsourced(name, quantity, _, _) = problem else continue
     if @terms.parts.get(name) is some(part) and not part.sources.is_empty() {
       expect quantity <= (@cut_since_ordered.get(name) else 0)
+      for source in part.sources {
+        expect quantity <= (@ever_declined.get((name, source.supplier)) else 0)
+      }
     }
   }
 }
@@ -690,6 +695,37 @@ test "a history with many cuts, and three sources, matches the model" (
   }
 
   world.play([])
+}
+
+type Setback =
+  | new_job(Few, in_days: Lead)
+  | by_hand(Few, Vendor, number: Which)
+  | cut(line: Which, Percent)
+  | refuse_newest
+
+// And they seldom have every source decline, each a different number of pieces.
+test "a history in which every source keeps declining matches the model" (
+  offers: [Offer; 3],
+  cover: Cover?,
+  setbacks: [(Setback, Bool); 60],
+) {
+  listing = Listing { safety_stock: 0, offers: offers[..], cover }
+  var world = with_catalog([listing, listing, listing], [0, 0, each(0, 50_000)])
+  for number, (setback, ends_batch) in setbacks {
+    match setback {
+      :new_job(few, in_days) =>
+        world.plan(Job { part: "bolt", number: number % 8, day: in_days, left: few * 21 })
+      :by_hand(few, vendor, order) =>
+        world.apply(:order_by_hand(:bolt, few, vendor, number: order, in_days: 2))
+      :cut(line, percent) => world.apply(:reduce(line: line, percent: percent, in_days: none))
+      :refuse_newest => if not world.open.is_empty() {
+        world.apply_to_line(world.open.size - 1, :refuse(line: 0))
+        _ = world.open.pop()
+      }
+    }
+
+    if ends_batch { world.check_round() }
+  }
 }
 
 // This looks only at the harm, and not at when orders leave. So whatever the order days, waiting
