@@ -37,6 +37,7 @@
     nothing more saved, and exits with 1.
 17. After a round, a part with steady use and an empty shelf is on order or reported, once it has had an
     event.
+18. "No source" means that every source declined at least that many pieces.
 
 ## Other rules
 - A supplier's minimum is the fewest pieces of a part that it sells on one line.
@@ -86,8 +87,9 @@
 - Refusals that the earliest builds saved have no count, so rule 8 has nothing to go by. All that's
   missing goes to the next source, until it's ordered or there's another cut. A `retry` sends it all to
   the first instead.
-- If every source has declined, they're asked again only after a `retry`, or when more is missing than
-  the declined pieces that are still needed. Then the first is asked for all of it, and that's reported.
+- If every source has declined the whole remainder, they're asked again only after a `retry`, or when more
+  than that is missing. Then the first is asked for all of it, and that's reported.
+- Only waiting refusals lapse. One that's also on an open line comes back if that line is cut again.
 - A delivery for no open line is shelved and reported. A reply for no open line is rejected.
 - A part that isn't in the catalog is tracked, and reported if it's short.
 - A problem is reported when it appears or changes, and again each day. Dipping into the safety stock

@@ -158,6 +158,16 @@ both of these hold:
 That order is `urgent` unless it ships free, and `status` calls its basket "ready to leave". If the basket
 has another part's other line, the same holds for that part's remainder.
 
+Each refusal counts once, for the pieces that its own supplier declined, also after it has gone on a line
+and come back. A supplier's refusals that wait together add up. If every source has declined, the worker
+takes the one that declined the fewest pieces, or the most preferred on a tie:
+- If those are fewer than the remainder, its refusals lapse, so the remainder goes to it. The others' stay,
+  and there's no report.
+- Otherwise it's reported as "no source". Once more than the remainder is missing, the first source is
+  asked for all of it, which is reported too.
+
+A refusal that an earlier build saved, without its own count, counts for any number of pieces.
+
 ## An unmatched delivery
     unmatched: 100 of bolt were shelved with no order, and may belong to H2, H1
 
@@ -189,6 +199,8 @@ If an earlier file still has the name of the next order or report, the worker na
 - A refusal lapses when nothing is missing by the horizon. The first source is asked again once the need
   comes within the horizon, and by then a slower second source may be too late. To avoid that, set
   `cover_days` to at least the difference between their lead times.
+- A small refusal still passes a source over while another source hasn't declined. So a supplier that
+  declined one piece isn't asked for a remainder of hundreds, even if the source that gets it is too slow.
 - One of the worker's lines counts as here, however late it's due. So a line that's delayed, went to a
   slow second source or was ordered before a lead time was shortened can hide a nearer need. That need
   isn't bought for in time, and "runs out" says so.
@@ -203,8 +215,6 @@ these gaps:
 - They don't show that a round ends. It could go on forever, or stop on a total that overflows.
 - A part only counts from its first event on. Until then it's neither bought nor reported.
 - A day's stock counts each open line from its due date, even one that's overdue.
-- A part's declined pieces are one count, whoever declined them. So a supplier that declined one piece
-  can count as having declined many more.
 
 Proved of each event, once it has been parsed (`Books.apply`, against src/outcomes.stet):
 - It changes only its own part, whose shelf and demand change as the table of events says.
@@ -216,7 +226,8 @@ Proved of each event, once it has been parsed (`Books.apply`, against src/outcom
   more than its line, and an `ordered` that repeats an open line or takes an RO- number.
 - A line that's cut gives a notice of the pieces that aren't coming, and they count as declined. Its
   supplier is marked as having declined, and so is any whose refusal went on that line. No other event
-  marks one.
+  marks one. A cut adds one refusal, for its own pieces and supplier, and those that come back from its
+  line keep their pieces and aren't added twice.
 - An event whose id the worker knows changes nothing, and one that's applied has its id remembered
   and put among those to be saved (`Batch.take_event`). That ids outlast a restart is only tested.
 
@@ -247,9 +258,12 @@ Proved of each round's orders (`orders.place_ready`, against src/order_rules.ste
   supplier gets at most one line for it. Afterward nothing waits for that supplier, and no more waits for
   any other than before.
 - The books gain exactly the lines of the orders, with the same number, supplier, quantity and date.
-- Refusals lapse when nothing is missing, or when no source is left and more is missing than was
-  declined (`sourcing.review`). That doesn't mean that every source was asked for each piece that's
-  reported as having no source.
+- Refusals lapse when nothing is missing, and otherwise just as "When a supplier cuts a line" says
+  (`sourcing.review`).
+- A part is only left with no source if each of its sources has declined at least as many pieces as are
+  missing, or has a refusal that an earlier build saved.
+- Afterward, a part with steady use and an empty shelf has an open line, or else has pieces missing and no
+  source left, which makes it one of the problems.
 - A reordered remainder takes its refusals to its new line, and the other line neither takes nor clears
   them (`orders.place`). A remainder that's still missing keeps its source until it's ordered.
 - No line is left in a basket at its last day to order, whatever the day of the week. On a supplier's
@@ -275,7 +289,8 @@ Proved of the problems (src/problems.stet):
   its baskets, sent today, would cover that day, or it's after the horizon. "Runs out" never names a day
   after the horizon.
 - If every source has declined a part, and they're asked again because more is missing, there's a notice.
-  There's none after a `retry`, or after a refusal has lapsed because nothing was missing.
+  There's none after a `retry`, or after a refusal has lapsed because nothing was missing or because it was
+  for fewer pieces than the remainder.
 - A problem is only left out of a report if the books have it as reported that day, in the same words.
 
 Proved of the worker (`Worker.settle`, which is the only code that places or saves orders):

@@ -3,6 +3,7 @@ import time
 import ./events { Event }
 import ./notices { Notice }
 import ./outcomes
+import ./refusals
 import ./stock { Line, Stock }
 import ./units { Day, Name, Quantity }
 
@@ -80,6 +81,19 @@ pub fn Books.apply(edit self, event: Event) -> Notice? {
   }
 
   claim (@stock_for(event).unsourced else 0) == outcomes.pieces_declined_after(action, earlier)
+
+  // Each refusal counts once, for the pieces that its own supplier declined.
+  claim @stock_for(event).cuts
+    == earlier.cuts + if outcomes.cut_by(action, earlier) is none { 0 } else { 1 }
+  claim every supplier: Name, cut: Int {
+    refusals.pieces_in_cut(@stock_for(event).declined_by, supplier, cut)
+      == outcomes.pieces_in_cut_after(supplier, cut, action, earlier)
+  }
+
+  claim every supplier: Name {
+    refusals.is_for_any_number(@stock_for(event).declined_by, supplier)
+      == outcomes.is_for_any_number_after(supplier, action, earlier)
+  }
 
   // No delivery can count twice unnoticed: it comes off what's on order, or purchasing hears of it.
   claim if action is :delivery(_) and not earlier.lines.is_empty() {

@@ -71,8 +71,10 @@ data Open {
   got: Int = 0,
   due: Int,
   is_confirmed: Bool = false,
-  tried: List<Name>,
+  tried: List<Cut>,
 }
+
+data Cut { number: Int, supplier: Name, pieces: Int }
 
 type World {
   terms: Catalog = factory.terms(),
@@ -81,7 +83,8 @@ type World {
   shelf: Map<Text, Int> = Map(),
   jobs: List<Job> = [],
   open: List<Open> = [],
-  tried: Map<Text, List<Name>> = Map(),
+  cuts: Int = 0,
+  tried: Map<Text, List<Cut>> = Map(),
   refused: Map<Text, Int> = Map(),  // the pieces that were cut, and are still missing
   cut_since_ordered: Map<Text, Int> = Map(),
   ever_declined: Map<(Text, Name), Int> = Map(),  // by part and supplier
@@ -128,8 +131,12 @@ fn World.really_missing(self, name: Str) -> Int {
   needs.unordered(@real.stocks[name], @terms.parts.get(name) else Part {}, @today)
 }
 
+fn World.declined(self, part: Str, source: Source) -> Int {
+  (@tried.get(part) else []).filter(cut => cut.supplier == source.supplier).sum(cut => cut.pieces)
+}
+
 fn World.untried(self, part: Str, sources: [Source]) -> List<Source> {
-  sources.filter(source => not (@tried.get(part) is some(names) and names.has(source.supplier)))
+  sources.filter(source => @declined(part, source) == 0)
 }
 
 fn World.tell(edit self, part: Str, kind: Str, fields: [(Str, Text)]) {
@@ -177,8 +184,12 @@ fn World.cut(edit self, at: Int, total: Int) {
   line = copy @open[at]
   @open[at].total = total
   @open[at].is_confirmed = true
-  @tried.get_or_insert(line.part, []).append(line.tried + [line.supplier])
   pieces = line.total - max(total, line.got)
+  @cuts += 1
+  for cut in line.tried + [Cut { number: @cuts, supplier: line.supplier, pieces }] {
+    @tried.get_or_insert(line.part, []).push_unique(cut)
+  }
+
   @refused.get_or_insert(line.part, 0) += pieces
   @cut_since_ordered.get_or_insert(line.part, 0) += pieces
   @ever_declined.get_or_insert((line.part, line.supplier), 0) += pieces
@@ -350,6 +361,13 @@ fn World.review_refusals(edit self) {
     missing = @missing(name)
     has_grown = missing > (@refused.get(name) else 0)
     if not has_grown { @refused[name] = missing }
+
+    // If any source hasn't declined, it comes first here, and has no refusal to lapse.
+    by_fewest = part.sources.sorted_by(source => @declined(name, source))
+    if by_fewest.first() is some(source) and @declined(name, source) < (@refused.get(name) else 0) {
+      @tried[name].retain(cut => cut.supplier != source.supplier)
+    }
+
     if missing <= 0 or (has_grown and @untried(name, part.sources).is_empty()) {
       @forget_refusals(name)
     }
@@ -404,7 +422,7 @@ fn World.send(edit self, supplier: Str, basket: [Wish], ships_free: Bool) -> Ord
     part = wish.part
     total = wish.pieces()
     due = @today + wish.source.lead_days
-    var tried = List<Name>()
+    var tried = List<Cut>()
     if wish.takes_refusals {
       tried = @tried.get(part) else []
       @forget_refusals(part)
@@ -450,7 +468,7 @@ fn World.shortage(self, name: Str, held: [Wish]) -> Notice? {
       part: name,
       quantity: missing,
       short_on: @days_below(name, floor, @today)[0],
-      asked: Set.of(@tried.get(name) else []).keys(),
+      asked: Set.of((@tried.get(name) else []).map(cut => cut.supplier)).keys(),
     )
   }
 
@@ -520,6 +538,11 @@ fn World.check_books(self) {
   expect @real.stocks.keys() == @shelf.keys()
   for name, part in @real.stocks {
     expect part.on_hand == @shelf[name]
+    for source in @terms.parts.get(name)?.sources else [] {
+      expect (part.declined_by.get(source.supplier)?.pieces_of(Int.max_value()) else 0)
+        == @declined(name, source)
+    }
+
     expect part.demands.map((job, demand) => "{job} {demand.day} {demand.quantity}").sorted()
       == @jobs
         .filter(job => job.part == name and job.left > 0)

@@ -259,6 +259,12 @@ pub spec fn is_not_left_empty(name: Name, after: Books, terms: Catalog, today: D
   }
 }
 
+pub spec fn is_rightly_given_up(name: Name, state: Books, terms: Catalog, today: Day) -> Bool {
+  stock = state.stocks.get(name) else return true
+  part = terms.parts.get(name) else return true
+  sourcing.is_rightly_given_up(stock, part, today)
+}
+
 pub spec fn has_no_refusals(name: Name, state: Books) -> Bool {
   stock = state.stocks.get(name) else return true
   stock.declined_by.is_empty()

@@ -118,6 +118,9 @@ pub fn place_ready(edit state: Books, terms: Catalog, today: Day) -> List<Order>
     order_rules.keeps_its_source(name, result, old state, state, terms, today)
   }
 
+  // "No source" means that every source has declined at least that many pieces.
+  claim every name: Name { order_rules.is_rightly_given_up(name, state, terms, today) }
+
   // No refusal outlives its need, whether or not the catalog has the part.
   claim every name: Name {
     order_rules.is_short(name, state, terms, today) or order_rules.has_no_refusals(name, state)

@@ -231,9 +231,13 @@ fn order_by_hand(edit state: Books, part: Str, order: Str, supplier: Str, quanti
   )
 }
 
-fn refuse_30(edit state: Books, part: Str, supplier: Str) {
-  order_by_hand(edit state, part, "P1", supplier, 30, 0)
+fn decline(edit state: Books, part: Str, supplier: Str, quantity: Int) {
+  order_by_hand(edit state, part, "P1", supplier, quantity, 0)
   hear(edit state, part, `"type":"refuse","order":"P1"`)
+}
+
+fn refuse_30(edit state: Books, part: Str, supplier: Str) {
+  decline(edit state, part, supplier, 30)
 }
 
 fn suppliers_sent(edit state: Books, prices: Catalog, today: Day) -> List<Name> {
@@ -356,4 +360,41 @@ test "a basket that's waiting for an order day takes no remainder along until th
   var state = with_remainder_to_take_along(edit prices)
   for day in 0..4 { expect suppliers_sent(edit state, prices, day) == [] }
   expect suppliers_sent(edit state, prices, 4) == ["acme", "brix"]
+}
+
+test "if all have declined, the remainder goes to the source that declined the fewest" {
+  cases: List<(List<(Str, Int)>, Int, List<Text>)> = [
+    ([("acme", 60), ("brix", 40)], 100, ["brix urgent 60.00: 100 bolt"]),
+    ([("brix", 50), ("acme", 50)], 100, ["acme urgent 50.00: 100 bolt"]),  // a tie
+    ([("acme", 30), ("brix", 40), ("acme", 30)], 100, ["brix urgent 60.00: 100 bolt"]),
+    ([("acme", 60), ("brix", 40)], 41, ["brix urgent 30.00: 50 bolt"]),
+    ([("acme", 60), ("brix", 40)], 40, []),
+    (
+      [("acme", 60), ("brix", 40)],
+      130,
+      ["acme urgent 15.00: 30 bolt", "brix urgent 60.00: 100 bolt"],
+    ),
+  ]
+  (declines, missing, expected) = cases[each(0..6)]
+  var state = Books {}
+  want(edit state, "bolt", missing, 0)
+  for (supplier, quantity) in declines { decline(edit state, "bolt", supplier, quantity) }
+  expect problems.asked_again(state, terms(), 0).is_empty()
+  expect sent(edit state, 0) == expected
+}
+
+test "a refusal that comes back from a line that's cut twice counts once" {
+  var state = Books {}
+  want(edit state, "bolt", 100, 0)
+  decline(edit state, "bolt", "brix", 30)
+  expect sent(edit state, 0) == ["acme urgent 50.00: 100 bolt"]
+  for quantity in [75, 50] {
+    hear(edit state, "bolt", `"type":"reduce","order":"RO-000001","quantity":` + "{quantity}")
+  }
+
+  expect sent(edit state, 0) == ["brix urgent 30.00: 50 bolt"]
+
+  // Both of acme's refusals went on that line, and they add up to all of it.
+  refuse(edit state, 2)
+  expect sent(edit state, 0) == []
 }

@@ -2,6 +2,7 @@
 import time
 import ./events { Action }
 import ./notices { Notice }
+import ./refusals
 import ./stock { Line, Stock }
 import ./units { Name }
 
@@ -128,4 +129,22 @@ pub spec fn has_declined_after(supplier: Name, action: Action, before: Stock) ->
 pub spec fn pieces_declined_after(action: Action, before: Stock) -> Int {
   if action is :retry { return 0 }
   (before.unsourced else 0) + if cut_by(action, before) is some((_, pieces)) { pieces } else { 0 }
+}
+
+// A cut is one new refusal, of its own pieces by its own supplier. Those on its line come back as
+// they were, and one that's already waiting isn't added again.
+pub spec fn pieces_in_cut_after(supplier: Name, cut: Int, action: Action, before: Stock) -> Int? {
+  if action is :retry { return none }
+  waiting = refusals.pieces_in_cut(before.declined_by, supplier, cut)
+  (line, pieces) = cut_by(action, before) else return waiting
+  if supplier == line.supplier and cut == before.cuts + 1 { return pieces }
+  refusals.pieces_in_cut(line.declined_by, supplier, cut) else waiting
+}
+
+// No event makes a new refusal that's for any number of pieces.
+pub spec fn is_for_any_number_after(supplier: Name, action: Action, before: Stock) -> Bool {
+  if action is :retry { return false }
+  refusals.is_for_any_number(before.declined_by, supplier)
+    or (cut_by(action, before) is some((line, _))
+      and refusals.is_for_any_number(line.declined_by, supplier))
 }

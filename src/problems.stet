@@ -119,13 +119,14 @@ fn shortage(name: Name, part: Stock, terms: Part, today: Day) -> Notice? {
 }
 
 // Returns the remainders that the next round will put back in the basket of a supplier that has
-// declined them. They're no longer among the problems after it.
+// declined them whole. They're no longer among the problems after it.
 pub fn asked_again(state: Books, terms: Catalog, today: Day) -> List<Notice> {
   claim every name, part in terms.parts {
     if state.stocks.get(name) is some(stock)
         and needs.missing(stock, part, today) > 0
         and sourcing.source_to_ask(stock, part, today) is some(source)
-        and stock.declined_by.has(source.supplier) {
+        and stock.declined_by.has(source.supplier)
+        and sourcing.fallback(stock, part, today) is none {
       any notice in result { notice is :asked_again(named, _, _) and named == name }
     }
   }
@@ -133,12 +134,12 @@ pub fn asked_again(state: Books, terms: Catalog, today: Day) -> List<Notice> {
   var found = List<Notice>()
   for name, part in terms.parts {
     stock = state.stocks.get(name) else continue
-    if part.sources.is_empty() or sourcing.next_source(stock, part) is not none { continue }
-    declined = stock.unsourced else 0
-    missing = needs.unordered(stock, part, today)
-    if missing > declined {
-      found.push(:asked_again(part: name, declined: declined, missing: missing))
+    if part.sources.is_empty() or not sourcing.has_outgrown_declines(stock, part, today) {
+      continue
     }
+
+    missing = needs.unordered(stock, part, today)
+    found.push(:asked_again(part: name, declined: stock.unsourced else 0, missing: missing))
   }
 
   found

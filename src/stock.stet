@@ -1,4 +1,6 @@
 // All that's known about one part: what's on the shelf, what jobs will take and what's on order.
+import bytes { Bytes }
+import ./refusals { DeclinedBy, Refusals }
 import ./units { Day, Name, PositiveQuantity, Quantity }
 
 pub data Demand { day: Day, quantity: PositiveQuantity }
@@ -11,7 +13,7 @@ pub data Line {
   received: Int = 0,
   due: Day,
   is_confirmed: Bool = false,
-  declined_by: Set<Name> = Set(),  // the suppliers that were asked for these pieces before
+  declined_by: DeclinedBy = Map(),  // the suppliers that were asked for these pieces before
 } where 0 <= received < quantity
 
 pub fn Line.outstanding(self) -> Int { @quantity - @received }
@@ -22,9 +24,10 @@ pub data Stock {
   demands: Map<Name, Demand> = Map(),  // by job
   lines: List<Line> = [],
   // The suppliers that declined pieces that haven't been ordered elsewhere yet.
-  declined_by: Set<Name> = Set(),
+  declined_by: DeclinedBy = Map(),
   // How many pieces those are. Each round lowers it to what's still missing.
   unsourced: Int? = none,
+  cuts: Size = 0,  // how many cuts there have been, which numbers them
 }
 
 // What a job takes is no longer ahead of it, so its demand shrinks too.
@@ -101,11 +104,12 @@ pub fn Stock.reduce(edit self, at: Size, quantity: Int) -> Int {
 
   // The remainder won't go back to this supplier, or to one that it was moved from.
   claim @declined_by.has((old @lines)[at].supplier)
-  claim every earlier in (old @lines)[at].declined_by { @declined_by.has(earlier) }
+  claim every earlier, _ in (old @lines)[at].declined_by { @declined_by.has(earlier) }
 
-  @declined_by.add_all(@lines[at].declined_by)
-  @declined_by.add(@lines[at].supplier)
   remainder = @lines[at].quantity - max(quantity, @lines[at].received)
+  @cuts += 1
+  refusals.pool(edit @declined_by, @lines[at].declined_by)
+  @declined_by.get_or_insert(@lines[at].supplier, Refusals {}).pieces_by_cut[@cuts] = remainder
   @unsourced = (@unsourced else 0) + remainder
 
   if quantity <= @lines[at].received {
@@ -120,4 +124,54 @@ pub fn Stock.reduce(edit self, at: Size, quantity: Int) -> Int {
 pub fn Stock.forget_declines(edit self) {
   @declined_by.clear()
   @unsourced = none
+}
+
+// Version 1 of the saved books had only the names of the suppliers that declined.
+data LineV1 {
+  order: Name,
+  supplier: Name,
+  quantity: Int,
+  received: Int = 0,
+  due: Day,
+  is_confirmed: Bool = false,
+  declined_by: Set<Name> = Set(),
+} where 0 <= received < quantity
+
+data StockV1 {
+  on_hand: Int = 0,
+  demands: Map<Name, Demand> = Map(),
+  lines: List<Line> = [],
+  declined_by: Set<Name> = Set(),
+  unsourced: Int? = none,
+}
+
+pub LineV1 is Bytes
+pub StockV1 is Bytes
+
+pub Line is Bytes {
+  version = 2
+  fn upgrade(take old: LineV1) -> Line {
+    Line {
+      order: old.order,
+      supplier: old.supplier,
+      quantity: old.quantity,
+      received: old.received,
+      due: old.due,
+      is_confirmed: old.is_confirmed,
+      declined_by: refusals.for_any_number(old.declined_by),
+    }
+  }
+}
+
+pub Stock is Bytes {
+  version = 2
+  fn upgrade(take old: StockV1) -> Stock {
+    Stock {
+      on_hand: old.on_hand,
+      demands: old.demands,
+      lines: old.lines,
+      declined_by: refusals.for_any_number(old.declined_by),
+      unsourced: old.unsourced,
+    }
+  }
 }

@@ -1,5 +1,8 @@
+import codec
 import sim
 import system { FakeDisk }
+import ./factory
+import ./views
 
 with Fs, Disk, FileInfo, FileControl = FakeDisk.new()
 
@@ -69,4 +72,34 @@ test "nothing is saved or sent once the ids have been cut short under a running 
   ]) fails Damaged { file: "state/seen" }
   expect read_books("works").orders_placed == 2
   expect io.list_names("works/outbox") == ["RO-000001", "RO-000002"]
+}
+
+// An earlier build saved these. J needs 500 bolts. Brix declined 1, and then acme cut RO-000001
+// from 500 to 400, and delivered 7.
+const version_1_books =
+  "g0sPSZ3Es2FiwPvSSjAwMDAwMi50eHQYcIW9TFpyxoOw6qH8GadRYVhDbm8gc291cmNlOiAxMDAgb2YgYm9sdCBu"
+    + "ZWVkZWQgYnkgMjAyNy0wMy0zMSwgZGVjbGluZWQgYnkgYnJpeCwgYWNtZQECYkRib2x0hVkOwhI4YNjHo94HYkRi"
+    + "cml4RGFjbWViQUqCqsSyxRn0ARmsUaEHwhIeNrtjFYSqxAj1BPthRGJyaXgHSVJPLTAwMDAwMURhY21lGZABARms"
+    + "URhk"
+
+test "a refusal that an earlier build saved counts for any number, waiting or on a line" {
+  Fs.files["works/state/books"] = codec.from_base64(version_1_books) else panic("it's base64")
+  var state = read_books("works")
+  later_events: List<List<Str>> = [
+    [],
+    // Brix's refusal comes back from the line.
+    [
+      `"type":"retry"`,
+      `"type":"delivery","quantity":100`,
+      `"type":"reduce","order":"RO-000001","quantity":300`,
+    ],
+    // It's pooled with a new one.
+    [
+      `"type":"ordered","order":"H2","supplier":"brix","quantity":1,"date":"2027-03-26"`,
+      `"type":"refuse","order":"H2"`,
+    ],
+  ]
+  for fields in later_events[each(0..3)] { factory.hear(edit state, "bolt", fields) }
+  expect views.status(state, factory.terms(), 0)
+    .ends_with("no source: 100 of bolt needed by 2027-03-31, declined by brix, acme\n")
 }

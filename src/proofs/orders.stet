@@ -13,6 +13,7 @@ spec fn is_reviewed(name: Name, before: Books, after: Books, terms: Catalog, tod
     and if after.stocks.get(name) is some(stock) and terms.parts.get(name) is some(part) {
       sourcing.next_source(stock, part) == order_rules.source_of(name, before, terms, today)
         and sourcing.source_to_ask(stock, part, today) == sourcing.next_source(stock, part)
+        and sourcing.is_rightly_given_up(stock, part, today)
         and shares.next_share(stock, part, today)
           == shares.next_share(before.stocks[name], part, today)
     }

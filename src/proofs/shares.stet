@@ -43,7 +43,9 @@ pub proof fn shares_differ(part: Stock, terms: Part, today: Day) {
   claim if kept_share(part, terms, today) is some(kept) {
     part.declined_by.has(kept.source.supplier)
       and next_share(part, terms, today) is some(next)
-      and not part.declined_by.has(next.source.supplier)
+      and next.source.supplier != kept.source.supplier
+      and (sourcing.fallback(part, terms, today) is not none
+        or not part.declined_by.has(next.source.supplier))
       and next.pieces == (part.unsourced else 0)
   }
 }
@@ -103,6 +105,7 @@ pub proof fn less_is_left(
   is_kept_sent: Bool,
   supplier: Name,
 ) {
+  require sourcing.fallback(before, terms, today) is none
   require has_gained(before, after, terms, today, is_next_sent, is_kept_sent)
   claim if share_for(after, terms, supplier, today) is some(left) {
     not (is_next_sent and is_from(next_share(before, terms, today), supplier))
@@ -131,6 +134,7 @@ pub proof fn day_stays_covered(
   is_kept_sent: Bool,
   day: Int,
 ) {
+  require sourcing.fallback(before, terms, today) is none
   require has_gained(before, after, terms, today, is_next_sent, is_kept_sent)
   require if is_kept_sent and not is_next_sent and kept_share(before, terms, today) is some(kept) {
     taken_along(before, terms, kept.source.supplier, today) is none
