@@ -688,6 +688,14 @@ test "a source that declined one piece is still asked for hundreds" with scenari
       "saved: 1 new, 0 repeated, 0 rejected, up to e5",
       "declined: acme won't deliver 491 of bolt on RO-000001",
     ])
+    expect run_command("status w --today 2027-03-29") == printed([
+      "Basket for brix: 491.00 of 1000.00, ready to leave",
+      "part  quantity    cost  needed on   order by",
+      "bolt       491  491.00  2027-03-31  2027-03-29",
+      "",
+      "Problems",
+      "runs out: bolt on 2027-03-31, before what's ordered can come",
+    ])
     expect run_command("once w --today 2027-03-28")
       == printed(["ordered: RO-000002 from brix, 1 line for 491.00 (urgent)"])
     expect once_with("2027-03-29", [("e6", `"type":"refuse","order":"RO-000002"`)]) == printed([

@@ -51,6 +51,14 @@ test "a basket that ships free leaves by its next order day, or by its last day 
   expect status(state, weekly, today).lines()[0] == "Basket for acme: {heading}"
 }
 
+test "a need that's too late is shown on the day that it's needed, or today if that has passed" {
+  var state = Books {}
+  want(edit state, "bolt", 20, 21)
+  for (today, dates) in [(19, "1970-01-22  1970-01-20"), (22, "1970-01-23  1970-01-23")] {
+    expect status(state, terms(), today).lines()[2] == "bolt        20  10.00  {dates}"
+  }
+}
+
 test "a projection starts today, with whatever is overdue" {
   var part = Stock { on_hand: 10 }
   part.add_line(stock.Line { order: "RO-1", supplier: "acme", quantity: 20, due: 9 })
