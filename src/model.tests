@@ -343,7 +343,7 @@ fn World.apply_to_line(edit self, at: Int, step: Step) {
 const end_of_time = 1_000_000
 
 // A line that would be ordered, if its basket left today.
-data Wish { part: Text, source: Source, packs: Int, needed_on: Int, takes_refusals: Bool }
+data Wish { part: Text, source: Source, packs: Int, comes_on: Int, takes_refusals: Bool }
 
 fn Wish.pieces(self) -> Int { @packs * @source.pack }
 
@@ -384,7 +384,7 @@ fn World.wishes_for(self, name: Str, part: Part) -> List<Wish> {
     part: name,
     source: next,
     packs: fewest_packs(next, if next == first { missing } else { @refused[name] }),
-    needed_on: @days_below(name, floor, @today + next.lead_days)[0],
+    comes_on: @days_below(name, floor, @today + next.lead_days)[0],
     takes_refusals: true,
   }
 
@@ -393,7 +393,7 @@ fn World.wishes_for(self, name: Str, part: Part) -> List<Wish> {
     part: name,
     source: first,
     packs: fewest_packs(first, missing - remainder.pieces()),
-    needed_on: @days_below(name, floor, @today + first.lead_days, [remainder])[0],
+    comes_on: @days_below(name, floor, @today + first.lead_days, [remainder])[0],
     takes_refusals: false,
   }
 
@@ -453,10 +453,11 @@ fn World.send(edit self, supplier: Str, basket: [Wish], ships_free: Bool) -> Ord
 fn World.days_below(self, part: Str, floor: Int, start: Int, coming: [Wish] = []) -> List<Int> {
   var days = [start] + @jobs.map(job => max(job.day, start))
   for day in start..=(@horizon(part) else start) { days.push(day) }
-  days.sorted().filter(day => {
-    arrived = coming.filter(wish => wish.needed_on <= day).sum(wish => wish.pieces())
-    @stock_on(part, day) + arrived < floor
-  })
+  days.sorted().filter(day => @stock_with(coming, part, day) < floor)
+}
+
+fn World.stock_with(self, coming: [Wish], part: Str, day: Int) -> Int {
+  @stock_on(part, day) + coming.filter(wish => wish.comes_on <= day).sum(wish => wish.pieces())
 }
 
 // `held` has the part's lines in the baskets that stayed.
@@ -586,6 +587,33 @@ fn World.check_waiting(self, status: Str, wishes: [Wish], leaving: Set<Name>) {
     == expected
 }
 
+// Goes back through the short days before the line would come. The other line counts its remainder.
+fn World.needed_on(self, wish: Wish, wishes: [Wish]) -> Int {
+  remainder = wishes.filter(each => each.part == wish.part and each.takes_refusals and each != wish)
+  var day = wish.comes_on
+  while day > @today
+      and @stock_with(remainder, wish.part, day - 1) < @terms.parts[wish.part].safety_stock {
+    day -= 1
+  }
+
+  day
+}
+
+// Each line in a basket has its row, with the day that it's needed and the last day to order it.
+fn World.check_rows(self, status: Str, wishes: [Wish]) {
+  expected = wishes
+    .sorted_by(wish => @terms.suppliers.keys().find(wish.source.supplier) else panic("it's listed"))
+    .map(wish => {
+      needed_on = units.format_day(@needed_on(wish, wishes))
+      order_by = units.format_day(wish.comes_on - wish.source.lead_days)
+      "{wish.part} {wish.pieces()} {amount(wish.cents())} {needed_on} {order_by}"
+    })
+
+  tables = status.split_text("\n\n").filter(section => section.starts_with("Basket for"))
+  expect tables.flat_map(section => section.lines()[2..].map(row => row.words().list().join(" ")))
+    == expected
+}
+
 // Tries sending the part's other line by itself, and looks at what that does to the remainder.
 fn World.is_let_down(self, remainder: Wish, other: Wish) -> Bool {
   var trial = copy self
@@ -610,7 +638,7 @@ fn World.is_ready_on(self, day: Int, supplier: Str, wishes: [Wish]) -> Bool {
   weekday = ["thu", "fri", "sat", "sun", "mon", "tue", "wed"][day % 7]
   is_order_day = @terms.suppliers[supplier].order_days.any(each => each.name == weekday)
   (is_order_day and @ships_free(supplier, wishes)) or wishes.any(wish => {
-    wish.source.supplier == supplier and wish.needed_on - wish.source.lead_days == day
+    wish.source.supplier == supplier and wish.comes_on - wish.source.lead_days == day
   })
 }
 
@@ -644,6 +672,7 @@ fn World.check_round(edit self) {
   wishes = @wishes()
   leaving = @suppliers_to_order_from(wishes)
   @check_waiting(status, wishes, leaving)
+  @check_rows(status, wishes)
   var expected = List<Order>()
   for name in @terms.suppliers.keys().filter(each => leaving.has(each)) {
     basket = wishes.filter(wish => wish.source.supplier == name)
