@@ -71,6 +71,9 @@
   whatever the day of the week.
 - Nothing remembers that a basket was ready. Each round judges it afresh, so if no round runs on an order
   day, it waits for the next.
+- A line's "needed on" is the first short day that an order could reach, taken back to the first of that
+  unbroken run of short days, but not before today. A part's other line counts the remainder from the day
+  that it would arrive. "Order by" goes by the day that can be reached.
 - A basket's "leaves by" goes by its own total and lines. Another basket may take it along sooner.
 - An `order_days` of null makes the catalog broken, as an empty list does. The message has the first 100
   bytes of the supplier's name.

@@ -17,7 +17,7 @@ pub data Item { part: Name, source: Source, need: Need, takes_along: Name? = non
 
 pub fn Item.cost_in_cents(self) -> i128 { @source.cost_in_cents(@need.quantity) }
 
-// A basket will leave in time, so its item can be counted on to come on the day that it's needed.
+// A basket will leave in time, so its item can be counted on to come on its short day.
 // It will be one of the worker's own lines, though it has no number yet.
 pub fn Item.expected_line(self) -> Line {
   Line {
@@ -97,10 +97,12 @@ pub fn items_for(name: Name, stock: Stock, part: Part, today: Day) -> List<Item>
   }
 
   rest = needs.find(expected, part, first, today) else return [remainder]
-  other = Item { part: name, source: first, need: rest }
-  if not would_let_down(other, remainder, stock, part, today) { return [remainder, other] }
+  var other = Item { part: name, source: first, need: rest }
+  if would_let_down(other, remainder, stock, part, today) { other.takes_along = source.supplier }
 
-  [remainder, Item { ..other, takes_along: source.supplier }]
+  // The prover can do without this step, but takes much longer.
+  prove other.is_share_of(stock, part, today)
+  [remainder, other]
 }
 
 // If the other line leaves first, its spare pieces stand in for some of the remainder's. Returns

@@ -6,8 +6,8 @@ import ./stock { Line, Stock }
 import ./units { Day }
 
 // `short_on` is the first short day that an order could still reach, and `send_by` is the last day
-// to order for it.
-pub data Need { quantity: Int, short_on: Day, send_by: Day }
+// to order for it. `needed_on` is the day that shortage begins, or today if it already has.
+pub data Need { quantity: Int, needed_on: Day, short_on: Day, send_by: Day }
 
 // The pieces that would be left once every open line has come and every job has taken its share.
 pub spec fn final_level(part: Stock) -> Int {
@@ -128,7 +128,11 @@ pub fn find(part: Stock, terms: Part, source: Source, today: Day) -> Need? {
       and projected_level(part, need.send_by + source.lead_days, terms, today) < terms.safety_stock
   }
 
-  // Sent on its last day, it comes on the day that it's needed.
+  claim if result is some(need) {
+    projection.is_short_since(need.needed_on, need.short_on, part, terms, today)
+  }
+
+  // Sent on its last day, it comes on the short day.
   claim if result is some(need) { need.short_on == need.send_by + source.lead_days }
 
   // These say the same in the form that the claims about shares need.
@@ -149,5 +153,14 @@ pub fn find(part: Stock, terms: Part, source: Source, today: Day) -> Need? {
     terms,
     today,
   ) else panic("a part that ends up short has a short day")
-  Need { quantity: source.order_quantity(pieces), short_on, send_by: short_on - source.lead_days }
+  send_by = short_on - source.lead_days
+
+  // If an order can wait, the day before it would come isn't short.
+  needed_on = if send_by > today {
+    short_on
+  } else {
+    projection.short_since(part, short_on, terms, today)
+  }
+
+  Need { quantity: source.order_quantity(pieces), needed_on, short_on, send_by }
 }

@@ -16,12 +16,21 @@ fn Stock.with_line(take self, quantity: Int, due: Day, order: Name = "RO-1") -> 
 
 test "a need can wait until its lead time before the shortage" {
   expect find(wanting(33, 120), Part {}, acme, each(100, 115))
-    == Need { quantity: 40, short_on: 120, send_by: 115 }
+    == Need { quantity: 40, needed_on: 120, short_on: 120, send_by: 115 }
 }
 
 test "a need that's already late can't wait at all" {
-  expect find(wanting(3, each(50, 100, 104)), Part {}, acme, 100)
-    == Need { quantity: 20, short_on: 105, send_by: 100 }
+  day: Day = each(50, 100, 104)
+  expect find(wanting(3, day), Part {}, acme, 100)
+    == Need { quantity: 20, needed_on: max(day, 100), short_on: 105, send_by: 100 }
+}
+
+test "a late need goes back only to the last day that isn't short" {
+  var part = wanting(30, 100).with_line(30, 102)
+  part.plan("J2", 103, 25)
+  expect find(part, Part {}, acme, 100)?.needed_on == 103
+  part.plan("J2", 102, 25)
+  expect find(part, Part {}, acme, 100)?.needed_on == 100
 }
 
 test "the safety stock is topped up, and being exactly at it is enough" {
@@ -36,13 +45,15 @@ test "an open line isn't ordered again, even if it's overdue or comes too late" 
 test "a line that comes too late makes the rest of the need urgent" {
   var part = wanting(30, 110).with_line(30, 150)
   part.plan("J2", 200, 25)
-  expect find(part, Part {}, acme, 100) == Need { quantity: 30, short_on: 110, send_by: 105 }
+  expect find(part, Part {}, acme, 100)
+    == Need { quantity: 30, needed_on: 110, short_on: 110, send_by: 105 }
 }
 
 test "a gap that no order can reach doesn't hurry a later need" {
   var part = wanting(30, 101).with_line(30, 105)
   part.plan("J2", 200, 25)
-  expect find(part, Part {}, acme, 100) == Need { quantity: 30, short_on: 200, send_by: 195 }
+  expect find(part, Part {}, acme, 100)
+    == Need { quantity: 30, needed_on: 200, short_on: 200, send_by: 195 }
 }
 
 test "demand on the calendar's last day" {
@@ -55,7 +66,7 @@ fn covered() -> Part { Part { cover_days: 10, sources: [acme] } }
 test "a job is bought for once it's within the horizon" {
   expect find(wanting(33, 116), covered(), acme, 100) is none
   expect find(wanting(33, 116), covered(), acme, 101)
-    == Need { quantity: 40, short_on: 116, send_by: 111 }
+    == Need { quantity: 40, needed_on: 116, short_on: 116, send_by: 111 }
 }
 
 test "the worker's own lines count as here, and those ordered by hand from their due dates" {

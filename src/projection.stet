@@ -107,6 +107,48 @@ pub fn first_day_below(part: Stock, floor: Int, start: Day, terms: Part, today: 
   forecast.first_day_over(level - floor, current, terms, today)
 }
 
+// Returns the first of the unbroken run of short days that leads up to `last`, but none before
+// today.
+pub fn short_since(part: Stock, last: Day, terms: Part, today: Day) -> Day {
+  require today <= last
+  claim is_short_since(result, last, part, terms, today)
+
+  changes = expected_changes(part)
+  var level = part.on_hand, current = today, since = today, at = 0
+  while current < last {
+    invariant current <= last and is_short_since(since, current, part, terms, today)
+    invariant 0 <= at <= changes.size and every i in 0..at { changes[i].day <= current }
+    invariant level == part.on_hand + changes[..at].sum(each => each.amount)
+
+    next = min(changes.get(at)?.day else last, last)
+    if next <= current {
+      level += changes[at].amount
+      at += 1
+      continue
+    }
+
+    prove every day in current..next { level_on(part, day) == level } by {
+      total_of_earlier(changes, at, day)
+    }
+
+    // Until the next change the stock only falls, so any short days come last.
+    short_on = forecast.first_day_over(level - terms.safety_stock, current, terms, today) else next
+    if short_on > current { since = min(short_on, next) }
+    current = next
+  }
+
+  since
+}
+
+// The days from `first` until `last` are short, and the one before them isn't, or has passed.
+pub spec fn is_short_since(first: Int, last: Int, part: Stock, terms: Part, today: Day) -> Bool {
+  today <= first <= last
+    and (first == today or projected_level(part, first - 1, terms, today) >= terms.safety_stock)
+    and every day in first..last {
+      projected_level(part, day, terms, today) < terms.safety_stock
+    }
+}
+
 // Takes time for each line and job, and none for the days between them.
 pub fn lowest_buying_level(part: Stock, terms: Part, today: Day, horizon: Day) -> Int {
   require terms.first_arrival(today) <= horizon

@@ -37,7 +37,7 @@ fn basket_table(basket: Basket, is_leaving: Bool, today: Day) -> Text {
       item.part,
       "{need.quantity}",
       cost,
-      format_day(need.short_on),
+      format_day(need.needed_on),
       format_day(need.send_by),
     ])
   }
