@@ -718,6 +718,16 @@ test "steady use with no days of cover stops the worker, which names the part" w
   })
 }
 
+test "a mistake in a part's terms stops the worker, which names the part" with scenarios {
+  with_tool(() => {
+    write_parts(`"bolt": {}, "washer": {"cover_days": -1}`)
+    expect once_with("2027-03-01", [("e1", `"type":"recount","quantity":0`)]) == CommandResult {
+      exit_code: 2,
+      stderr: "reorder: catalog.json: parts.washer.cover_days: must be 0 to 3650\n",
+    }
+  })
+}
+
 test "the most use, lead time and cover work on the last date that's allowed" with scenarios {
   with_tool(() => {
     write_catalog(`
