@@ -97,3 +97,33 @@ test "a mistake in the order days names the supplier" {
   // The JSON reader cuts a longer name short.
   expect why.contains(supplier.first_bytes(100)) and why.contains("order_days")
 }
+
+test "any mistake in a part's or a supplier's terms names it, and the field" {
+  contents = `
+    {
+      "suppliers": {"acme": {"free_shipping": 1, "order_days": ["mon"]}},
+      "parts": {"bolt": {"safety_stock": 1, "monthly_use": 1, "cover_days": 1, "sources": [
+        {"supplier": "acme", "pack": 1, "minimum": 1, "pack_price": 1, "lead_days": 1}
+      ]}}
+    }
+    `
+  field = each(
+    "free_shipping",
+    "order_days",
+    "safety_stock",
+    "monthly_use",
+    "cover_days",
+    "sources",
+    "supplier",
+    "pack",
+    "minimum",
+    "pack_price",
+    "lead_days",
+  )
+  owner = if field is "free_shipping" | "order_days" { "suppliers.acme" } else { "parts.bolt" }
+
+  // A bad value, a repeated field or an unknown one goes before the field.
+  mistake = each(`": -1, "x`, `": {}, "x`, `": 0.001, "x`, `": 1, "`, `s": 1, "`)
+  why = complaint(contents.replace("\"{field}\":", "\"{field}{mistake}{field}\":"))
+  expect why.contains(owner) and why.contains(field)
+}
