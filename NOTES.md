@@ -75,8 +75,9 @@
   unbroken run of short days, but not before today. A part's other line counts the remainder from the day
   that it would arrive. "Order by" goes by the day that can be reached.
 - A basket's "leaves by" goes by its own total and lines. Another basket may take it along sooner.
-- An `order_days` of null makes the catalog broken, as an empty list does. The message has the first 100
-  bytes of the supplier's name.
+- An `order_days` of null makes the catalog broken, as an empty list does.
+- An error in a part's or a supplier's terms has the first 100 bytes of its name. A catalog that isn't JSON
+  only gets the position of the mistake.
 - A remainder's last day goes by the part's first short day that its source can reach. The other line's
   is found with the remainder's line counted as arriving on that day. Both are worked out before either
   leaves, and "runs out" counts both.

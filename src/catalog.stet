@@ -80,10 +80,9 @@ pub fn parse(contents: [u8]) -> Catalog {
   catalog
 }
 
-// An error's own message has * in place of a supplier's name, which only its path gives.
+// An error's own message has * in place of a part's or a supplier's name, which its path gives.
 fn explain(error: json.Error) -> Text {
-  is_order_days = error.logged_path().starts_with("suppliers.*.order_days")
-  if is_order_days { "{error.path}: {error.reason}" } else { "{error}" }
+  if error.logged_path().has('*') { "{error.path}: {error.reason}" } else { "{error}" }
 }
 
 pub fn Supplier.is_order_day(self, day: Day) -> Bool {
