@@ -1,11 +1,10 @@
 # Notes
 
 ## Open questions about the spec
-- **May a basket leave on a day that isn't an order day?** The order days' ticket says that a ready
-  basket waits, but SPEC.md says that none is held past its last day (rule 3). So a basket that can't wait
-  still leaves that day, whole. So does a remainder's that has to go with its part's other line (rule 10).
-  Leaving on the order day before would make such orders rarer, but a sudden need would still cause one,
-  and the ticket says that an order day alone is no reason to leave.
+- **Does a refusal that has lapsed come back from a line that still has it?** Brix declined 50, and that
+  went on acme's line. Acme cuts 200, so brix's refusal lapses and it gets them. If acme later cuts 30 more,
+  the 50 come back, and the 30 are "no source". Only waiting refusals lapse, as with a `retry`. If it lapsed
+  on the line too, brix would be asked for the 30.
 
 ## Rules that must always hold
 1. We only order whole packs, at least the supplier's minimum, and no more packs than that takes.
@@ -31,7 +30,8 @@
     lead times that stay the same, and suppliers that deliver as ordered, no job goes short.
 13. Waiting for an order day loses no need, and orders nothing twice.
 14. A supplier only gets an order on another day than its order days if rule 3 or rule 10 calls for it.
-    One with no `order_days` has every day as an order day.
+    One with no `order_days` has every day as an order day. A basket that can't wait leaves that day, and
+    not on the order day before.
 15. Files that arrive in the order of their names count in that order, however fast they come.
 16. A worker only changes files in the folder that it locked. Once its path leads anywhere else, it calls
     nothing more saved, and exits with 1.
@@ -93,7 +93,6 @@
   the first instead.
 - If every source has declined the whole remainder, they're asked again only after a `retry`, or when more
   than that is missing. Then the first is asked for all of it, and that's reported.
-- Only waiting refusals lapse. One that's also on an open line comes back if that line is cut again.
 - A delivery for no open line is shelved and reported. A reply for no open line is rejected.
 - A part that isn't in the catalog is tracked, and reported if it's short.
 - A problem is reported when it appears or changes, and again each day. Dipping into the safety stock

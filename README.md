@@ -97,7 +97,7 @@ order leaves.
 
 Preventing a shortage comes first, so there are two cases in which a basket leaves on another day:
 - One of its parts has reached its last day to order, or is past it. If that day comes before the next
-  order day, it's the one that `status` shows.
+  order day, it's the one that `status` shows. The basket doesn't leave on the order day before.
 - It has a remainder that must leave with the part's other line (see "When a supplier cuts a line").
 
 Either way the whole basket goes, and the order is `urgent` unless it ships free. So keep running the
