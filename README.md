@@ -196,9 +196,9 @@ If an earlier file still has the name of the next order or report, the worker na
 ## Limits
 - A broken catalog stops `once`, which exits with 2 and orders nothing. A basket can pass its last day
   before the catalog is mended.
-- A refusal lapses when nothing is missing by the horizon. The first source is asked again once the need
-  comes within the horizon, and by then a slower second source may be too late. To avoid that, set
-  `cover_days` to at least the difference between their lead times.
+- A refusal lapses when nothing is missing by the horizon. The need goes back in the first source's basket
+  once it comes within the horizon. That may be held until its last day, whatever the `cover_days`, and by
+  then a slower second source is too late.
 - A small refusal still passes a source over while another source hasn't declined. So a supplier that
   declined one piece isn't asked for a remainder of hundreds, even if the source that gets it is too slow.
 - One of the worker's lines counts as here, however late it's due. So a line that's delayed, went to a
@@ -236,6 +236,8 @@ Proved of what's missing (src/needs.stet), given each part's `monthly_use` and `
   "missing" means that amount, and a day's stock has the forecast taken off.
 - Each piece that the worker orders is one fewer missing. A new date for one of the worker's lines
   doesn't change what's missing.
+- A need's "needed on" is the first of the unbroken run of short days that it's ordered for, and isn't
+  before today. That a part's other line counts its remainder there is only tested.
 
 Proved of what a part puts in the baskets (`baskets.items_for`, against src/shares.stet):
 - What's missing is shared between its sources as "When a supplier cuts a line" says. If it has a source
@@ -306,12 +308,17 @@ Only tested:
   and the text of order files, reports, `status` and `project`.
 - Overdue lines, and that no problem is a false alarm.
 - Whole histories. Generated ones have every kind of event, and catalogs that change. After each round
-  they compare the whole orders, the books and the problems with a plain model, and the baskets that
-  `status` called ready with those that left. In those that give enough notice of a cut, no job goes
-  short. With enough notice and reliable suppliers, waiting for order days leaves no job short and buys
-  nothing twice.
+  they compare the whole orders, the books and the problems with a plain model, as well as each basket's
+  rows in `status`, and the baskets that it called ready with those that left. In those that give enough
+  notice of a cut, no job goes short. With enough notice and reliable suppliers, waiting for order days
+  leaves no job short and buys nothing twice.
 - Saving and loading. Through simulated kills, power cuts and disk errors, no event counts twice, none
   that was called saved is lost, no order is sent twice, and a refusal is reported and moved once.
+- That books from an earlier build open, and their refusals count for any number.
+- That files count in order during a burst, whichever of them a listing misses, and that a hard link acts
+  as a copy does. A script sends bursts of 10,000 files to `once` and to `run`.
+- That a worker whose folder is replaced, before any one of its file operations, exits, changes no file in
+  the new folder and has called nothing saved that isn't there.
 - That no waiting order or report is replaced after state/ has been removed.
 - The running worker: that each day and each new catalog gets a round, several senders at once, the
   order of events between the inbox and standard input, and shutting down.
