@@ -65,6 +65,7 @@ pub proof fn is_needed_by_horizon(part: Stock, terms: Part, today: Day) {
     }
   }
 
+  // Counting the worker's own lines as here can only raise a day's level.
   prove every day: Int {
     projected_level(part, day, terms, today) <= buying_level(part, day, terms, today)
   }

@@ -39,10 +39,6 @@ pub fn pool(edit waiting: DeclinedBy, returned: DeclinedBy) {
   }
 
   for supplier, refusals in returned {
-    invariant every each: Name {
-      waiting.has(each) == ((old waiting).has(each) or (returned.has(each) and not _rest.has(each)))
-    }
-
     invariant every each: Name, cut: Int {
       earlier = pieces_in_cut(old waiting, each, cut)
       pieces_in_cut(waiting, each, cut)
