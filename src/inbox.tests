@@ -65,3 +65,14 @@ test "each sender's files are taken in order, whichever a listing misses" (burst
     expect counted.filter(name => name.starts_with(sender.name)).is_sorted()
   }
 }
+
+test "a sender that never pauses doesn't keep a round from a file with a later name" {
+  io.make_folders("w/state")
+  top = locked.lock("w")
+  prepare(top)
+  for name in [marker, "last.jsonl"] { io.save("w/inbox/{name}", "") }
+  is_listed = each(true, false)
+  burst: Burst = Sender.all.map(sender => Arrival { sender, is_listed })
+  names = with Fs = BusyInbox { bursts: List.filled(50, burst) } { take_files(top).names }
+  expect names.has("last.jsonl") and names.size < 10
+}
