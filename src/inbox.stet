@@ -32,10 +32,9 @@ pub data Taken {
 pub fn take_files(top: LockedFolder) -> Taken {
   (working, inbox) = (open_working(top), top.open("inbox"))
   var taken = Taken { names: working.list_names() }
-  waiting = list_waiting(inbox)
-  last = waiting.last() else return taken
+  var listings = Listings {}
   loop {
-    (names, is_all) = list_without_gaps(inbox, last)
+    (names, is_any_left) = listings.add(list_waiting(inbox))
     in_use = Set.of(taken.names)
     taken.unreadable.clear()  // They're in each listing.
     for name in names {
@@ -47,7 +46,7 @@ pub fn take_files(top: LockedFolder) -> Taken {
       if is_taken { taken.names.push(name) } else { taken.unreadable.push(name) }
     }
 
-    if is_all { return taken }
+    if not is_any_left { return taken }
   }
 }
 
@@ -59,14 +58,24 @@ fn list_waiting(inbox: io.Folder) -> List<Text> {
 }
 
 // A listing can miss a file that comes meanwhile, and still have one that came after it. The next
-// listing has them both, so the two can be trusted for as far as they agree. Returns those names,
-// up to `last`, and whether they're all that are waiting up to there.
-fn list_without_gaps(inbox: io.Folder, last: Str) -> (List<Text>, Bool) {
-  earlier = Set.of(list_waiting(inbox))
-  var names = list_waiting(inbox).filter(name => name <= last)
-  gap = names.find_where(name => not earlier.has(name))
-  if gap is some(at) { names.truncate(at) }
-  (names, gap is none)
+// listing has them both. So a file has to wait for the next listing, and for any file with an
+// earlier name that had been listed by then. One that's first listed later than that came after it.
+type Listings { count: Int = 0, first_listed_in: Map<Text, Int> = Map() }
+
+// Returns the files of a new listing that can be taken, and whether any from the first has to wait.
+fn Listings.add(edit self, names: [Text]) -> (List<Text>, Bool) {
+  @count += 1
+  var ready = List<Text>(), oldest_held = Int.max_value()
+  for name in names {
+    listed_in = @first_listed_in.get_or_insert(name, @count)
+    if listed_in == @count or oldest_held <= listed_in + 1 {
+      oldest_held = min(oldest_held, listed_in)
+    } else {
+      ready.push(name)
+    }
+  }
+
+  (ready, oldest_held == 1)
 }
 
 // Being denied isn't a failure, since one sender's mistake mustn't stop everyone's orders.

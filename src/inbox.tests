@@ -43,11 +43,16 @@ BusyInbox is Fs {
   }
 }
 
-test "each sender's files are taken in order, whichever a listing misses" (bursts: [Burst; 8]) {
+fn with_waiting(file: Str) -> LockedFolder {
   io.make_folders("w/state")
   top = locked.lock("w")
   prepare(top)
-  for name in [marker, each("ann-00.jsonl", "bob-00.jsonl")] { io.save("w/inbox/{name}", "") }
+  for name in [marker, file] { io.save("w/inbox/{name}", "") }
+  top
+}
+
+test "each sender's files are taken in order, whichever a listing misses" (bursts: [Burst; 8]) {
+  top = with_waiting(each("ann-00.jsonl", "bob-00.jsonl"))
   var counted = List<Text>()
   with Fs = BusyInbox { bursts } {
     for _ in 0..=bursts.size {
@@ -67,10 +72,7 @@ test "each sender's files are taken in order, whichever a listing misses" (burst
 }
 
 test "a sender that never pauses doesn't keep a round from a file with a later name" {
-  io.make_folders("w/state")
-  top = locked.lock("w")
-  prepare(top)
-  for name in [marker, "last.jsonl"] { io.save("w/inbox/{name}", "") }
+  top = with_waiting("last.jsonl")
   is_listed = each(true, false)
   burst: Burst = Sender.all.map(sender => Arrival { sender, is_listed })
   names = with Fs = BusyInbox { bursts: List.filled(50, burst) } { take_files(top).names }
