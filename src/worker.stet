@@ -110,6 +110,9 @@ pub fn Worker.run_round(edit self, today: Day, input: [InputLine] = []) {
 
 // They're reported when they change, and again each day.
 fn Worker.report_unreadable(edit self, names: [Text], today: Day) {
+  // It can call for a round, but can't make one be skipped.
+  claim @settled_on == old @settled_on or @settled_on is none
+
   if names == @unreadable and @settled_on == today { return }
   @unreadable = names
   for name in names { @report(:unreadable(file: name)) }
