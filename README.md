@@ -201,6 +201,9 @@ If an earlier file still has the name of the next order or report, the worker na
   then a slower second source is too late.
 - A small refusal still passes a source over while another source hasn't declined. So a supplier that
   declined one piece isn't asked for a remainder of hundreds, even if the source that gets it is too slow.
+- A refusal that has lapsed comes back from a line that still carries it. Say that brix declined 50, and
+  that refusal went on acme's line. Acme cuts 200, so brix's refusal lapses and it gets them. If acme later
+  cuts 30 more, the 50 come back, and the 30 are reported as "no source".
 - One of the worker's lines counts as here, however late it's due. So a line that's delayed, went to a
   slow second source or was ordered before a lead time was shortened can hide a nearer need. That need
   isn't bought for in time, and "runs out" says so.
