@@ -229,33 +229,33 @@ fn taken_along_by_supplier(baskets: [Basket]) -> Map<Name, List<Name>> {
 // Returns the share of a part that's waiting to be ordered from a supplier.
 pub spec fn waiting_for(
   state: Books,
-  terms: Catalog,
+  catalog: Catalog,
   name: Name,
   supplier: Name,
   today: Day,
 ) -> Share? {
-  shares.waiting_share(try state.stocks.get(name), try terms.parts.get(name), supplier, today)
+  shares.waiting_share(try state.stocks.get(name), try catalog.parts.get(name), supplier, today)
 }
 
 // What one part adds to a supplier's basket.
 pub spec fn cents_waiting(
   state: Books,
-  terms: Catalog,
+  catalog: Catalog,
   name: Name,
   supplier: Name,
   today: Day,
 ) -> Int {
-  share = waiting_for(state, terms, name, supplier, today) else return 0
+  share = waiting_for(state, catalog, name, supplier, today) else return 0
   share.cents()
 }
 
 // What it would cost to order all that's waiting for a supplier.
-pub spec fn total_waiting(state: Books, terms: Catalog, supplier: Name, today: Day) -> Int {
-  terms.parts.keys().sum(name => cents_waiting(state, terms, name, supplier, today))
+pub spec fn total_waiting(state: Books, catalog: Catalog, supplier: Name, today: Day) -> Int {
+  catalog.parts.keys().sum(name => cents_waiting(state, catalog, name, supplier, today))
 }
 
-pub spec fn Item.is_needed(self, state: Books, terms: Catalog, today: Day) -> Bool {
-  part = terms.parts.get(@part) else return false
+pub spec fn Item.is_needed(self, state: Books, catalog: Catalog, today: Day) -> Bool {
+  part = catalog.parts.get(@part) else return false
   stock = state.stocks.get(@part) else return false
   @is_share_of(stock, part, today)
 }
@@ -272,11 +272,11 @@ pub spec fn are_needed_from(
   items: [Item],
   supplier: Name,
   state: Books,
-  terms: Catalog,
+  catalog: Catalog,
   today: Day,
 ) -> Bool {
   not items.is_empty() and has_no_part_twice(items) and every item in items {
-    item.source.supplier == supplier and item.is_needed(state, terms, today)
+    item.source.supplier == supplier and item.is_needed(state, catalog, today)
   }
 }
 
@@ -297,28 +297,28 @@ fn add_items(edit by_supplier: Map<Name, List<Item>>, items: [Item]) {
   }
 }
 
-fn items_by_supplier(state: Books, terms: Catalog, today: Day) -> Map<Name, List<Item>> {
-  claim every supplier, items in result { are_needed_from(items, supplier, state, terms, today) }
+fn items_by_supplier(state: Books, catalog: Catalog, today: Day) -> Map<Name, List<Item>> {
+  claim every supplier, items in result { are_needed_from(items, supplier, state, catalog, today) }
   claim every name: Name, supplier: Name {
-    if waiting_for(state, terms, name, supplier, today) is not none {
+    if waiting_for(state, catalog, name, supplier, today) is not none {
       result.get(supplier) is some(items) and has_part(items, name)
     }
   }
 
   claim every supplier, items in result {
-    price_of(items) == total_waiting(state, terms, supplier, today)
+    price_of(items) == total_waiting(state, catalog, supplier, today)
   }
 
   var by_supplier = Map<Name, List<Item>>()
-  for name, part in terms.parts {
+  for name, part in catalog.parts {
     invariant every supplier: Name {
       price_of(by_supplier.get(supplier) else [])
-          + _rest.keys().sum(later => cents_waiting(state, terms, later, supplier, today))
-        == total_waiting(state, terms, supplier, today)
+          + _rest.keys().sum(later => cents_waiting(state, catalog, later, supplier, today))
+        == total_waiting(state, catalog, supplier, today)
     }
 
     invariant every supplier, items in by_supplier {
-      are_needed_from(items, supplier, state, terms, today)
+      are_needed_from(items, supplier, state, catalog, today)
     }
 
     invariant every _, items in by_supplier {
@@ -326,7 +326,7 @@ fn items_by_supplier(state: Books, terms: Catalog, today: Day) -> Map<Name, List
     }
 
     invariant every done: Name, supplier: Name {
-      if not _rest.has(done) and waiting_for(state, terms, done, supplier, today) is not none {
+      if not _rest.has(done) and waiting_for(state, catalog, done, supplier, today) is not none {
         by_supplier.get(supplier) is some(items) and has_part(items, done)
       }
     }
@@ -342,11 +342,11 @@ fn items_by_supplier(state: Books, terms: Catalog, today: Day) -> Map<Name, List
         earlier.get(supplier),
         by_supplier.get(supplier),
         state,
-        terms,
+        catalog,
         today,
       )
     } by {
-      part_joins(name, supplier, added, earlier, by_supplier, state, terms, today)
+      part_joins(name, supplier, added, earlier, by_supplier, state, catalog, today)
     }
   }
 
@@ -354,39 +354,39 @@ fn items_by_supplier(state: Books, terms: Catalog, today: Day) -> Map<Name, List
 }
 
 // Returns a basket for each supplier that something is needed from, in the catalog's order.
-pub fn collect(state: Books, terms: Catalog, today: Day) -> List<Basket> {
+pub fn collect(state: Books, catalog: Catalog, today: Day) -> List<Basket> {
   // Each supplier has at most one basket, and it holds just what's waiting for that supplier.
   claim every i in 0..result.size, j in 0..i { result[i].supplier != result[j].supplier }
   claim every basket in result {
-    terms.suppliers.get(basket.supplier) == basket.terms
-      and are_needed_from(basket.items, basket.supplier, state, terms, today)
-      and price_of(basket.items) == total_waiting(state, terms, basket.supplier, today)
+    catalog.suppliers.get(basket.supplier) == basket.terms
+      and are_needed_from(basket.items, basket.supplier, state, catalog, today)
+      and price_of(basket.items) == total_waiting(state, catalog, basket.supplier, today)
   }
 
   // No need is left out.
   claim every name: Name, supplier: Name {
-    if waiting_for(state, terms, name, supplier, today) is not none {
+    if waiting_for(state, catalog, name, supplier, today) is not none {
       any basket in result { basket.supplier == supplier and has_part(basket.items, name) }
     }
   }
 
-  var by_supplier = items_by_supplier(state, terms, today)
+  var by_supplier = items_by_supplier(state, catalog, today)
   spec gathered = by_supplier
   var baskets = List<Basket>()
-  for name, supplier in terms.suppliers {
+  for supplier, terms in catalog.suppliers {
     invariant every left, items in by_supplier { gathered.get(left) == items }
     invariant every basket in baskets {
       not by_supplier.has(basket.supplier)
         and gathered.get(basket.supplier) == basket.items
-        and terms.suppliers.get(basket.supplier) == basket.terms
+        and catalog.suppliers.get(basket.supplier) == basket.terms
     }
 
     invariant every wanted, _ in gathered {
       by_supplier.has(wanted) or any basket in baskets { basket.supplier == wanted }
     }
 
-    items = by_supplier.swap_remove(name) else continue
-    baskets.push(Basket { supplier: name, terms: supplier, items })
+    items = by_supplier.swap_remove(supplier) else continue
+    baskets.push(Basket { supplier, terms, items })
   }
 
   if not by_supplier.is_empty() { panic("a catalog lists the supplier of every source") }

@@ -104,39 +104,39 @@ pub fn Books.apply(edit self, event: Event) -> Notice? {
     succeeds and outcomes.is_unmatched_right(result, event.part, delivery.quantity, earlier)
   }
 
-  part = event.part
+  name = event.part
   match event.action.value {
-    :withdrawal(withdrawal) => @stock_of(part).withdraw(withdrawal.quantity, withdrawal.job)
-    :delivery(delivery) => return @deliver(part, delivery)
-    :recount(recount) => @stock_of(part).recount(recount.quantity)
-    :demand(demand) => @stock_of(part).plan(demand.job, demand.date.day_number(), demand.quantity)
-    :ordered(outside) => @enter_outside_order(part, outside)
-    :confirm(reply) => return @answer(part, reply.order, none, reply.date)
-    :reduce(reply) => return @answer(part, reply.order, reply.quantity, reply.date)
-    :refuse(reply) => return @answer(part, reply.order, 0, none)
-    :retry => if edit @stocks.get(part) is some(known) { known.forget_declines() }
+    :withdrawal(withdrawal) => @stock_of(name).withdraw(withdrawal.quantity, withdrawal.job)
+    :delivery(delivery) => return @deliver(name, delivery)
+    :recount(recount) => @stock_of(name).recount(recount.quantity)
+    :demand(demand) => @stock_of(name).plan(demand.job, demand.date.day_number(), demand.quantity)
+    :ordered(outside) => @enter_outside_order(name, outside)
+    :confirm(reply) => return @answer(name, reply.order, none, reply.date)
+    :reduce(reply) => return @answer(name, reply.order, reply.quantity, reply.date)
+    :refuse(reply) => return @answer(name, reply.order, 0, none)
+    :retry => if edit @stocks.get(name) is some(stock) { stock.forget_declines() }
   }
 
   none
 }
 
-fn Books.stock_of(edit self, part: Name) -> edit Stock { @stocks.get_or_insert(part, Stock {}) }
+fn Books.stock_of(edit self, name: Name) -> edit Stock { @stocks.get_or_insert(name, Stock {}) }
 
 // The pieces have come whatever the paperwork says, so a delivery is never refused.
 fn Books.deliver(edit self, name: Name, delivery: events.Delivery) -> Notice? {
-  edit part = @stock_of(name)
-  if delivery.order is some(order) and part.find_line(order) is some(at) {
-    part.receive(at, delivery.quantity)
+  edit stock = @stock_of(name)
+  if delivery.order is some(order) and stock.find_line(order) is some(at) {
+    stock.receive(at, delivery.quantity)
     return none
   }
 
-  part.shelve(delivery.quantity)
+  stock.shelve(delivery.quantity)
   if delivery.order is some(order) {
     return :unexpected_delivery(part: name, order: order, quantity: delivery.quantity)
   }
 
-  if part.lines.is_empty() { return none }
-  orders = part.lines.map(line => line.order)
+  if stock.lines.is_empty() { return none }
+  orders = stock.lines.map(line => line.order)
   :unmatched_delivery(part: name, quantity: delivery.quantity, orders: orders)
 }
 
@@ -149,9 +149,9 @@ pub table Refusal | message: Str {
 
 fn Books.enter_outside_order(edit self, name: Name, outside: events.OutsideOrder) {
   if outside.order.starts_with(order_prefix) { fail Refusal.own_number }
-  edit part = @stock_of(name)
-  if part.find_line(outside.order) is not none { fail Refusal.already_open }
-  part.add_line(Line {
+  edit stock = @stock_of(name)
+  if stock.find_line(outside.order) is not none { fail Refusal.already_open }
+  stock.add_line(Line {
     order: outside.order,
     supplier: outside.supplier,
     quantity: outside.quantity,
@@ -167,14 +167,14 @@ fn Books.answer(
   quantity: Quantity?,
   due: time.Date?,
 ) -> Notice? {
-  edit part = @stocks.get(name) else fail Refusal.no_open_line
-  at = part.find_line(order) else fail Refusal.no_open_line
-  line = copy part.lines[at]
+  edit stock = @stocks.get(name) else fail Refusal.no_open_line
+  at = stock.find_line(order) else fail Refusal.no_open_line
+  line = copy stock.lines[at]
   promised: Int = if quantity is some(reduced) { reduced } else { line.quantity }
   if promised > line.quantity { fail Refusal.more_than_line }
 
-  part.confirm(at, due.map(date => date.day_number()) else line.due)
+  stock.confirm(at, due.map(date => date.day_number()) else line.due)
   if promised == line.quantity { return none }
-  remainder = part.reduce(at, promised)
+  remainder = stock.reduce(at, promised)
   :declined(part: name, order: order, supplier: line.supplier, remainder: remainder)
 }

@@ -76,8 +76,8 @@ fn with_order_days(days: Str) -> Text {
 
 // Returns acme's order days in a week, counted from the Monday that begins it.
 fn order_days_in_week(contents: Str, monday: Day) -> List<Int> {
-  supplier = parse(contents).suppliers["acme"]
-  [0, 1, 2, 3, 4, 5, 6].filter(later => supplier.is_order_day(monday + later))
+  terms = parse(contents).suppliers["acme"]
+  [0, 1, 2, 3, 4, 5, 6].filter(later => terms.is_order_day(monday + later))
 }
 
 test "a supplier's order days are those that it lists, or else every day" {

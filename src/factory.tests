@@ -20,19 +20,19 @@ pub const catalog_json = `
   }
   `
 
-pub fn terms() -> Catalog { catalog.parse(catalog_json) }
+pub fn usual_catalog() -> Catalog { catalog.parse(catalog_json) }
 
 // Applies an event, given its fields other than the id and the part.
-pub fn hear(edit state: Books, part: Str, fields: Str) {
-  _ = state.apply(events.parse("\{\"id\":\"e\",\"part\":\"{part}\",{fields}}"))
+pub fn hear(edit state: Books, name: Str, fields: Str) {
+  _ = state.apply(events.parse("\{\"id\":\"e\",\"part\":\"{name}\",{fields}}"))
 }
 
 // Plans a job of its own for each day.
-pub fn want(edit state: Books, part: Str, quantity: Int, day: Day) {
+pub fn want(edit state: Books, name: Str, quantity: Int, day: Day) {
   date = units.format_day(day)
   hear(
     edit state,
-    part,
+    name,
     `"type":"demand",` + "\"job\":\"J{day}\",\"quantity\":{quantity},\"date\":\"{date}\"",
   )
 }

@@ -8,12 +8,10 @@ const days_in_month = 30
 // Returns how many pieces are expected to have gone by the end of `day`. It's rounded down, but
 // is at least one once a source could have delivered, or an empty shelf could always wait a day
 // more.
-pub fn use_by(day: Int, terms: Part, today: Day) -> Int {
-  claim if terms.horizon(today) is some(last) and day >= today {
-    thirtieths = (min(day, last) - today) * terms.monthly_use
-    if terms.monthly_use > 0
-        and min(day, last) >= terms.earliest_arrival(today)
-        and thirtieths < 30 {
+pub fn use_by(day: Int, part: Part, today: Day) -> Int {
+  claim if part.horizon(today) is some(last) and day >= today {
+    thirtieths = (min(day, last) - today) * part.monthly_use
+    if part.monthly_use > 0 and min(day, last) >= part.earliest_arrival(today) and thirtieths < 30 {
       result == 1
     } else {
       0 <= thirtieths - result * 30 < 30
@@ -22,25 +20,25 @@ pub fn use_by(day: Int, terms: Part, today: Day) -> Int {
     result == 0
   }
 
-  horizon = terms.horizon(today) else return 0
-  if day < today or terms.monthly_use == 0 { return 0 }
+  horizon = part.horizon(today) else return 0
+  if day < today or part.monthly_use == 0 { return 0 }
   until = min(day, horizon)
-  pieces = (until - today) * terms.monthly_use / days_in_month
-  if pieces == 0 and until >= terms.earliest_arrival(today) { 1 } else { pieces }
+  pieces = (until - today) * part.monthly_use / days_in_month
+  if pieces == 0 and until >= part.earliest_arrival(today) { 1 } else { pieces }
 }
 
 // Returns the use up to the horizon.
-pub fn total_use(terms: Part, today: Day) -> Int { use_by(units.last_day, terms, today) }
+pub fn total_use(part: Part, today: Day) -> Int { use_by(units.last_day, part, today) }
 
 // Returns the first day, from `start` on, by which more than `spare` pieces have gone.
-pub fn first_day_over(spare: Int, start: Day, terms: Part, today: Day) -> Day? {
-  claim if result is some(found) { found >= start and use_by(found, terms, today) > spare }
+pub fn first_day_over(spare: Int, start: Day, part: Part, today: Day) -> Day? {
+  claim if result is some(found) { found >= start and use_by(found, part, today) > spare }
   claim every day: Int {
-    if day >= start and use_by(day, terms, today) > spare { result is some(found) and found <= day }
+    if day >= start and use_by(day, part, today) > spare { result is some(found) and found <= day }
   }
 
-  if total_use(terms, today) <= spare { return none }
-  if use_by(start, terms, today) > spare { return start }
-  at_its_rate = today + ((spare + 1) * days_in_month).ceil_div(terms.monthly_use)
-  if spare == 0 { min(at_its_rate, terms.earliest_arrival(today)) } else { at_its_rate }
+  if total_use(part, today) <= spare { return none }
+  if use_by(start, part, today) > spare { return start }
+  at_its_rate = today + ((spare + 1) * days_in_month).ceil_div(part.monthly_use)
+  if spare == 0 { min(at_its_rate, part.earliest_arrival(today)) } else { at_its_rate }
 }

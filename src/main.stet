@@ -8,7 +8,7 @@ import sockets
 import system
 import time
 import zone
-import ./catalog
+import ./catalog { Part }
 import ./books
 import ./intake
 import ./locked
@@ -76,15 +76,15 @@ fn perform(command: Command) {
       worker.with_worker(folder.path(), (edit each) => each.run_round(today))
     }
     :status(folder, as_of) => {
-      terms = worker.read_catalog(folder.path())
-      io.write_stdout(views.status(storage.read_books(folder.path()), terms, as_of.day()))
+      catalog = worker.read_catalog(folder.path())
+      io.write_stdout(views.status(storage.read_books(folder.path()), catalog, as_of.day()))
     }
     :project(folder, name, as_of) => {
-      terms = worker.read_catalog(folder.path())
+      catalog = worker.read_catalog(folder.path())
       books = storage.read_books(folder.path())
-      part = books.stocks.get(name) else fail UnknownPart { name }
-      listed = terms.parts.get(name) else catalog.Part {}
-      io.write_stdout(views.stock_by_day(part, listed, as_of.day()))
+      stock = books.stocks.get(name) else fail UnknownPart { name }
+      part = catalog.parts.get(name) else Part {}
+      io.write_stdout(views.stock_by_day(stock, part, as_of.day()))
     }
   }
 }

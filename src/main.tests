@@ -321,7 +321,7 @@ fn once_with(date: Str, events: [(Str, Str)]) -> CommandResult {
 }
 
 fn once_with_parts(date: Str, events: [(Str, Str, Str)]) -> CommandResult {
-  lines = events.map(((id, part, fields)) => "\{\"id\":\"{id}\",\"part\":\"{part}\",{fields}}\n")
+  lines = events.map(((id, name, fields)) => "\{\"id\":\"{id}\",\"part\":\"{name}\",{fields}}\n")
   write_file("w/inbox/{date}.jsonl", lines.join(""))
   run_command("once w --today {date}")
 }
@@ -463,7 +463,7 @@ fn list_suppliers(names: [Str]) {
 }
 
 // Puts a part's jobs in the inbox, and a line of 100 that's due for the first and is cut to 70.
-fn cut_by_30(part: Str, supplier: Str, order: Str, jobs: [(Int, Str)]) {
+fn cut_by_30(name: Str, supplier: Str, order: Str, jobs: [(Int, Str)]) {
   var events: List<Text> = [
     `"type":"ordered","quantity":100,`
       + "\"order\":\"{order}\",\"supplier\":\"{supplier}\",\"date\":\"{jobs[0].1}\"",
@@ -477,10 +477,10 @@ fn cut_by_30(part: Str, supplier: Str, order: Str, jobs: [(Int, Str)]) {
 
   var lines = ""
   for at, fields in events {
-    lines.add("\{\"id\":\"{part}{at + 1}\",\"part\":\"{part}\",{fields}}\n")
+    lines.add("\{\"id\":\"{name}{at + 1}\",\"part\":\"{name}\",{fields}}\n")
   }
 
-  write_file("w/inbox/{part}.jsonl", lines)
+  write_file("w/inbox/{name}.jsonl", lines)
 }
 
 const bolts_declined = "declined: acme won't deliver 30 of bolt on H1"

@@ -77,7 +77,7 @@ data Open {
 data Cut { number: Int, supplier: Name, pieces: Int }
 
 type World {
-  terms: Catalog = factory.terms(),
+  catalog: Catalog = factory.usual_catalog(),
   real: Books = Books {},
   today: Int = 0,
   shelf: Map<Text, Int> = Map(),
@@ -91,30 +91,32 @@ type World {
   orders_sent: Int = 0,
 }
 
-fn World.use_by(self, part: Str, day: Int) -> Int {
-  horizon = @horizon(part) else return 0
-  listed = @terms.parts[part]
-  fastest = listed.sources.map(source => source.lead_days).min() else 0
-  least = if listed.monthly_use > 0 and day >= @today + fastest { 1 } else { 0 }
-  max((min(day, horizon) - @today) * listed.monthly_use / 30, least)
+fn World.use_by(self, name: Str, day: Int) -> Int {
+  horizon = @horizon(name) else return 0
+  part = @catalog.parts[name]
+  fastest = part.sources.map(source => source.lead_days).min() else 0
+  least = if part.monthly_use > 0 and day >= @today + fastest { 1 } else { 0 }
+  max((min(day, horizon) - @today) * part.monthly_use / 30, least)
 }
 
-fn World.stock_on(self, part: Str, day: Int) -> Int {
-  (@shelf.get(part) else 0)
-    + @open.filter(line => line.part == part and line.due <= day).sum(line => line.total - line.got)
-    - @jobs.filter(job => job.part == part and job.day <= day).sum(job => job.left)
-    - @use_by(part, day)
+fn World.stock_on(self, name: Str, day: Int) -> Int {
+  (@shelf.get(name) else 0)
+    + @open.filter(line => line.part == name and line.due <= day).sum(line => line.total - line.got)
+    - @jobs.filter(job => job.part == name and job.day <= day).sum(job => job.left)
+    - @use_by(name, day)
 }
 
-fn World.lead_time(self, name: Str) -> Int { @terms.parts[name].sources.first()?.lead_days else 0 }
+fn World.lead_time(self, name: Str) -> Int {
+  @catalog.parts[name].sources.first()?.lead_days else 0
+}
 
 fn World.horizon(self, name: Str) -> Int? {
-  cover_days = try (try @terms.parts.get(name)).cover_days
+  cover_days = try (try @catalog.parts.get(name)).cover_days
   @today + @lead_time(name) + cover_days
 }
 
 fn World.missing(self, name: Str) -> Int {
-  floor = @terms.parts.get(name)?.safety_stock else 0
+  floor = @catalog.parts.get(name)?.safety_stock else 0
   in_all = floor - @stock_on(name, end_of_time)
   horizon = @horizon(name) else return in_all
   own = @open.filter(line => line.part == name and line.order.starts_with("RO-"))
@@ -128,21 +130,21 @@ fn World.missing(self, name: Str) -> Int {
 }
 
 fn World.really_missing(self, name: Str) -> Int {
-  needs.unordered(@real.stocks[name], @terms.parts.get(name) else Part {}, @today)
+  needs.unordered(@real.stocks[name], @catalog.parts.get(name) else Part {}, @today)
 }
 
-fn World.declined(self, part: Str, source: Source) -> Int {
-  (@tried.get(part) else []).filter(cut => cut.supplier == source.supplier).sum(cut => cut.pieces)
+fn World.declined(self, name: Str, source: Source) -> Int {
+  (@tried.get(name) else []).filter(cut => cut.supplier == source.supplier).sum(cut => cut.pieces)
 }
 
-fn World.untried(self, part: Str, sources: [Source]) -> List<Source> {
-  sources.filter(source => @declined(part, source) == 0)
+fn World.untried(self, name: Str, sources: [Source]) -> List<Source> {
+  sources.filter(source => @declined(name, source) == 0)
 }
 
-fn World.tell(edit self, part: Str, kind: Str, fields: [(Str, Text)]) {
-  members = fields.map(((name, value)) => ",\"{name}\":{value}").join("")
-  factory.hear(edit @real, part, "\"type\":\"{kind}\"{members}")
-  _ = @shelf.get_or_insert(part, 0)
+fn World.tell(edit self, name: Str, kind: Str, fields: [(Str, Text)]) {
+  members = fields.map(((field, value)) => ",\"{field}\":{value}").join("")
+  factory.hear(edit @real, name, "\"type\":\"{kind}\"{members}")
+  _ = @shelf.get_or_insert(name, 0)
 }
 
 fn quoted(text: Str) -> Text { "\"{text}\"" }
@@ -202,7 +204,7 @@ fn World.change_catalog(edit self, change: CatalogChange) {
       for offer in listing.offers {
         supplier = offer.vendor.name
         if sources.any(source => source.supplier == supplier) { continue }
-        _ = @terms.suppliers.get_or_insert(supplier, Supplier { free_shipping: 50 })
+        _ = @catalog.suppliers.get_or_insert(supplier, Supplier { free_shipping: 50 })
         sources.push(Source {
           supplier,
           pack: offer.pack * item.pieces.ceil_div(3),
@@ -212,23 +214,23 @@ fn World.change_catalog(edit self, change: CatalogChange) {
         })
       }
 
-      @terms.parts[item.name] = Part {
+      @catalog.parts[item.name] = Part {
         safety_stock: listing.safety_stock * item.pieces,
         monthly_use: (listing.cover?.monthly_use else 0) * item.pieces,
         cover_days: listing.cover.map(cover => Days(cover.days)),
         sources,
       }
     }
-    :unlist(item) => { @terms.parts.swap_remove(item.name) }
+    :unlist(item) => { @catalog.parts.swap_remove(item.name) }
     :set_free_shipping(vendor, cents) => {
-      edit supplier = @terms.suppliers.get_or_insert(vendor.name, Supplier { free_shipping: 0 })
-      supplier.free_shipping = Hundredths.units(cents)
+      edit terms = @catalog.suppliers.get_or_insert(vendor.name, Supplier { free_shipping: 0 })
+      terms.free_shipping = Hundredths.units(cents)
     }
     :set_order_days(vendor, routine) => {
-      edit supplier = @terms.suppliers.get_or_insert(vendor.name, Supplier { free_shipping: 50 })
-      supplier = Supplier { free_shipping: supplier.free_shipping }
+      edit terms = @catalog.suppliers.get_or_insert(vendor.name, Supplier { free_shipping: 50 })
+      terms = Supplier { free_shipping: terms.free_shipping }
       days = routine else return
-      supplier.order_days = Set.of([days.one] + days.others.filter_map(day => day)).keys()
+      terms.order_days = Set.of([days.one] + days.others.filter_map(day => day)).keys()
     }
   }
 }
@@ -357,7 +359,7 @@ fn fewest_packs(source: Source, pieces: Int) -> Int {
 
 fn World.review_refusals(edit self) {
   for name in @shelf.keys() {
-    part = copy (@terms.parts.get(name) else Part {})
+    part = copy (@catalog.parts.get(name) else Part {})
     missing = @missing(name)
     has_grown = missing > (@refused.get(name) else 0)
     if not has_grown { @refused[name] = missing }
@@ -401,12 +403,12 @@ fn World.wishes_for(self, name: Str, part: Part) -> List<Wish> {
 }
 
 fn World.wishes(self) -> List<Wish> {
-  @terms.parts.keys().flat_map(name => @wishes_for(name, @terms.parts[name]))
+  @catalog.parts.keys().flat_map(name => @wishes_for(name, @catalog.parts[name]))
 }
 
-fn World.forget_refusals(edit self, part: Str) {
-  @tried.swap_remove(part)
-  @refused.swap_remove(part)
+fn World.forget_refusals(edit self, name: Str) {
+  @tried.swap_remove(name)
+  @refused.swap_remove(name)
 }
 
 fn amount(cents: Int) -> Text {
@@ -419,19 +421,19 @@ fn World.send(edit self, supplier: Str, basket: [Wish], ships_free: Bool) -> Ord
   order = own_number(@orders_sent)
   var lines = List<OrderLine>()
   for wish in basket {
-    part = wish.part
+    name = wish.part
     total = wish.pieces()
     due = @today + wish.source.lead_days
     var tried = List<Cut>()
     if wish.takes_refusals {
-      tried = @tried.get(part) else []
-      @forget_refusals(part)
-      @cut_since_ordered.swap_remove(part)
+      tried = @tried.get(name) else []
+      @forget_refusals(name)
+      @cut_since_ordered.swap_remove(name)
     }
 
-    @open.push(Open { order, part, supplier, total, due, tried })
+    @open.push(Open { order, part: name, supplier, total, due, tried })
     lines.push(OrderLine {
-      part,
+      part: name,
       quantity: total,
       packs: wish.packs,
       cost: amount(wish.cents()),
@@ -450,19 +452,19 @@ fn World.send(edit self, supplier: Str, basket: [Wish], ships_free: Bool) -> Ord
 }
 
 // Returns the days from `start` on that end under `floor`, of those on which the stock can fall.
-fn World.days_below(self, part: Str, floor: Int, start: Int, coming: [Wish] = []) -> List<Int> {
+fn World.days_below(self, name: Str, floor: Int, start: Int, coming: [Wish] = []) -> List<Int> {
   var days = [start] + @jobs.map(job => max(job.day, start))
-  for day in start..=(@horizon(part) else start) { days.push(day) }
-  days.sorted().filter(day => @stock_with(coming, part, day) < floor)
+  for day in start..=(@horizon(name) else start) { days.push(day) }
+  days.sorted().filter(day => @stock_with(coming, name, day) < floor)
 }
 
-fn World.stock_with(self, coming: [Wish], part: Str, day: Int) -> Int {
-  @stock_on(part, day) + coming.filter(wish => wish.comes_on <= day).sum(wish => wish.pieces())
+fn World.stock_with(self, coming: [Wish], name: Str, day: Int) -> Int {
+  @stock_on(name, day) + coming.filter(wish => wish.comes_on <= day).sum(wish => wish.pieces())
 }
 
 // `held` has the part's lines in the baskets that stayed.
 fn World.shortage(self, name: Str, held: [Wish]) -> Notice? {
-  floor = @terms.parts.get(name)?.safety_stock else 0
+  floor = @catalog.parts.get(name)?.safety_stock else 0
   missing = @missing(name)
   if held.is_empty() and missing > 0 {
     return :unsourced(
@@ -486,15 +488,15 @@ fn World.check_problems(self, held: [Wish]) {
     expected.push(:overdue(part: line.part, order: line.order, quantity: left, due: line.due))
   }
 
-  expect problems.find(@real, @terms, @today).map(each => each.message()).sorted()
+  expect problems.find(@real, @catalog, @today).map(each => each.message()).sorted()
     == expected.map(each => each.message()).sorted()
 }
 
 // This looks only at the harm: pieces are given up on, though a source never said no to so many.
 fn World.check_nothing_is_stranded(self) {
-  for problem in problems.find(@real, @terms, @today) {
+  for problem in problems.find(@real, @catalog, @today) {
     :unsourced(name, quantity, _, _) = problem else continue
-    if @terms.parts.get(name) is some(part) and not part.sources.is_empty() {
+    if @catalog.parts.get(name) is some(part) and not part.sources.is_empty() {
       expect quantity <= (@cut_since_ordered.get(name) else 0)
       for source in part.sources {
         expect quantity <= (@ever_declined.get((name, source.supplier)) else 0)
@@ -507,7 +509,7 @@ fn World.check_nothing_is_stranded(self) {
 fn World.check_only_cuts_move(self, placed: [Order]) {
   for order in placed {
     for line in order.lines {
-      for source in @terms.parts[line.part].sources[1..] {
+      for source in @catalog.parts[line.part].sources[1..] {
         if source.supplier != order.supplier { continue }
         expect @cut_since_ordered.get(line.part) is some(pieces)
           and line.packs <= fewest_packs(source, pieces)
@@ -522,7 +524,7 @@ fn World.check_nothing_is_early(self, placed: [Order]) {
   for order in placed {
     for line in order.lines {
       horizon = @horizon(line.part) else continue
-      part = @terms.parts[line.part]
+      part = @catalog.parts[line.part]
       var most = 0
       for day in @today..=horizon {
         most = max(most, part.safety_stock - @stock_on(line.part, day))
@@ -537,19 +539,19 @@ fn World.check_nothing_is_early(self, placed: [Order]) {
 
 fn World.check_books(self) {
   expect @real.stocks.keys() == @shelf.keys()
-  for name, part in @real.stocks {
-    expect part.on_hand == @shelf[name]
-    for source in @terms.parts.get(name)?.sources else [] {
-      expect (part.declined_by.get(source.supplier)?.pieces_of(Int.max_value()) else 0)
+  for name, stock in @real.stocks {
+    expect stock.on_hand == @shelf[name]
+    for source in @catalog.parts.get(name)?.sources else [] {
+      expect (stock.declined_by.get(source.supplier)?.pieces_of(Int.max_value()) else 0)
         == @declined(name, source)
     }
 
-    expect part.demands.map((job, demand) => "{job} {demand.day} {demand.quantity}").sorted()
+    expect stock.demands.map((job, demand) => "{job} {demand.day} {demand.quantity}").sorted()
       == @jobs
         .filter(job => job.part == name and job.left > 0)
         .map(job => "{job.number} {job.day} {job.left}")
         .sorted()
-    expect part.lines.map(
+    expect stock.lines.map(
       line => (
         line.order,
         line.supplier,
@@ -576,7 +578,7 @@ fn check_status(status: Str, leaving: [Order]) {
 // Each of the others has the first day on which it would leave, if nothing changed.
 fn World.check_waiting(self, status: Str, wishes: [Wish], leaving: Set<Name>) {
   var expected = List<Text>()
-  for name in @terms.suppliers.keys() {
+  for name in @catalog.suppliers.keys() {
     if leaving.has(name) or not wishes.any(wish => wish.source.supplier == name) { continue }
     var day = @today
     while not @is_ready_on(day, name, wishes) { day += 1 }
@@ -592,7 +594,7 @@ fn World.needed_on(self, wish: Wish, wishes: [Wish]) -> Int {
   remainder = wishes.filter(each => each.part == wish.part and each.takes_refusals and each != wish)
   var day = wish.comes_on
   while day > @today
-      and @stock_with(remainder, wish.part, day - 1) < @terms.parts[wish.part].safety_stock {
+      and @stock_with(remainder, wish.part, day - 1) < @catalog.parts[wish.part].safety_stock {
     day -= 1
   }
 
@@ -602,7 +604,9 @@ fn World.needed_on(self, wish: Wish, wishes: [Wish]) -> Int {
 // Each line in a basket has its row, with the day that it's needed and the last day to order it.
 fn World.check_rows(self, status: Str, wishes: [Wish]) {
   expected = wishes
-    .sorted_by(wish => @terms.suppliers.keys().find(wish.source.supplier) else panic("it's listed"))
+    .sorted_by(
+      wish => @catalog.suppliers.keys().find(wish.source.supplier) else panic("it's listed")
+    )
     .map(wish => {
       needed_on = units.format_day(@needed_on(wish, wishes))
       order_by = units.format_day(wish.comes_on - wish.source.lead_days)
@@ -619,7 +623,7 @@ fn World.is_let_down(self, remainder: Wish, other: Wish) -> Bool {
   var trial = copy self
   _ = trial.send(other.source.supplier, [other], false)
   trial.review_refusals()
-  part = @terms.parts[other.part]
+  part = @catalog.parts[other.part]
   left = trial.wishes_for(other.part, part).sum(wish => wish.pieces())
   if left >= remainder.pieces() { return false }
   for day in @today + remainder.source.lead_days..@today + other.source.lead_days {
@@ -631,12 +635,12 @@ fn World.is_let_down(self, remainder: Wish, other: Wish) -> Bool {
 
 fn World.ships_free(self, supplier: Str, wishes: [Wish]) -> Bool {
   wishes.filter(wish => wish.source.supplier == supplier).sum(wish => wish.cents())
-    >= @terms.suppliers[supplier].free_shipping.units
+    >= @catalog.suppliers[supplier].free_shipping.units
 }
 
 fn World.is_ready_on(self, day: Int, supplier: Str, wishes: [Wish]) -> Bool {
   weekday = ["thu", "fri", "sat", "sun", "mon", "tue", "wed"][day % 7]
-  is_order_day = @terms.suppliers[supplier].order_days.any(each => each.name == weekday)
+  is_order_day = @catalog.suppliers[supplier].order_days.any(each => each.name == weekday)
   (is_order_day and @ships_free(supplier, wishes)) or wishes.any(wish => {
     wish.source.supplier == supplier and wish.comes_on - wish.source.lead_days == day
   })
@@ -644,7 +648,7 @@ fn World.is_ready_on(self, day: Int, supplier: Str, wishes: [Wish]) -> Bool {
 
 fn World.suppliers_to_order_from(self, wishes: [Wish]) -> Set<Name> {
   var leaving = Set<Name>()
-  for _ in 0..@terms.suppliers.size {
+  for _ in 0..@catalog.suppliers.size {
     for wish in wishes {
       is_taken_along = wish.takes_refusals and wishes.any(other => {
         other.part == wish.part
@@ -663,8 +667,8 @@ fn World.suppliers_to_order_from(self, wishes: [Wish]) -> Set<Name> {
 }
 
 fn World.check_round(edit self) {
-  status = views.status(@real, @terms, @today)
-  placed = orders.place_ready(edit @real, @terms, @today)
+  status = views.status(@real, @catalog, @today)
+  placed = orders.place_ready(edit @real, @catalog, @today)
   @check_only_cuts_move(placed)
   @check_nothing_is_early(placed)
 
@@ -674,7 +678,7 @@ fn World.check_round(edit self) {
   @check_waiting(status, wishes, leaving)
   @check_rows(status, wishes)
   var expected = List<Order>()
-  for name in @terms.suppliers.keys().filter(each => leaving.has(each)) {
+  for name in @catalog.suppliers.keys().filter(each => leaving.has(each)) {
     basket = wishes.filter(wish => wish.source.supplier == name)
     expected.push(@send(name, basket, @ships_free(name, wishes)))
   }
@@ -683,7 +687,7 @@ fn World.check_round(edit self) {
 
   check_status(status, expected)
   expect placed == expected
-  expect orders.place_ready(edit @real, @terms, @today).is_empty()
+  expect orders.place_ready(edit @real, @catalog, @today).is_empty()
   @check_books()
   @check_problems(@wishes())
   @check_nothing_is_stranded()
@@ -797,7 +801,7 @@ test "with enough notice and reliable suppliers, no job goes short and no stock 
     }
 
     world.check_round()
-    for name, part in world.terms.parts {
+    for name, part in world.catalog.parts {
       expect world.stock_on(name, world.today) >= part.safety_stock
     }
 

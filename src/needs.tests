@@ -4,9 +4,9 @@ import ./units { Name, Quantity }
 const acme = Source { supplier: "acme", pack: 10, minimum: 20, pack_price: 1, lead_days: 5 }
 
 fn wanting(quantity: Quantity, day: Day) -> Stock {
-  var part = Stock {}
-  part.plan("J1", day, quantity)
-  part
+  var stock = Stock {}
+  stock.plan("J1", day, quantity)
+  stock
 }
 
 fn Stock.with_line(take self, quantity: Int, due: Day, order: Name = "RO-1") -> Stock {
@@ -26,11 +26,11 @@ test "a need that's already late can't wait at all" {
 }
 
 test "a late need goes back only to the last day that isn't short" {
-  var part = wanting(30, 100).with_line(30, 102)
-  part.plan("J2", 103, 25)
-  expect find(part, Part {}, acme, 100)?.needed_on == 103
-  part.plan("J2", 102, 25)
-  expect find(part, Part {}, acme, 100)?.needed_on == 100
+  var stock = wanting(30, 100).with_line(30, 102)
+  stock.plan("J2", 103, 25)
+  expect find(stock, Part {}, acme, 100)?.needed_on == 103
+  stock.plan("J2", 102, 25)
+  expect find(stock, Part {}, acme, 100)?.needed_on == 100
 }
 
 test "the safety stock is topped up, and being exactly at it is enough" {
@@ -43,16 +43,16 @@ test "an open line isn't ordered again, even if it's overdue or comes too late" 
 }
 
 test "a line that comes too late makes the rest of the need urgent" {
-  var part = wanting(30, 110).with_line(30, 150)
-  part.plan("J2", 200, 25)
-  expect find(part, Part {}, acme, 100)
+  var stock = wanting(30, 110).with_line(30, 150)
+  stock.plan("J2", 200, 25)
+  expect find(stock, Part {}, acme, 100)
     == Need { quantity: 30, needed_on: 110, short_on: 110, send_by: 105 }
 }
 
 test "a gap that no order can reach doesn't hurry a later need" {
-  var part = wanting(30, 101).with_line(30, 105)
-  part.plan("J2", 200, 25)
-  expect find(part, Part {}, acme, 100)
+  var stock = wanting(30, 101).with_line(30, 105)
+  stock.plan("J2", 200, 25)
+  expect find(stock, Part {}, acme, 100)
     == Need { quantity: 30, needed_on: 200, short_on: 200, send_by: 195 }
 }
 
@@ -70,18 +70,18 @@ test "a job is bought for once it's within the horizon" {
 }
 
 test "the worker's own lines count as here, and those ordered by hand from their due dates" {
-  var part = wanting(30, 110)
-  part.plan("far", 300, 500)
-  expect unordered(part.with_line(30, each(111, 400)), covered(), 100) == 0
-  expect unordered(part.with_line(30, 110, "H1"), covered(), 100) == 0
-  expect unordered(part.with_line(30, 111, "H1"), covered(), 100) == 30
+  var stock = wanting(30, 110)
+  stock.plan("far", 300, 500)
+  expect unordered(stock.with_line(30, each(111, 400)), covered(), 100) == 0
+  expect unordered(stock.with_line(30, 110, "H1"), covered(), 100) == 0
+  expect unordered(stock.with_line(30, 111, "H1"), covered(), 100) == 30
 
   // No more is bought than all the jobs need.
-  expect unordered(part.with_line(520, 111, "H1"), covered(), 100) == 10
+  expect unordered(stock.with_line(520, 111, "H1"), covered(), 100) == 10
 }
 
 test "a gap that closes within the lead time isn't bought for" {
-  var part = wanting(30, 101).with_line(30, 105, "H1")
-  part.plan("far", 300, 500)
-  expect unordered(part, covered(), 100) == 0
+  var stock = wanting(30, 101).with_line(30, 105, "H1")
+  stock.plan("far", 300, 500)
+  expect unordered(stock, covered(), 100) == 0
 }

@@ -21,27 +21,27 @@ fn Notice.wording(self) -> Text {
     :rejected(origin, why, line) => "rejected: {origin}: {why}: {line}"
     :unreadable(file) => "unreadable: {file} was skipped, since permission was denied"
     :bad_catalog(why) => "catalog: the earlier one is still in use: {why}"
-    :declined(part, order, supplier, remainder) =>
-      "declined: {supplier} won't deliver {remainder} of {part} on {order}"
-    :unexpected_delivery(part, order, quantity) =>
-      "unexpected: {quantity} of {part} were shelved, but {order} has no open line for them"
-    :unmatched_delivery(part, quantity, orders) => {
+    :declined(name, order, supplier, remainder) =>
+      "declined: {supplier} won't deliver {remainder} of {name} on {order}"
+    :unexpected_delivery(name, order, quantity) =>
+      "unexpected: {quantity} of {name} were shelved, but {order} has no open line for them"
+    :unmatched_delivery(name, quantity, orders) => {
       open = orders.join(", ")
-      "unmatched: {quantity} of {part} were shelved with no order, and may belong to {open}"
+      "unmatched: {quantity} of {name} were shelved with no order, and may belong to {open}"
     }
-    :unsourced(part, quantity, short_on, asked) => {
+    :unsourced(name, quantity, short_on, asked) => {
       why = if asked.is_empty() {
         "and the catalog has no supplier for it"
       } else {
         "declined by {asked.join(", ")}"
       }
 
-      "no source: {quantity} of {part} needed by {format_day(short_on)}, {why}"
+      "no source: {quantity} of {name} needed by {format_day(short_on)}, {why}"
     }
-    :asked_again(part, declined, missing) =>
-      "no other source: {declined} of {part} will be asked for again, now that {missing} are needed"
-    :runs_out(part, day) => "runs out: {part} on {format_day(day)}, before what's ordered can come"
-    :overdue(part, order, quantity, due) =>
-      "overdue: {quantity} of {part} on {order}, due {format_day(due)}"
+    :asked_again(name, declined, missing) =>
+      "no other source: {declined} of {name} will be asked for again, now that {missing} are needed"
+    :runs_out(name, day) => "runs out: {name} on {format_day(day)}, before what's ordered can come"
+    :overdue(name, order, quantity, due) =>
+      "overdue: {quantity} of {name} on {order}, due {format_day(due)}"
   }
 }

@@ -11,18 +11,18 @@ import ./sourcing
 import ./stock { Line, Stock }
 import ./units { Day, Name }
 
-pub spec fn source_of(name: Name, before: Books, terms: Catalog, today: Day) -> Source? {
-  sourcing.source_to_ask(try before.stocks.get(name), try terms.parts.get(name), today)
+pub spec fn source_of(name: Name, before: Books, catalog: Catalog, today: Day) -> Source? {
+  sourcing.source_to_ask(try before.stocks.get(name), try catalog.parts.get(name), today)
 }
 
 pub spec fn share_of(
   name: Name,
   supplier: Name,
   before: Books,
-  terms: Catalog,
+  catalog: Catalog,
   today: Day,
 ) -> Share? {
-  shares.share_for(try before.stocks.get(name), try terms.parts.get(name), supplier, today)
+  shares.share_for(try before.stocks.get(name), try catalog.parts.get(name), supplier, today)
 }
 
 // What's missing is worked out with every open line counted, confirmed or not.
@@ -30,24 +30,29 @@ pub spec fn is_line_right(
   line: OrderLine,
   supplier: Name,
   before: Books,
-  terms: Catalog,
+  catalog: Catalog,
   today: Day,
 ) -> Bool {
-  share = share_of(line.part, supplier, before, terms, today) else return false
+  share = share_of(line.part, supplier, before, catalog, today) else return false
   source = share.source
   line.quantity == line.packs * source.pack
     and line.quantity >= source.minimum
     and line.quantity >= share.pieces > 0
     and line.quantity - source.pack < max(share.pieces, source.minimum)
     and line.due.day_number() == today + source.lead_days
-    and units.shows_cents(line.cost, cents_for(line, supplier, before, terms, today))
+    and units.shows_cents(line.cost, cents_for(line, supplier, before, catalog, today))
 }
 
 // This doesn't go by the shares. A line for any supplier but the first is no more than the declined
 // pieces, rounded up. Only refusals that the earliest builds saved have no count to go by.
-pub spec fn moves_only_cut(line: OrderLine, supplier: Name, before: Books, terms: Catalog) -> Bool {
+pub spec fn moves_only_cut(
+  line: OrderLine,
+  supplier: Name,
+  before: Books,
+  catalog: Catalog,
+) -> Bool {
   stock = before.stocks.get(line.part) else return false
-  part = terms.parts.get(line.part) else return false
+  part = catalog.parts.get(line.part) else return false
   first = part.sources.first() else return false
   if supplier == first.supplier { return true }
   declined = stock.unsourced else 0
@@ -63,11 +68,11 @@ pub spec fn is_within_horizon(
   line: OrderLine,
   supplier: Name,
   before: Books,
-  terms: Catalog,
+  catalog: Catalog,
   today: Day,
 ) -> Bool {
   stock = before.stocks.get(line.part) else return false
-  part = terms.parts.get(line.part) else return false
+  part = catalog.parts.get(line.part) else return false
   horizon = part.horizon(today) else return true
   any source in part.sources, day in today..=horizon {
     short = part.safety_stock - projected_level(stock, day, part, today)
@@ -81,10 +86,10 @@ pub spec fn cents_for(
   line: OrderLine,
   supplier: Name,
   before: Books,
-  terms: Catalog,
+  catalog: Catalog,
   today: Day,
 ) -> Int {
-  share = share_of(line.part, supplier, before, terms, today) else return 0
+  share = share_of(line.part, supplier, before, catalog, today) else return 0
   line.packs * share.source.pack_price.units
 }
 
@@ -92,38 +97,38 @@ pub spec fn is_urgent(
   name: Name,
   supplier: Name,
   before: Books,
-  terms: Catalog,
+  catalog: Catalog,
   today: Day,
 ) -> Bool {
-  share = share_of(name, supplier, before, terms, today) else return false
-  share.is_last_day(before.stocks[name], terms.parts[name], today)
+  share = share_of(name, supplier, before, catalog, today) else return false
+  share.is_last_day(before.stocks[name], catalog.parts[name], today)
 }
 
 pub spec fn taken_along(
   name: Name,
   supplier: Name,
   before: Books,
-  terms: Catalog,
+  catalog: Catalog,
   today: Day,
 ) -> Name? {
-  shares.taken_along(try before.stocks.get(name), try terms.parts.get(name), supplier, today)
+  shares.taken_along(try before.stocks.get(name), try catalog.parts.get(name), supplier, today)
 }
 
 // An order's total is the sum of its lines, and its reason says whether that ships free.
-pub spec fn is_rightly_sent(order: Order, before: Books, terms: Catalog, today: Day) -> Bool {
-  supplier = terms.suppliers.get(order.supplier) else return false
-  cents = order.lines.sum(line => cents_for(line, order.supplier, before, terms, today))
+pub spec fn is_rightly_sent(order: Order, before: Books, catalog: Catalog, today: Day) -> Bool {
+  terms = catalog.suppliers.get(order.supplier) else return false
+  cents = order.lines.sum(line => cents_for(line, order.supplier, before, catalog, today))
   not order.lines.is_empty()
     and order.date.day_number() == today
     and units.shows_cents(order.total, cents)
-    and order.reason == if cents >= supplier.free_shipping.units { :free_shipping } else { :urgent }
+    and order.reason == if cents >= terms.free_shipping.units { :free_shipping } else { :urgent }
 }
 
 // The order ships free on one of its supplier's order days, or has a line at its last day.
-pub spec fn has_own_reason(order: Order, before: Books, terms: Catalog, today: Day) -> Bool {
-  supplier = terms.suppliers.get(order.supplier) else return false
-  (order.reason == :free_shipping and supplier.is_order_day(today))
-    or any line in order.lines { is_urgent(line.part, order.supplier, before, terms, today) }
+pub spec fn has_own_reason(order: Order, before: Books, catalog: Catalog, today: Day) -> Bool {
+  terms = catalog.suppliers.get(order.supplier) else return false
+  (order.reason == :free_shipping and terms.is_order_day(today))
+    or any line in order.lines { is_urgent(line.part, order.supplier, before, catalog, today) }
 }
 
 // A remainder that's waiting for `supplier` has to leave if the basket for `other` does.
@@ -131,10 +136,10 @@ pub spec fn is_taken_along_by(
   supplier: Name,
   other: Name,
   before: Books,
-  terms: Catalog,
+  catalog: Catalog,
   today: Day,
 ) -> Bool {
-  any name: Name { taken_along(name, other, before, terms, today) == supplier }
+  any name: Name { taken_along(name, other, before, catalog, today) == supplier }
 }
 
 // The open line says what the supplier was sent.
@@ -187,9 +192,9 @@ pub spec fn has_no_part_twice(order: Order) -> Bool {
 }
 
 // A part that isn't in the catalog has no safety stock and no horizon.
-pub spec fn is_short(name: Name, state: Books, terms: Catalog, today: Day) -> Bool {
+pub spec fn is_short(name: Name, state: Books, catalog: Catalog, today: Day) -> Bool {
   state.stocks.get(name) is some(stock)
-    and needs.missing(stock, terms.parts.get(name) else Part {}, today) > 0
+    and needs.missing(stock, catalog.parts.get(name) else Part {}, today) > 0
 }
 
 // A part that's still short keeps its next source until that has had its order, so the other line's
@@ -199,14 +204,14 @@ pub spec fn keeps_its_source(
   placed: [Order],
   before: Books,
   after: Books,
-  terms: Catalog,
+  catalog: Catalog,
   today: Day,
 ) -> Bool {
   stock = after.stocks.get(name) else return true
-  part = terms.parts.get(name) else return true
+  part = catalog.parts.get(name) else return true
   next = sourcing.next_source(stock, part)
-  source = source_of(name, before, terms, today) else return next is none
-  if is_short(name, after, terms, today) and not has_order_for(source.supplier, placed) {
+  source = source_of(name, before, catalog, today) else return next is none
+  if is_short(name, after, catalog, today) and not has_order_for(source.supplier, placed) {
     next == source
   } else {
     next == part.sources.first()
@@ -220,11 +225,11 @@ pub spec fn is_still_covered(
   day: Int,
   before: Books,
   after: Books,
-  terms: Catalog,
+  catalog: Catalog,
   today: Day,
 ) -> Bool {
   earlier = before.stocks.get(name) else return true
-  part = terms.parts.get(name) else return true
+  part = catalog.parts.get(name) else return true
   now = after.stocks.get(name) else return false
   remainder = shares.pieces_within(day - today, shares.next_share(earlier, part, today))
   projected_level(now, day, part, today) + shares.pieces_in_reach(day, now, part, today)
@@ -233,9 +238,9 @@ pub spec fn is_still_covered(
 
 // The day that's one lead time away isn't short, unless the part has been declined or has a line
 // that's due after it. With daily rounds, every day takes its turn at being that one.
-pub spec fn is_stocked_in_time(name: Name, after: Books, terms: Catalog, today: Day) -> Bool {
+pub spec fn is_stocked_in_time(name: Name, after: Books, catalog: Catalog, today: Day) -> Bool {
   stock = after.stocks.get(name) else return true
-  part = terms.parts.get(name) else return true
+  part = catalog.parts.get(name) else return true
   first = part.sources.first() else return true
   day = today + first.lead_days
   if stock.declined_by.is_empty()
@@ -247,21 +252,21 @@ pub spec fn is_stocked_in_time(name: Name, after: Books, terms: Catalog, today: 
 
 // This doesn't go by the forecast. A part with steady use and an empty shelf is on order, or else
 // has pieces missing and no source left, which `problems.find` reports.
-pub spec fn is_not_left_empty(name: Name, after: Books, terms: Catalog, today: Day) -> Bool {
+pub spec fn is_not_left_empty(name: Name, after: Books, catalog: Catalog, today: Day) -> Bool {
   stock = after.stocks.get(name) else return true
-  part = terms.parts.get(name) else return true
+  part = catalog.parts.get(name) else return true
   if part.monthly_use > 0
       and part.cover_days is not none
       and stock.on_hand <= 0
       and part.first_arrival(today) <= units.last_day {
     not stock.lines.is_empty()
-      or (is_short(name, after, terms, today) and sourcing.next_source(stock, part) is none)
+      or (is_short(name, after, catalog, today) and sourcing.next_source(stock, part) is none)
   }
 }
 
-pub spec fn is_rightly_given_up(name: Name, state: Books, terms: Catalog, today: Day) -> Bool {
+pub spec fn is_rightly_given_up(name: Name, state: Books, catalog: Catalog, today: Day) -> Bool {
   stock = state.stocks.get(name) else return true
-  part = terms.parts.get(name) else return true
+  part = catalog.parts.get(name) else return true
   sourcing.is_rightly_given_up(stock, part, today)
 }
 
@@ -291,13 +296,13 @@ pub spec fn is_rightly_held(
   name: Name,
   supplier: Name,
   state: Books,
-  terms: Catalog,
+  catalog: Catalog,
   today: Day,
 ) -> Bool {
-  share = baskets.waiting_for(state, terms, name, supplier, today) else return true
-  not share.is_last_day(state.stocks[name], terms.parts[name], today)
-    and terms.suppliers.get(supplier) is some(listed)
-    and if listed.is_order_day(today) {
-      baskets.total_waiting(state, terms, supplier, today) < listed.free_shipping.units
+  share = baskets.waiting_for(state, catalog, name, supplier, today) else return true
+  not share.is_last_day(state.stocks[name], catalog.parts[name], today)
+    and catalog.suppliers.get(supplier) is some(terms)
+    and if terms.is_order_day(today) {
+      baskets.total_waiting(state, catalog, supplier, today) < terms.free_shipping.units
     }
 }

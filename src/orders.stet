@@ -38,46 +38,48 @@ pub fn Order.summary(self) -> Text {
 }
 
 // Places an order for each basket that leaves today, and enters its lines in the books.
-pub fn place_ready(edit state: Books, terms: Catalog, today: Day) -> List<Order> {
+pub fn place_ready(edit state: Books, catalog: Catalog, today: Day) -> List<Order> {
   claim every order in result, line in order.lines {
-    is_line_right(line, order.supplier, old state, terms, today)
+    is_line_right(line, order.supplier, old state, catalog, today)
   }
 
-  claim every order in result { order_rules.is_rightly_sent(order, old state, terms, today) }
+  claim every order in result {
+    order_rules.is_rightly_sent(order, old state, catalog, today)
+  }
 
   // A basket only leaves for a reason of its own or to go with another, and then it always does.
   claim every order in result {
-    order_rules.has_own_reason(order, old state, terms, today) or any other in result {
-      is_taken_along_by(order.supplier, other.supplier, old state, terms, today)
+    order_rules.has_own_reason(order, old state, catalog, today) or any other in result {
+      is_taken_along_by(order.supplier, other.supplier, old state, catalog, today)
     }
   }
 
   claim every order in result, supplier: Name {
-    if is_taken_along_by(supplier, order.supplier, old state, terms, today) {
+    if is_taken_along_by(supplier, order.supplier, old state, catalog, today) {
       has_order_for(supplier, result)
     }
   }
 
   claim every order in result, line in order.lines {
-    order_rules.moves_only_cut(line, order.supplier, old state, terms)
+    order_rules.moves_only_cut(line, order.supplier, old state, catalog)
   } by {
-    right_line_moves_only_cut(line, order.supplier, old state, terms, today)
+    right_line_moves_only_cut(line, order.supplier, old state, catalog, today)
   }
 
   // Nothing is bought for the days after a horizon, and no day goes short because of one.
   claim every order in result, line in order.lines {
-    order_rules.is_within_horizon(line, order.supplier, old state, terms, today)
+    order_rules.is_within_horizon(line, order.supplier, old state, catalog, today)
   } by {
-    right_line_is_within_horizon(line, order.supplier, old state, terms, today)
+    right_line_is_within_horizon(line, order.supplier, old state, catalog, today)
   }
 
-  claim every name: Name { order_rules.is_stocked_in_time(name, state, terms, today) } by {
-    held_part_is_stocked(name, state, terms, today)
+  claim every name: Name { order_rules.is_stocked_in_time(name, state, catalog, today) } by {
+    held_part_is_stocked(name, state, catalog, today)
   }
 
   // Nobody can take a piece from an empty shelf, so its refill mustn't wait for a withdrawal.
-  claim every name: Name { order_rules.is_not_left_empty(name, state, terms, today) } by {
-    held_part_is_not_empty(name, state, terms, today)
+  claim every name: Name { order_rules.is_not_left_empty(name, state, catalog, today) } by {
+    held_part_is_not_empty(name, state, catalog, today)
   }
 
   // Orders are numbered on from the last.
@@ -98,57 +100,59 @@ pub fn place_ready(edit state: Books, terms: Catalog, today: Day) -> List<Order>
   // What's ordered is no longer needed: a share is only left for a supplier that got no order, and
   // it hasn't grown.
   claim every name: Name, supplier: Name {
-    if baskets.waiting_for(state, terms, name, supplier, today) is some(left) {
+    if baskets.waiting_for(state, catalog, name, supplier, today) is some(left) {
       not has_order_for(supplier, result)
-        and share_of(name, supplier, old state, terms, today) is some(share)
+        and share_of(name, supplier, old state, catalog, today) is some(share)
         and left.source == share.source
         and left.pieces <= share.pieces
     }
   }
 
-  claim every name: Name, supplier: Name { is_rightly_held(name, supplier, state, terms, today) }
+  claim every name: Name, supplier: Name { is_rightly_held(name, supplier, state, catalog, today) }
 
   // A part's other line leaving first never costs a day that the remainder would have covered.
   claim every name: Name, day: Int {
-    order_rules.is_still_covered(name, day, old state, state, terms, today)
+    order_rules.is_still_covered(name, day, old state, state, catalog, today)
   }
 
   // A round can't get rid of a need by passing over its source.
   claim every name: Name {
-    order_rules.keeps_its_source(name, result, old state, state, terms, today)
+    order_rules.keeps_its_source(name, result, old state, state, catalog, today)
   }
 
   // "No source" means that every source has declined at least that many pieces.
-  claim every name: Name { order_rules.is_rightly_given_up(name, state, terms, today) }
+  claim every name: Name { order_rules.is_rightly_given_up(name, state, catalog, today) }
 
   // No refusal outlives its need, whether or not the catalog has the part.
   claim every name: Name {
-    order_rules.is_short(name, state, terms, today) or order_rules.has_no_refusals(name, state)
+    order_rules.is_short(name, state, catalog, today) or order_rules.has_no_refusals(name, state)
   }
 
-  review_declines(edit state, terms, today)
+  review_declines(edit state, catalog, today)
   spec reviewed = state
-  collected = baskets.collect(state, terms, today)
+  collected = baskets.collect(state, catalog, today)
   prove every name: Name, supplier: Name {
-    share_of(name, supplier, reviewed, terms, today)
-      == baskets.waiting_for(reviewed, terms, name, supplier, today)
+    share_of(name, supplier, reviewed, catalog, today)
+      == baskets.waiting_for(reviewed, catalog, name, supplier, today)
   }
 
   leaving = baskets.leaving(collected, today)
   var placed = List<Order>()
   for at, basket in collected {
     // So far, just the baskets that are leaving have had an order.
-    invariant are_sent(placed, collected[..at], leaving, old state, terms, today)
+    invariant are_sent(placed, collected[..at], leaving, old state, catalog, today)
 
     // Each of those orders follows the rules.
-    invariant are_right_so_far(placed, old state, terms, today)
+    invariant are_right_so_far(placed, old state, catalog, today)
 
     // The prover can find this one too, but takes longer.
     invariant state.orders_placed == old state.orders_placed + placed.size
 
     // The baskets were worked out beforehand, and the books have gained just those that have left.
     invariant are_booked(placed, old state, state)
-    invariant every name: Name { has_sent_shares(name, placed, reviewed, state, terms, today) }
+    invariant every name: Name {
+      has_sent_shares(name, placed, reviewed, state, catalog, today)
+    }
 
     // No supplier whose basket is still to come has had an order.
     invariant every order in placed, later in at..collected.size {
@@ -157,27 +161,27 @@ pub fn place_ready(edit state: Books, terms: Catalog, today: Day) -> List<Order>
 
     invariant every i in 0..at, item in collected[i].items {
       has_order_for(collected[i].supplier, placed)
-        or is_rightly_held(item.part, collected[i].supplier, reviewed, terms, today)
+        or is_rightly_held(item.part, collected[i].supplier, reviewed, catalog, today)
     }
 
     if not leaving.has(basket.supplier) { continue }
     reason = if basket.ships_free() { Reason.free_shipping } else { Reason.urgent }
     spec so_far = state
     sent = place(edit state, basket, reason, today)
-    proof order_is_right(sent, basket, old state, reviewed, terms, today)
+    proof order_is_right(sent, basket, old state, reviewed, catalog, today)
     proof one_more_is_booked(placed, sent, old state, so_far, state)
     prove every name: Name {
-      has_sent_shares(name, placed + [sent], reviewed, state, terms, today)
+      has_sent_shares(name, placed + [sent], reviewed, state, catalog, today)
     } by {
-      one_more_is_sent(name, placed, sent, basket, reviewed, so_far, state, terms, today)
+      one_more_is_sent(name, placed, sent, basket, reviewed, so_far, state, catalog, today)
     }
 
     placed.push(sent)
   }
 
-  prove are_sent(placed, collected, leaving, old state, terms, today)
+  prove are_sent(placed, collected, leaving, old state, catalog, today)
   prove every name: Name, supplier: Name {
-    leaves_with_other_line(name, supplier, placed, old state, terms, today)
+    leaves_with_other_line(name, supplier, placed, old state, catalog, today)
   } by {
     remainder_is_taken_along(
       name,
@@ -187,64 +191,64 @@ pub fn place_ready(edit state: Books, terms: Catalog, today: Day) -> List<Order>
       leaving,
       old state,
       reviewed,
-      terms,
+      catalog,
       today,
     )
   }
 
   prove every order in placed {
-    order_rules.has_own_reason(order, old state, terms, today) or any other in placed {
-      is_taken_along_by(order.supplier, other.supplier, old state, terms, today)
+    order_rules.has_own_reason(order, old state, catalog, today) or any other in placed {
+      is_taken_along_by(order.supplier, other.supplier, old state, catalog, today)
     }
   } by {
-    order_has_a_reason(order, placed, collected, leaving, old state, reviewed, terms, today)
+    order_has_a_reason(order, placed, collected, leaving, old state, reviewed, catalog, today)
   }
 
   // A line that was rounded up may cover some of a remainder that's still waiting.
   spec entered = state
-  review_declines(edit state, terms, today)
+  review_declines(edit state, catalog, today)
   prove every name: Name, supplier: Name {
-    is_left_of_share(name, supplier, placed, old state, state, terms, today)
+    is_left_of_share(name, supplier, placed, old state, state, catalog, today)
   } by {
-    share_only_shrinks(name, supplier, placed, old state, reviewed, entered, state, terms, today)
+    share_only_shrinks(name, supplier, placed, old state, reviewed, entered, state, catalog, today)
   }
 
   prove every name: Name, supplier: Name {
-    is_rightly_held(name, supplier, state, terms, today)
+    is_rightly_held(name, supplier, state, catalog, today)
   } by {
-    rest_is_still_held(supplier, placed, old state, reviewed, entered, state, terms, today)
+    rest_is_still_held(supplier, placed, old state, reviewed, entered, state, catalog, today)
   }
 
   prove every name: Name {
-    order_rules.keeps_its_source(name, placed, old state, state, terms, today)
+    order_rules.keeps_its_source(name, placed, old state, state, catalog, today)
   } by {
-    source_is_kept(name, placed, old state, reviewed, entered, state, terms, today)
+    source_is_kept(name, placed, old state, reviewed, entered, state, catalog, today)
   }
 
   prove every name: Name, day: Int {
-    order_rules.is_still_covered(name, day, old state, state, terms, today)
+    order_rules.is_still_covered(name, day, old state, state, catalog, today)
   } by {
-    day_stays_covered(name, day, placed, old state, reviewed, entered, state, terms, today)
+    day_stays_covered(name, day, placed, old state, reviewed, entered, state, catalog, today)
   }
 
   placed
 }
 
 // Drops the refusals that are out of date.
-pub fn review_declines(edit state: Books, terms: Catalog, today: Day) {
+pub fn review_declines(edit state: Books, catalog: Catalog, today: Day) {
   claim identical(state, Books { ..old state, stocks: state.stocks })
-  claim every name: Name { is_reviewed(name, old state, state, terms, today) }
+  claim every name: Name { is_reviewed(name, old state, state, catalog, today) }
 
   for name, edit stock in state.stocks {
     invariant every each: Name {
       if _rest.has(each) {
         identical(state.stocks.get(each), (old state.stocks).get(each))
       } else {
-        is_reviewed(each, old state, state, terms, today)
+        is_reviewed(each, old state, state, catalog, today)
       }
     }
 
-    sourcing.review(edit stock, terms.parts.get(name) else Part {}, today)
+    sourcing.review(edit stock, catalog.parts.get(name) else Part {}, today)
   }
 }
 
@@ -270,8 +274,8 @@ fn place(edit state: Books, basket: Basket, reason: Reason, today: Day) -> Order
 
     quantity = item.need.quantity
     due = today + item.source.lead_days
-    edit part = state.stocks.get(item.part) else panic("only a part in the books has a need")
-    part.add_own_line(Line { order, supplier: basket.supplier, quantity, due })
+    edit stock = state.stocks.get(item.part) else panic("only a part in the books has a need")
+    stock.add_own_line(Line { order, supplier: basket.supplier, quantity, due })
     lines.push(OrderLine {
       part: item.part,
       quantity,

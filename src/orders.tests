@@ -1,9 +1,9 @@
-import ./factory { hear, terms, want }
+import ./factory { hear, usual_catalog, want }
 import ./problems
 
 // Places the day's orders, and describes each in a line.
 fn sent(edit state: Books, today: Day) -> List<Text> {
-  place_ready(edit state, terms(), today).map(order => {
+  place_ready(edit state, usual_catalog(), today).map(order => {
     lines = order.lines.map(line => "{line.quantity} {line.part}").join(", ")
     "{order.supplier} {order.reason.name} {order.total}: {lines}"
   })
@@ -49,7 +49,7 @@ test "a part that no event has named isn't bought" {
 test "an order says what's wanted, and when" {
   var state = Books {}
   want(edit state, "bolt", 21, 5)
-  expect json.encode(place_ready(edit state, terms(), 0))
+  expect json.encode(place_ready(edit state, usual_catalog(), 0))
     == `[{"order":"RO-000001","supplier":"acme","date":"1970-01-01","reason":"urgent",`
       + `"total":"15.00","lines":[{"part":"bolt","quantity":30,"packs":3,"cost":"15.00",`
       + `"due":"1970-01-06"}]}]`
@@ -148,7 +148,7 @@ test "what was ordered by hand isn't ordered again" {
 test "a source that's added to the catalog gets what the others refused, and no more" {
   var state = with_bolts_refused_twice()
   hear(edit state, "bolt", `"type":"withdrawal","quantity":10`)
-  var wider = terms()
+  var wider = usual_catalog()
   wider.suppliers["corvo"] = catalog.Supplier { free_shipping: 0 }
   wider.parts["bolt"].sources.push(catalog.Source {
     supplier: "corvo",
@@ -196,7 +196,7 @@ test "a remainder that goes to the first source is rounded once, with the rest" 
 }
 
 test "a remainder that the other line has covered doesn't come back with the next need" {
-  var state = with_bolts_ordered(), bulk = terms()
+  var state = with_bolts_ordered(), bulk = usual_catalog()
   bulk.parts["bolt"].sources[0].minimum = 200
   hear(edit state, "bolt", `"type":"reduce","order":"RO-000001","quantity":199`)
   want(edit state, "bolt", 100, 60)
@@ -221,36 +221,36 @@ fn slow_and_fast(first: Name, second: Name) -> Part {
   }
 }
 
-fn order_by_hand(edit state: Books, part: Str, order: Str, supplier: Str, quantity: Int, due: Day) {
+fn order_by_hand(edit state: Books, name: Str, order: Str, supplier: Str, quantity: Int, due: Day) {
   hear(
     edit state,
-    part,
+    name,
     `"type":"ordered",`
       + "\"order\":\"{order}\",\"supplier\":\"{supplier}\","
       + "\"quantity\":{quantity},\"date\":\"{units.format_day(due)}\"",
   )
 }
 
-fn decline(edit state: Books, part: Str, supplier: Str, quantity: Int) {
-  order_by_hand(edit state, part, "P1", supplier, quantity, 0)
-  hear(edit state, part, `"type":"refuse","order":"P1"`)
+fn decline(edit state: Books, name: Str, supplier: Str, quantity: Int) {
+  order_by_hand(edit state, name, "P1", supplier, quantity, 0)
+  hear(edit state, name, `"type":"refuse","order":"P1"`)
 }
 
-fn refuse_30(edit state: Books, part: Str, supplier: Str) {
-  decline(edit state, part, supplier, 30)
+fn refuse_30(edit state: Books, name: Str, supplier: Str) {
+  decline(edit state, name, supplier, 30)
 }
 
-fn suppliers_sent(edit state: Books, prices: Catalog, today: Day) -> List<Name> {
-  place_ready(edit state, prices, today).map(order => order.supplier)
+fn suppliers_sent(edit state: Books, catalog: Catalog, today: Day) -> List<Name> {
+  place_ready(edit state, catalog, today).map(order => order.supplier)
 }
 
 test "two baskets that would take each other along wait until one has a reason to leave" {
-  var state = Books {}, ring = terms()
-  for (part, first, second) in [("bolt", "acme", "brix"), ("nut", "brix", "acme")] {
-    ring.parts[part] = slow_and_fast(first, second)
-    refuse_30(edit state, part, first)
-    want(edit state, part, 30, 10)
-    want(edit state, part, 5, 60)
+  var state = Books {}, ring = usual_catalog()
+  for (name, first, second) in [("bolt", "acme", "brix"), ("nut", "brix", "acme")] {
+    ring.parts[name] = slow_and_fast(first, second)
+    refuse_30(edit state, name, first)
+    want(edit state, name, 30, 10)
+    want(edit state, name, 5, 60)
   }
 
   for day in 0..7 { expect suppliers_sent(edit state, ring, day) == [] }
@@ -258,54 +258,54 @@ test "two baskets that would take each other along wait until one has a reason t
 }
 
 test "a remainder is taken along for a day that's only below the safety stock" {
-  var state = Books {}, prices = terms()
-  prices.parts["bolt"] = Part { ..slow_and_fast("acme", "brix"), safety_stock: 40 }
+  var state = Books {}, catalog = usual_catalog()
+  catalog.parts["bolt"] = Part { ..slow_and_fast("acme", "brix"), safety_stock: 40 }
   hear(edit state, "bolt", `"type":"recount","quantity":40`)
   refuse_30(edit state, "bolt", "acme")
   want(edit state, "bolt", 30, 19)
   want(edit state, "bolt", 5, 20)
-  expect suppliers_sent(edit state, prices, 0) == ["acme", "brix"]
+  expect suppliers_sent(edit state, catalog, 0) == ["acme", "brix"]
 }
 
 test "a remainder isn't taken along for a day that it can't reach" {
-  var state = Books {}, prices = terms()
-  prices.parts["bolt"] = slow_and_fast("acme", "brix")
+  var state = Books {}, catalog = usual_catalog()
+  catalog.parts["bolt"] = slow_and_fast("acme", "brix")
   refuse_30(edit state, "bolt", "acme")
   order_by_hand(edit state, "bolt", "P2", "acme", 30, 3)
   want(edit state, "bolt", 30, 2)
   want(edit state, "bolt", 35, 20)
-  expect suppliers_sent(edit state, prices, 0) == ["acme"]
+  expect suppliers_sent(edit state, catalog, 0) == ["acme"]
   expect state.stocks["bolt"].declined_by.is_empty()
 }
 
 test "a remainder isn't taken along for a day after the other line is due" {
-  var state = Books {}, prices = terms()
-  prices.parts["bolt"] = slow_and_fast("acme", "brix")
+  var state = Books {}, catalog = usual_catalog()
+  catalog.parts["bolt"] = slow_and_fast("acme", "brix")
   refuse_30(edit state, "bolt", "acme")
   order_by_hand(edit state, "bolt", "P2", "acme", 40, 60)
   want(edit state, "bolt", 75, 20)
-  expect suppliers_sent(edit state, prices, 0) == ["acme"]
-  expect problems.find(state, prices, 0) == [:runs_out(part: "bolt", day: 20)]
+  expect suppliers_sent(edit state, catalog, 0) == ["acme"]
+  expect problems.find(state, catalog, 0) == [:runs_out(part: "bolt", day: 20)]
 }
 
 test "a remainder is taken along for a day that only steady use makes short" {
-  var state = Books {}, prices = terms()
-  prices.parts["bolt"] = Part { ..slow_and_fast("acme", "brix"), monthly_use: 30, cover_days: 30 }
-  prices.suppliers["acme"].free_shipping = 10
+  var state = Books {}, catalog = usual_catalog()
+  catalog.parts["bolt"] = Part { ..slow_and_fast("acme", "brix"), monthly_use: 30, cover_days: 30 }
+  catalog.suppliers["acme"].free_shipping = 10
   hear(edit state, "bolt", `"type":"recount","quantity":18`)
   refuse_30(edit state, "bolt", "acme")
-  expect suppliers_sent(edit state, prices, 0) == ["acme", "brix"]
+  expect suppliers_sent(edit state, catalog, 0) == ["acme", "brix"]
 }
 
 // Day 0 is a Thursday, so the Mondays are days 4, 11 and so on.
 fn on_mondays(supplier: Str) -> Catalog {
-  var weekly = terms()
+  var weekly = usual_catalog()
   weekly.suppliers[supplier].order_days = [:mon]
   weekly
 }
 
-fn summaries(edit state: Books, prices: Catalog, today: Day) -> List<Text> {
-  place_ready(edit state, prices, today).map(order => order.summary())
+fn summaries(edit state: Books, catalog: Catalog, today: Day) -> List<Text> {
+  place_ready(edit state, catalog, today).map(order => order.summary())
 }
 
 test "a basket that ships free waits for an order day, which may have several orders" {
@@ -334,10 +334,10 @@ test "a basket that can't wait for an order day leaves whole on its last day, an
 }
 
 // Acme's basket ships free, and would take along the remainder in brix's, which costs 9.00.
-fn with_remainder_to_take_along(edit prices: Catalog) -> Books {
+fn with_remainder_to_take_along(edit catalog: Catalog) -> Books {
   var state = Books {}
-  prices.parts["bolt"] = slow_and_fast("acme", "brix")
-  prices.suppliers["acme"].free_shipping = 10
+  catalog.parts["bolt"] = slow_and_fast("acme", "brix")
+  catalog.suppliers["acme"].free_shipping = 10
   refuse_30(edit state, "bolt", "acme")
   want(edit state, "bolt", 30, 15)
   want(edit state, "bolt", 5, 60)
@@ -346,20 +346,20 @@ fn with_remainder_to_take_along(edit prices: Catalog) -> Books {
 
 test "a remainder is taken along on a day that isn't its supplier's order day" {
   (threshold, reason) = each((9, "free_shipping"), (10, "urgent"))
-  var prices = on_mondays("brix")
-  prices.suppliers["brix"].free_shipping = units.Hundredths.units(threshold * 100)
-  var state = with_remainder_to_take_along(edit prices)
-  expect summaries(edit state, prices, 0) == [
+  var catalog = on_mondays("brix")
+  catalog.suppliers["brix"].free_shipping = units.Hundredths.units(threshold * 100)
+  var state = with_remainder_to_take_along(edit catalog)
+  expect summaries(edit state, catalog, 0) == [
     "ordered: RO-000001 from acme, 1 line for 10.00 (free_shipping)",
     "ordered: RO-000002 from brix, 1 line for 9.00 ({reason})",
   ]
 }
 
 test "a basket that's waiting for an order day takes no remainder along until then" {
-  var prices = on_mondays("acme")
-  var state = with_remainder_to_take_along(edit prices)
-  for day in 0..4 { expect suppliers_sent(edit state, prices, day) == [] }
-  expect suppliers_sent(edit state, prices, 4) == ["acme", "brix"]
+  var catalog = on_mondays("acme")
+  var state = with_remainder_to_take_along(edit catalog)
+  for day in 0..4 { expect suppliers_sent(edit state, catalog, day) == [] }
+  expect suppliers_sent(edit state, catalog, 4) == ["acme", "brix"]
 }
 
 test "if all have declined, the remainder goes to the source that declined the fewest" {
@@ -379,7 +379,7 @@ test "if all have declined, the remainder goes to the source that declined the f
   var state = Books {}
   want(edit state, "bolt", missing, 0)
   for (supplier, quantity) in declines { decline(edit state, "bolt", supplier, quantity) }
-  expect problems.asked_again(state, terms(), 0).is_empty()
+  expect problems.asked_again(state, usual_catalog(), 0).is_empty()
   expect sent(edit state, 0) == expected
 }
 

@@ -102,8 +102,8 @@ pub spec fn are_lines_right(action: Action, before: Stock, after: Stock) -> Bool
 // A delivery with no order gets a notice that names every open line's order, if there are any.
 pub spec fn is_unmatched_right(notice: Notice?, name: Name, pieces: Int, before: Stock) -> Bool {
   if before.lines.is_empty() { return notice is none }
-  notice is some(:unmatched_delivery(part, quantity, orders))
-    and part == name
+  notice is some(:unmatched_delivery(named, quantity, orders))
+    and named == name
     and quantity == pieces
     and orders == before.lines.map(line => line.order)
 }

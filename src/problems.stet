@@ -11,8 +11,8 @@ import ./stock { Stock }
 import ./units { Day, Name }
 
 // A part that isn't in the catalog has no safety stock and no horizon.
-spec fn missing_from(name: Name, part: Stock, terms: Catalog, today: Day) -> Int {
-  needs.missing(part, terms_for(name, terms), today)
+spec fn missing_from(name: Name, stock: Stock, catalog: Catalog, today: Day) -> Int {
+  needs.missing(stock, part_named(name, catalog), today)
 }
 
 spec fn says_unsourced(notice: Notice, name: Name, missing: Int) -> Bool {
@@ -25,51 +25,55 @@ spec fn warns_by(notice: Notice, name: Name, day: Int) -> Bool {
 
 // The shelf is empty on a day that's bought for, and would be even if the part's baskets were sent
 // today.
-spec fn is_beyond_help(day: Int, part: Stock, terms: Part, today: Day) -> Bool {
+spec fn is_beyond_help(day: Int, stock: Stock, part: Part, today: Day) -> Bool {
   day >= today
-    and (if terms.horizon(today) is some(horizon) { day <= horizon })
-    and projected_level(part, day, terms, today) + shares.pieces_in_reach(day, part, terms, today)
+    and (if part.horizon(today) is some(horizon) { day <= horizon })
+    and projected_level(stock, day, part, today) + shares.pieces_in_reach(day, stock, part, today)
       < 0
 }
 
-spec fn terms_for(name: Name, terms: Catalog) -> Part { terms.parts.get(name) else Part {} }
+spec fn part_named(name: Name, catalog: Catalog) -> Part { catalog.parts.get(name) else Part {} }
 
 // Whatever has happened to a part, if it's short then it's in a basket or among the problems.
-pub proof fn no_shortage_is_dropped(state: Books, terms: Catalog, today: Day, name: Name) {
-  require state.stocks.get(name) is some(part) and missing_from(name, part, terms, today) > 0
-  claim if baskets.collect(state, terms, today) returns collected
-      and find(state, terms, today) returns found {
+pub proof fn no_shortage_is_dropped(state: Books, catalog: Catalog, today: Day, name: Name) {
+  require state.stocks.get(name) is some(stock) and missing_from(name, stock, catalog, today) > 0
+  claim if baskets.collect(state, catalog, today) returns collected
+      and find(state, catalog, today) returns found {
     collected.any(basket => baskets.has_part(basket.items, name))
       or found.any(
-        notice => says_unsourced(notice, name, missing_from(name, state.stocks[name], terms, today))
+        notice => says_unsourced(
+          notice,
+          name,
+          missing_from(name, state.stocks[name], catalog, today),
+        )
       )
   }
 }
 
-pub fn find(state: Books, terms: Catalog, today: Day) -> List<Notice> {
-  claim every name, part in state.stocks {
-    if missing_from(name, part, terms, today) > 0
-        and sourcing.next_source(part, terms_for(name, terms)) is none {
+pub fn find(state: Books, catalog: Catalog, today: Day) -> List<Notice> {
+  claim every name, stock in state.stocks {
+    if missing_from(name, stock, catalog, today) > 0
+        and sourcing.next_source(stock, part_named(name, catalog)) is none {
       any notice in result {
-        says_unsourced(notice, name, missing_from(name, part, terms, today))
+        says_unsourced(notice, name, missing_from(name, stock, catalog, today))
       }
     }
   }
 
   // No job finds the shelf empty without a warning, unless a basket can still prevent that.
-  claim every name, part in state.stocks, day: Int {
-    if is_beyond_help(day, part, terms_for(name, terms), today) {
+  claim every name, stock in state.stocks, day: Int {
+    if is_beyond_help(day, stock, part_named(name, catalog), today) {
       any notice in result { warns_by(notice, name, day) }
     }
   }
 
   var found = List<Notice>()
-  for name, part in state.stocks {
-    if shortage(name, part, terms.parts.get(name) else Part {}, today) is some(notice) {
+  for name, stock in state.stocks {
+    if shortage(name, stock, catalog.parts.get(name) else Part {}, today) is some(notice) {
       found.push(notice)
     }
 
-    for line in part.lines {
+    for line in stock.lines {
       if line.due >= today { continue }
       found.push(
         :overdue(part: name, order: line.order, quantity: line.outstanding(), due: line.due)
@@ -80,48 +84,48 @@ pub fn find(state: Books, terms: Catalog, today: Day) -> List<Notice> {
   found
 }
 
-fn shortage(name: Name, part: Stock, terms: Part, today: Day) -> Notice? {
+fn shortage(name: Name, stock: Stock, part: Part, today: Day) -> Notice? {
   claim every day: Int {
-    if is_beyond_help(day, part, terms, today) {
+    if is_beyond_help(day, stock, part, today) {
       result is some(notice) and warns_by(notice, name, day)
     }
   }
 
-  claim if result is some(:runs_out(_, day)) and terms.horizon(today) is some(last) { day <= last }
+  claim if result is some(:runs_out(_, day)) and part.horizon(today) is some(last) { day <= last }
 
-  missing = needs.unordered(part, terms, today)
-  if missing > 0 and sourcing.next_source(part, terms) is none {
-    short_on = projection.first_day_below(part, terms.safety_stock, today, terms, today)
-      else panic("a part that ends up short has a short day")
+  missing = needs.unordered(stock, part, today)
+  if missing > 0 and sourcing.next_source(stock, part) is none {
+    short_on = projection.first_day_below(stock, part.safety_stock, today, part, today)
+      else panic("a stock that ends up short has a short day")
     return :unsourced(
       part: name,
       quantity: missing,
       short_on: short_on,
-      asked: part.declined_by.keys(),
+      asked: stock.declined_by.keys(),
     )
   }
 
   // What's in a basket will leave in time, so it's counted here as if it were on order. Dipping
   // into the safety stock meanwhile is what that's for, and isn't reported.
-  var expected = copy part
-  items = baskets.items_for(name, part, terms, today)
+  var expected = copy stock
+  items = baskets.items_for(name, stock, part, today)
   for at, item in items {
     invariant every day: Int {
-      level_on(expected, day) == level_on(part, day) + baskets.pieces_by(day, items[..at])
+      level_on(expected, day) == level_on(stock, day) + baskets.pieces_by(day, items[..at])
     }
 
     expected.add_line(item.expected_line())
   }
 
-  empty_on = try projection.first_day_below(expected, 0, today, terms, today)
-  if terms.horizon(today) is some(horizon) and empty_on > horizon { return none }
+  empty_on = try projection.first_day_below(expected, 0, today, part, today)
+  if part.horizon(today) is some(horizon) and empty_on > horizon { return none }
   :runs_out(part: name, day: empty_on)
 }
 
 // Returns the remainders that the next round will put back in the basket of a supplier that has
 // declined them whole. They're no longer among the problems after it.
-pub fn asked_again(state: Books, terms: Catalog, today: Day) -> List<Notice> {
-  claim every name, part in terms.parts {
+pub fn asked_again(state: Books, catalog: Catalog, today: Day) -> List<Notice> {
+  claim every name, part in catalog.parts {
     if state.stocks.get(name) is some(stock)
         and needs.missing(stock, part, today) > 0
         and sourcing.source_to_ask(stock, part, today) is some(source)
@@ -132,7 +136,7 @@ pub fn asked_again(state: Books, terms: Catalog, today: Day) -> List<Notice> {
   }
 
   var found = List<Notice>()
-  for name, part in terms.parts {
+  for name, part in catalog.parts {
     stock = state.stocks.get(name) else continue
     if part.sources.is_empty() or not sourcing.has_outgrown_declines(stock, part, today) {
       continue
@@ -147,7 +151,7 @@ pub fn asked_again(state: Books, terms: Catalog, today: Day) -> List<Notice> {
 
 // Returns the problems that haven't been reported today. So each is reported when it appears or
 // changes, and then once a day for as long as it lasts.
-pub fn take_unreported(edit state: Books, terms: Catalog, today: Day) -> List<Notice> {
+pub fn take_unreported(edit state: Books, catalog: Catalog, today: Day) -> List<Notice> {
   claim identical(state, Books {
     ..old state,
     reported: state.reported,
@@ -155,17 +159,17 @@ pub fn take_unreported(edit state: Books, terms: Catalog, today: Day) -> List<No
   })
 
   // A problem is only left out if it has been reported today, in the same words.
-  claim every problem in find(old state, terms, today) {
+  claim every problem in find(old state, catalog, today) {
     result.has(problem)
       or (old state.reported_on == today and (old state.reported).has(problem.message()))
   }
 
   claim state.reported_on == today
   claim every message in state.reported {
-    any problem in find(old state, terms, today) { problem.message() == message }
+    any problem in find(old state, catalog, today) { problem.message() == message }
   }
 
-  current = find(state, terms, today)
+  current = find(state, catalog, today)
   if state.reported_on != today { state.reported.clear() }
   unreported = current.filter(problem => not state.reported.has(problem.message()))
   state.reported = Set.of(current.map(problem => problem.message()))

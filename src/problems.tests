@@ -1,10 +1,10 @@
-import ./factory { hear, terms, want }
+import ./factory { hear, usual_catalog, want }
 import ./orders
 
 // Places the day's orders, and returns what's reported after that.
 fn reported(edit state: Books, today: Day) -> List<Text> {
-  _ = orders.place_ready(edit state, terms(), today)
-  take_unreported(edit state, terms(), today).map(problem => problem.message())
+  _ = orders.place_ready(edit state, usual_catalog(), today)
+  take_unreported(edit state, usual_catalog(), today).map(problem => problem.message())
 }
 
 test "a need that's safely held, or that only dips into the safety stock, is no problem" {
@@ -47,8 +47,8 @@ test "a refusal lapses while its part is out of the catalog too" {
   expect reported(edit state, 0) == []
 
   want(edit state, "gear", 3, 400)
-  var wider = terms()
-  wider.parts["gear"] = terms().parts["nut"]
+  var wider = usual_catalog()
+  wider.parts["gear"] = usual_catalog().parts["nut"]
   expect orders.place_ready(edit state, wider, 390).map(order => order.summary())
     == ["ordered: RO-000001 from acme, 1 line for 0.03 (urgent)"]
 }
@@ -76,7 +76,7 @@ test "a line is overdue from the day after it was due" {
 }
 
 test "a job doesn't run out for the other line's spare pieces, which would come later" {
-  var state = Books {}, quick = terms()
+  var state = Books {}, quick = usual_catalog()
   quick.parts["bolt"].sources[1] = catalog.Source { supplier: "brix", pack_price: 1, lead_days: 0 }
   want(edit state, "bolt", 200, 50)
   expect reported(edit state, 44) == []

@@ -18,9 +18,9 @@ fn with_tool(scene: fn()) {
 
 fn today() -> Day { time.date(Clock.now()).day_number() }
 
-fn demand(id: Str, part: Str, quantity: Int, day: Day) -> Text {
+fn demand(id: Str, name: Str, quantity: Int, day: Day) -> Text {
   fields = `"type":"demand","date":"` + "{units.format_day(day)}\",\"quantity\":{quantity}"
-  "\{\"id\":\"{id}\",\"job\":\"{id}\",\"part\":\"{part}\",{fields}}\n"
+  "\{\"id\":\"{id}\",\"job\":\"{id}\",\"part\":\"{name}\",{fields}}\n"
 }
 
 fn order(number: Int) -> Text? { read_file("w/outbox/RO-{number.zero_pad(6)}.json") }

@@ -30,38 +30,38 @@ pub spec fn Share.cents(self) -> Int {
 }
 
 // An order sent tomorrow would miss a short day that one sent today reaches.
-pub spec fn Share.is_last_day(self, part: Stock, terms: Part, today: Day) -> Bool {
-  projected_level(part, today + @source.lead_days, terms, today) + @ahead < terms.safety_stock
+pub spec fn Share.is_last_day(self, stock: Stock, part: Part, today: Day) -> Bool {
+  projected_level(stock, today + @source.lead_days, part, today) + @ahead < part.safety_stock
 }
 
 // The next source gets all that's missing if it's the first, and otherwise only the remainder.
-pub spec fn next_share(part: Stock, terms: Part, today: Day) -> Share? {
-  first = try terms.sources.first()
-  source = try sourcing.source_to_ask(part, terms, today)
-  missing = needs.missing(part, terms, today)
+pub spec fn next_share(stock: Stock, part: Part, today: Day) -> Share? {
+  first = try part.sources.first()
+  source = try sourcing.source_to_ask(stock, part, today)
+  missing = needs.missing(stock, part, today)
   if missing <= 0 { return none }
-  declined = part.unsourced else 0
+  declined = stock.unsourced else 0
   is_split = source.supplier != first.supplier and 0 < declined < missing
   Share { source, pieces: if is_split { declined } else { missing } }
 }
 
 // Whatever is missing beyond that share's rounded line stays with the first source.
-pub spec fn kept_share(part: Stock, terms: Part, today: Day) -> Share? {
-  first = try terms.sources.first()
-  moved = try next_share(part, terms, today)
-  pieces = needs.missing(part, terms, today) - moved.quantity()
+pub spec fn kept_share(stock: Stock, part: Part, today: Day) -> Share? {
+  first = try part.sources.first()
+  moved = try next_share(stock, part, today)
+  pieces = needs.missing(stock, part, today) - moved.quantity()
   if pieces <= 0 { return none }
   ahead = if moved.source.lead_days <= first.lead_days { moved.quantity() } else { 0 }
   Share { source: first, pieces, ahead }
 }
 
 // What a round would buy from one supplier.
-pub spec fn share_for(part: Stock, terms: Part, supplier: Name, today: Day) -> Share? {
-  if next_share(part, terms, today) is some(next) and next.source.supplier == supplier {
+pub spec fn share_for(stock: Stock, part: Part, supplier: Name, today: Day) -> Share? {
+  if next_share(stock, part, today) is some(next) and next.source.supplier == supplier {
     return next
   }
 
-  kept = try kept_share(part, terms, today)
+  kept = try kept_share(stock, part, today)
   if kept.source.supplier == supplier { kept } else { none }
 }
 
@@ -72,32 +72,32 @@ pub spec fn quantity_for(source: Source, pieces: Int) -> Int {
 
 // The supplier whose basket has to leave with `supplier`'s, for this part. That's the remainder's,
 // if the other line would make it smaller, and come too late for a day that's then short.
-pub spec fn taken_along(part: Stock, terms: Part, supplier: Name, today: Day) -> Name? {
-  moved = try next_share(part, terms, today)
-  kept = try kept_share(part, terms, today)
-  left = quantity_for(moved.source, needs.missing(part, terms, today) - kept.quantity())
+pub spec fn taken_along(stock: Stock, part: Part, supplier: Name, today: Day) -> Name? {
+  moved = try next_share(stock, part, today)
+  kept = try kept_share(stock, part, today)
+  left = quantity_for(moved.source, needs.missing(stock, part, today) - kept.quantity())
   is_let_down = left < moved.quantity()
     and any day in today + moved.source.lead_days..today + kept.source.lead_days {
-      projected_level(part, day, terms, today) + left < terms.safety_stock
+      projected_level(stock, day, part, today) + left < part.safety_stock
     }
 
   if kept.source.supplier == supplier and is_let_down { moved.source.supplier } else { none }
 }
 
 // A part that every source has declined is in no basket until its refusals have been reviewed.
-pub spec fn waiting_share(part: Stock, terms: Part, supplier: Name, today: Day) -> Share? {
-  if sourcing.next_source(part, terms) is none {
+pub spec fn waiting_share(stock: Stock, part: Part, supplier: Name, today: Day) -> Share? {
+  if sourcing.next_source(stock, part) is none {
     none
   } else {
-    share_for(part, terms, supplier, today)
+    share_for(stock, part, supplier, today)
   }
 }
 
 // How many of the pieces that are waiting would be in time for `day`, if they were sent today.
-pub spec fn pieces_in_reach(day: Int, part: Stock, terms: Part, today: Day) -> Int {
-  if sourcing.next_source(part, terms) is none { return 0 }
-  pieces_within(day - today, next_share(part, terms, today))
-    + pieces_within(day - today, kept_share(part, terms, today))
+pub spec fn pieces_in_reach(day: Int, stock: Stock, part: Part, today: Day) -> Int {
+  if sourcing.next_source(stock, part) is none { return 0 }
+  pieces_within(day - today, next_share(stock, part, today))
+    + pieces_within(day - today, kept_share(stock, part, today))
 }
 
 pub spec fn pieces_within(days: Int, waiting: Share?) -> Int {

@@ -100,6 +100,6 @@ test "a refusal that an earlier build saved counts for any number, waiting or on
     ],
   ]
   for fields in later_events[each(0..3)] { factory.hear(edit state, "bolt", fields) }
-  expect views.status(state, factory.terms(), 0)
+  expect views.status(state, factory.usual_catalog(), 0)
     .ends_with("no source: 100 of bolt needed by 2027-03-31, declined by brix, acme\n")
 }

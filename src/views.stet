@@ -12,12 +12,12 @@ import ./stock { Stock }
 import ./units { Day, format_cents, format_day }
 
 // Shows the books as the next round will see them, since the catalog may be newer than they are.
-pub fn status(take state: Books, terms: Catalog, today: Day) -> Text {
-  orders.review_declines(edit state, terms, today)
-  collected = baskets.collect(state, terms, today)
+pub fn status(take state: Books, catalog: Catalog, today: Day) -> Text {
+  orders.review_declines(edit state, catalog, today)
+  collected = baskets.collect(state, catalog, today)
   leaving = baskets.leaving(collected, today)
   sections = collected.map(basket => basket_table(basket, leaving.has(basket.supplier), today))
-    + [open_lines_table(state), problem_list(state, terms, today)]
+    + [open_lines_table(state), problem_list(state, catalog, today)]
   shown = sections.filter(section => not section.is_empty())
   if shown.is_empty() { "Nothing is needed or on order.\n" } else { shown.join("\n") }
 }
@@ -50,8 +50,8 @@ fn basket_table(basket: Basket, is_leaving: Bool, today: Day) -> Text {
 
 fn open_lines_table(state: Books) -> Text {
   var rows: List<List<Text>> = [["order", "supplier", "part", "to come", "due", "confirmed"]]
-  for name, part in state.stocks {
-    for line in part.lines {
+  for name, stock in state.stocks {
+    for line in stock.lines {
       confirmed = if line.is_confirmed { "yes" } else { "no" }
       rows.push([
         line.order,
@@ -69,37 +69,37 @@ fn open_lines_table(state: Books) -> Text {
   "On order\n" + unicode.format_table(rows, [:left, :left, :left, :right])
 }
 
-fn problem_list(state: Books, terms: Catalog, today: Day) -> Text {
-  lines = problems.find(state, terms, today).map(problem => "{problem.message()}\n")
+fn problem_list(state: Books, catalog: Catalog, today: Day) -> Text {
+  lines = problems.find(state, catalog, today).map(problem => "{problem.message()}\n")
   if lines.is_empty() { "" } else { "Problems\n" + lines.join("") }
 }
 
 // Has a row for today, which takes in whatever is overdue, and for each later day with a change. A
 // part with a horizon also gets a row for that, and one for its first short day.
-pub fn stock_by_day(part: Stock, terms: Part, today: Day) -> Text {
-  var heading = "{part.on_hand} on the shelf, safety stock {terms.safety_stock}"
+pub fn stock_by_day(stock: Stock, part: Part, today: Day) -> Text {
+  var heading = "{stock.on_hand} on the shelf, safety stock {part.safety_stock}"
   var marked: List<Day> = [today]
-  if terms.horizon(today) is some(horizon) {
-    heading.add(", monthly use {terms.monthly_use}, horizon {format_day(horizon)}")
+  if part.horizon(today) is some(horizon) {
+    heading.add(", monthly use {part.monthly_use}, horizon {format_day(horizon)}")
     marked.push(horizon)
-    short_on = projection.first_day_below(part, terms.safety_stock, today, terms, today)
+    short_on = projection.first_day_below(stock, part.safety_stock, today, part, today)
     if short_on is some(day) { marked.push(day) }
   }
 
-  var changes = projection.expected_changes(part)
+  var changes = projection.expected_changes(stock)
   changes.append(marked.map(day => projection.Change { day, amount: 0 }))
   changes.sort_by_int(change => change.day)
 
-  var rows: List<List<Text>> = [["date", "in", "out", "stock"]], level = part.on_hand, used = 0
+  var rows: List<List<Text>> = [["date", "in", "out", "stock"]], level = stock.on_hand, used = 0
   for same_day in changes.chunks_by(change => max(change.day, today)) {
     day = max(same_day[0].day, today)
-    use = forecast.use_by(day, terms, today) - used
+    use = forecast.use_by(day, part, today) - used
     used += use
     arriving = same_day.sum(change => max(change.amount, 0))
     leaving = same_day.sum(change => max(-change.amount, 0)) + use
     level += arriving - leaving
     var row: List<Text> = [format_day(day), "{arriving}", "{leaving}", "{level}"]
-    if level < terms.safety_stock { row.push("short") }
+    if level < part.safety_stock { row.push("short") }
     rows.push(row)
   }
 

@@ -1,15 +1,17 @@
-import ./factory { hear, terms, want }
+import ./factory { hear, usual_catalog, want }
+import ./stock { Line }
 
 test "the status has baskets, open lines and problems" {
   var state = Books {}
-  expect status(state, terms(), 0) == "Nothing is needed or on order.\n"
+  expect status(state, usual_catalog(), 0) == "Nothing is needed or on order.\n"
 
   hear(edit state, "belt", `"type":"recount","quantity":0`)
-  expect status(state, terms(), 0).starts_with("Basket for brix: 80.00 of 500.00, ready to leave\n")
-  _ = orders.place_ready(edit state, terms(), 0)
+  expect status(state, usual_catalog(), 0)
+    .starts_with("Basket for brix: 80.00 of 500.00, ready to leave\n")
+  _ = orders.place_ready(edit state, usual_catalog(), 0)
   want(edit state, "bolt", 5, 28)
   want(edit state, "nut", 700, 30)
-  expect status(state, terms(), 4) == """
+  expect status(state, usual_catalog(), 4) == """
     Basket for acme: 17.00 of 100.00, leaves by 1970-01-21
     part  quantity   cost  needed on   order by
     bolt        20  10.00  1970-01-29  1970-01-24
@@ -26,11 +28,11 @@ test "the status has baskets, open lines and problems" {
 }
 
 test "the status doesn't go by a refusal that the next round will drop" {
-  var state = Books {}, raised = terms()
+  var state = Books {}, raised = usual_catalog()
   hear(edit state, "belt", `"type":"recount","quantity":0`)
-  _ = orders.place_ready(edit state, terms(), 0)
+  _ = orders.place_ready(edit state, usual_catalog(), 0)
   hear(edit state, "belt", `"type":"refuse","order":"RO-000001"`)
-  _ = orders.place_ready(edit state, terms(), 0)
+  _ = orders.place_ready(edit state, usual_catalog(), 0)
   raised.parts["belt"].safety_stock = 3
   expect status(state, raised, 0).starts_with("Basket for brix: 120.00 of 500.00, ready to leave\n")
 }
@@ -45,7 +47,7 @@ test "a basket that ships free leaves by its next order day, or by its last day 
     (190, 50, 5, "95.00 of 100.00, leaves by 1970-02-15"),
     (190, 50, 11, "95.00 of 100.00, leaves by 1970-02-15"),
   )
-  var state = Books {}, weekly = terms()
+  var state = Books {}, weekly = usual_catalog()
   weekly.suppliers["acme"].order_days = [:mon]
   want(edit state, "bolt", bolts, needed_on)
   expect status(state, weekly, today).lines()[0] == "Basket for acme: {heading}"
@@ -55,15 +57,15 @@ test "a need that's too late is shown on the day that it's needed, or today if t
   var state = Books {}
   want(edit state, "bolt", 20, 21)
   for (today, dates) in [(19, "1970-01-22  1970-01-20"), (22, "1970-01-23  1970-01-23")] {
-    expect status(state, terms(), today).lines()[2] == "bolt        20  10.00  {dates}"
+    expect status(state, usual_catalog(), today).lines()[2] == "bolt        20  10.00  {dates}"
   }
 }
 
 test "a projection starts today, with whatever is overdue" {
-  var part = Stock { on_hand: 10 }
-  part.add_line(stock.Line { order: "RO-1", supplier: "acme", quantity: 20, due: 9 })
-  for (job, day) in [("a", 9), ("b", 1), ("c", 2), ("d", 7)] { part.plan(job, day, 3) }
-  expect stock_by_day(part, Part { safety_stock: 4 }, 4) == """
+  var stock = Stock { on_hand: 10 }
+  stock.add_line(Line { order: "RO-1", supplier: "acme", quantity: 20, due: 9 })
+  for (job, day) in [("a", 9), ("b", 1), ("c", 2), ("d", 7)] { stock.plan(job, day, 3) }
+  expect stock_by_day(stock, Part { safety_stock: 4 }, 4) == """
     10 on the shelf, safety stock 4
     date        in  out  stock
     1970-01-05   0    6      4
@@ -74,9 +76,9 @@ test "a projection starts today, with whatever is overdue" {
 }
 
 test "a horizon is shown even with no use, and no day gets two rows" {
-  var part = Stock { on_hand: 10 }
-  part.plan("a", 7, 11)
-  expect stock_by_day(part, Part { cover_days: 3 }, 4) == """
+  var stock = Stock { on_hand: 10 }
+  stock.plan("a", 7, 11)
+  expect stock_by_day(stock, Part { cover_days: 3 }, 4) == """
     10 on the shelf, safety stock 0, monthly use 0, horizon 1970-01-08
     date        in  out  stock
     1970-01-05   0    0     10

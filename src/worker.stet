@@ -13,7 +13,7 @@ import ./storage { Outgoing, Store }
 import ./units { Day }
 
 pub type Worker {
-  terms: Catalog,
+  catalog: Catalog,
   catalog_file: CatalogFile,
   store: Store,
   seen: Seen,
@@ -33,10 +33,10 @@ pub fn read_catalog(top: Path) -> Catalog { catalog.parse(io.read(catalog_path(t
 // Calls `work` with the folder's only worker.
 pub fn with_worker<E>(top: Path, work: fn(edit Worker) fails E) {
   contents = io.read(catalog_path(top))
-  terms = catalog.parse(contents)
+  parsed = catalog.parse(contents)
   (store, seen) = storage.open(locked.lock(top))
   inbox.prepare(store.top)
-  var worker = Worker { terms, catalog_file: :contents(contents), store, seen }
+  var worker = Worker { catalog: parsed, catalog_file: :contents(contents), store, seen }
   work(edit worker)
 }
 
@@ -46,7 +46,9 @@ pub fn Worker.reload_catalog(edit self) {
   claim succeeds and io.read called
 
   // A good catalog is used, and gets a round.
-  claim every catalog.parse(_) returned parsed { identical(@terms, parsed) and @settled_on is none }
+  claim every catalog.parse(_) returned parsed {
+    identical(@catalog, parsed) and @settled_on is none
+  }
 
   file = CatalogFile.contents(io.read(catalog_path(@store.top.path))) catch e {
     :unreadable(why: "{e}")
@@ -57,7 +59,7 @@ pub fn Worker.reload_catalog(edit self) {
   match file {
     :unreadable(why) => @report(:bad_catalog(why: why))
     :contents(contents) => {
-      @terms = catalog.parse(contents) catch e { return @report(:bad_catalog(why: e.why)) }
+      @catalog = catalog.parse(contents) catch e { return @report(:bad_catalog(why: e.why)) }
       @settled_on = none
     }
   }
@@ -134,7 +136,7 @@ fn Worker.settle(edit self, today: Day) {
 
   // The outbox gets a file for each order that went in the books, and no other.
   claim orders.place_ready.calls.size <= 1 and Store.commit.calls.size <= 1
-  claim before orders.place_ready(_, used, day) { identical(used, old @terms) and day == today }
+  claim before orders.place_ready(_, used, day) { identical(used, old @catalog) and day == today }
   claim before Store.commit(_, records, outgoing) {
     records == old @batch.records
       and last orders.place_ready returned sent
@@ -148,7 +150,7 @@ fn Worker.settle(edit self, today: Day) {
   // are reported with the batch's news.
   claim before orders.place_ready(_, _, _) { problems.asked_again(today: today) returned _ }
   claim before problems.take_unreported(_, used, day) {
-    orders.place_ready returned _ and identical(used, old @terms) and day == today
+    orders.place_ready returned _ and identical(used, old @catalog) and day == today
   }
 
   claim before Store.commit(_, _, outgoing) {
@@ -165,9 +167,9 @@ fn Worker.settle(edit self, today: Day) {
 
   batch = replace(edit @batch, Batch {})
   edit books = @store.books()
-  asked_again = problems.asked_again(books, @terms, today)
-  placed = orders.place_ready(edit books, @terms, today)
-  news = batch.notices + asked_again + problems.take_unreported(edit books, @terms, today)
+  asked_again = problems.asked_again(books, @catalog, today)
+  placed = orders.place_ready(edit books, @catalog, today)
+  news = batch.notices + asked_again + problems.take_unreported(edit books, @catalog, today)
 
   var files = placed.map(order => order_file(order))
   if not news.is_empty() {

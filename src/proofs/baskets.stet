@@ -23,17 +23,17 @@ spec fn has_joined(
   before: List<Item>?,
   after: List<Item>?,
   state: Books,
-  terms: Catalog,
+  catalog: Catalog,
   today: Day,
 ) -> Bool {
-  if waiting_for(state, terms, name, supplier, today) is none { return after == before }
+  if waiting_for(state, catalog, name, supplier, today) is none { return after == before }
   items = after else return false
   item = items.last() else return false
   items == (before else []) + [item]
     and item.part == name
-    and are_needed_from(items, supplier, state, terms, today)
+    and are_needed_from(items, supplier, state, catalog, today)
     and price_of(items)
-      == price_of(before else []) + cents_waiting(state, terms, name, supplier, today)
+      == price_of(before else []) + cents_waiting(state, catalog, name, supplier, today)
 }
 
 proof fn part_joins(
@@ -43,16 +43,16 @@ proof fn part_joins(
   before: Map<Name, List<Item>>,
   after: Map<Name, List<Item>>,
   state: Books,
-  terms: Catalog,
+  catalog: Catalog,
   today: Day,
 ) {
   require are_added(added, before, after)
-  require every item in added { item.part == name and item.is_needed(state, terms, today) }
-  require waiting_for(state, terms, name, supplier, today) is none
+  require every item in added { item.part == name and item.is_needed(state, catalog, today) }
+  require waiting_for(state, catalog, name, supplier, today) is none
     or any item in added { item.source.supplier == supplier }
   require if before.get(supplier) is some(items) {
-    are_needed_from(items, supplier, state, terms, today) and not has_part(items, name)
+    are_needed_from(items, supplier, state, catalog, today) and not has_part(items, name)
   }
 
-  claim has_joined(name, supplier, before.get(supplier), after.get(supplier), state, terms, today)
+  claim has_joined(name, supplier, before.get(supplier), after.get(supplier), state, catalog, today)
 }

@@ -5,13 +5,13 @@ part of orders
 
 import ../needs
 
-spec fn is_reviewed(name: Name, before: Books, after: Books, terms: Catalog, today: Day) -> Bool {
+spec fn is_reviewed(name: Name, before: Books, after: Books, catalog: Catalog, today: Day) -> Bool {
   has_same_shelf_and_demand(name, before, after)
     and has_same_lines(name, before, after)
-    and (order_rules.is_short(name, before, terms, today)
+    and (order_rules.is_short(name, before, catalog, today)
       or order_rules.has_no_refusals(name, after))
-    and if after.stocks.get(name) is some(stock) and terms.parts.get(name) is some(part) {
-      sourcing.next_source(stock, part) == order_rules.source_of(name, before, terms, today)
+    and if after.stocks.get(name) is some(stock) and catalog.parts.get(name) is some(part) {
+      sourcing.next_source(stock, part) == order_rules.source_of(name, before, catalog, today)
         and sourcing.source_to_ask(stock, part, today) == sourcing.next_source(stock, part)
         and sourcing.is_rightly_given_up(stock, part, today)
         and shares.next_share(stock, part, today)
@@ -25,16 +25,16 @@ proof fn review_keeps_share(
   supplier: Name,
   before: Books,
   after: Books,
-  terms: Catalog,
+  catalog: Catalog,
   today: Day,
 ) {
-  require is_reviewed(name, before, after, terms, today)
-  claim baskets.waiting_for(after, terms, name, supplier, today)
-    == share_of(name, supplier, before, terms, today)
-  claim share_of(name, supplier, after, terms, today)
-    == share_of(name, supplier, before, terms, today)
-  claim is_urgent(name, supplier, after, terms, today)
-    == is_urgent(name, supplier, before, terms, today)
+  require is_reviewed(name, before, after, catalog, today)
+  claim baskets.waiting_for(after, catalog, name, supplier, today)
+    == share_of(name, supplier, before, catalog, today)
+  claim share_of(name, supplier, after, catalog, today)
+    == share_of(name, supplier, before, catalog, today)
+  claim is_urgent(name, supplier, after, catalog, today)
+    == is_urgent(name, supplier, before, catalog, today)
 }
 
 proof fn review_keeps_taken_along(
@@ -42,31 +42,31 @@ proof fn review_keeps_taken_along(
   supplier: Name,
   before: Books,
   after: Books,
-  terms: Catalog,
+  catalog: Catalog,
   today: Day,
 ) {
-  require is_reviewed(name, before, after, terms, today)
-  claim order_rules.taken_along(name, supplier, after, terms, today)
-    == order_rules.taken_along(name, supplier, before, terms, today)
-  claim if order_rules.taken_along(name, supplier, before, terms, today) is some(other) {
-    baskets.waiting_for(after, terms, name, supplier, today) is not none
-      and baskets.waiting_for(after, terms, name, other, today) is not none
+  require is_reviewed(name, before, after, catalog, today)
+  claim order_rules.taken_along(name, supplier, after, catalog, today)
+    == order_rules.taken_along(name, supplier, before, catalog, today)
+  claim if order_rules.taken_along(name, supplier, before, catalog, today) is some(other) {
+    baskets.waiting_for(after, catalog, name, supplier, today) is not none
+      and baskets.waiting_for(after, catalog, name, other, today) is not none
   }
 
-  if before.stocks.get(name) is some(earlier) and terms.parts.get(name) is some(part) {
+  if before.stocks.get(name) is some(earlier) and catalog.parts.get(name) is some(part) {
     now = after.stocks[name]
     prove every day: Int { level_on(now, day) == level_on(earlier, day) }
   }
 }
 
 // The baskets have just what's waiting.
-spec fn are_collected(collected: [Basket], state: Books, terms: Catalog, today: Day) -> Bool {
+spec fn are_collected(collected: [Basket], state: Books, catalog: Catalog, today: Day) -> Bool {
   (every i in 0..collected.size, j in 0..i { collected[i].supplier != collected[j].supplier })
     and (every basket in collected {
-      baskets.are_needed_from(basket.items, basket.supplier, state, terms, today)
+      baskets.are_needed_from(basket.items, basket.supplier, state, catalog, today)
     })
     and every name: Name, supplier: Name {
-      if baskets.waiting_for(state, terms, name, supplier, today) is not none {
+      if baskets.waiting_for(state, catalog, name, supplier, today) is not none {
         any basket in collected {
           basket.supplier == supplier and baskets.has_part(basket.items, name)
         }
@@ -74,13 +74,19 @@ spec fn are_collected(collected: [Basket], state: Books, terms: Catalog, today: 
     }
 }
 
-proof fn item_takes_along(item: Item, before: Books, reviewed: Books, terms: Catalog, today: Day) {
-  require is_reviewed(item.part, before, reviewed, terms, today)
-    and item.is_needed(reviewed, terms, today)
+proof fn item_takes_along(
+  item: Item,
+  before: Books,
+  reviewed: Books,
+  catalog: Catalog,
+  today: Day,
+) {
+  require is_reviewed(item.part, before, reviewed, catalog, today)
+    and item.is_needed(reviewed, catalog, today)
   claim item.takes_along
-    == order_rules.taken_along(item.part, item.source.supplier, before, terms, today)
+    == order_rules.taken_along(item.part, item.source.supplier, before, catalog, today)
 
-  review_keeps_taken_along(item.part, item.source.supplier, before, reviewed, terms, today)
+  review_keeps_taken_along(item.part, item.source.supplier, before, reviewed, catalog, today)
 }
 
 // The orders are for just the baskets that are leaving.
@@ -89,7 +95,7 @@ spec fn are_sent(
   collected: [Basket],
   leaving: Set<Name>,
   before: Books,
-  terms: Catalog,
+  catalog: Catalog,
   today: Day,
 ) -> Bool {
   (every basket in collected {
@@ -99,7 +105,7 @@ spec fn are_sent(
       leaving.has(order.supplier) and any basket in collected {
         basket.supplier == order.supplier
           and if basket.has_own_reason(today) {
-            order_rules.has_own_reason(order, before, terms, today)
+            order_rules.has_own_reason(order, before, catalog, today)
           }
       }
     }
@@ -113,21 +119,21 @@ proof fn remainder_is_taken_along(
   leaving: Set<Name>,
   before: Books,
   reviewed: Books,
-  terms: Catalog,
+  catalog: Catalog,
   today: Day,
 ) {
-  require is_reviewed(name, before, reviewed, terms, today)
-    and are_collected(collected, reviewed, terms, today)
-  require are_sent(placed, collected, leaving, before, terms, today)
+  require is_reviewed(name, before, reviewed, catalog, today)
+    and are_collected(collected, reviewed, catalog, today)
+  require are_sent(placed, collected, leaving, before, catalog, today)
   require baskets.has_all_taken_along(leaving, collected)
-  claim leaves_with_other_line(name, supplier, placed, before, terms, today)
+  claim leaves_with_other_line(name, supplier, placed, before, catalog, today)
 
-  review_keeps_taken_along(name, supplier, before, reviewed, terms, today)
+  review_keeps_taken_along(name, supplier, before, reviewed, catalog, today)
   prove every basket in collected, item in basket.items {
     item.part != name
-      or item.takes_along == order_rules.taken_along(name, basket.supplier, before, terms, today)
+      or item.takes_along == order_rules.taken_along(name, basket.supplier, before, catalog, today)
   } by {
-    if item.part == name { item_takes_along(item, before, reviewed, terms, today) }
+    if item.part == name { item_takes_along(item, before, reviewed, catalog, today) }
   }
 }
 
@@ -136,10 +142,10 @@ spec fn leaves_with_other_line(
   supplier: Name,
   placed: [Order],
   before: Books,
-  terms: Catalog,
+  catalog: Catalog,
   today: Day,
 ) -> Bool {
-  other = order_rules.taken_along(name, supplier, before, terms, today) else return true
+  other = order_rules.taken_along(name, supplier, before, catalog, today) else return true
   not has_order_for(supplier, placed) or has_order_for(other, placed)
 }
 
@@ -150,22 +156,22 @@ proof fn order_has_a_reason(
   leaving: Set<Name>,
   before: Books,
   reviewed: Books,
-  terms: Catalog,
+  catalog: Catalog,
   today: Day,
 ) {
-  require every name: Name { is_reviewed(name, before, reviewed, terms, today) }
-  require are_collected(collected, reviewed, terms, today)
-  require are_sent(placed, collected, leaving, before, terms, today)
+  require every name: Name { is_reviewed(name, before, reviewed, catalog, today) }
+  require are_collected(collected, reviewed, catalog, today)
+  require are_sent(placed, collected, leaving, before, catalog, today)
     and any each in placed { identical(each, order) }
   require baskets.go_back_to_own_reasons(leaving.keys(), collected, today)
-  claim order_rules.has_own_reason(order, before, terms, today) or any other in placed {
-    is_taken_along_by(order.supplier, other.supplier, before, terms, today)
+  claim order_rules.has_own_reason(order, before, catalog, today) or any other in placed {
+    is_taken_along_by(order.supplier, other.supplier, before, catalog, today)
   }
 
   prove every basket in collected, item in basket.items {
-    item.takes_along == order_rules.taken_along(item.part, basket.supplier, before, terms, today)
+    item.takes_along == order_rules.taken_along(item.part, basket.supplier, before, catalog, today)
   } by {
-    item_takes_along(item, before, reviewed, terms, today)
+    item_takes_along(item, before, reviewed, catalog, today)
   }
 
   prove leaving.keys().has(order.supplier)
@@ -179,21 +185,21 @@ proof fn day_stays_covered(
   reviewed: Books,
   entered: Books,
   after: Books,
-  terms: Catalog,
+  catalog: Catalog,
   today: Day,
 ) {
-  require is_reviewed(name, before, reviewed, terms, today)
-    and is_reviewed(name, entered, after, terms, today)
-  require has_sent_shares(name, placed, reviewed, entered, terms, today)
+  require is_reviewed(name, before, reviewed, catalog, today)
+    and is_reviewed(name, entered, after, catalog, today)
+  require has_sent_shares(name, placed, reviewed, entered, catalog, today)
   require every supplier: Name {
-    leaves_with_other_line(name, supplier, placed, before, terms, today)
+    leaves_with_other_line(name, supplier, placed, before, catalog, today)
   }
 
-  claim order_rules.is_still_covered(name, day, before, after, terms, today)
+  claim order_rules.is_still_covered(name, day, before, after, catalog, today)
 
-  if reviewed.stocks.get(name) is some(earlier) and terms.parts.get(name) is some(part) {
+  if reviewed.stocks.get(name) is some(earlier) and catalog.parts.get(name) is some(part) {
     if shares.kept_share(earlier, part, today) is some(kept) {
-      review_keeps_taken_along(name, kept.source.supplier, before, reviewed, terms, today)
+      review_keeps_taken_along(name, kept.source.supplier, before, reviewed, catalog, today)
     }
 
     shares.day_stays_covered(
@@ -248,34 +254,37 @@ proof fn order_is_right(
   basket: Basket,
   before: Books,
   reviewed: Books,
-  terms: Catalog,
+  catalog: Catalog,
   today: Day,
 ) {
-  require every name: Name { is_reviewed(name, before, reviewed, terms, today) }
-  require baskets.are_needed_from(basket.items, basket.supplier, reviewed, terms, today)
-  require terms.suppliers.get(basket.supplier) == basket.terms
+  require every name: Name { is_reviewed(name, before, reviewed, catalog, today) }
+  require baskets.are_needed_from(basket.items, basket.supplier, reviewed, catalog, today)
+  require catalog.suppliers.get(basket.supplier) == basket.terms
   require order.is_for(basket, today)
   require (order.reason == :free_shipping)
     == (baskets.price_of(basket.items) >= basket.terms.free_shipping.units)
-  claim every line in order.lines { is_line_right(line, order.supplier, before, terms, today) }
-  claim order_rules.is_rightly_sent(order, before, terms, today)
-  claim if basket.has_own_reason(today) { order_rules.has_own_reason(order, before, terms, today) }
+  claim every line in order.lines { is_line_right(line, order.supplier, before, catalog, today) }
+  claim order_rules.is_rightly_sent(order, before, catalog, today)
+  claim if basket.has_own_reason(today) {
+    order_rules.has_own_reason(order, before, catalog, today)
+  }
 
   prove every item in basket.items {
-    share_of(item.part, order.supplier, before, terms, today) is some(share)
+    share_of(item.part, order.supplier, before, catalog, today) is some(share)
       and item.source == share.source
       and item.need.quantity == share.quantity()
-      and (item.need.send_by <= today) == is_urgent(item.part, order.supplier, before, terms, today)
+      and (item.need.send_by <= today)
+        == is_urgent(item.part, order.supplier, before, catalog, today)
   } by {
-    review_keeps_share(item.part, order.supplier, before, reviewed, terms, today)
+    review_keeps_share(item.part, order.supplier, before, reviewed, catalog, today)
   }
 
   prove every i, line in order.lines {
-    order_rules.cents_for(line, order.supplier, before, terms, today)
+    order_rules.cents_for(line, order.supplier, before, catalog, today)
       == basket.items[i].cost_in_cents()
   }
 
-  prove order.lines.map(line => order_rules.cents_for(line, order.supplier, before, terms, today))
+  prove order.lines.map(line => order_rules.cents_for(line, order.supplier, before, catalog, today))
     == basket.items.map(item => exact_cost(item))
 }
 
@@ -283,58 +292,58 @@ proof fn right_line_moves_only_cut(
   line: OrderLine,
   supplier: Name,
   before: Books,
-  terms: Catalog,
+  catalog: Catalog,
   today: Day,
 ) {
-  require is_line_right(line, supplier, before, terms, today)
-  claim order_rules.moves_only_cut(line, supplier, before, terms)
+  require is_line_right(line, supplier, before, catalog, today)
+  claim order_rules.moves_only_cut(line, supplier, before, catalog)
 }
 
 proof fn right_line_is_within_horizon(
   line: OrderLine,
   supplier: Name,
   before: Books,
-  terms: Catalog,
+  catalog: Catalog,
   today: Day,
 ) {
-  require is_line_right(line, supplier, before, terms, today)
-  claim order_rules.is_within_horizon(line, supplier, before, terms, today)
+  require is_line_right(line, supplier, before, catalog, today)
+  claim order_rules.is_within_horizon(line, supplier, before, catalog, today)
 
-  needs.is_needed_by_horizon(before.stocks[line.part], terms.parts[line.part], today)
+  needs.is_needed_by_horizon(before.stocks[line.part], catalog.parts[line.part], today)
 }
 
-proof fn held_part_is_stocked(name: Name, after: Books, terms: Catalog, today: Day) {
-  require every supplier: Name { is_rightly_held(name, supplier, after, terms, today) }
-  claim order_rules.is_stocked_in_time(name, after, terms, today)
+proof fn held_part_is_stocked(name: Name, after: Books, catalog: Catalog, today: Day) {
+  require every supplier: Name { is_rightly_held(name, supplier, after, catalog, today) }
+  claim order_rules.is_stocked_in_time(name, after, catalog, today)
 
   if after.stocks.get(name) is some(stock)
-      and terms.parts.get(name) is some(part)
+      and catalog.parts.get(name) is some(part)
       and part.sources.first() is some(first) {
-    prove is_rightly_held(name, first.supplier, after, terms, today)
+    prove is_rightly_held(name, first.supplier, after, catalog, today)
     needs.horizon_only_puts_off(stock, part, today)
   }
 }
 
-proof fn held_part_is_not_empty(name: Name, after: Books, terms: Catalog, today: Day) {
-  require every supplier: Name { is_rightly_held(name, supplier, after, terms, today) }
-  claim order_rules.is_not_left_empty(name, after, terms, today)
+proof fn held_part_is_not_empty(name: Name, after: Books, catalog: Catalog, today: Day) {
+  require every supplier: Name { is_rightly_held(name, supplier, after, catalog, today) }
+  claim order_rules.is_not_left_empty(name, after, catalog, today)
 
   if after.stocks.get(name) is some(stock)
-      and terms.parts.get(name) is some(part)
+      and catalog.parts.get(name) is some(part)
       and sourcing.next_source(stock, part) is some(next) {
-    prove is_rightly_held(name, next.supplier, after, terms, today)
+    prove is_rightly_held(name, next.supplier, after, catalog, today)
   }
 }
 
-spec fn are_right_so_far(placed: [Order], before: Books, terms: Catalog, today: Day) -> Bool {
+spec fn are_right_so_far(placed: [Order], before: Books, catalog: Catalog, today: Day) -> Bool {
   (every i in 0..placed.size, j in 0..i { placed[i].supplier != placed[j].supplier })
     and (every i, order in placed {
       books.is_order_number(order.order, before.orders_placed + i + 1)
-        and order_rules.is_rightly_sent(order, before, terms, today)
+        and order_rules.is_rightly_sent(order, before, catalog, today)
         and order_rules.has_no_part_twice(order)
     })
     and every order in placed, line in order.lines {
-      is_line_right(line, order.supplier, before, terms, today)
+      is_line_right(line, order.supplier, before, catalog, today)
     }
 }
 
@@ -376,12 +385,12 @@ spec fn has_sent_shares(
   placed: [Order],
   reviewed: Books,
   entered: Books,
-  terms: Catalog,
+  catalog: Catalog,
   today: Day,
 ) -> Bool {
   earlier = reviewed.stocks.get(name) else return not entered.stocks.has(name)
   now = entered.stocks.get(name) else return false
-  part = terms.parts.get(name) else return true
+  part = catalog.parts.get(name) else return true
   is_next_sent = is_sent(shares.next_share(earlier, part, today), placed)
   is_kept_sent = is_sent(shares.kept_share(earlier, part, today), placed)
   shares.has_gained(earlier, now, part, today, is_next_sent, is_kept_sent)
@@ -395,24 +404,24 @@ proof fn one_more_is_sent(
   reviewed: Books,
   so_far: Books,
   entered: Books,
-  terms: Catalog,
+  catalog: Catalog,
   today: Day,
 ) {
-  require has_sent_shares(name, placed, reviewed, so_far, terms, today)
+  require has_sent_shares(name, placed, reviewed, so_far, catalog, today)
   require sent.is_entered(so_far, entered) and sent.is_for(basket, today)
   require not has_order_for(sent.supplier, placed) and sent.order.starts_with("RO-")
-  require baskets.are_needed_from(basket.items, basket.supplier, reviewed, terms, today)
-  require share_of(name, basket.supplier, reviewed, terms, today) is none
+  require baskets.are_needed_from(basket.items, basket.supplier, reviewed, catalog, today)
+  require share_of(name, basket.supplier, reviewed, catalog, today) is none
     or baskets.has_part(basket.items, name)
-  claim has_sent_shares(name, placed + [sent], reviewed, entered, terms, today)
+  claim has_sent_shares(name, placed + [sent], reviewed, entered, catalog, today)
 
   prove has_same_shelf_and_demand(name, so_far, entered)
 
   if basket.items.find_where(item => item.part == name) is some(at) {
     prove is_entered(sent.lines[at], sent.order, sent.supplier, so_far, entered)
-    prove basket.items[at].is_needed(reviewed, terms, today)
+    prove basket.items[at].is_needed(reviewed, catalog, today)
     earlier = reviewed.stocks[name]
-    part = terms.parts[name]
+    part = catalog.parts[name]
     shares.gains_one_more(
       earlier,
       so_far.stocks[name],
@@ -434,12 +443,12 @@ spec fn is_left_of_share(
   placed: [Order],
   before: Books,
   after: Books,
-  terms: Catalog,
+  catalog: Catalog,
   today: Day,
 ) -> Bool {
-  left = baskets.waiting_for(after, terms, name, supplier, today) else return true
+  left = baskets.waiting_for(after, catalog, name, supplier, today) else return true
   not has_order_for(supplier, placed)
-    and share_of(name, supplier, before, terms, today) is some(share)
+    and share_of(name, supplier, before, catalog, today) is some(share)
     and left.source == share.source
     and left.pieces <= share.pieces
 }
@@ -452,22 +461,22 @@ proof fn share_only_shrinks(
   reviewed: Books,
   entered: Books,
   after: Books,
-  terms: Catalog,
+  catalog: Catalog,
   today: Day,
 ) {
-  require is_reviewed(name, before, reviewed, terms, today)
-    and is_reviewed(name, entered, after, terms, today)
-  require has_sent_shares(name, placed, reviewed, entered, terms, today)
-  claim is_left_of_share(name, supplier, placed, before, after, terms, today)
-  claim baskets.cents_waiting(after, terms, name, supplier, today)
-    <= baskets.cents_waiting(reviewed, terms, name, supplier, today)
-  claim if is_urgent(name, supplier, after, terms, today) {
-    is_urgent(name, supplier, reviewed, terms, today)
+  require is_reviewed(name, before, reviewed, catalog, today)
+    and is_reviewed(name, entered, after, catalog, today)
+  require has_sent_shares(name, placed, reviewed, entered, catalog, today)
+  claim is_left_of_share(name, supplier, placed, before, after, catalog, today)
+  claim baskets.cents_waiting(after, catalog, name, supplier, today)
+    <= baskets.cents_waiting(reviewed, catalog, name, supplier, today)
+  claim if is_urgent(name, supplier, after, catalog, today) {
+    is_urgent(name, supplier, reviewed, catalog, today)
   }
 
-  review_keeps_share(name, supplier, before, reviewed, terms, today)
-  review_keeps_share(name, supplier, entered, after, terms, today)
-  if reviewed.stocks.get(name) is some(earlier) and terms.parts.get(name) is some(part) {
+  review_keeps_share(name, supplier, before, reviewed, catalog, today)
+  review_keeps_share(name, supplier, entered, after, catalog, today)
+  if reviewed.stocks.get(name) is some(earlier) and catalog.parts.get(name) is some(part) {
     shares.less_is_left(
       earlier,
       entered.stocks[name],
@@ -487,13 +496,13 @@ proof fn source_is_kept(
   reviewed: Books,
   entered: Books,
   after: Books,
-  terms: Catalog,
+  catalog: Catalog,
   today: Day,
 ) {
-  require is_reviewed(name, before, reviewed, terms, today)
-    and is_reviewed(name, entered, after, terms, today)
-  require has_sent_shares(name, placed, reviewed, entered, terms, today)
-  claim order_rules.keeps_its_source(name, placed, before, after, terms, today)
+  require is_reviewed(name, before, reviewed, catalog, today)
+    and is_reviewed(name, entered, after, catalog, today)
+  require has_sent_shares(name, placed, reviewed, entered, catalog, today)
+  claim order_rules.keeps_its_source(name, placed, before, after, catalog, today)
 }
 
 // Ordering only takes pieces out of the baskets, so it can't make another basket ship free.
@@ -504,29 +513,29 @@ proof fn rest_is_still_held(
   reviewed: Books,
   entered: Books,
   after: Books,
-  terms: Catalog,
+  catalog: Catalog,
   today: Day,
 ) {
-  require every name: Name { is_reviewed(name, before, reviewed, terms, today) }
-  require every name: Name { is_reviewed(name, entered, after, terms, today) }
+  require every name: Name { is_reviewed(name, before, reviewed, catalog, today) }
+  require every name: Name { is_reviewed(name, entered, after, catalog, today) }
   require every name: Name {
-    has_sent_shares(name, placed, reviewed, entered, terms, today)
+    has_sent_shares(name, placed, reviewed, entered, catalog, today)
   }
 
   require has_order_for(supplier, placed)
-    or every name: Name { is_rightly_held(name, supplier, reviewed, terms, today) }
-  claim every name: Name { is_rightly_held(name, supplier, after, terms, today) }
+    or every name: Name { is_rightly_held(name, supplier, reviewed, catalog, today) }
+  claim every name: Name { is_rightly_held(name, supplier, after, catalog, today) }
 
   prove every name: Name {
-    baskets.cents_waiting(after, terms, name, supplier, today)
-      <= baskets.cents_waiting(reviewed, terms, name, supplier, today)
+    baskets.cents_waiting(after, catalog, name, supplier, today)
+      <= baskets.cents_waiting(reviewed, catalog, name, supplier, today)
   } by {
-    share_only_shrinks(name, supplier, placed, before, reviewed, entered, after, terms, today)
+    share_only_shrinks(name, supplier, placed, before, reviewed, entered, after, catalog, today)
   }
 
-  prove baskets.total_waiting(after, terms, supplier, today)
-    <= baskets.total_waiting(reviewed, terms, supplier, today)
-  prove every name: Name { is_rightly_held(name, supplier, after, terms, today) } by {
-    review_keeps_share(name, supplier, before, reviewed, terms, today)
+  prove baskets.total_waiting(after, catalog, supplier, today)
+    <= baskets.total_waiting(reviewed, catalog, supplier, today)
+  prove every name: Name { is_rightly_held(name, supplier, after, catalog, today) } by {
+    review_keeps_share(name, supplier, before, reviewed, catalog, today)
   }
 }

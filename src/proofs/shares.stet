@@ -13,22 +13,22 @@ spec fn is_from(share: Share?, supplier: Name) -> Bool {
 pub spec fn has_gained(
   before: Stock,
   after: Stock,
-  terms: Part,
+  part: Part,
   today: Day,
   is_next_sent: Bool,
   is_kept_sent: Bool,
 ) -> Bool {
-  next = next_share(before, terms, today) else return identical(after, before)
+  next = next_share(before, part, today) else return identical(after, before)
   moved = quantity_if(is_next_sent, next)
-  kept = quantity_if(is_kept_sent, kept_share(before, terms, today))
-  needs.missing(after, terms, today) == needs.missing(before, terms, today) - moved - kept
+  kept = quantity_if(is_kept_sent, kept_share(before, part, today))
+  needs.missing(after, part, today) == needs.missing(before, part, today) - moved - kept
     and (every day: Int {
       level_on(after, day)
         >= level_on(before, day)
           + pieces_within(day - today, if is_next_sent { next } else { none })
           + pieces_within(
             day - today,
-            if is_kept_sent { kept_share(before, terms, today) } else { none },
+            if is_kept_sent { kept_share(before, part, today) } else { none },
           )
     })
     and if is_next_sent {
@@ -39,14 +39,14 @@ pub spec fn has_gained(
 }
 
 // Only a supplier that has declined is left with a share beside the next one.
-pub proof fn shares_differ(part: Stock, terms: Part, today: Day) {
-  claim if kept_share(part, terms, today) is some(kept) {
-    part.declined_by.has(kept.source.supplier)
-      and next_share(part, terms, today) is some(next)
+pub proof fn shares_differ(stock: Stock, part: Part, today: Day) {
+  claim if kept_share(stock, part, today) is some(kept) {
+    stock.declined_by.has(kept.source.supplier)
+      and next_share(stock, part, today) is some(next)
       and next.source.supplier != kept.source.supplier
-      and (sourcing.fallback(part, terms, today) is not none
-        or not part.declined_by.has(next.source.supplier))
-      and next.pieces == (part.unsourced else 0)
+      and (sourcing.fallback(stock, part, today) is not none
+        or not stock.declined_by.has(next.source.supplier))
+      and next.pieces == (stock.unsourced else 0)
   }
 }
 
@@ -54,18 +54,18 @@ pub proof fn gains_one_more(
   before: Stock,
   so_far: Stock,
   after: Stock,
-  terms: Part,
+  part: Part,
   today: Day,
   is_next_sent: Bool,
   is_kept_sent: Bool,
   supplier: Name,
 ) {
-  require has_gained(before, so_far, terms, today, is_next_sent, is_kept_sent)
-  require not (is_next_sent and is_from(next_share(before, terms, today), supplier))
-  require not (is_kept_sent and is_from(kept_share(before, terms, today), supplier))
+  require has_gained(before, so_far, part, today, is_next_sent, is_kept_sent)
+  require not (is_next_sent and is_from(next_share(before, part, today), supplier))
+  require not (is_kept_sent and is_from(kept_share(before, part, today), supplier))
   require after.on_hand == so_far.on_hand and identical(after.demands, so_far.demands)
   require order_rules.are_refusals_with_remainder(so_far, after)
-  require waiting_share(before, terms, supplier, today) is some(share)
+  require waiting_share(before, part, supplier, today) is some(share)
     and after.lines.last() is some(line)
     and identical(after.lines, so_far.lines + [line])
     and line.order.starts_with("RO-")
@@ -76,15 +76,15 @@ pub proof fn gains_one_more(
   claim has_gained(
     before,
     after,
-    terms,
+    part,
     today,
-    is_next_sent or is_from(next_share(before, terms, today), supplier),
-    is_kept_sent or is_from(kept_share(before, terms, today), supplier),
+    is_next_sent or is_from(next_share(before, part, today), supplier),
+    is_kept_sent or is_from(kept_share(before, part, today), supplier),
   )
 
-  shares_differ(before, terms, today)
+  shares_differ(before, part, today)
   line = after.lines[after.lines.size - 1]
-  needs.own_line_counts(so_far, after, line, terms, today)
+  needs.own_line_counts(so_far, after, line, part, today)
   prove every day: Int {
     level_on(after, day) == level_on(so_far, day) + if line.due <= day { line.quantity } else { 0 }
   }
@@ -99,27 +99,27 @@ proof fn fewer_cost_less(fewer: Share, more: Share) {
 pub proof fn less_is_left(
   before: Stock,
   after: Stock,
-  terms: Part,
+  part: Part,
   today: Day,
   is_next_sent: Bool,
   is_kept_sent: Bool,
   supplier: Name,
 ) {
-  require sourcing.fallback(before, terms, today) is none
-  require has_gained(before, after, terms, today, is_next_sent, is_kept_sent)
-  claim if share_for(after, terms, supplier, today) is some(left) {
-    not (is_next_sent and is_from(next_share(before, terms, today), supplier))
-      and not (is_kept_sent and is_from(kept_share(before, terms, today), supplier))
-      and share_for(before, terms, supplier, today) is some(share)
+  require sourcing.fallback(before, part, today) is none
+  require has_gained(before, after, part, today, is_next_sent, is_kept_sent)
+  claim if share_for(after, part, supplier, today) is some(left) {
+    not (is_next_sent and is_from(next_share(before, part, today), supplier))
+      and not (is_kept_sent and is_from(kept_share(before, part, today), supplier))
+      and share_for(before, part, supplier, today) is some(share)
       and left.source == share.source
       and left.pieces <= share.pieces
       and left.cents() <= share.cents()
-      and if left.is_last_day(after, terms, today) { share.is_last_day(before, terms, today) }
+      and if left.is_last_day(after, part, today) { share.is_last_day(before, part, today) }
   }
 
-  shares_differ(before, terms, today)
-  if share_for(after, terms, supplier, today) is some(left)
-      and share_for(before, terms, supplier, today) is some(share) {
+  shares_differ(before, part, today)
+  if share_for(after, part, supplier, today) is some(left)
+      and share_for(before, part, supplier, today) is some(share) {
     fewer_cost_less(left, share)
   }
 }
@@ -128,23 +128,23 @@ pub proof fn less_is_left(
 pub proof fn day_stays_covered(
   before: Stock,
   after: Stock,
-  terms: Part,
+  part: Part,
   today: Day,
   is_next_sent: Bool,
   is_kept_sent: Bool,
   day: Int,
 ) {
-  require sourcing.fallback(before, terms, today) is none
-  require has_gained(before, after, terms, today, is_next_sent, is_kept_sent)
-  require if is_kept_sent and not is_next_sent and kept_share(before, terms, today) is some(kept) {
-    taken_along(before, terms, kept.source.supplier, today) is none
+  require sourcing.fallback(before, part, today) is none
+  require has_gained(before, after, part, today, is_next_sent, is_kept_sent)
+  require if is_kept_sent and not is_next_sent and kept_share(before, part, today) is some(kept) {
+    taken_along(before, part, kept.source.supplier, today) is none
   }
 
-  claim projected_level(after, day, terms, today)
-      + pieces_within(day - today, next_share(after, terms, today))
+  claim projected_level(after, day, part, today)
+      + pieces_within(day - today, next_share(after, part, today))
     >= min(
-      projected_level(before, day, terms, today)
-        + pieces_within(day - today, next_share(before, terms, today)),
-      terms.safety_stock,
+      projected_level(before, day, part, today)
+        + pieces_within(day - today, next_share(before, part, today)),
+      part.safety_stock,
     )
 }
