@@ -96,8 +96,8 @@ pub fn items_for(name: Name, stock: Stock, part: Part, today: Day) -> List<Item>
       == level_on(stock, day) + if need.short_on <= day { quantity } else { 0 }
   }
 
-  rest = needs.find(expected, part, first, today) else return [remainder]
-  var other = Item { part: name, source: first, need: rest }
+  other_need = needs.find(expected, part, first, today) else return [remainder]
+  var other = Item { part: name, source: first, need: other_need }
   if would_let_down(other, remainder, stock, part, today) { other.takes_along = source.supplier }
 
   // The prover can do without this step, but takes much longer.
@@ -168,8 +168,8 @@ pub spec fn Basket.takes_along(self, supplier: Name) -> Bool {
 }
 
 pub spec fn has_all_taken_along(suppliers: Set<Name>, baskets: [Basket]) -> Bool {
-  every basket in baskets, other: Name {
-    if suppliers.has(basket.supplier) and basket.takes_along(other) { suppliers.has(other) }
+  every basket in baskets, follower: Name {
+    if suppliers.has(basket.supplier) and basket.takes_along(follower) { suppliers.has(follower) }
   }
 }
 
@@ -207,20 +207,20 @@ pub fn leaving(baskets: [Basket], today: Day) -> Set<Name> {
 
 // A supplier whose basket takes no other along has no entry.
 fn taken_along_by_supplier(baskets: [Basket]) -> Map<Name, List<Name>> {
-  claim every supplier: Name, other: Name {
-    (result.get(supplier) else []).has(other)
-      == any basket in baskets { basket.supplier == supplier and basket.takes_along(other) }
+  claim every supplier: Name, follower: Name {
+    (result.get(supplier) else []).has(follower)
+      == any basket in baskets { basket.supplier == supplier and basket.takes_along(follower) }
   }
 
   var found = Map<Name, List<Name>>()
   for at, basket in baskets {
-    invariant every supplier: Name, other: Name {
-      (found.get(supplier) else []).has(other)
-        == any each in baskets[..at] { each.supplier == supplier and each.takes_along(other) }
+    invariant every supplier: Name, follower: Name {
+      (found.get(supplier) else []).has(follower)
+        == any each in baskets[..at] { each.supplier == supplier and each.takes_along(follower) }
     }
 
-    others = basket.items.filter_map(item => item.takes_along)
-    if not others.is_empty() { found.get_or_insert(basket.supplier, []).append(others) }
+    followers = basket.items.filter_map(item => item.takes_along)
+    if not followers.is_empty() { found.get_or_insert(basket.supplier, []).append(followers) }
   }
 
   found

@@ -69,9 +69,9 @@ pub fn Books.apply(edit self, event: Event) -> Notice? {
   // Purchasing hears of every piece that's declined, and its supplier is marked.
   claim if outcomes.cut_by(action, earlier) is some((line, pieces)) {
     succeeds
-      and result is some(:declined(name, order, supplier, remainder))
+      and result is some(:declined(name, order, supplier, declined))
       and (name, order, supplier) == (event.part, line.order, line.supplier)
-      and remainder == pieces
+      and declined == pieces
       and @stock_for(event).declined_by.has(supplier)
   }
 
@@ -175,6 +175,6 @@ fn Books.answer(
 
   stock.confirm(at, due.map(date => date.day_number()) else line.due)
   if promised == line.quantity { return none }
-  remainder = stock.reduce(at, promised)
-  :declined(part: name, order: order, supplier: line.supplier, remainder: remainder)
+  pieces = stock.reduce(at, promised)
+  :declined(part: name, order: order, supplier: line.supplier, pieces: pieces)
 }

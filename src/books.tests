@@ -22,8 +22,8 @@ fn with_open_line() -> Books {
 
 fn Books.outstanding(self) -> List<Int> { @bolts().lines.map(line => line.outstanding()) }
 
-fn declined(remainder: Int) -> Notice {
-  :declined(part: "bolt", order: "RO-1", supplier: "acme", remainder: remainder)
+fn declined(pieces: Int) -> Notice {
+  :declined(part: "bolt", order: "RO-1", supplier: "acme", pieces: pieces)
 }
 
 test "a line is delivered in parts, and anything extra is shelved too" {

@@ -127,10 +127,10 @@ pub fn Part.horizon(self, today: Day) -> Day? {
   claim (result is none) == (@cover_days is none)
   claim if @cover_days is some(cover_days) {
     lead_days = if @sources.is_empty() { 0 } else { @sources[0].lead_days }
-    result is some(day) and day == min(today + lead_days + cover_days, units.last_day)
+    result is some(day) and day == min(today + lead_days + cover_days, units.end_of_calendar)
   }
 
-  min(@first_arrival(today) + try @cover_days, units.last_day)
+  min(@first_arrival(today) + try @cover_days, units.end_of_calendar)
 }
 
 // Returns how many pieces to order, to get at least `missing` of them.

@@ -50,7 +50,7 @@ test "the catalog's cover serves a part that has none of its own" {
 
 test "a horizon has no lead time without a source, and ends with the calendar" {
   expect Part { cover_days: 30 }.horizon(100) == 130
-  expect Part { cover_days: 30 }.horizon(units.last_day - 1) == units.last_day
+  expect Part { cover_days: 30 }.horizon(units.end_of_calendar - 1) == units.end_of_calendar
 }
 
 test "steady use needs days of cover, and both are whole numbers in their ranges" {

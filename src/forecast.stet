@@ -28,7 +28,7 @@ pub fn use_by(day: Int, part: Part, today: Day) -> Int {
 }
 
 // Returns the use up to the horizon.
-pub fn total_use(part: Part, today: Day) -> Int { use_by(units.last_day, part, today) }
+pub fn total_use(part: Part, today: Day) -> Int { use_by(units.end_of_calendar, part, today) }
 
 // Returns the first day, from `start` on, by which more than `spare` pieces have gone.
 pub fn first_day_over(spare: Int, start: Day, part: Part, today: Day) -> Day? {

@@ -345,7 +345,7 @@ fn World.apply_to_line(edit self, at: Int, step: Step) {
 const end_of_time = 1_000_000
 
 // A line that would be ordered, if its basket left today.
-data Wish { part: Text, source: Source, packs: Int, comes_on: Int, takes_refusals: Bool }
+data Wish { part: Text, source: Source, packs: Int, comes_on: Int, is_remainder: Bool }
 
 fn Wish.pieces(self) -> Int { @packs * @source.pack }
 
@@ -380,14 +380,14 @@ fn World.wishes_for(self, name: Str, part: Part) -> List<Wish> {
   floor = part.safety_stock
   missing = @missing(name)
   if not @shelf.has(name) or missing <= 0 { return [] }
-  next = copy (@untried(name, part.sources).first() else return [])
+  source = copy (@untried(name, part.sources).first() else return [])
   first = part.sources[0]
   remainder = Wish {
     part: name,
-    source: next,
-    packs: fewest_packs(next, if next == first { missing } else { @refused[name] }),
-    comes_on: @days_below(name, floor, @today + next.lead_days)[0],
-    takes_refusals: true,
+    source,
+    packs: fewest_packs(source, if source == first { missing } else { @refused[name] }),
+    comes_on: @days_below(name, floor, @today + source.lead_days)[0],
+    is_remainder: true,
   }
 
   if remainder.pieces() >= missing { return [remainder] }
@@ -396,7 +396,7 @@ fn World.wishes_for(self, name: Str, part: Part) -> List<Wish> {
     source: first,
     packs: fewest_packs(first, missing - remainder.pieces()),
     comes_on: @days_below(name, floor, @today + first.lead_days, [remainder])[0],
-    takes_refusals: false,
+    is_remainder: false,
   }
 
   [remainder, other]
@@ -425,7 +425,7 @@ fn World.send(edit self, supplier: Str, basket: [Wish], ships_free: Bool) -> Ord
     total = wish.pieces()
     due = @today + wish.source.lead_days
     var tried = List<Cut>()
-    if wish.takes_refusals {
+    if wish.is_remainder {
       tried = @tried.get(name) else []
       @forget_refusals(name)
       @cut_since_ordered.swap_remove(name)
@@ -591,7 +591,7 @@ fn World.check_waiting(self, status: Str, wishes: [Wish], leaving: Set<Name>) {
 
 // Goes back through the short days before the line would come. The other line counts its remainder.
 fn World.needed_on(self, wish: Wish, wishes: [Wish]) -> Int {
-  remainder = wishes.filter(each => each.part == wish.part and each.takes_refusals and each != wish)
+  remainder = wishes.filter(each => each.part == wish.part and each.is_remainder and each != wish)
   var day = wish.comes_on
   while day > @today
       and @stock_with(remainder, wish.part, day - 1) < @catalog.parts[wish.part].safety_stock {
@@ -650,9 +650,9 @@ fn World.suppliers_to_order_from(self, wishes: [Wish]) -> Set<Name> {
   var leaving = Set<Name>()
   for _ in 0..@catalog.suppliers.size {
     for wish in wishes {
-      is_taken_along = wish.takes_refusals and wishes.any(other => {
+      is_taken_along = wish.is_remainder and wishes.any(other => {
         other.part == wish.part
-          and not other.takes_refusals
+          and not other.is_remainder
           and leaving.has(other.source.supplier)
           and @is_let_down(wish, other)
       })

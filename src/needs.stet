@@ -74,7 +74,7 @@ pub proof fn is_needed_by_horizon(stock: Stock, part: Part, today: Day) {
 // A horizon never hides a day whose last chance is today, unless a line is due after that day.
 pub proof fn horizon_only_puts_off(stock: Stock, part: Part, today: Day) {
   spec day = part.first_arrival(today)
-  claim if day <= units.last_day and every line in stock.lines { line.due <= day } {
+  claim if day <= units.end_of_calendar and every line in stock.lines { line.due <= day } {
     missing(stock, part, today) >= part.safety_stock - projected_level(stock, day, part, today)
   }
 }

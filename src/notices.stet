@@ -6,7 +6,7 @@ pub type Notice =
   | rejected(origin: Text, why: Text, line: Text)
   | unreadable(file: Text)
   | bad_catalog(why: Text)
-  | declined(part: Name, order: Name, supplier: Name, remainder: Int)
+  | declined(part: Name, order: Name, supplier: Name, pieces: Int)
   | unexpected_delivery(part: Name, order: Name, quantity: Int)
   | unmatched_delivery(part: Name, quantity: Int, orders: List<Name>)
   | unsourced(part: Name, quantity: Int, short_on: Day, asked: List<Name>)
@@ -21,8 +21,8 @@ fn Notice.wording(self) -> Text {
     :rejected(origin, why, line) => "rejected: {origin}: {why}: {line}"
     :unreadable(file) => "unreadable: {file} was skipped, since permission was denied"
     :bad_catalog(why) => "catalog: the earlier one is still in use: {why}"
-    :declined(name, order, supplier, remainder) =>
-      "declined: {supplier} won't deliver {remainder} of {name} on {order}"
+    :declined(name, order, supplier, pieces) =>
+      "declined: {supplier} won't deliver {pieces} of {name} on {order}"
     :unexpected_delivery(name, order, quantity) =>
       "unexpected: {quantity} of {name} were shelved, but {order} has no open line for them"
     :unmatched_delivery(name, quantity, orders) => {

@@ -131,15 +131,17 @@ pub spec fn has_own_reason(order: Order, before: Books, catalog: Catalog, today:
     or any line in order.lines { is_urgent(line.part, order.supplier, before, catalog, today) }
 }
 
-// A remainder that's waiting for `supplier` has to leave if the basket for `other` does.
+// A remainder that's waiting for `supplier` has to leave if the basket for `leader` does.
 pub spec fn is_taken_along_by(
   supplier: Name,
-  other: Name,
+  leader: Name,
   before: Books,
   catalog: Catalog,
   today: Day,
 ) -> Bool {
-  any name: Name { taken_along(name, other, before, catalog, today) == supplier }
+  any name: Name {
+    taken_along(name, leader, before, catalog, today) == supplier
+  }
 }
 
 // The open line says what the supplier was sent.
@@ -209,12 +211,12 @@ pub spec fn keeps_its_source(
 ) -> Bool {
   stock = after.stocks.get(name) else return true
   part = catalog.parts.get(name) else return true
-  next = sourcing.next_source(stock, part)
-  source = source_of(name, before, catalog, today) else return next is none
+  source_after = sourcing.next_source(stock, part)
+  source = source_of(name, before, catalog, today) else return source_after is none
   if is_short(name, after, catalog, today) and not has_order_for(source.supplier, placed) {
-    next == source
+    source_after == source
   } else {
-    next == part.sources.first()
+    source_after == part.sources.first()
   }
 }
 
@@ -231,7 +233,7 @@ pub spec fn is_still_covered(
   earlier = before.stocks.get(name) else return true
   part = catalog.parts.get(name) else return true
   now = after.stocks.get(name) else return false
-  remainder = shares.pieces_within(day - today, shares.next_share(earlier, part, today))
+  remainder = shares.pieces_within(day - today, shares.remainder_share(earlier, part, today))
   projected_level(now, day, part, today) + shares.pieces_in_reach(day, now, part, today)
     >= min(projected_level(earlier, day, part, today) + remainder, part.safety_stock)
 }
@@ -244,7 +246,7 @@ pub spec fn is_stocked_in_time(name: Name, after: Books, catalog: Catalog, today
   first = part.sources.first() else return true
   day = today + first.lead_days
   if stock.declined_by.is_empty()
-      and day <= units.last_day
+      and day <= units.end_of_calendar
       and (every line in stock.lines { line.due <= day }) {
     projected_level(stock, day, part, today) >= part.safety_stock
   }
@@ -258,7 +260,7 @@ pub spec fn is_not_left_empty(name: Name, after: Books, catalog: Catalog, today:
   if part.monthly_use > 0
       and part.cover_days is not none
       and stock.on_hand <= 0
-      and part.first_arrival(today) <= units.last_day {
+      and part.first_arrival(today) <= units.end_of_calendar {
     not stock.lines.is_empty()
       or (is_short(name, after, catalog, today) and sourcing.next_source(stock, part) is none)
   }

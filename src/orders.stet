@@ -49,8 +49,8 @@ pub fn place_ready(edit state: Books, catalog: Catalog, today: Day) -> List<Orde
 
   // A basket only leaves for a reason of its own or to go with another, and then it always does.
   claim every order in result {
-    order_rules.has_own_reason(order, old state, catalog, today) or any other in result {
-      is_taken_along_by(order.supplier, other.supplier, old state, catalog, today)
+    order_rules.has_own_reason(order, old state, catalog, today) or any leader in result {
+      is_taken_along_by(order.supplier, leader.supplier, old state, catalog, today)
     }
   }
 
@@ -197,8 +197,8 @@ pub fn place_ready(edit state: Books, catalog: Catalog, today: Day) -> List<Orde
   }
 
   prove every order in placed {
-    order_rules.has_own_reason(order, old state, catalog, today) or any other in placed {
-      is_taken_along_by(order.supplier, other.supplier, old state, catalog, today)
+    order_rules.has_own_reason(order, old state, catalog, today) or any leader in placed {
+      is_taken_along_by(order.supplier, leader.supplier, old state, catalog, today)
     }
   } by {
     order_has_a_reason(order, placed, collected, leaving, old state, reviewed, catalog, today)
@@ -216,7 +216,7 @@ pub fn place_ready(edit state: Books, catalog: Catalog, today: Day) -> List<Orde
   prove every name: Name, supplier: Name {
     is_rightly_held(name, supplier, state, catalog, today)
   } by {
-    rest_is_still_held(supplier, placed, old state, reviewed, entered, state, catalog, today)
+    held_basket_stays_held(supplier, placed, old state, reviewed, entered, state, catalog, today)
   }
 
   prove every name: Name {

@@ -34,8 +34,9 @@ pub spec fn Share.is_last_day(self, stock: Stock, part: Part, today: Day) -> Boo
   projected_level(stock, today + @source.lead_days, part, today) + @ahead < part.safety_stock
 }
 
-// The next source gets all that's missing if it's the first, and otherwise only the remainder.
-pub spec fn next_share(stock: Stock, part: Part, today: Day) -> Share? {
+// The remainder goes to the next source. If that's the first source, as it is when nothing has been
+// cut, the part has no other line, and this share is all that's missing.
+pub spec fn remainder_share(stock: Stock, part: Part, today: Day) -> Share? {
   first = try part.sources.first()
   source = try sourcing.source_to_ask(stock, part, today)
   missing = needs.missing(stock, part, today)
@@ -45,24 +46,25 @@ pub spec fn next_share(stock: Stock, part: Part, today: Day) -> Share? {
   Share { source, pieces: if is_split { declined } else { missing } }
 }
 
-// Whatever is missing beyond that share's rounded line stays with the first source.
-pub spec fn kept_share(stock: Stock, part: Part, today: Day) -> Share? {
+// The other line has what's missing beyond the remainder's, and stays with the first source.
+pub spec fn other_share(stock: Stock, part: Part, today: Day) -> Share? {
   first = try part.sources.first()
-  moved = try next_share(stock, part, today)
-  pieces = needs.missing(stock, part, today) - moved.quantity()
+  remainder = try remainder_share(stock, part, today)
+  pieces = needs.missing(stock, part, today) - remainder.quantity()
   if pieces <= 0 { return none }
-  ahead = if moved.source.lead_days <= first.lead_days { moved.quantity() } else { 0 }
+  ahead = if remainder.source.lead_days <= first.lead_days { remainder.quantity() } else { 0 }
   Share { source: first, pieces, ahead }
 }
 
 // What a round would buy from one supplier.
 pub spec fn share_for(stock: Stock, part: Part, supplier: Name, today: Day) -> Share? {
-  if next_share(stock, part, today) is some(next) and next.source.supplier == supplier {
-    return next
+  if remainder_share(stock, part, today) is some(remainder)
+      and remainder.source.supplier == supplier {
+    return remainder
   }
 
-  kept = try kept_share(stock, part, today)
-  if kept.source.supplier == supplier { kept } else { none }
+  other = try other_share(stock, part, today)
+  if other.source.supplier == supplier { other } else { none }
 }
 
 // The size of a line for so many pieces, or 0 if none is needed.
@@ -73,15 +75,15 @@ pub spec fn quantity_for(source: Source, pieces: Int) -> Int {
 // The supplier whose basket has to leave with `supplier`'s, for this part. That's the remainder's,
 // if the other line would make it smaller, and come too late for a day that's then short.
 pub spec fn taken_along(stock: Stock, part: Part, supplier: Name, today: Day) -> Name? {
-  moved = try next_share(stock, part, today)
-  kept = try kept_share(stock, part, today)
-  left = quantity_for(moved.source, needs.missing(stock, part, today) - kept.quantity())
-  is_let_down = left < moved.quantity()
-    and any day in today + moved.source.lead_days..today + kept.source.lead_days {
+  remainder = try remainder_share(stock, part, today)
+  other = try other_share(stock, part, today)
+  left = quantity_for(remainder.source, needs.missing(stock, part, today) - other.quantity())
+  is_let_down = left < remainder.quantity()
+    and any day in today + remainder.source.lead_days..today + other.source.lead_days {
       projected_level(stock, day, part, today) + left < part.safety_stock
     }
 
-  if kept.source.supplier == supplier and is_let_down { moved.source.supplier } else { none }
+  if other.source.supplier == supplier and is_let_down { remainder.source.supplier } else { none }
 }
 
 // A part that every source has declined is in no basket until its refusals have been reviewed.
@@ -96,8 +98,8 @@ pub spec fn waiting_share(stock: Stock, part: Part, supplier: Name, today: Day) 
 // How many of the pieces that are waiting would be in time for `day`, if they were sent today.
 pub spec fn pieces_in_reach(day: Int, stock: Stock, part: Part, today: Day) -> Int {
   if sourcing.next_source(stock, part) is none { return 0 }
-  pieces_within(day - today, next_share(stock, part, today))
-    + pieces_within(day - today, kept_share(stock, part, today))
+  pieces_within(day - today, remainder_share(stock, part, today))
+    + pieces_within(day - today, other_share(stock, part, today))
 }
 
 pub spec fn pieces_within(days: Int, waiting: Share?) -> Int {

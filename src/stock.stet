@@ -106,11 +106,11 @@ pub fn Stock.reduce(edit self, at: Size, quantity: Int) -> Int {
   claim @declined_by.has((old @lines)[at].supplier)
   claim every earlier, _ in (old @lines)[at].declined_by { @declined_by.has(earlier) }
 
-  remainder = @lines[at].quantity - max(quantity, @lines[at].received)
+  pieces = @lines[at].quantity - max(quantity, @lines[at].received)
   @cuts += 1
   refusals.pool(edit @declined_by, @lines[at].declined_by)
-  @declined_by.get_or_insert(@lines[at].supplier, Refusals {}).pieces_by_cut[@cuts] = remainder
-  @unsourced = (@unsourced else 0) + remainder
+  @declined_by.get_or_insert(@lines[at].supplier, Refusals {}).pieces_by_cut[@cuts] = pieces
+  @unsourced = (@unsourced else 0) + pieces
 
   if quantity <= @lines[at].received {
     _ = @lines.remove(at)
@@ -118,7 +118,7 @@ pub fn Stock.reduce(edit self, at: Size, quantity: Int) -> Int {
     @lines[at].quantity = quantity
   }
 
-  remainder
+  pieces
 }
 
 pub fn Stock.forget_declines(edit self) {

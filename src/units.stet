@@ -42,8 +42,8 @@ expect format_cents(123_450) == "1234.50"
 // A date as a count of days, so that lead times can be added to it.
 pub type Day = time.DayNumber
 
-pub const last_day = 2_932_896
+pub const end_of_calendar = 2_932_896
 
-expect format_day(last_day) == "9999-12-31"
+expect format_day(end_of_calendar) == "9999-12-31"
 
 pub fn format_day(day: Day) -> Text { "{time.Date.from_day_number(day)}" }

@@ -14,8 +14,8 @@ spec fn is_reviewed(name: Name, before: Books, after: Books, catalog: Catalog, t
       sourcing.next_source(stock, part) == order_rules.source_of(name, before, catalog, today)
         and sourcing.source_to_ask(stock, part, today) == sourcing.next_source(stock, part)
         and sourcing.is_rightly_given_up(stock, part, today)
-        and shares.next_share(stock, part, today)
-          == shares.next_share(before.stocks[name], part, today)
+        and shares.remainder_share(stock, part, today)
+          == shares.remainder_share(before.stocks[name], part, today)
     }
 }
 
@@ -48,9 +48,9 @@ proof fn review_keeps_taken_along(
   require is_reviewed(name, before, after, catalog, today)
   claim order_rules.taken_along(name, supplier, after, catalog, today)
     == order_rules.taken_along(name, supplier, before, catalog, today)
-  claim if order_rules.taken_along(name, supplier, before, catalog, today) is some(other) {
+  claim if order_rules.taken_along(name, supplier, before, catalog, today) is some(follower) {
     baskets.waiting_for(after, catalog, name, supplier, today) is not none
-      and baskets.waiting_for(after, catalog, name, other, today) is not none
+      and baskets.waiting_for(after, catalog, name, follower, today) is not none
   }
 
   if before.stocks.get(name) is some(earlier) and catalog.parts.get(name) is some(part) {
@@ -145,8 +145,8 @@ spec fn leaves_with_other_line(
   catalog: Catalog,
   today: Day,
 ) -> Bool {
-  other = order_rules.taken_along(name, supplier, before, catalog, today) else return true
-  not has_order_for(supplier, placed) or has_order_for(other, placed)
+  follower = order_rules.taken_along(name, supplier, before, catalog, today) else return true
+  not has_order_for(supplier, placed) or has_order_for(follower, placed)
 }
 
 proof fn order_has_a_reason(
@@ -164,8 +164,8 @@ proof fn order_has_a_reason(
   require are_sent(placed, collected, leaving, before, catalog, today)
     and any each in placed { identical(each, order) }
   require baskets.go_back_to_own_reasons(leaving.keys(), collected, today)
-  claim order_rules.has_own_reason(order, before, catalog, today) or any other in placed {
-    is_taken_along_by(order.supplier, other.supplier, before, catalog, today)
+  claim order_rules.has_own_reason(order, before, catalog, today) or any leader in placed {
+    is_taken_along_by(order.supplier, leader.supplier, before, catalog, today)
   }
 
   prove every basket in collected, item in basket.items {
@@ -198,8 +198,8 @@ proof fn day_stays_covered(
   claim order_rules.is_still_covered(name, day, before, after, catalog, today)
 
   if reviewed.stocks.get(name) is some(earlier) and catalog.parts.get(name) is some(part) {
-    if shares.kept_share(earlier, part, today) is some(kept) {
-      review_keeps_taken_along(name, kept.source.supplier, before, reviewed, catalog, today)
+    if shares.other_share(earlier, part, today) is some(other) {
+      review_keeps_taken_along(name, other.source.supplier, before, reviewed, catalog, today)
     }
 
     shares.day_stays_covered(
@@ -207,8 +207,8 @@ proof fn day_stays_covered(
       entered.stocks[name],
       part,
       today,
-      is_sent(shares.next_share(earlier, part, today), placed),
-      is_sent(shares.kept_share(earlier, part, today), placed),
+      is_sent(shares.remainder_share(earlier, part, today), placed),
+      is_sent(shares.other_share(earlier, part, today), placed),
       day,
     )
   }
@@ -330,8 +330,8 @@ proof fn held_part_is_not_empty(name: Name, after: Books, catalog: Catalog, toda
 
   if after.stocks.get(name) is some(stock)
       and catalog.parts.get(name) is some(part)
-      and sourcing.next_source(stock, part) is some(next) {
-    prove is_rightly_held(name, next.supplier, after, catalog, today)
+      and sourcing.next_source(stock, part) is some(source) {
+    prove is_rightly_held(name, source.supplier, after, catalog, today)
   }
 }
 
@@ -391,9 +391,9 @@ spec fn has_sent_shares(
   earlier = reviewed.stocks.get(name) else return not entered.stocks.has(name)
   now = entered.stocks.get(name) else return false
   part = catalog.parts.get(name) else return true
-  is_next_sent = is_sent(shares.next_share(earlier, part, today), placed)
-  is_kept_sent = is_sent(shares.kept_share(earlier, part, today), placed)
-  shares.has_gained(earlier, now, part, today, is_next_sent, is_kept_sent)
+  is_remainder_sent = is_sent(shares.remainder_share(earlier, part, today), placed)
+  is_other_sent = is_sent(shares.other_share(earlier, part, today), placed)
+  shares.has_gained(earlier, now, part, today, is_remainder_sent, is_other_sent)
 }
 
 proof fn one_more_is_sent(
@@ -428,8 +428,8 @@ proof fn one_more_is_sent(
       entered.stocks[name],
       part,
       today,
-      is_sent(shares.next_share(earlier, part, today), placed),
-      is_sent(shares.kept_share(earlier, part, today), placed),
+      is_sent(shares.remainder_share(earlier, part, today), placed),
+      is_sent(shares.other_share(earlier, part, today), placed),
       sent.supplier,
     )
   } else {
@@ -482,8 +482,8 @@ proof fn share_only_shrinks(
       entered.stocks[name],
       part,
       today,
-      is_sent(shares.next_share(earlier, part, today), placed),
-      is_sent(shares.kept_share(earlier, part, today), placed),
+      is_sent(shares.remainder_share(earlier, part, today), placed),
+      is_sent(shares.other_share(earlier, part, today), placed),
       supplier,
     )
   }
@@ -506,7 +506,7 @@ proof fn source_is_kept(
 }
 
 // Ordering only takes pieces out of the baskets, so it can't make another basket ship free.
-proof fn rest_is_still_held(
+proof fn held_basket_stays_held(
   supplier: Name,
   placed: [Order],
   before: Books,

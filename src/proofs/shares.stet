@@ -15,38 +15,35 @@ pub spec fn has_gained(
   after: Stock,
   part: Part,
   today: Day,
-  is_next_sent: Bool,
-  is_kept_sent: Bool,
+  is_remainder_sent: Bool,
+  is_other_sent: Bool,
 ) -> Bool {
-  next = next_share(before, part, today) else return identical(after, before)
-  moved = quantity_if(is_next_sent, next)
-  kept = quantity_if(is_kept_sent, kept_share(before, part, today))
-  needs.missing(after, part, today) == needs.missing(before, part, today) - moved - kept
+  remainder = remainder_share(before, part, today) else return identical(after, before)
+  other = other_share(before, part, today)
+  sent = quantity_if(is_remainder_sent, remainder) + quantity_if(is_other_sent, other)
+  needs.missing(after, part, today) == needs.missing(before, part, today) - sent
     and (every day: Int {
       level_on(after, day)
         >= level_on(before, day)
-          + pieces_within(day - today, if is_next_sent { next } else { none })
-          + pieces_within(
-            day - today,
-            if is_kept_sent { kept_share(before, part, today) } else { none },
-          )
+          + pieces_within(day - today, if is_remainder_sent { remainder } else { none })
+          + pieces_within(day - today, if is_other_sent { other } else { none })
     })
-    and if is_next_sent {
+    and if is_remainder_sent {
       after.declined_by.is_empty()
     } else {
       identical(after.declined_by, before.declined_by) and after.unsourced == before.unsourced
     }
 }
 
-// Only a supplier that has declined is left with a share beside the next one.
+// Only a supplier that has declined is left with a share beside the remainder's.
 pub proof fn shares_differ(stock: Stock, part: Part, today: Day) {
-  claim if kept_share(stock, part, today) is some(kept) {
-    stock.declined_by.has(kept.source.supplier)
-      and next_share(stock, part, today) is some(next)
-      and next.source.supplier != kept.source.supplier
+  claim if other_share(stock, part, today) is some(other) {
+    stock.declined_by.has(other.source.supplier)
+      and remainder_share(stock, part, today) is some(remainder)
+      and remainder.source.supplier != other.source.supplier
       and (sourcing.fallback(stock, part, today) is not none
-        or not stock.declined_by.has(next.source.supplier))
-      and next.pieces == (stock.unsourced else 0)
+        or not stock.declined_by.has(remainder.source.supplier))
+      and remainder.pieces == (stock.unsourced else 0)
   }
 }
 
@@ -56,13 +53,13 @@ pub proof fn gains_one_more(
   after: Stock,
   part: Part,
   today: Day,
-  is_next_sent: Bool,
-  is_kept_sent: Bool,
+  is_remainder_sent: Bool,
+  is_other_sent: Bool,
   supplier: Name,
 ) {
-  require has_gained(before, so_far, part, today, is_next_sent, is_kept_sent)
-  require not (is_next_sent and is_from(next_share(before, part, today), supplier))
-  require not (is_kept_sent and is_from(kept_share(before, part, today), supplier))
+  require has_gained(before, so_far, part, today, is_remainder_sent, is_other_sent)
+  require not (is_remainder_sent and is_from(remainder_share(before, part, today), supplier))
+  require not (is_other_sent and is_from(other_share(before, part, today), supplier))
   require after.on_hand == so_far.on_hand and identical(after.demands, so_far.demands)
   require order_rules.are_refusals_with_remainder(so_far, after)
   require waiting_share(before, part, supplier, today) is some(share)
@@ -78,8 +75,8 @@ pub proof fn gains_one_more(
     after,
     part,
     today,
-    is_next_sent or is_from(next_share(before, part, today), supplier),
-    is_kept_sent or is_from(kept_share(before, part, today), supplier),
+    is_remainder_sent or is_from(remainder_share(before, part, today), supplier),
+    is_other_sent or is_from(other_share(before, part, today), supplier),
   )
 
   shares_differ(before, part, today)
@@ -101,15 +98,15 @@ pub proof fn less_is_left(
   after: Stock,
   part: Part,
   today: Day,
-  is_next_sent: Bool,
-  is_kept_sent: Bool,
+  is_remainder_sent: Bool,
+  is_other_sent: Bool,
   supplier: Name,
 ) {
   require sourcing.fallback(before, part, today) is none
-  require has_gained(before, after, part, today, is_next_sent, is_kept_sent)
+  require has_gained(before, after, part, today, is_remainder_sent, is_other_sent)
   claim if share_for(after, part, supplier, today) is some(left) {
-    not (is_next_sent and is_from(next_share(before, part, today), supplier))
-      and not (is_kept_sent and is_from(kept_share(before, part, today), supplier))
+    not (is_remainder_sent and is_from(remainder_share(before, part, today), supplier))
+      and not (is_other_sent and is_from(other_share(before, part, today), supplier))
       and share_for(before, part, supplier, today) is some(share)
       and left.source == share.source
       and left.pieces <= share.pieces
@@ -130,21 +127,23 @@ pub proof fn day_stays_covered(
   after: Stock,
   part: Part,
   today: Day,
-  is_next_sent: Bool,
-  is_kept_sent: Bool,
+  is_remainder_sent: Bool,
+  is_other_sent: Bool,
   day: Int,
 ) {
   require sourcing.fallback(before, part, today) is none
-  require has_gained(before, after, part, today, is_next_sent, is_kept_sent)
-  require if is_kept_sent and not is_next_sent and kept_share(before, part, today) is some(kept) {
-    taken_along(before, part, kept.source.supplier, today) is none
+  require has_gained(before, after, part, today, is_remainder_sent, is_other_sent)
+  require if is_other_sent
+      and not is_remainder_sent
+      and other_share(before, part, today) is some(other) {
+    taken_along(before, part, other.source.supplier, today) is none
   }
 
   claim projected_level(after, day, part, today)
-      + pieces_within(day - today, next_share(after, part, today))
+      + pieces_within(day - today, remainder_share(after, part, today))
     >= min(
       projected_level(before, day, part, today)
-        + pieces_within(day - today, next_share(before, part, today)),
+        + pieces_within(day - today, remainder_share(before, part, today)),
       part.safety_stock,
     )
 }
