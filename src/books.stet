@@ -49,7 +49,7 @@ pub fn Books.apply(edit self, event: Event) -> Notice? {
   spec action = event.action.value
   spec earlier = (old self).stock_for(event)
 
-  // An event is refused only if it doesn't fit the open lines, and then it changes nothing.
+  // An event is rejected only if it doesn't fit the open lines, and then it changes nothing.
   claim succeeds == outcomes.is_acceptable(action, earlier)
   claim if fails { identical(self, old self) }
 
@@ -122,7 +122,7 @@ pub fn Books.apply(edit self, event: Event) -> Notice? {
 
 fn Books.stock_of(edit self, name: Name) -> edit Stock { @stocks.get_or_insert(name, Stock {}) }
 
-// The pieces have come whatever the paperwork says, so a delivery is never refused.
+// The pieces have come whatever the paperwork says, so a delivery is never rejected.
 fn Books.deliver(edit self, name: Name, delivery: events.Delivery) -> Notice? {
   edit stock = @stock_of(name)
   if delivery.order is some(order) and stock.find_line(order) is some(at) {
@@ -140,17 +140,18 @@ fn Books.deliver(edit self, name: Name, delivery: events.Delivery) -> Notice? {
   :unmatched_delivery(part: name, quantity: delivery.quantity, orders: orders)
 }
 
-pub table Refusal | message: Str {
-  no_open_line    | "that order has no open line for that part"
-  more_than_line  | "that's more than the line is for"
-  own_number      | "numbers that begin with RO- are the worker's own"
-  already_open    | "that order already has an open line for that part"
+// Why an event is rejected: it doesn't fit the open lines.
+pub table Misfit | message: Str {
+  no_open_line   | "that order has no open line for that part"
+  more_than_line | "that's more than the line is for"
+  own_number     | "numbers that begin with RO- are the worker's own"
+  already_open   | "that order already has an open line for that part"
 }
 
 fn Books.enter_outside_order(edit self, name: Name, outside: events.OutsideOrder) {
-  if outside.order.starts_with(order_prefix) { fail Refusal.own_number }
+  if outside.order.starts_with(order_prefix) { fail Misfit.own_number }
   edit stock = @stock_of(name)
-  if stock.find_line(outside.order) is not none { fail Refusal.already_open }
+  if stock.find_line(outside.order) is not none { fail Misfit.already_open }
   stock.add_line(Line {
     order: outside.order,
     supplier: outside.supplier,
@@ -167,11 +168,11 @@ fn Books.answer(
   quantity: Quantity?,
   due: time.Date?,
 ) -> Notice? {
-  edit stock = @stocks.get(name) else fail Refusal.no_open_line
-  at = stock.find_line(order) else fail Refusal.no_open_line
+  edit stock = @stocks.get(name) else fail Misfit.no_open_line
+  at = stock.find_line(order) else fail Misfit.no_open_line
   line = copy stock.lines[at]
   promised: Int = if quantity is some(reduced) { reduced } else { line.quantity }
-  if promised > line.quantity { fail Refusal.more_than_line }
+  if promised > line.quantity { fail Misfit.more_than_line }
 
   stock.confirm(at, due.map(date => date.day_number()) else line.due)
   if promised == line.quantity { return none }

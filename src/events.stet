@@ -36,5 +36,5 @@ pub data Confirm { order: Name, date: time.Date? = none }
 pub data Reduce { order: Name, quantity: Quantity, date: time.Date? = none }
 pub data Refuse { order: Name }
 
-// Unknown fields are refused, since a misspelled "job" would count the same pieces twice.
+// Unknown fields are rejected, since a misspelled "job" would count the same pieces twice.
 pub fn parse(line: [u8]) -> Event { json.decode_strict<Event>(line) }

@@ -90,7 +90,7 @@ fn Batch.take_event(edit self, edit state: Books, edit seen: Seen, line: [u8]) {
     if earlier != hash { fail Rejection { why: "a different event has had that id" } }
     @repeated += 1
   } else {
-    notice = state.apply(event) catch refusal { fail Rejection { why: refusal.message } }
+    notice = state.apply(event) catch misfit { fail Rejection { why: misfit.message } }
     if notice is some(news) { @notices.push(news) }
     seen.hashes[event.id] = hash
     @records.add("{hash} {event.id}\n")

@@ -467,7 +467,7 @@ fn World.shortage(self, name: Str, held: [Wish]) -> Notice? {
   floor = @catalog.parts.get(name)?.safety_stock else 0
   missing = @missing(name)
   if held.is_empty() and missing > 0 {
-    return :unsourced(
+    return :no_source(
       part: name,
       quantity: missing,
       short_on: @days_below(name, floor, @today)[0],
@@ -495,7 +495,7 @@ fn World.check_problems(self, held: [Wish]) {
 // This looks only at the harm: pieces are given up on, though a source never said no to so many.
 fn World.check_nothing_is_stranded(self) {
   for problem in problems.find(@real, @catalog, @today) {
-    :unsourced(name, quantity, _, _) = problem else continue
+    :no_source(name, quantity, _, _) = problem else continue
     if @catalog.parts.get(name) is some(part) and not part.sources.is_empty() {
       expect quantity <= (@cut_since_ordered.get(name) else 0)
       for source in part.sources {

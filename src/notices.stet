@@ -9,7 +9,7 @@ pub type Notice =
   | declined(part: Name, order: Name, supplier: Name, pieces: Int)
   | unexpected_delivery(part: Name, order: Name, quantity: Int)
   | unmatched_delivery(part: Name, quantity: Int, orders: List<Name>)
-  | unsourced(part: Name, quantity: Int, short_on: Day, asked: List<Name>)
+  | no_source(part: Name, quantity: Int, short_on: Day, asked: List<Name>)
   | asked_again(part: Name, declined: Int, missing: Int)
   | runs_out(part: Name, day: Day)
   | overdue(part: Name, order: Name, quantity: Int, due: Day)
@@ -29,7 +29,7 @@ fn Notice.wording(self) -> Text {
       open = orders.join(", ")
       "unmatched: {quantity} of {name} were shelved with no order, and may belong to {open}"
     }
-    :unsourced(name, quantity, short_on, asked) => {
+    :no_source(name, quantity, short_on, asked) => {
       why = if asked.is_empty() {
         "and the catalog has no supplier for it"
       } else {

@@ -15,12 +15,12 @@ spec fn missing_from(name: Name, stock: Stock, catalog: Catalog, today: Day) -> 
   needs.missing(stock, part_named(name, catalog), today)
 }
 
-spec fn says_unsourced(notice: Notice, name: Name, missing: Int) -> Bool {
-  notice is :unsourced(named, quantity, _, _) and named == name and quantity == missing
+spec fn says_no_source(notice: Notice, name: Name, missing: Int) -> Bool {
+  notice is :no_source(named, quantity, _, _) and named == name and quantity == missing
 }
 
 spec fn warns_by(notice: Notice, name: Name, day: Int) -> Bool {
-  notice is :unsourced(named, _, from, _) | :runs_out(named, from) and named == name and from <= day
+  notice is :no_source(named, _, from, _) | :runs_out(named, from) and named == name and from <= day
 }
 
 // The shelf is empty on a day that's bought for, and would be even if the part's baskets were sent
@@ -41,7 +41,7 @@ pub proof fn no_shortage_is_dropped(state: Books, catalog: Catalog, today: Day, 
       and find(state, catalog, today) returns found {
     collected.any(basket => baskets.has_part(basket.items, name))
       or found.any(
-        notice => says_unsourced(
+        notice => says_no_source(
           notice,
           name,
           missing_from(name, state.stocks[name], catalog, today),
@@ -55,7 +55,7 @@ pub fn find(state: Books, catalog: Catalog, today: Day) -> List<Notice> {
     if missing_from(name, stock, catalog, today) > 0
         and sourcing.next_source(stock, part_named(name, catalog)) is none {
       any notice in result {
-        says_unsourced(notice, name, missing_from(name, stock, catalog, today))
+        says_no_source(notice, name, missing_from(name, stock, catalog, today))
       }
     }
   }
@@ -97,7 +97,7 @@ fn shortage(name: Name, stock: Stock, part: Part, today: Day) -> Notice? {
   if missing > 0 and sourcing.next_source(stock, part) is none {
     short_on = projection.first_day_below(stock, part.safety_stock, today, part, today)
       else panic("a stock that ends up short has a short day")
-    return :unsourced(
+    return :no_source(
       part: name,
       quantity: missing,
       short_on: short_on,
