@@ -988,3 +988,113 @@ test "whenever state/ is removed, no file that's waiting is replaced" (chores: [
     }
   })
 }
+
+test "through rejected events and an overdue line, the only source is asked again and again"
+    with scenarios {
+  with_tool(() => {
+    write_catalog(`
+      "parts": {"bolt": {"safety_stock": 10, "sources": [
+        {"supplier": "acme", "pack": 10, "minimum": 20, "pack_price": 5, "lead_days": 5}
+      ]}}
+      `)
+    reused_id = `{"id":"e3","type":"withdrawal","part":"bolt","quantity":26,"job":"J1"}`
+    no_line = `{"id":"e4","type":"confirm","part":"bolt","order":"H9"}`
+    own_number = `{"id":"e5","type":"ordered","part":"bolt","order":"RO-000007",`
+      + `"supplier":"acme","quantity":10,"date":"2027-03-04"}`
+    lines: List<Str> = [
+      `{"id":"e1","type":"recount","part":"bolt","quantity":40}`,
+      `{"id":"e2","type":"demand","part":"bolt","job":"J1","quantity":60,"date":"2027-03-06"}`,
+      `{"id":"e3","type":"withdrawal","part":"bolt","quantity":25,"job":"J1"}`,
+      reused_id,
+      no_line,
+      own_number,
+    ]
+    write_file("w/inbox/a.jsonl", lines.join("\n") + "\n")
+    expect run_command(once) == printed([
+      "saved: 3 new, 0 repeated, 3 rejected, up to e3",
+      "ordered: RO-000001 from acme, 1 line for 15.00 (urgent)",
+      "rejected: a.jsonl line 4: a different event has had that id: {reused_id}",
+      "rejected: a.jsonl line 5: that order has no open line for that part: {no_line}",
+      "rejected: a.jsonl line 6: numbers that begin with RO- are the worker's own: {own_number}",
+    ])
+
+    delivery = `{"id":"e4","type":"delivery","part":"bolt","order":"RO-000001","quantity":12}`
+    unexpected = `{"id":"e5","type":"delivery","part":"bolt","order":"H9","quantity":3}`
+    too_many = `{"id":"e6","type":"reduce","part":"bolt","order":"RO-000001","quantity":31}`
+    write_file("w/inbox/b.jsonl", "{delivery}\n{unexpected}\n{too_many}\n")
+    expect run_command("once w --today 2027-03-07") == printed([
+      "saved: 2 new, 0 repeated, 1 rejected, up to e5",
+      "unexpected: 3 of bolt were shelved, but H9 has no open line for them",
+      "rejected: b.jsonl line 3: that's more than the line is for: {too_many}",
+      "overdue: 18 of bolt on RO-000001, due 2027-03-06",
+    ])
+
+    expect once_with("2027-03-08", [("e6", `"type":"refuse","order":"RO-000001"`)]) == printed([
+      "saved: 1 new, 0 repeated, 0 rejected, up to e6",
+      "declined: acme won't deliver 18 of bolt on RO-000001",
+      "no source: 15 of bolt needed by 2027-03-08, declined by acme",
+    ])
+    expect once_with("2027-03-09", [("e7", `"type":"withdrawal","quantity":6`)]) == printed([
+      "saved: 1 new, 0 repeated, 0 rejected, up to e7",
+      "ordered: RO-000002 from acme, 1 line for 15.00 (urgent)",
+      "no other source: 15 of bolt will be asked for again, now that 21 are needed",
+      "runs out: bolt on 2027-03-09, before what's ordered can come",
+    ])
+    expect once_with("2027-03-10", [
+      ("e8", `"type":"refuse","order":"RO-000002"`),
+      ("e9", `"type":"demand","job":"J1","quantity":20,"date":"2027-03-12"`),
+      ("e10", `"type":"retry"`),
+    ])
+      == printed([
+        "saved: 3 new, 0 repeated, 0 rejected, up to e10",
+        "ordered: RO-000003 from acme, 1 line for 10.00 (urgent)",
+        "declined: acme won't deliver 30 of bolt on RO-000002",
+      ])
+  })
+}
+
+test "a refusal that has lapsed comes back from a line that still carries it" with scenarios {
+  with_tool(() => {
+    write_file(
+      "w/catalog.json",
+      `
+        {
+          "suppliers": {"acme": {"free_shipping": 0}, "brix": {"free_shipping": 0}},
+          "parts": {"bolt": {"sources": [
+            {"supplier": "acme", "pack_price": 1, "lead_days": 5},
+            {"supplier": "brix", "pack_price": 2, "lead_days": 3}
+          ]}}
+        }
+        `,
+    )
+
+    // Neither of these is named like a file of events, so they add nothing to the order.
+    write_file("w/inbox/X.JSONL", `{"id":"x1","type":"withdrawal","part":"bolt","quantity":7}`)
+    write_file(
+      "w/inbox/.hidden.jsonl",
+      `{"id":"x2","type":"withdrawal","part":"bolt","quantity":9}`,
+    )
+    expect once_with("2027-03-01", [
+      ("e1", `"type":"demand","job":"J","quantity":500,"date":"2027-03-31"`),
+      ("e2", `"type":"ordered","order":"H1","supplier":"brix","quantity":50,"date":"2027-03-04"`),
+      ("e3", `"type":"refuse","order":"H1"`),
+    ])
+      == printed([
+        "saved: 3 new, 0 repeated, 0 rejected, up to e3",
+        "ordered: RO-000001 from acme, 1 line for 500.00 (free_shipping)",
+        "declined: brix won't deliver 50 of bolt on H1",
+      ])
+    expect once_with("2027-03-02", [("e4", `"type":"reduce","order":"RO-000001","quantity":300`)])
+      == printed([
+        "saved: 1 new, 0 repeated, 0 rejected, up to e4",
+        "ordered: RO-000002 from brix, 1 line for 400.00 (free_shipping)",
+        "declined: acme won't deliver 200 of bolt on RO-000001",
+      ])
+    expect once_with("2027-03-03", [("e5", `"type":"reduce","order":"RO-000001","quantity":270`)])
+      == printed([
+        "saved: 1 new, 0 repeated, 0 rejected, up to e5",
+        "declined: acme won't deliver 30 of bolt on RO-000001",
+        "no source: 30 of bolt needed by 2027-03-31, declined by brix, acme",
+      ])
+  })
+}

@@ -74,6 +74,24 @@ test "nothing is saved or sent once the ids have been cut short under a running 
   expect io.list_names("works/outbox") == ["RO-000001", "RO-000002"]
 }
 
+fn read_earlier(base64: Str) -> Books {
+  Fs.files["works/state/books"] = codec.from_base64(base64) else panic("it's base64")
+  read_books("works")
+}
+
+// One of the earliest builds saved these. J needs 200 bolts, and acme cut H1 from 110 to 100.
+const earliest_books =
+  "g0sPSZ3Es2FiwPvSSjAwMDAwMS50eHQYRIW9TFpyxoOw6qH8GY5RYAABYkRib2x0hVkOwhI4YNjHo94AYURhY21l"
+    + "YkFKgqrEssUYyBmsUaEHwhIeNrtjFYSqxAj1BPtgAEJIMURhY21lGGQBGZFR4A=="
+
+test "all that's missing is moved for a refusal that was saved with no total" {
+  expect views.status(read_earlier(earliest_books), factory.usual_catalog(), 0).lines()[..3] == [
+    "Basket for brix: 60.00 of 500.00, leaves by 2027-03-23",
+    "part  quantity   cost  needed on   order by",
+    "bolt       100  60.00  2027-03-31  2027-03-23",
+  ]
+}
+
 // An earlier build saved these. J needs 500 bolts. Brix declined 1, and then acme cut RO-000001
 // from 500 to 400, and delivered 7.
 const version_1_books =
@@ -83,8 +101,7 @@ const version_1_books =
     + "URhk"
 
 test "a refusal that an earlier build saved counts for any number, waiting or on a line" {
-  Fs.files["works/state/books"] = codec.from_base64(version_1_books) else panic("it's base64")
-  var state = read_books("works")
+  var state = read_earlier(version_1_books)
   later_events: List<List<Str>> = [
     [],
     // Brix's refusal comes back from the line.
@@ -102,4 +119,22 @@ test "a refusal that an earlier build saved counts for any number, waiting or on
   for fields in later_events[each(0..3)] { factory.hear(edit state, "bolt", fields) }
   expect views.status(state, factory.usual_catalog(), 0)
     .ends_with("no source: 100 of bolt needed by 2027-03-31, declined by brix, acme\n")
+}
+
+// J needs 500 bolts. Brix declined 50. Then acme cut 200, which are on brix's RO-000002, and 30
+// more, which are waiting.
+const version_2_books =
+  "g0sPSZ3Es2FiwPvSSjAwMDAwMy50eHQYdYW9TFpyxoOw6qH8GZBRYVhCbm8gc291cmNlOiAzMCBvZiBib2x0IG5l"
+    + "ZWRlZCBieSAyMDI3LTAzLTMxLCBkZWNsaW5lZCBieSBicml4LCBhY21lAgNiRGJvbHSHAABZDsISOGC5ldjHo94C"
+    + "AGREYnJpeIKqtLT/AGIBGDJEYWNtZYKqtLT/AGIDGB5iQUqCqsSyxRn0ARmsUQOiCAAAwhIeNrtjFYSqxAj1BPsC"
+    + "YkRicml4gqq0tP8AYgEYMgBJUk8tMDAwMDAxRGFjbWUZDgEBGZNRAmJEYWNtZYKqtLT/AGICGMgASVJPLTAwMDAw"
+    + "MkRicml4GMgAGZJRGB4="
+
+test "refusals that were saved with their counts keep them, and the next cut is a new one" {
+  var state = read_earlier(version_2_books)
+  expect views.status(state, factory.usual_catalog(), 0)
+    .ends_with("no source: 30 of bolt needed by 2027-03-31, declined by brix, acme\n")
+  factory.hear(edit state, "bolt", `"type":"refuse","order":"RO-000002"`)
+  expect views.status(state, factory.usual_catalog(), 0)
+    .ends_with("no source: 230 of bolt needed by 2027-03-31, declined by brix, acme\n")
 }
