@@ -77,14 +77,13 @@ pub fn items_for(name: Name, stock: Stock, part: Part, today: Day) -> List<Item>
   source = sourcing.next_source(stock, part) else return []
   need = needs.find(stock, part, source, today) else return []
   first = part.sources[0]
+  if source.supplier == first.supplier { return [Item { part: name, source, need }] }
 
-  // The earliest builds saved refusals with no count, and those apply to all that's missing.
-  declined = stock.unsourced else 0
-  is_split =
-    source.supplier != first.supplier and 0 < declined < needs.unordered(stock, part, today)
-  if not is_split { return [Item { part: name, source, need }] }
+  missing = needs.unordered(stock, part, today)
+  pieces = stock.refusals.pieces_to_move(missing)
+  if pieces == missing { return [Item { part: name, source, need }] }
 
-  quantity = source.order_quantity(declined)
+  quantity = source.order_quantity(pieces)
   remainder = Item { part: name, source, need: Need { ..need, quantity } }
   prove remainder.is_share_of(stock, part, today)
 

@@ -72,26 +72,26 @@ pub fn Books.apply(edit self, event: Event) -> Notice? {
       and result is some(:declined(name, order, supplier, declined))
       and (name, order, supplier) == (event.part, line.order, line.supplier)
       and declined == pieces
-      and @stock_for(event).declined_by.has(supplier)
+      and @stock_for(event).refusals.has(supplier)
   }
 
   claim every supplier: Name {
-    @stock_for(event).declined_by.has(supplier)
+    @stock_for(event).refusals.has(supplier)
       == outcomes.has_declined_after(supplier, action, earlier)
   }
 
-  claim (@stock_for(event).unsourced else 0) == outcomes.pieces_declined_after(action, earlier)
+  claim @stock_for(event).refusals.pieces == outcomes.pieces_declined_after(action, earlier)
 
   // Each refusal counts once, for the pieces that its own supplier declined.
-  claim @stock_for(event).cuts
-    == earlier.cuts + if outcomes.cut_by(action, earlier) is none { 0 } else { 1 }
+  claim @stock_for(event).refusals.cuts
+    == earlier.refusals.cuts + if outcomes.cut_by(action, earlier) is none { 0 } else { 1 }
   claim every supplier: Name, cut: Int {
-    refusals.pieces_in_cut(@stock_for(event).declined_by, supplier, cut)
+    refusals.pieces_in_cut(@stock_for(event).refusals.declined_by, supplier, cut)
       == outcomes.pieces_in_cut_after(supplier, cut, action, earlier)
   }
 
   claim every supplier: Name {
-    refusals.is_for_any_number(@stock_for(event).declined_by, supplier)
+    refusals.is_for_any_number(@stock_for(event).refusals.declined_by, supplier)
       == outcomes.is_for_any_number_after(supplier, action, earlier)
   }
 
@@ -114,7 +114,7 @@ pub fn Books.apply(edit self, event: Event) -> Notice? {
     :confirm(reply) => return @answer(name, reply.order, none, reply.date)
     :reduce(reply) => return @answer(name, reply.order, reply.quantity, reply.date)
     :refuse(reply) => return @answer(name, reply.order, 0, none)
-    :retry => if edit @stocks.get(name) is some(stock) { stock.forget_declines() }
+    :retry => if edit @stocks.get(name) is some(stock) { stock.refusals.clear() }
   }
 
   none

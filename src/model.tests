@@ -542,7 +542,7 @@ fn World.check_books(self) {
   for name, stock in @real.stocks {
     expect stock.on_hand == @shelf[name]
     for source in @catalog.parts.get(name)?.sources else [] {
-      expect (stock.declined_by.get(source.supplier)?.pieces_of(Int.max_value()) else 0)
+      expect (stock.refusals.declined_by.get(source.supplier)?.pieces_of(Int.max_value()) else 0)
         == @declined(name, source)
     }
 

@@ -55,8 +55,8 @@ pub spec fn moves_only_cut(
   part = catalog.parts.get(line.part) else return false
   first = part.sources.first() else return false
   if supplier == first.supplier { return true }
-  declined = stock.unsourced else 0
-  stock.declined_by.has(first.supplier) and any source in part.sources {
+  declined = stock.refusals.pieces
+  stock.refusals.has(first.supplier) and any source in part.sources {
     source.supplier == supplier
       and (declined <= 0 or line.quantity - source.pack < max(declined, source.minimum))
   }
@@ -245,7 +245,7 @@ pub spec fn is_stocked_in_time(name: Name, after: Books, catalog: Catalog, today
   part = catalog.parts.get(name) else return true
   first = part.sources.first() else return true
   day = today + first.lead_days
-  if stock.declined_by.is_empty()
+  if stock.refusals.declined_by.is_empty()
       and day <= units.end_of_calendar
       and (every line in stock.lines { line.due <= day }) {
     projected_level(stock, day, part, today) >= part.safety_stock
@@ -274,21 +274,21 @@ pub spec fn is_rightly_given_up(name: Name, state: Books, catalog: Catalog, toda
 
 pub spec fn has_no_refusals(name: Name, state: Books) -> Bool {
   stock = state.stocks.get(name) else return true
-  stock.declined_by.is_empty()
+  stock.refusals.declined_by.is_empty()
 }
 
 // The newest line has taken the part's refusals, so that they don't apply to its next need. But a
 // line for a supplier that has declined isn't the remainder, and neither takes nor clears them.
 pub spec fn are_refusals_with_remainder(earlier: Stock, now: Stock) -> Bool {
   booked = now.lines.last() else return false
-  if earlier.declined_by.has(booked.supplier) {
+  if earlier.refusals.has(booked.supplier) {
     booked.declined_by.is_empty()
-      and identical(now.declined_by, earlier.declined_by)
-      and now.unsourced == earlier.unsourced
+      and identical(now.refusals.declined_by, earlier.refusals.declined_by)
+      and now.refusals.pieces == earlier.refusals.pieces
   } else {
-    identical(booked.declined_by, earlier.declined_by)
-      and now.declined_by.is_empty()
-      and now.unsourced is none
+    identical(booked.declined_by, earlier.refusals.declined_by)
+      and now.refusals.declined_by.is_empty()
+      and now.refusals.pieces == 0
   }
 }
 

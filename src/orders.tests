@@ -1,5 +1,6 @@
 import ./factory { hear, usual_catalog, want }
 import ./problems
+import ./refusals
 
 // Places the day's orders, and describes each in a line.
 fn sent(edit state: Books, today: Day) -> List<Text> {
@@ -207,7 +208,8 @@ test "a remainder that the other line has covered doesn't come back with the nex
 
 test "a remainder that was saved with no count is still moved" {
   var state = with_bolts_cut()
-  state.stocks["bolt"].unsourced = each(none, 0)
+  edit waiting = state.stocks["bolt"].refusals
+  waiting = refusals.from_version_2(waiting.declined_by, each(none, 0), waiting.cuts)
   expect sent(edit state, 42) == ["brix urgent 30.00: 50 bolt"]
 }
 
@@ -275,7 +277,7 @@ test "a remainder isn't taken along for a day that it can't reach" {
   want(edit state, "bolt", 30, 2)
   want(edit state, "bolt", 35, 20)
   expect suppliers_sent(edit state, catalog, 0) == ["acme"]
-  expect state.stocks["bolt"].declined_by.is_empty()
+  expect state.stocks["bolt"].refusals.declined_by.is_empty()
 }
 
 test "a remainder isn't taken along for a day after the other line is due" {

@@ -120,7 +120,7 @@ pub spec fn cut_by(action: Action, before: Stock) -> (Line, Int)? {
 // retry.
 pub spec fn has_declined_after(supplier: Name, action: Action, before: Stock) -> Bool {
   if action is :retry { return false }
-  before.declined_by.has(supplier)
+  before.refusals.has(supplier)
     or (cut_by(action, before) is some((line, _))
       and (line.supplier == supplier or line.declined_by.has(supplier)))
 }
@@ -128,23 +128,23 @@ pub spec fn has_declined_after(supplier: Name, action: Action, before: Stock) ->
 // Only the pieces that are cut from a line count as declined.
 pub spec fn pieces_declined_after(action: Action, before: Stock) -> Int {
   if action is :retry { return 0 }
-  (before.unsourced else 0) + if cut_by(action, before) is some((_, pieces)) { pieces } else { 0 }
+  before.refusals.pieces + if cut_by(action, before) is some((_, pieces)) { pieces } else { 0 }
 }
 
 // A cut is one new refusal, of its own pieces by its own supplier. Those on its line come back as
 // they were, and one that's already waiting isn't added again.
 pub spec fn pieces_in_cut_after(supplier: Name, cut: Int, action: Action, before: Stock) -> Int? {
   if action is :retry { return none }
-  waiting = refusals.pieces_in_cut(before.declined_by, supplier, cut)
+  waiting = refusals.pieces_in_cut(before.refusals.declined_by, supplier, cut)
   (line, pieces) = cut_by(action, before) else return waiting
-  if supplier == line.supplier and cut == before.cuts + 1 { return pieces }
+  if supplier == line.supplier and cut == before.refusals.cuts + 1 { return pieces }
   refusals.pieces_in_cut(line.declined_by, supplier, cut) else waiting
 }
 
 // No event makes a new refusal that's for any number of pieces.
 pub spec fn is_for_any_number_after(supplier: Name, action: Action, before: Stock) -> Bool {
   if action is :retry { return false }
-  refusals.is_for_any_number(before.declined_by, supplier)
+  refusals.is_for_any_number(before.refusals.declined_by, supplier)
     or (cut_by(action, before) is some((line, _))
       and refusals.is_for_any_number(line.declined_by, supplier))
 }

@@ -101,7 +101,7 @@ fn shortage(name: Name, stock: Stock, part: Part, today: Day) -> Notice? {
       part: name,
       quantity: missing,
       short_on: short_on,
-      asked: stock.declined_by.keys(),
+      asked: stock.refusals.declined_by.keys(),
     )
   }
 
@@ -129,7 +129,7 @@ pub fn asked_again(state: Books, catalog: Catalog, today: Day) -> List<Notice> {
     if state.stocks.get(name) is some(stock)
         and needs.missing(stock, part, today) > 0
         and sourcing.source_to_ask(stock, part, today) is some(source)
-        and stock.declined_by.has(source.supplier)
+        and stock.refusals.has(source.supplier)
         and sourcing.fallback(stock, part, today) is none {
       any notice in result { notice is :asked_again(named, _, _) and named == name }
     }
@@ -143,7 +143,7 @@ pub fn asked_again(state: Books, catalog: Catalog, today: Day) -> List<Notice> {
     }
 
     missing = needs.unordered(stock, part, today)
-    found.push(:asked_again(part: name, declined: stock.unsourced else 0, missing: missing))
+    found.push(:asked_again(part: name, declined: stock.refusals.pieces, missing: missing))
   }
 
   found

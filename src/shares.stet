@@ -41,7 +41,7 @@ pub spec fn remainder_share(stock: Stock, part: Part, today: Day) -> Share? {
   source = try sourcing.source_to_ask(stock, part, today)
   missing = needs.missing(stock, part, today)
   if missing <= 0 { return none }
-  declined = stock.unsourced else 0
+  declined = stock.refusals.pieces
   is_split = source.supplier != first.supplier and 0 < declined < missing
   Share { source, pieces: if is_split { declined } else { missing } }
 }

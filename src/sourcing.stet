@@ -6,34 +6,34 @@ import ./units { Day, Name }
 
 // Returns the most preferred source that hasn't declined what's missing.
 pub fn next_source(stock: Stock, part: Part) -> Source? {
-  claim (result is none) == every source in part.sources { stock.declined_by.has(source.supplier) }
+  claim (result is none) == every source in part.sources { stock.refusals.has(source.supplier) }
   claim if result is some(chosen) {
-    part.sources.has(chosen) and not stock.declined_by.has(chosen.supplier)
+    part.sources.has(chosen) and not stock.refusals.has(chosen.supplier)
   }
 
   // A source is only passed over if it has declined.
   claim if result is some(chosen) {
     any rank, source in part.sources {
       source == chosen
-        and every better in 0..rank { stock.declined_by.has(part.sources[better].supplier) }
+        and every better in 0..rank { stock.refusals.has(part.sources[better].supplier) }
     }
   }
 
-  part.sources.first_where(source => not stock.declined_by.has(source.supplier))
+  part.sources.first_where(source => not stock.refusals.has(source.supplier))
 }
 
 // The declined pieces, or all that's missing if that's fewer.
 spec fn remainder(stock: Stock, part: Part, today: Day) -> Int {
-  min(stock.unsourced else 0, needs.missing(stock, part, today))
+  min(stock.refusals.pieces, needs.missing(stock, part, today))
 }
 
 // How many of so many pieces the source has declined.
 spec fn declined_of(pieces: Int, source: Source, stock: Stock) -> Int {
-  refusals = stock.declined_by.get(source.supplier) else return 0
-  if refusals.is_for_any_number {
+  declined = stock.refusals.declined_by.get(source.supplier) else return 0
+  if declined.is_for_any_number {
     pieces
   } else {
-    min(refusals.pieces_by_cut.values().sum(), pieces)
+    min(declined.pieces_by_cut.values().sum(), pieces)
   }
 }
 
@@ -66,8 +66,9 @@ fn find_fallback(stock: Stock, part: Part, today: Day) -> Source? {
   if next_source(stock, part) is not none { return none }
   missing = needs.unordered(stock, part, today)
   if missing == 0 { return none }
-  pieces = min(stock.unsourced else 0, missing)
-  declined = part.sources.map(source => stock.declined_by[source.supplier].pieces_of(pieces))
+  pieces = min(stock.refusals.pieces, missing)
+  declined =
+    part.sources.map(source => stock.refusals.declined_by[source.supplier].pieces_of(pieces))
   prove every i, source in part.sources { declined[i] == declined_of(pieces, source, stock) }
   at = try declined.find_min_by(each => each)
   if declined[at] < pieces { part.sources[at] } else { none }
@@ -76,7 +77,7 @@ fn find_fallback(stock: Stock, part: Part, today: Day) -> Source? {
 // Returns whether every source has declined the whole remainder, and more than that is missing.
 pub fn has_outgrown_declines(stock: Stock, part: Part, today: Day) -> Bool {
   next_source(stock, part) is none
-    and needs.unordered(stock, part, today) > (stock.unsourced else 0)
+    and needs.unordered(stock, part, today) > stock.refusals.pieces
     and find_fallback(stock, part, today) is none
 }
 
@@ -87,7 +88,7 @@ spec fn are_declines_stale(stock: Stock, part: Part, today: Day) -> Bool {
   missing <= 0
     or (next_source(stock, part) is none
       and fallback(stock, part, today) is none
-      and missing > (stock.unsourced else 0))
+      and missing > stock.refusals.pieces)
 }
 
 // The source that a round buys from, which is the next one after `review`.
@@ -108,24 +109,24 @@ pub spec fn is_rightly_given_up(stock: Stock, part: Part, today: Day) -> Bool {
 
 // Gives the suppliers that declined a part another chance, once their answer is out of date.
 pub fn review(edit stock: Stock, part: Part, today: Day) {
-  claim identical(stock, Stock {
-    ..old stock,
-    declined_by: stock.declined_by,
-    unsourced: stock.unsourced,
-  })
+  claim identical(stock, Stock { ..old stock, refusals: stock.refusals })
+    and stock.refusals.cuts == old stock.refusals.cuts
 
   claim if are_declines_stale(old stock, part, today) {
-    stock.declined_by.is_empty()
+    stock.refusals.declined_by.is_empty()
   } else if fallback(old stock, part, today) is some(source) {
     every supplier: Name {
       if supplier == source.supplier {
-        not stock.declined_by.has(supplier)
+        not stock.refusals.has(supplier)
       } else {
-        identical(stock.declined_by.get(supplier), (old stock.declined_by).get(supplier))
+        identical(
+          stock.refusals.declined_by.get(supplier),
+          (old stock.refusals.declined_by).get(supplier),
+        )
       }
     }
   } else {
-    identical(stock.declined_by, old stock.declined_by)
+    identical(stock.refusals.declined_by, old stock.refusals.declined_by)
   }
 
   claim next_source(stock, part) == source_to_ask(old stock, part, today)
@@ -133,26 +134,24 @@ pub fn review(edit stock: Stock, part: Part, today: Day) {
 
   // A part that can be bought is only given up on if all that's missing has been declined.
   claim if not part.sources.is_empty() and next_source(stock, part) is none {
-    needs.missing(stock, part, today) <= (old stock.unsourced else 0)
+    needs.missing(stock, part, today) <= old stock.refusals.pieces
   }
 
   // And each of its sources has declined that many pieces itself.
   claim is_rightly_given_up(stock, part, today)
 
   // Only a supplier can add to what has been declined.
-  claim (stock.unsourced else 0) <= max(old stock.unsourced else 0, 0)
+  claim stock.refusals.pieces <= max(old stock.refusals.pieces, 0)
 
   // The remainder is the declined pieces, or all that's missing if that's fewer.
-  claim if not stock.declined_by.is_empty() {
-    (stock.unsourced else 0) == min(old stock.unsourced else 0, needs.missing(stock, part, today))
+  claim if not stock.refusals.declined_by.is_empty() {
+    stock.refusals.pieces == min(old stock.refusals.pieces, needs.missing(stock, part, today))
   }
 
-  if stock.declined_by.is_empty() and stock.unsourced is none { return }
+  if stock.refusals.is_empty() { return }
   missing = needs.unordered(stock, part, today)
-  if missing == 0 or has_outgrown_declines(stock, part, today) { return stock.forget_declines() }
-  if find_fallback(stock, part, today) is some(source) {
-    stock.declined_by.retain((supplier, _) => supplier != source.supplier)
-  }
+  if missing == 0 or has_outgrown_declines(stock, part, today) { return stock.refusals.clear() }
+  if find_fallback(stock, part, today) is some(source) { stock.refusals.lapse(source.supplier) }
 
-  stock.unsourced = min(stock.unsourced else 0, missing)
+  stock.refusals.limit_to(missing)
 }

@@ -23,11 +23,7 @@ pub data Stock {
   on_hand: Int = 0,
   demands: Map<Name, Demand> = Map(),  // by job
   lines: List<Line> = [],
-  // The suppliers that declined pieces that haven't been ordered elsewhere yet.
-  declined_by: DeclinedBy = Map(),
-  // How many pieces those are. Each round lowers it to what's still missing.
-  unsourced: Int? = none,
-  cuts: Size = 0,  // how many cuts there have been, which numbers them
+  refusals: Refusals = Refusals(),
 }
 
 // What a job takes is no longer ahead of it, so its demand shrinks too.
@@ -55,12 +51,12 @@ pub fn Stock.add_line(edit self, take line: Line) {
   @lines.push(line)
 }
 
-// Adds a line that the worker has ordered. A remainder takes its history along, so the part's next
+// Adds a line that the worker has ordered. A remainder takes its refusals along, so the part's next
 // need starts at its first source. A line for a supplier that has declined isn't the remainder.
 pub fn Stock.add_own_line(edit self, take line: Line) {
-  if not @declined_by.has(line.supplier) {
-    line.declined_by = @declined_by
-    @forget_declines()
+  if not @refusals.has(line.supplier) {
+    line.declined_by = @refusals.declined_by
+    @refusals.clear()
   }
 
   @add_line(line)
@@ -103,14 +99,11 @@ pub fn Stock.reduce(edit self, at: Size, quantity: Int) -> Int {
   claim @on_order() == old @on_order() - result and @on_hand == old @on_hand
 
   // The remainder won't go back to this supplier, or to one that it was moved from.
-  claim @declined_by.has((old @lines)[at].supplier)
-  claim every earlier, _ in (old @lines)[at].declined_by { @declined_by.has(earlier) }
+  claim @refusals.has((old @lines)[at].supplier)
+  claim every earlier, _ in (old @lines)[at].declined_by { @refusals.has(earlier) }
 
   pieces = @lines[at].quantity - max(quantity, @lines[at].received)
-  @cuts += 1
-  refusals.pool(edit @declined_by, @lines[at].declined_by)
-  @declined_by.get_or_insert(@lines[at].supplier, Refusals {}).pieces_by_cut[@cuts] = pieces
-  @unsourced = (@unsourced else 0) + pieces
+  @refusals.add_cut(@lines[at].supplier, pieces, @lines[at].declined_by)
 
   if quantity <= @lines[at].received {
     _ = @lines.remove(at)
@@ -119,11 +112,6 @@ pub fn Stock.reduce(edit self, at: Size, quantity: Int) -> Int {
   }
 
   pieces
-}
-
-pub fn Stock.forget_declines(edit self) {
-  @declined_by.clear()
-  @unsourced = none
 }
 
 // Version 1 of the saved books had only the names of the suppliers that declined.
@@ -163,15 +151,37 @@ pub Line is Bytes {
   }
 }
 
-pub Stock is Bytes {
+// Version 2 had no Refusals. `unsourced` is their total.
+data StockV2 {
+  on_hand: Int = 0,
+  demands: Map<Name, Demand> = Map(),
+  lines: List<Line> = [],
+  declined_by: DeclinedBy = Map(),
+  unsourced: Int? = none,
+  cuts: Size = 0,
+}
+
+pub StockV2 is Bytes {
   version = 2
-  fn upgrade(take old: StockV1) -> Stock {
-    Stock {
+  fn upgrade(take old: StockV1) -> StockV2 {
+    StockV2 {
       on_hand: old.on_hand,
       demands: old.demands,
       lines: old.lines,
       declined_by: refusals.for_any_number(old.declined_by),
       unsourced: old.unsourced,
+    }
+  }
+}
+
+pub Stock is Bytes {
+  version = 3
+  fn upgrade(take old: StockV2) -> Stock {
+    Stock {
+      on_hand: old.on_hand,
+      demands: old.demands,
+      lines: old.lines,
+      refusals: refusals.from_version_2(old.declined_by, old.unsourced, old.cuts),
     }
   }
 }

@@ -29,21 +29,22 @@ pub spec fn has_gained(
           + pieces_within(day - today, if is_other_sent { other } else { none })
     })
     and if is_remainder_sent {
-      after.declined_by.is_empty()
+      after.refusals.declined_by.is_empty()
     } else {
-      identical(after.declined_by, before.declined_by) and after.unsourced == before.unsourced
+      identical(after.refusals.declined_by, before.refusals.declined_by)
+        and after.refusals.pieces == before.refusals.pieces
     }
 }
 
 // Only a supplier that has declined is left with a share beside the remainder's.
 pub proof fn shares_differ(stock: Stock, part: Part, today: Day) {
   claim if other_share(stock, part, today) is some(other) {
-    stock.declined_by.has(other.source.supplier)
+    stock.refusals.has(other.source.supplier)
       and remainder_share(stock, part, today) is some(remainder)
       and remainder.source.supplier != other.source.supplier
       and (sourcing.fallback(stock, part, today) is not none
-        or not stock.declined_by.has(remainder.source.supplier))
-      and remainder.pieces == (stock.unsourced else 0)
+        or not stock.refusals.has(remainder.source.supplier))
+      and remainder.pieces == stock.refusals.pieces
   }
 }
 
