@@ -128,7 +128,7 @@ pub fn place_ready(edit state: Books, catalog: Catalog, today: Day) -> List<Orde
     order_rules.is_short(name, state, catalog, today) or order_rules.has_no_refusals(name, state)
   }
 
-  review_declines(edit state, catalog, today)
+  review_refusals(edit state, catalog, today)
   spec reviewed = state
   collected = baskets.collect(state, catalog, today)
   prove every name: Name, supplier: Name {
@@ -206,7 +206,7 @@ pub fn place_ready(edit state: Books, catalog: Catalog, today: Day) -> List<Orde
 
   // A line that was rounded up may cover some of a remainder that's still waiting.
   spec entered = state
-  review_declines(edit state, catalog, today)
+  review_refusals(edit state, catalog, today)
   prove every name: Name, supplier: Name {
     is_left_of_share(name, supplier, placed, old state, state, catalog, today)
   } by {
@@ -235,7 +235,7 @@ pub fn place_ready(edit state: Books, catalog: Catalog, today: Day) -> List<Orde
 }
 
 // Drops the refusals that are out of date.
-pub fn review_declines(edit state: Books, catalog: Catalog, today: Day) {
+pub fn review_refusals(edit state: Books, catalog: Catalog, today: Day) {
   claim identical(state, Books { ..old state, stocks: state.stocks })
   claim every name: Name { is_reviewed(name, old state, state, catalog, today) }
 

@@ -138,7 +138,7 @@ pub fn asked_again(state: Books, catalog: Catalog, today: Day) -> List<Notice> {
   var found = List<Notice>()
   for name, part in catalog.parts {
     stock = state.stocks.get(name) else continue
-    if part.sources.is_empty() or not sourcing.has_outgrown_declines(stock, part, today) {
+    if part.sources.is_empty() or not sourcing.has_outgrown_refusals(stock, part, today) {
       continue
     }
 

@@ -60,30 +60,9 @@ pub spec fn fallback(stock: Stock, part: Part, today: Day) -> Source? {
   part.sources.first_where(source => has_declined_fewest(pieces, source, stock, part))
 }
 
-fn find_fallback(stock: Stock, part: Part, today: Day) -> Source? {
-  claim result == fallback(stock, part, today)
-
-  if next_source(stock, part) is not none { return none }
-  missing = needs.unordered(stock, part, today)
-  if missing == 0 { return none }
-  pieces = min(stock.refusals.pieces, missing)
-  declined =
-    part.sources.map(source => stock.refusals.declined_by[source.supplier].pieces_of(pieces))
-  prove every i, source in part.sources { declined[i] == declined_of(pieces, source, stock) }
-  at = try declined.find_min_by(each => each)
-  if declined[at] < pieces { part.sources[at] } else { none }
-}
-
-// Returns whether every source has declined the whole remainder, and more than that is missing.
-pub fn has_outgrown_declines(stock: Stock, part: Part, today: Day) -> Bool {
-  next_source(stock, part) is none
-    and needs.unordered(stock, part, today) > stock.refusals.pieces
-    and find_fallback(stock, part, today) is none
-}
-
 // An answer is out of date when the remainder is no longer needed, or when nobody had it and more
 // is needed than they declined.
-spec fn are_declines_stale(stock: Stock, part: Part, today: Day) -> Bool {
+spec fn are_refusals_stale(stock: Stock, part: Part, today: Day) -> Bool {
   missing = needs.missing(stock, part, today)
   missing <= 0
     or (next_source(stock, part) is none
@@ -93,7 +72,7 @@ spec fn are_declines_stale(stock: Stock, part: Part, today: Day) -> Bool {
 
 // The source that a round buys from, which is the next one after `review`.
 pub spec fn source_to_ask(stock: Stock, part: Part, today: Day) -> Source? {
-  if are_declines_stale(stock, part, today) {
+  if are_refusals_stale(stock, part, today) {
     part.sources.first()
   } else {
     next_source(stock, part) else fallback(stock, part, today)
@@ -107,12 +86,47 @@ pub spec fn is_rightly_given_up(stock: Stock, part: Part, today: Day) -> Bool {
     or every source in part.sources { declined_of(missing, source, stock) == missing }
 }
 
+// What a review does to a part's refusals. To fall back on a source, just its refusals lapse.
+type Verdict = all_lapse | fall_back(Source) | all_stand
+
+fn judge(stock: Stock, part: Part, missing: Int) -> Verdict {
+  if missing == 0 { return :all_lapse }
+  if next_source(stock, part) is not none { return :all_stand }
+
+  // Every source has declined some pieces.
+  declined = stock.refusals.pieces
+  if find_fallback(min(declined, missing), stock, part) is some(source) {
+    return :fall_back(source)
+  }
+
+  if missing > declined { :all_lapse } else { :all_stand }
+}
+
+fn find_fallback(pieces: Int, stock: Stock, part: Part) -> Source? {
+  proved require next_source(stock, part) is none
+  claim result
+    == part.sources.first_where(source => has_declined_fewest(pieces, source, stock, part))
+
+  declined_by = stock.refusals.declined_by
+  declined = part.sources.map(source => declined_by[source.supplier].pieces_of(pieces))
+  prove every i, source in part.sources { declined[i] == declined_of(pieces, source, stock) }
+  at = try declined.find_min_by(each => each)
+  if declined[at] < pieces { part.sources[at] } else { none }
+}
+
+// Returns whether every source has declined the whole remainder, and more than that is missing.
+pub fn has_outgrown_refusals(stock: Stock, part: Part, today: Day) -> Bool {
+  if next_source(stock, part) is not none { return false }
+  missing = needs.unordered(stock, part, today)
+  missing > 0 and judge(stock, part, missing) is :all_lapse
+}
+
 // Gives the suppliers that declined a part another chance, once their answer is out of date.
 pub fn review(edit stock: Stock, part: Part, today: Day) {
   claim identical(stock, Stock { ..old stock, refusals: stock.refusals })
     and stock.refusals.cuts == old stock.refusals.cuts
 
-  claim if are_declines_stale(old stock, part, today) {
+  claim if are_refusals_stale(old stock, part, today) {
     stock.refusals.declined_by.is_empty()
   } else if fallback(old stock, part, today) is some(source) {
     every supplier: Name {
@@ -150,8 +164,12 @@ pub fn review(edit stock: Stock, part: Part, today: Day) {
 
   if stock.refusals.is_empty() { return }
   missing = needs.unordered(stock, part, today)
-  if missing == 0 or has_outgrown_declines(stock, part, today) { return stock.refusals.clear() }
-  if find_fallback(stock, part, today) is some(source) { stock.refusals.lapse(source.supplier) }
-
-  stock.refusals.limit_to(missing)
+  match judge(stock, part, missing) {
+    :all_lapse => stock.refusals.clear()
+    :fall_back(source) => {
+      stock.refusals.lapse(source.supplier)
+      stock.refusals.limit_to(missing)
+    }
+    :all_stand => stock.refusals.limit_to(missing)
+  }
 }

@@ -13,7 +13,7 @@ import ./units { Day, format_cents, format_day }
 
 // Shows the books as the next round will see them, since the catalog may be newer than they are.
 pub fn status(take state: Books, catalog: Catalog, today: Day) -> Text {
-  orders.review_declines(edit state, catalog, today)
+  orders.review_refusals(edit state, catalog, today)
   collected = baskets.collect(state, catalog, today)
   leaving = baskets.leaving(collected, today)
   sections = collected.map(basket => basket_table(basket, leaving.has(basket.supplier), today))
