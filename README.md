@@ -242,7 +242,7 @@ Proved of what's missing (src/needs.stet), given each part's `monthly_use` and `
 - A need's "needed on" is the first of the unbroken run of short days that it's ordered for, and isn't
   before today. That a part's other line counts its remainder there is only tested.
 
-Proved of what a part puts in the baskets (`baskets.items_for`, against src/shares.stet):
+Proved of what a part puts in the baskets (`basket_items.items_for`, against src/shares.stet):
 - What's missing is shared between its sources as "When a supplier cuts a line" says. If it has a source
   left, its one or two lines cover every missing piece.
 - If each line leaves on its last day, at the size that it has now, no day is short between when it
@@ -276,13 +276,13 @@ Proved of each round's orders (`orders.place_ready`, against src/order_rules.ste
 - A remainder's basket leaves with the part's other line whenever "When a supplier cuts a line" says so.
   Any other order ships free on one of its supplier's order days, or has a line at its last day. Its
   reason says whether it ships free. Baskets that would only take each other along all stay
-  (`baskets.leaving`).
+  (`departures.leaving`).
 - If a remainder alone would have covered a day, that day is still covered after the other line leaves
   first, by what's on order or can still be sent in time. That leaves out a day that needed the spare
   pieces of both lines, because a third is late (NOTES.md).
 - Due dates, costs and totals follow from the catalog, and orders are numbered on from the last.
 
-Proved of order days (src/catalog.stet and `Basket.leaves_by`), given each supplier's list:
+Proved of order days (src/catalog.stet and `departures.leaves_by`), given each supplier's list:
 - A date is an order day exactly when its day of the week is listed, and the default list has them all.
 - On its "leaves by" date, the basket as it stands would ship free on an order day or have a line at its
   last day. It wouldn't on any day from today until then. That the date is never past is only tested.

@@ -3,9 +3,11 @@ part proofs/orders
 
 import json { Json }
 import time
-import ./baskets { Basket, Item }
+import ./basket_items { Item }
+import ./baskets { Basket }
 import ./books { Books }
 import ./catalog { Catalog, Part }
+import ./departures
 import ./order_rules {
   has_line_for_each, has_order_for, has_same_lines, has_same_shelf_and_demand, is_booked,
   is_line_right, is_rightly_held, is_taken_along_by, is_urgent, share_of,
@@ -136,7 +138,7 @@ pub fn place_ready(edit state: Books, catalog: Catalog, today: Day) -> List<Orde
       == baskets.waiting_for(reviewed, catalog, name, supplier, today)
   }
 
-  leaving = baskets.leaving(collected, today)
+  leaving = departures.leaving(collected, today)
   var placed = List<Order>()
   for at, basket in collected {
     // So far, just the baskets that are leaving have had an order.

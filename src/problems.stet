@@ -1,4 +1,5 @@
 // Finds what ordering can't put right, so that a person has to.
+import ./basket_items
 import ./baskets
 import ./books { Books }
 import ./catalog { Catalog, Part }
@@ -108,10 +109,10 @@ fn shortage(name: Name, stock: Stock, part: Part, today: Day) -> Notice? {
   // What's in a basket will leave in time, so it's counted here as if it were on order. Dipping
   // into the safety stock meanwhile is what that's for, and isn't reported.
   var expected = copy stock
-  items = baskets.items_for(name, stock, part, today)
+  items = basket_items.items_for(name, stock, part, today)
   for at, item in items {
     invariant every day: Int {
-      level_on(expected, day) == level_on(stock, day) + baskets.pieces_by(day, items[..at])
+      level_on(expected, day) == level_on(stock, day) + basket_items.pieces_by(day, items[..at])
     }
 
     expected.add_line(item.expected_line())

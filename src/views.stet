@@ -4,6 +4,7 @@ import unicode
 import ./baskets { Basket }
 import ./books { Books }
 import ./catalog { Catalog, Part }
+import ./departures
 import ./forecast
 import ./orders
 import ./problems
@@ -15,7 +16,7 @@ import ./units { Day, format_cents, format_day }
 pub fn status(take state: Books, catalog: Catalog, today: Day) -> Text {
   orders.review_refusals(edit state, catalog, today)
   collected = baskets.collect(state, catalog, today)
-  leaving = baskets.leaving(collected, today)
+  leaving = departures.leaving(collected, today)
   sections = collected.map(basket => basket_table(basket, leaving.has(basket.supplier), today))
     + [open_lines_table(state), problem_list(state, catalog, today)]
   shown = sections.filter(section => not section.is_empty())
@@ -26,7 +27,7 @@ fn basket_table(basket: Basket, is_leaving: Bool, today: Day) -> Text {
   leaves = if is_leaving {
     "ready to leave"
   } else {
-    "leaves by {format_day(basket.leaves_by(today))}"
+    "leaves by {format_day(departures.leaves_by(basket, today))}"
   }
 
   var rows: List<List<Text>> = [["part", "quantity", "cost", "needed on", "order by"]]

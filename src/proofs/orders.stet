@@ -104,7 +104,7 @@ spec fn are_sent(
     and every order in placed {
       leaving.has(order.supplier) and any basket in collected {
         basket.supplier == order.supplier
-          and if basket.has_own_reason(today) {
+          and if departures.has_own_reason(basket, today) {
             order_rules.has_own_reason(order, before, catalog, today)
           }
       }
@@ -125,7 +125,7 @@ proof fn remainder_is_taken_along(
   require is_reviewed(name, before, reviewed, catalog, today)
     and are_collected(collected, reviewed, catalog, today)
   require are_sent(placed, collected, leaving, before, catalog, today)
-  require baskets.has_all_taken_along(leaving, collected)
+  require departures.has_all_taken_along(leaving, collected)
   claim leaves_with_other_line(name, supplier, placed, before, catalog, today)
 
   review_keeps_taken_along(name, supplier, before, reviewed, catalog, today)
@@ -163,7 +163,7 @@ proof fn order_has_a_reason(
   require are_collected(collected, reviewed, catalog, today)
   require are_sent(placed, collected, leaving, before, catalog, today)
     and any each in placed { identical(each, order) }
-  require baskets.go_back_to_own_reasons(leaving.keys(), collected, today)
+  require departures.go_back_to_own_reasons(leaving.keys(), collected, today)
   claim order_rules.has_own_reason(order, before, catalog, today) or any leader in placed {
     is_taken_along_by(order.supplier, leader.supplier, before, catalog, today)
   }
@@ -265,7 +265,7 @@ proof fn order_is_right(
     == (baskets.price_of(basket.items) >= basket.terms.free_shipping.units)
   claim every line in order.lines { is_line_right(line, order.supplier, before, catalog, today) }
   claim order_rules.is_rightly_sent(order, before, catalog, today)
-  claim if basket.has_own_reason(today) {
+  claim if departures.has_own_reason(basket, today) {
     order_rules.has_own_reason(order, before, catalog, today)
   }
 
