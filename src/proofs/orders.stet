@@ -1,9 +1,11 @@
-// The steps that prove place_ready's claims. A round has four states of the books: `before` it,
-// `reviewed` once stale refusals have lapsed, `entered` once its orders are in, and `after` the
-// second review.
+// The steps that prove place_ready's claims, in the round's order. A round has four states of the
+// books: `before` it, `reviewed` once stale refusals have lapsed, `entered` once its orders are in,
+// and `after` the second review.
 part of orders
 
 import ../needs
+
+// 1. Refusals are reviewed, which changes no supplier's share.
 
 spec fn is_reviewed(name: Name, before: Books, after: Books, catalog: Catalog, today: Day) -> Bool {
   has_same_shelf_and_demand(name, before, after)
@@ -59,6 +61,8 @@ proof fn review_keeps_taken_along(
   }
 }
 
+// 2. The baskets are collected from the reviewed books.
+
 // The baskets have just what's waiting.
 spec fn are_collected(collected: [Basket], state: Books, catalog: Catalog, today: Day) -> Bool {
   (every i in 0..collected.size, j in 0..i { collected[i].supplier != collected[j].supplier })
@@ -89,130 +93,7 @@ proof fn item_takes_along(
   review_keeps_taken_along(item.part, item.source.supplier, before, reviewed, catalog, today)
 }
 
-// The orders are for just the baskets that are leaving.
-spec fn are_sent(
-  placed: [Order],
-  collected: [Basket],
-  leaving: Set<Name>,
-  before: Books,
-  catalog: Catalog,
-  today: Day,
-) -> Bool {
-  (every basket in collected {
-    if leaving.has(basket.supplier) { has_order_for(basket.supplier, placed) }
-  })
-    and every order in placed {
-      leaving.has(order.supplier) and any basket in collected {
-        basket.supplier == order.supplier
-          and if departures.has_own_reason(basket, today) {
-            order_rules.has_own_reason(order, before, catalog, today)
-          }
-      }
-    }
-}
-
-proof fn remainder_is_taken_along(
-  name: Name,
-  supplier: Name,
-  placed: [Order],
-  collected: [Basket],
-  leaving: Set<Name>,
-  before: Books,
-  reviewed: Books,
-  catalog: Catalog,
-  today: Day,
-) {
-  require is_reviewed(name, before, reviewed, catalog, today)
-    and are_collected(collected, reviewed, catalog, today)
-  require are_sent(placed, collected, leaving, before, catalog, today)
-  require departures.has_all_taken_along(leaving, collected)
-  claim leaves_with_other_line(name, supplier, placed, before, catalog, today)
-
-  review_keeps_taken_along(name, supplier, before, reviewed, catalog, today)
-  prove every basket in collected, item in basket.items {
-    item.part != name
-      or item.takes_along == order_rules.taken_along(name, basket.supplier, before, catalog, today)
-  } by {
-    if item.part == name { item_takes_along(item, before, reviewed, catalog, today) }
-  }
-}
-
-spec fn leaves_with_other_line(
-  name: Name,
-  supplier: Name,
-  placed: [Order],
-  before: Books,
-  catalog: Catalog,
-  today: Day,
-) -> Bool {
-  follower = order_rules.taken_along(name, supplier, before, catalog, today) else return true
-  not has_order_for(supplier, placed) or has_order_for(follower, placed)
-}
-
-proof fn order_has_a_reason(
-  order: Order,
-  placed: [Order],
-  collected: [Basket],
-  leaving: Set<Name>,
-  before: Books,
-  reviewed: Books,
-  catalog: Catalog,
-  today: Day,
-) {
-  require every name: Name { is_reviewed(name, before, reviewed, catalog, today) }
-  require are_collected(collected, reviewed, catalog, today)
-  require are_sent(placed, collected, leaving, before, catalog, today)
-    and any each in placed { identical(each, order) }
-  require departures.go_back_to_own_reasons(leaving.keys(), collected, today)
-  claim order_rules.has_own_reason(order, before, catalog, today) or any leader in placed {
-    is_taken_along_by(order.supplier, leader.supplier, before, catalog, today)
-  }
-
-  prove every basket in collected, item in basket.items {
-    item.takes_along == order_rules.taken_along(item.part, basket.supplier, before, catalog, today)
-  } by {
-    item_takes_along(item, before, reviewed, catalog, today)
-  }
-
-  prove leaving.keys().has(order.supplier)
-}
-
-proof fn day_stays_covered(
-  name: Name,
-  day: Int,
-  placed: [Order],
-  before: Books,
-  reviewed: Books,
-  entered: Books,
-  after: Books,
-  catalog: Catalog,
-  today: Day,
-) {
-  require is_reviewed(name, before, reviewed, catalog, today)
-    and is_reviewed(name, entered, after, catalog, today)
-  require has_sent_shares(name, placed, reviewed, entered, catalog, today)
-  require every supplier: Name {
-    leaves_with_other_line(name, supplier, placed, before, catalog, today)
-  }
-
-  claim order_rules.is_still_covered(name, day, before, after, catalog, today)
-
-  if reviewed.stocks.get(name) is some(earlier) and catalog.parts.get(name) is some(part) {
-    if shares.other_share(earlier, part, today) is some(other) {
-      review_keeps_taken_along(name, other.source.supplier, before, reviewed, catalog, today)
-    }
-
-    shares.day_stays_covered(
-      earlier,
-      entered.stocks[name],
-      part,
-      today,
-      is_sent(shares.remainder_share(earlier, part, today), placed),
-      is_sent(shares.other_share(earlier, part, today), placed),
-      day,
-    )
-  }
-}
+// 3. Each basket that's leaving becomes an order, and goes in the books.
 
 spec fn OrderLine.is_for(self, item: Item, today: Day) -> Bool {
   @part == item.part
@@ -246,7 +127,48 @@ spec fn is_entered(
     and order_rules.are_refusals_with_remainder(earlier, now)
 }
 
-spec fn exact_cost(item: Item) -> Int { item.cost_in_cents() }
+// The books have gained just this order.
+spec fn Order.is_entered(self, before: Books, after: Books) -> Bool {
+  (every line in @lines { is_entered(line, @order, @supplier, before, after) })
+    and (every name: Name { has_same_shelf_and_demand(name, before, after) })
+    and every name: Name {
+      order_rules.is_on(name, self) or identical(after.stocks.get(name), before.stocks.get(name))
+    }
+}
+
+// The orders are for just the baskets that are leaving.
+spec fn are_sent(
+  placed: [Order],
+  collected: [Basket],
+  leaving: Set<Name>,
+  before: Books,
+  catalog: Catalog,
+  today: Day,
+) -> Bool {
+  (every basket in collected {
+    if leaving.has(basket.supplier) { has_order_for(basket.supplier, placed) }
+  })
+    and every order in placed {
+      leaving.has(order.supplier) and any basket in collected {
+        basket.supplier == order.supplier
+          and if departures.has_own_reason(basket, today) {
+            order_rules.has_own_reason(order, before, catalog, today)
+          }
+      }
+    }
+}
+
+spec fn are_right_so_far(placed: [Order], before: Books, catalog: Catalog, today: Day) -> Bool {
+  (every i in 0..placed.size, j in 0..i { placed[i].supplier != placed[j].supplier })
+    and (every i, order in placed {
+      books.is_order_number(order.order, before.orders_placed + i + 1)
+        and order_rules.is_rightly_sent(order, before, catalog, today)
+        and order_rules.has_no_part_twice(order)
+    })
+    and every order in placed, line in order.lines {
+      is_line_right(line, order.supplier, before, catalog, today)
+    }
+}
 
 // An order that copies a collected basket follows the rules.
 proof fn order_is_right(
@@ -285,75 +207,7 @@ proof fn order_is_right(
   }
 
   prove order.lines.map(line => order_rules.cents_for(line, order.supplier, before, catalog, today))
-    == basket.items.map(item => exact_cost(item))
-}
-
-proof fn right_line_moves_only_cut(
-  line: OrderLine,
-  supplier: Name,
-  before: Books,
-  catalog: Catalog,
-  today: Day,
-) {
-  require is_line_right(line, supplier, before, catalog, today)
-  claim order_rules.moves_only_cut(line, supplier, before, catalog)
-}
-
-proof fn right_line_is_within_horizon(
-  line: OrderLine,
-  supplier: Name,
-  before: Books,
-  catalog: Catalog,
-  today: Day,
-) {
-  require is_line_right(line, supplier, before, catalog, today)
-  claim order_rules.is_within_horizon(line, supplier, before, catalog, today)
-
-  needs.is_needed_by_horizon(before.stocks[line.part], catalog.parts[line.part], today)
-}
-
-proof fn held_part_is_stocked(name: Name, after: Books, catalog: Catalog, today: Day) {
-  require every supplier: Name { is_rightly_held(name, supplier, after, catalog, today) }
-  claim order_rules.is_stocked_in_time(name, after, catalog, today)
-
-  if after.stocks.get(name) is some(stock)
-      and catalog.parts.get(name) is some(part)
-      and part.sources.first() is some(first) {
-    prove is_rightly_held(name, first.supplier, after, catalog, today)
-    needs.horizon_only_puts_off(stock, part, today)
-  }
-}
-
-proof fn held_part_is_not_empty(name: Name, after: Books, catalog: Catalog, today: Day) {
-  require every supplier: Name { is_rightly_held(name, supplier, after, catalog, today) }
-  claim order_rules.is_not_left_empty(name, after, catalog, today)
-
-  if after.stocks.get(name) is some(stock)
-      and catalog.parts.get(name) is some(part)
-      and sourcing.next_source(stock, part) is some(source) {
-    prove is_rightly_held(name, source.supplier, after, catalog, today)
-  }
-}
-
-spec fn are_right_so_far(placed: [Order], before: Books, catalog: Catalog, today: Day) -> Bool {
-  (every i in 0..placed.size, j in 0..i { placed[i].supplier != placed[j].supplier })
-    and (every i, order in placed {
-      books.is_order_number(order.order, before.orders_placed + i + 1)
-        and order_rules.is_rightly_sent(order, before, catalog, today)
-        and order_rules.has_no_part_twice(order)
-    })
-    and every order in placed, line in order.lines {
-      is_line_right(line, order.supplier, before, catalog, today)
-    }
-}
-
-// The books have gained just this order.
-spec fn Order.is_entered(self, before: Books, after: Books) -> Bool {
-  (every line in @lines { is_entered(line, @order, @supplier, before, after) })
-    and (every name: Name { has_same_shelf_and_demand(name, before, after) })
-    and every name: Name {
-      order_rules.is_on(name, self) or identical(after.stocks.get(name), before.stocks.get(name))
-    }
+    == basket.items.map(item => item.cost_in_cents())
 }
 
 spec fn are_booked(placed: [Order], before: Books, after: Books) -> Bool {
@@ -437,6 +291,76 @@ proof fn one_more_is_sent(
   }
 }
 
+// 4. Once every basket has had its turn, just the right ones have left.
+
+spec fn leaves_with_other_line(
+  name: Name,
+  supplier: Name,
+  placed: [Order],
+  before: Books,
+  catalog: Catalog,
+  today: Day,
+) -> Bool {
+  follower = order_rules.taken_along(name, supplier, before, catalog, today) else return true
+  not has_order_for(supplier, placed) or has_order_for(follower, placed)
+}
+
+proof fn remainder_is_taken_along(
+  name: Name,
+  supplier: Name,
+  placed: [Order],
+  collected: [Basket],
+  leaving: Set<Name>,
+  before: Books,
+  reviewed: Books,
+  catalog: Catalog,
+  today: Day,
+) {
+  require is_reviewed(name, before, reviewed, catalog, today)
+    and are_collected(collected, reviewed, catalog, today)
+  require are_sent(placed, collected, leaving, before, catalog, today)
+  require departures.has_all_taken_along(leaving, collected)
+  claim leaves_with_other_line(name, supplier, placed, before, catalog, today)
+
+  review_keeps_taken_along(name, supplier, before, reviewed, catalog, today)
+  prove every basket in collected, item in basket.items {
+    item.part != name
+      or item.takes_along == order_rules.taken_along(name, basket.supplier, before, catalog, today)
+  } by {
+    if item.part == name { item_takes_along(item, before, reviewed, catalog, today) }
+  }
+}
+
+proof fn order_has_a_reason(
+  order: Order,
+  placed: [Order],
+  collected: [Basket],
+  leaving: Set<Name>,
+  before: Books,
+  reviewed: Books,
+  catalog: Catalog,
+  today: Day,
+) {
+  require every name: Name { is_reviewed(name, before, reviewed, catalog, today) }
+  require are_collected(collected, reviewed, catalog, today)
+  require are_sent(placed, collected, leaving, before, catalog, today)
+    and any each in placed { identical(each, order) }
+  require departures.go_back_to_own_reasons(leaving.keys(), collected, today)
+  claim order_rules.has_own_reason(order, before, catalog, today) or any leader in placed {
+    is_taken_along_by(order.supplier, leader.supplier, before, catalog, today)
+  }
+
+  prove every basket in collected, item in basket.items {
+    item.takes_along == order_rules.taken_along(item.part, basket.supplier, before, catalog, today)
+  } by {
+    item_takes_along(item, before, reviewed, catalog, today)
+  }
+
+  prove leaving.keys().has(order.supplier)
+}
+
+// 5. Refusals are reviewed again, and whatever is still in a basket can wait.
+
 spec fn is_left_of_share(
   name: Name,
   supplier: Name,
@@ -489,22 +413,6 @@ proof fn share_only_shrinks(
   }
 }
 
-proof fn source_is_kept(
-  name: Name,
-  placed: [Order],
-  before: Books,
-  reviewed: Books,
-  entered: Books,
-  after: Books,
-  catalog: Catalog,
-  today: Day,
-) {
-  require is_reviewed(name, before, reviewed, catalog, today)
-    and is_reviewed(name, entered, after, catalog, today)
-  require has_sent_shares(name, placed, reviewed, entered, catalog, today)
-  claim order_rules.keeps_its_source(name, placed, before, after, catalog, today)
-}
-
 // Ordering only takes pieces out of the baskets, so it can't make another basket ship free.
 proof fn held_basket_stays_held(
   supplier: Name,
@@ -537,5 +445,107 @@ proof fn held_basket_stays_held(
     <= baskets.total_waiting(reviewed, catalog, supplier, today)
   prove every name: Name { is_rightly_held(name, supplier, after, catalog, today) } by {
     review_keeps_share(name, supplier, before, reviewed, catalog, today)
+  }
+}
+
+proof fn source_is_kept(
+  name: Name,
+  placed: [Order],
+  before: Books,
+  reviewed: Books,
+  entered: Books,
+  after: Books,
+  catalog: Catalog,
+  today: Day,
+) {
+  require is_reviewed(name, before, reviewed, catalog, today)
+    and is_reviewed(name, entered, after, catalog, today)
+  require has_sent_shares(name, placed, reviewed, entered, catalog, today)
+  claim order_rules.keeps_its_source(name, placed, before, after, catalog, today)
+}
+
+proof fn day_stays_covered(
+  name: Name,
+  day: Int,
+  placed: [Order],
+  before: Books,
+  reviewed: Books,
+  entered: Books,
+  after: Books,
+  catalog: Catalog,
+  today: Day,
+) {
+  require is_reviewed(name, before, reviewed, catalog, today)
+    and is_reviewed(name, entered, after, catalog, today)
+  require has_sent_shares(name, placed, reviewed, entered, catalog, today)
+  require every supplier: Name {
+    leaves_with_other_line(name, supplier, placed, before, catalog, today)
+  }
+
+  claim order_rules.is_still_covered(name, day, before, after, catalog, today)
+
+  if reviewed.stocks.get(name) is some(earlier) and catalog.parts.get(name) is some(part) {
+    if shares.other_share(earlier, part, today) is some(other) {
+      review_keeps_taken_along(name, other.source.supplier, before, reviewed, catalog, today)
+    }
+
+    shares.day_stays_covered(
+      earlier,
+      entered.stocks[name],
+      part,
+      today,
+      is_sent(shares.remainder_share(earlier, part, today), placed),
+      is_sent(shares.other_share(earlier, part, today), placed),
+      day,
+    )
+  }
+}
+
+// 6. The claims about harm follow from the rules.
+
+proof fn right_line_moves_only_cut(
+  line: OrderLine,
+  supplier: Name,
+  before: Books,
+  catalog: Catalog,
+  today: Day,
+) {
+  require is_line_right(line, supplier, before, catalog, today)
+  claim order_rules.moves_only_cut(line, supplier, before, catalog)
+}
+
+proof fn right_line_is_within_horizon(
+  line: OrderLine,
+  supplier: Name,
+  before: Books,
+  catalog: Catalog,
+  today: Day,
+) {
+  require is_line_right(line, supplier, before, catalog, today)
+  claim order_rules.is_within_horizon(line, supplier, before, catalog, today)
+
+  needs.is_needed_by_horizon(before.stocks[line.part], catalog.parts[line.part], today)
+}
+
+proof fn held_part_is_stocked(name: Name, after: Books, catalog: Catalog, today: Day) {
+  require every supplier: Name { is_rightly_held(name, supplier, after, catalog, today) }
+  claim order_rules.is_stocked_in_time(name, after, catalog, today)
+
+  if after.stocks.get(name) is some(stock)
+      and catalog.parts.get(name) is some(part)
+      and part.sources.first() is some(first) {
+    prove is_rightly_held(name, first.supplier, after, catalog, today)
+    needs.horizon_only_puts_off(stock, part, today)
+  }
+}
+
+proof fn held_part_is_not_empty(name: Name, after: Books, catalog: Catalog, today: Day) {
+  require every supplier: Name { is_rightly_held(name, supplier, after, catalog, today) }
+  claim order_rules.is_not_left_empty(name, after, catalog, today)
+
+  if after.stocks.get(name) is some(stock)
+      and catalog.parts.get(name) is some(part)
+      and sourcing.next_source(stock, part) is some(source) {
+    prove is_rightly_held(name, source.supplier, after, catalog, today)
   }
 }
