@@ -144,6 +144,18 @@ pub spec fn is_taken_along_by(
   }
 }
 
+pub spec fn has_a_reason(
+  order: Order,
+  placed: [Order],
+  before: Books,
+  catalog: Catalog,
+  today: Day,
+) -> Bool {
+  has_own_reason(order, before, catalog, today) or any leader in placed {
+    is_taken_along_by(order.supplier, leader.supplier, before, catalog, today)
+  }
+}
+
 // The open line says what the supplier was sent.
 pub spec fn is_entry_for(booked: Line, line: OrderLine, order: Name, supplier: Name) -> Bool {
   booked.order == order
@@ -197,6 +209,23 @@ pub spec fn has_no_part_twice(order: Order) -> Bool {
 pub spec fn is_short(name: Name, state: Books, catalog: Catalog, today: Day) -> Bool {
   state.stocks.get(name) is some(stock)
     and needs.missing(stock, catalog.parts.get(name) else Part {}, today) > 0
+}
+
+// A share is only left for a supplier that got no order, and it hasn't grown.
+pub spec fn is_left_of_share(
+  name: Name,
+  supplier: Name,
+  placed: [Order],
+  before: Books,
+  after: Books,
+  catalog: Catalog,
+  today: Day,
+) -> Bool {
+  left = baskets.waiting_for(after, catalog, name, supplier, today) else return true
+  not has_order_for(supplier, placed)
+    and share_of(name, supplier, before, catalog, today) is some(share)
+    and left.source == share.source
+    and left.pieces <= share.pieces
 }
 
 // A part that's still short keeps its next source until that has had its order, so the other line's
