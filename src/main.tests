@@ -1,23 +1,11 @@
 // These tests run the real main on a simulated machine.
 import file_details
 import server/scenarios { CommandResult, check_concurrent, read_file, run_command, write_file }
+import ./end_to_end/tool {
+  acme, bolts_needed, brix, cobb, never_free, no_belts, once, once_with, once_with_parts, printed,
+  set_mode, supplier_entry, with_tool, write_catalog,
+}
 import ./factory
-
-fn with_tool(scene: fn()) {
-  scenarios.run(main, autostart: false, files: [("w/catalog.json", factory.catalog_json)], scene)
-}
-
-const once = "once w --today 2027-03-01"
-
-const no_belts = `{"id":"count","type":"recount","part":"belt","quantity":0}` + "\n"
-
-fn bolts_needed(date: Str) -> Text {
-  `{"id":"plan","type":"demand","part":"bolt","job":"J1","quantity":30,"date":"` + date + "\"}\n"
-}
-
-fn printed(lines: [Str]) -> CommandResult {
-  CommandResult { stdout: lines.map(line => "{line}\n").join("") }
-}
 
 test "a need is held across runs, ordered, refused and moved" with scenarios {
   with_tool(() => {
@@ -127,28 +115,20 @@ test "sending hard links does just what sending copies does" (resends: [Resend; 
   })
 }
 
-fn set_inbox_mode(name: Str, mode: u16) {
-  scenarios.main_host().run_function(() => {
-    file_details.set_metadata(io.Folder.open_to_edit("w/inbox"), name, mode: mode) catch e {
-      panic("{e}")
-    }
-  })
-}
-
 test "a file that can't be read is reported and kept, and doesn't hold up others" with scenarios {
   with_tool(() => {
     for name in ["a", "b"] {
       write_file("w/inbox/{name}.jsonl", bolts_needed("2027-03-20"))
     }
 
-    set_inbox_mode("a.jsonl", 0o200)
+    set_mode("inbox/a.jsonl", 0o200)
     expect run_command(once) == printed([
       "saved: 1 new, 0 repeated, 0 rejected, up to plan",
       "unreadable: a.jsonl was skipped, since permission was denied",
     ])
 
     expect read_file("w/done/a.jsonl") is none
-    set_inbox_mode("a.jsonl", 0o644)
+    set_mode("inbox/a.jsonl", 0o644)
     expect run_command(once) == printed(["saved: 0 new, 1 repeated, 0 rejected, up to plan"])
   })
 }
@@ -306,29 +286,15 @@ test "a name can't put control characters on a terminal or in a report" with sce
 }
 
 const two_sources = `
-  {
-    "suppliers": {"acme": {"free_shipping": 100}, "brix": {"free_shipping": 250}},
-    "parts": {"bolt": {"sources": [
-      {"supplier": "acme", "pack": 50, "minimum": 100, "pack_price": 12.5, "lead_days": 5},
-      {"supplier": "brix", "pack": 20, "pack_price": 6, "lead_days": 3}
-    ]}}
-  }
+  "bolt": {"sources": [
+    {"supplier": "acme", "pack": 50, "minimum": 100, "pack_price": 12.5, "lead_days": 5},
+    {"supplier": "brix", "pack": 20, "pack_price": 6, "lead_days": 3}
+  ]}
   `
-
-// Runs `once` on a file of events for bolts, given the id and the other fields of each.
-fn once_with(date: Str, events: [(Str, Str)]) -> CommandResult {
-  once_with_parts(date, events.map(((id, fields)) => (id, "bolt", fields)))
-}
-
-fn once_with_parts(date: Str, events: [(Str, Str, Str)]) -> CommandResult {
-  lines = events.map(((id, name, fields)) => "\{\"id\":\"{id}\",\"part\":\"{name}\",{fields}}\n")
-  write_file("w/inbox/{date}.jsonl", lines.join(""))
-  run_command("once w --today {date}")
-}
 
 test "a delivery with no order is reported once, if its part has open lines" with scenarios {
   with_tool(() => {
-    write_file("w/catalog.json", two_sources)
+    write_catalog([acme, brix], two_sources)
     write_file("w/inbox/last.jsonl", `{"id":"e5","type":"delivery","part":"nut","quantity":5}`)
     unmatched = "unmatched: 100 of bolt were shelved with no order, and may belong to H2, H1"
     expect once_with("2027-03-01", [
@@ -357,18 +323,12 @@ test "a delivery with no order is reported once, if its part has open lines" wit
 
 test "a cut of one piece doesn't take another job's hundred with it" with scenarios {
   with_tool(() => {
-    write_file(
-      "w/catalog.json",
-      `
-        {
-          "suppliers": {"acme": {"free_shipping": 100}, "brix": {"free_shipping": 250}},
-          "parts": {"bolt": {"sources": [
-            {"supplier": "acme", "pack_price": 0.1, "lead_days": 3},
-            {"supplier": "brix", "pack_price": 0.2, "lead_days": 20}
-          ]}}
-        }
-        `,
-    )
+    write_catalog([acme, brix], `
+      "bolt": {"sources": [
+        {"supplier": "acme", "pack_price": 0.1, "lead_days": 3},
+        {"supplier": "brix", "pack_price": 0.2, "lead_days": 20}
+      ]}
+      `)
     expect once_with("2027-03-02", [
       ("e1", `"type":"demand","job":"J1","quantity":10,"date":"2027-03-04"`),
       ("e2", `"type":"ordered","order":"H1","supplier":"acme","quantity":10,"date":"2027-03-04"`),
@@ -387,7 +347,7 @@ test "a cut of one piece doesn't take another job's hundred with it" with scenar
 
 test "a part is in two baskets, and its remainder stays when the other leaves" with scenarios {
   with_tool(() => {
-    write_file("w/catalog.json", two_sources)
+    write_catalog([acme, brix], two_sources)
     expect once_with("2027-03-01", [
       ("e1", `"type":"demand","job":"J1","quantity":400,"date":"2027-03-22"`),
     ])
@@ -438,49 +398,34 @@ test "a part is in two baskets, and its remainder stays when the other leaves" w
 }
 
 const slow_and_fast = `
-  {
-    "suppliers": {SUPPLIERS},
-    "parts": {
-      "bolt": {"sources": [
-        {"supplier": "acme", "pack": 50, "pack_price": 10, "lead_days": 20},
-        {"supplier": "brix", "pack": 10, "pack_price": 3, "lead_days": 3}
-      ]},
-      "nut": {"sources": [
-        {"supplier": "brix", "pack": 50, "pack_price": 5, "lead_days": 20},
-        {"supplier": "cobb", "pack": 10, "pack_price": 2, "lead_days": 3}
-      ]}
-    }
-  }
+  "bolt": {"sources": [
+    {"supplier": "acme", "pack": 50, "pack_price": 10, "lead_days": 20},
+    {"supplier": "brix", "pack": 10, "pack_price": 3, "lead_days": 3}
+  ]},
+  "nut": {"sources": [
+    {"supplier": "brix", "pack": 50, "pack_price": 5, "lead_days": 20},
+    {"supplier": "cobb", "pack": 10, "pack_price": 2, "lead_days": 3}
+  ]}
   `
 
-fn list_suppliers(names: [Str]) {
-  listed = names.map(name => {
-    amount = if name == "acme" { 100 } else { 250 }
-    "\"{name}\": \{\"free_shipping\": {amount}}"
-  })
-
-  write_file("w/catalog.json", slow_and_fast.replace("SUPPLIERS", listed.join(", ")))
-}
-
-// Puts a part's jobs in the inbox, and a line of 100 that's due for the first and is cut to 70.
-fn cut_by_30(name: Str, supplier: Str, order: Str, jobs: [(Int, Str)]) {
-  var events: List<Text> = [
+// Returns the events for a part's jobs, and for a line of 100 that's due for the first and is cut
+// to
+// 70.
+fn cut_by_30(name: Str, supplier: Str, order: Str, jobs: [(Int, Str)]) -> List<(Text, Text, Text)> {
+  var fields: List<Text> = [
     `"type":"ordered","quantity":100,`
       + "\"order\":\"{order}\",\"supplier\":\"{supplier}\",\"date\":\"{jobs[0].1}\"",
     `"type":"reduce","quantity":70,` + "\"order\":\"{order}\"",
   ]
   for at, (quantity, date) in jobs {
-    events.push(
+    fields.push(
       `"type":"demand",` + "\"job\":\"J{at}\",\"quantity\":{quantity},\"date\":\"{date}\""
     )
   }
 
-  var lines = ""
-  for at, fields in events {
-    lines.add("\{\"id\":\"{name}{at + 1}\",\"part\":\"{name}\",{fields}}\n")
-  }
-
-  write_file("w/inbox/{name}.jsonl", lines)
+  var events = List<(Text, Text, Text)>()
+  for at, each in fields { events.push(("{name}{at + 1}", name, each)) }
+  events
 }
 
 const bolts_declined = "declined: acme won't deliver 30 of bolt on H1"
@@ -488,9 +433,9 @@ const bolts_declined = "declined: acme won't deliver 30 of bolt on H1"
 test "a remainder leaves with the other line, whose spare pieces would come too late"
     with scenarios {
   with_tool(() => {
-    list_suppliers(["acme", "brix", "cobb"])
-    cut_by_30("bolt", "acme", "H1", [(100, "2027-03-11"), (5, "2027-03-22")])
-    expect run_command(once)
+    write_catalog([acme, brix, cobb], slow_and_fast)
+    events = cut_by_30("bolt", "acme", "H1", [(100, "2027-03-11"), (5, "2027-03-22")])
+    expect once_with_parts("2027-03-01", events)
       == printed(["saved: 4 new, 0 repeated, 0 rejected, up to bolt4", bolts_declined])
     expect run_command("status w --today 2027-03-01").stdout
       .contains("Basket for brix: 9.00 of 250.00, leaves by 2027-03-08\n")
@@ -516,9 +461,9 @@ test "a remainder leaves with the other line, whose spare pieces would come too 
 
 test "a remainder that would shrink leaves whole, in the catalog's order" with scenarios {
   with_tool(() => {
-    list_suppliers(["brix", "acme", "cobb"])
-    cut_by_30("bolt", "acme", "H1", [(100, "2027-03-11"), (490, "2027-04-10")])
-    expect run_command(once) == printed([
+    write_catalog([brix, acme, cobb], slow_and_fast)
+    events = cut_by_30("bolt", "acme", "H1", [(100, "2027-03-11"), (490, "2027-04-10")])
+    expect once_with_parts("2027-03-01", events) == printed([
       "saved: 4 new, 0 repeated, 0 rejected, up to bolt4",
       "ordered: RO-000001 from brix, 1 line for 9.00 (urgent)",
       "ordered: RO-000002 from acme, 1 line for 100.00 (free_shipping)",
@@ -535,9 +480,9 @@ test "a remainder waits if the other line costs no day anything" with scenarios 
   ]
   jobs = cases[each(0..3)]
   with_tool(() => {
-    list_suppliers(["acme", "brix", "cobb"])
-    cut_by_30("bolt", "acme", "H1", jobs)
-    expect run_command(once) == printed([
+    write_catalog([acme, brix, cobb], slow_and_fast)
+    events = cut_by_30("bolt", "acme", "H1", jobs)
+    expect once_with_parts("2027-03-01", events) == printed([
       "saved: {jobs.size + 2} new, 0 repeated, 0 rejected, up to bolt{jobs.size + 2}",
       "ordered: RO-000001 from acme, 1 line for 100.00 (free_shipping)",
       bolts_declined,
@@ -547,10 +492,10 @@ test "a remainder waits if the other line costs no day anything" with scenarios 
 
 test "a basket that leaves for one remainder takes another part's along" with scenarios {
   with_tool(() => {
-    list_suppliers(["cobb", "brix", "acme"])
-    cut_by_30("bolt", "acme", "H1", [(100, "2027-03-11"), (5, "2027-03-21")])
-    cut_by_30("nut", "brix", "H2", [(100, "2027-03-11"), (5, "2027-04-10")])
-    expect run_command(once) == printed([
+    write_catalog([cobb, brix, acme], slow_and_fast)
+    events = cut_by_30("bolt", "acme", "H1", [(100, "2027-03-11"), (5, "2027-03-21")])
+      + cut_by_30("nut", "brix", "H2", [(100, "2027-03-11"), (5, "2027-04-10")])
+    expect once_with_parts("2027-03-01", events) == printed([
       "saved: 8 new, 0 repeated, 0 rejected, up to nut4",
       "ordered: RO-000001 from cobb, 1 line for 6.00 (urgent)",
       "ordered: RO-000002 from brix, 2 lines for 14.00 (urgent)",
@@ -561,25 +506,20 @@ test "a basket that leaves for one remainder takes another part's along" with sc
   })
 }
 
-// Writes a catalog in which acme and brix are the suppliers, given its other fields.
-fn write_catalog(fields: Str) {
-  suppliers = `"suppliers": {"acme": {"free_shipping": 100}, "brix": {"free_shipping": 250}}`
-  write_file("w/catalog.json", "\{{suppliers}, {fields}}")
-}
-
 test "steady use is seen coming, ships free, and isn't bought again when it's late" with scenarios {
   with_tool(() => {
-    write_catalog(`
-      "cover_days": 30,
-      "parts": {
+    write_catalog(
+      [acme, brix],
+      `
         "bolt": {"safety_stock": 20, "monthly_use": 90, "cover_days": 20, "sources": [
           {"supplier": "acme", "pack": 50, "pack_price": 10, "lead_days": 5}
         ]},
         "nut": {"monthly_use": 45, "sources": [
           {"supplier": "acme", "pack": 10, "pack_price": 1, "lead_days": 10}
         ]}
-      }
-      `)
+        `,
+      cover_days: 30,
+    )
     expect once_with_parts("2027-03-01", [
       ("e1", "bolt", `"type":"recount","quantity":60`),
       ("e2", "nut", `"type":"recount","quantity":31`),
@@ -619,15 +559,9 @@ test "steady use is seen coming, ships free, and isn't bought again when it's la
   })
 }
 
-// No supplier's basket ships free.
-fn write_parts(parts: Str) {
-  listed = ["acme", "brix", "cobb"].map(name => "\"{name}\": \{\"free_shipping\": 1000}").join(", ")
-  write_file("w/catalog.json", "\{\"suppliers\": \{{listed}}, \"parts\": \{{parts}}}")
-}
-
 test "an empty shelf is refilled, however slow the use or quick the source" with scenarios {
   with_tool(() => {
-    write_parts(`
+    write_catalog(never_free, `
       "bolt": {"monthly_use": 5, "cover_days": 60, "sources": [
         {"supplier": "acme", "pack_price": 1, "lead_days": 5}
       ]},
@@ -667,7 +601,7 @@ test "an empty shelf is refilled, however slow the use or quick the source" with
 
 test "a source that declined one piece is still asked for hundreds" with scenarios {
   with_tool(() => {
-    write_parts(`
+    write_catalog(never_free, `
       "bolt": {"sources": [
         {"supplier": "acme", "pack_price": 1, "lead_days": 5},
         {"supplier": "brix", "pack_price": 1, "lead_days": 3}
@@ -709,7 +643,8 @@ test "a source that declined one piece is still asked for hundreds" with scenari
 test "steady use with no days of cover stops the worker, which names the part" with scenarios {
   with_tool(() => {
     write_catalog(
-      `"parts": {"bolt": {"monthly_use": 90, "cover_days": 20}, "washer": {"monthly_use": 1}}`
+      [acme, brix],
+      `"bolt": {"monthly_use": 90, "cover_days": 20}, "washer": {"monthly_use": 1}`,
     )
     expect once_with("2027-03-01", [("e1", `"type":"recount","quantity":0`)]) == CommandResult {
       exit_code: 2,
@@ -720,7 +655,7 @@ test "steady use with no days of cover stops the worker, which names the part" w
 
 test "a mistake in a part's terms stops the worker, which names the part" with scenarios {
   with_tool(() => {
-    write_parts(`"bolt": {}, "washer": {"cover_days": -1}`)
+    write_catalog(never_free, `"bolt": {}, "washer": {"cover_days": -1}`)
     expect once_with("2027-03-01", [("e1", `"type":"recount","quantity":0`)]) == CommandResult {
       exit_code: 2,
       stderr: "reorder: catalog.json: parts.washer.cover_days: must be 0 to 3650\n",
@@ -730,10 +665,10 @@ test "a mistake in a part's terms stops the worker, which names the part" with s
 
 test "the most use, lead time and cover work on the last date that's allowed" with scenarios {
   with_tool(() => {
-    write_catalog(`
-      "parts": {"bolt": {"monthly_use": 1000000000, "cover_days": 3650, "sources": [
+    write_catalog([acme, brix], `
+      "bolt": {"monthly_use": 1000000000, "cover_days": 3650, "sources": [
         {"supplier": "acme", "pack_price": 1000000000, "lead_days": 3650}
-      ]}}
+      ]}
       `)
     expect once_with("9980-12-31", [("e1", `"type":"recount","quantity":0`)]) == printed([
       "saved: 1 new, 0 repeated, 0 rejected, up to e1",
@@ -747,14 +682,15 @@ test "the most use, lead time and cover work on the last date that's allowed" wi
 test "a line for a far job doesn't hide a near need, and only listed parts have a horizon"
     with scenarios {
   with_tool(() => {
-    write_catalog(`
-      "cover_days": 10,
-      "parts": {
+    write_catalog(
+      [acme, brix],
+      `
         "bolt": {"sources": [{"supplier": "acme", "pack": 1, "pack_price": 1, "lead_days": 5}]},
         "nut": {"sources": [{"supplier": "acme", "pack": 1, "pack_price": 0.1, "lead_days": 5}]},
         "washer": {}
-      }
-      `)
+        `,
+      cover_days: 10,
+    )
     by_hand = `"type":"ordered","order":"H1","supplier":"acme","quantity":100,"date":"2027-03-14"`
     expect once_with_parts("2027-03-01", [
       ("e1", "bolt", `"type":"demand","job":"J1","quantity":40,"date":"2027-03-06"`),
@@ -779,11 +715,11 @@ test "a line for a far job doesn't hide a near need, and only listed parts have 
 
 test "a remainder that can't come by the horizon is still moved, once" with scenarios {
   with_tool(() => {
-    write_catalog(`
-      "parts": {"bolt": {"cover_days": 0, "sources": [
+    write_catalog([acme, brix], `
+      "bolt": {"cover_days": 0, "sources": [
         {"supplier": "acme", "pack": 50, "pack_price": 10, "lead_days": 5},
         {"supplier": "brix", "pack": 10, "pack_price": 3, "lead_days": 20}
-      ]}}
+      ]}
       `)
     expect once_with("2027-03-01", [
       ("e1", `"type":"demand","job":"J1","quantity":100,"date":"2027-03-06"`),
@@ -802,23 +738,17 @@ test "a remainder that can't come by the horizon is still moved, once" with scen
 }
 
 // 2027-03-01 is a Monday.
-const with_order_days = `
-  {
-    "suppliers": {
-      "acme": {"free_shipping": 100, "order_days": ["thu", "mon"]},
-      "brix": {"free_shipping": 50}
-    },
-    "parts": {
-      "bolt": {"sources": [{"supplier": "acme", "pack": 50, "pack_price": 25, "lead_days": 5}]},
-      "nut": {"sources": [{"supplier": "acme", "pack": 100, "pack_price": 4, "lead_days": 10}]},
-      "washer": {"sources": [{"supplier": "brix", "pack": 10, "pack_price": 10, "lead_days": 3}]}
-    }
-  }
+const acme_twice_weekly: Text = supplier_entry("acme", 100, `["thu", "mon"]`)
+
+const three_parts = `
+  "bolt": {"sources": [{"supplier": "acme", "pack": 50, "pack_price": 25, "lead_days": 5}]},
+  "nut": {"sources": [{"supplier": "acme", "pack": 100, "pack_price": 4, "lead_days": 10}]},
+  "washer": {"sources": [{"supplier": "brix", "pack": 10, "pack_price": 10, "lead_days": 3}]}
   `
 
 test "a basket goes on collecting until an order day, and is judged afresh then" with scenarios {
   with_tool(() => {
-    write_file("w/catalog.json", with_order_days)
+    write_catalog([acme_twice_weekly, supplier_entry("brix", 50)], three_parts)
     expect once_with_parts("2027-03-02", [
       ("e1", "bolt", `"type":"demand","job":"J1","quantity":200,"date":"2027-03-23"`),
       ("e2", "washer", `"type":"demand","job":"J1","quantity":50,"date":"2027-03-23"`),
@@ -875,7 +805,7 @@ test "a basket goes on collecting until an order day, and is judged afresh then"
 
 test "a supplier with an empty list of order days breaks the catalog" with scenarios {
   with_tool(() => {
-    write_file("w/catalog.json", with_order_days.replace("50}", `50, "order_days": []}`))
+    write_catalog([acme_twice_weekly, supplier_entry("brix", 50, "[]")], three_parts)
     expect once_with("2027-03-01", [
       ("e1", `"type":"demand","job":"J1","quantity":200,"date":"2027-03-23"`),
     ])
@@ -992,10 +922,10 @@ test "whenever state/ is removed, no file that's waiting is replaced" (chores: [
 test "through rejected events and an overdue line, the only source is asked again and again"
     with scenarios {
   with_tool(() => {
-    write_catalog(`
-      "parts": {"bolt": {"safety_stock": 10, "sources": [
+    write_catalog([acme, brix], `
+      "bolt": {"safety_stock": 10, "sources": [
         {"supplier": "acme", "pack": 10, "minimum": 20, "pack_price": 5, "lead_days": 5}
-      ]}}
+      ]}
       `)
     reused_id = `{"id":"e3","type":"withdrawal","part":"bolt","quantity":26,"job":"J1"}`
     no_line = `{"id":"e4","type":"confirm","part":"bolt","order":"H9"}`
@@ -1055,18 +985,12 @@ test "through rejected events and an overdue line, the only source is asked agai
 
 test "a refusal that has lapsed comes back from a line that still carries it" with scenarios {
   with_tool(() => {
-    write_file(
-      "w/catalog.json",
-      `
-        {
-          "suppliers": {"acme": {"free_shipping": 0}, "brix": {"free_shipping": 0}},
-          "parts": {"bolt": {"sources": [
-            {"supplier": "acme", "pack_price": 1, "lead_days": 5},
-            {"supplier": "brix", "pack_price": 2, "lead_days": 3}
-          ]}}
-        }
-        `,
-    )
+    write_catalog([supplier_entry("acme", 0), supplier_entry("brix", 0)], `
+      "bolt": {"sources": [
+        {"supplier": "acme", "pack_price": 1, "lead_days": 5},
+        {"supplier": "brix", "pack_price": 2, "lead_days": 3}
+      ]}
+      `)
 
     // Neither of these is named like a file of events, so they add nothing to the order.
     write_file("w/inbox/X.JSONL", `{"id":"x1","type":"withdrawal","part":"bolt","quantity":7}`)

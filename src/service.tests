@@ -4,23 +4,14 @@ import sim
 import tasks
 import time
 import server/scenarios { HostProcess, read_file, run_command, start_command, wait, write_file }
+import ./end_to_end/tool { event_line, set_mode, with_tool }
 import ./factory
-import ./main
-
-fn with_tool(scene: fn()) {
-  scenarios.run(
-    main.main,
-    autostart: false,
-    files: [("w/catalog.json", factory.catalog_json)],
-    scene,
-  )
-}
 
 fn today() -> Day { time.date(Clock.now()).day_number() }
 
 fn demand(id: Str, name: Str, quantity: Int, day: Day) -> Text {
   fields = `"type":"demand","date":"` + "{units.format_day(day)}\",\"quantity\":{quantity}"
-  "\{\"id\":\"{id}\",\"job\":\"{id}\",\"part\":\"{name}\",{fields}}\n"
+  event_line(id, name, "\"job\":\"{id}\",{fields}")
 }
 
 fn order(number: Int) -> Text? { read_file("w/outbox/RO-{number.zero_pad(6)}.json") }
@@ -89,7 +80,7 @@ test "senders that act at the same time fill one basket" with scenarios {
 }
 
 fn gears(id: Str, kind: Str, quantity: Int) -> Text {
-  "\{\"id\":\"{id}\",\"type\":\"{kind}\",\"part\":\"gear\",\"quantity\":{quantity}}\n"
+  event_line(id, "gear", "\"type\":\"{kind}\",\"quantity\":{quantity}")
 }
 
 fn gears_on_shelf() -> Int? { run_command("project w gear").stdout.cut(' ').0.to_int() }
@@ -152,14 +143,6 @@ test "a new catalog is used at once, and a broken one is reported and ignored" w
     wait(2s)
     expect order(1) is not none
     stop(process)
-  })
-}
-
-fn set_mode(path: Str, mode: u16) {
-  scenarios.main_host().run_function(() => {
-    file_details.set_metadata(io.Folder.open_to_edit("w"), path, mode: mode) catch e {
-      panic("{e}")
-    }
   })
 }
 
