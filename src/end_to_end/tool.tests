@@ -33,6 +33,13 @@ pub const cobb: Text = supplier_entry("cobb", 250)
 // No test's basket is large enough for these to ship it free.
 pub const never_free: List<Text> = ["acme", "brix", "cobb"].map(name => supplier_entry(name, 1000))
 
+pub const two_sources = `
+  "bolt": {"sources": [
+    {"supplier": "acme", "pack": 50, "minimum": 100, "pack_price": 12.5, "lead_days": 5},
+    {"supplier": "brix", "pack": 20, "pack_price": 6, "lead_days": 3}
+  ]}
+  `
+
 // `parts` has the members of that JSON object.
 pub fn write_catalog(suppliers: [Text], parts: Str, cover_days: Int? = none) {
   cover = if cover_days is some(days) { "\"cover_days\": {days}, " } else { "" }
