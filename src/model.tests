@@ -89,6 +89,7 @@ type World {
   cut_since_ordered: Map<Text, Int> = Map(),
   ever_declined: Map<(Text, Name), Int> = Map(),  // by part and supplier
   orders_sent: Int = 0,
+  upcoming: List<(Int, Job)> = [],  // jobs for `run_daily` to plan, each on its day
 }
 
 fn World.use_by(self, name: Str, day: Int) -> Int {
@@ -703,6 +704,18 @@ fn World.play(edit self, steps: [(Step, Bool)]) {
   for _ in 0..12 { @apply(:pass_days(3)) }
 }
 
+fn World.plan_on(edit self, day: Int, job: Job) { @upcoming.push((day, job)) }
+
+// Each day plans the jobs that were left for it, has a round, and ends with `after_round`.
+fn World.run_daily<E>(edit self, days: Int, after_round: fn(edit World) fails E) {
+  for _ in 0..days {
+    for (_, job) in @upcoming.filter(((day, _)) => day == @today) { @plan(job) }
+    @check_round()
+    after_round(edit self)
+    @today += 1
+  }
+}
+
 fn with_catalog(listings: [Listing; 3], thresholds: [Threshold; 3]) -> World {
   var world = World {}
   for item in Item.all { world.change_catalog(:list(item, listings[Int(item)])) }
@@ -793,20 +806,16 @@ test "with enough notice and reliable suppliers, no job goes short and no stock 
   var world = World {}
   world.set_order_days(routines)
   world.apply(:recount(:belt, 2))
-  for _ in 0..75 {
-    for number, (item, few, planned_on, notice) in jobs {
-      if planned_on != world.today { continue }
-      day = planned_on + 9 + notice
-      world.plan(Job { part: item.name, number, day, left: few * item.pieces })
-    }
-
-    world.check_round()
-    for name, part in world.catalog.parts {
-      expect world.stock_on(name, world.today) >= part.safety_stock
-    }
-
-    world.today += 1
+  for number, (item, few, planned_on, notice) in jobs {
+    day = planned_on + 9 + notice
+    world.plan_on(planned_on, Job { part: item.name, number, day, left: few * item.pieces })
   }
+
+  world.run_daily(75, (edit now) => {
+    for name, part in now.catalog.parts {
+      expect now.stock_on(name, now.today) >= part.safety_stock
+    }
+  })
 
   expect world.stock_on("bolt", world.today) < 20
   expect world.stock_on("nut", world.today) == 0 and world.stock_on("belt", world.today) == 2
@@ -824,23 +833,19 @@ test "with any horizon, no job that's known a lead time ahead finds the shelf em
   covered = Listing { ..listing, offers: [first] + listing.offers.first_items(2), cover }
   var world = with_catalog([covered, covered, covered], thresholds)
   world.set_order_days(routines)
-  for _ in 0..=60 {
-    for number, (few, planned_on, notice) in jobs {
-      if planned_on != world.today { continue }
-      day = planned_on + first.lead_days + notice * 2
-      world.plan(Job { part: "bolt", number, day, left: few * 7 })
-    }
-
-    world.check_round()
-    while world.open.first()?.due == world.today { world.apply(:deliver(line: 0, percent: 100)) }
-    for job in world.jobs.filter(each => each.day == world.today) {
-      world.apply(:withdraw(:bolt, job.left / 7, job: none))
-      world.plan(Job { ..job, left: 0 })
-      expect world.real.stocks["bolt"].on_hand >= 0
-    }
-
-    world.today += 1
+  for number, (few, planned_on, notice) in jobs {
+    day = planned_on + first.lead_days + notice * 2
+    world.plan_on(planned_on, Job { part: "bolt", number, day, left: few * 7 })
   }
+
+  world.run_daily(61, (edit now) => {
+    while now.open.first()?.due == now.today { now.apply(:deliver(line: 0, percent: 100)) }
+    for job in now.jobs.filter(each => each.day == now.today) {
+      now.apply(:withdraw(:bolt, job.left / 7, job: none))
+      now.plan(Job { ..job, left: 0 })
+      expect now.real.stocks["bolt"].on_hand >= 0
+    }
+  })
 }
 
 type Bolts = Int where 1 <= it <= 300
@@ -863,16 +868,12 @@ test "with enough notice of a cut, no job goes short" (
   world.apply(:plan(:bolt, 30, job: 0, in_days: 30))
   world.apply(:order_by_hand(:bolt, 30, :acme, number: 0, in_days: 2))
   world.apply(:reduce(line: 0, percent: cut_to, in_days: none))
-  for _ in 0..75 {
-    for at, (left, planned_on, notice) in jobs {
-      if planned_on != world.today { continue }
-      world.plan(Job { part: "bolt", number: at + 1, day: planned_on + 9 + notice, left })
-    }
-
-    world.check_round()
-    expect world.stock_on("bolt", world.today) >= 0
-    world.today += 1
+  for at, (left, planned_on, notice) in jobs {
+    day = planned_on + 9 + notice
+    world.plan_on(planned_on, Job { part: "bolt", number: at + 1, day, left })
   }
+
+  world.run_daily(75, (edit now) => { expect now.stock_on("bolt", now.today) >= 0 })
 }
 
 // Each supplier is one part's slow first source and another's fast second, so a basket can take
@@ -899,16 +900,13 @@ test "with three parts cut, and their sources in a ring, no job goes short" (
     world.apply(:reduce(line: world.open.size - 1, percent: percent, in_days: none))
   }
 
-  for _ in 0..25 {
-    for at, (few, planned_on, later) in jobs {
-      if planned_on != world.today { continue }
-      item = Item.all[at % 3]
-      day = planned_on + 10 + later
-      world.plan(Job { part: item.name, number: at + 1, day, left: few * item.pieces })
-    }
-
-    world.check_round()
-    for item in Item.all { expect world.stock_on(item.name, world.today) >= 0 }
-    world.today += 1
+  for at, (few, planned_on, later) in jobs {
+    item = Item.all[at % 3]
+    day = planned_on + 10 + later
+    world.plan_on(planned_on, Job { part: item.name, number: at + 1, day, left: few * item.pieces })
   }
+
+  world.run_daily(25, (edit now) => {
+    for item in Item.all { expect now.stock_on(item.name, now.today) >= 0 }
+  })
 }
