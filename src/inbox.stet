@@ -34,10 +34,10 @@ pub fn take_files(top: LockedFolder) -> Taken {
   var taken = Taken { names: working.list_names() }
   var listings = Listings {}
   loop {
-    (names, is_any_left) = listings.add(list_waiting(inbox))
+    listing = listings.add(list_waiting(inbox))
     in_use = Set.of(taken.names)
     taken.unreadable.clear()  // They're in each listing.
-    for name in names {
+    for name in listing.ready {
       if in_use.has(name) { return Taken { ..taken, has_more: true } }
       is_taken = take_if_readable(inbox, working, name) catch io.Error { reason: :missing, .. } {
         continue  // Its sender took it back.
@@ -46,7 +46,7 @@ pub fn take_files(top: LockedFolder) -> Taken {
       if is_taken { taken.names.push(name) } else { taken.unreadable.push(name) }
     }
 
-    if not is_any_left { return taken }
+    if not listing.is_backlog_held { return taken }
   }
 }
 
@@ -58,24 +58,38 @@ fn list_waiting(inbox: io.Folder) -> List<Text> {
 }
 
 // A listing can miss a file that comes meanwhile, and still have one that came after it. The next
-// listing has them both. So a file has to wait for the next listing, and for any file with an
-// earlier name that had been listed by then. One that's first listed later than that came after it.
+// listing has them both. So a file is held until that next listing, and for as long as one with an
+// earlier name is held that may have come before it.
 type Listings { count: Int = 0, first_listed_in: Map<Text, Int> = Map() }
 
-// Returns the files of a new listing that can be taken, and whether any from the first has to wait.
-fn Listings.add(edit self, names: [Text]) -> (List<Text>, Bool) {
+const first_listing = 1
+
+// The backlog is the files of the first listing. A round waits for just those, so that a sender who
+// never pauses can't keep it from ending.
+data Listing { ready: List<Text>, is_backlog_held: Bool }
+
+// `names` has to be sorted.
+fn Listings.add(edit self, names: [Text]) -> Listing {
   @count += 1
-  var ready = List<Text>(), oldest_held = Int.max_value()
+  var ready = List<Text>()
+  var held_since: Int? = none  // the earliest listing of any file that has been held so far
   for name in names {
     listed_in = @first_listed_in.get_or_insert(name, @count)
-    if listed_in == @count or oldest_held <= listed_in + 1 {
-      oldest_held = min(oldest_held, listed_in)
+    is_new = listed_in == @count
+    if is_new or (held_since is some(held) and may_have_come_before(held, listed_in)) {
+      held_since = min(held_since else listed_in, listed_in)
     } else {
       ready.push(name)
     }
   }
 
-  (ready, oldest_held == 1)
+  Listing { ready, is_backlog_held: held_since == first_listing }
+}
+
+// Takes the listings that first had two files. A file that came first can be listed one later, but
+// no more.
+fn may_have_come_before(listed_in: Int, other_listed_in: Int) -> Bool {
+  listed_in <= other_listed_in + 1
 }
 
 // Being denied isn't a failure, since one sender's mistake mustn't stop everyone's orders.
