@@ -3,6 +3,9 @@
 // Saving state/books is the one step that makes a change count. Before it, the ids of new events go
 // at the end of state/seen and outgoing files are staged under hidden names, and the books say how
 // much of each belongs to them. After it, the staged files get their real names.
+//
+// The folder's path can come to lead to another worker's folder, so it's only safe for reading.
+// The functions that take a Path are limited to that, and every change goes through LockedFolder.
 import bytes { Bytes }
 import io
 import ./books { Books }
@@ -13,6 +16,21 @@ pub table Tray | folder_name: Str {
   outbox       | "outbox"
   reports      | "reports"
 }
+
+const state_folder = "state"
+
+// A case's name is its file's name in that folder.
+type StateFile = books | seen
+
+// These are written out, since a path that's made from `name` would follow fewer links.
+fn StateFile.path_in(self, top: Path) -> Path {
+  match self {
+    :books => "{top}/state/books"
+    :seen => "{top}/state/seen"
+  }
+}
+
+fn StateFile.damaged(self) -> Damaged { Damaged { file: "{state_folder}/{@name}" } }
 
 // A name must never be used twice.
 pub data Outgoing { tray: Tray, name: Text, contents: Text }
@@ -30,10 +48,6 @@ pub data StateLost { waiting: Text }
 pub type Store { pub readonly top: LockedFolder, saved: Saved }
 
 pub fn Store.books(self) -> edit Books { @saved.books }
-
-fn books_path(top: Path) -> Path { "{top}/state/books" }
-fn seen_path(top: Path) -> Path { "{top}/state/seen" }
-fn tray_path(top: Path, tray: Tray) -> Path { "{top}/{tray.folder_name}" }
 
 // A file is staged in its own tray. A power cut during a move between folders could leave it in
 // both, and it would be sent again.
@@ -58,42 +72,46 @@ fn Tray.is_own_name(self, name: Str) -> Bool {
 }
 
 // New books number their orders and reports from 1.
-fn check_nothing_is_waiting(top: Path) {
+fn check_nothing_is_waiting(top: Path) uses files.read {
   for tray in Tray.all {
-    names = io.list_names(tray_path(top, tray)) catch io.Error { reason: :missing, .. } { continue }
+    names = io.list_names("{top}/{tray.folder_name}") catch io.Error { reason: :missing, .. } {
+      continue
+    }
+
     if names.first_where(each => tray.is_own_name(each)) is some(name) {
       fail StateLost { waiting: "{tray.folder_name}/{name}" }
     }
   }
 }
 
-fn load(top: Path) -> Saved {
+fn load(top: Path) -> Saved uses files.read {
   // state/seen is made after the books, so looking at it first is right even if a worker is
   // starting.
-  has_been_used = io.exists(seen_path(top))
-  contents = io.read(books_path(top)) catch io.Error { reason: :missing, .. } {
+  has_been_used = io.exists(StateFile.seen.path_in(top))
+  contents = io.read(StateFile.books.path_in(top)) catch io.Error { reason: :missing, .. } {
     // Starting afresh would order everything again, under numbers that have been used.
-    if has_been_used { fail Damaged { file: "state/books" } }
+    if has_been_used { fail StateFile.books.damaged() }
     return Saved {}
   }
 
-  bytes.try_decode<Saved>(contents) else fail Damaged { file: "state/books" }
+  bytes.try_decode<Saved>(contents) else fail StateFile.books.damaged()
 }
 
 // Returns the books as they were last saved. It needs no lock, so it works beside a worker.
-pub fn read_books(top: Path) -> Books { load(top).books }
+pub fn read_books(top: Path) -> Books uses files.read { load(top).books }
 
 // Finishes or discards what an earlier run left half done.
 pub fn open(take top: LockedFolder) -> (Store, Seen) {
+  // If the path leads these two reads elsewhere, `top.open` fails before any file is changed.
   saved = load(top.path)
-  if not io.exists(books_path(top.path)) { check_nothing_is_waiting(top.path) }
-  top.make("state")
+  if not io.exists(StateFile.books.path_in(top.path)) { check_nothing_is_waiting(top.path) }
+  top.make(state_folder)
   for tray in Tray.all {
     top.make(tray.folder_name)
     top.open(tray.folder_name).sync()
   }
 
-  state = top.open("state")
+  state = top.open(state_folder)
   store = Store { top, saved }
 
   // The earlier run may have died before its last save was safe from a power cut.
@@ -102,9 +120,9 @@ pub fn open(take top: LockedFolder) -> (Store, Seen) {
   for tray in Tray.all { remove_leftovers(store.open_tray(tray)) }
   remove_leftovers(state)
 
-  records = state.open_to_write("seen").read_exact(0, store.saved.seen_size)
-    else fail Damaged { file: "state/seen" }
-  (store, Seen.from_records(records) else fail Damaged { file: "state/seen" })
+  records = state.open_to_write(StateFile.seen.name).read_exact(0, store.saved.seen_size)
+    else fail StateFile.seen.damaged()
+  (store, Seen.from_records(records) else fail StateFile.seen.damaged())
 }
 
 fn Store.open_tray(self, tray: Tray) -> io.Folder { @top.open(tray.folder_name) }
@@ -122,8 +140,8 @@ pub fn Store.commit(edit self, seen_records: Str, files: [Outgoing]) {
   }
 
   if not seen_records.is_empty() {
-    var seen = @top.open("state").open_appender("seen")
-    if seen.size < @saved.seen_size { fail Damaged { file: "state/seen" } }
+    var seen = @top.open(state_folder).open_appender(StateFile.seen.name)
+    if seen.size < @saved.seen_size { fail StateFile.seen.damaged() }
 
     // What a failed commit left is cut off. If its sync failed, writing over it wouldn't last.
     seen.cut_to(@saved.seen_size)
@@ -148,7 +166,7 @@ fn Store.save(self) {
   // A failure isn't hidden, or commit would send orders that the books will forget.
   claim if succeeds { io.Folder.save returned _ }
 
-  @top.open("state").save("books", bytes.encode(@saved))
+  @top.open(state_folder).save(StateFile.books.name, bytes.encode(@saved))
 }
 
 // A file that's no longer staged has been sent, even if its reader has taken it since.

@@ -1,4 +1,5 @@
 import codec
+import file_details
 import sim
 import system { FakeDisk }
 import ./factory
@@ -41,6 +42,13 @@ test "an order that has been collected isn't sent again" {
   io.remove("works/outbox/RO-000002")
   order_up_to_two()
   expect io.list_names("works/outbox") == ["RO-000001"]
+}
+
+test "the books can be read through a link that stays inside the worker's folder" {
+  order_up_to_two()
+  io.rename("works/state/books", "works/moved")
+  file_details.make_symlink("../moved", "works/state/books")
+  expect read_books("works").orders_placed == 2
 }
 
 test "lost or damaged state is refused, and not replaced" {
