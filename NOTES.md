@@ -59,6 +59,7 @@ README.md explains the words that are used here. No question about the spec is o
   But two lines that leave together are both bought.
 - A remainder doesn't leave early for a day on or after the other line's due date. If a third line is
   too late for such a day, running out is reported.
+- A part that's left out of the catalog has no safety stock, so its refusals lapse if only that was missing.
 - Baskets that would only take each other along all wait, until one of them has a reason of its own.
 - Refusals that the earliest builds saved have no total, so rule 5 has nothing to go by. All that's
   missing goes to the next source, until it's ordered or there's another cut. A `retry` sends it all to

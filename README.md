@@ -1,34 +1,82 @@
 # reorder
-A worker that turns stock movements into supplier orders. It projects each part's stock by day, and
-collects what's short in a basket for each supplier. A basket leaves when it ships free on one of its
-supplier's order days, or on the last day that its most urgent part can be ordered. What a supplier
-won't deliver goes to the next source, whose basket may then have to leave sooner, or is reported.
+This program decides which parts a factory should buy, from whom and when. You tell it what goes on and
+off the shelves, and what upcoming jobs will need. It works out each part's stock for the days ahead, and
+writes orders for your suppliers. It holds small needs back so that they can ship free together, but only
+for as long as that causes no shortage. If a supplier won't deliver, it turns to another one or tells you.
+
+The program is called the *worker* below. It reads and writes files in one folder, and leaves it to you or
+your mailer to send the orders. The last sections say what its limits are, and what has been proved.
+
+## Words that are used here
+- The *catalog* is your list of suppliers and parts. A part's *sources* are the suppliers that sell it, in
+  your order of preference, and each has a *lead time*, which is the days that it takes to deliver.
+- An *event* is one piece of news about a part, such as a withdrawal, a delivery or a supplier's reply.
+- A *line* is a quantity of one part on one order. It's *open* while some of it is still to come.
+- The *books* are the worker's saved record of each part: its shelf, its jobs, its open lines, and what
+  suppliers have declined.
+- In a *round*, the worker enters the new events in the books, writes the orders that are due, reports any
+  problems, and saves.
+- A day is *short* if it ends with fewer pieces than the part's *safety stock*, which is its reserve.
+- A *basket* holds the lines that are waiting to be ordered from one supplier. It *leaves*, as an order,
+  when it's large enough to ship free, or on the *last day* that its most urgent part can be ordered.
+- A supplier *cuts* a line when it declines some or all of it, and the books keep that as a *refusal*. The
+  *remainder* is the declined pieces that are still needed.
 
 ## Try it
-Build it with `stet release`, and put out/main on your path as `reorder`. Then, from this folder:
+Run these commands from the folder that has this file. They build the worker, and give it a catalog and
+four events. Those say that 50 bolts are left, and that a job needs 150 bolts and 150 nuts on March 22.
 
-    mkdir -p tmp/works/inbox
-    cp example/catalog.json tmp/works
-    cp example/monday.jsonl tmp/works/inbox
-    reorder once tmp/works --today 2027-03-01
-    reorder status tmp/works --today 2027-03-01
+```sh
+mkdir -p tmp/works/inbox
+stet build -o tmp/reorder
+export PATH="$PWD/tmp:$PATH"
+cp example/catalog.json tmp/works
+cp example/monday.jsonl tmp/works/inbox
+```
 
-The basket is too small to ship free, so it's held:
+Now run a round as if it were March 1, and look at the result. The basket is too small to ship free, so
+it's held.
 
-    Basket for acme: 45.50 of 100.00, leaves by 2027-03-12
-    part  quantity   cost  needed on   order by
-    bolt       150  37.50  2027-03-22  2027-03-17
-    nut        200   8.00  2027-03-22  2027-03-12
+```console
+$ reorder once tmp/works --today 2027-03-01
+saved: 4 new, 0 repeated, 0 rejected, up to shelf-1
+$ reorder status tmp/works --today 2027-03-01
+Basket for acme: 45.50 of 100.00, leaves by 2027-03-12
+part  quantity   cost  needed on   order by
+bolt       150  37.50  2027-03-22  2027-03-17
+nut        200   8.00  2027-03-22  2027-03-12
+```
 
-On the 12th the nuts can't wait. Then acme cuts the bolts, and the rest goes to brix's basket:
+On March 12 the nuts can't wait, so the basket leaves. The order is in tmp/works/outbox/RO-000001.json.
 
-    reorder once tmp/works --today 2027-03-12
-    cat tmp/works/outbox/RO-000001.json
-    echo '{"id":"acme-1","type":"reduce","order":"RO-000001","part":"bolt","quantity":50}' \
-      > tmp/works/inbox/reply.jsonl
-    reorder once tmp/works --today 2027-03-12
-    reorder status tmp/works --today 2027-03-12
-    reorder project tmp/works bolt --today 2027-03-12
+```console
+$ reorder once tmp/works --today 2027-03-12
+ordered: RO-000001 from acme, 2 lines for 45.50 (urgent)
+```
+
+Acme replies that it has only 50 bolts, so the remainder goes to brix's basket.
+
+```console
+$ echo '{"id":"acme-1","type":"reduce","order":"RO-000001","part":"bolt","quantity":50}' > tmp/works/inbox/reply.jsonl
+$ reorder once tmp/works --today 2027-03-12
+saved: 1 new, 0 repeated, 0 rejected, up to acme-1
+declined: acme won't deliver 100 of bolt on RO-000001
+$ reorder status tmp/works --today 2027-03-12
+Basket for brix: 24.00 of 250.00, leaves by 2027-03-19
+part  quantity   cost  needed on   order by
+bolt        80  24.00  2027-03-22  2027-03-19
+
+On order
+order      supplier  part  to come  due         confirmed
+RO-000001  acme      bolt       50  2027-03-17  yes
+RO-000001  acme      nut       200  2027-03-22  no
+```
+
+Remove tmp/works before you try the example again.
+
+For real use, build the worker with `stet release`, which puts it in out/. Make a folder with your own
+catalog, and send a recount for each part, since a part is neither bought nor reported before its first
+event. Then run `once` at least daily, or leave `run` going. Send the orders in outbox/, and read reports/.
 
 ## Commands
 | Command | What it does |
@@ -37,6 +85,9 @@ On the 12th the nuts can't wait. Then acme cuts the bolts, and the rest goes to 
 | `once FOLDER` | Handles what's in the inbox, sends what's due, and exits. Run it at least daily |
 | `status FOLDER` | Shows the baskets, the open orders and the problems |
 | `project FOLDER PART` | Shows a part's stock by day, without what's still in a basket |
+
+`status` and `project` go by the saved books, and don't read the inbox. If events are waiting there, the next
+round may hold a basket that `status` called ready, or send one that it didn't.
 
 The date is the machine's local one. The last three commands also take `--today DATE`. The exit code
 is 1 if a file can't be used, state/ has been lost, another worker has the folder or it has been replaced,
@@ -58,7 +109,7 @@ and exits, and leaves the new folder alone. Stop it before you make a copy to ca
 it saves after the copy was made is only in the old folder.
 
 ## Events
-An event is a line of JSON with an `id`, a `type` and a `part`. Quantities are in pieces.
+An event is a JSON object on a row of its own, with an `id`, a `type` and a `part`. Quantities are in pieces.
 
 | `type` | Other fields (? is optional) | Meaning |
 |-|-|-|
@@ -72,8 +123,12 @@ An event is a line of JSON with an `id`, a `type` and a `part`. Quantities are i
 | `ordered` | `order`, `supplier`, `quantity`, `date` | Ordered by hand, and due on that date |
 | `retry` | | Ask the suppliers that declined the part again |
 
+Names must match exactly, including their case. A withdrawal for job `j7` leaves the demand of `J7` standing,
+and `Acme` isn't the supplier `acme`. So must the ending .jsonl: a file named X.JSONL stays in the inbox
+with no report, as does one whose name begins with a dot.
+
 An event counts once for each id, so one that was accepted is always safe to send again. One that was
-rejected is judged afresh. A line from standard input is safe from a crash once the worker has printed
+rejected is judged afresh. An event from standard input is safe from a crash once the worker has printed
 `saved: …, up to ID` for it or a later one.
 
 ## Order days
@@ -101,7 +156,11 @@ Preventing a shortage comes first, so there are two cases in which a basket leav
 - It has a remainder that must leave with the part's other line (see "When a supplier cuts a line").
 
 Either way the whole basket goes, and the order is `urgent` unless it ships free. So keep running the
-worker every day. `status` only says "ready to leave" if a round today would send the basket.
+worker every day. `status` only says "ready to leave" if a round with no new events would send the basket.
+
+Orders only keep to their order days if the worker sees needs coming. That takes planned demand or
+`monthly_use`, and enough `cover_days` to reach the next order day (see the next section). Otherwise a
+withdrawal that goes below the safety stock is ordered for at once, whatever the day.
 
 ## Steady use, and how far ahead to buy
 Set `monthly_use` to the pieces of a part that are taken in 30 days, besides those for its jobs. Set
@@ -127,9 +186,12 @@ next 40 days. With neither, a part has no horizon, and all its jobs are bought f
 0 then makes the catalog broken. Both are whole numbers, up to a billion and 3,650.
 
 The use is a forecast, which stops at the horizon. It starts afresh each day, from a part's first event on,
-and never changes the shelf in the books. So keep sending withdrawals.
+and counts wherever stock is projected. It never changes the shelf in the books, so keep sending withdrawals.
 
-It's rounded down, but is at least one piece from the day that the part's fastest source could deliver,
+The forecast has next to no use for today. So if your rounds run in the morning, before the day's
+withdrawals, give the part a day's use as safety stock, or its orders will come a day late.
+
+The forecast is rounded down, but is at least one piece from the day that the part's fastest source could deliver,
 even if that source has declined. With no source, that day is today. So an empty shelf is ordered for at
 once, however slow the use.
 
@@ -145,10 +207,10 @@ horizon and the first short day, and includes in `out` the use since the row bef
 ## When a supplier cuts a line
 The remainder is the declined pieces, or all that's missing if that's fewer. It goes to the most
 preferred source that hasn't declined it, in that source's packs and minimum. Whatever is missing beyond
-that rounded line stays with the part's first source. So a part can be in two baskets, and `status` shows
-both. If both go to one supplier, they're one line, rounded once.
+that rounded line stays with the part's first source, as its *other line*. So a part can be in two baskets,
+and `status` shows both. If both go to one supplier, they're one line, rounded once.
 
-If that other line leaves first, its spare pieces count, and only what's still missing is moved. But they
+If the other line leaves first, its spare pieces count, and only what's still missing is moved. But they
 may come too late. So the remainder's basket leaves in the same round, whole and at its present size, if
 both of these hold:
 - The remainder's line would otherwise get smaller, after rounding, or go.
@@ -158,13 +220,16 @@ both of these hold:
 That order is `urgent` unless it ships free, and `status` calls its basket "ready to leave". If the basket
 has another part's other line, the same holds for that part's remainder.
 
-Each refusal counts once, for the pieces that its own supplier declined, also after it has gone on a line
-and come back. A supplier's refusals that wait together add up. If every source has declined, the worker
-takes the one that declined the fewest pieces, or the most preferred on a tie:
+A refusal waits with its remainder, and *lapses*, or is forgotten, when nothing is missing. Once the
+remainder is ordered, its line carries the refusal, which comes back if that line is cut too.
+
+Each refusal counts once, for the pieces that its own supplier declined, and a supplier's refusals that
+wait together add up. If every source has declined, the worker takes the one that declined the fewest
+pieces, or the most preferred on a tie:
 - If those are fewer than the remainder, its refusals lapse, so the remainder goes to it. The others' stay,
   and there's no report.
 - Otherwise it's reported as "no source". Once more than the remainder is missing, the first source is
-  asked for all of it, which is reported too.
+  asked for all of it, which is reported too. Until then, only a `retry` has them asked again.
 
 A refusal that an earlier build saved, without its own count, counts for any number of pieces.
 
@@ -199,6 +264,13 @@ If an earlier file still has the name of the next order or report, the worker na
 - A refusal lapses when nothing is missing by the horizon. The need goes back in the first source's basket
   once it comes within the horizon. That may be held until its last day, whatever the `cover_days`, and by
   then a slower second source is too late.
+- A horizon can keep a remainder from a faster second source, since what's missing is only counted from
+  the first source's lead time on. If another line makes up the shortage by then, the second source isn't
+  asked, even though it could have saved an earlier job. That job is reported as running out.
+- Refusals belong to the part, and not to the job. If a refused job is canceled and another is planned
+  before the next round, the new job's pieces can be reported as "no source". Send a `retry` for them.
+- A `retry` does nothing while the remainder is on order. If that line is then cut, its refusals come
+  back, and it takes another `retry` to clear them.
 - A small refusal still passes a source over while another source hasn't declined. So a supplier that
   declined one piece isn't asked for a remainder of hundreds, even if the source that gets it is too slow.
 - A refusal that has lapsed comes back from a line that still carries it. Say that brix declined 50, and
@@ -207,127 +279,68 @@ If an earlier file still has the name of the next order or report, the worker na
 - One of the worker's lines counts as here, however late it's due. So a line that's delayed, went to a
   slow second source or was ordered before a lead time was shortened can hide a nearer need. That need
   isn't bought for in time, and "runs out" says so.
+- A delivery of more than its line isn't reported. The extra pieces are shelved, so if they belong to
+  another open line, they count twice.
+- An older or lost state/ can reuse order numbers with no warning. The worker doesn't notice that an older
+  copy has been put back, and only notices a loss while an order or a report is waiting.
 - The worker waits for whoever reads its output, so a pipe that's never read stops all orders.
 - state/ has no checksums. Damage that keeps a file's format can change the books, or let a resent
   event count again.
 
-## What's proved, and what's tested
-The *books* are the worker's record of each part's shelf, jobs, open lines and refusals. In a *round*, it
-reads the new events, orders, reports and saves. The proofs cover any books, catalog and date, with
-these gaps:
-- They don't show that a round ends. It could go on forever, or stop on a total that overflows.
-- A part only counts from its first event on. Until then it's neither bought nor reported.
-- A day's stock counts each open line from its due date, even one that's overdue.
+## What's proved, and what's only tested
+A rule is *proved* if the compiler has shown that it holds for any books, catalog and date. A rule that's
+*only tested* has been tried on examples, many of them generated.
 
-Proved of each event, once it has been parsed (`Books.apply`, against src/outcomes.stet):
-- It changes only its own part, whose shelf and demand change as the table of events says.
-- A delivery or a reply changes only the line of the order that it names, by the right number of
-  pieces. A line closes once no more of it is coming.
-- A delivery with no `order` gives a notice that names the orders of all the part's open lines, and no
-  notice if there are none.
-- The books reject just these events, and then nothing changes: a reply for no open line, a `reduce` to
-  more than its line, and an `ordered` that repeats an open line or takes an RO- number.
-- A line that's cut gives a notice of the pieces that aren't coming, and they count as declined. Its
-  supplier is marked as having declined, and so is any whose refusal went on that line. No other event
-  marks one. A cut adds one refusal, for its own pieces and supplier, and those that come back from its
-  line keep their pieces and aren't added twice.
-- An event whose id the worker knows changes nothing, and one that's applied has its id remembered
-  and put among those to be saved (`Batch.take_event`). That ids outlast a restart is only tested.
+These rules are proved:
+- **Events are entered correctly.** Each changes only its own part, as the table of events says. One that's
+  rejected, or whose id the worker knows, changes nothing in the books.
+- **Orders are the right size.** Each line is the fewest whole packs that cover its need and meet the
+  minimum. Its cost and due date follow from the catalog. Apart from that rounding, nothing is bought for
+  the days after a horizon.
+- **Nothing on order is bought again.** Every open line counts, confirmed or not, and the books gain
+  exactly the lines that were ordered.
+- **Baskets leave on time.** A round holds no basket that has reached its last day, or that ships free on
+  an order day. It sends no other, except for a remainder that has to go with its part's other line.
+- **A cut is reported, and no more than the declined pieces are moved,** rounded up to the new source's
+  packs and minimum. "No source" means that every source declined at least that many. Refusals that
+  earlier builds saved without their counts are an exception to both limits.
+- **No need is dropped.** A part with pieces missing is in a basket or among the problems. So is a part
+  with steady use and an empty shelf, unless it's on order. If stock will go below zero by the horizon, and
+  the part's baskets can't prevent that, it's a problem too. A round reports each problem that hasn't
+  been reported that day.
+- **Saving comes first.** The worker only hands out orders, says "saved" or moves a file to done/ after it
+  has written the books.
 
-Proved of what's missing (src/needs.stet), given each part's `monthly_use` and `cover_days`:
-- The horizon, the forecast and the amount are as "Steady use, and how far ahead to buy" says. Below,
-  "missing" means that amount, and a day's stock has the forecast taken off.
-- Each piece that the worker orders is one fewer missing. A new date for one of the worker's lines
-  doesn't change what's missing.
-- A need's "needed on" is the first of the unbroken run of short days that it's ordered for, and isn't
-  before today. That a part's other line counts its remainder there is only tested.
+The proofs have these gaps:
+- They count on each open line coming when it's due, even one that's overdue.
+- A day can be short with nothing missing, as when a line is due late. Nobody is told unless the stock
+  goes below zero, since dipping into the safety stock isn't a problem for a part that has a source.
+- When a part's other line leaves first, the days that the remainder alone would have covered stay covered.
+  A day that needed the spare pieces of both lines, because a third is late, may not.
+- They say nothing of a part before its first event.
+- They don't show that a round ends. It could go on forever, or stop on a total that overflows, which is
+  checked as it runs.
 
-Proved of what a part puts in the baskets (`basket_items.items_for`, against src/shares.stet):
-- What's missing is shared between its sources as "When a supplier cuts a line" says. If it has a source
-  left, its one or two lines cover every missing piece.
-- If each line leaves on its last day, at the size that it has now, no day is short between when it
-  could have come and when it does.
+These are only tested:
+- Over many days, with a round each day, enough notice and reliable suppliers, no job goes short. Each
+  round of those histories is compared with a separate, simple model.
+- Through simulated crashes, power cuts and disk errors, no event counts twice, none that was called saved
+  is lost, and no order is sent twice. Ids outlast a restart, and books from earlier builds open.
+- Events and the catalog are read correctly, with their bounds checked, and orders, reports, `status` and
+  `project` show the right text. Overdue lines are reported, and no problem is a false alarm.
+- Events count in order, even in a burst of files or from several senders at once. `run` notices a new day
+  and a new catalog, and shuts down cleanly.
+- A worker leaves a replaced folder alone, and replaces no waiting order or report after state/ is lost.
+- It copes with a large factory. Half a million events for 20,000 parts take a few seconds.
 
-Proved of each round's orders (`orders.place_ready`, against src/order_rules.stet):
-- Every line is whole packs, meets the minimum and covers its supplier's share. One pack fewer wouldn't
-  do.
-- A line only goes to a later source if the first has declined, and it's no more than the declined
-  pieces, rounded up to that source's packs and minimum. That bound leaves out refusals that the earliest
-  builds saved with no count (NOTES.md).
-- For a part with a horizon, no line is more than some day up to the horizon is short, rounded up to
-  packs and the minimum.
-- Afterward, the day that's the first source's lead time away isn't short, with or without a horizon.
-  That leaves out a part with refusals, or with a line that's due after that day. That daily rounds then
-  leave no job short is only tested.
-- A part is only ordered if pieces were missing, with every open line counted, confirmed or not. A
-  supplier gets at most one line for it. Afterward nothing waits for that supplier, and no more waits for
-  any other than before.
-- The books gain exactly the lines of the orders, with the same number, supplier, quantity and date.
-- Refusals lapse when nothing is missing, and otherwise just as "When a supplier cuts a line" says
-  (`sourcing.review`).
-- A part is only left with no source if each of its sources has declined at least as many pieces as are
-  missing, or has a refusal that an earlier build saved.
-- Afterward, a part with steady use and an empty shelf has an open line, or else has pieces missing and no
-  source left, which makes it one of the problems.
-- A reordered remainder takes its refusals to its new line, and the other line neither takes nor clears
-  them (`orders.place`). A remainder that's still missing keeps its source until it's ordered.
-- No line is left in a basket at its last day to order, whatever the day of the week. On a supplier's
-  order day, no basket is left for it that would ship free.
-- A remainder's basket leaves with the part's other line whenever "When a supplier cuts a line" says so.
-  Any other order ships free on one of its supplier's order days, or has a line at its last day. Its
-  reason says whether it ships free. Baskets that would only take each other along all stay
-  (`departures.leaving`).
-- If a remainder alone would have covered a day, that day is still covered after the other line leaves
-  first, by what's on order or can still be sent in time. That leaves out a day that needed the spare
-  pieces of both lines, because a third is late (NOTES.md).
-- Due dates, costs and totals follow from the catalog, and orders are numbered on from the last.
+## For programmers
+`stet prove --thorough` checks the proofs, and `stet test --thorough --scripts` runs the tests. NOTES.md
+lists the rules that a change has to keep. The files below are in src/.
 
-Proved of order days (src/catalog.stet and `departures.leaves_by`), given each supplier's list:
-- A date is an order day exactly when its day of the week is listed, and the default list has them all.
-- On its "leaves by" date, the basket as it stands would ship free on an order day or have a line at its
-  last day. It wouldn't on any day from today until then. That the date is never past is only tested.
+Start at `Worker.run_round` in worker.stet, and `place_ready` in orders.stet. For each part, needs.stet
+finds what's missing, sourcing.stet picks the source and basket_items.stet makes the lines. Then
+baskets.stet collects those, and departures.stet chooses the baskets that leave.
 
-Proved of the problems (src/problems.stet):
-- A part with pieces missing is in a basket, or among the problems with that quantity. But a day can be
-  short with nothing missing, as when a line is due late. If its stock isn't below zero, nobody is told.
-- If a part's stock is projected to go below zero, a problem names that day or an earlier one, unless
-  its baskets, sent today, would cover that day, or it's after the horizon. "Runs out" never names a day
-  after the horizon.
-- If every source has declined a part, and they're asked again because more is missing, there's a notice.
-  There's none after a `retry`, or after a refusal has lapsed because nothing was missing or because it was
-  for fewer pieces than the remainder.
-- A problem is only left out of a report if the books have it as reported that day, in the same words.
-
-Proved of the worker (`Worker.settle`, which is the only code that places or saves orders):
-- A round's save is given one outbox file for each order and no other, and a report if there's any news.
-- The worker only says "saved" after that save has succeeded. Orders and reports are only handed out
-  after the books have been written.
-- A file of events only goes to done/ after it has been read to its end, and after a save
-  (`Worker.run_round`). That all of its events are in that save is only tested.
-- Reloading the catalog always reads the file, and never stops the worker (`Worker.reload_catalog`).
-
-Only tested:
-- Reading events and the catalog, including a supplier's `order_days` and which `cover_days` a part gets,
-  and the text of order files, reports, `status` and `project`.
-- Overdue lines, and that no problem is a false alarm.
-- Whole histories. Generated ones have every kind of event, and catalogs that change. After each round
-  they compare the whole orders, the books and the problems with a plain model, as well as each basket's
-  rows in `status`, and the baskets that it called ready with those that left. In those that give enough
-  notice of a cut, no job goes short. With enough notice and reliable suppliers, waiting for order days
-  leaves no job short and buys nothing twice.
-- Saving and loading. Through simulated kills, power cuts and disk errors, no event counts twice, none
-  that was called saved is lost, no order is sent twice, and a refusal is reported and moved once.
-- That books from an earlier build open, and their refusals count for any number.
-- That files count in order during a burst, whichever of them a listing misses, and that a hard link acts
-  as a copy does. A script sends bursts of 10,000 files to `once` and to `run`.
-- That a worker whose folder is replaced, before any one of its file operations, exits, changes no file in
-  the new folder and has called nothing saved that isn't there.
-- That no waiting order or report is replaced after state/ has been removed.
-- The running worker: that each day and each new catalog gets a round, several senders at once, the
-  order of events between the inbox and standard input, and shutting down.
-- Size. A script runs 500,000 events for 20,000 parts, which takes a few seconds. Another has 20,000
-  parts with steady use and a year's cover, where a round takes under a second. A third takes 20,000
-  parts through a week of order days.
-
-Checked at run time: the bounds on names, quantities, prices and dates as they're read, and that no
-sum overflows.
+The exact rules that events and rounds are proved against are in outcomes.stet, shares.stet and
+order_rules.stet, and the steps of the proofs are in proofs/. The slow model and its histories are in
+model/, and the tests in end_to_end/ run the whole program on a simulated machine.
