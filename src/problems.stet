@@ -86,6 +86,10 @@ pub fn find(state: Books, catalog: Catalog, today: Day) -> List<Notice> {
 }
 
 fn shortage(name: Name, stock: Stock, part: Part, today: Day) -> Notice? {
+  claim if needs.missing(stock, part, today) > 0 and sourcing.next_source(stock, part) is none {
+    result is some(notice) and says_no_source(notice, name, needs.missing(stock, part, today))
+  }
+
   claim every day: Int {
     if is_beyond_help(day, stock, part, today) {
       result is some(notice) and warns_by(notice, name, day)

@@ -89,6 +89,7 @@ pub fn Worker.run_round(edit self, today: Day, input: [InputLine] = []) {
   }
 
   loop {
+    // A later pass only returns early once an earlier one has had the round.
     invariant @settled_on == old @settled_on or Worker.settle(today: today) returned _
 
     taken = inbox.take_files(@store.top)
