@@ -72,11 +72,11 @@ pub fn Books.apply(edit self, event: Event) -> Notice? {
       and result is some(:declined(name, order, supplier, declined))
       and (name, order, supplier) == (event.part, line.order, line.supplier)
       and declined == pieces
-      and @stock_for(event).refusals.has(supplier)
+      and @stock_for(event).refusals.declined_by.has(supplier)
   }
 
   claim every supplier: Name {
-    @stock_for(event).refusals.has(supplier)
+    @stock_for(event).refusals.declined_by.has(supplier)
       == outcomes.has_declined_after(supplier, action, earlier)
   }
 

@@ -56,7 +56,7 @@ pub spec fn moves_only_cut(
   first = part.sources.first() else return false
   if supplier == first.supplier { return true }
   declined = stock.refusals.pieces
-  stock.refusals.has(first.supplier) and any source in part.sources {
+  stock.refusals.declined_by.has(first.supplier) and any source in part.sources {
     source.supplier == supplier
       and (declined <= 0 or line.quantity - source.pack < max(declined, source.minimum))
   }
@@ -310,7 +310,7 @@ pub spec fn has_no_refusals(name: Name, state: Books) -> Bool {
 // line for a supplier that has declined isn't the remainder, and neither takes nor clears them.
 pub spec fn are_refusals_with_remainder(earlier: Stock, now: Stock) -> Bool {
   booked = now.lines.last() else return false
-  if earlier.refusals.has(booked.supplier) {
+  if earlier.refusals.declined_by.has(booked.supplier) {
     booked.declined_by.is_empty()
       and identical(now.refusals.declined_by, earlier.refusals.declined_by)
       and now.refusals.pieces == earlier.refusals.pieces

@@ -120,7 +120,7 @@ pub spec fn cut_by(action: Action, before: Stock) -> (Line, Int)? {
 // retry.
 pub spec fn has_declined_after(supplier: Name, action: Action, before: Stock) -> Bool {
   if action is :retry { return false }
-  before.refusals.has(supplier)
+  before.refusals.declined_by.has(supplier)
     or (cut_by(action, before) is some((line, _))
       and (line.supplier == supplier or line.declined_by.has(supplier)))
 }

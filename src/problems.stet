@@ -134,7 +134,7 @@ pub fn asked_again(state: Books, catalog: Catalog, today: Day) -> List<Notice> {
     if state.stocks.get(name) is some(stock)
         and needs.missing(stock, part, today) > 0
         and sourcing.source_to_ask(stock, part, today) is some(source)
-        and stock.refusals.has(source.supplier)
+        and stock.refusals.declined_by.has(source.supplier)
         and sourcing.fallback(stock, part, today) is none {
       any notice in result { notice is :asked_again(named, _, _) and named == name }
     }

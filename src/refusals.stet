@@ -27,13 +27,6 @@ pub fn Refusals.new() -> Refusals { Refusals {} }
 
 pub fn Refusals.is_empty(self) -> Bool { @declined_by.is_empty() and @pieces == 0 }
 
-pub fn Refusals.has(self, supplier: Str) -> Bool {
-  // The spec functions call this too, so they wouldn't catch a slip in it.
-  claim result == @declined_by.has(supplier)
-
-  @declined_by.has(supplier)
-}
-
 // Adds a supplier's refusal of some of a line's pieces, and those that the line `carried`.
 pub fn Refusals.add_cut(edit self, supplier: Name, pieces: Int, carried: DeclinedBy) {
   @cuts += 1

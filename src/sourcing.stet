@@ -6,20 +6,22 @@ import ./units { Day, Name }
 
 // Returns the most preferred source that hasn't declined what's missing.
 pub fn next_source(stock: Stock, part: Part) -> Source? {
-  claim (result is none) == every source in part.sources { stock.refusals.has(source.supplier) }
+  claim (result is none)
+    == every source in part.sources { stock.refusals.declined_by.has(source.supplier) }
   claim if result is some(chosen) {
-    part.sources.has(chosen) and not stock.refusals.has(chosen.supplier)
+    part.sources.has(chosen) and not stock.refusals.declined_by.has(chosen.supplier)
   }
 
   // A source is only passed over if it has declined.
   claim if result is some(chosen) {
     any rank, source in part.sources {
-      source == chosen
-        and every better in 0..rank { stock.refusals.has(part.sources[better].supplier) }
+      source == chosen and every better in 0..rank {
+        stock.refusals.declined_by.has(part.sources[better].supplier)
+      }
     }
   }
 
-  part.sources.first_where(source => not stock.refusals.has(source.supplier))
+  part.sources.first_where(source => not stock.refusals.declined_by.has(source.supplier))
 }
 
 // The declined pieces, or all that's missing if that's fewer.
@@ -131,7 +133,7 @@ pub fn review(edit stock: Stock, part: Part, today: Day) {
   } else if fallback(old stock, part, today) is some(source) {
     every supplier: Name {
       if supplier == source.supplier {
-        not stock.refusals.has(supplier)
+        not stock.refusals.declined_by.has(supplier)
       } else {
         identical(
           stock.refusals.declined_by.get(supplier),

@@ -54,7 +54,7 @@ pub fn Stock.add_line(edit self, take line: Line) {
 // Adds a line that the worker has ordered. A remainder takes its refusals along, so the part's next
 // need starts at its first source. A line for a supplier that has declined isn't the remainder.
 pub fn Stock.add_own_line(edit self, take line: Line) {
-  if not @refusals.has(line.supplier) {
+  if not @refusals.declined_by.has(line.supplier) {
     line.declined_by = @refusals.declined_by
     @refusals.clear()
   }
@@ -99,8 +99,8 @@ pub fn Stock.reduce(edit self, at: Size, quantity: Int) -> Int {
   claim @on_order() == old @on_order() - result and @on_hand == old @on_hand
 
   // The remainder won't go back to this supplier, or to one that it was moved from.
-  claim @refusals.has((old @lines)[at].supplier)
-  claim every earlier, _ in (old @lines)[at].declined_by { @refusals.has(earlier) }
+  claim @refusals.declined_by.has((old @lines)[at].supplier)
+  claim every earlier, _ in (old @lines)[at].declined_by { @refusals.declined_by.has(earlier) }
 
   pieces = @lines[at].quantity - max(quantity, @lines[at].received)
   @refusals.add_cut(@lines[at].supplier, pieces, @lines[at].declined_by)

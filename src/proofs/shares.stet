@@ -39,11 +39,11 @@ pub spec fn has_gained(
 // Only a supplier that has declined is left with a share beside the remainder's.
 pub proof fn shares_differ(stock: Stock, part: Part, today: Day) {
   claim if other_share(stock, part, today) is some(other) {
-    stock.refusals.has(other.source.supplier)
+    stock.refusals.declined_by.has(other.source.supplier)
       and remainder_share(stock, part, today) is some(remainder)
       and remainder.source.supplier != other.source.supplier
       and (sourcing.fallback(stock, part, today) is not none
-        or not stock.refusals.has(remainder.source.supplier))
+        or not stock.refusals.declined_by.has(remainder.source.supplier))
       and remainder.pieces == stock.refusals.pieces
   }
 }
