@@ -123,9 +123,9 @@ An event is a JSON object on a row of its own, with an `id`, a `type` and a `par
 | `ordered` | `order`, `supplier`, `quantity`, `date` | Ordered by hand, and due on that date |
 | `retry` | | Ask the suppliers that declined the part again |
 
-Names must match exactly, including their case. A withdrawal for job `j7` leaves the demand of `J7` standing,
-and `Acme` isn't the supplier `acme`. So must the ending .jsonl: a file named X.JSONL stays in the inbox
-with no report, as does one whose name begins with a dot.
+Names must match exactly, including their case. A withdrawal for job `j7` leaves the demand of `J7`
+standing, and `Acme` isn't the supplier `acme`. So must the ending .jsonl: a file named X.JSONL stays in
+the inbox with no report, as does one whose name begins with a dot.
 
 An event counts once for each id, so one that was accepted is always safe to send again. One that was
 rejected is judged afresh. An event from standard input is safe from a crash once the worker has printed
@@ -185,15 +185,16 @@ Here 3 bolts go each day, and they're bought for up to 25 days from today, which
 next 40 days. With neither, a part has no horizon, and all its jobs are bought for. A `monthly_use` above
 0 then makes the catalog broken. Both are whole numbers, up to a billion and 3,650.
 
-The use is a forecast, which stops at the horizon. It starts afresh each day, from a part's first event on,
-and counts wherever stock is projected. It never changes the shelf in the books, so keep sending withdrawals.
+The use is a forecast, which stops at the horizon. It starts afresh each day, from a part's first event
+on, and counts wherever stock is projected. It never changes the shelf in the books, so keep sending
+withdrawals.
 
 The forecast has next to no use for today. So if your rounds run in the morning, before the day's
 withdrawals, give the part a day's use as safety stock, or its orders will come a day late.
 
-The forecast is rounded down, but is at least one piece from the day that the part's fastest source could deliver,
-even if that source has declined. With no source, that day is today. So an empty shelf is ordered for at
-once, however slow the use.
+The forecast is rounded down, but is at least one piece from the day that the part's fastest source could
+deliver, even if that source has declined. With no source, that day is today. So an empty shelf is ordered
+for at once, however slow the use.
 
 With a horizon, what's missing is the smaller of:
 - What the safety stock, every job and the use up to the horizon need, less the shelf and every open line.
